@@ -1,0 +1,40 @@
+// Reads the code cells of a saved Jupyter notebook, in format 4.
+import json
+
+pub data Cell {
+  number: Int,  // The cell's place on the page, from 1. Text cells are counted too.
+  source: Text,
+  run: Int?,  // The N of `In [N]`, or none if the cell hasn't run.
+}
+
+pub type Unsupported = format(Int) | language(Text)
+
+// Jupyter saves a source as a list of lines, and other editors as one string.
+fn read_source(node: json.Node) -> Text {
+  if node.as_text() is some(whole) { return whole }
+  node.list(f: line => line.text()).join("")
+}
+
+fn read_language(metadata: json.Node) -> Text? {
+  declared = metadata.at("kernelspec").at("language").opt_text()
+  declared else metadata.at("language_info").at("name").opt_text()
+}
+
+pub fn read_cells(saved: [u8]) -> List<Cell> {
+  document = json.parse(saved)
+  format = document.at("nbformat").int()
+  if format != 4 { fail Unsupported.format(format) }
+  if read_language(document.at("metadata")) is some(language) {
+    if not language.lower_ascii().contains("python") { fail Unsupported.language(language) }
+  }
+
+  var cells = List<Cell>(), number = 0
+  for node in document.at("cells").items() {
+    number += 1
+    if node.at("cell_type").text() != "code" { continue }
+    source = read_source(node.at("source"))
+    cells.push(Cell { number, source, run: node.at("execution_count").opt_int(min: 0) })
+  }
+
+  cells
+}

@@ -1,0 +1,38 @@
+fn with_cells(cells: Str) -> Text { `{"nbformat": 4, "cells": [` + cells + "]}" }
+
+test "code cells are numbered by their place among all cells" {
+  saved = with_cells(
+    [
+      `{"cell_type": "markdown", "source": "# Wheat"}`,
+      `{"cell_type": "code", "execution_count": 7, "source": ["a = 1\n", "b = 2"]}`,
+      `{"cell_type": "raw", "source": []}`,
+      `{"cell_type": "code", "execution_count": null, "source": "گندم = 3"}`,
+    ].join(",")
+  )
+
+  expect read_cells(saved) == [
+    Cell { number: 2, source: "a = 1\nb = 2", run: 7 },
+    Cell { number: 4, source: "گندم = 3", run: none },
+  ]
+}
+
+test "a notebook may have no cells" { expect read_cells(with_cells("")).is_empty() }
+
+test "a damaged cell is refused" {
+  cell = each(
+    `{"cell_type": "code", "execution_count": -1, "source": ""}`,
+    `{"cell_type": "code", "execution_count": "3", "source": ""}`,
+    `{"cell_type": "code", "execution_count": 1, "source": [1]}`,
+    `{"cell_type": "code", "execution_count": 1}`,
+    `{"source": ""}`,
+  )
+
+  expect read_cells(with_cells(cell)) fails json.Error { .. }
+}
+
+test "other formats and languages are refused" {
+  expect read_cells(`{"nbformat": 3, "worksheets": []}`) fails Unsupported.format(3)
+  expect read_cells(
+    `{"nbformat": 4, "metadata": {"kernelspec": {"language": "R"}}, "cells": []}`
+  ) fails Unsupported.language("R")
+}
