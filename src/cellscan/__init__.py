@@ -1,0 +1,1 @@
+"""Finds what notebook cells read and change, without running them."""

@@ -1,0 +1,239 @@
+"""Follows one cell's statements in the order that Python would run them."""
+import ast
+import builtins
+from contextlib import contextmanager
+
+# `site` and IPython add these to Python's own.
+BUILTINS = set(dir(builtins)) | set(
+    "exit quit help copyright credits license display get_ipython In Out _ __ ___ __builtins__".split()
+)
+
+
+def names_in(node, use=ast.expr_context):
+    names = (inner for inner in ast.walk(node) if isinstance(inner, ast.Name))
+    return {name.id for name in names if isinstance(name.ctx, use)}
+
+
+def catches_name_error(handler):
+    return handler.type is not None and "NameError" in names_in(handler.type)
+
+
+class CellWalker(ast.NodeVisitor):
+    def __init__(self):
+        # Each name whose earlier value may be used, in order of use, and whether the cell needs it.
+        # One that isn't needed is an optional read: it only counts if a cell above sets the name.
+        self.reads = {}
+        self.defines = set()
+        self.changes = set()
+        self.surely_set = set()  # set on every path to this point
+        self.maybe_set = set()  # set on some path
+        self.deletes = set()
+        self.local_scopes = []  # the names of the enclosing classes, comprehensions and handlers
+        self.class_members = None  # the one of those that assignments go to, in a class's body
+        self.is_conditional = False
+        self.expects_name_error = False
+
+    def is_local(self, name):
+        return any(name in scope for scope in self.local_scopes)
+
+    def read(self, name, is_needed=True):
+        if name in self.surely_set:
+            return
+        if name in self.maybe_set or name in BUILTINS or self.expects_name_error:
+            is_needed = False
+        self.reads[name] = is_needed or self.reads.get(name, False)
+
+    def bind(self, name, is_update=False):
+        if self.class_members is not None:
+            self.class_members.add(name)
+        if self.is_local(name):
+            return
+        if not (is_update and self.reads.get(name)):
+            self.defines.add(name)
+        self.changes.add(name)
+        self.surely_set.add(name)
+        self.maybe_set.add(name)
+        self.deletes.discard(name)
+
+    def visit_all(self, nodes):
+        for node in nodes:
+            if node is not None:
+                self.visit(node)
+
+    @contextmanager
+    def setting(self, attribute, value):
+        before = getattr(self, attribute)
+        setattr(self, attribute, value)
+        yield
+        setattr(self, attribute, before)
+
+    def local_scope(self, names):
+        return self.setting("local_scopes", [*self.local_scopes, set(names)])
+
+    def branches(self, *paths):
+        """Follows paths of which exactly one runs. Each is a list of nodes."""
+        before, outcomes = self.surely_set, []
+        with self.setting("is_conditional", True):
+            for path in paths:
+                self.surely_set = set(before)
+                self.visit_all(path)
+                outcomes.append(self.surely_set)
+        self.surely_set = set.intersection(*outcomes)
+
+    # Names and assignments
+
+    def visit_Name(self, node):
+        if isinstance(node.ctx, ast.Store):
+            self.bind(node.id)
+        elif self.is_local(node.id):
+            pass
+        elif isinstance(node.ctx, ast.Load):
+            self.read(node.id)
+        else:
+            self.delete(node.id)
+
+    def delete(self, name):
+        # A conditional `del` is usually there to clear a name that may not exist.
+        self.read(name, is_needed=not self.is_conditional)
+        self.changes.add(name)
+        if not self.is_conditional:
+            self.deletes.add(name)
+
+    def assign(self, target, value):
+        if isinstance(target, ast.Name):
+            self.bind(target.id, is_update=target.id in names_in(value))
+        elif isinstance(target, (ast.Tuple, ast.List)):
+            for part in target.elts:
+                self.assign(part, value)
+        else:
+            self.visit(target)
+
+    def visit_Assign(self, node):
+        self.visit(node.value)
+        for target in node.targets:
+            self.assign(target, node.value)
+
+    def visit_NamedExpr(self, node):
+        self.visit(node.value)
+        self.assign(node.target, node.value)
+
+    def visit_AnnAssign(self, node):
+        self.visit(node.annotation)
+        if node.value is not None:
+            self.visit_NamedExpr(node)
+
+    def visit_AugAssign(self, node):
+        if isinstance(node.target, ast.Name) and not self.is_local(node.target.id):
+            self.read(node.target.id)
+        self.visit(node.value)
+        self.assign(node.target, node)
+
+    def visit_alias(self, node):
+        if node.name != "*":
+            self.bind(node.asname or node.name.partition(".")[0])
+
+    # Control flow
+
+    def visit_If(self, node):
+        self.visit(node.test)
+        self.branches(node.body, node.orelse)
+
+    def visit_IfExp(self, node):
+        self.visit(node.test)
+        self.branches([node.body], [node.orelse])
+
+    def visit_BoolOp(self, node):
+        self.visit(node.values[0])
+        self.branches(node.values[1:], [])
+
+    def visit_For(self, node):
+        self.visit(node.iter)
+        self.loop([node.target, *node.body], node.orelse)
+
+    visit_AsyncFor = visit_For
+
+    def visit_While(self, node):
+        self.visit(node.test)
+        self.loop(node.body, node.orelse)
+
+    def loop(self, body, otherwise):
+        self.maybe_set |= carried_between_rounds(body)
+        self.branches(body, [])
+        self.branches(otherwise, [])
+
+    def visit_Try(self, node):
+        is_expected = self.expects_name_error or any(map(catches_name_error, node.handlers))
+        with self.setting("expects_name_error", is_expected):
+            self.branches(node.body + node.orelse, *([handler] for handler in node.handlers))
+        self.visit_all(node.finalbody)
+
+    visit_TryStar = visit_Try
+
+    def visit_ExceptHandler(self, node):
+        self.visit_all([node.type])
+        with self.local_scope([node.name]):
+            self.visit_all(node.body)
+
+    def visit_Match(self, node):
+        self.visit(node.subject)
+        self.branches(*([case] for case in node.cases), [])
+
+    def visit_MatchAs(self, node):
+        self.generic_visit(node)
+        captured = node.rest if isinstance(node, ast.MatchMapping) else node.name
+        if captured is not None:
+            self.bind(captured)
+
+    visit_MatchStar = visit_MatchMapping = visit_MatchAs
+
+    # Inner scopes
+
+    def comprehension(self, generators, results):
+        self.visit(generators[0].iter)
+        parts = [part for generator in generators for part in (generator.iter, *generator.ifs)]
+        with self.local_scope(name for each in generators for name in names_in(each.target)):
+            self.branches(parts[1:] + results, [])
+
+    def visit_ListComp(self, node):
+        self.comprehension(node.generators, [node.elt])
+
+    visit_SetComp = visit_GeneratorExp = visit_ListComp
+
+    def visit_DictComp(self, node):
+        self.comprehension(node.generators, [node.key, node.value])
+
+    def visit_Lambda(self, node):
+        self.visit(node.args)
+
+    def visit_FunctionDef(self, node):
+        self.visit_all([*node.decorator_list, node.args, node.returns])
+        self.bind(node.name)
+
+    visit_AsyncFunctionDef = visit_FunctionDef
+
+    def visit_ClassDef(self, node):
+        self.visit_all([*node.decorator_list, *node.bases, *node.keywords])
+        with self.local_scope(["__module__", "__qualname__"]):
+            with self.setting("class_members", self.local_scopes[-1]):
+                self.visit_all(node.body)
+        self.bind(node.name)
+
+
+def carried_between_rounds(body):
+    """The names that a loop may set in one round and use in the next, as in `if i: use(last)`."""
+    nodes = [node for statement in body for node in ast.walk(statement)]
+    assigned = set()
+    for node in nodes:
+        if isinstance(node, ast.Assign):
+            for target in node.targets:
+                if not isinstance(target, (ast.Attribute, ast.Subscript)):
+                    assigned |= names_in(target) - names_in(node.value)
+
+    # The first round can only get past a name that's unset if it's used under a condition.
+    conditional = set()
+    for node in nodes:
+        if isinstance(node, ast.If):
+            conditional.update(*(names_in(part, ast.Load) for part in node.body + node.orelse))
+        elif isinstance(node, (ast.IfExp, ast.BoolOp)):
+            conditional |= names_in(node, ast.Load)
+    return assigned & conditional

@@ -1,0 +1,61 @@
+"""The Python side of scanner.stet."""
+import ast
+import symtable
+import sys
+import warnings
+
+from cellscan.flow import CellWalker
+from stet import Usage
+
+# A long chain such as a + b + c is a deep tree, and the walk takes several calls for each level.
+sys.setrecursionlimit(20_000)
+
+# Warnings about an analyst's code, such as a doubtful escape in a string, aren't ours to print.
+warnings.simplefilter("ignore")
+
+
+def walk_cell(source):
+    """Returns what the cell does, and why it can't be parsed if it can't."""
+    walker = CellWalker()
+    try:
+        tree = ast.parse(source)
+        symtable.symtable(source, "cell", "exec")  # This finds mistakes of scope, which ast allows.
+        walker.visit(tree)
+    except SyntaxError as error:
+        return CellWalker(), f"line {error.lineno}: {error.msg}" if error.lineno else error.msg
+    except ValueError as error:
+        return CellWalker(), str(error)
+    except (RecursionError, MemoryError):
+        return CellWalker(), "it is nested too deeply"
+    return walker, None
+
+
+def add_reads_of_kept_values(walkers):
+    """A cell that only sometimes sets a name may hand on its earlier value to a cell below."""
+    read_below = set()
+    for walker in reversed(walkers):
+        for name in sorted(walker.changes & read_below):
+            walker.read(name, is_needed=False)
+        read_below -= walker.surely_set
+        read_below.update(walker.reads)
+
+
+def scan(sources: list[str]) -> list[Usage]:
+    walked = [walk_cell(source) for source in sources]
+    add_reads_of_kept_values([walker for walker, _ in walked])
+
+    usages, set_above = [], set()
+    for walker, syntax_error in walked:
+        reads = [name for name, is_needed in walker.reads.items() if is_needed or name in set_above]
+        usages.append(
+            Usage(
+                reads=reads,
+                defines=walker.defines,
+                changes=walker.changes,
+                deletes=walker.deletes,
+                syntax_error=syntax_error,
+            )
+        )
+        set_above |= walker.defines
+        set_above -= walker.deletes
+    return usages

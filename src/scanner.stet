@@ -1,0 +1,20 @@
+// Asks Python what each cell reads and changes. scanner.py answers the port.
+
+// What one cell does with the notebook's global names.
+pub data Usage {
+  // The names whose earlier value the cell may use when it runs.
+  reads: List<Text> = [],
+  // The names that it gives a value of their own. `x = x + 1` doesn't define x.
+  defines: Set<Text> = Set(),
+  // The names whose value it replaces, changes in place or deletes.
+  changes: Set<Text> = Set(),
+  // The names that it leaves deleted.
+  deletes: Set<Text> = Set(),
+  // Why Python can't parse the cell. Nothing else is known about it then.
+  syntax_error: Text? = none,
+}
+
+pub port Scanner {
+  // Takes the cells' sources in page order, and answers for each.
+  scan(sources: [Text]) readonly -> List<Usage>
+}

@@ -1,0 +1,85 @@
+// These tests call the real Python.
+
+// Scans the cells as one notebook, and returns what the last does.
+fn last_usage(sources: [Text]) -> Usage { Scanner.scan(sources)[sources.size - 1] }
+
+fn reads(sources: [Text]) -> Text { last_usage(sources).reads.join(" ") }
+fn defines(sources: [Text]) -> Text { last_usage(sources).defines.keys().sorted().join(" ") }
+fn changes(sources: [Text]) -> Text { last_usage(sources).changes.keys().sorted().join(" ") }
+
+test "a cell reads only what it hasn't set itself" {
+  expect reads(["area = 5\ntotal = area * rate"]) == "rate"
+  expect reads(["total = area * rate\narea = 5"]) == "area rate"
+  expect reads([`print(f"{total:{width}}")`]) == "total width"
+  expect reads(["رقبہ = گندم"]) == "گندم"
+  expect reads(["rows = await fetch()"]) == "fetch"
+}
+
+test "every kind of binding defines a name" {
+  expect defines(["a, (b, *c) = d = rows"]) == "a b c d"
+  expect defines(["import os.path, numpy as np\nfrom math import pi as p, e"]) == "e np os p"
+  expect defines(["def f(x): y = 1\nclass C: z = 1"]) == "C f"
+  expect defines(["with open(p) as f: pass\nfor i in r: pass\n(n := 1)"]) == "f i n"
+  expect defines(["match v:\n  case [a, *b]: pass\n  case \{1: c, **d}: pass"]) == "a b c d"
+  expect defines(["a: int = 1\nb: int"]) == "a"
+}
+
+test "an update changes a name without defining it" {
+  source: Text = each("n += 1", "n = n + 1", "n, _ = n + 1, 0", "for _ in (1, 2): n += 1")
+  usage = last_usage([source])
+  expect usage.reads == ["n"] and usage.changes.has("n") and not usage.defines.has("n")
+  expect defines(["n = 0\nn += 1"]) == "n"
+  expect defines(["n = apply(lambda n: n)"]) == "n"
+}
+
+test "the names of inner scopes aren't the notebook's" {
+  expect reads(["[x * k for x in xs if x]"]) == "xs k"
+  expect reads(["\{k: v for row in rows for k, v in row}"]) == "rows"
+  expect reads(["[x for x in x]"]) == "x"
+  expect changes(["[x for x in xs if (last := x)]"]) == "last"
+  expect reads(["class C(Base):\n  rate = rate\n  twice = rate * 2"]) == "Base rate"
+  expect changes(["try: pass\nexcept OSError as e: print(e)"]) == ""
+}
+
+test "a builtin is only read from a cell above that replaces it" {
+  expect reads(["display(sum(xs))"]) == "xs"
+  expect reads(["sum = 3", "print(sum)"]) == "sum"
+}
+
+test "a name that's set on only some paths may come from above" {
+  expect reads(["x = 0", "if a: x = 1\nprint(x)"]) == "a x"
+  expect reads(["if a: x = 1\nprint(x)"]) == "a"
+  expect reads(["x = 0", "if a: x = 1\nelse: x = 2\nprint(x)"]) == "a"
+  expect reads(["x = 0", "for x in xs: pass\nprint(x)"]) == "xs x"
+  expect reads(["x = 0", "for x in xs: print(x)"]) == "xs"
+  expect reads(["x = 0", "try: x = f()\nexcept OSError: pass\nprint(x)"]) == "f x"
+}
+
+test "a cell that may keep a value depends on it only if a cell below reads it" {
+  expect Scanner.scan(["x = 0", "if True: x = 1", "print(x)"])[1].reads == ["x"]
+  expect Scanner.scan(["x = 0", "if True: x = 1", "x = 2", "print(x)"])[1].reads.is_empty()
+}
+
+test "a cell may manage without a name" {
+  expect reads(["try: cache\nexcept NameError: cache = []"]) == ""
+  expect reads(["for x in xs:\n  if x: print(last)\n  last = x"]) == "xs"
+  expect reads(["for x in xs:\n  if x: total = total + x"]) == "xs total"
+  expect reads(["for x in xs:\n  if x > best: best = x"]) == "xs best"
+}
+
+test "a name is deleted unless that's conditional or undone" {
+  expect last_usage(["del a"])
+    == Usage { reads: ["a"], changes: Set.of(["a"]), deletes: Set.of(["a"]) }
+  expect last_usage(["del a\na = 1"]).deletes.is_empty()
+  expect last_usage(["if True: del a"]) == Usage { changes: Set.of(["a"]) }
+}
+
+test "a cell that can't be parsed says why" {
+  expect last_usage(["a = 1\nb = ("]) == Usage { syntax_error: "line 2: '(' was never closed" }
+  source: Text = each("def f(a, a): pass", "a\u{0}", "-".repeat(100_000) + "a")
+  expect last_usage([source]).syntax_error is not none
+}
+
+test "a long formula is followed to its end" {
+  expect reads(["first" + " + 1".repeat(2000)]) == "first"
+}
