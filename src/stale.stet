@@ -13,7 +13,7 @@ pub data Reason { supply: Supply, cause: Cause }
 
 // Whether the cell may have changed the name from run `first` to run `last`.
 fn changed_during(scanned: Scanned, name: Text, first: Int, last: Int) -> Bool {
-  scanned.cell.run is some(run) and first <= run <= last and scanned.usage.changes.has(name)
+  scanned.cell.run is some(run) and first <= run <= last and scanned.overwrites(name)
 }
 
 // Says why the value that the reader last saw isn't the one that its supplier last made.
