@@ -1,16 +1,24 @@
-// stale-cells NOTEBOOK
+// stale-cells [--list] NOTEBOOK
+//
+// Exits with 0 if nothing was found, 1 if something was, and 2 if the notebook wasn't checked.
 import cli
 import io
 import json
 import system
+import ./audit { Audit }
 import ./notebook { Cell }
+import ./report
+import ./scanner { Scanner }
+import ./supplies { Scanned }
 
 // Finds the stale results in a saved notebook, and the order in which to rerun its cells.
-data Options { notebook: cli.File }
+data Options {
+  notebook: cli.File,
+  list: Bool,  // print only the numbers of the cells to rerun
+}
 
 Options is cli.Cli { notebook as "NOTEBOOK" }
 
-// The notebook couldn't be checked.
 type Failure { message: Text }
 
 fn load(file: cli.File) -> List<Cell> {
@@ -26,12 +34,28 @@ fn load(file: cli.File) -> List<Cell> {
   }
 }
 
+fn scan(cells: [Cell]) -> List<Scanned> {
+  usages = Scanner.scan(cells.map(cell => cell.source))
+  List.filled_by(cells.size, at => Scanned { cell: cells[at], usage: usages[at] })
+}
+
+fn print_findings(found: Audit, only_list: Bool) {
+  output = if only_list { report.rerun_list(found) } else { report.full(found) }
+  io.write_stdout(output) catch e { fail Failure { message: "the output is incomplete: {e}" } }
+
+  warnings = report.warnings(found)
+  if only_list and not warnings.is_empty() { io.print_error(warnings.trim_end()) }
+}
+
+fn run(options: Options) -> u8 {
+  found = Audit.of(scan(load(options.notebook)))
+  print_findings(found, options.list)
+  if found.is_clean() { 0 } else { 1 }
+}
+
 fn main() -> u8 {
   options = cli.read<Options>("stale-cells") catch e { return cli.report(e) }
-  cells = load(options.notebook) catch failure {
-    return io.report(2, "stale-cells: {system.unquoted_line(failure.message)}")
+  run(options) catch failure {
+    io.report(2, "stale-cells: {system.unquoted_line(failure.message)}")
   }
-
-  Console.print(cells.size.with_noun("code cell", "code cells"))
-  0
 }

@@ -1,4 +1,4 @@
-// These tests run the real main on a simulated machine.
+// These tests run the real main on a simulated machine, with the real Python.
 import server/scenarios { CommandResult, run_command }
 
 fn expect_run(arguments: Str, saved: Str, expected: CommandResult) {
@@ -9,6 +9,98 @@ fn expect_run(arguments: Str, saved: Str, expected: CommandResult) {
 
 fn refusal(message: Str) -> CommandResult {
   CommandResult { exit_code: 2, stderr: "stale-cells: {message}\n" }
+}
+
+// A notebook with a cell for each run number and source.
+fn saved(rows: [(Int?, Str)]) -> Text {
+  cells = rows.map(((run, source)) => {
+    count = if run is some(number) { "{number}" } else { "null" }
+    `{"cell_type": "code", "execution_count": ` + "{count}, \"source\": {json.quote(source)}}"
+  })
+
+  `{"nbformat": 4, "cells": [` + cells.join(",") + "]}"
+}
+
+fn findings(report: Str) -> CommandResult { CommandResult { exit_code: 1, stdout: report + "\n" } }
+
+test "a notebook that's up to date has nothing to rerun" with scenarios {
+  fresh = saved([(1, "area = 5"), (2, "print(area)"), (none, "")])
+  expect_run("n.ipynb", fresh, CommandResult { stdout: "Nothing to rerun.\n" })
+}
+
+const edited = saved([(4, "area = 6"), (2, "total = area * 3"), (3, "\nprint(total)\npass")])
+
+test "stale results are explained, and listed to rerun" with scenarios {
+  expect_run("n.ipynb", edited, findings("""
+    Stale results:
+      cell 2 [2]  total = area * 3
+        needs area from cell 1 [4], which has run since
+      cell 3 [3]  print(total)
+        needs total from cell 2 [2], which is stale
+
+    Rerun in this order:
+      cell 2 [2]  total = area * 3
+      cell 3 [3]  print(total)
+    """))
+}
+
+test "--list prints only the cells' numbers" with scenarios {
+  expect_run("--list n.ipynb", edited, findings("2\n3"))
+}
+
+test "each other cause of staleness is explained" with scenarios {
+  rows: List<(Int?, Str)> = [
+    (none, "a = 1"),
+    (1, "a"),
+    (2, "b = 1"),
+    (2, "b"),
+    (3, "c = 1"),
+    (5, "c"),
+    (4, "c = 2"),
+  ]
+
+  expect_run(
+    "n.ipynb",
+    saved(rows),
+    findings("""
+      Stale results:
+        cell 2 [1]  a
+          needs a from cell 1 [ ], which hasn't run
+        cell 4 [2]  b
+          needs b from cell 3 [2], which has the same run number
+        cell 6 [5]  c
+          needs c from cell 5 [3], but cell 7 [4] changed it in between
+
+      Rerun in this order:
+        cell 1 [ ]  a = 1
+        cell 2 [1]  a
+        cell 4 [2]  b
+        cell 5 [3]  c = 1
+        cell 6 [5]  c
+      """),
+  )
+}
+
+test "a cell that can't be parsed is reported, with a safe and short excerpt" with scenarios {
+  broken = saved([(1, "# \u{1b}[2J" + "گ".repeat(40) + "\n(")])
+  warning = """
+    Not checked, because Python can't parse them:
+      cell 1 [1]  # \u{fffd}[2J{"گ".repeat(27)}...
+        line 2: '(' was never closed
+    """
+
+  expect_run("n.ipynb", broken, findings(warning + "\n\nNothing to rerun."))
+}
+
+test "with --list, what a rerun can't mend goes to standard error" with scenarios {
+  warning = """
+    Not checked, because Python can't parse them:
+      cell 1 [1]  (
+        line 1: '(' was never closed
+    """
+
+  expected = CommandResult { exit_code: 1, stderr: warning + "\n" }
+  expect_run("--list n.ipynb", saved([(1, "(")]), expected)
 }
 
 test "a missing file is refused" with scenarios {

@@ -1,0 +1,85 @@
+// Words an audit for the analyst.
+import printf
+import ./audit { Audit }
+import ./notebook { Cell }
+import ./stale { Reason }
+
+const max_excerpt_bytes = 60
+
+// The run number is shown as Jupyter shows it.
+fn label(cell: Cell) -> Text {
+  if cell.run is some(run) { "cell {cell.number} [{run}]" } else { "cell {cell.number} [ ]" }
+}
+
+// Jupyter doesn't show a cell's place on the page, so its first line helps to find it.
+fn heading(cell: Cell) -> Text {
+  line = (cell.source.trim_start().lines().first() else "").trim()
+  excerpt = line.first_bytes(max_excerpt_bytes)
+  "{label(cell)}  {excerpt}{if excerpt.size < line.size { "..." } else { "" }}"
+}
+
+fn why_stale(audit: Audit, reason: Reason) -> Text {
+  name = reason.supply.name
+  supplier = label(audit.cells[reason.supply.supplier].cell)
+  match reason.cause {
+    :ran_later => "needs {name} from {supplier}, which has run since"
+    :same_run => "needs {name} from {supplier}, which has the same run number"
+    :never_ran => "needs {name} from {supplier}, which hasn't run"
+    :overwritten(other) =>
+      "needs {name} from {supplier}, but {label(audit.cells[other].cell)} changed it in between"
+    :supplier_is_stale => "needs {name} from {supplier}, which is stale"
+  }
+}
+
+// Lists each cell that has remarks, with those below it. It's empty if there are none.
+fn section(title: Str, audit: Audit, remarks_on: fn(Size) -> List<Text>) -> List<Text> {
+  var lines = List<Text>()
+  for at, scanned in audit.cells {
+    remarks = remarks_on(at)
+    if remarks.is_empty() { continue }
+    lines.push("  {heading(scanned.cell)}")
+    for remark in remarks { lines.push("    {remark}") }
+  }
+
+  if not lines.is_empty() { lines.insert(0, title) }
+  lines
+}
+
+fn stale_section(audit: Audit) -> List<Text> {
+  section("Stale results:", audit, at => {
+    if audit.stale[at] is some(reason) { [why_stale(audit, reason)] } else { [] }
+  })
+}
+
+fn syntax_section(audit: Audit) -> List<Text> {
+  section("Not checked, because Python can't parse them:", audit, at => {
+    if audit.cells[at].usage.syntax_error is some(problem) { [problem] } else { [] }
+  })
+}
+
+fn rerun_section(audit: Audit) -> List<Text> {
+  if audit.rerun.is_empty() { return ["Nothing to rerun."] }
+  var lines: List<Text> = ["Rerun in this order:"]
+  for at in audit.rerun { lines.push("  {heading(audit.cells[at].cell)}") }
+  lines
+}
+
+// The lines quote a notebook, which mustn't be able to control the terminal.
+fn joined(sections: [List<Text>]) -> Text {
+  sections
+    .filter(lines => not lines.is_empty())
+    .map(lines => lines.map(line => printf.replace_control_chars(line) + "\n").join(""))
+    .join("\n")
+}
+
+pub fn full(audit: Audit) -> Text {
+  joined([stale_section(audit), syntax_section(audit), rerun_section(audit)])
+}
+
+// The numbers of the cells to rerun, one on each line.
+pub fn rerun_list(audit: Audit) -> Text {
+  audit.rerun.map(at => "{audit.cells[at].cell.number}\n").join("")
+}
+
+// The findings that a rerun can't mend.
+pub fn warnings(audit: Audit) -> Text { joined([syntax_section(audit)]) }
