@@ -4,7 +4,8 @@ import symtable
 import sys
 import warnings
 
-from cellscan.flow import CellWalker
+from cellscan.flow import BUILTINS, CellWalker
+from cellscan.functions import Holders
 from stet import Usage
 
 # A long chain such as a + b + c is a deep tree, and the walk takes several calls for each level.
@@ -14,20 +15,29 @@ sys.setrecursionlimit(20_000)
 warnings.simplefilter("ignore")
 
 
-def walk_cell(source):
+def walk_cell(source, holders):
     """Returns what the cell does, and why it can't be parsed if it can't."""
-    walker = CellWalker()
+    walker = CellWalker(holders)
     try:
         tree = ast.parse(source)
         symtable.symtable(source, "cell", "exec")  # This finds mistakes of scope, which ast allows.
         walker.visit(tree)
     except SyntaxError as error:
-        return CellWalker(), f"line {error.lineno}: {error.msg}" if error.lineno else error.msg
+        return CellWalker(holders), f"line {error.lineno}: {error.msg}" if error.lineno else error.msg
     except ValueError as error:
-        return CellWalker(), str(error)
+        return CellWalker(holders), str(error)
     except (RecursionError, MemoryError):
-        return CellWalker(), "it is nested too deeply"
+        return CellWalker(holders), "it is nested too deeply"
     return walker, None
+
+
+def walk_page(sources):
+    """Walks the page twice, since a cell may call a function that's only defined further down."""
+    survey = Holders()
+    for source in sources:
+        walk_cell(source, survey)
+    holders = Holders(entry for entry in survey.first_held.items() if entry[0] not in BUILTINS)
+    return [walk_cell(source, holders) for source in sources]
 
 
 def add_reads_of_kept_values(walkers):
@@ -41,7 +51,7 @@ def add_reads_of_kept_values(walkers):
 
 
 def scan(sources: list[str]) -> list[Usage]:
-    walked = [walk_cell(source) for source in sources]
+    walked = walk_page(sources)
     add_reads_of_kept_values([walker for walker, _ in walked])
 
     usages, set_above = [], set()

@@ -83,3 +83,55 @@ test "a cell that can't be parsed says why" {
 test "a long formula is followed to its end" {
   expect reads(["first" + " + 1".repeat(2000)]) == "first"
 }
+
+const scale: Text = "def scale(x, unit=base):\n  y = x * rate\n  return y"
+
+test "a function's globals are read by the cell that uses it" {
+  expect reads([scale]) == "base"
+  expect reads([scale, "scale(2)"]) == "scale rate"
+  expect reads([scale, "map(scale, xs)"]) == "scale rate xs"
+  expect reads([scale, "rate = 2\nscale(2)"]) == "scale"
+  expect reads([scale, "def scale(x): return x", "scale(2)"]) == "scale"
+  expect Scanner.scan(["scale(2)", scale])[0].reads == ["scale", "rate"]
+}
+
+test "calls are followed through other functions, aliases and recursion" {
+  expect reads([scale, "def f(n): return f(n - 1) + scale(n)", "f(2)"]) == "f scale rate"
+  holder: Text = each("g = scale", "g = \{1: [scale]}", "g = partial(scale, 1)", "g = lambda: rate")
+  expect reads([scale, holder, "g"]).ends_with("rate")
+  expect reads([scale, "y = scale(2)", "y"]) == "y"
+}
+
+test "a function's own names aren't the notebook's" {
+  expect reads(["def f(a):\n  b = 1\n  return lambda: a + b + c", "f(1)"]) == "f c"
+  expect reads(["def top(rows, n):\n  best = rows[:n]\n  return best", "top([], 1)"]) == "top"
+  expect reads(["[apply(lambda v: v * k * rate) for k in ks]"]) == "ks apply rate"
+  expect reads([scale, "[scale(1) for rate in rates]"]) == "rates scale rate"
+}
+
+test "a lambda is read at once unless a name keeps it" {
+  expect reads(["f = lambda x: x * rate"]) == ""
+  expect reads(["ys = apply(lambda x: x * rate)"]) == "apply rate"
+  expect reads(["ys = apply(lambda x: x * rate)", "ys"]) == "ys"
+}
+
+test "a function's assignments to globals belong to its caller" {
+  load: Text = "def load():\n  global rows, loads\n  rows = []\n  loads += 1\n  return rows"
+  expect changes([load]) == "load"
+  expect changes([load, "load()"]) == "loads rows"
+  expect defines([load, "load()"]) == "rows"
+  expect reads([load, "load()\nprint(rows)"]) == "load loads"
+}
+
+test "an object's methods read their globals where the object is used" {
+  model: Text = """
+    class Model:
+      def __init__(self): super().__init__(seed)
+      def predict(self): return rate
+    """
+
+  expect reads([model, "m = Model()"]) == "Model seed"
+  expect reads([model, "m = Model()", "m.predict()"]).ends_with("rate")
+  expect reads([model, "class Sub(Model): pass", "Sub().predict()"]).ends_with("rate")
+  expect reads([model, "m = Model()", "rate = 1", "score(m)"]).ends_with("rate")
+}

@@ -3,23 +3,18 @@ import ast
 import builtins
 from contextlib import contextmanager
 
+from .functions import Function
+from .syntax import carried_between_rounds, catches_name_error, names_in, stored_parts
+
 # `site` and IPython add these to Python's own.
 BUILTINS = set(dir(builtins)) | set(
     "exit quit help copyright credits license display get_ipython In Out _ __ ___ __builtins__".split()
 )
 
 
-def names_in(node, use=ast.expr_context):
-    names = (inner for inner in ast.walk(node) if isinstance(inner, ast.Name))
-    return {name.id for name in names if isinstance(name.ctx, use)}
-
-
-def catches_name_error(handler):
-    return handler.type is not None and "NameError" in names_in(handler.type)
-
-
 class CellWalker(ast.NodeVisitor):
-    def __init__(self):
+    def __init__(self, holders):
+        self.holders = holders
         # Each name whose earlier value may be used, in order of use, and whether the cell needs it.
         # One that isn't needed is an optional read: it only counts if a cell above sets the name.
         self.reads = {}
@@ -30,6 +25,8 @@ class CellWalker(ast.NodeVisitor):
         self.deletes = set()
         self.local_scopes = []  # the names of the enclosing classes, comprehensions and handlers
         self.class_members = None  # the one of those that assignments go to, in a class's body
+        self.methods = None  # the functions that the enclosing class has so far
+        self.stored_lambdas = {}  # the Function for each lambda that's assigned to a name
         self.is_conditional = False
         self.expects_name_error = False
 
@@ -43,17 +40,41 @@ class CellWalker(ast.NodeVisitor):
             is_needed = False
         self.reads[name] = is_needed or self.reads.get(name, False)
 
-    def bind(self, name, is_update=False):
+    def bind(self, name, is_update=False, functions=()):
         if self.class_members is not None:
             self.class_members.add(name)
+            self.methods.extend(functions)
         if self.is_local(name):
             return
+        self.holders.set(name, functions, may_keep_old=self.is_conditional or is_update)
         if not (is_update and self.reads.get(name)):
             self.defines.add(name)
         self.changes.add(name)
         self.surely_set.add(name)
         self.maybe_set.add(name)
         self.deletes.discard(name)
+
+    def call(self, functions, method=None):
+        """Counts what these functions use. Naming one is taken as calling it, as `map(f, xs)` does.
+
+        Any method of an object may get called, but only `method` and `__init__` are known to be.
+        """
+        known = self.holders.reached_from(
+            functions, lambda function: not function.is_method or function.name in (method, "__init__")
+        )
+        possible = self.holders.reached_from(functions, lambda _: True)
+        for function in possible:
+            self.changes |= function.assigns
+            self.defines |= function.defines
+            self.maybe_set |= function.defines
+        for group, is_needed in ((known, True), (possible, False)):
+            for function in group:
+                for name in function.reads:
+                    self.read(name, is_needed)
+
+    def function(self, node):
+        scopes = [scope for scope in self.local_scopes if scope is not self.class_members]
+        return Function(node, set().union(*scopes), is_method=self.class_members is not None)
 
     def visit_all(self, nodes):
         for node in nodes:
@@ -89,8 +110,13 @@ class CellWalker(ast.NodeVisitor):
             pass
         elif isinstance(node.ctx, ast.Load):
             self.read(node.id)
+            self.call(self.holders.get(node.id))
         else:
             self.delete(node.id)
+
+    def visit_Attribute(self, node):
+        self.visit(node.value)
+        self.call(self.holders.in_value(node.value), method=node.attr)
 
     def delete(self, name):
         # A conditional `del` is usually there to clear a name that may not exist.
@@ -99,22 +125,36 @@ class CellWalker(ast.NodeVisitor):
         if not self.is_conditional:
             self.deletes.add(name)
 
+    def visit_assigned(self, value):
+        for part in stored_parts(value):
+            if isinstance(part, ast.Lambda):
+                self.stored_lambdas[part] = (self.function(part),)
+        self.visit(value)
+
+    def functions_in(self, value):
+        return [
+            function
+            for part in stored_parts(value)
+            for function in self.stored_lambdas.get(part) or self.holders.in_value(part)
+        ]
+
     def assign(self, target, value):
         if isinstance(target, ast.Name):
-            self.bind(target.id, is_update=target.id in names_in(value))
+            self.bind(target.id, target.id in names_in(value), self.functions_in(value))
         elif isinstance(target, (ast.Tuple, ast.List)):
             for part in target.elts:
                 self.assign(part, value)
         else:
             self.visit(target)
+            self.call(self.functions_in(value))  # No name holds them, so they count here.
 
     def visit_Assign(self, node):
-        self.visit(node.value)
+        self.visit_assigned(node.value)
         for target in node.targets:
             self.assign(target, node.value)
 
     def visit_NamedExpr(self, node):
-        self.visit(node.value)
+        self.visit_assigned(node.value)
         self.assign(node.target, node.value)
 
     def visit_AnnAssign(self, node):
@@ -204,36 +244,20 @@ class CellWalker(ast.NodeVisitor):
 
     def visit_Lambda(self, node):
         self.visit(node.args)
+        if node not in self.stored_lambdas:
+            self.call([self.function(node)])
 
     def visit_FunctionDef(self, node):
         self.visit_all([*node.decorator_list, node.args, node.returns])
-        self.bind(node.name)
+        wrappers = [f for each in node.decorator_list for f in self.holders.in_value(each)]
+        self.bind(node.name, functions=[self.function(node), *wrappers])
 
     visit_AsyncFunctionDef = visit_FunctionDef
 
     def visit_ClassDef(self, node):
         self.visit_all([*node.decorator_list, *node.bases, *node.keywords])
-        with self.local_scope(["__module__", "__qualname__"]):
+        methods = [method for base in node.bases for method in self.holders.in_value(base)]
+        with self.local_scope(["__module__", "__qualname__"]), self.setting("methods", methods):
             with self.setting("class_members", self.local_scopes[-1]):
                 self.visit_all(node.body)
-        self.bind(node.name)
-
-
-def carried_between_rounds(body):
-    """The names that a loop may set in one round and use in the next, as in `if i: use(last)`."""
-    nodes = [node for statement in body for node in ast.walk(statement)]
-    assigned = set()
-    for node in nodes:
-        if isinstance(node, ast.Assign):
-            for target in node.targets:
-                if not isinstance(target, (ast.Attribute, ast.Subscript)):
-                    assigned |= names_in(target) - names_in(node.value)
-
-    # The first round can only get past a name that's unset if it's used under a condition.
-    conditional = set()
-    for node in nodes:
-        if isinstance(node, ast.If):
-            conditional.update(*(names_in(part, ast.Load) for part in node.body + node.orelse))
-        elif isinstance(node, (ast.IfExp, ast.BoolOp)):
-            conditional |= names_in(node, ast.Load)
-    return assigned & conditional
+        self.bind(node.name, functions=methods)

@@ -1,0 +1,74 @@
+"""A function looks up global names when it's called, so they count for the cell that uses it."""
+import ast
+import symtable
+
+from .syntax import called_name, only_updated
+
+
+def global_symbols(table):
+    for symbol in table.get_symbols():
+        # Python 3.11 takes a function named `top` for the module, and calls its locals global.
+        if symbol.is_declared_global() or (symbol.is_global() and not symbol.is_local()):
+            yield symbol
+    for inner in table.get_children():
+        yield from global_symbols(inner)
+
+
+class Function:
+    """A `def` or a lambda that isn't inside another, with the global names that it uses."""
+
+    def __init__(self, node, enclosing_names, is_method):
+        self.node = node
+        self.name = getattr(node, "name", None)
+        self.is_method = is_method
+
+        # The function is compiled alone, since a cell's tables can't be matched to its nodes.
+        top = symtable.symtable(ast.unparse(node), "function", "exec")
+        symbols = [
+            symbol
+            for table in top.get_children()
+            for symbol in global_symbols(table)
+            if symbol.get_name() not in enclosing_names and symbol.get_name() != "__class__"
+        ]
+        self.assigns = {s.get_name() for s in symbols if s.is_assigned() or s.is_imported()}
+        updated = self.assigns & only_updated(node)
+        self.defines = self.assigns - updated
+        self.reads = sorted({s.get_name() for s in symbols if s.is_referenced()} | updated)
+
+
+class Holders:
+    """Which of the notebook's own functions each name holds, at one point on the page."""
+
+    def __init__(self, assumed=()):
+        self.held = dict(assumed)
+        self.first_held = {}
+
+    def get(self, name):
+        return self.held.get(name, ())
+
+    def set(self, name, functions, may_keep_old):
+        kept = self.get(name) if may_keep_old else ()
+        self.held[name] = tuple(dict.fromkeys((*kept, *functions)))
+        if functions:
+            self.first_held.setdefault(name, self.held[name])
+
+    def in_value(self, value):
+        """The functions that an assigned value keeps for later, apart from its own lambdas."""
+        if isinstance(value, ast.Name):
+            return self.get(value.id)
+        if isinstance(value, ast.Call):
+            if called_name(value) == "partial" and value.args:
+                return self.in_value(value.args[0])
+            return tuple(function for function in self.in_value(value.func) if function.is_method)
+        return ()
+
+    def reached_from(self, functions, follows):
+        """Those of these functions, and of all that they may call, that `follows` accepts."""
+        reached, waiting = {}, list(functions)
+        while waiting:
+            function = waiting.pop()
+            if function not in reached and follows(function):
+                reached[function] = None
+                for name in function.reads:
+                    waiting.extend(self.get(name))
+        return list(reached)

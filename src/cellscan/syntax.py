@@ -1,0 +1,63 @@
+"""Questions about a piece of syntax that need nothing else from the notebook."""
+import ast
+from collections import Counter
+
+
+def name_uses(node, use=ast.expr_context):
+    names = (inner for inner in ast.walk(node) if isinstance(inner, ast.Name))
+    return [name.id for name in names if isinstance(name.ctx, use)]
+
+
+def names_in(node, use=ast.expr_context):
+    return set(name_uses(node, use))
+
+
+def called_name(call):
+    """`f` for both f(x) and a.b.f(x), and None for anything else."""
+    return getattr(call.func, "id", None) or getattr(call.func, "attr", None)
+
+
+def catches_name_error(handler):
+    return handler.type is not None and "NameError" in names_in(handler.type)
+
+
+def only_updated(function):
+    """The names that a function only ever sets from their own value, as `n += 1` does."""
+    updates = Counter()
+    for node in ast.walk(function):
+        if isinstance(node, ast.AugAssign):
+            updates.update(names_in(node.target, ast.Store))
+        elif isinstance(node, ast.Assign):
+            for target in node.targets:
+                updates.update(names_in(target, ast.Store) & names_in(node.value))
+    stores = Counter(name_uses(function, ast.Store))
+    return {name for name in updates if updates[name] == stores[name]}
+
+
+def carried_between_rounds(body):
+    """The names that a loop may set in one round and use in the next, as in `if i: use(last)`."""
+    nodes = [node for statement in body for node in ast.walk(statement)]
+    assigned = set()
+    for node in nodes:
+        if isinstance(node, ast.Assign):
+            for target in node.targets:
+                if not isinstance(target, (ast.Attribute, ast.Subscript)):
+                    assigned |= names_in(target) - names_in(node.value)
+
+    # The first round can only get past a name that's unset if it's used under a condition.
+    conditional = set()
+    for node in nodes:
+        if isinstance(node, ast.If):
+            conditional.update(*(names_in(part, ast.Load) for part in node.body + node.orelse))
+        elif isinstance(node, (ast.IfExp, ast.BoolOp)):
+            conditional |= names_in(node, ast.Load)
+    return assigned & conditional
+
+
+def stored_parts(value):
+    """The values inside a literal list, tuple, set or dict, or else the value itself."""
+    if isinstance(value, (ast.List, ast.Tuple, ast.Set)):
+        return [part for item in value.elts for part in stored_parts(item)]
+    if isinstance(value, ast.Dict):
+        return [part for item in value.values for part in stored_parts(item)]
+    return [value]
