@@ -1,18 +1,26 @@
 // Puts together all that's found about a notebook.
+import ./missing { Missing }
 import ./rerun
 import ./stale { Reason }
 import ./supplies { Linked, Scanned }
 
 // The other fields name a cell by its position in `cells`.
-pub data Audit { cells: List<Scanned>, stale: List<Reason?>, rerun: List<Size> }
+pub data Audit {
+  cells: List<Scanned>,
+  stale: List<Reason?>,
+  missing: List<List<Missing>>,
+  rerun: List<Size>,
+}
 
 pub fn Audit.of(page: [Scanned]) -> Audit {
   linked = Linked.new(copy page)
   reasons = stale.find(linked)
   plan = rerun.plan(linked, reasons.map(reason => reason is not none))
-  Audit { cells: linked.cells, stale: reasons, rerun: plan }
+  Audit { cells: linked.cells, stale: reasons, missing: missing.find(linked), rerun: plan }
 }
 
 pub fn Audit.is_clean(self) -> Bool {
-  @rerun.is_empty() and @cells.all(scanned => scanned.usage.syntax_error is none)
+  @rerun.is_empty()
+    and @missing.all(names => names.is_empty())
+    and @cells.all(scanned => scanned.usage.syntax_error is none)
 }

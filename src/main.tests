@@ -81,6 +81,32 @@ test "each other cause of staleness is explained" with scenarios {
   )
 }
 
+test "missing definitions are reported though nothing is stale" with scenarios {
+  rows: List<(Int?, Str)> = [
+    (1, "df = df.dropna()"),
+    (2, "print(n); n = 1"),
+    (3, "del n"),
+    (none, "def f(): return typo\nn"),
+  ]
+
+  expect_run(
+    "n.ipynb",
+    saved(rows),
+    findings("""
+      Missing definitions:
+        cell 1 [1]  df = df.dropna()
+          df is defined nowhere
+        cell 2 [2]  print(n); n = 1
+          n is used before this cell defines it
+        cell 4 [ ]  def f(): return typo
+          typo is defined nowhere
+          n is deleted by cell 3 [3]
+
+      Nothing to rerun.
+      """),
+  )
+}
+
 test "a cell that can't be parsed is reported, with a safe and short excerpt" with scenarios {
   broken = saved([(1, "# \u{1b}[2J" + "گ".repeat(40) + "\n(")])
   warning = """
@@ -94,13 +120,17 @@ test "a cell that can't be parsed is reported, with a safe and short excerpt" wi
 
 test "with --list, what a rerun can't mend goes to standard error" with scenarios {
   warning = """
+    Missing definitions:
+      cell 2 [2]  x
+        x is defined nowhere
+
     Not checked, because Python can't parse them:
       cell 1 [1]  (
         line 1: '(' was never closed
     """
 
   expected = CommandResult { exit_code: 1, stderr: warning + "\n" }
-  expect_run("--list n.ipynb", saved([(1, "(")]), expected)
+  expect_run("--list n.ipynb", saved([(1, "("), (2, "x")]), expected)
 }
 
 test "a missing file is refused" with scenarios {

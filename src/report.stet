@@ -1,6 +1,7 @@
 // Words an audit for the analyst.
 import printf
 import ./audit { Audit }
+import ./missing { Missing }
 import ./notebook { Cell }
 import ./stale { Reason }
 
@@ -31,6 +32,16 @@ fn why_stale(audit: Audit, reason: Reason) -> Text {
   }
 }
 
+fn why_missing(audit: Audit, reader: Size, missing: Missing) -> Text {
+  name = missing.name
+  match missing.gap {
+    :nowhere => "{name} is defined nowhere"
+    :too_late(definer) if definer == reader => "{name} is used before this cell defines it"
+    :too_late(definer) => "{name} isn't defined until {label(audit.cells[definer].cell)}"
+    :deleted(deleter) => "{name} is deleted by {label(audit.cells[deleter].cell)}"
+  }
+}
+
 // Lists each cell that has remarks, with those below it. It's empty if there are none.
 fn section(title: Str, audit: Audit, remarks_on: fn(Size) -> List<Text>) -> List<Text> {
   var lines = List<Text>()
@@ -48,6 +59,12 @@ fn section(title: Str, audit: Audit, remarks_on: fn(Size) -> List<Text>) -> List
 fn stale_section(audit: Audit) -> List<Text> {
   section("Stale results:", audit, at => {
     if audit.stale[at] is some(reason) { [why_stale(audit, reason)] } else { [] }
+  })
+}
+
+fn missing_section(audit: Audit) -> List<Text> {
+  section("Missing definitions:", audit, at => {
+    audit.missing[at].map(missing => why_missing(audit, at, missing))
   })
 }
 
@@ -73,7 +90,12 @@ fn joined(sections: [List<Text>]) -> Text {
 }
 
 pub fn full(audit: Audit) -> Text {
-  joined([stale_section(audit), syntax_section(audit), rerun_section(audit)])
+  joined([
+    stale_section(audit),
+    missing_section(audit),
+    syntax_section(audit),
+    rerun_section(audit),
+  ])
 }
 
 // The numbers of the cells to rerun, one on each line.
@@ -82,4 +104,4 @@ pub fn rerun_list(audit: Audit) -> Text {
 }
 
 // The findings that a rerun can't mend.
-pub fn warnings(audit: Audit) -> Text { joined([syntax_section(audit)]) }
+pub fn warnings(audit: Audit) -> Text { joined([missing_section(audit), syntax_section(audit)]) }

@@ -57,9 +57,11 @@ def scan(sources: list[str]) -> list[Usage]:
     usages, set_above = [], set()
     for walker, syntax_error in walked:
         reads = [name for name, is_needed in walker.reads.items() if is_needed or name in set_above]
+        mentions = (walker.mentions | walker.reads.keys()) - set(reads) - walker.defines - BUILTINS
         usages.append(
             Usage(
                 reads=reads,
+                mentions=sorted(mentions),
                 defines=walker.defines,
                 changes=walker.changes,
                 deletes=walker.deletes,

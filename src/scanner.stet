@@ -4,6 +4,8 @@
 pub data Usage {
   // The names whose earlier value the cell may use when it runs.
   reads: List<Text> = [],
+  // The other names that it refers to, such as the globals of a function that it doesn't call.
+  mentions: List<Text> = [],
   // The names that it gives a value of their own. `x = x + 1` doesn't define x.
   defines: Set<Text> = Set(),
   // The names whose value it replaces, changes in place or deletes.

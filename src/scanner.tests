@@ -71,7 +71,7 @@ test "a name is deleted unless that's conditional or undone" {
   expect last_usage(["del a"])
     == Usage { reads: ["a"], changes: Set.of(["a"]), deletes: Set.of(["a"]) }
   expect last_usage(["del a\na = 1"]).deletes.is_empty()
-  expect last_usage(["if True: del a"]) == Usage { changes: Set.of(["a"]) }
+  expect last_usage(["if True: del a"]) == Usage { mentions: ["a"], changes: Set.of(["a"]) }
 }
 
 test "a cell that can't be parsed says why" {
@@ -134,4 +134,11 @@ test "an object's methods read their globals where the object is used" {
   expect reads([model, "m = Model()", "m.predict()"]).ends_with("rate")
   expect reads([model, "class Sub(Model): pass", "Sub().predict()"]).ends_with("rate")
   expect reads([model, "m = Model()", "rate = 1", "score(m)"]).ends_with("rate")
+}
+
+test "a name is mentioned even where the cell doesn't read it" {
+  expect last_usage(["def f(x): return len(x) * rate + f(typo)"]).mentions == ["rate", "typo"]
+  expect last_usage(["class C:\n  def f(self): return rate"]).mentions == ["rate"]
+  expect last_usage(["try: print(x)\nexcept NameError: pass"]).mentions == ["x"]
+  expect last_usage(["def f():\n  global n\n  n += 1"]).mentions == ["n"]
 }

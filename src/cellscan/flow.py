@@ -18,6 +18,7 @@ class CellWalker(ast.NodeVisitor):
         # Each name whose earlier value may be used, in order of use, and whether the cell needs it.
         # One that isn't needed is an optional read: it only counts if a cell above sets the name.
         self.reads = {}
+        self.mentions = set()  # what its functions refer to, whether or not they're called
         self.defines = set()
         self.changes = set()
         self.surely_set = set()  # set on every path to this point
@@ -74,7 +75,9 @@ class CellWalker(ast.NodeVisitor):
 
     def function(self, node):
         scopes = [scope for scope in self.local_scopes if scope is not self.class_members]
-        return Function(node, set().union(*scopes), is_method=self.class_members is not None)
+        function = Function(node, set().union(*scopes), is_method=self.class_members is not None)
+        self.mentions.update(function.reads)
+        return function
 
     def visit_all(self, nodes):
         for node in nodes:
