@@ -1,10 +1,11 @@
 // Puts together all that's found about a notebook.
 import ./missing { Missing }
+import ./order
 import ./rerun
 import ./stale { Reason }
 import ./supplies { Linked, Scanned }
 
-// The other fields name a cell by its position in `cells`.
+// `cells` is in the order of a clean run, and the other fields name a cell by its position there.
 pub data Audit {
   cells: List<Scanned>,
   stale: List<Reason?>,
@@ -13,7 +14,7 @@ pub data Audit {
 }
 
 pub fn Audit.of(page: [Scanned]) -> Audit {
-  linked = Linked.new(copy page)
+  linked = Linked.new(order.clean_run(page))
   reasons = stale.find(linked)
   plan = rerun.plan(linked, reasons.map(reason => reason is not none))
   Audit { cells: linked.cells, stale: reasons, missing: missing.find(linked), rerun: plan }

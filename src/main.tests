@@ -107,6 +107,48 @@ test "missing definitions are reported though nothing is stale" with scenarios {
   )
 }
 
+test "a supplier further down is rerun first" with scenarios {
+  rows: List<(Int?, Str)> = [(3, "print(total)"), (4, "area = 6"), (2, "total = area * 3")]
+  expect_run(
+    "n.ipynb",
+    saved(rows),
+    findings("""
+      Stale results:
+        cell 1 [3]  print(total)
+          needs total from cell 3 [2], which is stale
+        cell 3 [2]  total = area * 3
+          needs area from cell 2 [4], which has run since
+
+      Missing definitions:
+        cell 1 [3]  print(total)
+          total is only defined further down, in cell 3 [2]
+
+      Rerun in this order:
+        cell 3 [2]  total = area * 3
+        cell 1 [3]  print(total)
+      """),
+  )
+}
+
+test "cells that need each other are reported" with scenarios {
+  expect_run(
+    "n.ipynb",
+    saved([(2, "a = b"), (1, "b = a")]),
+    findings("""
+      Stale results:
+        cell 2 [1]  b = a
+          needs a from cell 1 [2], which has run since
+
+      Missing definitions:
+        cell 1 [2]  a = b
+          b isn't defined until cell 2 [1], which depends on this cell
+
+      Rerun in this order:
+        cell 2 [1]  b = a
+      """),
+  )
+}
+
 test "a cell that can't be parsed is reported, with a safe and short excerpt" with scenarios {
   broken = saved([(1, "# \u{1b}[2J" + "گ".repeat(40) + "\n(")])
   warning = """

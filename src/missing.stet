@@ -1,26 +1,24 @@
-// Finds the names that a clean run wouldn't have when a cell asks for them.
-import ./supplies { Linked, Scanned }
+// Finds the names that a run from the top of the page wouldn't have when a cell asks for them.
+import ./supplies { Linked, Scanned, first_definers }
 
 // Each position is that of the cell that defines or deletes the name.
 pub type Gap =
   | nowhere
+  | below(Size)     // It's only defined further down the page.
   | too_late(Size)  // It's only defined in this cell after its use, or by one that needs this cell.
   | deleted(Size)
 
 pub data Missing { name: Text, gap: Gap }
 
-fn first_definers(cells: [Scanned]) -> Map<Text, Size> {
-  var definers = Map<Text, Size>()
-  for at, scanned in cells {
-    for name in scanned.usage.defines { _ = definers.get_or_insert(name, at) }
-  }
-
-  definers
+fn is_defined_above(cells: [Scanned], number: Int, name: Text) -> Bool {
+  cells.any(other => other.cell.number < number and other.usage.defines.has(name))
 }
 
 // Says what's wrong with a name that the reader needs, and that's first defined at `definer`.
 fn misplacement(linked: Linked, reader: Size, name: Text, definer: Size) -> Gap? {
   if definer >= reader { return :too_late(definer) }
+  number = linked.cells[reader].cell.number
+  if not is_defined_above(linked.cells, number, name) { return :below(definer) }
   supply = try linked.supplies[reader].first_where(each => each.name == name)
   if linked.cells[supply.supplier].usage.deletes.has(name) { return :deleted(supply.supplier) }
   none

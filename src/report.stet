@@ -37,18 +37,22 @@ fn why_missing(audit: Audit, reader: Size, missing: Missing) -> Text {
   match missing.gap {
     :nowhere => "{name} is defined nowhere"
     :too_late(definer) if definer == reader => "{name} is used before this cell defines it"
-    :too_late(definer) => "{name} isn't defined until {label(audit.cells[definer].cell)}"
+    :too_late(definer) =>
+      "{name} isn't defined until {label(audit.cells[definer].cell)}, which depends on this cell"
+    :below(definer) => "{name} is only defined further down, in {label(audit.cells[definer].cell)}"
     :deleted(deleter) => "{name} is deleted by {label(audit.cells[deleter].cell)}"
   }
 }
 
 // Lists each cell that has remarks, with those below it. It's empty if there are none.
 fn section(title: Str, audit: Audit, remarks_on: fn(Size) -> List<Text>) -> List<Text> {
+  page_order =
+    List.filled_by(audit.cells.size, at => at).sorted_by(at => audit.cells[at].cell.number)
   var lines = List<Text>()
-  for at, scanned in audit.cells {
+  for at in page_order {
     remarks = remarks_on(at)
     if remarks.is_empty() { continue }
-    lines.push("  {heading(scanned.cell)}")
+    lines.push("  {heading(audit.cells[at].cell)}")
     for remark in remarks { lines.push("    {remark}") }
   }
 

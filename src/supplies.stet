@@ -56,3 +56,13 @@ fn supplies_of(reads: [Text], last_changer: Map<Text, Size>) -> List<Supply> {
 
   supplies
 }
+
+// The position of the first cell that defines each name.
+pub fn first_definers(cells: [Scanned]) -> Map<Text, Size> {
+  var definers = Map<Text, Size>()
+  for at, scanned in cells {
+    for name in scanned.usage.defines { _ = definers.get_or_insert(name, at) }
+  }
+
+  definers
+}

@@ -1,0 +1,83 @@
+// Finds the order of a clean run. That's the order of the page, except that a cell waits for a
+// name that's only defined further down, and so do the cells that depend on it.
+import graph
+import ./supplies { Scanned, first_definers }
+
+// The cells that one cell should come after, by their positions on the page.
+data Waits {
+  // Its suppliers above it.
+  above: List<Int> = [],
+  // The cells below it that first define a name that it reads.
+  below: List<Int> = [],
+  // The cells above it that read or set a value that it replaces. These give way to the others.
+  users: List<Int> = [],
+}
+
+// What has happened to a name since it was last changed.
+data History { changer: Int, readers: List<Int> = [] }
+
+fn find_waits(page: [Scanned]) -> List<Waits> {
+  definers = first_definers(page)
+  var found = List<Waits>(), histories = Map<Text, History>()
+  for at, scanned in page {
+    var waits = Waits {}
+    for name in scanned.usage.reads {
+      if definers.get(name) is some(definer) and definer > at { waits.below.push(definer) }
+      if edit histories.get(name) is some(history) {
+        waits.above.push(history.changer)
+        history.readers.push(at)
+      }
+    }
+
+    for name in scanned.usage.changes {
+      // A name's first definition replaces nothing. The cells above that use it are waiting for it.
+      if histories.get(name) is some(history) and definers.get(name) != at {
+        waits.users.push(history.changer)
+        waits.users.extend(history.readers.filter(reader => reader != at))
+      }
+
+      histories[name] = History { changer: at }
+    }
+
+    found.push(waits)
+  }
+
+  found
+}
+
+// Cells that need each other can't all come first, so they keep the order of the page.
+fn drop_circular_waits(edit all_waits: [Waits]) {
+  needs = graph.Graph.of_lists(all_waits.map(waits => waits.above + waits.below))
+  circles = needs.strongly_connected_components().labels
+  for at, edit waits in all_waits { waits.below.retain(other => circles[other] != circles[at]) }
+}
+
+fn Waits.is_supplied(self, is_placed: [Bool]) -> Bool {
+  @above.all(other => is_placed[other]) and @below.all(other => is_placed[other])
+}
+
+fn Waits.is_over(self, is_placed: [Bool]) -> Bool {
+  @is_supplied(is_placed) and @users.all(other => is_placed[other])
+}
+
+// Returns the index in `waiting` of the cell to run next.
+fn next_to_run(waiting: [Int], all_waits: [Waits], is_placed: [Bool]) -> Int {
+  waiting.find_where(at => all_waits[at].is_over(is_placed))
+    else waiting.find_where(at => all_waits[at].is_supplied(is_placed))
+    else panic("the circular waits were dropped, so some cell has its suppliers")
+}
+
+pub fn clean_run(page: [Scanned]) -> List<Scanned> {
+  var all_waits = find_waits(page)
+  drop_circular_waits(edit all_waits)
+
+  var waiting = List.filled_by(page.size, at => at), placed = List<Int>()
+  var is_placed = List.filled(page.size, false)
+  while not waiting.is_empty() {
+    at = waiting.remove(next_to_run(waiting, all_waits, is_placed))
+    is_placed[at] = true
+    placed.push(at)
+  }
+
+  placed.map(at => page[at])
+}

@@ -1,0 +1,39 @@
+import ./samples { page }
+
+fn numbers(lines: [Str]) -> List<Int> {
+  var rows = List<(Int?, Str)>()
+  for line in lines { rows.push((none, line)) }
+  clean_run(page(rows)).map(scanned => scanned.cell.number)
+}
+
+test "the page's order is kept when names are defined before their use" {
+  expect numbers(["a =", "b = a x", "a = a b", "= a"]) == [1, 2, 3, 4]
+  expect numbers([]).is_empty()
+}
+
+test "a cell waits for a definition below it, with its dependents" {
+  expect numbers(["b = a", "= b", "c =", "a =", "= a"]) == [3, 4, 1, 2, 5]
+  expect numbers(["a = a", "= a", "a ="]) == [3, 1, 2]
+}
+
+test "a value that a waiting cell needs isn't replaced meanwhile" {
+  expect numbers(["df =", "= df rate", "df =", "= df", "rate ="]) == [1, 5, 2, 3, 4]
+}
+
+test "a definition comes first even if it replaces a value" {
+  expect numbers(["df i = np", "i = df", "np i ="]) == [3, 1, 2]
+}
+
+test "cells that need each other keep their order, and others wait for them" {
+  expect numbers(["= b", "a = b", "b = a"]) == [2, 3, 1]
+}
+
+type Name = a | b | c | d | e
+
+test "any page is ordered with each cell once" (drawn: List<(Name, Name?, Name?)>) {
+  lines = drawn.map(((set, first, second)) => {
+    "{set.name} = {first?.name else ""} {second?.name else ""}"
+  })
+
+  expect numbers(lines.map(line => line[..])).sorted() == List.filled_by(drawn.size, at => at + 1)
+}
