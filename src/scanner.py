@@ -5,7 +5,7 @@ import sys
 import warnings
 
 from cellscan.flow import BUILTINS, CellWalker
-from cellscan.functions import Holders
+from cellscan.page import Page
 from stet import Usage
 
 # A long chain such as a + b + c is a deep tree, and the walk takes several calls for each level.
@@ -15,29 +15,30 @@ sys.setrecursionlimit(20_000)
 warnings.simplefilter("ignore")
 
 
-def walk_cell(source, holders):
+def walk_cell(source, page):
     """Returns what the cell does, and why it can't be parsed if it can't."""
-    walker = CellWalker(holders)
+    walker = CellWalker(page)
     try:
         tree = ast.parse(source)
         symtable.symtable(source, "cell", "exec")  # This finds mistakes of scope, which ast allows.
         walker.visit(tree)
     except SyntaxError as error:
-        return CellWalker(holders), f"line {error.lineno}: {error.msg}" if error.lineno else error.msg
+        return CellWalker(page), f"line {error.lineno}: {error.msg}" if error.lineno else error.msg
     except ValueError as error:
-        return CellWalker(holders), str(error)
+        return CellWalker(page), str(error)
     except (RecursionError, MemoryError):
-        return CellWalker(holders), "it is nested too deeply"
+        return CellWalker(page), "it is nested too deeply"
     return walker, None
 
 
 def walk_page(sources):
-    """Walks the page twice, since a cell may call a function that's only defined further down."""
-    survey = Holders()
+    """Walks the page twice, since a cell may use a function or an import from further down."""
+    survey = Page()
     for source in sources:
         walk_cell(source, survey)
-    holders = Holders(entry for entry in survey.first_held.items() if entry[0] not in BUILTINS)
-    return [walk_cell(source, holders) for source in sources]
+    functions = [entry for entry in survey.holders.first_held.items() if entry[0] not in BUILTINS]
+    page = Page(functions, survey.imports)
+    return [walk_cell(source, page) for source in sources]
 
 
 def add_reads_of_kept_values(walkers):

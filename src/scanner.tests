@@ -142,3 +142,50 @@ test "a name is mentioned even where the cell doesn't read it" {
   expect last_usage(["try: print(x)\nexcept NameError: pass"]).mentions == ["x"]
   expect last_usage(["def f():\n  global n\n  n += 1"]).mentions == ["n"]
 }
+
+test "a value can be changed in place" {
+  source: Text = each(
+    `df["kg"] = 0`,
+    `df.loc[0, "kg"] *= 40`,
+    `del df["kg"]`,
+    "df.columns = []",
+    "df.kg.fillna(0, inplace=True)",
+    "df.get(1).append(2)",
+    "last = df.pop()",
+    "df.add(1)",
+    "np.random.shuffle(df)",
+    "np.sqrt(1, out=df)",
+  )
+
+  usage = last_usage(["import numpy as np", source])
+  expect usage.reads.has("df") and usage.changes.difference(usage.defines) == Set.of(["df"])
+}
+
+test "calls that make a new value change nothing" {
+  source: Text = each(
+    "df.dropna()",
+    "df.dropna(inplace=False)",
+    "df.copy().sort()",
+    "print(df.add(1))",
+    "np.append(df, 1)",
+    "print(stats.norm.fit(df))",
+    "[row.sort() for row in df.tolist()]",
+  )
+
+  expect changes(["import numpy as np\nfrom scipy import stats", source]) == ""
+}
+
+test "a change reaches the other names of the same value" {
+  expect changes(["a = []\nb = a", "b.append(1)"]) == "a b"
+  expect changes(["a = []\nb = a", "a.append(1)"]) == "a b"
+  expect changes(["a = []\nb = a", "a = []", "b.append(1)"]) == "b"
+  expect changes(["a = []\nb = a.copy()", "b.append(1)"]) == "b"
+}
+
+test "a change to a loop's item changes what the loop is over" {
+  expect changes(["for df in (a, b): df.dropna(inplace=True)"]) == "a b df"
+  expect changes(["for k, row in rows.items(): row[k] = 0"]) == "k row rows"
+  expect changes(["[row.sort() for row in rows]"]) == "rows"
+  expect changes(["for row in a: pass", "for row in b: row.sort()"]) == "b row"
+  expect changes(["for row in rows: pass", "rows.sort()"]) == "rows"
+}

@@ -4,6 +4,8 @@ import builtins
 from contextlib import contextmanager
 
 from .functions import Function
+from .in_place import changed_by_library, containers, root_name
+from .page import Origin
 from .syntax import carried_between_rounds, catches_name_error, names_in, stored_parts
 
 # `site` and IPython add these to Python's own.
@@ -12,9 +14,16 @@ BUILTINS = set(dir(builtins)) | set(
 )
 
 
+class NextItem(ast.AST):
+    """The step that starts each round of a `for`."""
+
+    _fields = ("target", "iter")
+
+
 class CellWalker(ast.NodeVisitor):
-    def __init__(self, holders):
-        self.holders = holders
+    def __init__(self, page):
+        self.page = page
+        self.holders = page.holders
         # Each name whose earlier value may be used, in order of use, and whether the cell needs it.
         # One that isn't needed is an optional read: it only counts if a cell above sets the name.
         self.reads = {}
@@ -28,11 +37,15 @@ class CellWalker(ast.NodeVisitor):
         self.class_members = None  # the one of those that assignments go to, in a class's body
         self.methods = None  # the functions that the enclosing class has so far
         self.stored_lambdas = {}  # the Function for each lambda that's assigned to a name
+        self.item_sources = {}  # the names that each comprehension's variable ranges over
         self.is_conditional = False
         self.expects_name_error = False
 
     def is_local(self, name):
         return any(name in scope for scope in self.local_scopes)
+
+    def is_global_name(self, node):
+        return isinstance(node, ast.Name) and not self.is_local(node.id)
 
     def read(self, name, is_needed=True):
         if name in self.surely_set:
@@ -47,6 +60,7 @@ class CellWalker(ast.NodeVisitor):
             self.methods.extend(functions)
         if self.is_local(name):
             return
+        self.page.forget(name)
         self.holders.set(name, functions, may_keep_old=self.is_conditional or is_update)
         if not (is_update and self.reads.get(name)):
             self.defines.add(name)
@@ -54,6 +68,18 @@ class CellWalker(ast.NodeVisitor):
         self.surely_set.add(name)
         self.maybe_set.add(name)
         self.deletes.discard(name)
+
+    def change_in_place(self, place):
+        root = root_name(place)
+        names = self.item_sources.get(root, ()) if self.is_local(root) else {root} - {None}
+        for name in sorted(names):
+            if not self.is_local(name):
+                self.change_global(name)
+
+    def change_global(self, name, is_needed=True):
+        for alias in sorted(self.page.aliases.of(name)):
+            self.read(alias, is_needed)
+            self.changes.add(alias)
 
     def call(self, functions, method=None):
         """Counts what these functions use. Naming one is taken as calling it, as `map(f, xs)` does.
@@ -120,11 +146,30 @@ class CellWalker(ast.NodeVisitor):
     def visit_Attribute(self, node):
         self.visit(node.value)
         self.call(self.holders.in_value(node.value), method=node.attr)
+        if not isinstance(node.ctx, ast.Load):
+            self.change_in_place(node)
+
+    def visit_Subscript(self, node):
+        self.generic_visit(node)
+        if not isinstance(node.ctx, ast.Load):
+            self.change_in_place(node)
+
+    def visit_Expr(self, node):
+        if isinstance(node.value, ast.Call):
+            self.visit_Call(node.value, is_statement=True)
+        else:
+            self.visit(node.value)
+
+    def visit_Call(self, node, is_statement=False):
+        self.generic_visit(node)
+        for place in changed_by_library(node, is_statement, self.page.imports):
+            self.change_in_place(place)
 
     def delete(self, name):
         # A conditional `del` is usually there to clear a name that may not exist.
         self.read(name, is_needed=not self.is_conditional)
         self.changes.add(name)
+        self.page.forget(name)
         if not self.is_conditional:
             self.deletes.add(name)
 
@@ -155,6 +200,8 @@ class CellWalker(ast.NodeVisitor):
         self.visit_assigned(node.value)
         for target in node.targets:
             self.assign(target, node.value)
+            if self.is_global_name(target) and self.is_global_name(node.value):
+                self.page.aliases.add_same(target.id, node.value.id)
 
     def visit_NamedExpr(self, node):
         self.visit_assigned(node.value)
@@ -166,14 +213,26 @@ class CellWalker(ast.NodeVisitor):
             self.visit_NamedExpr(node)
 
     def visit_AugAssign(self, node):
-        if isinstance(node.target, ast.Name) and not self.is_local(node.target.id):
+        if self.is_global_name(node.target):
             self.read(node.target.id)
         self.visit(node.value)
         self.assign(node.target, node)
 
-    def visit_alias(self, node):
-        if node.name != "*":
-            self.bind(node.asname or node.name.partition(".")[0])
+    def bind_import(self, name, origin):
+        self.bind(name)
+        if not self.is_local(name):
+            self.page.imports[name] = origin
+
+    def visit_Import(self, node):
+        for alias in node.names:
+            module = alias.name if alias.asname else alias.name.partition(".")[0]
+            self.bind_import(alias.asname or module, Origin(module, None))
+
+    def visit_ImportFrom(self, node):
+        module = "." * node.level + (node.module or "")
+        for alias in node.names:
+            if alias.name != "*":
+                self.bind_import(alias.asname or alias.name, Origin(module, alias.name))
 
     # Control flow
 
@@ -191,9 +250,17 @@ class CellWalker(ast.NodeVisitor):
 
     def visit_For(self, node):
         self.visit(node.iter)
-        self.loop([node.target, *node.body], node.orelse)
+        self.loop([NextItem(node.target, node.iter), *node.body], node.orelse)
 
     visit_AsyncFor = visit_For
+
+    def visit_NextItem(self, node):
+        self.visit(node.target)
+        variables = names_in(node.target, ast.Store)
+        sources = [name for name in containers(node.iter) - variables if not self.is_local(name)]
+        for name in variables:
+            if not self.is_local(name):
+                self.page.aliases.add_part(name, sources)
 
     def visit_While(self, node):
         self.visit(node.test)
@@ -234,7 +301,8 @@ class CellWalker(ast.NodeVisitor):
     def comprehension(self, generators, results):
         self.visit(generators[0].iter)
         parts = [part for generator in generators for part in (generator.iter, *generator.ifs)]
-        with self.local_scope(name for each in generators for name in names_in(each.target)):
+        sources = {name: containers(each.iter) for each in generators for name in names_in(each.target)}
+        with self.local_scope(sources), self.setting("item_sources", self.item_sources | sources):
             self.branches(parts[1:] + results, [])
 
     def visit_ListComp(self, node):

@@ -1,0 +1,88 @@
+"""Guesses which values are changed in place. There are no types to go by, only names."""
+import ast
+
+from .syntax import called_name, stored_parts
+
+CHANGING_METHODS = set(
+    """append appendleft extend extendleft insert remove pop popleft popitem clear sort reverse
+    rotate update setdefault add discard difference_update intersection_update
+    symmetric_difference_update fill resize put fit partial_fit fit_transform fit_predict
+    set_params""".split()
+)
+
+# These change their first argument.
+CHANGING_FUNCTIONS = set(
+    "next setattr delattr shuffle heapify heappush heappop insort fill_diagonal copyto putmask".split()
+)
+
+
+def root_name(node):
+    """The name that holds a place: `df` for df.loc[0, "kg"], and None for df.copy().kg."""
+    while True:
+        if isinstance(node, (ast.Attribute, ast.Subscript, ast.Starred)):
+            node = node.value
+        elif isinstance(node, ast.Call) and getattr(node.func, "attr", None) == "get":
+            node = node.func.value
+        else:
+            return node.id if isinstance(node, ast.Name) else None
+
+
+def is_false(node):
+    return isinstance(node, ast.Constant) and not node.value
+
+
+def changes_receiver(call, is_statement, imports):
+    if any(keyword.arg == "inplace" and not is_false(keyword.value) for keyword in call.keywords):
+        return True
+    origin = imports.get(root_name(call.func))
+    if call.func.attr not in CHANGING_METHODS or (origin and origin.is_module):
+        return False  # np.append(a, b) doesn't change np.
+
+    # A set's add changes it, but a table's returns a sum. What `from` imports may be a module.
+    return is_statement or (call.func.attr != "add" and origin is None)
+
+
+def changed_by_library(call, is_statement, imports):
+    """The expressions whose value a call of a library is taken to change."""
+    changed = [keyword.value for keyword in call.keywords if keyword.arg == "out"]
+    if called_name(call) in CHANGING_FUNCTIONS:
+        changed.extend(call.args[:1])
+    if isinstance(call.func, ast.Attribute) and changes_receiver(call, is_statement, imports):
+        changed.append(call.func.value)
+    return changed
+
+
+def containers(iterable):
+    """The names whose values a loop over `iterable` may change through its variable."""
+    if isinstance(iterable, ast.Call):
+        if called_name(iterable) in ("values", "items") and isinstance(iterable.func, ast.Attribute):
+            return containers(iterable.func.value)
+        if called_name(iterable) in ("enumerate", "zip", "reversed", "sorted", "list"):
+            return set().union(*map(containers, iterable.args))
+    return {root_name(part) for part in stored_parts(iterable)} - {None}
+
+
+class Aliases:
+    """For each name, the other names whose values change when its own is changed in place."""
+
+    def __init__(self):
+        self.others = {}
+
+    def of(self, name):
+        return {name} | self.others.get(name, set())
+
+    def forget(self, name):
+        self.others.pop(name, None)
+        for others in self.others.values():
+            others.discard(name)
+
+    def add_same(self, name, source):
+        """Notes `name = source`."""
+        self.add_part(name, [source])
+        for other in self.of(source):
+            self.others.setdefault(other, set()).add(name)
+
+    def add_part(self, name, sources):
+        """Notes `for name in sources`."""
+        if sources:
+            self.others[name] = set().union(*map(self.of, sources))

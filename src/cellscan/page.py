@@ -1,0 +1,27 @@
+"""What the cells above have left in each name, as far as it matters to those below."""
+from typing import NamedTuple
+
+from .functions import Holders
+from .in_place import Aliases
+
+
+class Origin(NamedTuple):
+    """What an import binds a name to. `member` is None for a plain `import`."""
+
+    module: str
+    member: str | None
+
+    @property
+    def is_module(self):
+        return self.member is None
+
+
+class Page:
+    def __init__(self, functions=(), imports=()):
+        self.holders = Holders(functions)
+        self.imports = dict(imports)  # the Origin of each name that holds an import
+        self.aliases = Aliases()
+
+    def forget(self, name):
+        self.imports.pop(name, None)
+        self.aliases.forget(name)
