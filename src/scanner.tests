@@ -189,3 +189,37 @@ test "a change to a loop's item changes what the loop is over" {
   expect changes(["for row in a: pass", "for row in b: row.sort()"]) == "b row"
   expect changes(["for row in rows: pass", "rows.sort()"]) == "rows"
 }
+
+test "a function's changes to a global belong to its caller" {
+  expect changes(["def log(x): rows.append(x)"]) == "log"
+  expect changes(["def log(x): rows.append(x)", "def f(): log(1)", "f()"]) == "rows"
+  expect changes(["def f():\n  rows = []\n  rows.append(1)", "f()"]) == ""
+  expect changes(["import numpy as np\ndef f(a): np.append(a, 1)", "f(xs)"]) == ""
+}
+
+test "a function can change its arguments" {
+  clean: Text = "def clean(n, frame): frame.dropna(inplace=True)"
+  expect changes([clean, "clean(a, b)"]) == "b"
+  expect changes([clean, "clean(frame=a.part, n=b)"]) == "a"
+  expect changes([clean, "clean(a, b.copy())"]) == ""
+  expect changes([clean, "def f(xs):\n  for x in xs: f(x); clean(1, x)", "f(a)"]) == "a"
+  expect changes(["def f(df):\n  df = df.copy()\n  df[0] = 1", "f(a)"]) == ""
+  expect changes(["def f(xs):\n  n = 0\n  def g():\n    nonlocal n\n    xs.pop()", "f(a)"]) == "a"
+}
+
+test "a method can change its object" {
+  model: Text = """
+    class Model:
+      def __init__(self): self.k = 0
+      def reset(self): self.k = 0
+      def calibrate(self): self.reset()
+      def predict(self): return self.k
+      @staticmethod
+      def tidy(rows): rows.sort()
+    m = Model()
+    """
+
+  expect changes([model, "m.calibrate()"]) == "m"
+  expect changes([model, "m.predict(); Model()"]) == ""
+  expect changes([model, "m.tidy(a)"]) == "a"
+}

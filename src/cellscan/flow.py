@@ -5,8 +5,15 @@ from contextlib import contextmanager
 
 from .functions import Function
 from .in_place import changed_by_library, containers, root_name
-from .page import Origin
-from .syntax import carried_between_rounds, catches_name_error, names_in, stored_parts
+from .page import Origin, Page
+from .syntax import (
+    body_of,
+    carried_between_rounds,
+    catches_name_error,
+    names_in,
+    parameter_names,
+    stored_parts,
+)
 
 # `site` and IPython add these to Python's own.
 BUILTINS = set(dir(builtins)) | set(
@@ -23,6 +30,7 @@ class NextItem(ast.AST):
 class CellWalker(ast.NodeVisitor):
     def __init__(self, page):
         self.page = page
+        self.top_page = page  # the notebook's, where `page` is a function's own
         self.holders = page.holders
         # Each name whose earlier value may be used, in order of use, and whether the cell needs it.
         # One that isn't needed is an optional read: it only counts if a cell above sets the name.
@@ -38,6 +46,7 @@ class CellWalker(ast.NodeVisitor):
         self.methods = None  # the functions that the enclosing class has so far
         self.stored_lambdas = {}  # the Function for each lambda that's assigned to a name
         self.item_sources = {}  # the names that each comprehension's variable ranges over
+        self.changed_by_function = {}  # the answers of changed_inside
         self.is_conditional = False
         self.expects_name_error = False
 
@@ -98,10 +107,19 @@ class CellWalker(ast.NodeVisitor):
             for function in group:
                 for name in function.reads:
                     self.read(name, is_needed)
+                    if name in self.changed_inside(function):
+                        self.change_global(name, is_needed)
+
+    def changed_inside(self, function):
+        """The parameters and globals whose values a function changes in place."""
+        if function not in self.changed_by_function:
+            self.changed_by_function[function] = set()  # This is what a recursive call finds.
+            self.changed_by_function[function] = BodyWalker(function, self).changed_from_outside
+        return self.changed_by_function[function]
 
     def function(self, node):
         scopes = [scope for scope in self.local_scopes if scope is not self.class_members]
-        function = Function(node, set().union(*scopes), is_method=self.class_members is not None)
+        function = Function(node, set().union(*scopes), self.methods)
         self.mentions.update(function.reads)
         return function
 
@@ -164,6 +182,10 @@ class CellWalker(ast.NodeVisitor):
         self.generic_visit(node)
         for place in changed_by_library(node, is_statement, self.page.imports):
             self.change_in_place(place)
+        for function, receiver in self.holders.called_by(node):
+            for parameter, argument in function.arguments(node, receiver):
+                if parameter in self.changed_inside(function):
+                    self.change_in_place(argument)
 
     def delete(self, name):
         # A conditional `del` is usually there to clear a name that may not exist.
@@ -332,3 +354,37 @@ class CellWalker(ast.NodeVisitor):
             with self.setting("class_members", self.local_scopes[-1]):
                 self.visit_all(node.body)
         self.bind(node.name, functions=methods)
+
+
+class BodyWalker(CellWalker):
+    """Follows a function's body as if it were a cell, only to find what it changes in place."""
+
+    def __init__(self, function, caller):
+        # A parameter hides the global of the same name, which `function.reads` leaves out.
+        outer = caller.top_page
+        held = [(name, outer.holders.get(name)) for name in function.reads]
+        imports = [(name, outer.imports[name]) for name in function.reads if name in outer.imports]
+        if function.takes_self:
+            held.extend((name, function.methods) for name in function.positional[:1])
+
+        super().__init__(Page(held, imports))
+        self.top_page = outer
+        self.changed_by_function = caller.changed_by_function
+        self.changed_from_outside = set()
+        self.visit_all(body_of(function.node))
+
+    def change_global(self, name, is_needed=True):
+        # After `df = df.copy()`, df is no longer the caller's value.
+        self.changed_from_outside |= self.page.aliases.of(name) - self.surely_set
+
+    def call(self, functions, method=None):
+        pass  # The cell's own walker follows these.
+
+    def visit_assigned(self, value):
+        self.visit(value)
+
+    def visit_Lambda(self, node):
+        with self.local_scope(parameter_names(node)):
+            self.branches(body_of(node), [])
+
+    visit_FunctionDef = visit_AsyncFunctionDef = visit_Lambda

@@ -2,7 +2,7 @@
 import ast
 import symtable
 
-from .syntax import called_name, only_updated
+from .syntax import called_name, names_in, only_updated
 
 
 def global_symbols(table):
@@ -17,10 +17,15 @@ def global_symbols(table):
 class Function:
     """A `def` or a lambda that isn't inside another, with the global names that it uses."""
 
-    def __init__(self, node, enclosing_names, is_method):
+    def __init__(self, node, enclosing_names, methods):
         self.node = node
         self.name = getattr(node, "name", None)
-        self.is_method = is_method
+        self.is_method = methods is not None
+        self.methods = methods  # all of its class's
+        self.positional = [each.arg for each in node.args.posonlyargs + node.args.args]
+        self.takes_self = self.is_method and not any(
+            "staticmethod" in names_in(each) for each in getattr(node, "decorator_list", [])
+        )
 
         # The function is compiled alone, since a cell's tables can't be matched to its nodes.
         top = symtable.symtable(ast.unparse(node), "function", "exec")
@@ -34,6 +39,11 @@ class Function:
         updated = self.assigns & only_updated(node)
         self.defines = self.assigns - updated
         self.reads = sorted({s.get_name() for s in symbols if s.is_referenced()} | updated)
+
+    def arguments(self, call, receiver):
+        """Pairs the name of each parameter with what a call passes for it."""
+        passed = [receiver, *call.args] if self.takes_self else call.args
+        return [*zip(self.positional, passed), *((each.arg, each.value) for each in call.keywords)]
 
 
 class Holders:
@@ -61,6 +71,14 @@ class Holders:
                 return self.in_value(value.args[0])
             return tuple(function for function in self.in_value(value.func) if function.is_method)
         return ()
+
+    def called_by(self, call):
+        """Pairs each function that a call may run with the expression that's its `self`, if any."""
+        if isinstance(call.func, ast.Attribute):
+            methods = self.in_value(call.func.value)
+            return [(each, call.func.value) for each in methods if each.name == call.func.attr]
+        held = self.in_value(call.func)
+        return [(each, None) for each in held if not each.is_method or each.name == "__init__"]
 
     def reached_from(self, functions, follows):
         """Those of these functions, and of all that they may call, that `follows` accepts."""

@@ -17,6 +17,14 @@ def called_name(call):
     return getattr(call.func, "id", None) or getattr(call.func, "attr", None)
 
 
+def parameter_names(function):
+    return [node.arg for node in ast.iter_child_nodes(function.args) if isinstance(node, ast.arg)]
+
+
+def body_of(function):
+    return [function.body] if isinstance(function, ast.Lambda) else function.body
+
+
 def catches_name_error(handler):
     return handler.type is not None and "NameError" in names_in(handler.type)
 
