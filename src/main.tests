@@ -149,6 +149,30 @@ test "cells that need each other are reported" with scenarios {
   )
 }
 
+test "importing a module again overwrites nothing" with scenarios {
+  rows: List<(Int?, Str)> = [(1, "import math"), (3, "math.pi"), (2, "import math")]
+  expect_run("n.ipynb", saved(rows), CommandResult { stdout: "Nothing to rerun.\n" })
+}
+
+test "a wildcard import doesn't hide a name that's defined nowhere" with scenarios {
+  expect_run(
+    "n.ipynb",
+    saved([(3, "from units import *"), (2, "maund")]),
+    findings("""
+      Stale results:
+        cell 2 [2]  maund
+          needs maund from cell 1 [3], which has run since
+
+      Missing definitions:
+        cell 2 [2]  maund
+          maund is defined nowhere, but cell 1 [3] may bring it in
+
+      Rerun in this order:
+        cell 2 [2]  maund
+      """),
+  )
+}
+
 test "a cell that can't be parsed is reported, with a safe and short excerpt" with scenarios {
   broken = saved([(1, "# \u{1b}[2J" + "گ".repeat(40) + "\n(")])
   warning = """

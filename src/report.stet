@@ -32,10 +32,15 @@ fn why_stale(audit: Audit, reason: Reason) -> Text {
   }
 }
 
+fn wildcard_hint(audit: Audit) -> Text {
+  scanned = audit.cells.first_where(each => each.usage.has_wildcard) else return ""
+  ", but {label(scanned.cell)} may bring it in"
+}
+
 fn why_missing(audit: Audit, reader: Size, missing: Missing) -> Text {
   name = missing.name
   match missing.gap {
-    :nowhere => "{name} is defined nowhere"
+    :nowhere => "{name} is defined nowhere{wildcard_hint(audit)}"
     :too_late(definer) if definer == reader => "{name} is used before this cell defines it"
     :too_late(definer) =>
       "{name} isn't defined until {label(audit.cells[definer].cell)}, which depends on this cell"

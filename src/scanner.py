@@ -41,6 +41,32 @@ def walk_page(sources):
     return [walk_cell(source, page) for source in sources]
 
 
+def add_wildcard_names(walkers):
+    """Takes a name to come from the wildcards above it, if no cell above defines it.
+
+    That doesn't count as its only definition, so a name that's defined nowhere is still reported.
+    """
+    defined_somewhere = set().union(*(walker.defines for walker in walkers))
+    defined_above, wildcards = set(), []
+    for walker in walkers:
+        unexplained = {name for name, is_needed in walker.reads.items() if is_needed} - defined_above
+        for wildcard in wildcards:
+            wildcard.changes |= unexplained
+            wildcard.defines |= unexplained & defined_somewhere
+        defined_above |= walker.defines
+        if walker.has_wildcard:
+            wildcards.append(walker)
+
+
+def constant_imports(walkers):
+    """The names that are only ever changed by the same import."""
+    origins = {}
+    for walker in walkers:
+        for name in walker.changes:
+            origins.setdefault(name, set()).add(walker.imports.get(name))
+    return {name for name, found in origins.items() if len(found) == 1 and None not in found}
+
+
 def add_reads_of_kept_values(walkers):
     """A cell that only sometimes sets a name may hand on its earlier value to a cell below."""
     read_below = set()
@@ -53,7 +79,10 @@ def add_reads_of_kept_values(walkers):
 
 def scan(sources: list[str]) -> list[Usage]:
     walked = walk_page(sources)
-    add_reads_of_kept_values([walker for walker, _ in walked])
+    walkers = [walker for walker, _ in walked]
+    add_reads_of_kept_values(walkers)
+    add_wildcard_names(walkers)
+    constants = constant_imports(walkers)
 
     usages, set_above = [], set()
     for walker, syntax_error in walked:
@@ -66,6 +95,8 @@ def scan(sources: list[str]) -> list[Usage]:
                 defines=walker.defines,
                 changes=walker.changes,
                 deletes=walker.deletes,
+                constants=walker.changes & constants,
+                has_wildcard=walker.has_wildcard,
                 syntax_error=syntax_error,
             )
         )

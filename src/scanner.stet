@@ -12,6 +12,11 @@ pub data Usage {
   changes: Set<Text> = Set(),
   // The names that it leaves deleted.
   deletes: Set<Text> = Set(),
+  // The names among `changes` that only ever get one value, as pd does from each `import pandas`.
+  constants: Set<Text> = Set(),
+  // Whether it brings in names that can't be seen, as `from units import *` does. Those that it
+  // may supply are among `changes`.
+  has_wildcard: Bool = false,
   // Why Python can't parse the cell. Nothing else is known about it then.
   syntax_error: Text? = none,
 }

@@ -223,3 +223,20 @@ test "a method can change its object" {
   expect changes([model, "m.predict(); Model()"]) == ""
   expect changes([model, "m.tidy(a)"]) == "a"
 }
+
+test "a name is constant if only the same import ever changes it" {
+  pandas: Text = "import pandas as pd"
+  expect last_usage([pandas, pandas]).constants == Set.of(["pd"])
+  other: Text = each("import polars as pd", "pd = 1", "pd.limit = 1", pandas + "\npd.limit = 1")
+  expect last_usage([other, pandas]).constants.is_empty()
+}
+
+test "a wildcard supplies the names that nothing above explains" {
+  usages = Scanner.scan(["a = 1", "from units import *\nprint(d)", "print(a, b, c)", "c = 1"])
+  expect usages[1] == Usage {
+    mentions: ["d"],
+    defines: Set.of(["c"]),
+    changes: Set.of(["b", "c"]),
+    has_wildcard: true,
+  }
+}

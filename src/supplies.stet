@@ -6,7 +6,9 @@ import ./scanner { Usage }
 pub data Scanned { cell: Cell, usage: Usage }
 
 // Whether running the cell may destroy a value that another cell gave the name.
-pub fn Scanned.overwrites(self, name: Text) -> Bool { @usage.changes.has(name) }
+pub fn Scanned.overwrites(self, name: Text) -> Bool {
+  @usage.changes.has(name) and not @usage.constants.has(name)
+}
 
 // A cell gets the value of `name` from the cell at `supplier`.
 pub data Supply { name: Text, supplier: Size }

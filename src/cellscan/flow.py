@@ -41,6 +41,8 @@ class CellWalker(ast.NodeVisitor):
         self.surely_set = set()  # set on every path to this point
         self.maybe_set = set()  # set on some path
         self.deletes = set()
+        self.imports = {}  # the Origin of each name that's left just as it was imported
+        self.has_wildcard = False
         self.local_scopes = []  # the names of the enclosing classes, comprehensions and handlers
         self.class_members = None  # the one of those that assignments go to, in a class's body
         self.methods = None  # the functions that the enclosing class has so far
@@ -59,9 +61,13 @@ class CellWalker(ast.NodeVisitor):
     def read(self, name, is_needed=True):
         if name in self.surely_set:
             return
-        if name in self.maybe_set or name in BUILTINS or self.expects_name_error:
+        if name in self.maybe_set or name in BUILTINS or self.expects_name_error or self.has_wildcard:
             is_needed = False
         self.reads[name] = is_needed or self.reads.get(name, False)
+
+    def change(self, name):
+        self.changes.add(name)
+        self.imports.pop(name, None)
 
     def bind(self, name, is_update=False, functions=()):
         if self.class_members is not None:
@@ -73,7 +79,7 @@ class CellWalker(ast.NodeVisitor):
         self.holders.set(name, functions, may_keep_old=self.is_conditional or is_update)
         if not (is_update and self.reads.get(name)):
             self.defines.add(name)
-        self.changes.add(name)
+        self.change(name)
         self.surely_set.add(name)
         self.maybe_set.add(name)
         self.deletes.discard(name)
@@ -88,7 +94,7 @@ class CellWalker(ast.NodeVisitor):
     def change_global(self, name, is_needed=True):
         for alias in sorted(self.page.aliases.of(name)):
             self.read(alias, is_needed)
-            self.changes.add(alias)
+            self.change(alias)
 
     def call(self, functions, method=None):
         """Counts what these functions use. Naming one is taken as calling it, as `map(f, xs)` does.
@@ -100,7 +106,8 @@ class CellWalker(ast.NodeVisitor):
         )
         possible = self.holders.reached_from(functions, lambda _: True)
         for function in possible:
-            self.changes |= function.assigns
+            for name in function.assigns:
+                self.change(name)
             self.defines |= function.defines
             self.maybe_set |= function.defines
         for group, is_needed in ((known, True), (possible, False)):
@@ -190,7 +197,7 @@ class CellWalker(ast.NodeVisitor):
     def delete(self, name):
         # A conditional `del` is usually there to clear a name that may not exist.
         self.read(name, is_needed=not self.is_conditional)
-        self.changes.add(name)
+        self.change(name)
         self.page.forget(name)
         if not self.is_conditional:
             self.deletes.add(name)
@@ -243,7 +250,7 @@ class CellWalker(ast.NodeVisitor):
     def bind_import(self, name, origin):
         self.bind(name)
         if not self.is_local(name):
-            self.page.imports[name] = origin
+            self.page.imports[name] = self.imports[name] = origin
 
     def visit_Import(self, node):
         for alias in node.names:
@@ -253,7 +260,9 @@ class CellWalker(ast.NodeVisitor):
     def visit_ImportFrom(self, node):
         module = "." * node.level + (node.module or "")
         for alias in node.names:
-            if alias.name != "*":
+            if alias.name == "*":
+                self.has_wildcard = True
+            else:
                 self.bind_import(alias.asname or alias.name, Origin(module, alias.name))
 
     # Control flow
