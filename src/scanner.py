@@ -1,10 +1,10 @@
 """The Python side of scanner.stet."""
-import ast
 import symtable
 import sys
 import warnings
 
 from cellscan.flow import BUILTINS, CellWalker
+from cellscan.magics import parse_cell
 from cellscan.page import Page
 from stet import Usage
 
@@ -19,8 +19,8 @@ def walk_cell(source, page):
     """Returns what the cell does, and why it can't be parsed if it can't."""
     walker = CellWalker(page)
     try:
-        tree = ast.parse(source)
-        symtable.symtable(source, "cell", "exec")  # This finds mistakes of scope, which ast allows.
+        python, tree = parse_cell(source)
+        symtable.symtable(python, "cell", "exec")  # This finds mistakes of scope, which ast allows.
         walker.visit(tree)
     except SyntaxError as error:
         return CellWalker(page), f"line {error.lineno}: {error.msg}" if error.lineno else error.msg
@@ -87,7 +87,7 @@ def scan(sources: list[str]) -> list[Usage]:
     usages, set_above = [], set()
     for walker, syntax_error in walked:
         reads = [name for name, is_needed in walker.reads.items() if is_needed or name in set_above]
-        mentions = (walker.mentions | walker.reads.keys()) - set(reads) - walker.defines - BUILTINS
+        mentions = walker.mentions - set(reads) - walker.defines - BUILTINS
         usages.append(
             Usage(
                 reads=reads,

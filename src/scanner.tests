@@ -240,3 +240,43 @@ test "a wildcard supplies the names that nothing above explains" {
     has_wildcard: true,
   }
 }
+
+test "IPython's own lines are understood" {
+  line: Text = each(
+    "%matplotlib inline",
+    "!echo it's (here $HOME",
+    "!pip install \\\n  pandas",
+    "pip install pandas",
+    "df.head?",
+    "??df",
+    "if True:\n  !ls",
+    "%timeit -n 5 y = f(1)",
+  )
+
+  expect last_usage(["{line}\nx = rate"])
+    == Usage { reads: ["rate"], defines: Set.of(["x"]), changes: Set.of(["x"]) }
+}
+
+test "magics can read and define names" {
+  expect reads(["%time y = f(x)"]) == "f x" and defines(["%time y = f(x)"]) == "y"
+  expect reads(["y = %time f(x)"]) == "f x"
+  expect reads(["a = b = c = 1", "files = !ls $a \{b} c"]) == "a b"
+  expect defines(["files = !ls\n%store -r a b"]) == "a b files"
+  expect last_usage(["%run helpers.py"]).has_wildcard
+}
+
+test "a cell magic's body may or may not be Python" {
+  expect reads(["\n%%time\n!ls\ny = x"]) == "x"
+  expect defines(["%%capture --no-stderr log\ny = x"]) == "log y"
+  expect last_usage(["%%bash\ny = x; ls ("]) == Usage {}
+}
+
+test "Python that looks like a magic is left alone" {
+  expect reads(["y = (a\n  % b\n  != c)\n!ls"]) == "a b c"
+  expect reads(["y = '''\n%time f(x)\n'''"]) == ""
+  expect last_usage(["!ls \\\n  a\r\nb = = 1"]).syntax_error == "line 3: invalid syntax"
+}
+
+test "a query reads the names after its @ signs" {
+  expect reads(["limit = kg = 1", `df.query("kg > @limit")`]) == "df limit"
+}

@@ -5,6 +5,7 @@ from contextlib import contextmanager
 
 from .functions import Function
 from .in_place import changed_by_library, containers, root_name
+from .magics import MAY_READ, names_in_strings
 from .page import Origin, Page
 from .syntax import (
     body_of,
@@ -18,7 +19,7 @@ from .syntax import (
 # `site` and IPython add these to Python's own.
 BUILTINS = set(dir(builtins)) | set(
     "exit quit help copyright credits license display get_ipython In Out _ __ ___ __builtins__".split()
-)
+) | {MAY_READ}
 
 
 class NextItem(ast.AST):
@@ -35,7 +36,7 @@ class CellWalker(ast.NodeVisitor):
         # Each name whose earlier value may be used, in order of use, and whether the cell needs it.
         # One that isn't needed is an optional read: it only counts if a cell above sets the name.
         self.reads = {}
-        self.mentions = set()  # what its functions refer to, whether or not they're called
+        self.mentions = set()  # the globals that it names, even in a function that isn't called
         self.defines = set()
         self.changes = set()
         self.surely_set = set()  # set on every path to this point
@@ -163,6 +164,7 @@ class CellWalker(ast.NodeVisitor):
         elif self.is_local(node.id):
             pass
         elif isinstance(node.ctx, ast.Load):
+            self.mentions.add(node.id)
             self.read(node.id)
             self.call(self.holders.get(node.id))
         else:
@@ -187,6 +189,9 @@ class CellWalker(ast.NodeVisitor):
 
     def visit_Call(self, node, is_statement=False):
         self.generic_visit(node)
+        for name in names_in_strings(node):
+            if not self.is_local(name):
+                self.read(name, is_needed=False)
         for place in changed_by_library(node, is_statement, self.page.imports):
             self.change_in_place(place)
         for function, receiver in self.holders.called_by(node):
@@ -196,6 +201,7 @@ class CellWalker(ast.NodeVisitor):
 
     def delete(self, name):
         # A conditional `del` is usually there to clear a name that may not exist.
+        self.mentions.add(name)
         self.read(name, is_needed=not self.is_conditional)
         self.change(name)
         self.page.forget(name)
@@ -243,6 +249,7 @@ class CellWalker(ast.NodeVisitor):
 
     def visit_AugAssign(self, node):
         if self.is_global_name(node.target):
+            self.mentions.add(node.target.id)
             self.read(node.target.id)
         self.visit(node.value)
         self.assign(node.target, node)
