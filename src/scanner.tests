@@ -29,6 +29,8 @@ test "an update changes a name without defining it" {
   usage = last_usage([source])
   expect usage.reads == ["n"] and usage.changes.has("n") and not usage.defines.has("n")
   expect defines(["n = 0\nn += 1"]) == "n"
+  expect defines(["from units import *\nn += 1"]) == ""
+  expect defines(["try: n += 1\nexcept NameError: pass"]) == ""
   expect defines(["n = apply(lambda n: n)"]) == "n"
 }
 

@@ -78,7 +78,7 @@ class CellWalker(ast.NodeVisitor):
             return
         self.page.forget(name)
         self.holders.set(name, functions, may_keep_old=self.is_conditional or is_update)
-        if not (is_update and self.reads.get(name)):
+        if not is_update or name not in self.reads or name in BUILTINS:
             self.defines.add(name)
         self.change(name)
         self.surely_set.add(name)
