@@ -100,6 +100,7 @@ test "a function's globals are read by the cell that uses it" {
 test "calls are followed through other functions, aliases and recursion" {
   expect reads([scale, "def f(n): return f(n - 1) + scale(n)", "f(2)"]) == "f scale rate"
   holder: Text = each("g = scale", "g = \{1: [scale]}", "g = partial(scale, 1)", "g = lambda: rate")
+  expect not reads([scale, holder]).contains("rate")
   expect reads([scale, holder, "g"]).ends_with("rate")
   expect reads([scale, "y = scale(2)", "y"]) == "y"
 }

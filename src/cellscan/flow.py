@@ -47,7 +47,7 @@ class CellWalker(ast.NodeVisitor):
         self.local_scopes = []  # the names of the enclosing classes, comprehensions and handlers
         self.class_members = None  # the one of those that assignments go to, in a class's body
         self.methods = None  # the functions that the enclosing class has so far
-        self.stored_lambdas = {}  # the Function for each lambda that's assigned to a name
+        self.stored = {}  # the functions of each lambda or name that's assigned, and not called
         self.item_sources = {}  # the names that each comprehension's variable ranges over
         self.changed_by_function = {}  # the answers of changed_inside
         self.is_conditional = False
@@ -166,7 +166,8 @@ class CellWalker(ast.NodeVisitor):
         elif isinstance(node.ctx, ast.Load):
             self.mentions.add(node.id)
             self.read(node.id)
-            self.call(self.holders.get(node.id))
+            if node not in self.stored:
+                self.call(self.holders.get(node.id))
         else:
             self.delete(node.id)
 
@@ -211,14 +212,16 @@ class CellWalker(ast.NodeVisitor):
     def visit_assigned(self, value):
         for part in stored_parts(value):
             if isinstance(part, ast.Lambda):
-                self.stored_lambdas[part] = (self.function(part),)
+                self.stored[part] = (self.function(part),)
+            elif isinstance(part, ast.Name):
+                self.stored[part] = self.holders.get(part.id)
         self.visit(value)
 
     def functions_in(self, value):
         return [
             function
             for part in stored_parts(value)
-            for function in self.stored_lambdas.get(part) or self.holders.in_value(part)
+            for function in self.stored.get(part) or self.holders.in_value(part)
         ]
 
     def assign(self, target, value):
@@ -353,7 +356,7 @@ class CellWalker(ast.NodeVisitor):
 
     def visit_Lambda(self, node):
         self.visit(node.args)
-        if node not in self.stored_lambdas:
+        if node not in self.stored:
             self.call([self.function(node)])
 
     def visit_FunctionDef(self, node):

@@ -2,7 +2,7 @@
 import ast
 import symtable
 
-from .syntax import called_name, names_in, only_updated
+from .syntax import names_in, only_updated
 
 
 def global_symbols(table):
@@ -67,8 +67,6 @@ class Holders:
         if isinstance(value, ast.Name):
             return self.get(value.id)
         if isinstance(value, ast.Call):
-            if called_name(value) == "partial" and value.args:
-                return self.in_value(value.args[0])
             return tuple(function for function in self.in_value(value.func) if function.is_method)
         return ()
 

@@ -63,9 +63,11 @@ def carried_between_rounds(body):
 
 
 def stored_parts(value):
-    """The values inside a literal list, tuple, set or dict, or else the value itself."""
+    """The values inside a literal collection or a `partial`, or else the value itself."""
     if isinstance(value, (ast.List, ast.Tuple, ast.Set)):
         return [part for item in value.elts for part in stored_parts(item)]
     if isinstance(value, ast.Dict):
         return [part for item in value.values for part in stored_parts(item)]
+    if isinstance(value, ast.Call) and called_name(value) == "partial":
+        return [part for item in value.args for part in stored_parts(item)]
     return [value]
