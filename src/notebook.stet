@@ -21,7 +21,8 @@ fn read_language(metadata: json.Node) -> Text? {
 }
 
 pub fn read_cells(saved: [u8]) -> List<Cell> {
-  document = json.parse(saved)
+  // Python writes NaN in the saved data of a chart.
+  document = json.parse(json.make_strict(saved, :null))
   format = document.at("nbformat").int()
   if format != 4 { fail Unsupported.format(format) }
   if read_language(document.at("metadata")) is some(language) {

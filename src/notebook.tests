@@ -36,3 +36,8 @@ test "other formats and languages are refused" {
     `{"nbformat": 4, "metadata": {"kernelspec": {"language": "R"}}, "cells": []}`
   ) fails Unsupported.language("R")
 }
+
+test "an output may hold numbers that JSON doesn't allow" {
+  cell = `{"cell_type": "code", "source": "NaN // 2", "outputs": [NaN, -Infinity]}`
+  expect read_cells(with_cells(cell)) == [Cell { number: 1, source: "NaN // 2", run: none }]
+}
