@@ -35,7 +35,7 @@ fn load(file: cli.File) -> List<Cell> {
 }
 
 fn scan(cells: [Cell]) -> List<Scanned> {
-  usages = Scanner.scan(cells.map(cell => cell.source))
+  usages = Scanner.scan(cells.map(cell => cell.source), notebook.count_run_first(cells))
   List.filled_by(cells.size, at => Scanned { cell: cells[at], usage: usages[at] })
 }
 

@@ -39,3 +39,17 @@ pub fn read_cells(saved: [u8]) -> List<Cell> {
 
   cells
 }
+
+// How many cells at the top were the first to run in their session, in the order of the page, as
+// after "Restart and run all". Nothing below them had run at the time.
+pub fn count_run_first(cells: [Cell]) -> Size {
+  var runs = 0, count: Size = 0
+  for at, cell in cells {
+    run = cell.run else continue
+    if run != runs + 1 { break }
+    runs = run
+    count = at + 1
+  }
+
+  count
+}

@@ -41,3 +41,11 @@ test "an output may hold numbers that JSON doesn't allow" {
   cell = `{"cell_type": "code", "source": "NaN // 2", "outputs": [NaN, -Infinity]}`
   expect read_cells(with_cells(cell)) == [Cell { number: 1, source: "NaN // 2", run: none }]
 }
+
+fn with_runs(runs: [Int?]) -> List<Cell> { runs.map(run => Cell { number: 1, source: "", run }) }
+
+test "the cells that ran first end at the first gap in the run numbers" {
+  expect count_run_first(with_runs([1, none, 2, 4, 3])) == 3
+  expect count_run_first(with_runs([1, 2, none])) == 2
+  expect count_run_first(with_runs([2, 3])) == 0
+}

@@ -15,9 +15,9 @@ sys.setrecursionlimit(20_000)
 warnings.simplefilter("ignore")
 
 
-def walk_cell(source, page):
+def walk_cell(source, page, ran_first=False):
     """Returns what the cell does, and why it can't be parsed if it can't."""
-    walker = CellWalker(page)
+    walker = CellWalker(page, ran_first)
     try:
         python, tree = parse_cell(source)
         symtable.symtable(python, "cell", "exec")  # This finds mistakes of scope, which ast allows.
@@ -31,14 +31,14 @@ def walk_cell(source, page):
     return walker, None
 
 
-def walk_page(sources):
+def walk_page(sources, run_first):
     """Walks the page twice, since a cell may use a function or an import from further down."""
     survey = Page()
     for source in sources:
         walk_cell(source, survey)
     functions = [entry for entry in survey.holders.first_held.items() if entry[0] not in BUILTINS]
     page = Page(functions, survey.imports)
-    return [walk_cell(source, page) for source in sources]
+    return [walk_cell(source, page, at < run_first) for at, source in enumerate(sources)]
 
 
 def add_wildcard_names(walkers):
@@ -47,9 +47,10 @@ def add_wildcard_names(walkers):
     That doesn't count as its only definition, so a name that's defined nowhere is still reported.
     """
     defined_somewhere = set().union(*(walker.defines for walker in walkers))
+    mentioned = set().union(*(walker.mentions for walker in walkers)) - BUILTINS
     defined_above, wildcards = set(), []
     for walker in walkers:
-        unexplained = {name for name, is_needed in walker.reads.items() if is_needed} - defined_above
+        unexplained = (walker.reads.keys() & mentioned) - defined_above
         for wildcard in wildcards:
             wildcard.changes |= unexplained
             wildcard.defines |= unexplained & defined_somewhere
@@ -77,8 +78,8 @@ def add_reads_of_kept_values(walkers):
         read_below.update(walker.reads)
 
 
-def scan(sources: list[str]) -> list[Usage]:
-    walked = walk_page(sources)
+def scan(sources: list[str], run_first: int) -> list[Usage]:
+    walked = walk_page(sources, run_first)
     walkers = [walker for walker, _ in walked]
     add_reads_of_kept_values(walkers)
     add_wildcard_names(walkers)
@@ -100,6 +101,6 @@ def scan(sources: list[str]) -> list[Usage]:
                 syntax_error=syntax_error,
             )
         )
-        set_above |= walker.defines
+        set_above |= walker.changes if walker.has_wildcard else walker.defines
         set_above -= walker.deletes
     return usages

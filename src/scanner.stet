@@ -22,6 +22,7 @@ pub data Usage {
 }
 
 pub port Scanner {
-  // Takes the cells' sources in page order, and answers for each.
-  scan(sources: [Text]) readonly -> List<Usage>
+  // Takes the cells' sources in page order, and answers for each. The first `run_first` of them ran
+  // before any cell below, so the functions that they name can't have used a value from there.
+  scan(sources: [Text], run_first: Size) readonly -> List<Usage>
 }

@@ -1,7 +1,9 @@
 // These tests call the real Python.
 
+fn scan(sources: [Text]) -> List<Usage> { Scanner.scan(sources, run_first: 0) }
+
 // Scans the cells as one notebook, and returns what the last does.
-fn last_usage(sources: [Text]) -> Usage { Scanner.scan(sources)[sources.size - 1] }
+fn last_usage(sources: [Text]) -> Usage { scan(sources)[sources.size - 1] }
 
 fn reads(sources: [Text]) -> Text { last_usage(sources).reads.join(" ") }
 fn defines(sources: [Text]) -> Text { last_usage(sources).defines.keys().sorted().join(" ") }
@@ -58,8 +60,8 @@ test "a name that's set on only some paths may come from above" {
 }
 
 test "a cell that may keep a value depends on it only if a cell below reads it" {
-  expect Scanner.scan(["x = 0", "if True: x = 1", "print(x)"])[1].reads == ["x"]
-  expect Scanner.scan(["x = 0", "if True: x = 1", "x = 2", "print(x)"])[1].reads.is_empty()
+  expect scan(["x = 0", "if True: x = 1", "print(x)"])[1].reads == ["x"]
+  expect scan(["x = 0", "if True: x = 1", "x = 2", "print(x)"])[1].reads.is_empty()
 }
 
 test "a cell may manage without a name" {
@@ -94,7 +96,7 @@ test "a function's globals are read by the cell that uses it" {
   expect reads([scale, "map(scale, xs)"]) == "scale rate xs"
   expect reads([scale, "rate = 2\nscale(2)"]) == "scale"
   expect reads([scale, "def scale(x): return x", "scale(2)"]) == "scale"
-  expect Scanner.scan(["scale(2)", scale])[0].reads == ["scale", "rate"]
+  expect scan(["scale(2)", scale])[0].reads == ["scale", "rate"]
 }
 
 test "calls are followed through other functions, aliases and recursion" {
@@ -235,7 +237,7 @@ test "a name is constant if only the same import ever changes it" {
 }
 
 test "a wildcard supplies the names that nothing above explains" {
-  usages = Scanner.scan(["a = 1", "from units import *\nprint(d)", "print(a, b, c)", "c = 1"])
+  usages = scan(["a = 1", "from units import *\nprint(d)", "print(a, b, c)", "c = 1"])
   expect usages[1] == Usage {
     mentions: ["d"],
     defines: Set.of(["c"]),
@@ -282,4 +284,22 @@ test "Python that looks like a magic is left alone" {
 
 test "a query reads the names after its @ signs" {
   expect reads(["limit = kg = 1", `df.query("kg > @limit")`]) == "df limit"
+}
+
+test "a function that ran before any cell below didn't need their names" {
+  sources: List<Text> = ["def f(x): return rate if x else a", "a = 1", "f(0), b", "rate = b = 1"]
+  expect Scanner.scan(sources, run_first: 2)[2].reads == ["f", "a", "rate", "b"]
+  expect Scanner.scan(sources, run_first: 3)[2].reads == ["f", "a", "b"]
+}
+
+test "a wildcard supplies what a function or a method reads" {
+  sources: List<Text> = [
+    "from units import *",
+    "def f(): return len(acre)\nclass C:\n  def g(self): return maund",
+    "f(), C()",
+  ]
+
+  usages = Scanner.scan(sources, run_first: 3)
+  expect usages[0].changes == Set.of(["acre", "maund"])
+  expect usages[2].reads == ["f", "acre", "C", "maund"]
 }

@@ -29,7 +29,8 @@ class NextItem(ast.AST):
 
 
 class CellWalker(ast.NodeVisitor):
-    def __init__(self, page):
+    def __init__(self, page, ran_first=False):
+        self.ran_first = ran_first  # whether no cell below had run when this one did
         self.page = page
         self.top_page = page  # the notebook's, where `page` is a function's own
         self.holders = page.holders
@@ -111,7 +112,7 @@ class CellWalker(ast.NodeVisitor):
                 self.change(name)
             self.defines |= function.defines
             self.maybe_set |= function.defines
-        for group, is_needed in ((known, True), (possible, False)):
+        for group, is_needed in ((known, not self.ran_first), (possible, False)):
             for function in group:
                 for name in function.reads:
                     self.read(name, is_needed)
