@@ -24,21 +24,30 @@ fn choose_dependents(linked: Linked, edit is_chosen: [Bool]) {
   }
 }
 
-// Adds each supplier that has to put a value back for a chosen cell, because it's gone already or
-// a chosen cell may overwrite it. Returns whether there were any.
-fn choose_restorers(linked: Linked, edit is_chosen: [Bool]) -> Bool {
-  var at_risk = Set<Text>()
-  for at, scanned in linked.cells {
+// The position of the first chosen cell that overwrites each name.
+fn first_overwriters(cells: [Scanned], is_chosen: [Bool]) -> Map<Text, Size> {
+  var overwriters = Map<Text, Size>()
+  for at, scanned in cells {
     if not is_chosen[at] { continue }
-    at_risk.extend(scanned.usage.changes.keys().filter(name => scanned.overwrites(name)))
+    for name in scanned.usage.changes {
+      if scanned.overwrites(name) { _ = overwriters.get_or_insert(name, at) }
+    }
   }
 
+  overwriters
+}
+
+// Adds each supplier that has to put a value back for a chosen cell, because it's gone already or
+// an earlier chosen cell will overwrite it. Returns whether there were any.
+fn choose_restorers(linked: Linked, edit is_chosen: [Bool]) -> Bool {
+  overwriters = first_overwriters(linked.cells, is_chosen)
   var has_added = false
   for reader in reverse 0..linked.cells.size {
     if not is_chosen[reader] { continue }
     for supply in linked.supplies[reader] {
       if is_chosen[supply.supplier] { continue }
-      if at_risk.has(supply.name) or not is_intact(linked.cells, supply) {
+      is_at_risk = overwriters.get(supply.name) is some(overwriter) and overwriter < reader
+      if is_at_risk or not is_intact(linked.cells, supply) {
         is_chosen[supply.supplier] = true
         has_added = true
       }

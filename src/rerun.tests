@@ -15,6 +15,10 @@ test "a value that was changed in place is made again first, and its other reade
   expect plan_for(page([(1, "df ="), (2, "= df"), (5, "rate ="), (4, "df = df rate")])) == [0, 1, 3]
 }
 
+test "a value that has just been made again isn't made a third time" {
+  expect plan_for(page([(4, "df ="), (2, "df = df"), (3, "df = df")])) == [1, 2]
+}
+
 test "a value that the rerun would overwrite is put back" {
   expect plan_for(page([(5, "a ="), (2, "x = a"), (3, "x ="), (4, "= x a")])) == [1, 2, 3]
 }
