@@ -1,0 +1,30 @@
+#!/usr/bin/env python3
+"""Checks a notebook far larger than an analyst's: 5,000 cells and 50 MB of pictures."""
+import json
+import os
+import subprocess
+
+COUNT = 5000
+picture = {"output_type": "display_data", "data": {"image/png": "A" * 10_000}}
+
+
+def rerun_list(sources, runs):
+    cells = [
+        {"cell_type": "code", "source": source, "execution_count": run, "outputs": [picture]}
+        for source, run in zip(sources, runs)
+    ]
+    with open("large.ipynb", "w") as file:
+        json.dump({"nbformat": 4, "cells": cells}, file)
+    command = [os.environ["PROGRAM"], "--list", "large.ipynb"]
+    done = subprocess.run(command, capture_output=True, text=True, timeout=120)
+    assert done.returncode == 1, done
+    return [int(line) for line in done.stdout.split()]
+
+
+# Every cell changes one table, and the first has been run again.
+sources = ["import numpy as np\ndf = {}"] + [f"df[{at}] = np.log(len(df))" for at in range(1, COUNT)]
+assert rerun_list(sources, [COUNT + 1, *range(2, COUNT + 1)]) == list(range(2, COUNT + 1))
+
+# Every cell needs the one below it, but they ran from the top.
+sources = [f"v{at} = v{at + 1}" for at in range(1, COUNT)] + [f"v{COUNT} = 0"]
+assert rerun_list(sources, range(1, COUNT + 1)) == list(range(COUNT - 1, 0, -1))

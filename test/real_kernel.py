@@ -1,0 +1,92 @@
+#!/usr/bin/env python3
+"""Runs made-up notebooks out of order in real Python, and follows the program's rerun list.
+
+Every result then has to be that of a run from the top, with nothing left to report.
+"""
+import json
+import os
+import random
+import subprocess
+
+SETUP = """\
+a, b, c = 1, 2, 3
+xs, ys = [1], [2]
+def f(): return 0
+def push(items, item): items.append(item)
+"""
+
+# These don't read what they change, so they can be edited and run again.
+ASSIGNMENTS = ["{n} = {k}", "{v} = [{n}, {k}]", "{n} = sum({v}) + {k}", "def f(): return {n} + {k}"]
+
+OTHERS = [
+    "{n} += {m}",
+    "{n} = f() + {k}",
+    "{v}.append({n})",
+    "{v}[0] += {k}",
+    "push({v}, {k})",
+    "if {m} % 2: {n} = {k}",
+    "for {n} in {v}[1:]: pass",
+    "{v} = [item * {n} for item in {v}]",
+    "display({n}, {v})",
+    "display(f())",
+    "display(list(map(lambda item: item + {n}, {v})))",
+]
+
+
+def fill(template, rng):
+    n, m, v = rng.choice("abc"), rng.choice("abc"), rng.choice(["xs", "ys"])
+    return template.format(n=n, m=m, v=v, k=rng.randrange(100))
+
+
+class Kernel:
+    def __init__(self, sources):
+        self.sources, self.names, self.count = sources, {}, 0
+        self.runs, self.shown = {}, {}
+
+    def run(self, positions):
+        for at in positions:
+            self.count += 1
+            self.runs[at] = self.count
+            self.names["display"] = lambda *values: self.shown.update({at: repr(values)})
+            exec(self.sources[at], self.names)
+
+    def rerun_list(self):
+        cells = [
+            {"cell_type": "code", "source": source, "execution_count": self.runs[at]}
+            for at, source in enumerate(self.sources)
+        ]
+        with open("made_up.ipynb", "w") as file:
+            json.dump({"nbformat": 4, "cells": cells}, file)
+        command = [os.environ["PROGRAM"], "--list", "made_up.ipynb"]
+        done = subprocess.run(command, capture_output=True, text=True)
+        assert (done.returncode, done.stderr) == (1 if done.stdout else 0, ""), (done, cells)
+        return [int(line) - 1 for line in done.stdout.split()]
+
+
+def check(seed):
+    rng = random.Random(seed)
+    templates = rng.choices(ASSIGNMENTS + OTHERS, k=rng.randrange(2, 10)) + ["display(a, b, c, xs, ys)"]
+    sources = [SETUP] + [fill(template, rng) for template in templates]
+    everything = range(len(sources))
+
+    kernel = Kernel(sources)
+    editable = [at for at, template in enumerate(templates, 1) if template in ASSIGNMENTS]
+    if editable and seed % 2:
+        kernel.run(everything)
+        at = rng.choice(editable)
+        sources[at] += " + 1" if templates[at - 1].endswith("{k}") else " * 2"
+        kernel.run([at])
+    else:
+        kernel.run([0] + rng.sample(everything[1:], len(templates)))
+
+    clean = Kernel(sources)
+    clean.run(everything)
+    assert clean.rerun_list() == [], (seed, sources)
+
+    kernel.run(kernel.rerun_list())
+    assert kernel.shown == clean.shown, (seed, sources, kernel.runs)
+    assert kernel.rerun_list() == [], (seed, sources, kernel.runs)
+
+
+for seed in range(100):
+    check(seed)
