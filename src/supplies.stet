@@ -13,54 +13,100 @@ pub fn Scanned.overwrites(self, name: Text) -> Bool {
 // A cell gets the value of `name` from the cell at `supplier`.
 pub data Supply { name: Text, supplier: Size }
 
+spec fn is_last_changer(cells: [Scanned], changer: Int, end: Int, name: Text) -> Bool {
+  0 <= changer < end <= cells.size
+    and cells[changer].usage.changes.has(name)
+    and every later in changer + 1..end { not cells[later].usage.changes.has(name) }
+}
+
 // Whether the cell at `supplier` is the last before `reader` to change a name that `reader` reads.
 pub spec fn is_supplier(cells: [Scanned], supplier: Int, reader: Int, name: Text) -> Bool {
-  0 <= supplier < reader < cells.size
+  0 <= reader < cells.size
     and cells[reader].usage.reads.has(name)
-    and cells[supplier].usage.changes.has(name)
-    and every between in supplier + 1..reader { not cells[between].usage.changes.has(name) }
+    and is_last_changer(cells, supplier, reader, name)
+}
+
+pub spec fn depends_on(cells: [Scanned], reader: Int, supplier: Int) -> Bool {
+  0 <= reader < cells.size
+    and any name in cells[reader].usage.reads { is_supplier(cells, supplier, reader, name) }
+}
+
+// Whether these are the reader's true supplies, with none left out.
+pub spec fn are_supplies(cells: [Scanned], reader: Int, supplies: [Supply]) -> Bool {
+  (every supply in supplies { is_supplier(cells, supply.supplier, reader, supply.name) })
+    and every supplier in 0..reader {
+      if depends_on(cells, reader, supplier) {
+        any supply in supplies { supply.supplier == supplier }
+      }
+    }
 }
 
 pub type Linked { pub readonly cells: List<Scanned>, pub readonly supplies: List<List<Supply>> }
   claim @supplies.size == @cells.size
-  // Each cell's supplies are the true ones,
-  claim every reader in 0..@cells.size {
-    every supply in @supplies[reader] { is_supplier(@cells, supply.supplier, reader, supply.name) }
-  }
-  // and none is left out.
-  claim every reader in 0..@cells.size {
-    every supplier in 0..reader {
-      every name in @cells[reader].usage.reads {
-        if is_supplier(@cells, supplier, reader, name) {
-          @supplies[reader].has(Supply { name, supplier })
-        }
-      }
+  claim every reader in 0..@cells.size { are_supplies(@cells, reader, @supplies[reader]) }
+
+spec fn has_last_changers(cells: [Scanned], end: Int, last_changer: Map<Text, Size>) -> Bool {
+  (every name, changer in last_changer { is_last_changer(cells, changer, end, name) })
+    and every changer in 0..end {
+      changer < cells.size and every name in cells[changer].usage.changes { last_changer.has(name) }
     }
-  }
+}
 
 pub fn Linked.new(take cells: List<Scanned>) -> Linked {
   claim identical(result.cells, old cells)
 
   var supplies = List<List<Supply>>(), last_changer = Map<Text, Size>()
   for at, scanned in cells {
-    supplies.push(supplies_of(scanned.usage.reads, last_changer))
-    for name in scanned.usage.changes { last_changer[name] = at }
+    invariant supplies.size == at and has_last_changers(cells, at, last_changer)
+    invariant every reader in 0..at { are_supplies(cells, reader, supplies[reader]) }
+
+    supplies.push(supplies_of(cells, at, last_changer))
+    record_changes(scanned.usage.changes, at, edit last_changer)
   }
 
   Linked { cells, supplies }
 }
 
-fn supplies_of(reads: [Text], last_changer: Map<Text, Size>) -> List<Supply> {
+fn record_changes(changes: Set<Text>, at: Size, edit last_changer: Map<Text, Size>) {
+  claim every name: Text {
+    if changes.has(name) {
+      last_changer.get(name) == at
+    } else {
+      last_changer.get(name) == (old last_changer).get(name)
+    }
+  }
+
+  for name in changes { last_changer[name] = at }
+}
+
+fn supplies_of(cells: [Scanned], reader: Size, last_changer: Map<Text, Size>) -> List<Supply> {
+  proved require reader < cells.size and has_last_changers(cells, reader, last_changer)
+  claim are_supplies(cells, reader, result)
+
+  reads = cells[reader].usage.reads
   var supplies = List<Supply>()
-  for name in reads {
+  for at, name in reads {
+    invariant every supply in supplies { is_supplier(cells, supply.supplier, reader, supply.name) }
+    invariant every done in reads[..at] {
+      if last_changer.get(done) is some(found) {
+        any supply in supplies { supply.supplier == found }
+      }
+    }
+
     if last_changer.get(name) is some(supplier) { supplies.push(Supply { name, supplier }) }
   }
 
   supplies
 }
 
+pub spec fn is_defined(cells: [Scanned], name: Text) -> Bool {
+  any scanned in cells { scanned.usage.defines.has(name) }
+}
+
 // The position of the first cell that defines each name.
 pub fn first_definers(cells: [Scanned]) -> Map<Text, Size> {
+  claim every name: Text { result.has(name) == is_defined(cells, name) }
+
   var definers = Map<Text, Size>()
   for at, scanned in cells {
     for name in scanned.usage.defines { _ = definers.get_or_insert(name, at) }
