@@ -1,5 +1,5 @@
 // Finds the names that a run from the top of the page wouldn't have when a cell asks for them.
-import ./supplies { Linked, Scanned, first_definers }
+import ./supplies { Linked, Scanned, first_definers, is_defined }
 
 // Each position is that of the cell that defines or deletes the name.
 pub type Gap =
@@ -9,6 +9,13 @@ pub type Gap =
   | deleted(Size)
 
 pub data Missing { name: Text, gap: Gap }
+
+// Whether each name that the cell uses, and that no cell defines, is among those found.
+pub spec fn has_undefined(cells: [Scanned], scanned: Scanned, found: [Missing]) -> Bool {
+  every name in scanned.usage.reads + scanned.usage.mentions {
+    is_defined(cells, name) or found.has(Missing { name, gap: :nowhere })
+  }
+}
 
 fn is_defined_above(cells: [Scanned], number: Int, name: Text) -> Bool {
   cells.any(other => other.cell.number < number and other.usage.defines.has(name))
@@ -25,6 +32,13 @@ fn misplacement(linked: Linked, reader: Size, name: Text, definer: Size) -> Gap?
 }
 
 fn missing_from(linked: Linked, reader: Size, definers: Map<Text, Size>) -> List<Missing> {
+  proved require reader < linked.cells.size
+  proved require every name: Text { definers.has(name) == is_defined(linked.cells, name) }
+  claim has_undefined(linked.cells, linked.cells[reader], result)
+  claim every missing in result {
+    (missing.gap is :nowhere) != is_defined(linked.cells, missing.name)
+  }
+
   usage = linked.cells[reader].usage
   var found = List<Missing>()
   for name in usage.reads + usage.mentions {
@@ -43,6 +57,9 @@ fn missing_from(linked: Linked, reader: Size, definers: Map<Text, Size>) -> List
 
 // Returns what each cell is missing.
 pub fn find(linked: Linked) -> List<List<Missing>> {
+  claim result.size == linked.cells.size
+  claim every at in 0..result.size { has_undefined(linked.cells, linked.cells[at], result[at]) }
+
   definers = first_definers(linked.cells)
   List.filled_by(linked.cells.size, reader => missing_from(linked, reader, definers))
 }

@@ -67,17 +67,33 @@ fn next_to_run(waiting: [Int], all_waits: [Waits], is_placed: [Bool]) -> Int {
     else panic("the circular waits were dropped, so some cell has its suppliers")
 }
 
+fn place(positions: [Int], all_waits: [Waits]) -> List<Int> {
+  claim is_permutation(result, positions)
+
+  var waiting = copy positions, placed = List<Int>()
+  var is_placed = List.filled(positions.size, false)
+  while not waiting.is_empty() {
+    invariant every at: Int {
+      placed.count_of(at) + waiting.count_of(at) == positions.count_of(at)
+    }
+
+    next = waiting.remove(next_to_run(waiting, all_waits, is_placed))
+    is_placed[next] = true
+    placed.push(next)
+  }
+
+  placed
+}
+
 pub fn clean_run(page: [Scanned]) -> List<Scanned> {
+  claim is_permutation(result, page)
+
   var all_waits = find_waits(page)
   drop_circular_waits(edit all_waits)
 
-  var waiting = List.filled_by(page.size, at => at), placed = List<Int>()
-  var is_placed = List.filled(page.size, false)
-  while not waiting.is_empty() {
-    at = waiting.remove(next_to_run(waiting, all_waits, is_placed))
-    is_placed[at] = true
-    placed.push(at)
-  }
-
+  positions = List.filled_by(page.size, at => at)
+  placed = place(positions, all_waits)
+  prove identical(positions.map(at => page[at])[..], page)
+  proof permutation_map(placed, positions, at => page[at])
   placed.map(at => page[at])
 }

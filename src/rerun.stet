@@ -2,7 +2,22 @@
 //
 // The stale cells aren't always enough. Rerunning `df["kg"] *= 40` would multiply the column twice,
 // so the cell that loads df has to run first, and that would leave its other readers stale.
-import ./supplies { Linked, Scanned, Supply }
+import ./supplies { Linked, Scanned, Supply, depends_on }
+
+// Whether everything that's flagged in `fewer` is flagged in `more`.
+spec fn covers(more: [Bool], fewer: [Bool]) -> Bool {
+  more.size == fewer.size and every at in 0..fewer.size {
+    if fewer[at] { more[at] }
+  }
+}
+
+spec fn follows_suppliers(linked: Linked, is_chosen: [Bool], reader: Int) -> Bool {
+  0 <= reader < is_chosen.size
+    and is_chosen.size == linked.supplies.size
+    and every supply in linked.supplies[reader] {
+      supply.supplier < reader and if is_chosen[supply.supplier] { is_chosen[reader] }
+    }
+}
 
 // Whether the kernel is known to hold the value as its supplier left it.
 fn is_intact(cells: [Scanned], supply: Supply) -> Bool {
@@ -19,7 +34,16 @@ fn is_intact(cells: [Scanned], supply: Supply) -> Bool {
 
 // Adds every cell that depends on a chosen one.
 fn choose_dependents(linked: Linked, edit is_chosen: [Bool]) {
+  proved require is_chosen.size == linked.cells.size
+  claim covers(is_chosen, old is_chosen)
+  claim every reader in 0..is_chosen.size { follows_suppliers(linked, is_chosen, reader) }
+  claim if not (old is_chosen).has(true) { not is_chosen.has(true) }
+
   for reader, supplies in linked.supplies {
+    invariant covers(is_chosen, old is_chosen)
+    invariant every done in 0..reader { follows_suppliers(linked, is_chosen, done) }
+    invariant if not (old is_chosen).has(true) { not is_chosen.has(true) }
+
     if supplies.any(supply => is_chosen[supply.supplier]) { is_chosen[reader] = true }
   }
 }
@@ -40,6 +64,10 @@ fn first_overwriters(cells: [Scanned], is_chosen: [Bool]) -> Map<Text, Size> {
 // Adds each supplier that has to put a value back for a chosen cell, because it's gone already or
 // an earlier chosen cell will overwrite it. Returns whether there were any.
 fn choose_restorers(linked: Linked, edit is_chosen: [Bool]) -> Bool {
+  claim covers(is_chosen, old is_chosen)
+  claim if not result { is_chosen == old is_chosen }
+  claim if not (old is_chosen).has(true) { not result }
+
   overwriters = first_overwriters(linked.cells, is_chosen)
   var has_added = false
   for reader in reverse 0..linked.cells.size {
@@ -58,21 +86,68 @@ fn choose_restorers(linked: Linked, edit is_chosen: [Bool]) -> Bool {
 }
 
 fn choose(linked: Linked, is_stale: [Bool]) -> List<Bool> {
+  proved require is_stale.size == linked.cells.size
+  claim covers(result, is_stale)
+  claim every reader in 0..result.size { follows_suppliers(linked, result, reader) }
+  claim if not is_stale.has(true) { not result.has(true) }
+
   var is_chosen = copy is_stale
   loop {
+    invariant covers(is_chosen, is_stale)
+    invariant if not is_stale.has(true) { not is_chosen.has(true) }
+
     choose_dependents(linked, edit is_chosen)
     if not choose_restorers(linked, edit is_chosen) { return is_chosen }
+  }
+}
+
+fn positions_of(is_chosen: [Bool]) -> List<Size> {
+  claim is_rising(result)
+  claim every at: Size { result.has(at) == (at < is_chosen.size and is_chosen[at]) }
+
+  var positions = List<Size>()
+  for at, is_listed in is_chosen {
+    if is_listed { positions.push(at) }
+  }
+
+  positions
+}
+
+spec fn is_rising(positions: [Size]) -> Bool {
+  every later in 0..positions.size {
+    every earlier in 0..later { positions[earlier] < positions[later] }
+  }
+}
+
+// Whether no cell is listed twice, or before a supplier that's listed.
+pub spec fn is_in_order(cells: [Scanned], positions: [Size]) -> Bool {
+  every later in 0..positions.size {
+    positions[later] < cells.size and every earlier in 0..later {
+      positions[earlier] != positions[later]
+        and not depends_on(cells, positions[earlier], positions[later])
+    }
+  }
+}
+
+// Whether rerunning these cells leaves out none that it would make stale.
+pub spec fn has_dependents(cells: [Scanned], positions: [Size]) -> Bool {
+  every supplier in positions {
+    every reader: Size {
+      if depends_on(cells, reader, supplier) { positions.has(reader) }
+    }
   }
 }
 
 // Returns the positions of the cells to rerun, in order.
 pub fn plan(linked: Linked, is_stale: [Bool]) -> List<Size> {
   require is_stale.size == linked.cells.size
-
-  var positions = List<Size>()
-  for at, is_chosen in choose(linked, is_stale) {
-    if is_chosen { positions.push(at) }
+  claim every at in 0..is_stale.size {
+    if is_stale[at] { result.has(at) }
   }
 
-  positions
+  claim is_in_order(linked.cells, result)
+  claim has_dependents(linked.cells, result)
+  claim if not is_stale.has(true) { result.is_empty() }
+
+  positions_of(choose(linked, is_stale))
 }
