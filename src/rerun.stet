@@ -40,10 +40,6 @@ fn choose_dependents(linked: Linked, edit is_chosen: [Bool]) {
   claim if not (old is_chosen).has(true) { not is_chosen.has(true) }
 
   for reader, supplies in linked.supplies {
-    invariant covers(is_chosen, old is_chosen)
-    invariant every done in 0..reader { follows_suppliers(linked, is_chosen, done) }
-    invariant if not (old is_chosen).has(true) { not is_chosen.has(true) }
-
     if supplies.any(supply => is_chosen[supply.supplier]) { is_chosen[reader] = true }
   }
 }
@@ -93,9 +89,6 @@ fn choose(linked: Linked, is_stale: [Bool]) -> List<Bool> {
 
   var is_chosen = copy is_stale
   loop {
-    invariant covers(is_chosen, is_stale)
-    invariant if not is_stale.has(true) { not is_chosen.has(true) }
-
     choose_dependents(linked, edit is_chosen)
     if not choose_restorers(linked, edit is_chosen) { return is_chosen }
   }

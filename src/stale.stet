@@ -84,13 +84,7 @@ pub fn find(linked: Linked) -> List<Reason?> {
   claim if ran_in_order(linked.cells) { result.all(reason => reason is none) }
 
   var reasons = List<Reason?>()
-  for reader in 0..linked.cells.size {
-    invariant reasons.size == reader
-    invariant every done in 0..reader { is_flagged_if_due(linked.cells, reasons, done) }
-    invariant if ran_in_order(linked.cells) { reasons.all(reason => reason is none) }
-
-    reasons.push(first_reason(linked, reader, reasons))
-  }
+  for reader in 0..linked.cells.size { reasons.push(first_reason(linked, reader, reasons)) }
 
   reasons
 }

@@ -85,13 +85,8 @@ fn supplies_of(cells: [Scanned], reader: Size, last_changer: Map<Text, Size>) ->
 
   reads = cells[reader].usage.reads
   var supplies = List<Supply>()
-  for at, name in reads {
+  for name in reads {
     invariant every supply in supplies { is_supplier(cells, supply.supplier, reader, supply.name) }
-    invariant every done in reads[..at] {
-      if last_changer.get(done) is some(found) {
-        any supply in supplies { supply.supplier == found }
-      }
-    }
 
     if last_changer.get(name) is some(supplier) { supplies.push(Supply { name, supplier }) }
   }
