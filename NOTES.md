@@ -4,6 +4,10 @@
 - SPEC.md doesn't say which cell is the supplier when several set a name. We take the page as what
   the analyst means: the nearest cell above that sets the name or changes its value.
 - Is the analyst's kernel still running? We assume so, and list only what has to run again in it.
+- Should the list hold only stale cells? Rerunning just those can give wrong results, so it also has
+  the suppliers that must put a value back, and every cell that depends on a listed one.
+- Cells that need each other can't each come after the other. They keep the page's order, and the
+  upper one is reported as missing a definition.
 
 ## Rules that must always hold
 1. A cell that ran before one of its suppliers last ran is flagged as stale.
@@ -14,3 +18,25 @@
 6. A notebook that was run once from top to bottom, with each name defined before its use, is left
    alone.
 7. Checking a notebook never runs its code or changes a file.
+
+## Other rules
+- A clean run goes down the page, except that a cell waits for a name that's only defined further
+  down. The first cell to define it is then a supplier, and the name is reported as well.
+- A cell is also stale if its supplier has no run number or the same one, or if another cell changed
+  the name between the supplier's run and its own. Repeating the same import isn't such a change.
+- A cell that hasn't run is only listed if a listed cell needs it or supplies it.
+- A cell whose run ended in an error counts as having run. Outputs aren't looked at.
+- A function's globals count for the cell that calls it or passes it on, and not for the one that
+  defines it. A name that's defined nowhere is reported even in a function that's never called.
+- In the cells at the top whose run numbers are 1, 2, 3 and so on, a function is taken not to have
+  needed a name from further down, since none existed yet.
+- `x = x + 1` and `x["a"] = 1` change x, but don't define it.
+- A cell that sets a name only under a condition, or in a loop, depends on the cell above that set
+  it, if the old value could then be read.
+- `from m import *` and `%run` supply the names that nothing above defines. Those that are defined
+  nowhere else are still reported, with a hint.
+- Python's and IPython's builtins are never missing. Calling a module's function doesn't change it.
+- The code in `%time`, `%%time`, `%%prun` and `%%capture` counts as Python. Shell lines and other
+  magics only read the names that they use, if a cell above defines them.
+- A cell that Python can't parse is reported, and is taken to read and define nothing.
+- Only notebooks in format 4 are read, and one that names a language other than Python is refused.

@@ -21,6 +21,19 @@ expect_text() {
 echo '{"nbformat": 4, "cells": []}' > empty.ipynb
 expect_exit 0 "$PROGRAM" empty.ipynb
 
+cp "$(dirname "$0")/../examples/wheat.ipynb" .
+expect_exit 1 "$PROGRAM" --list wheat.ipynb
+printf '3\n5\n6\n7\n' | diff - out
+expect_text err 'sown_acres is defined nowhere'
+
+# A cell's code is only read. If this one ran, the program would crash or leave a file.
+cat > trap.ipynb <<'END'
+{"nbformat": 4, "cells": [{"cell_type": "code", "execution_count": 1,
+  "source": "!touch ran\nimport os\nopen('ran', 'w')\nos._exit(9)"}]}
+END
+expect_exit 0 "$PROGRAM" trap.ipynb
+test ! -e ran
+
 expect_exit 2 "$PROGRAM" missing
 expect_text err 'no such file or folder'
 
