@@ -3,7 +3,7 @@ import ./missing { Missing }
 import ./order
 import ./rerun
 import ./stale { Reason }
-import ./supplies { Linked, Scanned }
+import ./supplies { Linked, Scanned, depends_on, is_supplier }
 
 // `cells` is in the order of a clean run, and the other fields name a cell by its position there.
 pub data Audit {
@@ -11,6 +11,22 @@ pub data Audit {
   stale: List<Reason?>,
   missing: List<List<Missing>>,
   rerun: List<Size>,
+}
+
+// Whether each cell ran in its turn, from run 1, and then the one at `again` ran a second time.
+spec fn ran_again(cells: [Scanned], again: Int) -> Bool {
+  every at in 0..cells.size {
+    cells[at].cell.run is some(run) and run == 1 + if at == again { cells.size } else { at }
+  }
+}
+
+// Whether, if another cell builds on this one, each value that it changes is made anew by the list.
+spec fn is_redone_if_used(cells: [Scanned], listed: [Size], updater: Size) -> Bool {
+  every reader: Size, supplier: Size, name: Text {
+    if depends_on(cells, reader, updater) and is_supplier(cells, supplier, updater, name) {
+      if cells[updater].overwrites(name) { listed.has(supplier) and listed.has(updater) }
+    }
+  }
 }
 
 pub fn Audit.of(page: [Scanned]) -> Audit {
@@ -28,6 +44,11 @@ pub fn Audit.of(page: [Scanned]) -> Audit {
 
   claim rerun.is_in_order(result.cells, result.rerun)
   claim rerun.has_dependents(result.cells, result.rerun)
+
+  // After a run from the top and one cell again, no result is left to build on a doubled change.
+  claim every again in 0..page.size {
+    if ran_again(result.cells, again) { is_redone_if_used(result.cells, result.rerun, again) }
+  }
 
   // Cells that ran in the order of a clean run are left alone.
   claim if stale.ran_in_order(result.cells) { result.rerun.is_empty() }

@@ -80,3 +80,30 @@ test "following the list gives a clean run's results, and leaves nothing stale" 
   for at, result in kernel.results { expect clean.results.get(at) == result }
   expect plan_for(kernel.cells).is_empty()
 }
+
+test "after a run from the top and any one cell again, the list mends every other cell" (
+  drawn: List<Drawn>,
+  earlier_runs: u8,
+) {
+  cells = cells_for(drawn)
+  var numbering = Map<List<Int>, Int>(), clean = Kernel { cells, runs: earlier_runs }
+  for at in 0..cells.size { clean.run(at, edit numbering) }
+
+  for again in 0..cells.size {
+    var kernel = copy clean
+    kernel.run(again, edit numbering)
+    for at in plan_for(kernel.cells) { kernel.run(at, edit numbering) }
+    for at, result in kernel.results { expect at == again or clean.results.get(at) == result }
+    expect plan_for(kernel.cells).is_empty()
+  }
+}
+
+test "however often the cells ran, following the list leaves nothing stale" (
+  drawn: List<Drawn>,
+  history: List<u8>,
+) {
+  var numbering = Map<List<Int>, Int>(), kernel = Kernel { cells: cells_for(drawn) }
+  for pick in history { kernel.run(Int(pick) % kernel.cells.size, edit numbering) }
+  for at in plan_for(kernel.cells) { kernel.run(at, edit numbering) }
+  expect plan_for(kernel.cells).is_empty()
+}

@@ -63,10 +63,24 @@ class Kernel:
         return [int(line) - 1 for line in done.stdout.split()]
 
 
-def check(seed):
-    rng = random.Random(seed)
+def make_up(rng):
     templates = rng.choices(ASSIGNMENTS + OTHERS, k=rng.randrange(2, 10)) + ["display(a, b, c, xs, ys)"]
-    sources = [SETUP] + [fill(template, rng) for template in templates]
+    return templates, [SETUP] + [fill(template, rng) for template in templates]
+
+
+def expect_mended(kernel, seed):
+    clean = Kernel(kernel.sources)
+    clean.run(range(len(kernel.sources)))
+    assert clean.rerun_list() == [], (seed, kernel.sources)
+
+    kernel.run(kernel.rerun_list())
+    assert kernel.shown == clean.shown, (seed, kernel.sources, kernel.runs)
+    assert kernel.rerun_list() == [], (seed, kernel.sources, kernel.runs)
+
+
+def check_out_of_order(seed):
+    rng = random.Random(seed)
+    templates, sources = make_up(rng)
     everything = range(len(sources))
 
     kernel = Kernel(sources)
@@ -78,15 +92,17 @@ def check(seed):
         kernel.run([at])
     else:
         kernel.run([0] + rng.sample(everything[1:], len(templates)))
+    expect_mended(kernel, seed)
 
-    clean = Kernel(sources)
-    clean.run(everything)
-    assert clean.rerun_list() == [], (seed, sources)
 
-    kernel.run(kernel.rerun_list())
-    assert kernel.shown == clean.shown, (seed, sources, kernel.runs)
-    assert kernel.rerun_list() == [], (seed, sources, kernel.runs)
+def check_any_cell_again(seed):
+    rng = random.Random(seed)
+    _, sources = make_up(rng)
+    kernel = Kernel(sources)
+    kernel.run([*range(len(sources)), rng.randrange(len(sources))])
+    expect_mended(kernel, seed)
 
 
 for seed in range(100):
-    check(seed)
+    check_out_of_order(seed)
+    check_any_cell_again(seed)
