@@ -8,22 +8,32 @@
   the suppliers that must put a value back, and every cell that depends on a listed one.
 - Cells that need each other can't each come after the other. They keep the page's order, and the
   upper one is reported as missing a definition.
+- Does a cell update a module's name if it uses the module and then repeats its import? We take it
+  not to, since the value stays the same.
 
 ## Rules that must always hold
 1. A cell that ran before one of its suppliers last ran is flagged as stale.
 2. Everything that depends on a stale cell is flagged too.
 3. The rerun list has every stale cell, has no cell twice, and has each cell after its suppliers.
-4. Following the rerun list leaves nothing stale, and gives the results of a clean run.
-5. A name that is defined nowhere is always reported.
-6. A notebook that was run once from top to bottom, with each name defined before its use, is left
-   alone.
-7. Checking a notebook never runs its code or changes a file.
+4. Following the rerun list leaves nothing stale.
+5. Wherever the program sees the dependencies, following the list gives a clean run's results:
+   - for every cell that has run, if none had run more than once;
+   - for every other cell, after a run from the top and then any one cell again.
+
+   After other repeats it may not, since a second run can go unseen (README.md).
+6. A name that is defined nowhere is always reported.
+7. A notebook that was run once from top to bottom, with each name defined before its use, is left
+   alone. So is one whose cells last ran in the order of a clean run, whatever gaps its run numbers
+   have.
+8. Checking a notebook never runs its code or changes a file.
 
 ## Other rules
 - A clean run goes down the page, except that a cell waits for a name that's only defined further
   down. The first cell to define it is then a supplier, and the name is reported as well.
 - A cell is also stale if its supplier has no run number or the same one, or if another cell changed
   the name between the supplier's run and its own. Repeating the same import isn't such a change.
+- Where a reason could give one of several names, the globals of a function that the cell calls come
+  in alphabetical order, and a name that it only sets under a condition comes after those it reads.
 - A cell that hasn't run is only listed if a listed cell needs it or supplies it.
 - A cell whose run ended in an error counts as having run. Outputs aren't looked at.
 - A function's globals count for the cell that calls it or passes it on, and not for the one that

@@ -37,9 +37,25 @@ It exits with 0 if it found nothing, 1 if it found something, and 2 if it couldn
 notebook. The list is for the kernel that the notebook was saved from. If that has been restarted,
 run every cell. NOTES.md has the exact rules.
 
+## A change that may have been made twice
+A cell *updates* a name if it both needs that name from a supplier and changes it, as
+`kg *= 1 - moisture` does. A saved notebook doesn't say how often a cell ran, so such a cell is
+taken to be stale when both of these hold:
+- Some cell that it supplies, with any name, has a lower run number than it has.
+- Some whole number between the run number of the updated name's supplier and its own is the run
+  number of no code cell.
+
+If no other reason applies, it gets this one, with the first such name that it uses:
+
+    cell 3 [5]  kg *= 1 - moisture
+      changes kg from cell 1 [1], and may have done so twice
+
+What depends on it is stale too, and the list has the cells that put its value back.
+
 ## What it can't see
-- A cell that was edited and not run again, and any run of a cell but its last. So it misses a cell
-  such as `df["kg"] *= 40` that was run twice in a row.
+- A cell that was edited and not run again.
+- A second run of an updating cell, when no cell that it supplies has a lower run number. So if you
+  run `kg *= 1 - moisture` twice and then `print(kg)`, the result is wrong and nothing is reported.
 - Values that pass through files, databases, `exec`, `globals()` or a random generator's state.
 - Some changes in place. It knows assignments to items and attributes, `inplace=True`, `out=`, the
   usual methods such as `append` and `fit`, and the notebook's own functions. It follows `b = a` and
@@ -52,17 +68,25 @@ run, that changes the name.
 - Every code cell is checked, once.
 - A cell that ran before one of its suppliers last ran is stale, and so is everything that depends
   on a stale cell.
+- A cell that may have updated a name twice, by the rule above, is stale. No other cell gets that
+  reason.
 - The rerun list has every stale cell, and every cell that depends on a listed one. No cell is in it
   twice, or before one of its suppliers.
-- If every cell has run, in the order of a clean run, the list is empty.
+- If a listed cell updates a name, and last ran after that name's supplier, the supplier is listed.
+- Say that the cells ran in the order of a clean run, as 1, 2, 3 and so on, and then one ran again.
+  If it updates a name and any cell depends on it, the list has both it and that name's supplier.
+- If every cell has run, in the order of a clean run, the list is empty, whatever gaps the run
+  numbers have.
 - A name that no cell defines is found for each cell that uses it.
 
 ## What's only tested
 - Reading the notebook, all that Python finds, and printing the report.
 - That the order of a clean run is the page's, apart from cells that wait for a definition below.
-- The other causes of staleness, and names that are defined too late or deleted.
-- That following the list gives the results of a clean run. That's tried on generated notebooks,
-  against a model of the kernel and against real Python (test/real_kernel.py).
+- The other causes of staleness, which reason and name are given when several apply, and names that
+  are defined too late or deleted.
+- That following the list leaves nothing stale, and that it gives a clean run's results in the two
+  cases that NOTES.md promises. That's tried on generated notebooks, against a model of the kernel
+  and against real Python (test/real_kernel.py).
 - That a notebook's code isn't run. Apart from that, package.stet lets the program write no file,
   and Python runs in a sandbox.
 - Size: 5,000 cells with 50 MB of pictures take about a second (test/large.py).

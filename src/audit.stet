@@ -3,7 +3,7 @@ import ./missing { Missing }
 import ./order
 import ./rerun
 import ./stale { Reason }
-import ./supplies { Linked, Scanned, depends_on, is_supplier }
+import ./supplies { Linked, Scanned, Supply, depends_on }
 
 // `cells` is in the order of a clean run, and the other fields name a cell by its position there.
 pub data Audit {
@@ -23,8 +23,8 @@ spec fn ran_again(cells: [Scanned], again: Int) -> Bool {
 // Whether, if another cell builds on this one, each value that it changes is made anew by the list.
 spec fn is_redone_if_used(cells: [Scanned], listed: [Size], updater: Size) -> Bool {
   every reader: Size, supplier: Size, name: Text {
-    if depends_on(cells, reader, updater) and is_supplier(cells, supplier, updater, name) {
-      if cells[updater].overwrites(name) { listed.has(supplier) and listed.has(updater) }
+    if depends_on(cells, reader, updater) and stale.updates(cells, updater, supplier, name) {
+      listed.has(supplier) and listed.has(updater)
     }
   }
 }
@@ -37,6 +37,11 @@ pub fn Audit.of(page: [Scanned]) -> Audit {
   // A cell that ran before a supplier is stale, and so is everything that depends on it.
   claim every at in 0..page.size { stale.is_flagged_if_due(result.cells, result.stale, at) }
 
+  // So is a cell that may have updated a name twice, and no other cell is said to have done so.
+  claim every at in 0..page.size {
+    stale.is_flagged_if_twice(result.cells, at, result.stale[at])
+  }
+
   // The list has each stale cell once, after its suppliers, and each cell that a rerun makes stale.
   claim every at in 0..page.size {
     if result.stale[at] is not none { result.rerun.has(at) }
@@ -44,6 +49,9 @@ pub fn Audit.of(page: [Scanned]) -> Audit {
 
   claim rerun.is_in_order(result.cells, result.rerun)
   claim rerun.has_dependents(result.cells, result.rerun)
+
+  // A listed cell that has already updated a value gets it anew from its supplier.
+  claim rerun.has_restorers(result.cells, result.rerun)
 
   // After a run from the top and one cell again, no result is left to build on a doubled change.
   claim every again in 0..page.size {
@@ -61,6 +69,12 @@ pub fn Audit.of(page: [Scanned]) -> Audit {
   linked = Linked.new(order.clean_run(page))
   reasons = stale.find(linked)
   plan = rerun.plan(linked, reasons.map(reason => reason is not none))
+  prove every again in 0..page.size {
+    if ran_again(linked.cells, again) { is_redone_if_used(linked.cells, plan, again) }
+  } by {
+    second_run_is_redone(linked.cells, reasons, plan, again)
+  }
+
   Audit { cells: linked.cells, stale: reasons, missing: missing.find(linked), rerun: plan }
 }
 
@@ -68,4 +82,30 @@ pub fn Audit.is_clean(self) -> Bool {
   @rerun.is_empty()
     and @missing.all(names => names.is_empty())
     and @cells.all(scanned => scanned.usage.syntax_error is none)
+}
+
+// The first run of the cell at `again` left a gap, which comes after each of its suppliers' runs.
+proof fn second_run_shows(cells: [Scanned], again: Size, reader: Size, supply: Supply) {
+  require ran_again(cells, again) and depends_on(cells, reader, again)
+  require stale.updates(cells, again, supply.supplier, supply.name)
+  claim stale.may_have_updated_twice(cells, again, supply)
+  claim stale.ran_before(cells[supply.supplier], cells[again])
+
+  prove stale.ran_before(cells[reader], cells[again])
+  prove every scanned in cells { scanned.cell.run != again + 1 }
+}
+
+proof fn second_run_is_redone(cells: [Scanned], reasons: [Reason?], listed: [Size], again: Size) {
+  require again < reasons.size and ran_again(cells, again) and rerun.has_restorers(cells, listed)
+  require stale.is_flagged_if_twice(cells, again, reasons[again])
+  require if reasons[again] is not none { listed.has(again) }
+  claim is_redone_if_used(cells, listed, again)
+
+  prove every reader: Size, supplier: Size, name: Text {
+    if depends_on(cells, reader, again) and stale.updates(cells, again, supplier, name) {
+      listed.has(supplier) and listed.has(again)
+    }
+  } by {
+    second_run_shows(cells, again, reader, Supply { name, supplier })
+  }
 }

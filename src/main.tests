@@ -308,6 +308,11 @@ test "importing a module again overwrites nothing" with scenarios {
   expect_run("n.ipynb", saved(rows), CommandResult { stdout: "Nothing to rerun.\n" })
 }
 
+test "importing a module again isn't an update" with scenarios {
+  rows: List<(Int?, Str)> = [(1, "import math"), (4, "math.e\nimport math"), (3, "math.pi")]
+  expect_run("--list n.ipynb", saved(rows), findings("3"))
+}
+
 test "a wildcard import doesn't hide a name that's defined nowhere" with scenarios {
   expect_run(
     "n.ipynb",

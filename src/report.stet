@@ -29,6 +29,7 @@ fn why_stale(audit: Audit, reason: Reason) -> Text {
     :overwritten(other) =>
       "needs {name} from {supplier}, but {label(audit.cells[other].cell)} changed it in between"
     :supplier_is_stale => "needs {name} from {supplier}, which is stale"
+    :maybe_twice => "changes {name} from {supplier}, and may have done so twice"
   }
 }
 

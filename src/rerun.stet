@@ -2,6 +2,7 @@
 //
 // The stale cells aren't always enough. Rerunning `df["kg"] *= 40` would multiply the column twice,
 // so the cell that loads df has to run first, and that would leave its other readers stale.
+import ./stale { ran_before, updates }
 import ./supplies { Linked, Scanned, Supply, depends_on }
 
 // Whether everything that's flagged in `fewer` is flagged in `more`.
@@ -19,8 +20,25 @@ spec fn follows_suppliers(linked: Linked, is_chosen: [Bool], reader: Int) -> Boo
     }
 }
 
+// Whether a later run of the reader has itself changed the value that it was supplied with.
+spec fn is_used_up(cells: [Scanned], reader: Int, supplier: Int, name: Text) -> Bool {
+  updates(cells, reader, supplier, name) and ran_before(cells[supplier], cells[reader])
+}
+
+spec fn restores_updated(cells: [Scanned], is_chosen: [Bool], reader: Int) -> Bool {
+  0 <= reader < is_chosen.size
+    and is_chosen.size == cells.size
+    and every supplier: Size, name: Text {
+      if is_chosen[reader] and is_used_up(cells, reader, supplier, name) { is_chosen[supplier] }
+    }
+}
+
 // Whether the kernel is known to hold the value as its supplier left it.
 fn is_intact(cells: [Scanned], supply: Supply) -> Bool {
+  claim if result {
+    every reader: Size { not is_used_up(cells, reader, supply.supplier, supply.name) }
+  }
+
   supplied_at = cells[supply.supplier].cell.run else return false
   for other, scanned in cells {
     if other == supply.supplier { continue }
@@ -60,15 +78,29 @@ fn first_overwriters(cells: [Scanned], is_chosen: [Bool]) -> Map<Text, Size> {
 // Adds each supplier that has to put a value back for a chosen cell, because it's gone already or
 // an earlier chosen cell will overwrite it. Returns whether there were any.
 fn choose_restorers(linked: Linked, edit is_chosen: [Bool]) -> Bool {
+  proved require is_chosen.size == linked.cells.size
   claim covers(is_chosen, old is_chosen)
   claim if not result { is_chosen == old is_chosen }
   claim if not (old is_chosen).has(true) { not result }
+  claim if not result {
+    every reader in 0..is_chosen.size { restores_updated(linked.cells, is_chosen, reader) }
+  }
 
   overwriters = first_overwriters(linked.cells, is_chosen)
   var has_added = false
   for reader in reverse 0..linked.cells.size {
+    invariant if not has_added {
+      every done in reader..is_chosen.size { restores_updated(linked.cells, is_chosen, done) }
+    }
+
     if not is_chosen[reader] { continue }
-    for supply in linked.supplies[reader] {
+    for at, supply in linked.supplies[reader] {
+      invariant if not has_added {
+        every done in linked.supplies[reader][..at] {
+          is_chosen[done.supplier] or not is_used_up(linked.cells, reader, done.supplier, done.name)
+        }
+      }
+
       if is_chosen[supply.supplier] { continue }
       is_at_risk = overwriters.get(supply.name) is some(overwriter) and overwriter < reader
       if is_at_risk or not is_intact(linked.cells, supply) {
@@ -85,6 +117,7 @@ fn choose(linked: Linked, is_stale: [Bool]) -> List<Bool> {
   proved require is_stale.size == linked.cells.size
   claim covers(result, is_stale)
   claim every reader in 0..result.size { follows_suppliers(linked, result, reader) }
+  claim every reader in 0..result.size { restores_updated(linked.cells, result, reader) }
   claim if not is_stale.has(true) { not result.has(true) }
 
   var is_chosen = copy is_stale
@@ -131,6 +164,15 @@ pub spec fn has_dependents(cells: [Scanned], positions: [Size]) -> Bool {
   }
 }
 
+// Whether each listed cell that has already updated a value has it made anew by its supplier.
+pub spec fn has_restorers(cells: [Scanned], positions: [Size]) -> Bool {
+  every reader in positions {
+    every supplier: Size, name: Text {
+      if is_used_up(cells, reader, supplier, name) { positions.has(supplier) }
+    }
+  }
+}
+
 // Returns the positions of the cells to rerun, in order.
 pub fn plan(linked: Linked, is_stale: [Bool]) -> List<Size> {
   require is_stale.size == linked.cells.size
@@ -140,6 +182,7 @@ pub fn plan(linked: Linked, is_stale: [Bool]) -> List<Size> {
 
   claim is_in_order(linked.cells, result)
   claim has_dependents(linked.cells, result)
+  claim has_restorers(linked.cells, result)
   claim if not is_stale.has(true) { result.is_empty() }
 
   positions_of(choose(linked, is_stale))

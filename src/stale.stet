@@ -8,6 +8,7 @@ pub type Cause =
   | never_ran  // The supplier has no run number.
   | overwritten(Size)  // This other cell changed the name after the supplier, before it was read.
   | supplier_is_stale
+  | maybe_twice  // The cell changes the value, and may have done so in an earlier run too.
 
 pub data Reason { supply: Supply, cause: Cause }
 
@@ -30,6 +31,44 @@ pub spec fn is_flagged_if_due(cells: [Scanned], reasons: [Reason?], reader: Int)
         reasons[reader] is not none
       }
     }
+  }
+}
+
+// Whether the cell both needs the name from that supplier and changes it.
+pub spec fn updates(cells: [Scanned], updater: Int, supplier: Int, name: Text) -> Bool {
+  is_supplier(cells, supplier, updater, name)
+    and cells[updater].usage.changes.has(name)
+    and not cells[updater].usage.constants.has(name)
+}
+
+// Whether the cell supplies one of those before `end` that has a lower run number.
+spec fn ran_after_a_dependent(cells: [Scanned], supplier: Int, end: Int) -> Bool {
+  any reader in 0..end {
+    depends_on(cells, reader, supplier) and ran_before(cells[reader], cells[supplier])
+  }
+}
+
+// Whether some number between these cells' run numbers is that of no cell.
+spec fn has_gap(cells: [Scanned], first: Scanned, second: Scanned) -> Bool {
+  first.cell.run is some(earlier)
+    and second.cell.run is some(later)
+    and any run in earlier + 1..later {
+      every scanned in cells { scanned.cell.run != run }
+    }
+}
+
+pub spec fn may_have_updated_twice(cells: [Scanned], updater: Int, supply: Supply) -> Bool {
+  updates(cells, updater, supply.supplier, supply.name)
+    and ran_after_a_dependent(cells, updater, cells.size)
+    and has_gap(cells, cells[supply.supplier], cells[updater])
+}
+
+// Whether the cell is flagged if it may have updated a name twice, and only then for that cause.
+pub spec fn is_flagged_if_twice(cells: [Scanned], updater: Int, reason: Reason?) -> Bool {
+  if reason is some(found) {
+    if found.cause is :maybe_twice { may_have_updated_twice(cells, updater, found.supply) }
+  } else {
+    every supply: Supply { not may_have_updated_twice(cells, updater, supply) }
   }
 }
 
@@ -68,6 +107,7 @@ fn first_reason(linked: Linked, reader: Size, earlier: [Reason?]) -> Reason? {
   }
 
   claim if ran_in_order(linked.cells) and earlier.all(reason => reason is none) { result is none }
+  claim result?.cause is not some(:maybe_twice)
 
   for supply in linked.supplies[reader] {
     if mismatch(linked.cells, reader, supply) is some(cause) { return Reason { supply, cause } }
@@ -77,14 +117,103 @@ fn first_reason(linked: Linked, reader: Size, earlier: [Reason?]) -> Reason? {
   Reason { supply, cause: :supplier_is_stale }
 }
 
+// Says of each cell whether it supplies one that has a lower run number.
+fn find_ahead(linked: Linked) -> List<Bool> {
+  claim result.size == linked.cells.size
+  claim every at in 0..result.size {
+    result[at] == ran_after_a_dependent(linked.cells, at, linked.cells.size)
+  }
+
+  var is_ahead = List.filled(linked.cells.size, false)
+  for reader in 0..linked.cells.size {
+    invariant is_ahead.size == linked.cells.size
+    invariant every at in 0..is_ahead.size {
+      is_ahead[at] == ran_after_a_dependent(linked.cells, at, reader)
+    }
+
+    mark_later_suppliers(linked, reader, edit is_ahead)
+  }
+
+  is_ahead
+}
+
+fn mark_later_suppliers(linked: Linked, reader: Size, edit is_ahead: [Bool]) {
+  proved require reader < linked.cells.size and is_ahead.size == linked.cells.size
+  claim every at in 0..is_ahead.size {
+    is_ahead[at]
+      == ((old is_ahead)[at]
+        or depends_on(linked.cells, reader, at)
+          and ran_before(linked.cells[reader], linked.cells[at]))
+  }
+
+  read_at = linked.cells[reader].cell.run else return
+  for supply in linked.supplies[reader] {
+    supplied_at = linked.cells[supply.supplier].cell.run else continue
+    if supplied_at > read_at { is_ahead[supply.supplier] = true }
+  }
+}
+
+spec fn are_runs(cells: [Scanned], runs: Set<Int>) -> Bool {
+  every run: Int {
+    runs.has(run) == any scanned in cells { scanned.cell.run == run }
+  }
+}
+
+// Whether a run between these two cells' is unaccounted for. This stops at the first such number,
+// so it takes no more steps than there are cells.
+fn has_lost_run(cells: [Scanned], runs: Set<Int>, first: Size, second: Size) -> Bool {
+  proved require first < cells.size and second < cells.size and are_runs(cells, runs)
+  claim result == has_gap(cells, cells[first], cells[second])
+
+  earlier = cells[first].cell.run else return false
+  later = cells[second].cell.run else return false
+  for run in earlier..later {
+    if not runs.has(run) { return true }
+  }
+
+  false
+}
+
+// A lost run may have been the updater's own. The supplies are in order of use, so this gives the
+// first name that the cell uses.
+fn repeated_update(linked: Linked, updater: Size, runs: Set<Int>) -> Reason? {
+  proved require updater < linked.cells.size and are_runs(linked.cells, runs)
+  proved require ran_after_a_dependent(linked.cells, updater, linked.cells.size)
+  claim is_flagged_if_twice(linked.cells, updater, result)
+
+  for at, supply in linked.supplies[updater] {
+    invariant every done in linked.supplies[updater][..at] {
+      not may_have_updated_twice(linked.cells, updater, done)
+    }
+
+    if not linked.cells[updater].overwrites(supply.name) { continue }
+    if has_lost_run(linked.cells, runs, supply.supplier, updater) {
+      return Reason { supply, cause: :maybe_twice }
+    }
+  }
+
+  none
+}
+
 // Returns a reason for each cell that's stale, and none for the others.
 pub fn find(linked: Linked) -> List<Reason?> {
   claim result.size == linked.cells.size
   claim every reader in 0..result.size { is_flagged_if_due(linked.cells, result, reader) }
+  claim every at in 0..result.size { is_flagged_if_twice(linked.cells, at, result[at]) }
   claim if ran_in_order(linked.cells) { result.all(reason => reason is none) }
 
+  is_ahead = find_ahead(linked)
+  runs = Set.of(linked.cells.filter_map(scanned => scanned.cell.run))
   var reasons = List<Reason?>()
-  for reader in 0..linked.cells.size { reasons.push(first_reason(linked, reader, reasons)) }
+  for at in 0..linked.cells.size {
+    invariant reasons.size == at
+    invariant every done in 0..at { is_flagged_if_twice(linked.cells, done, reasons[done]) }
+
+    reason = first_reason(linked, at, reasons)
+    reasons.push(
+      if reason is none and is_ahead[at] { repeated_update(linked, at, runs) } else { reason }
+    )
+  }
 
   reasons
 }

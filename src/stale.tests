@@ -31,3 +31,29 @@ test "a cell that hasn't run is only stale by depending on one that is" {
   expect causes([(2, "a ="), (1, "b = a"), (none, "= a"), (none, "= b")])
     == [none, :ran_later, none, :supplier_is_stale]
 }
+
+test "a stale supplier is given as the cause before a second run is" {
+  expect causes([(2, "a ="), (1, "b = a"), (5, "b = b"), (4, "= b")])
+    == [none, :ran_later, :supplier_is_stale, :ran_later]
+}
+
+test "a second run isn't seen unless a cell that it supplies has a lower run number" {
+  expect causes([(1, "a ="), (3, "a = a")]) == [none, none]
+  expect causes([(1, "a ="), (3, "a = a"), (none, "= a")]) == [none, none, none]
+  expect causes([(1, "a ="), (3, "a = a"), (3, "= a")]) == [none, none, :same_run]
+}
+
+test "only the gaps since an updated name's supplier count" {
+  rows: List<(Int?, Str)> = [(1, "a ="), (4, "b ="), (5, "b a = b a"), (3, "= b")]
+  expect find(Linked.new(page(rows)))[2]
+    == Reason { supply: Supply { name: "a", supplier: 0 }, cause: :maybe_twice }
+  expect causes([(1, "a ="), (4, "b ="), (5, "b = b a"), (3, "= b")])[2] is none
+}
+
+test "a run number that two cells have doesn't fill a gap" {
+  expect causes([(1, "a ="), (2, "b ="), (4, "a = a"), (2, "= a")])[2] == :maybe_twice
+}
+
+test "a gap may be of any size" {
+  expect causes([(0, "a ="), (Int.max_value(), "a = a"), (1, "= a")])[1] == :maybe_twice
+}

@@ -34,10 +34,8 @@ pub spec fn depends_on(cells: [Scanned], reader: Int, supplier: Int) -> Bool {
 // Whether these are the reader's true supplies, with none left out.
 pub spec fn are_supplies(cells: [Scanned], reader: Int, supplies: [Supply]) -> Bool {
   (every supply in supplies { is_supplier(cells, supply.supplier, reader, supply.name) })
-    and every supplier in 0..reader {
-      if depends_on(cells, reader, supplier) {
-        any supply in supplies { supply.supplier == supplier }
-      }
+    and every supplier: Size, name: Text {
+      if is_supplier(cells, supplier, reader, name) { supplies.has(Supply { name, supplier }) }
     }
 }
 
@@ -85,8 +83,11 @@ fn supplies_of(cells: [Scanned], reader: Size, last_changer: Map<Text, Size>) ->
 
   reads = cells[reader].usage.reads
   var supplies = List<Supply>()
-  for name in reads {
+  for at, name in reads {
     invariant every supply in supplies { is_supplier(cells, supply.supplier, reader, supply.name) }
+    invariant every done in reads[..at] {
+      if last_changer.get(done) is some(supplier) { supplies.has(Supply { name: done, supplier }) }
+    }
 
     if last_changer.get(name) is some(supplier) { supplies.push(Supply { name, supplier }) }
   }
