@@ -1,6 +1,11 @@
 # Notes
 
 ## Open questions
+- Does a call need a global that its function names, but that's only defined further down? We say
+  no while the run numbers down to the call are 1, 2, 3 and so on, and yes otherwise. If the call
+  doesn't really use it, rules 4 and 5 can fail: once that cell or one above has run again, even by
+  the list, the call may be flagged and put after the definition. Always saying yes would keep rule
+  4, but spoil results that the list now gets right. Always saying no would miss stale results.
 - SPEC.md doesn't say which cell is the supplier when several set a name. We take the page as what
   the analyst means: the nearest cell above that sets the name or changes its value.
 - Is the analyst's kernel still running? We assume so, and list only what has to run again in it.

@@ -56,6 +56,9 @@ What depends on it is stale too, and the list has the cells that put its value b
 - A cell that was edited and not run again.
 - A second run of an updating cell, when no cell that it supplies has a lower run number. So if you
   run `kg *= 1 - moisture` twice and then `print(kg)`, the result is wrong and nothing is reported.
+- Whether a call really uses each global that its function names. If one is only defined further
+  down, the call may be flagged wrongly, even after you follow the list. It's then reported under
+  "Missing definitions" too. Move the definition up, and run every cell.
 - Values that pass through files, databases, `exec`, `globals()` or a random generator's state.
 - Some changes in place. It knows assignments to items and attributes, `inplace=True`, `out=`, the
   usual methods such as `append` and `fit`, and the notebook's own functions. It follows `b = a` and

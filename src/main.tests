@@ -284,6 +284,18 @@ test "a supplier further down is rerun first" with scenarios {
   )
 }
 
+test "a call that ran first isn't moved below a global that it didn't need" with scenarios {
+  rows: List<(Int?, Str)> = [
+    (1, "kg = 100"),
+    (2, "def show(x, full=False): print(total if full else x)"),
+    (3, "show(kg)"),
+    (6, "kg *= 0.9"),
+    (5, "total = kg * 8"),
+  ]
+
+  expect_run("--list n.ipynb", saved(rows), findings("1\n3\n4\n5"))
+}
+
 test "cells that need each other are reported" with scenarios {
   expect_run(
     "n.ipynb",
