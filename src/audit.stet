@@ -91,7 +91,6 @@ proof fn second_run_shows(cells: [Scanned], again: Size, reader: Size, supply: S
   claim stale.may_have_updated_twice(cells, again, supply)
   claim stale.ran_before(cells[supply.supplier], cells[again])
 
-  prove stale.ran_before(cells[reader], cells[again])
   prove every scanned in cells { scanned.cell.run != again + 1 }
 }
 

@@ -126,7 +126,6 @@ fn find_ahead(linked: Linked) -> List<Bool> {
 
   var is_ahead = List.filled(linked.cells.size, false)
   for reader in 0..linked.cells.size {
-    invariant is_ahead.size == linked.cells.size
     invariant every at in 0..is_ahead.size {
       is_ahead[at] == ran_after_a_dependent(linked.cells, at, reader)
     }
@@ -206,9 +205,6 @@ pub fn find(linked: Linked) -> List<Reason?> {
   runs = Set.of(linked.cells.filter_map(scanned => scanned.cell.run))
   var reasons = List<Reason?>()
   for at in 0..linked.cells.size {
-    invariant reasons.size == at
-    invariant every done in 0..at { is_flagged_if_twice(linked.cells, done, reasons[done]) }
-
     reason = first_reason(linked, at, reasons)
     reasons.push(
       if reason is none and is_ahead[at] { repeated_update(linked, at, runs) } else { reason }

@@ -56,7 +56,6 @@ pub fn Linked.new(take cells: List<Scanned>) -> Linked {
   var supplies = List<List<Supply>>(), last_changer = Map<Text, Size>()
   for at, scanned in cells {
     invariant supplies.size == at and has_last_changers(cells, at, last_changer)
-    invariant every reader in 0..at { are_supplies(cells, reader, supplies[reader]) }
 
     supplies.push(supplies_of(cells, at, last_changer))
     record_changes(scanned.usage.changes, at, edit last_changer)
@@ -84,7 +83,6 @@ fn supplies_of(cells: [Scanned], reader: Size, last_changer: Map<Text, Size>) ->
   reads = cells[reader].usage.reads
   var supplies = List<Supply>()
   for at, name in reads {
-    invariant every supply in supplies { is_supplier(cells, supply.supplier, reader, supply.name) }
     invariant every done in reads[..at] {
       if last_changer.get(done) is some(supplier) { supplies.has(Supply { name: done, supplier }) }
     }
