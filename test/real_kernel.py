@@ -3,10 +3,9 @@
 
 Every result then has to be that of a run from the top, with nothing left to report.
 """
-import json
-import os
 import random
-import subprocess
+
+from kernel import Kernel, check_notebook
 
 SETUP = """\
 a, b, c = 1, 2, 3
@@ -38,29 +37,10 @@ def fill(template, rng):
     return template.format(n=n, m=m, v=v, k=rng.randrange(100))
 
 
-class Kernel:
-    def __init__(self, sources):
-        self.sources, self.names, self.count = sources, {}, 0
-        self.runs, self.shown = {}, {}
-
-    def run(self, positions):
-        for at in positions:
-            self.count += 1
-            self.runs[at] = self.count
-            self.names["display"] = lambda *values: self.shown.update({at: repr(values)})
-            exec(self.sources[at], self.names)
-
-    def rerun_list(self):
-        cells = [
-            {"cell_type": "code", "source": source, "execution_count": self.runs[at]}
-            for at, source in enumerate(self.sources)
-        ]
-        with open("made_up.ipynb", "w") as file:
-            json.dump({"nbformat": 4, "cells": cells}, file)
-        command = [os.environ["PROGRAM"], "--list", "made_up.ipynb"]
-        done = subprocess.run(command, capture_output=True, text=True)
-        assert (done.returncode, done.stderr) == (1 if done.stdout else 0, ""), (done, cells)
-        return [int(line) - 1 for line in done.stdout.split()]
+def rerun_list(kernel):
+    listed, warnings = check_notebook(kernel.sources, kernel.runs)
+    assert not warnings and not kernel.failed, (warnings, kernel.sources, kernel.history)
+    return listed
 
 
 def make_up(rng):
@@ -71,11 +51,11 @@ def make_up(rng):
 def expect_mended(kernel, seed):
     clean = Kernel(kernel.sources)
     clean.run(range(len(kernel.sources)))
-    assert clean.rerun_list() == [], (seed, kernel.sources)
+    assert rerun_list(clean) == [], (seed, kernel.sources)
 
-    kernel.run(kernel.rerun_list())
+    kernel.run(rerun_list(kernel))
     assert kernel.shown == clean.shown, (seed, kernel.sources, kernel.runs)
-    assert kernel.rerun_list() == [], (seed, kernel.sources, kernel.runs)
+    assert rerun_list(kernel) == [], (seed, kernel.sources, kernel.runs)
 
 
 def check_out_of_order(seed):

@@ -1,0 +1,132 @@
+"""Makes up notebooks and the sessions in which they're run, and checks NOTES.md's rules on them."""
+import random
+import re
+from typing import NamedTuple
+
+from kernel import Kernel, check_notebook
+
+# Every global that a template may use.
+GLOBALS = re.compile(r"\b(a|b|t|xs|ys|zs|f|push|Plot|Trial|plot)\b")
+
+SETUP = ["a, b = 1, 2", "xs = [1]", "ys = [2]", "def f(): return 0", "def push(v, k): v.append(k)"]
+
+# {n} and {m} are numbers, {v} and {w} are lists, and {k} is a constant.
+PLAIN = [
+    "{n} = {k}",
+    "{n} += {m}",
+    "{n} = sum({v}) + {k}",
+    "{n} = f() + {k}",
+    "def f(): return {n} + {k}",
+    "if {m} % 2: {n} = {k}",
+    "for {n} in {v}[1:]: pass",
+    "{v} = [{n}, {k}]",
+    "{v} = [item * {n} for item in {v}]",
+    "{v}.append({n})",
+    "{v}[0] += {k}",
+    "push({v}, {k})",
+    "display({n}, {v})",
+    "display(f())",
+]
+
+
+class Theme(NamedTuple):
+    """The cells that a notebook draws on besides the plain ones."""
+
+    templates: list
+    setup: list = []
+    results: list = []  # what's displayed at the end, if it still exists
+
+
+class Notebook(NamedTuple):
+    sources: list
+    clean_order: list
+
+
+def fill(template, rng):
+    n, m, v, w = *rng.choices("ab", k=2), *rng.choices(["xs", "ys"], k=2)
+    return template.format(n=n, m=m, v=v, w=w, k=rng.randrange(100))
+
+
+def make_up(theme, rng):
+    """Returns a notebook whose clean run has no errors."""
+    setup = SETUP + [fill(template, rng) for template in theme.setup]
+    sources = setup if rng.randrange(2) else ["\n".join(setup)]
+
+    def add_if_it_runs(source):
+        if not Kernel([*sources, source]).run(range(len(sources) + 1)).failed:
+            sources.append(source)
+
+    for _ in range(rng.randrange(3, 12)):
+        add_if_it_runs(fill(rng.choice(theme.templates if rng.randrange(3) else PLAIN), rng))
+    for result in ["a", "b", "xs", "ys", *theme.results]:
+        add_if_it_runs(f"display({result})")
+    return Notebook(sources, list(range(len(sources))))
+
+
+class Session(NamedTuple):
+    notebook: Notebook
+    history: list
+    promised: list  # the cells whose results rule 5 promises
+
+
+def sessions_of(notebook, rng):
+    clean = notebook.clean_order
+    moved = list(clean)
+    for _ in range(rng.randrange(1, 4)):
+        moved.insert(rng.randrange(len(moved)), moved.pop(rng.randrange(len(moved))))
+    skipping = [at for at in moved if rng.randrange(6)]
+    again = rng.choice(clean)
+
+    once_each = [clean, moved, skipping, rng.sample(clean, len(clean))]
+    return [
+        *(Session(notebook, history, history) for history in once_each),
+        Session(notebook, [*clean, again], [at for at in clean if at != again]),
+        Session(notebook, clean + rng.choices(clean, k=4), []),
+    ]
+
+
+def lists_together(kernels):
+    """Starting the program takes longer than checking a notebook, so this checks many as one.
+
+    Each gets its own names and its own range of run numbers.
+    """
+    sources, runs, places, earlier_runs = [], [], [], 0
+    for index, kernel in enumerate(kernels):
+        sources += [GLOBALS.sub(rf"\1_{index}", source) for source in kernel.sources]
+        runs += [run and run + earlier_runs for run in kernel.runs]
+        places += [(index, at) for at in range(len(kernel.sources))]
+        earlier_runs += len(kernel.history)
+
+    lists = [[] for _ in kernels]
+    for position in check_notebook(sources, runs)[0]:
+        index, at = places[position]
+        lists[index].append(at)
+    return lists
+
+
+def broken_rule(session, kernel, listed, listed_after):
+    sources, clean_order = session.notebook
+    clean = Kernel(sources).run(clean_order)
+    if session.history == clean_order and listed:
+        return "7: a clean run isn't left alone"
+    if any(kernel.result(at) != clean.result(at) for at in session.promised):
+        return "5: a result isn't that of a clean run"
+    if listed_after:
+        return f"4: the next list is {listed_after}"
+
+
+def check_sessions(sessions):
+    kernels = [Kernel(each.notebook.sources).run(each.history) for each in sessions]
+    lists = lists_together(kernels)
+    for kernel, listed in zip(kernels, lists):
+        kernel.run(listed)
+
+    for session, kernel, listed, listed_after in zip(sessions, kernels, lists, lists_together(kernels)):
+        rule = broken_rule(session, kernel, listed, listed_after)
+        assert not rule, f"rule {rule}\n{dict(enumerate(kernel.sources))}\n{session.history} {listed}"
+
+
+def check_theme(theme, seeds):
+    for start in range(0, len(seeds), 10):
+        rngs = map(random.Random, seeds[start : start + 10])
+        check_sessions([each for rng in rngs for each in sessions_of(make_up(theme, rng), rng)])

@@ -1,0 +1,42 @@
+"""Runs cells in real Python, and asks the built program about the result."""
+import json
+import os
+import subprocess
+
+
+class Kernel:
+    def __init__(self, sources):
+        self.sources, self.names, self.history = sources, {}, []
+        self.runs = [None] * len(sources)
+        self.shown = {}  # what each cell last displayed
+        self.failed = set()  # the cells whose last run ended in an error
+
+    def run(self, positions):
+        for at in positions:
+            self.history.append(at)
+            self.runs[at] = len(self.history)
+            self.shown.pop(at, None)
+            self.failed.discard(at)
+            self.names["display"] = lambda *values: self.shown.update({at: repr(values)})
+            try:
+                exec(self.sources[at], self.names)
+            except (NameError, AttributeError):  # It ran before what it needs.
+                self.failed.add(at)
+        return self
+
+    def result(self, at):
+        return self.shown.get(at), at in self.failed
+
+
+def check_notebook(sources, runs):
+    """Returns the positions on the rerun list, and the warnings."""
+    cells = [
+        {"cell_type": "code", "source": source, "execution_count": run}
+        for source, run in zip(sources, runs)
+    ]
+    with open("made_up.ipynb", "w") as file:
+        json.dump({"nbformat": 4, "cells": cells}, file)
+    command = [os.environ["PROGRAM"], "--list", "made_up.ipynb"]
+    done = subprocess.run(command, capture_output=True, text=True)
+    assert done.returncode == (1 if done.stdout or done.stderr else 0), (done, cells)
+    return [int(line) - 1 for line in done.stdout.split()], done.stderr

@@ -1,0 +1,54 @@
+#!/usr/bin/env python3
+"""Follows the rerun list in real Python, for notebooks that each dwell on one part of the language.
+
+To search longer, run this with $PROGRAM set, and give it a number of notebooks and some themes.
+"""
+import sys
+
+from drawn import Theme, check_theme
+
+DELETIONS = Theme(
+    templates=[
+        "del {n}",
+        "del {v}",
+        "del {v}[1:]",
+        "del f",
+        "t = {n} + {k}",
+        "del t",
+        "if {m} % 2: del t",
+        "{n} = t\ndel t",
+        "t = {k}\n{n} += t\ndel t",
+        "display(t)",
+    ],
+    results=["t"],
+)
+
+PLOT = """\
+class Plot:
+    rate = {n}
+    def __init__(self): self.kg = {m}
+    def weigh(self, kg): self.kg += kg
+    def total(self): return self.kg * self.rate + {n}"""
+
+CLASSES = Theme(
+    setup=[PLOT, "plot = Plot()"],
+    templates=[
+        PLOT,
+        "class Trial(Plot):\n    def total(self): return super().total() * {n}",
+        "plot = Plot()",
+        "plot = Trial()",
+        "plot.weigh({n})",
+        "plot.kg = {k}",
+        "{n} = plot.total()",
+        "display(plot.total())",
+        "display(Plot().total())",
+    ],
+    results=["plot.total()"],
+)
+
+THEMES = {"deletions": DELETIONS, "classes": CLASSES}
+
+if __name__ == "__main__":
+    count, *names = sys.argv[1:] or [60]
+    for name in names or THEMES:
+        check_theme(THEMES[name], range(int(count)))
