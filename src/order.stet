@@ -9,34 +9,38 @@ data Waits {
   above: List<Int> = [],
   // The cells below it that first define a name that it reads.
   below: List<Int> = [],
-  // The cells above it that read or set a value that it replaces. These give way to the others.
+  // The cells above it that change a name that it uses, or use one that it changes. These give way
+  // to the others.
   users: List<Int> = [],
 }
 
-// What has happened to a name since it was last changed.
-data History { changer: Int, readers: List<Int> = [] }
+// The last cell that changed a name, and those that have read it since. Its first definition
+// doesn't count, since that runs before the cells above it that use the name.
+data History { changer: Int? = none, readers: List<Int> = [] }
 
 fn find_waits(page: [Scanned]) -> List<Waits> {
   definers = first_definers(page)
-  var found = List<Waits>(), histories = Map<Text, History>()
+  var found = List<Waits>(), suppliers = Map<Text, Int>(), histories = Map<Text, History>()
   for at, scanned in page {
     var waits = Waits {}
     for name in scanned.usage.reads {
       if definers.get(name) is some(definer) and definer > at { waits.below.push(definer) }
-      if edit histories.get(name) is some(history) {
-        waits.above.push(history.changer)
-        history.readers.push(at)
-      }
+      if suppliers.get(name) is some(supplier) { waits.above.push(supplier) }
+      edit history = histories.get_or_insert(name, History {})
+      if history.changer is some(changer) { waits.users.push(changer) }
+      history.readers.push(at)
     }
 
     for name in scanned.usage.changes {
-      // A name's first definition replaces nothing. The cells above that use it are waiting for it.
-      if histories.get(name) is some(history) and definers.get(name) != at {
-        waits.users.push(history.changer)
+      if definers.get(name) != at {
+        if suppliers.get(name) is some(supplier) { waits.users.push(supplier) }
+        edit history = histories.get_or_insert(name, History {})
+        if history.changer is some(changer) { waits.users.push(changer) }
         waits.users.extend(history.readers.filter(reader => reader != at))
+        history = History { changer: at }
       }
 
-      histories[name] = History { changer: at }
+      suppliers[name] = at
     }
 
     found.push(waits)

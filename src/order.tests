@@ -20,6 +20,13 @@ test "a value that a waiting cell needs isn't replaced meanwhile" {
   expect numbers(["df =", "= df rate", "df =", "= df", "rate ="]) == [1, 5, 2, 3, 4]
 }
 
+test "the uses of a name keep their order, wherever its definition is" {
+  expect numbers(["= a b", "a = a", "a =", "b ="]) == [3, 4, 1, 2]
+  expect numbers(["= a b", "a =", "a = a", "b ="]) == [2, 4, 1, 3]
+  expect numbers(["a = a b", "a =", "= a", "b ="]) == [2, 4, 1, 3]
+  expect numbers(["a = a b", "a =", "a =", "b ="]) == [2, 4, 1, 3]
+}
+
 test "a definition comes first even if it replaces a value" {
   expect numbers(["df i = np", "i = df", "np i ="]) == [3, 1, 2]
 }

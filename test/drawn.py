@@ -6,7 +6,7 @@ from typing import NamedTuple
 from kernel import Kernel, check_notebook
 
 # Every global that a template may use.
-GLOBALS = re.compile(r"\b(a|b|t|xs|ys|zs|f|push|Plot|Trial|plot)\b")
+GLOBALS = re.compile(r"\b(a|b|t|xs|ys|zs|f|push|Plot|Trial|plot|p|q|r|us|g|Scale|lib)\b")
 
 SETUP = ["a, b = 1, 2", "xs = [1]", "ys = [2]", "def f(): return 0", "def push(v, k): v.append(k)"]
 
@@ -35,6 +35,7 @@ class Theme(NamedTuple):
     templates: list
     setup: list = []
     results: list = []  # what's displayed at the end, if it still exists
+    misplaced: list = []  # definitions that a clean run needs first, but may be anywhere on the page
 
 
 class Notebook(NamedTuple):
@@ -50,7 +51,7 @@ def fill(template, rng):
 def make_up(theme, rng):
     """Returns a notebook whose clean run has no errors."""
     setup = SETUP + [fill(template, rng) for template in theme.setup]
-    sources = setup if rng.randrange(2) else ["\n".join(setup)]
+    sources = theme.misplaced + (setup if rng.randrange(2) else ["\n".join(setup)])
 
     def add_if_it_runs(source):
         if not Kernel([*sources, source]).run(range(len(sources) + 1)).failed:
@@ -60,7 +61,11 @@ def make_up(theme, rng):
         add_if_it_runs(fill(rng.choice(theme.templates if rng.randrange(3) else PLAIN), rng))
     for result in ["a", "b", "xs", "ys", *theme.results]:
         add_if_it_runs(f"display({result})")
-    return Notebook(sources, list(range(len(sources))))
+
+    page = list(range(len(theme.misplaced), len(sources)))
+    for at in range(len(theme.misplaced)):
+        page.insert(rng.randrange(len(page) + 1), at)
+    return Notebook([sources[at] for at in page], [page.index(at) for at in range(len(page))])
 
 
 class Session(NamedTuple):
@@ -78,6 +83,8 @@ def sessions_of(notebook, rng):
     again = rng.choice(clean)
 
     once_each = [clean, moved, skipping, rng.sample(clean, len(clean))]
+    if clean != sorted(clean):
+        once_each.append(sorted(clean))
     return [
         *(Session(notebook, history, history) for history in once_each),
         Session(notebook, [*clean, again], [at for at in clean if at != again]),

@@ -46,7 +46,31 @@ CLASSES = Theme(
     results=["plot.total()"],
 )
 
-THEMES = {"deletions": DELETIONS, "classes": CLASSES}
+FURTHER_DOWN = Theme(
+    misplaced=[
+        "p = 7",
+        "r = 3",
+        "q = r + 1",
+        "us = [0]",
+        "import math as lib",
+        "def g(x): return x + a",
+        "class Scale:\n    def total(self): return b",
+    ],
+    templates=[
+        "{n} = p + {k}",
+        "{n} = lib.floor({m} / q)",
+        "p += {k}",
+        "p += q",
+        "{v}.append(q)",
+        "us.append({n})",
+        "display(p, q, {n})",
+        "display(g(p))",
+        "display(Scale().total(), us)",
+    ],
+    results=["p", "us"],
+)
+
+THEMES = {"deletions": DELETIONS, "classes": CLASSES, "further_down": FURTHER_DOWN}
 
 if __name__ == "__main__":
     count, *names = sys.argv[1:] or [60]
