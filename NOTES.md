@@ -47,6 +47,8 @@
 - In the cells at the top whose run numbers are 1, 2, 3 and so on, a function is taken not to have
   needed a name from further down, since none existed yet.
 - `x = x + 1` and `x["a"] = 1` change x, but don't define it.
+- After `b = a`, `b *= 2` is taken to change a too, as it does an array, unless a was set to a
+  literal such as `0.1`. If b is then set only under a condition, it may still be a.
 - A cell that sets a name only under a condition, or in a loop, depends on the cell above that set
   it, if the old value could then be read.
 - `from m import *` and `%run` supply the names that nothing above defines. Those that are defined

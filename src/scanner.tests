@@ -187,6 +187,23 @@ test "a change reaches the other names of the same value" {
   expect changes(["a = []\nb = a.copy()", "b.append(1)"]) == "b"
 }
 
+test "an operator such as *= changes the other names of a value too, unless it's a literal" {
+  expect changes(["raw = load()\nkg = raw", "kg *= 0.9"]) == "kg raw"
+  expect changes(["a = []\nb = a", "b += [1]", "b.append(2)"]) == "a b"
+  expect changes(["raw = load()\nkg = raw", "kg = kg * 0.9"]) == "kg"
+  expect changes(["start = 0\nfirst = start", "total = first", "total += 1"]) == "total"
+  expect changes(["a = []\nif c: a = 0", "b = a", "b *= 2"]) == "a b"
+  expect changes(["for n in ns: n += 1"]) == "n"
+}
+
+test "a name may keep its value through an assignment" {
+  kept: Text = each("b = b", "if c: b = []", "if c: del b", "for b in (): pass")
+  expect changes(["a = []\nb = a", kept, "b.append(1)"]) == "a b"
+  expect changes(["b = a\nif c: b = d", "b.append(1)"]) == "a b d"
+  expect changes(["b = a", "if c: b = []\nelse: b.append(1)"]) == "a b"
+  expect changes(["b = a", "if c: b = []\nelse: b = [1]", "b.append(1)"]) == "b"
+}
+
 test "a change to a loop's item changes what the loop is over" {
   expect changes(["for df in (a, b): df.dropna(inplace=True)"]) == "a b df"
   expect changes(["for k, row in rows.items(): row[k] = 0"]) == "k row rows"

@@ -70,6 +70,7 @@ class CellWalker(ast.NodeVisitor):
     def change(self, name):
         self.changes.add(name)
         self.imports.pop(name, None)
+        self.page.literals.discard(name)
 
     def bind(self, name, is_update=False, functions=()):
         if self.class_members is not None:
@@ -150,12 +151,16 @@ class CellWalker(ast.NodeVisitor):
     def branches(self, *paths):
         """Follows paths of which exactly one runs. Each is a list of nodes."""
         before, outcomes = self.surely_set, []
+        aliases_before, aliases_after = self.page.aliases, []
         with self.setting("is_conditional", True):
             for path in paths:
-                self.surely_set = set(before)
+                self.surely_set, self.page.aliases = set(before), aliases_before.copy()
                 self.visit_all(path)
                 outcomes.append(self.surely_set)
+                aliases_after.append(self.page.aliases)
         self.surely_set = set.intersection(*outcomes)
+        for aliases in aliases_after[:-1]:
+            self.page.aliases.add_all(aliases)
 
     # Names and assignments
 
@@ -237,10 +242,15 @@ class CellWalker(ast.NodeVisitor):
 
     def visit_Assign(self, node):
         self.visit_assigned(node.value)
+        source = node.value.id if self.is_global_name(node.value) else None
+        is_literal = isinstance(node.value, ast.Constant) or source in self.page.literals
         for target in node.targets:
+            same = self.page.aliases.of(source) if source and not is_literal else ()
             self.assign(target, node.value)
-            if self.is_global_name(target) and self.is_global_name(node.value):
-                self.page.aliases.add_same(target.id, node.value.id)
+            if self.is_global_name(target) and same:
+                self.page.aliases.add_same(target.id, same)
+            elif self.is_global_name(target) and is_literal and not self.is_conditional:
+                self.page.literals.add(target.id)
 
     def visit_NamedExpr(self, node):
         self.visit_assigned(node.value)
@@ -252,11 +262,20 @@ class CellWalker(ast.NodeVisitor):
             self.visit_NamedExpr(node)
 
     def visit_AugAssign(self, node):
+        same = set()
         if self.is_global_name(node.target):
             self.mentions.add(node.target.id)
             self.read(node.target.id)
+            same = self.page.aliases.same_as(node.target.id)
         self.visit(node.value)
         self.assign(node.target, node)
+
+        # `kg *= 0.9` changes a list, an array or a table in place, under all of its names.
+        for name in sorted(same):
+            self.read(name)
+            self.change(name)
+        if same:
+            self.page.aliases.add_same(node.target.id, same)
 
     def bind_import(self, name, origin):
         self.bind(name)

@@ -65,24 +65,37 @@ def containers(iterable):
 class Aliases:
     """For each name, the other names whose values change when its own is changed in place."""
 
-    def __init__(self):
-        self.others = {}
+    def __init__(self, others=()):
+        self.others = dict(others)  # The values are frozen, so that a copy can share them.
+
+    def copy(self):
+        return Aliases(self.others)
 
     def of(self, name):
-        return {name} | self.others.get(name, set())
+        return frozenset([name, *self.others.get(name, ())])
+
+    def same_as(self, name):
+        """The other names of the very same value, and not of what it's a part of."""
+        return {other for other in self.of(name) - {name} if name in self.of(other)}
 
     def forget(self, name):
         self.others.pop(name, None)
-        for others in self.others.values():
-            others.discard(name)
+        for other, reached in self.others.items():
+            if name in reached:
+                self.others[other] = reached - {name}
 
-    def add_same(self, name, source):
-        """Notes `name = source`."""
-        self.add_part(name, [source])
-        for other in self.of(source):
-            self.others.setdefault(other, set()).add(name)
+    def add_same(self, name, names):
+        """Notes `name = source`, where `names` is `of(source)`."""
+        for other in names:
+            self.others[other] = self.of(other) | {name}
+        self.others[name] = frozenset(names)
 
     def add_part(self, name, sources):
         """Notes `for name in sources`."""
         if sources:
-            self.others[name] = set().union(*map(self.of, sources))
+            self.others[name] = frozenset().union(*map(self.of, sources))
+
+    def add_all(self, aliases):
+        """Adds what holds on another path through a cell."""
+        for name, reached in aliases.others.items() - self.others.items():
+            self.others[name] = self.of(name) | reached
