@@ -38,6 +38,9 @@
   reported as well. The other cells that use or change it keep their order, where they can.
 - A cell is also stale if its supplier has no run number or the same one, or if another cell changed
   the name between the supplier's run and its own. Repeating the same import isn't such a change.
+- A cell that ran out of turn also changed what its names held at the time. If `cuts.append(28)`
+  ran after a `cuts = checked` that's further down, it changed `checked`. In working this out, cells
+  that were passed over at a gap in the run numbers, and ran later, are taken to have run there too.
 - Where a reason could give one of several names, the globals of a function that the cell calls come
   in alphabetical order, and a name that it only sets under a condition comes after those it reads.
 - A cell that hasn't run is only listed if a listed cell needs it or supplies it.

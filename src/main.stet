@@ -35,7 +35,8 @@ fn load(file: cli.File) -> List<Cell> {
 }
 
 fn scan(cells: [Cell]) -> List<Scanned> {
-  usages = Scanner.scan(cells.map(cell => cell.source), notebook.count_run_first(cells))
+  sources = cells.map(cell => cell.source)
+  usages = Scanner.scan(sources, notebook.count_run_first(cells), notebook.likely_history(cells))
   List.filled_by(cells.size, at => Scanned { cell: cells[at], usage: usages[at] })
 }
 

@@ -235,6 +235,52 @@ test "of several updated names, the one that's used first is given" with scenari
   )
 }
 
+test "a value that a stale cell changed by running out of turn is made again" with scenarios {
+  rows: List<(Int?, Str)> = [
+    (1, "cuts = [30]"),
+    (2, "checked = [34]"),
+    (4, "cuts.append(28)"),
+    (3, "cuts = checked"),
+    (5, "print(checked)"),
+  ]
+
+  expect_run("--list n.ipynb", saved(rows), findings("1\n2\n3\n4\n5"))
+}
+
+test "a change through another name is given as the cause" with scenarios {
+  rows: List<(Int?, Str)> = [
+    (1, "cuts = [30]; late = cuts"),
+    (3, "cuts = sorted(cuts)"),
+    (2, "late.append(28)"),
+  ]
+
+  expect_run(
+    "n.ipynb",
+    saved(rows),
+    findings("""
+      Stale results:
+        cell 2 [3]  cuts = sorted(cuts)
+          needs cuts from cell 1 [1], but cell 3 [2] changed it in between
+
+      Rerun in this order:
+        cell 1 [1]  cuts = [30]; late = cuts
+        cell 2 [3]  cuts = sorted(cuts)
+        cell 3 [2]  late.append(28)
+      """),
+  )
+}
+
+test "a copy that was made again isn't taken to have been missing before" with scenarios {
+  rows: List<(Int?, Str)> = [
+    (1, "raw = [30]"),
+    (2, "cuts = raw"),
+    (5, "cuts = list(raw)"),
+    (4, "cuts.append(28)"),
+  ]
+
+  expect_run("--list n.ipynb", saved(rows), findings("4"))
+}
+
 test "missing definitions are reported though nothing is stale" with scenarios {
   rows: List<(Int?, Str)> = [
     (1, "df = df.dropna()"),

@@ -53,3 +53,27 @@ pub fn count_run_first(cells: [Cell]) -> Size {
 
   count
 }
+
+// The positions of the cells in the order that they ran. Where run numbers are missing, the cells
+// that were passed over on the page, and ran later, are taken to have had a first run there.
+pub fn likely_history(cells: [Cell]) -> List<Int> {
+  var runs = List<(Int, Int)>()
+  for at, cell in cells {
+    if cell.run is some(run) { runs.push((run, at)) }
+  }
+
+  var history = List<Int>(), last_run = 0, reached = 0
+  for (run, at) in runs.sorted() {
+    if run - last_run > 1 {
+      for passed in reached..at {
+        if cells[passed].run is some(later) and later > run { history.push(passed) }
+      }
+    }
+
+    history.push(at)
+    last_run = run
+    reached = max(reached, at + 1)
+  }
+
+  history
+}

@@ -49,3 +49,14 @@ test "the cells that ran first end at the first gap in the run numbers" {
   expect count_run_first(with_runs([1, 2, none])) == 2
   expect count_run_first(with_runs([2, 3])) == 0
 }
+
+fn history_of(runs: [Int?]) -> List<Int> {
+  likely_history(runs.map(run => Cell { number: 1, source: "", run }))
+}
+
+test "a gap in the run numbers is filled by the cells that were passed over there" {
+  expect history_of([1, 3, none, 2]) == [0, 3, 1]
+  expect history_of([1, 5, 3, 4]) == [0, 1, 2, 3, 1]
+  expect history_of([1, 4, none, 9]) == [0, 1, 3]
+  expect history_of([Int.max_value(), 0, 0]) == [1, 2, 0]
+}

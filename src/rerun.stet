@@ -42,7 +42,9 @@ fn is_intact(cells: [Scanned], supply: Supply) -> Bool {
   supplied_at = cells[supply.supplier].cell.run else return false
   for other, scanned in cells {
     if other == supply.supplier { continue }
-    if scanned.cell.run is some(run) and run >= supplied_at and scanned.overwrites(supply.name) {
+    run = scanned.cell.run else continue
+    if run < supplied_at { continue }
+    if scanned.overwrites(supply.name) or scanned.usage.side_effects.has(supply.name) {
       return false
     }
   }

@@ -2,6 +2,7 @@
 import symtable
 import sys
 import warnings
+from functools import cache
 
 from cellscan.flow import BUILTINS, CellWalker
 from cellscan.magics import parse_cell
@@ -15,13 +16,21 @@ sys.setrecursionlimit(20_000)
 warnings.simplefilter("ignore")
 
 
-def walk_cell(source, page, ran_first=False):
+@cache
+def parse(source):
+    python, tree = parse_cell(source)
+    symtable.symtable(python, "cell", "exec")  # This finds mistakes of scope, which ast allows.
+    return tree
+
+
+def walk_cell(source, page, ran_first=False, may_fail=False):
     """Returns what the cell does, and why it can't be parsed if it can't."""
     walker = CellWalker(page, ran_first)
     try:
-        python, tree = parse_cell(source)
-        symtable.symtable(python, "cell", "exec")  # This finds mistakes of scope, which ast allows.
-        walker.visit(tree)
+        if may_fail:
+            walker.branches([parse(source)], [])
+        else:
+            walker.visit(parse(source))
     except SyntaxError as error:
         return CellWalker(page), f"line {error.lineno}: {error.msg}" if error.lineno else error.msg
     except ValueError as error:
@@ -39,6 +48,23 @@ def walk_page(sources, run_first):
     functions = [entry for entry in survey.holders.first_held.items() if entry[0] not in BUILTINS]
     page = Page(functions, survey.imports)
     return [walk_cell(source, page, at < run_first) for at, source in enumerate(sources)]
+
+
+def find_side_effects(sources, history, walkers):
+    """Walks the cells in the order that they ran, to find what else each changed in its last run."""
+    found = [set() for _ in sources]
+    if history == list(range(len(sources))):
+        return found
+
+    page, existing = Page(), set()
+    for at in history:
+        in_turn = walkers[at]
+        may_fail = any(is_needed and name not in existing for name, is_needed in in_turn.reads.items())
+        found[at] = walk_cell(sources[at], page, may_fail=may_fail)[0].changes - in_turn.changes
+        if not may_fail:
+            existing |= in_turn.changes
+        existing -= in_turn.deletes
+    return found
 
 
 def add_wildcard_names(walkers):
@@ -78,15 +104,16 @@ def add_reads_of_kept_values(walkers):
         read_below.update(walker.reads)
 
 
-def scan(sources: list[str], run_first: int) -> list[Usage]:
+def scan(sources: list[str], run_first: int, history: list[int]) -> list[Usage]:
     walked = walk_page(sources, run_first)
     walkers = [walker for walker, _ in walked]
     add_reads_of_kept_values(walkers)
     add_wildcard_names(walkers)
     constants = constant_imports(walkers)
+    side_effects = find_side_effects(sources, history, walkers)
 
     usages, set_above = [], set()
-    for walker, syntax_error in walked:
+    for at, (walker, syntax_error) in enumerate(walked):
         reads = [name for name, is_needed in walker.reads.items() if is_needed or name in set_above]
         mentions = walker.mentions - set(reads) - walker.defines - BUILTINS
         usages.append(
@@ -97,6 +124,7 @@ def scan(sources: list[str], run_first: int) -> list[Usage]:
                 changes=walker.changes,
                 deletes=walker.deletes,
                 constants=walker.changes & constants,
+                side_effects=side_effects[at],
                 has_wildcard=walker.has_wildcard,
                 syntax_error=syntax_error,
             )

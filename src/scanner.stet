@@ -14,6 +14,9 @@ pub data Usage {
   deletes: Set<Text> = Set(),
   // The names among `changes` that only ever get one value, as pd does from each `import pandas`.
   constants: Set<Text> = Set(),
+  // The other names that its last run changed, since it found values that aren't there in its turn.
+  // `kg.sort()` changes raw if it runs after a `kg = raw` that's further down.
+  side_effects: Set<Text> = Set(),
   // Whether it brings in names that can't be seen, as `from units import *` does. Those that it
   // may supply are among `changes`.
   has_wildcard: Bool = false,
@@ -24,5 +27,6 @@ pub data Usage {
 pub port Scanner {
   // Takes the cells' sources in page order, and answers for each. The first `run_first` of them ran
   // before any cell below, so the functions that they name can't have used a value from there.
-  scan(sources: [Text], run_first: Size) readonly -> List<Usage>
+  // `history` has the position of each cell that ran, in the order of their runs.
+  scan(sources: [Text], run_first: Size, history: [Int]) readonly -> List<Usage>
 }

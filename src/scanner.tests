@@ -1,6 +1,6 @@
 // These tests call the real Python.
 
-fn scan(sources: [Text]) -> List<Usage> { Scanner.scan(sources, run_first: 0) }
+fn scan(sources: [Text]) -> List<Usage> { Scanner.scan(sources, run_first: 0, history: []) }
 
 // Scans the cells as one notebook, and returns what the last does.
 fn last_usage(sources: [Text]) -> Usage { scan(sources)[sources.size - 1] }
@@ -305,8 +305,8 @@ test "a query reads the names after its @ signs" {
 
 test "a function that ran before any cell below didn't need their names" {
   sources: List<Text> = ["def f(x): return rate if x else a", "a = 1", "f(0), b", "rate = b = 1"]
-  expect Scanner.scan(sources, run_first: 2)[2].reads == ["f", "a", "rate", "b"]
-  expect Scanner.scan(sources, run_first: 3)[2].reads == ["f", "a", "b"]
+  expect Scanner.scan(sources, run_first: 2, history: [])[2].reads == ["f", "a", "rate", "b"]
+  expect Scanner.scan(sources, run_first: 3, history: [])[2].reads == ["f", "a", "b"]
 }
 
 test "a wildcard supplies what a function or a method reads" {
@@ -316,7 +316,22 @@ test "a wildcard supplies what a function or a method reads" {
     "f(), C()",
   ]
 
-  usages = Scanner.scan(sources, run_first: 3)
+  usages = Scanner.scan(sources, run_first: 3, history: [])
   expect usages[0].changes == Set.of(["acre", "maund"])
   expect usages[2].reads == ["f", "acre", "C", "maund"]
+}
+
+test "a cell that ran out of turn may have changed another value" {
+  sources: List<Text> = each(
+    ["a, b = [], []", "b.append(1)", "b = a"],
+    ["a = []\ndef f(): pass", "f()", "def f(): a.append(1)"],
+  )
+
+  expect Scanner.scan(sources, run_first: 1, history: [0, 2, 1])[1].side_effects == Set.of(["a"])
+  expect Scanner.scan(sources, run_first: 2, history: [0, 1])[1].side_effects.is_empty()
+}
+
+test "a cell that ran before what it needs may have left an alias as it was" {
+  sources: List<Text> = ["a = []\nb = a", "c = []", "b = c", "b.append(1)"]
+  expect Scanner.scan(sources, run_first: 1, history: [0, 2, 3, 1])[3].side_effects == Set.of(["a"])
 }

@@ -72,16 +72,11 @@ pub spec fn is_flagged_if_twice(cells: [Scanned], updater: Int, reason: Reason?)
   }
 }
 
-// Whether the cell may have changed the name from run `first` to run `last`.
-fn changed_during(scanned: Scanned, name: Text, first: Int, last: Int) -> Bool {
-  scanned.cell.run is some(run) and first <= run <= last and scanned.overwrites(name)
-}
-
 // Says why the value that the reader last saw isn't the one that its supplier last made.
-fn mismatch(cells: [Scanned], reader: Size, supply: Supply) -> Cause? {
+fn mismatch(cells: [Scanned], reader: Size, supply: Supply, earlier: [Reason?]) -> Cause? {
   proved require is_supplier(cells, supply.supplier, reader, supply.name)
   claim if ran_before(cells[reader], cells[supply.supplier]) { result is not none }
-  claim if ran_in_order(cells) { result is none }
+  claim if ran_in_order(cells) and earlier.all(reason => reason is none) { result is none }
 
   read_at = try cells[reader].cell.run
   supplied_at = cells[supply.supplier].cell.run else return :never_ran
@@ -89,7 +84,13 @@ fn mismatch(cells: [Scanned], reader: Size, supply: Supply) -> Cause? {
   if supplied_at == read_at { return :same_run }
   for other, scanned in cells {
     if other == reader or other == supply.supplier { continue }
-    if changed_during(scanned, supply.name, supplied_at, read_at) { return :overwritten(other) }
+    run = scanned.cell.run else continue
+    if run < supplied_at or run > read_at { continue }
+    if scanned.overwrites(supply.name) { return :overwritten(other) }
+
+    // A sound cell before the reader found the values of a clean run, so it changed nothing else.
+    is_out_of_turn = other > reader or earlier[other] is not none
+    if is_out_of_turn and scanned.usage.side_effects.has(supply.name) { return :overwritten(other) }
   }
 
   none
@@ -110,7 +111,8 @@ fn first_reason(linked: Linked, reader: Size, earlier: [Reason?]) -> Reason? {
   claim result?.cause is not some(:maybe_twice)
 
   for supply in linked.supplies[reader] {
-    if mismatch(linked.cells, reader, supply) is some(cause) { return Reason { supply, cause } }
+    cause = mismatch(linked.cells, reader, supply, earlier) else continue
+    return Reason { supply, cause }
   }
 
   supply = try linked.supplies[reader].first_where(each => earlier[each.supplier] is not none)

@@ -70,7 +70,42 @@ FURTHER_DOWN = Theme(
     results=["p", "us"],
 )
 
-THEMES = {"deletions": DELETIONS, "classes": CLASSES, "further_down": FURTHER_DOWN}
+ALIASES = Theme(
+    setup=["zs = [{k}]"],
+    templates=[
+        "zs = {v}",
+        "{v} = {w}",
+        "{v} = zs",
+        "if {m} % 2: zs = [{k}]",
+        "if {m} % 2: zs = {v}",
+        "zs.append({k})",
+        "zs += [{k}]",
+        "{v} += [{k}]",
+        "for row in (xs, ys): row.append({k})",
+        "display(zs)",
+    ],
+    results=["zs"],
+)
+
+# f changes other names, and which ones depends on the cell that defined it.
+SIDE_EFFECTS = Theme(
+    templates=[
+        "def f():\n    {v}.append({k})\n    return 0",
+        "def f():\n    global {n}\n    {n} += 1\n    return 0",
+        "def f():\n    global {n}\n    {n} = {k}\n    return 0",
+        "def push(v, k): return len(v) + k",
+        "push({v}, {k})",
+        "display(f())",
+    ],
+)
+
+THEMES = {
+    "deletions": DELETIONS,
+    "classes": CLASSES,
+    "further_down": FURTHER_DOWN,
+    "aliases": ALIASES,
+    "side_effects": SIDE_EFFECTS,
+}
 
 if __name__ == "__main__":
     count, *names = sys.argv[1:] or [60]
