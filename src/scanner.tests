@@ -246,6 +246,14 @@ test "a method can change its object" {
   expect changes([model, "m.tidy(a)"]) == "a"
 }
 
+test "a change to a class reaches its subclasses and objects" {
+  model: Text = "class Model: k = 0\nclass Sub(Model): pass\nm = Model()\ns = Sub()"
+  expect changes([model, "Model.k = 1"]) == "Model Sub m s"
+  expect changes([model, "Sub.k = 1"]) == "Sub s"
+  expect changes([model, "m.k = 1"]) == "m"
+  expect changes([model, "s = 0", "Sub.k = 1"]) == "Sub"
+}
+
 test "a name is constant if only the same import ever changes it" {
   pandas: Text = "import pandas as pd"
   expect last_usage([pandas, pandas]).constants == Set.of(["pd"])

@@ -39,6 +39,7 @@ CLASSES = Theme(
         "plot = Trial()",
         "plot.weigh({n})",
         "plot.kg = {k}",
+        "Plot.rate = {k}",
         "{n} = plot.total()",
         "display(plot.total())",
         "display(Plot().total())",

@@ -230,9 +230,16 @@ class CellWalker(ast.NodeVisitor):
             for function in self.stored.get(part) or self.holders.in_value(part)
         ]
 
+    def inherit(self, name, parent):
+        is_class = self.is_global_name(parent) and parent.id in self.page.classes
+        if is_class and not self.is_local(name):
+            self.page.aliases.add_heir(name, parent.id)
+
     def assign(self, target, value):
         if isinstance(target, ast.Name):
             self.bind(target.id, target.id in names_in(value), self.functions_in(value))
+            if isinstance(value, ast.Call):
+                self.inherit(target.id, value.func)
         elif isinstance(target, (ast.Tuple, ast.List)):
             for part in target.elts:
                 self.assign(part, value)
@@ -393,6 +400,9 @@ class CellWalker(ast.NodeVisitor):
             with self.setting("class_members", self.local_scopes[-1]):
                 self.visit_all(node.body)
         self.bind(node.name, functions=methods)
+        self.page.classes.add(node.name)
+        for base in node.bases:
+            self.inherit(node.name, base)
 
 
 class BodyWalker(CellWalker):

@@ -95,6 +95,12 @@ class Aliases:
         if sources:
             self.others[name] = frozenset().union(*map(self.of, sources))
 
+    def add_heir(self, name, parent):
+        """Notes `name = parent()` or `class name(parent)`. A change to a class shows in both."""
+        ancestors = [other for other, reached in self.others.items() if parent in reached]
+        for ancestor in {parent, *ancestors}:
+            self.others[ancestor] = self.of(ancestor) | {name}
+
     def add_all(self, aliases):
         """Adds what holds on another path through a cell."""
         for name, reached in aliases.others.items() - self.others.items():

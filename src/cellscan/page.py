@@ -21,6 +21,7 @@ class Page:
         self.holders = Holders(functions)
         self.imports = dict(imports)  # the Origin of each name that holds an import
         self.aliases = Aliases()
+        self.classes = set()  # the names that the notebook's own classes have had
         self.literals = set()  # the names that hold a number or a string, which nothing can change
 
     def forget(self, name):
