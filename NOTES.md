@@ -56,6 +56,8 @@
   were made from it, as by `plot = Plot()`.
 - A cell that sets a name only under a condition, or in a loop, depends on the cell above that set
   it, if the old value could then be read.
+- A cell that can do without a name, as a `try` that catches NameError can, still depends on the
+  cell above that deletes it. The name isn't reported as missing.
 - `from m import *` and `%run` supply the names that nothing above defines. Those that are defined
   nowhere else are still reported, with a hint.
 - Python's and IPython's builtins are never missing. Calling a module's function doesn't change it.

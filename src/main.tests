@@ -342,6 +342,44 @@ test "a call that ran first isn't moved below a global that it didn't need" with
   expect_run("--list n.ipynb", saved(rows), findings("1\n3\n4\n5"))
 }
 
+test "the known exception: after that list, the call is flagged for the global" with scenarios {
+  rows: List<(Int?, Str)> = [
+    (7, "kg = 100"),
+    (2, "def show(x, full=False): print(total if full else x)"),
+    (8, "show(kg)"),
+    (9, "kg *= 0.9"),
+    (10, "total = kg * 8"),
+  ]
+
+  warning = """
+    Missing definitions:
+      cell 3 [8]  show(kg)
+        total is only defined further down, in cell 5 [10]
+    """
+
+  expected = CommandResult { exit_code: 1, stdout: "3\n", stderr: warning + "\n" }
+  expect_run("--list n.ipynb", saved(rows), expected)
+}
+
+test "a cell that can do without a name still depends on its deletion" with scenarios {
+  source = "try: cache\nexcept NameError: cache = []"
+  rows: List<(Int?, Str)> = [(1, "cache = [30]"), (3, "del cache"), (2, source)]
+  expect_run("--list n.ipynb", saved(rows), findings("1\n2\n3"))
+}
+
+test "a call that ran first is listed with the deletion of a global that it names" with scenarios {
+  rows: List<(Int?, Str)> = [
+    (1, "kg = raw = 100"),
+    (2, "del raw"),
+    (3, "def show(full=False): print(raw if full else 0)"),
+    (4, "show()"),
+    (7, "kg *= 0.9"),
+    (6, "print(kg)"),
+  ]
+
+  expect_run("--list n.ipynb", saved(rows), findings("1\n2\n4\n5\n6"))
+}
+
 test "cells that need each other are reported" with scenarios {
   expect_run(
     "n.ipynb",

@@ -26,6 +26,7 @@ fn misplacement(linked: Linked, reader: Size, name: Text, definer: Size) -> Gap?
   if definer >= reader { return :too_late(definer) }
   number = linked.cells[reader].cell.number
   if not is_defined_above(linked.cells, number, name) { return :below(definer) }
+  if linked.cells[reader].usage.may_be_absent.has(name) { return none }
   supply = try linked.supplies[reader].first_where(each => each.name == name)
   if linked.cells[supply.supplier].usage.deletes.has(name) { return :deleted(supply.supplier) }
   none

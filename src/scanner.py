@@ -112,13 +112,14 @@ def scan(sources: list[str], run_first: int, history: list[int]) -> list[Usage]:
     constants = constant_imports(walkers)
     side_effects = find_side_effects(sources, history, walkers)
 
-    usages, set_above = [], set()
+    usages, set_above, deleted_above = [], set(), set()
     for at, (walker, syntax_error) in enumerate(walked):
         reads = [name for name, is_needed in walker.reads.items() if is_needed or name in set_above]
         mentions = walker.mentions - set(reads) - walker.defines - BUILTINS
         usages.append(
             Usage(
                 reads=reads,
+                may_be_absent={name for name in reads if name in deleted_above and not walker.reads[name]},
                 mentions=sorted(mentions),
                 defines=walker.defines,
                 changes=walker.changes,
@@ -129,6 +130,8 @@ def scan(sources: list[str], run_first: int, history: list[int]) -> list[Usage]:
                 syntax_error=syntax_error,
             )
         )
-        set_above |= walker.changes if walker.has_wildcard else walker.defines
-        set_above -= walker.deletes
+        newly_set = walker.changes if walker.has_wildcard else walker.defines
+        set_above |= newly_set
+        deleted_above -= newly_set
+        deleted_above |= walker.deletes
     return usages

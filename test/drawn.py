@@ -95,9 +95,10 @@ def sessions_of(notebook, rng):
 def lists_together(kernels):
     """Starting the program takes longer than checking a notebook, so this checks many as one.
 
-    Each gets its own names and its own range of run numbers.
+    Each gets its own names and its own range of run numbers. Two empty cells come first, and keep
+    those from being 1, 2, 3 and so on. test/exception.py tries notebooks whose numbers are.
     """
-    sources, runs, places, earlier_runs = [], [], [], 0
+    sources, runs, places, earlier_runs = ["", ""], [2, 1], [None, None], 2
     for index, kernel in enumerate(kernels):
         sources += [GLOBALS.sub(rf"\1_{index}", source) for source in kernel.sources]
         runs += [run and run + earlier_runs for run in kernel.runs]
@@ -122,6 +123,11 @@ def broken_rule(session, kernel, listed, listed_after):
         return f"4: the next list is {listed_after}"
 
 
+def describe(rule, session, listed):
+    cells = dict(enumerate(session.notebook.sources))
+    return f"rule {rule}\ncells: {cells}\nran: {session.history}, listed: {listed}"
+
+
 def check_sessions(sessions):
     kernels = [Kernel(each.notebook.sources).run(each.history) for each in sessions]
     lists = lists_together(kernels)
@@ -130,7 +136,7 @@ def check_sessions(sessions):
 
     for session, kernel, listed, listed_after in zip(sessions, kernels, lists, lists_together(kernels)):
         rule = broken_rule(session, kernel, listed, listed_after)
-        assert not rule, f"rule {rule}\n{dict(enumerate(kernel.sources))}\n{session.history} {listed}"
+        assert not rule, describe(rule, session, listed)
 
 
 def check_theme(theme, seeds):

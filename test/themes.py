@@ -7,7 +7,9 @@ import sys
 
 from drawn import Theme, check_theme
 
+# t is set at the top, since no list can take a name away from a `try` that should find none.
 DELETIONS = Theme(
+    setup=["t = 5"],
     templates=[
         "del {n}",
         "del {v}",
@@ -19,6 +21,9 @@ DELETIONS = Theme(
         "{n} = t\ndel t",
         "t = {k}\n{n} += t\ndel t",
         "display(t)",
+        "try: {n} += t\nexcept NameError: pass",
+        "try: display(t)\nexcept NameError: pass",
+        "def f(): return t if {n} < 0 else {k}",
     ],
     results=["t"],
 )
@@ -100,13 +105,30 @@ SIDE_EFFECTS = Theme(
     ],
 )
 
+# f names a global that may be defined further down, and may or may not use it.
+LATER_GLOBALS = Theme(
+    misplaced=["p = 7"],
+    templates=[
+        "def f(): return p + {n}",
+        "def f(): return p if {n} < 0 else {k}",
+        "p += {k}",
+        "{n} = f() + {k}",
+        "display(f(), {n})",
+    ],
+    results=["f()"],
+)
+
 THEMES = {
     "deletions": DELETIONS,
     "classes": CLASSES,
     "further_down": FURTHER_DOWN,
     "aliases": ALIASES,
     "side_effects": SIDE_EFFECTS,
+    "later_globals": LATER_GLOBALS,
 }
+
+# Each field of this one has what all of the others have in it.
+THEMES["mixed"] = Theme(*(list(dict.fromkeys(sum(lists, []))) for lists in zip(*THEMES.values())))
 
 if __name__ == "__main__":
     count, *names = sys.argv[1:] or [60]
