@@ -29,10 +29,17 @@ spec fn is_redone_if_used(cells: [Scanned], listed: [Size], updater: Size) -> Bo
   }
 }
 
+spec fn is_left_alone(audit: Audit) -> Bool {
+  audit.rerun.is_empty() and every reason in audit.stale { reason is none }
+}
+
 pub fn Audit.of(page: [Scanned]) -> Audit {
   // Every cell is checked, once.
   claim is_permutation(result.cells, page)
   claim result.stale.size == page.size and result.missing.size == page.size
+
+  // A clean run goes down the page, if each name is defined before its use.
+  claim if order.is_defined_before_use(page) { identical(result.cells[..], page) }
 
   // A cell that ran before a supplier is stale, and so is everything that depends on it.
   claim every at in 0..page.size { stale.is_flagged_if_due(result.cells, result.stale, at) }
@@ -59,7 +66,8 @@ pub fn Audit.of(page: [Scanned]) -> Audit {
   }
 
   // Cells that ran in the order of a clean run are left alone.
-  claim if stale.ran_in_order(result.cells) { result.rerun.is_empty() }
+  claim if stale.ran_in_order(result.cells) { is_left_alone(result) }
+  claim if order.is_defined_before_use(page) and stale.ran_in_order(page) { is_left_alone(result) }
 
   // A name that's defined nowhere is reported for each cell that uses it.
   claim every at in 0..page.size {

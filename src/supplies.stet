@@ -97,9 +97,16 @@ pub spec fn is_defined(cells: [Scanned], name: Text) -> Bool {
   any scanned in cells { scanned.usage.defines.has(name) }
 }
 
+pub spec fn is_first_definer(cells: [Scanned], definer: Int, name: Text) -> Bool {
+  0 <= definer < cells.size
+    and cells[definer].usage.defines.has(name)
+    and every earlier in 0..definer { not cells[earlier].usage.defines.has(name) }
+}
+
 // The position of the first cell that defines each name.
 pub fn first_definers(cells: [Scanned]) -> Map<Text, Size> {
   claim every name: Text { result.has(name) == is_defined(cells, name) }
+  claim every name, definer in result { is_first_definer(cells, definer, name) }
 
   var definers = Map<Text, Size>()
   for at, scanned in cells {
