@@ -49,6 +49,9 @@ pub fn Audit.of(page: [Scanned]) -> Audit {
     stale.is_flagged_if_twice(result.cells, at, result.stale[at])
   }
 
+  // A stale cell's reason is true, and no reason is true of any other cell.
+  claim every at in 0..page.size { stale.is_judged_rightly(result.cells, result.stale, at) }
+
   // The list has each stale cell once, after its suppliers, and each cell that a rerun makes stale.
   claim every at in 0..page.size {
     if result.stale[at] is not none { result.rerun.has(at) }

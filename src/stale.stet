@@ -72,10 +72,76 @@ pub spec fn is_flagged_if_twice(cells: [Scanned], updater: Int, reason: Reason?)
   }
 }
 
+// Whether running the cell in its turn may destroy the value that the name had.
+pub spec fn replaces(scanned: Scanned, name: Text) -> Bool {
+  scanned.usage.changes.has(name) and not scanned.usage.constants.has(name)
+}
+
+// Whether a third cell changed the name after the supplier ran, and before the reader did. Its
+// side effects count if it comes after the reader, or is stale.
+spec fn came_between(
+  cells: [Scanned],
+  reasons: [Reason?],
+  reader: Int,
+  supply: Supply,
+  other: Int,
+) -> Bool {
+  0 <= other < cells.size
+    and other != reader
+    and other != supply.supplier
+    and is_supplier(cells, supply.supplier, reader, supply.name)
+    and ran_before(cells[supply.supplier], cells[reader])
+    and cells[other].cell.run is not none
+    and not ran_before(cells[other], cells[supply.supplier])
+    and not ran_before(cells[reader], cells[other])
+    and (replaces(cells[other], supply.name)
+      or cells[other].usage.side_effects.has(supply.name)
+        and (other > reader or is_flagged(reasons, other)))
+}
+
+pub spec fn is_flagged(reasons: [Reason?], at: Int) -> Bool {
+  0 <= at < reasons.size and reasons[at] is not none
+}
+
+// Whether all that the reason says of the reader is so.
+pub spec fn is_true(cells: [Scanned], reasons: [Reason?], reader: Int, reason: Reason) -> Bool {
+  supplier = reason.supply.supplier
+  is_supplier(cells, supplier, reader, reason.supply.name) and match reason.cause {
+    :ran_later => ran_before(cells[reader], cells[supplier])
+    :same_run =>
+      cells[reader].cell.run is not none and cells[reader].cell.run == cells[supplier].cell.run
+    :never_ran => cells[reader].cell.run is not none and cells[supplier].cell.run is none
+    :overwritten(other) => came_between(cells, reasons, reader, reason.supply, other)
+    :supplier_is_stale => is_flagged(reasons, supplier)
+    :maybe_twice => may_have_updated_twice(cells, reader, reason.supply)
+  }
+}
+
+// Whether the cell is given a true reason if it has any, and otherwise none. A reason only rests on
+// those of earlier cells, so cells can't make each other stale.
+pub spec fn is_judged_rightly(cells: [Scanned], reasons: [Reason?], reader: Int) -> Bool {
+  0 <= reader < reasons.size
+    and if reasons[reader] is some(reason) {
+      is_true(cells, reasons, reader, reason)
+    } else {
+      every reason: Reason { not is_true(cells, reasons, reader, reason) }
+    }
+}
+
+// Whether the run numbers show nothing wrong with this supply.
+spec fn is_matched(cells: [Scanned], reasons: [Reason?], reader: Int, supply: Supply) -> Bool {
+  is_supplier(cells, supply.supplier, reader, supply.name)
+    and (cells[reader].cell.run is none or ran_before(cells[supply.supplier], cells[reader]))
+    and every other in 0..cells.size { not came_between(cells, reasons, reader, supply, other) }
+}
+
 // Says why the value that the reader last saw isn't the one that its supplier last made.
 fn mismatch(cells: [Scanned], reader: Size, supply: Supply, earlier: [Reason?]) -> Cause? {
   proved require is_supplier(cells, supply.supplier, reader, supply.name)
   claim if ran_before(cells[reader], cells[supply.supplier]) { result is not none }
+  claim if result is some(cause) { is_true(cells, earlier, reader, Reason { supply, cause }) }
+  claim if result is none { is_matched(cells, earlier, reader, supply) }
+
   claim if ran_in_order(cells) and earlier.all(reason => reason is none) { result is none }
 
   read_at = try cells[reader].cell.run
@@ -109,10 +175,24 @@ fn first_reason(linked: Linked, reader: Size, earlier: [Reason?]) -> Reason? {
 
   claim if ran_in_order(linked.cells) and earlier.all(reason => reason is none) { result is none }
   claim result?.cause is not some(:maybe_twice)
+  claim if result is some(reason) { is_true(linked.cells, earlier, reader, reason) }
+  claim if result is none {
+    every reason: Reason {
+      reason.cause is :maybe_twice or not is_true(linked.cells, earlier, reader, reason)
+    }
+  }
 
-  for supply in linked.supplies[reader] {
+  for at, supply in linked.supplies[reader] {
+    invariant every done in linked.supplies[reader][..at] {
+      is_matched(linked.cells, earlier, reader, done)
+    }
+
     cause = mismatch(linked.cells, reader, supply, earlier) else continue
     return Reason { supply, cause }
+  }
+
+  prove every reason: Reason {
+    if is_true(linked.cells, earlier, reader, reason) { linked.supplies[reader].has(reason.supply) }
   }
 
   supply = try linked.supplies[reader].first_where(each => earlier[each.supplier] is not none)
@@ -181,6 +261,7 @@ fn repeated_update(linked: Linked, updater: Size, runs: Set<Int>) -> Reason? {
   proved require updater < linked.cells.size and are_runs(linked.cells, runs)
   proved require ran_after_a_dependent(linked.cells, updater, linked.cells.size)
   claim is_flagged_if_twice(linked.cells, updater, result)
+  claim if result is some(reason) { reason.cause is :maybe_twice }
 
   for at, supply in linked.supplies[updater] {
     invariant every done in linked.supplies[updater][..at] {
@@ -201,6 +282,7 @@ pub fn find(linked: Linked) -> List<Reason?> {
   claim result.size == linked.cells.size
   claim every reader in 0..result.size { is_flagged_if_due(linked.cells, result, reader) }
   claim every at in 0..result.size { is_flagged_if_twice(linked.cells, at, result[at]) }
+  claim every at in 0..result.size { is_judged_rightly(linked.cells, result, at) }
   claim if ran_in_order(linked.cells) { result.all(reason => reason is none) }
 
   is_ahead = find_ahead(linked)
