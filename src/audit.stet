@@ -63,6 +63,10 @@ pub fn Audit.of(page: [Scanned]) -> Audit {
   // A listed cell that has already updated a value gets it anew from its supplier.
   claim rerun.has_restorers(result.cells, result.rerun)
 
+  // The list keeps the order of a clean run. A supplier is only left out of it if its value is
+  // still in the kernel, and no listed cell replaces that before it's read.
+  claim rerun.is_rising(result.rerun) and rerun.has_values(result.cells, result.rerun)
+
   // After a run from the top and one cell again, no result is left to build on a doubled change.
   claim every again in 0..page.size {
     if ran_again(result.cells, again) { is_redone_if_used(result.cells, result.rerun, again) }

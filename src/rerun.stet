@@ -2,8 +2,8 @@
 //
 // The stale cells aren't always enough. Rerunning `df["kg"] *= 40` would multiply the column twice,
 // so the cell that loads df has to run first, and that would leave its other readers stale.
-import ./stale { ran_before, updates }
-import ./supplies { Linked, Scanned, Supply, depends_on }
+import ./stale { ran_before, replaces, updates }
+import ./supplies { Linked, Scanned, Supply, depends_on, is_supplier }
 
 // Whether everything that's flagged in `fewer` is flagged in `more`.
 spec fn covers(more: [Bool], fewer: [Bool]) -> Bool {
@@ -33,8 +33,44 @@ spec fn restores_updated(cells: [Scanned], is_chosen: [Bool], reader: Int) -> Bo
     }
 }
 
+// Whether the supplier has run, and each other cell that changed the name last ran before it.
+pub spec fn is_in_kernel(cells: [Scanned], supplier: Int, name: Text) -> Bool {
+  0 <= supplier < cells.size
+    and cells[supplier].cell.run is not none
+    and every other in 0..cells.size {
+      if replaces(cells[other], name) or cells[other].usage.side_effects.has(name) {
+        other == supplier
+          or cells[other].cell.run is none
+          or ran_before(cells[other], cells[supplier])
+      }
+    }
+}
+
+// Whether no chosen cell before the reader replaces the name.
+spec fn is_spared(cells: [Scanned], is_chosen: [Bool], reader: Int, name: Text) -> Bool {
+  0 <= reader <= cells.size
+    and is_chosen.size == cells.size
+    and every other in 0..reader { not (is_chosen[other] and replaces(cells[other], name)) }
+}
+
+spec fn is_served(cells: [Scanned], is_chosen: [Bool], reader: Int, supply: Supply) -> Bool {
+  supply.supplier < is_chosen.size
+    and (is_chosen[supply.supplier]
+      or is_in_kernel(cells, supply.supplier, supply.name)
+        and is_spared(cells, is_chosen, reader, supply.name))
+}
+
+spec fn is_served_if_chosen(linked: Linked, is_chosen: [Bool], reader: Int) -> Bool {
+  0 <= reader < is_chosen.size
+    and is_chosen.size == linked.supplies.size
+    and if is_chosen[reader] {
+      every supply in linked.supplies[reader] { is_served(linked.cells, is_chosen, reader, supply) }
+    }
+}
+
 // Whether the kernel is known to hold the value as its supplier left it.
 fn is_intact(cells: [Scanned], supply: Supply) -> Bool {
+  claim result == is_in_kernel(cells, supply.supplier, supply.name)
   claim if result {
     every reader: Size { not is_used_up(cells, reader, supply.supplier, supply.name) }
   }
@@ -64,12 +100,39 @@ fn choose_dependents(linked: Linked, edit is_chosen: [Bool]) {
   }
 }
 
+spec fn are_first_overwriters(cells: [Scanned], is_chosen: [Bool], found: Map<Text, Size>) -> Bool {
+  is_chosen.size == cells.size and every name, at in found {
+    at < cells.size
+      and is_chosen[at]
+      and replaces(cells[at], name)
+      and is_spared(cells, is_chosen, at, name)
+  }
+}
+
 // The position of the first chosen cell that overwrites each name.
 fn first_overwriters(cells: [Scanned], is_chosen: [Bool]) -> Map<Text, Size> {
+  proved require is_chosen.size == cells.size
+  claim are_first_overwriters(cells, is_chosen, result)
+  claim every name: Text {
+    result.has(name) or is_spared(cells, is_chosen, cells.size, name)
+  }
+
   var overwriters = Map<Text, Size>()
   for at, scanned in cells {
+    invariant are_first_overwriters(cells, is_chosen, overwriters)
+    invariant every name: Text {
+      overwriters.has(name) or is_spared(cells, is_chosen, at, name)
+    }
+
     if not is_chosen[at] { continue }
     for name in scanned.usage.changes {
+      invariant are_first_overwriters(cells, is_chosen, overwriters)
+      invariant every other: Text {
+        overwriters.has(other)
+          or is_spared(cells, is_chosen, at, other)
+            and (_rest.has(other) or not replaces(scanned, other))
+      }
+
       if scanned.overwrites(name) { _ = overwriters.get_or_insert(name, at) }
     }
   }
@@ -88,6 +151,10 @@ fn choose_restorers(linked: Linked, edit is_chosen: [Bool]) -> Bool {
     every reader in 0..is_chosen.size { restores_updated(linked.cells, is_chosen, reader) }
   }
 
+  claim if not result {
+    every reader in 0..is_chosen.size { is_served_if_chosen(linked, is_chosen, reader) }
+  }
+
   overwriters = first_overwriters(linked.cells, is_chosen)
   var has_added = false
   for reader in reverse 0..linked.cells.size {
@@ -95,11 +162,21 @@ fn choose_restorers(linked: Linked, edit is_chosen: [Bool]) -> Bool {
       every done in reader..is_chosen.size { restores_updated(linked.cells, is_chosen, done) }
     }
 
+    invariant if not has_added {
+      every done in reader..is_chosen.size { is_served_if_chosen(linked, is_chosen, done) }
+    }
+
     if not is_chosen[reader] { continue }
     for at, supply in linked.supplies[reader] {
       invariant if not has_added {
         every done in linked.supplies[reader][..at] {
           is_chosen[done.supplier] or not is_used_up(linked.cells, reader, done.supplier, done.name)
+        }
+      }
+
+      invariant if not has_added {
+        every done in linked.supplies[reader][..at] {
+          is_served(linked.cells, is_chosen, reader, done)
         }
       }
 
@@ -120,6 +197,7 @@ fn choose(linked: Linked, is_stale: [Bool]) -> List<Bool> {
   claim covers(result, is_stale)
   claim every reader in 0..result.size { follows_suppliers(linked, result, reader) }
   claim every reader in 0..result.size { restores_updated(linked.cells, result, reader) }
+  claim every reader in 0..result.size { is_served_if_chosen(linked, result, reader) }
   claim if not is_stale.has(true) { not result.has(true) }
 
   var is_chosen = copy is_stale
@@ -141,7 +219,7 @@ fn positions_of(is_chosen: [Bool]) -> List<Size> {
   positions
 }
 
-spec fn is_rising(positions: [Size]) -> Bool {
+pub spec fn is_rising(positions: [Size]) -> Bool {
   every later in 0..positions.size {
     every earlier in 0..later { positions[earlier] < positions[later] }
   }
@@ -175,6 +253,25 @@ pub spec fn has_restorers(cells: [Scanned], positions: [Size]) -> Bool {
   }
 }
 
+// Whether the reader, when its turn in the list comes, finds the value that the supplier made.
+pub spec fn finds_value(cells: [Scanned], positions: [Size], reader: Int, supply: Supply) -> Bool {
+  positions.has(supply.supplier)
+    or is_in_kernel(cells, supply.supplier, supply.name) and every other in positions {
+      not (other < reader <= cells.size and replaces(cells[other], supply.name))
+    }
+}
+
+// Whether each listed cell does so for every name that it reads.
+pub spec fn has_values(cells: [Scanned], positions: [Size]) -> Bool {
+  every reader in positions {
+    every supply: Supply {
+      if is_supplier(cells, supply.supplier, reader, supply.name) {
+        finds_value(cells, positions, reader, supply)
+      }
+    }
+  }
+}
+
 // Returns the positions of the cells to rerun, in order.
 pub fn plan(linked: Linked, is_stale: [Bool]) -> List<Size> {
   require is_stale.size == linked.cells.size
@@ -182,9 +279,10 @@ pub fn plan(linked: Linked, is_stale: [Bool]) -> List<Size> {
     if is_stale[at] { result.has(at) }
   }
 
-  claim is_in_order(linked.cells, result)
+  claim is_rising(result) and is_in_order(linked.cells, result)
   claim has_dependents(linked.cells, result)
   claim has_restorers(linked.cells, result)
+  claim has_values(linked.cells, result)
   claim if not is_stale.has(true) { result.is_empty() }
 
   positions_of(choose(linked, is_stale))
