@@ -29,6 +29,12 @@ spec fn is_redone_if_used(cells: [Scanned], listed: [Size], updater: Size) -> Bo
   }
 }
 
+spec fn has_stale(listed: [Size], reasons: [Reason?]) -> Bool {
+  every at in 0..reasons.size {
+    if reasons[at] is not none { listed.has(at) }
+  }
+}
+
 spec fn is_left_alone(audit: Audit) -> Bool {
   audit.rerun.is_empty() and every reason in audit.stale { reason is none }
 }
@@ -53,10 +59,7 @@ pub fn Audit.of(page: [Scanned]) -> Audit {
   claim every at in 0..page.size { stale.is_judged_rightly(result.cells, result.stale, at) }
 
   // The list has each stale cell once, after its suppliers, and each cell that a rerun makes stale.
-  claim every at in 0..page.size {
-    if result.stale[at] is not none { result.rerun.has(at) }
-  }
-
+  claim has_stale(result.rerun, result.stale)
   claim rerun.is_in_order(result.cells, result.rerun)
   claim rerun.has_dependents(result.cells, result.rerun)
 
@@ -66,6 +69,13 @@ pub fn Audit.of(page: [Scanned]) -> Audit {
   // The list keeps the order of a clean run. A supplier is only left out of it if its value is
   // still in the kernel, and no listed cell replaces that before it's read.
   claim rerun.is_rising(result.rerun) and rerun.has_values(result.cells, result.rerun)
+
+  // Every listed cell is needed: no list can have the stale cells and keep those rules without it.
+  claim every list: List<Size> {
+    if has_stale(list, result.stale) and rerun.is_sound(result.cells, list) {
+      every at in result.rerun { list.has(at) }
+    }
+  }
 
   // After a run from the top and one cell again, no result is left to build on a doubled change.
   claim every again in 0..page.size {

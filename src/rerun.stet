@@ -88,14 +88,30 @@ fn is_intact(cells: [Scanned], supply: Supply) -> Bool {
   true
 }
 
+spec fn has_chosen(positions: [Size], is_chosen: [Bool]) -> Bool {
+  every at in 0..is_chosen.size {
+    if is_chosen[at] { positions.has(at) }
+  }
+}
+
+// Whether each sound list that has the cells in `given` also has those in `is_chosen`.
+spec fn are_needed(cells: [Scanned], is_chosen: [Bool], given: [Bool]) -> Bool {
+  every list: List<Size> {
+    if is_sound(cells, list) and has_chosen(list, given) { has_chosen(list, is_chosen) }
+  }
+}
+
 // Adds every cell that depends on a chosen one.
 fn choose_dependents(linked: Linked, edit is_chosen: [Bool]) {
   proved require is_chosen.size == linked.cells.size
   claim covers(is_chosen, old is_chosen)
   claim every reader in 0..is_chosen.size { follows_suppliers(linked, is_chosen, reader) }
   claim if not (old is_chosen).has(true) { not is_chosen.has(true) }
+  claim are_needed(linked.cells, is_chosen, old is_chosen)
 
   for reader, supplies in linked.supplies {
+    invariant are_needed(linked.cells, is_chosen, old is_chosen)
+
     if supplies.any(supply => is_chosen[supply.supplier]) { is_chosen[reader] = true }
   }
 }
@@ -147,6 +163,7 @@ fn choose_restorers(linked: Linked, edit is_chosen: [Bool]) -> Bool {
   claim covers(is_chosen, old is_chosen)
   claim if not result { is_chosen == old is_chosen }
   claim if not (old is_chosen).has(true) { not result }
+  claim are_needed(linked.cells, is_chosen, old is_chosen)
   claim if not result {
     every reader in 0..is_chosen.size { restores_updated(linked.cells, is_chosen, reader) }
   }
@@ -158,6 +175,7 @@ fn choose_restorers(linked: Linked, edit is_chosen: [Bool]) -> Bool {
   overwriters = first_overwriters(linked.cells, is_chosen)
   var has_added = false
   for reader in reverse 0..linked.cells.size {
+    invariant are_needed(linked.cells, is_chosen, old is_chosen)
     invariant if not has_added {
       every done in reader..is_chosen.size { restores_updated(linked.cells, is_chosen, done) }
     }
@@ -168,6 +186,7 @@ fn choose_restorers(linked: Linked, edit is_chosen: [Bool]) -> Bool {
 
     if not is_chosen[reader] { continue }
     for at, supply in linked.supplies[reader] {
+      invariant is_chosen[reader] and are_needed(linked.cells, is_chosen, old is_chosen)
       invariant if not has_added {
         every done in linked.supplies[reader][..at] {
           is_chosen[done.supplier] or not is_used_up(linked.cells, reader, done.supplier, done.name)
@@ -183,6 +202,14 @@ fn choose_restorers(linked: Linked, edit is_chosen: [Bool]) -> Bool {
       if is_chosen[supply.supplier] { continue }
       is_at_risk = overwriters.get(supply.name) is some(overwriter) and overwriter < reader
       if is_at_risk or not is_intact(linked.cells, supply) {
+        prove every list: List<Size> {
+          if is_sound(linked.cells, list) and has_chosen(list, old is_chosen) {
+            list.has(reader)
+              and finds_value(linked.cells, list, reader, supply)
+              and list.has(supply.supplier)
+          }
+        }
+
         is_chosen[supply.supplier] = true
         has_added = true
       }
@@ -199,9 +226,12 @@ fn choose(linked: Linked, is_stale: [Bool]) -> List<Bool> {
   claim every reader in 0..result.size { restores_updated(linked.cells, result, reader) }
   claim every reader in 0..result.size { is_served_if_chosen(linked, result, reader) }
   claim if not is_stale.has(true) { not result.has(true) }
+  claim are_needed(linked.cells, result, is_stale)
 
   var is_chosen = copy is_stale
   loop {
+    invariant are_needed(linked.cells, is_chosen, is_stale)
+
     choose_dependents(linked, edit is_chosen)
     if not choose_restorers(linked, edit is_chosen) { return is_chosen }
   }
@@ -272,6 +302,10 @@ pub spec fn has_values(cells: [Scanned], positions: [Size]) -> Bool {
   }
 }
 
+pub spec fn is_sound(cells: [Scanned], positions: [Size]) -> Bool {
+  has_dependents(cells, positions) and has_values(cells, positions)
+}
+
 // Returns the positions of the cells to rerun, in order.
 pub fn plan(linked: Linked, is_stale: [Bool]) -> List<Size> {
   require is_stale.size == linked.cells.size
@@ -284,6 +318,11 @@ pub fn plan(linked: Linked, is_stale: [Bool]) -> List<Size> {
   claim has_restorers(linked.cells, result)
   claim has_values(linked.cells, result)
   claim if not is_stale.has(true) { result.is_empty() }
+  claim every list: List<Size> {
+    if is_sound(linked.cells, list) and has_chosen(list, is_stale) {
+      every at in result { list.has(at) }
+    }
+  }
 
   positions_of(choose(linked, is_stale))
 }
