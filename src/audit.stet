@@ -1,9 +1,11 @@
 // Puts together all that's found about a notebook.
+part after_rerun
+
 import ./missing { Missing }
 import ./order
 import ./rerun
 import ./stale { Reason }
-import ./supplies { Linked, Scanned, Supply, depends_on }
+import ./supplies { Linked, Scanned, Supply, depends_on, is_supplier }
 
 // `cells` is in the order of a clean run, and the other fields name a cell by its position there.
 pub data Audit {

@@ -79,7 +79,7 @@ pub spec fn replaces(scanned: Scanned, name: Text) -> Bool {
 
 // Whether a third cell changed the name after the supplier ran, and before the reader did. Its
 // side effects count if it comes after the reader, or is stale.
-spec fn came_between(
+pub spec fn came_between(
   cells: [Scanned],
   reasons: [Reason?],
   reader: Int,
