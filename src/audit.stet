@@ -88,9 +88,11 @@ pub fn Audit.of(page: [Scanned]) -> Audit {
   claim if stale.ran_in_order(result.cells) { is_left_alone(result) }
   claim if order.is_defined_before_use(page) and stale.ran_in_order(page) { is_left_alone(result) }
 
-  // A name that's defined nowhere is reported for each cell that uses it.
+  // A name that's defined nowhere is reported for each cell that uses it, and no other is called
+  // so.
   claim every at in 0..page.size {
     missing.has_undefined(result.cells, result.cells[at], result.missing[at])
+      and missing.has_only_undefined(result.cells, result.cells[at], result.missing[at])
   }
 
   linked = Linked.new(order.clean_run(page))

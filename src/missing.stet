@@ -17,6 +17,17 @@ pub spec fn has_undefined(cells: [Scanned], scanned: Scanned, found: [Missing]) 
   }
 }
 
+// Whether each name that's said to be defined nowhere is one that the cell uses, and no cell
+// defines.
+pub spec fn has_only_undefined(cells: [Scanned], scanned: Scanned, found: [Missing]) -> Bool {
+  every missing in found {
+    if missing.gap is :nowhere {
+      not is_defined(cells, missing.name)
+        and (scanned.usage.reads + scanned.usage.mentions).has(missing.name)
+    }
+  }
+}
+
 fn is_defined_above(cells: [Scanned], number: Int, name: Text) -> Bool {
   cells.any(other => other.cell.number < number and other.usage.defines.has(name))
 }
@@ -36,6 +47,7 @@ fn missing_from(linked: Linked, reader: Size, definers: Map<Text, Size>) -> List
   proved require reader < linked.cells.size
   proved require every name: Text { definers.has(name) == is_defined(linked.cells, name) }
   claim has_undefined(linked.cells, linked.cells[reader], result)
+  claim has_only_undefined(linked.cells, linked.cells[reader], result)
   claim every missing in result {
     (missing.gap is :nowhere) != is_defined(linked.cells, missing.name)
   }
@@ -60,6 +72,9 @@ fn missing_from(linked: Linked, reader: Size, definers: Map<Text, Size>) -> List
 pub fn find(linked: Linked) -> List<List<Missing>> {
   claim result.size == linked.cells.size
   claim every at in 0..result.size { has_undefined(linked.cells, linked.cells[at], result[at]) }
+  claim every at in 0..result.size {
+    has_only_undefined(linked.cells, linked.cells[at], result[at])
+  }
 
   definers = first_definers(linked.cells)
   List.filled_by(linked.cells.size, reader => missing_from(linked, reader, definers))

@@ -40,6 +40,7 @@ test "the names of inner scopes aren't the notebook's" {
   expect reads(["[x * k for x in xs if x]"]) == "xs k"
   expect reads(["\{k: v for row in rows for k, v in row}"]) == "rows"
   expect reads(["[x for x in x]"]) == "x"
+  expect reads(["[0 for row[k] in xs]"]) == "xs k row"
   expect changes(["[x for x in xs if (last := x)]"]) == "last"
   expect reads(["class C(Base):\n  rate = rate\n  twice = rate * 2"]) == "Base rate"
   expect changes(["try: pass\nexcept OSError as e: print(e)"]) == ""

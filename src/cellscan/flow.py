@@ -369,7 +369,10 @@ class CellWalker(ast.NodeVisitor):
     def comprehension(self, generators, results):
         self.visit(generators[0].iter)
         parts = [part for generator in generators for part in (generator.iter, *generator.ifs)]
-        sources = {name: containers(each.iter) for each in generators for name in names_in(each.target)}
+        sources = {}
+        for each in generators:
+            sources |= dict.fromkeys(names_in(each.target, ast.Store), containers(each.iter))
+            parts += [ast.Name(name, ast.Load()) for name in sorted(names_in(each.target, ast.Load))]
         with self.local_scope(sources), self.setting("item_sources", self.item_sources | sources):
             self.branches(parts[1:] + results, [])
 
