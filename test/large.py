@@ -39,3 +39,15 @@ names = [f"v{at}" for at in range(COUNT // 2 - 1)]
 sources = [f"{name} = 0" for name in names] + [f"{name} += 1" for name in names] + [", ".join(names)]
 runs = [*range(2, len(sources) + 1), 1]
 assert rerun_list(sources, runs) == [len(sources)]
+
+# Thousands of aliases and objects are alive at each condition and loop, and the first cell ran again.
+sources = ["import numpy as np\nclass Plot: pass"]
+for at in range(COUNT // 4):
+    sources += [
+        f"raw{at} = np.load()\nkg{at} = raw{at}",
+        f"if len(kg{at}) and raw{at}: kg{at} *= 2",
+        f"for row{at} in kg{at}: print([x for x in row{at}])",
+        f"plot{at} = Plot()",
+    ]
+count = len(sources)
+assert rerun_list(sources, [count + 1, *range(2, count + 1)]) == list(range(2, count + 1))

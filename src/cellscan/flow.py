@@ -150,17 +150,15 @@ class CellWalker(ast.NodeVisitor):
 
     def branches(self, *paths):
         """Follows paths of which exactly one runs. Each is a list of nodes."""
-        before, outcomes = self.surely_set, []
-        aliases_before, aliases_after = self.page.aliases, []
+        before, outcomes, aliases_after = self.surely_set, [], []
         with self.setting("is_conditional", True):
             for path in paths:
-                self.surely_set, self.page.aliases = set(before), aliases_before.copy()
-                self.visit_all(path)
+                self.surely_set = set(before)
+                with self.page.aliases.trying_path(aliases_after):
+                    self.visit_all(path)
                 outcomes.append(self.surely_set)
-                aliases_after.append(self.page.aliases)
         self.surely_set = set.intersection(*outcomes)
-        for aliases in aliases_after[:-1]:
-            self.page.aliases.add_all(aliases)
+        self.page.aliases.merge(aliases_after)
 
     # Names and assignments
 

@@ -1,5 +1,7 @@
 """Guesses which values are changed in place. There are no types to go by, only names."""
 import ast
+from collections import defaultdict
+from contextlib import contextmanager
 
 from .syntax import called_name, stored_parts
 
@@ -65,43 +67,60 @@ def containers(iterable):
 class Aliases:
     """For each name, the other names whose values change when its own is changed in place."""
 
-    def __init__(self, others=()):
-        self.others = dict(others)  # The values are frozen, so that a copy can share them.
+    def __init__(self):
+        self.others = {}
+        self.reached_from = defaultdict(set)  # `others`, the other way around
+        self.replaced = {}  # what the current path through a cell has replaced in `others`
 
-    def copy(self):
-        return Aliases(self.others)
+    def put(self, name, reached):
+        before = self.others.get(name, set())
+        self.replaced.setdefault(name, before)
+        for other in before - reached:
+            self.reached_from[other].discard(name)
+        for other in reached - before:
+            self.reached_from[other].add(name)
+        self.others[name] = reached
 
     def of(self, name):
-        return frozenset([name, *self.others.get(name, ())])
+        return {name} | self.others.get(name, set())
 
     def same_as(self, name):
         """The other names of the very same value, and not of what it's a part of."""
-        return {other for other in self.of(name) - {name} if name in self.of(other)}
+        return (self.of(name) & self.reached_from[name]) - {name}
 
     def forget(self, name):
-        self.others.pop(name, None)
-        for other, reached in self.others.items():
-            if name in reached:
-                self.others[other] = reached - {name}
+        self.put(name, set())
+        for other in list(self.reached_from[name]):
+            self.put(other, self.others[other] - {name})
 
     def add_same(self, name, names):
         """Notes `name = source`, where `names` is `of(source)`."""
         for other in names:
-            self.others[other] = self.of(other) | {name}
-        self.others[name] = frozenset(names)
+            self.put(other, self.of(other) | {name})
+        self.put(name, set(names))
 
     def add_part(self, name, sources):
         """Notes `for name in sources`."""
         if sources:
-            self.others[name] = frozenset().union(*map(self.of, sources))
+            self.put(name, set().union(*map(self.of, sources)))
 
     def add_heir(self, name, parent):
         """Notes `name = parent()` or `class name(parent)`. A change to a class shows in both."""
-        ancestors = [other for other, reached in self.others.items() if parent in reached]
-        for ancestor in {parent, *ancestors}:
-            self.others[ancestor] = self.of(ancestor) | {name}
+        for ancestor in {parent} | self.reached_from[parent]:
+            self.put(ancestor, self.of(ancestor) | {name})
 
-    def add_all(self, aliases):
-        """Adds what holds on another path through a cell."""
-        for name, reached in aliases.others.items() - self.others.items():
-            self.others[name] = self.of(name) | reached
+    @contextmanager
+    def trying_path(self, outcomes):
+        """Undoes what one path through a cell does, and adds that to `outcomes` for `merge`."""
+        outer, self.replaced = self.replaced, {}
+        yield
+        outcomes.append({name: self.others[name] for name in self.replaced})
+        for name, before in list(self.replaced.items()):
+            self.put(name, before)
+        self.replaced = outer
+
+    def merge(self, outcomes):
+        """Keeps whatever holds after any of the paths."""
+        for name in set().union(*outcomes):
+            before = self.others[name]
+            self.put(name, set().union(*(outcome.get(name, before) for outcome in outcomes)))
