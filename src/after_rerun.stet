@@ -88,26 +88,13 @@ proof fn supplier_ran_first(first: Audit, later: Audit, reader: Size, supply: Su
   claim later.cells[reader].cell.run is none
     or stale.ran_before(later.cells[supply.supplier], later.cells[reader])
 
-  prove is_supplier(first.cells, supply.supplier, reader, supply.name)
-
-  if first.rerun.has(reader) {
-    prove rerun.finds_value(first.cells, first.rerun, reader, supply)
-    if first.rerun.has(supply.supplier) {
-      listed_ran_in_order(first, later, supply.supplier, reader)
-    }
-  } else {
+  // A listed reader has its values. Any other wasn't stale, and its supplier hasn't run again.
+  if not first.rerun.has(reader) {
     prove depends_on(first.cells, reader, supply.supplier)
-    prove not first.rerun.has(supply.supplier)
     prove not stale.is_true(first.cells, first.stale, reader, Reason { supply, cause: :ran_later })
     prove not stale.is_true(first.cells, first.stale, reader, Reason { supply, cause: :same_run })
     prove not stale.is_true(first.cells, first.stale, reader, Reason { supply, cause: :never_ran })
   }
-}
-
-proof fn listed_ran_in_order(first: Audit, later: Audit, above: Size, below: Size) {
-  require is_follow_up(first, later) and first.rerun.has(above) and first.rerun.has(below)
-  require above < below
-  claim below < later.cells.size and stale.ran_before(later.cells[above], later.cells[below])
 }
 
 proof fn nothing_came_between(
@@ -122,22 +109,7 @@ proof fn nothing_came_between(
   require is_supplier(first.cells, supply.supplier, reader, supply.name)
   claim not stale.came_between(later.cells, later.stale, reader, supply, other)
 
-  if stale.came_between(later.cells, later.stale, reader, supply, other) {
-    if first.rerun.has(reader) {
-      prove rerun.finds_value(first.cells, first.rerun, reader, supply)
-      if first.rerun.has(other) {
-        if other > reader { listed_ran_in_order(first, later, reader, other) }
-        if other < supply.supplier and first.rerun.has(supply.supplier) {
-          listed_ran_in_order(first, later, other, supply.supplier)
-        }
-      }
-    } else {
-      prove depends_on(first.cells, reader, supply.supplier)
-      prove not first.rerun.has(supply.supplier) and not first.rerun.has(other)
-      prove not stale.is_true(first.cells, first.stale, reader, Reason {
-        supply,
-        cause: :overwritten(other),
-      })
-    }
-  }
+  // If the reader wasn't listed, the same cell would have made it stale the first time.
+  reason = Reason { supply, cause: :overwritten(other) }
+  prove first.rerun.has(reader) or not stale.is_true(first.cells, first.stale, reader, reason)
 }

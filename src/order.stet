@@ -149,6 +149,18 @@ fn place(positions: [Int], all_waits: [Waits]) -> List<Int> {
   placed
 }
 
+fn cells_at(page: [Scanned], placed: [Int], positions: [Int]) -> List<Scanned> {
+  proved require positions.size == page.size
+  proved require every at in 0..page.size { positions[at] == at }
+  proved require is_permutation(placed, positions)
+  claim is_permutation(result, page)
+  claim if placed == positions { identical(result[..], page) }
+
+  prove identical(positions.map(at => page[at])[..], page)
+  proof permutation_map(placed, positions, at => page[at])
+  placed.map(at => page[at])
+}
+
 pub fn clean_run(page: [Scanned]) -> List<Scanned> {
   claim is_permutation(result, page)
   claim if is_defined_before_use(page) { identical(result[..], page) }
@@ -157,8 +169,5 @@ pub fn clean_run(page: [Scanned]) -> List<Scanned> {
   drop_circular_waits(edit all_waits)
 
   positions = List.filled_by(page.size, at => at)
-  placed = place(positions, all_waits)
-  prove identical(positions.map(at => page[at])[..], page)
-  proof permutation_map(placed, positions, at => page[at])
-  placed.map(at => page[at])
+  cells_at(page, place(positions, all_waits), positions)
 }

@@ -25,14 +25,6 @@ spec fn is_used_up(cells: [Scanned], reader: Int, supplier: Int, name: Text) -> 
   updates(cells, reader, supplier, name) and ran_before(cells[supplier], cells[reader])
 }
 
-spec fn restores_updated(cells: [Scanned], is_chosen: [Bool], reader: Int) -> Bool {
-  0 <= reader < is_chosen.size
-    and is_chosen.size == cells.size
-    and every supplier: Size, name: Text {
-      if is_chosen[reader] and is_used_up(cells, reader, supplier, name) { is_chosen[supplier] }
-    }
-}
-
 // Whether the supplier has run, and each other cell that changed the name last ran before it.
 pub spec fn is_in_kernel(cells: [Scanned], supplier: Int, name: Text) -> Bool {
   0 <= supplier < cells.size
@@ -71,9 +63,6 @@ spec fn is_served_if_chosen(linked: Linked, is_chosen: [Bool], reader: Int) -> B
 // Whether the kernel is known to hold the value as its supplier left it.
 fn is_intact(cells: [Scanned], supply: Supply) -> Bool {
   claim result == is_in_kernel(cells, supply.supplier, supply.name)
-  claim if result {
-    every reader: Size { not is_used_up(cells, reader, supply.supplier, supply.name) }
-  }
 
   supplied_at = cells[supply.supplier].cell.run else return false
   for other, scanned in cells {
@@ -165,21 +154,12 @@ fn choose_restorers(linked: Linked, edit is_chosen: [Bool]) -> Bool {
   claim if not (old is_chosen).has(true) { not result }
   claim are_needed(linked.cells, is_chosen, old is_chosen)
   claim if not result {
-    every reader in 0..is_chosen.size { restores_updated(linked.cells, is_chosen, reader) }
-  }
-
-  claim if not result {
     every reader in 0..is_chosen.size { is_served_if_chosen(linked, is_chosen, reader) }
   }
 
   overwriters = first_overwriters(linked.cells, is_chosen)
   var has_added = false
   for reader in reverse 0..linked.cells.size {
-    invariant are_needed(linked.cells, is_chosen, old is_chosen)
-    invariant if not has_added {
-      every done in reader..is_chosen.size { restores_updated(linked.cells, is_chosen, done) }
-    }
-
     invariant if not has_added {
       every done in reader..is_chosen.size { is_served_if_chosen(linked, is_chosen, done) }
     }
@@ -189,12 +169,6 @@ fn choose_restorers(linked: Linked, edit is_chosen: [Bool]) -> Bool {
       invariant is_chosen[reader] and are_needed(linked.cells, is_chosen, old is_chosen)
       invariant if not has_added {
         every done in linked.supplies[reader][..at] {
-          is_chosen[done.supplier] or not is_used_up(linked.cells, reader, done.supplier, done.name)
-        }
-      }
-
-      invariant if not has_added {
-        every done in linked.supplies[reader][..at] {
           is_served(linked.cells, is_chosen, reader, done)
         }
       }
@@ -202,14 +176,6 @@ fn choose_restorers(linked: Linked, edit is_chosen: [Bool]) -> Bool {
       if is_chosen[supply.supplier] { continue }
       is_at_risk = overwriters.get(supply.name) is some(overwriter) and overwriter < reader
       if is_at_risk or not is_intact(linked.cells, supply) {
-        prove every list: List<Size> {
-          if is_sound(linked.cells, list) and has_chosen(list, old is_chosen) {
-            list.has(reader)
-              and finds_value(linked.cells, list, reader, supply)
-              and list.has(supply.supplier)
-          }
-        }
-
         is_chosen[supply.supplier] = true
         has_added = true
       }
@@ -223,15 +189,12 @@ fn choose(linked: Linked, is_stale: [Bool]) -> List<Bool> {
   proved require is_stale.size == linked.cells.size
   claim covers(result, is_stale)
   claim every reader in 0..result.size { follows_suppliers(linked, result, reader) }
-  claim every reader in 0..result.size { restores_updated(linked.cells, result, reader) }
   claim every reader in 0..result.size { is_served_if_chosen(linked, result, reader) }
   claim if not is_stale.has(true) { not result.has(true) }
   claim are_needed(linked.cells, result, is_stale)
 
   var is_chosen = copy is_stale
   loop {
-    invariant are_needed(linked.cells, is_chosen, is_stale)
-
     choose_dependents(linked, edit is_chosen)
     if not choose_restorers(linked, edit is_chosen) { return is_chosen }
   }

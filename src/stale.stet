@@ -183,6 +183,7 @@ fn first_reason(linked: Linked, reader: Size, earlier: [Reason?]) -> Reason? {
   }
 
   for at, supply in linked.supplies[reader] {
+    // No supply so far gives a cause of the cell's own.
     invariant every done in linked.supplies[reader][..at] {
       is_matched(linked.cells, earlier, reader, done)
     }
@@ -191,6 +192,7 @@ fn first_reason(linked: Linked, reader: Size, earlier: [Reason?]) -> Reason? {
     return Reason { supply, cause }
   }
 
+  // A true reason can only be about one of those supplies.
   prove every reason: Reason {
     if is_true(linked.cells, earlier, reader, reason) { linked.supplies[reader].has(reason.supply) }
   }
