@@ -6,6 +6,10 @@
   doesn't really use it, rules 4 and 5 can fail: once that cell or one above has run again, even by
   the list, the call may be flagged and put after the definition. Always saying yes would keep rule
   4, but spoil results that the list now gets right. Always saying no would miss stale results.
+  If such a call did use it, and so ended in an error, it isn't flagged until then either.
+- What of a cell that can do without a name, such as `try: cache` with `except NameError`, if no
+  cell above sets the name? If it ran after a definition further down, its result may not be a clean
+  run's. We don't flag it, since no rerun can take the name away. Only a restart can.
 - SPEC.md doesn't say which cell is the supplier when several set a name. We take the page as what
   the analyst means: the nearest cell above that sets the name or changes its value.
 - Is the analyst's kernel still running? We assume so, and list only what has to run again in it.

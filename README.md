@@ -59,37 +59,66 @@ What depends on it is stale too, and the list has the cells that put its value b
 - Whether a call really uses each global that its function names. If one is only defined further
   down, the call may be flagged wrongly, even after you follow the list. It's then reported under
   "Missing definitions" too. Move the definition up, and run every cell.
+- That a cell which can do without a name, such as `try: cache` with `except NameError`, found one
+  that's only defined further down. Only a restart mends that.
 - Values that pass through files, databases, `exec`, `globals()` or a random generator's state.
 - Some changes in place. It knows assignments to items and attributes, `inplace=True`, `out=`, the
-  usual methods such as `append` and `fit`, and the notebook's own functions. It follows `b = a` and
-  loop variables, but not a part that's taken out, as in `rows = tables["a"]`.
+  usual methods such as `append` and `fit`, and the notebook's own functions. It follows a change
+  through `b = a`, from a loop's variable to what the loop is over, and from a class to its objects.
+  It doesn't follow a part that's taken out or put in, as in `rows = tables["a"]` or
+  `tables = [a, b]`, or `*=` on a parameter or a loop's variable.
 
 ## What's proved
-These hold for whatever Python says that each cell reads, defines and changes (`Audit.of` in
-src/audit.stet). A cell's supplier of a name is the last cell before it, in the order of a clean
-run, that changes the name.
+The claims are on `Audit.of` in src/audit.stet. They start from whatever Python says that each cell
+reads, defines and changes, and end before the report is worded. They cover the runs that finish.
+A cell's supplier of a name is the last cell before it, in the order of a clean run, that changes
+the name.
+
+The order:
 - Every code cell is checked, once.
+- If no cell reads a name that's only defined further down, the order of a clean run is the page's.
+- If every cell has run, in the order of a clean run, nothing is stale and the list is empty,
+  whatever gaps the run numbers have.
+
+Stale cells:
 - A cell that ran before one of its suppliers last ran is stale, and so is everything that depends
   on a stale cell.
-- A cell that may have updated a name twice, by the rule above, is stale. No other cell gets that
-  reason.
-- The rerun list has every stale cell, and every cell that depends on a listed one. No cell is in it
-  twice, or before one of its suppliers.
-- If a listed cell updates a name, and last ran after that name's supplier, the supplier is listed.
+- So is a cell that has run, if its supplier has no run number or the same one, or another cell
+  changed the name between their runs. A change that the other cell only made by running out of turn
+  counts if that cell is stale, or comes later in the order.
+- So is a cell that may have updated a name twice, by the rule above.
+- No other cell is stale, and the reason that's found for a stale one is true of it.
+
+The rerun list:
+- It has every stale cell, and every cell that depends on a listed one. No cell is in it twice, or
+  before one of its suppliers.
+- A listed cell's supplier is listed too, unless its value will be there in that cell's turn. That
+  is, the supplier has run, no cell's last run has changed the name since, and no cell that's listed
+  earlier does. So if a listed cell has already updated a value, that value's supplier is listed.
+- Every listed cell is needed: any list that keeps those two rules has it.
 - Say that the cells ran in the order of a clean run, as 1, 2, 3 and so on, and then one ran again.
   If it updates a name and any cell depends on it, the list has both it and that name's supplier.
-- If every cell has run, in the order of a clean run, the list is empty, whatever gaps the run
-  numbers have.
-- A name that no cell defines is found for each cell that uses it.
+- Following the list leaves nothing stale (src/after_rerun.stet). This supposes that the order stays
+  the same, that Python says the same of each cell afterwards, and that it finds no new change made
+  out of turn by a cell that wasn't listed. That's only tested, and is where the exception for a
+  function's global lies.
+
+Missing names:
+- A name that no cell defines is found for each cell that uses it, and no other name is said to be
+  defined nowhere.
 
 ## What's only tested
-- Reading the notebook, all that Python finds, and printing the report.
-- That the order of a clean run is the page's, apart from cells that wait for a definition below.
-- The other causes of staleness, which reason and name are given when several apply, and names that
-  are defined too late or deleted.
-- That following the list leaves nothing stale, and that it gives a clean run's results in the two
-  cases that NOTES.md promises. That's tried on generated notebooks, against a model of the kernel
-  and against real Python (test/real_kernel.py).
+- Reading the notebook, all that Python finds, printing the report, and the exit code.
+- The order of a clean run when a cell waits for a definition below.
+- Which reason and name are given when several apply, and names that are defined too late or
+  deleted.
+- That following the list gives a clean run's results, in the two cases that NOTES.md promises.
+  That's tried on generated notebooks, against a model of the kernel and against real Python
+  (test/real_kernel.py and test/themes.py). They have names defined further down, aliases, `del`,
+  classes and functions that change globals, and leave out the other things that it can't see.
+- That in those notebooks, a call whose function names a global from further down is the only
+  exception to that and to leaving nothing stale (test/exception.py).
+- That a misspelled name is reported, wherever in Python's syntax it's used (test/undefined.py).
 - That a notebook's code isn't run. Apart from that, package.stet lets the program write no file,
   and Python runs in a sandbox.
-- Size: 5,000 cells with 50 MB of pictures take about a second (test/large.py).
+- Size: 5,000 cells with 50 MB of pictures take one to three seconds (test/large.py).
