@@ -72,7 +72,7 @@ What depends on it is stale too, and the list has the cells that put its value b
 The claims are on `Audit.of` in src/audit.stet. They start from whatever Python says that each cell
 reads, defines and changes, and end before the report is worded. They cover the runs that finish.
 A cell's supplier of a name is the last cell before it, in the order of a clean run, that changes
-the name.
+the name. Repeating the same import makes a cell the supplier, but isn't otherwise a change.
 
 The order:
 - Every code cell is checked, once.
