@@ -281,6 +281,16 @@ test "a copy that was made again isn't taken to have been missing before" with s
   expect_run("--list n.ipynb", saved(rows), findings("4"))
 }
 
+test "an iterator that a listed cell has used up is made again" with scenarios {
+  rows: List<(Int?, Str)> = [
+    (1, "cuts = zip([30, 34], [8, 9])"),
+    (4, "rate = 0.9"),
+    (3, "print(rate * sum(kg * acres for kg, acres in cuts))"),
+  ]
+
+  expect_run("--list n.ipynb", saved(rows), findings("1\n3"))
+}
+
 test "missing definitions are reported though nothing is stale" with scenarios {
   rows: List<(Int?, Str)> = [
     (1, "df = df.dropna()"),
