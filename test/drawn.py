@@ -6,7 +6,8 @@ from typing import NamedTuple
 from kernel import Kernel, check_notebook
 
 # Every global that a template may use.
-GLOBALS = re.compile(r"\b(a|b|t|xs|ys|zs|row|f|push|Plot|Trial|plot|p|q|r|us|g|Scale|lib)\b")
+NAMES = "a b t xs ys zs row f push Plot Trial plot p q r us g Scale lib tools it rest count_to"
+GLOBALS = re.compile(rf"\b({'|'.join(NAMES.split())})\b")
 
 SETUP = ["a, b = 1, 2", "xs = [1]", "ys = [2]", "def f(): return 0", "def push(v, k): v.append(k)"]
 

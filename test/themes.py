@@ -118,6 +118,34 @@ LATER_GLOBALS = Theme(
     results=["f()"],
 )
 
+# Reading `it` uses it up, unless it's a list just then. Each is made from a copy, since what an
+# iterator only looks up later can't be seen.
+ITERATORS = Theme(
+    setup=[
+        "import itertools as tools",
+        "def count_to(end): yield from range(end)",
+        "it = iter(range({k}))",
+        "rest = it",
+    ],
+    templates=[
+        "it = list({v})",
+        "it = map(abs, list({v}))",
+        "it = (item + {k} for item in list({v}))",
+        "it = count_to({k})",
+        "it = tools.islice(range(99), {k})",
+        "if {m} % 2: it = list({v})",
+        "if {m} % 2: it = reversed(range({k}))",
+        "rest = it",
+        "{n} = sum(it)",
+        "{n} += next(iter(rest), 0)",
+        "for {n} in it: break",
+        "def f(): return sum(it)",
+        "display(f())",
+        "display({n}, list(it))",
+    ],
+    results=["list(it)", "list(rest)"],
+)
+
 THEMES = {
     "deletions": DELETIONS,
     "classes": CLASSES,
@@ -125,6 +153,7 @@ THEMES = {
     "aliases": ALIASES,
     "side_effects": SIDE_EFFECTS,
     "later_globals": LATER_GLOBALS,
+    "iterators": ITERATORS,
 }
 
 # Each field of this one has what all of the others have in it.
