@@ -56,6 +56,8 @@
 - `x = x + 1` and `x["a"] = 1` change x, but don't define it.
 - After `b = a`, `b *= 2` is taken to change a too, as it does an array, unless a was set to a
   literal such as `0.1`. If b is then set only under a condition, it may still be a.
+- Reading a name that holds an iterator changes it. That's a generator, or what comes from `open`,
+  itertools or the usual functions such as `zip`, `map` and `csv.reader`.
 - A change to one of the notebook's classes is a change to its subclasses and to the objects that
   were made from it, as by `plot = Plot()`.
 - A cell that sets a name only under a condition, or in a loop, depends on the cell above that set

@@ -181,6 +181,17 @@ test "calls that make a new value change nothing" {
   expect changes(["import numpy as np\nfrom scipy import stats", source]) == ""
 }
 
+test "reading an iterator changes it" {
+  made: Text = each("zip(a, b)", "open(p)", "csv.reader(f)", "(x for x in a)", "chain(a)", "g()")
+  expect changes(["from itertools import chain\ndef g(): yield", "it = {made}", "list(it)"]) == "it"
+  expect changes(["it = {made}", "it = list(it)", "list(it)"]) == ""
+}
+
+test "reading what only looks like an iterator changes nothing" {
+  made: Text = each("a = s.map(f)", "a, b = zip(*rows)", "a = list(zip(b))", "a = g()")
+  expect changes(["def g():\n  def h(): yield\n  return list(h())", made, "list(a)"]) == ""
+}
+
 test "a change reaches the other names of the same value" {
   expect changes(["a = []\nb = a", "b.append(1)"]) == "a b"
   expect changes(["a = []\nb = a", "a.append(1)"]) == "a b"

@@ -4,13 +4,14 @@ import builtins
 from contextlib import contextmanager
 
 from .functions import Function
-from .in_place import changed_by_library, containers, root_name
+from .in_place import changed_by_library, containers, library_makes_iterator, root_name
 from .magics import MAY_READ, names_in_strings
 from .page import Origin, Page
 from .syntax import (
     body_of,
     carried_between_rounds,
     catches_name_error,
+    is_generator,
     names_in,
     parameter_names,
     stored_parts,
@@ -79,6 +80,8 @@ class CellWalker(ast.NodeVisitor):
         if self.is_local(name):
             return
         self.page.forget(name)
+        if not self.is_conditional:
+            self.page.iterators.discard(name)
         self.holders.set(name, functions, may_keep_old=self.is_conditional or is_update)
         if not is_update or name not in self.reads or name in BUILTINS:
             self.defines.add(name)
@@ -117,7 +120,7 @@ class CellWalker(ast.NodeVisitor):
             for function in group:
                 for name in function.reads:
                     self.read(name, is_needed)
-                    if name in self.changed_inside(function):
+                    if name in self.changed_inside(function) or name in self.page.iterators:
                         self.change_global(name, is_needed)
 
     def changed_inside(self, function):
@@ -170,6 +173,8 @@ class CellWalker(ast.NodeVisitor):
         elif isinstance(node.ctx, ast.Load):
             self.mentions.add(node.id)
             self.read(node.id)
+            if node.id in self.page.iterators:
+                self.change_global(node.id)
             if node not in self.stored:
                 self.call(self.holders.get(node.id))
         else:
@@ -228,6 +233,14 @@ class CellWalker(ast.NodeVisitor):
             for function in self.stored.get(part) or self.holders.in_value(part)
         ]
 
+    def is_iterator(self, value):
+        if isinstance(value, ast.Call):
+            called = [function.node for function, _ in self.holders.called_by(value)]
+            return any(map(is_generator, called)) or library_makes_iterator(value, self.page.imports)
+        if self.is_global_name(value):
+            return value.id in self.page.iterators
+        return isinstance(value, ast.GeneratorExp)
+
     def inherit(self, name, parent):
         is_class = self.is_global_name(parent) and parent.id in self.page.classes
         if is_class and not self.is_local(name):
@@ -249,6 +262,7 @@ class CellWalker(ast.NodeVisitor):
         self.visit_assigned(node.value)
         source = node.value.id if self.is_global_name(node.value) else None
         is_literal = isinstance(node.value, ast.Constant) or source in self.page.literals
+        is_iterator = self.is_iterator(node.value)
         for target in node.targets:
             same = self.page.aliases.of(source) if source and not is_literal else ()
             self.assign(target, node.value)
@@ -256,6 +270,8 @@ class CellWalker(ast.NodeVisitor):
                 self.page.aliases.add_same(target.id, same)
             elif self.is_global_name(target) and is_literal and not self.is_conditional:
                 self.page.literals.add(target.id)
+            if self.is_global_name(target) and is_iterator:
+                self.page.iterators.add(target.id)
 
     def visit_NamedExpr(self, node):
         self.visit_assigned(node.value)

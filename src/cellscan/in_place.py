@@ -17,6 +17,10 @@ CHANGING_FUNCTIONS = set(
     "next setattr delattr shuffle heapify heappush heappop insort fill_diagonal copyto putmask".split()
 )
 
+# These return an iterator, which reading uses up. A table's own `map` and `filter` don't.
+ITERATOR_BUILTINS = set("enumerate filter iter map open reversed zip".split())
+ITERATOR_FUNCTIONS = set("reader DictReader finditer iterdir iterrows itertuples".split())
+
 
 def root_name(node):
     """The name that holds a place: `df` for df.loc[0, "kg"], and None for df.copy().kg."""
@@ -52,6 +56,15 @@ def changed_by_library(call, is_statement, imports):
     if isinstance(call.func, ast.Attribute) and changes_receiver(call, is_statement, imports):
         changed.append(call.func.value)
     return changed
+
+
+def library_makes_iterator(call, imports):
+    origin = imports.get(root_name(call.func))
+    return (
+        getattr(call.func, "id", None) in ITERATOR_BUILTINS
+        or called_name(call) in ITERATOR_FUNCTIONS
+        or (origin is not None and origin.module == "itertools")
+    )
 
 
 def containers(iterable):

@@ -23,6 +23,7 @@ class Page:
         self.aliases = Aliases()
         self.classes = set()  # the names that the notebook's own classes have had
         self.literals = set()  # the names that hold a number or a string, which nothing can change
+        self.iterators = set()  # the names that may hold an iterator, which reading changes
 
     def forget(self, name):
         self.imports.pop(name, None)

@@ -25,6 +25,17 @@ def body_of(function):
     return [function.body] if isinstance(function, ast.Lambda) else function.body
 
 
+def is_generator(function):
+    waiting = list(body_of(function))
+    while waiting:
+        node = waiting.pop()
+        if isinstance(node, (ast.Yield, ast.YieldFrom)):
+            return True
+        if not isinstance(node, (ast.FunctionDef, ast.AsyncFunctionDef, ast.Lambda)):
+            waiting.extend(ast.iter_child_nodes(node))
+    return False
+
+
 def catches_name_error(handler):
     return handler.type is not None and "NameError" in names_in(handler.type)
 
