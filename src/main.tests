@@ -291,6 +291,13 @@ test "an iterator that a listed cell has used up is made again" with scenarios {
   expect_run("--list n.ipynb", saved(rows), findings("1\n3"))
 }
 
+test "a change reaches a value's other name, however that was assigned" with scenarios {
+  shared: Str =
+    each("kg = raw = [30]", "raw = [30]; kg, acres = raw, 8", "raw = [30]; kg: list = raw")
+  rows: List<(Int?, Str)> = [(1, shared), (4, "kg.append(28)"), (3, "print(raw)")]
+  expect_run("--list n.ipynb", saved(rows), findings("1\n2\n3"))
+}
+
 test "missing definitions are reported though nothing is stale" with scenarios {
   rows: List<(Int?, Str)> = [
     (1, "df = df.dropna()"),
