@@ -93,6 +93,28 @@ ALIASES = Theme(
     results=["zs"],
 )
 
+# Python's other ways of giving one value several names.
+SPELLINGS = Theme(
+    setup=["zs = [{k}]"],
+    templates=[
+        "zs = {v} = [{k}]",
+        "zs = {v} = {w}",
+        "zs, {n} = {v}, {k}",
+        "zs, {v} = {v}, zs",
+        "[zs, ({v}, {n})] = {w}, ({w}, {k})",
+        "zs: list = {v}",
+        "display(len(zs := {v}))",
+        "{v} = (zs := [{k}])",
+        "zs = xs if {m} % 2 else ys",
+        "zs = {v} or [{k}]",
+        "zs = [{k}]",
+        "zs.append({k})",
+        "zs += [{k}]",
+        "display(zs)",
+    ],
+    results=["zs"],
+)
+
 # f changes other names, and which ones depends on the cell that defined it.
 SIDE_EFFECTS = Theme(
     templates=[
@@ -151,6 +173,7 @@ THEMES = {
     "classes": CLASSES,
     "further_down": FURTHER_DOWN,
     "aliases": ALIASES,
+    "spellings": SPELLINGS,
     "side_effects": SIDE_EFFECTS,
     "later_globals": LATER_GLOBALS,
     "iterators": ITERATORS,
