@@ -199,6 +199,15 @@ test "a change reaches the other names of the same value" {
   expect changes(["a = []\nb = a.copy()", "b.append(1)"]) == "b"
 }
 
+test "names that are assigned together share only what each was given" {
+  expect changes(["b, d = a, c", "b.append(1)"]) == "a b"
+  expect changes(["b = a\nd = c", "b, d = d, b", "b.append(1)"]) == "b c"
+  expect changes(["b, d = pair()", "b.append(1)"]) == "b"
+  expect changes(["b = d = 0", "b += 1"]) == "b"
+  expect changes(["b = a if x else c", "a.append(1)"]) == "a b"
+  expect changes(["class C: b = a", "a.append(1)"]) == "a"
+}
+
 test "an operator such as *= changes the other names of a value too, unless it's a literal" {
   expect changes(["raw = load()\nkg = raw", "kg *= 0.9"]) == "kg raw"
   expect changes(["a = []\nb = a", "b += [1]", "b.append(2)"]) == "a b"

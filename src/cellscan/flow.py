@@ -8,6 +8,8 @@ from .in_place import changed_by_library, containers, library_makes_iterator, ro
 from .magics import MAY_READ, names_in_strings
 from .page import Origin, Page
 from .syntax import (
+    alternatives,
+    assigned_values,
     body_of,
     carried_between_rounds,
     catches_name_error,
@@ -233,6 +235,15 @@ class CellWalker(ast.NodeVisitor):
             for function in self.stored.get(part) or self.holders.in_value(part)
         ]
 
+    def names_of(self, values):
+        """The name of each value, or its expression if it has none."""
+        return [value.id if self.is_global_name(value) else value for value in values]
+
+    def is_literal(self, value):
+        if self.is_global_name(value):
+            return value.id in self.page.literals
+        return isinstance(value, ast.Constant)
+
     def is_iterator(self, value):
         if isinstance(value, ast.Call):
             called = [function.node for function, _ in self.holders.called_by(value)]
@@ -258,24 +269,29 @@ class CellWalker(ast.NodeVisitor):
             self.visit(target)
             self.call(self.functions_in(value))  # No name holds them, so they count here.
 
+    def assign_all(self, targets, value):
+        """Follows an assignment, and notes what's known of the value that each name is left with."""
+        self.visit_assigned(value)
+        sources = {
+            name: [each for each in alternatives(given) if not self.is_literal(each)]
+            for target in targets
+            for name, given in assigned_values(target, value)
+            if self.class_members is None and not self.is_local(name)
+        }
+        iterators = {name for name in sources if any(map(self.is_iterator, sources[name]))}
+        with self.page.aliases.assigning({name: self.names_of(sources[name]) for name in sources}):
+            for target in targets:
+                self.assign(target, value)
+
+        self.page.iterators |= iterators
+        if not self.is_conditional:
+            self.page.literals.update(name for name in sources if not sources[name])
+
     def visit_Assign(self, node):
-        self.visit_assigned(node.value)
-        source = node.value.id if self.is_global_name(node.value) else None
-        is_literal = isinstance(node.value, ast.Constant) or source in self.page.literals
-        is_iterator = self.is_iterator(node.value)
-        for target in node.targets:
-            same = self.page.aliases.of(source) if source and not is_literal else ()
-            self.assign(target, node.value)
-            if self.is_global_name(target) and same:
-                self.page.aliases.add_same(target.id, same)
-            elif self.is_global_name(target) and is_literal and not self.is_conditional:
-                self.page.literals.add(target.id)
-            if self.is_global_name(target) and is_iterator:
-                self.page.iterators.add(target.id)
+        self.assign_all(node.targets, node.value)
 
     def visit_NamedExpr(self, node):
-        self.visit_assigned(node.value)
-        self.assign(node.target, node.value)
+        self.assign_all([node.target], node.value)
 
     def visit_AnnAssign(self, node):
         self.visit(node.annotation)
@@ -283,20 +299,20 @@ class CellWalker(ast.NodeVisitor):
             self.visit_NamedExpr(node)
 
     def visit_AugAssign(self, node):
-        same = set()
+        same, sources = set(), {}
         if self.is_global_name(node.target):
             self.mentions.add(node.target.id)
             self.read(node.target.id)
             same = self.page.aliases.same_as(node.target.id)
+            sources[node.target.id] = [node.target.id]
         self.visit(node.value)
-        self.assign(node.target, node)
+        with self.page.aliases.assigning(sources):
+            self.assign(node.target, node)
 
         # `kg *= 0.9` changes a list, an array or a table in place, under all of its names.
         for name in sorted(same):
             self.read(name)
             self.change(name)
-        if same:
-            self.page.aliases.add_same(node.target.id, same)
 
     def bind_import(self, name, origin):
         self.bind(name)

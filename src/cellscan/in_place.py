@@ -106,11 +106,32 @@ class Aliases:
         for other in list(self.reached_from[name]):
             self.put(other, self.others[other] - {name})
 
-    def add_same(self, name, names):
-        """Notes `name = source`, where `names` is `of(source)`."""
-        for other in names:
-            self.put(other, self.of(other) | {name})
-        self.put(name, set(names))
+    def reaching(self, name):
+        return {name} | self.reached_from[name]
+
+    @contextmanager
+    def assigning(self, sources):
+        """Notes that the block gives each name the value of one of its sources, all at once.
+
+        A source is a name as it was before the block, or the expression that makes a new value.
+        """
+        takers = defaultdict(set)
+        for name, its_sources in sources.items():
+            for source in its_sources:
+                takers[source].add(name)
+
+        def afterwards(links, its_sources):
+            linked = set().union(*map(links, its_sources))
+            kept = {other for other in linked if isinstance(other, str) and other not in sources}
+            return kept.union(*(takers[other] for other in linked))
+
+        reached = {name: afterwards(self.of, sources[name]) for name in sources}
+        reaching = {name: afterwards(self.reaching, sources[name]) for name in sources}
+        yield
+        for name in sources:
+            self.put(name, self.of(name) | reached[name])
+            for other in reaching[name]:
+                self.put(other, self.of(other) | {name})
 
     def add_part(self, name, sources):
         """Notes `for name in sources`."""
@@ -119,7 +140,7 @@ class Aliases:
 
     def add_heir(self, name, parent):
         """Notes `name = parent()` or `class name(parent)`. A change to a class shows in both."""
-        for ancestor in {parent} | self.reached_from[parent]:
+        for ancestor in self.reaching(parent):
             self.put(ancestor, self.of(ancestor) | {name})
 
     @contextmanager

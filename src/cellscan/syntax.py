@@ -82,3 +82,23 @@ def stored_parts(value):
     if isinstance(value, ast.Call) and called_name(value) == "partial":
         return [part for item in value.args for part in stored_parts(item)]
     return [value]
+
+
+def alternatives(value):
+    """The expressions of which one gives the value: a and b for `a if c else b` or `a or b`."""
+    if isinstance(value, ast.IfExp):
+        return alternatives(value.body) + alternatives(value.orelse)
+    if isinstance(value, ast.BoolOp):
+        return [each for operand in value.values for each in alternatives(operand)]
+    return [value.target if isinstance(value, ast.NamedExpr) else value]
+
+
+def assigned_values(target, value):
+    """Pairs each name in a target with the expression that it gets, where one is written out."""
+    if isinstance(target, ast.Name):
+        return [(target.id, value)]
+    if not all(isinstance(side, (ast.Tuple, ast.List)) for side in (target, value)):
+        return []
+    if any(isinstance(item, ast.Starred) for item in target.elts + value.elts):
+        return []
+    return [pair for sides in zip(target.elts, value.elts) for pair in assigned_values(*sides)]
