@@ -298,6 +298,17 @@ test "a change reaches a value's other name, however that was assigned" with sce
   expect_run("--list n.ipynb", saved(rows), findings("1\n2\n3"))
 }
 
+test "a change to each of a list of tables reaches the tables" with scenarios {
+  rows: List<(Int?, Str)> = [
+    (1, "punjab = [30]; sindh = [28]"),
+    (2, "provinces = [punjab, sindh]"),
+    (5, "for cuts in provinces: cuts.append(34)"),
+    (4, "print(sindh)"),
+  ]
+
+  expect_run("--list n.ipynb", saved(rows), findings("1\n2\n3\n4"))
+}
+
 test "missing definitions are reported though nothing is stale" with scenarios {
   rows: List<(Int?, Str)> = [
     (1, "df = df.dropna()"),
