@@ -6,7 +6,7 @@ from typing import NamedTuple
 from kernel import Kernel, check_notebook
 
 # Every global that a template may use.
-NAMES = "a b t xs ys zs row f push Plot Trial plot p q r us g Scale lib tools it rest count_to"
+NAMES = "a b t xs ys zs row f push Plot Trial plot p q r us g Scale lib tools it rest count_to both named"
 GLOBALS = re.compile(rf"\b({'|'.join(NAMES.split())})\b")
 
 SETUP = ["a, b = 1, 2", "xs = [1]", "ys = [2]", "def f(): return 0", "def push(v, k): v.append(k)"]

@@ -115,6 +115,30 @@ SPELLINGS = Theme(
     results=["zs"],
 )
 
+# `both` holds lists that have names of their own.
+COLLECTIONS = Theme(
+    setup=["both = [xs, ys]", "named = {{1: xs}}"],
+    templates=[
+        "both = [{v}, {w}]",
+        "both = [[{k}], {v}]",
+        "both = [{v}, *both]",
+        "if {m} % 2: both = [{v}]",
+        "named = {{1: {v}, 2: {w}}}",
+        "both, named = [{v}], {{1: {w}}}",
+        "for row in both: row.append({k})",
+        "for row in named.values(): row[0] += {k}",
+        "[row.append({k}) for row in both]",
+        "[row.append({k}) for group in [both] for row in group]",
+        "both[0].append({k})",
+        "named[1][0] = {k}",
+        "push(both[-1], {k})",
+        "def f():\n    for row in both: row.append({k})\n    return 0",
+        "display(f())",
+        "display(both, named)",
+    ],
+    results=["both", "named"],
+)
+
 # f changes other names, and which ones depends on the cell that defined it.
 SIDE_EFFECTS = Theme(
     templates=[
@@ -174,6 +198,7 @@ THEMES = {
     "further_down": FURTHER_DOWN,
     "aliases": ALIASES,
     "spellings": SPELLINGS,
+    "collections": COLLECTIONS,
     "side_effects": SIDE_EFFECTS,
     "later_globals": LATER_GLOBALS,
     "iterators": ITERATORS,
