@@ -65,8 +65,8 @@ What depends on it is stale too, and the list has the cells that put its value b
 - Some changes in place. It knows assignments to items and attributes, `inplace=True`, `out=`, the
   usual methods such as `append` and `fit`, and the notebook's own functions. It follows a change
   through `b = a`, from a loop's variable to what the loop is over, and from a class to its objects.
-  It doesn't follow a part that's taken out or put in, as in `rows = tables["a"]` or
-  `tables = [a, b]`, or `*=` on a parameter or a loop's variable.
+  It follows one through `tables = [a, b]` too, but not a part that's taken out or put in later, as
+  in `rows = tables["a"]` or `tables.append(a)`, or `*=` on a parameter or most loops' variables.
 
 ## What's proved
 The claims are on `Audit.of` in src/audit.stet. They start from whatever Python says that each cell

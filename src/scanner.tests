@@ -233,6 +233,17 @@ test "a change to a loop's item changes what the loop is over" {
   expect changes(["for row in rows: pass", "rows.sort()"]) == "rows"
 }
 
+test "a collection changes with its named items, and they only change through it in part" {
+  both: Text = "both = [a, b]"
+  expect changes([both, "a.sort()"]) == "a both"
+  expect changes([both, "both[0].sort()"]) == "a b both"
+  expect changes([both, "for kg in both: kg *= 0.9"]) == "a b both kg"
+  expect changes([both, "both.append(c); both[0] = 1"]) == "both"
+  expect changes([both, "a = []", "a.sort()"]) == "a"
+  expect changes(["class C: pass\na = C()\nc = C()", both, "both[0].k = 1"]) == "a b both"
+  expect changes(["n = 1\nrow = [n]", "n += 1"]) == "n"
+}
+
 test "a function's changes to a global belong to its caller" {
   expect changes(["def log(x): rows.append(x)"]) == "log"
   expect changes(["def log(x): rows.append(x)", "def f(): log(1)", "f()"]) == "rows"

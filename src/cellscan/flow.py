@@ -4,9 +4,15 @@ import builtins
 from contextlib import contextmanager
 
 from .functions import Function
-from .in_place import changed_by_library, containers, library_makes_iterator, root_name
+from .in_place import (
+    changed_by_library,
+    containers,
+    library_makes_iterator,
+    named_items,
+    root_name,
+)
 from .magics import MAY_READ, names_in_strings
-from .page import Origin, Page
+from .page import Origin, Page, Value
 from .syntax import (
     alternatives,
     assigned_values,
@@ -84,6 +90,7 @@ class CellWalker(ast.NodeVisitor):
         self.page.forget(name)
         if not self.is_conditional:
             self.page.iterators.discard(name)
+            self.page.collections.discard(name)
         self.holders.set(name, functions, may_keep_old=self.is_conditional or is_update)
         if not is_update or name not in self.reads or name in BUILTINS:
             self.defines.add(name)
@@ -92,12 +99,25 @@ class CellWalker(ast.NodeVisitor):
         self.maybe_set.add(name)
         self.deletes.discard(name)
 
+    def globals_around(self, names):
+        """The global names whose values a change to a part of these may change."""
+        found = set()
+        for name in names - {None}:
+            if self.is_local(name):
+                found.update(self.item_sources.get(name, ()))
+            else:
+                found.update(self.page.with_items(name))
+        return found
+
     def change_in_place(self, place):
-        root = root_name(place)
-        names = self.item_sources.get(root, ()) if self.is_local(root) else {root} - {None}
-        for name in sorted(names):
-            if not self.is_local(name):
-                self.change_global(name)
+        if self.is_global_name(place):
+            self.change_global(place.id)
+        else:
+            self.change_part(place)
+
+    def change_part(self, place):
+        for name in sorted(self.globals_around({root_name(place)})):
+            self.change_global(name)
 
     def change_global(self, name, is_needed=True):
         for alias in sorted(self.page.aliases.of(name)):
@@ -123,7 +143,8 @@ class CellWalker(ast.NodeVisitor):
                 for name in function.reads:
                     self.read(name, is_needed)
                     if name in self.changed_inside(function) or name in self.page.iterators:
-                        self.change_global(name, is_needed)
+                        for changed in sorted(self.page.with_items(name)):
+                            self.change_global(changed, is_needed)
 
     def changed_inside(self, function):
         """The parameters and globals whose values a function changes in place."""
@@ -186,12 +207,12 @@ class CellWalker(ast.NodeVisitor):
         self.visit(node.value)
         self.call(self.holders.in_value(node.value), method=node.attr)
         if not isinstance(node.ctx, ast.Load):
-            self.change_in_place(node)
+            self.change_in_place(node.value)
 
     def visit_Subscript(self, node):
         self.generic_visit(node)
         if not isinstance(node.ctx, ast.Load):
-            self.change_in_place(node)
+            self.change_in_place(node.value)
 
     def visit_Expr(self, node):
         if isinstance(node.value, ast.Call):
@@ -209,7 +230,7 @@ class CellWalker(ast.NodeVisitor):
         for function, receiver in self.holders.called_by(node):
             for parameter, argument in function.arguments(node, receiver):
                 if parameter in self.changed_inside(function):
-                    self.change_in_place(argument)
+                    self.change_part(argument)
 
     def delete(self, name):
         # A conditional `del` is usually there to clear a name that may not exist.
@@ -235,9 +256,14 @@ class CellWalker(ast.NodeVisitor):
             for function in self.stored.get(part) or self.holders.in_value(part)
         ]
 
-    def names_of(self, values):
-        """The name of each value, or its expression if it has none."""
-        return [value.id if self.is_global_name(value) else value for value in values]
+    def describe(self, value):
+        possible = [each for each in alternatives(value) if not self.is_literal(each)]
+        items = [item for each in possible for item in named_items(each)]
+        return Value(
+            sources=[each.id if self.is_global_name(each) else each for each in possible],
+            items=[item.id for item in items if self.is_global_name(item) and not self.is_literal(item)],
+            is_iterator=any(map(self.is_iterator, possible)),
+        )
 
     def is_literal(self, value):
         if self.is_global_name(value):
@@ -270,22 +296,16 @@ class CellWalker(ast.NodeVisitor):
             self.call(self.functions_in(value))  # No name holds them, so they count here.
 
     def assign_all(self, targets, value):
-        """Follows an assignment, and notes what's known of the value that each name is left with."""
         self.visit_assigned(value)
-        sources = {
-            name: [each for each in alternatives(given) if not self.is_literal(each)]
+        values = {
+            name: self.describe(given)
             for target in targets
             for name, given in assigned_values(target, value)
             if self.class_members is None and not self.is_local(name)
         }
-        iterators = {name for name in sources if any(map(self.is_iterator, sources[name]))}
-        with self.page.aliases.assigning({name: self.names_of(sources[name]) for name in sources}):
+        with self.page.assigning(values, self.is_conditional):
             for target in targets:
                 self.assign(target, value)
-
-        self.page.iterators |= iterators
-        if not self.is_conditional:
-            self.page.literals.update(name for name in sources if not sources[name])
 
     def visit_Assign(self, node):
         self.assign_all(node.targets, node.value)
@@ -299,18 +319,16 @@ class CellWalker(ast.NodeVisitor):
             self.visit_NamedExpr(node)
 
     def visit_AugAssign(self, node):
-        same, sources = set(), {}
+        others, values = set(), {}
         if self.is_global_name(node.target):
             self.mentions.add(node.target.id)
             self.read(node.target.id)
-            same = self.page.aliases.same_as(node.target.id)
-            sources[node.target.id] = [node.target.id]
+            others = self.page.changed_by_operator(node.target.id)
+            values[node.target.id] = Value([node.target.id])
         self.visit(node.value)
-        with self.page.aliases.assigning(sources):
+        with self.page.assigning(values, self.is_conditional):
             self.assign(node.target, node)
-
-        # `kg *= 0.9` changes a list, an array or a table in place, under all of its names.
-        for name in sorted(same):
+        for name in sorted(others):
             self.read(name)
             self.change(name)
 
@@ -355,7 +373,7 @@ class CellWalker(ast.NodeVisitor):
     def visit_NextItem(self, node):
         self.visit(node.target)
         variables = names_in(node.target, ast.Store)
-        sources = [name for name in containers(node.iter) - variables if not self.is_local(name)]
+        sources = self.globals_around(containers(node.iter) - variables) - variables
         for name in variables:
             if not self.is_local(name):
                 self.page.aliases.add_part(name, sources)
@@ -401,7 +419,9 @@ class CellWalker(ast.NodeVisitor):
         parts = [part for generator in generators for part in (generator.iter, *generator.ifs)]
         sources = {}
         for each in generators:
-            sources |= dict.fromkeys(names_in(each.target, ast.Store), containers(each.iter))
+            with self.local_scope(sources), self.setting("item_sources", self.item_sources | sources):
+                around = self.globals_around(containers(each.iter))
+            sources |= dict.fromkeys(names_in(each.target, ast.Store), around)
             parts += [ast.Name(name, ast.Load()) for name in sorted(names_in(each.target, ast.Load))]
         with self.local_scope(sources), self.setting("item_sources", self.item_sources | sources):
             self.branches(parts[1:] + results, [])

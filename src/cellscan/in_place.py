@@ -67,6 +67,13 @@ def library_makes_iterator(call, imports):
     )
 
 
+def named_items(value):
+    """The names that are written out in a list, a tuple, a set or a dict."""
+    items = [part for part in stored_parts(value) if part is not value]
+    items = [item.value if isinstance(item, ast.Starred) else item for item in items]
+    return [item for item in items if isinstance(item, ast.Name)]
+
+
 def containers(iterable):
     """The names whose values a loop over `iterable` may change through its variable."""
     if isinstance(iterable, ast.Call):
@@ -110,28 +117,31 @@ class Aliases:
         return {name} | self.reached_from[name]
 
     @contextmanager
-    def assigning(self, sources):
-        """Notes that the block gives each name the value of one of its sources, all at once.
-
-        A source is a name as it was before the block, or the expression that makes a new value.
-        """
+    def assigning(self, values):
+        """Notes that the block gives each name its Value, all at once."""
         takers = defaultdict(set)
-        for name, its_sources in sources.items():
-            for source in its_sources:
+        for name, value in values.items():
+            for source in value.sources:
                 takers[source].add(name)
 
-        def afterwards(links, its_sources):
-            linked = set().union(*map(links, its_sources))
-            kept = {other for other in linked if isinstance(other, str) and other not in sources}
+        def afterwards(links, sources):
+            linked = set().union(*map(links, sources))
+            kept = {other for other in linked if isinstance(other, str) and other not in values}
             return kept.union(*(takers[other] for other in linked))
 
-        reached = {name: afterwards(self.of, sources[name]) for name in sources}
-        reaching = {name: afterwards(self.reaching, sources[name]) for name in sources}
+        links = [
+            (name, afterwards(self.of, sources), afterwards(self.reaching, [*sources, *items]))
+            for name, (sources, items, _) in values.items()
+        ]
         yield
-        for name in sources:
-            self.put(name, self.of(name) | reached[name])
-            for other in reaching[name]:
+        for name, reached, reaching in links:
+            self.put(name, self.of(name) | reached)
+            for other in reaching:
                 self.put(other, self.of(other) | {name})
+
+    def join(self, names):
+        for name in names:
+            self.put(name, self.of(name) | names)
 
     def add_part(self, name, sources):
         """Notes `for name in sources`."""

@@ -1,4 +1,5 @@
 """What the cells above have left in each name, as far as it matters to those below."""
+from contextlib import contextmanager
 from typing import NamedTuple
 
 from .functions import Holders
@@ -16,6 +17,14 @@ class Origin(NamedTuple):
         return self.member is None
 
 
+class Value(NamedTuple):
+    """What's known of a value that's being assigned."""
+
+    sources: list  # the names or new expressions that it may be the value of, and none for a literal
+    items: list = []  # the names that are put inside it
+    is_iterator: bool = False
+
+
 class Page:
     def __init__(self, functions=(), imports=()):
         self.holders = Holders(functions)
@@ -24,7 +33,38 @@ class Page:
         self.classes = set()  # the names that the notebook's own classes have had
         self.literals = set()  # the names that hold a number or a string, which nothing can change
         self.iterators = set()  # the names that may hold an iterator, which reading changes
+        self.collections = set()  # the names that may hold named items, as after `c = [a, b]`
+
+    def with_items(self, name):
+        """The name, and those of the items that it's known to hold."""
+        if name not in self.collections:
+            return {name}
+        return {name} | (self.aliases.reaching(name) - self.classes)
+
+    def changed_by_operator(self, name):
+        """The other names that `name *= 0.9` changes, as it does with a list, an array or a table.
+
+        A loop's variable is more likely a number, unless the loop is over named items.
+        """
+        reached = self.aliases.of(name) - {name}
+        return self.aliases.same_as(name) if reached.isdisjoint(self.collections) else reached
 
     def forget(self, name):
         self.imports.pop(name, None)
+        self.aliases.join(self.aliases.of(name) & self.collections - {name})  # They share an item.
         self.aliases.forget(name)
+
+    @contextmanager
+    def assigning(self, values, is_conditional):
+        """Notes that the block gives each name its Value."""
+        collections = {
+            name
+            for name, value in values.items()
+            if value.items or not self.collections.isdisjoint(value.sources)
+        }
+        with self.aliases.assigning(values):
+            yield
+        self.collections |= collections
+        self.iterators.update(name for name in values if values[name].is_iterator)
+        if not is_conditional:
+            self.literals.update(name for name in values if not values[name].sources)
