@@ -309,6 +309,28 @@ test "a change to each of a list of tables reaches the tables" with scenarios {
   expect_run("--list n.ipynb", saved(rows), findings("1\n2\n3\n4"))
 }
 
+test "a function's globals count however the cell came by the function" with scenarios {
+  (kept, used): (Str, Str) = each(
+    ("import numpy as np\ndef dry(kg): return kg * rate\nf = np.vectorize(dry)", "f(30)"),
+    ("def scaler(k): return lambda kg: kg * k * rate\nf = scaler(40)", "f(30)"),
+    ("class Plot:\n  def kg(self): return rate\nplots = [Plot() for _ in 'ab']", "plots[0].kg()"),
+  )
+
+  expect_run("--list n.ipynb", saved([(1, kept), (4, "rate = 0.9"), (3, used)]), findings("3"))
+}
+
+test "a method changes its object however the cell came by the object" with scenarios {
+  source: Str = each("for plot in plots: plot.weigh()", "plots[0].weigh()", "visit(plots[0])")
+  rows: List<(Int?, Str)> = [
+    (1, "class Plot:\n  def weigh(self): self.kg = 30\ndef visit(plot): plot.weigh()"),
+    (2, "plots = [Plot(), Plot()]"),
+    (5, source),
+    (4, "print(plots[0].kg)"),
+  ]
+
+  expect_run("--list n.ipynb", saved(rows), findings("2\n3\n4"))
+}
+
 test "missing definitions are reported though nothing is stale" with scenarios {
   rows: List<(Int?, Str)> = [
     (1, "df = df.dropna()"),
