@@ -6,7 +6,8 @@ from typing import NamedTuple
 from kernel import Kernel, check_notebook
 
 # Every global that a template may use.
-NAMES = "a b t xs ys zs row f push Plot Trial plot p q r us g Scale lib tools it rest count_to both named"
+NAMES = """a b t xs ys zs row f push Plot Trial plot p q r us g Scale lib tools it rest count_to
+    both named memo Cut cut cuts new_cut adder plus visit each h steps"""
 GLOBALS = re.compile(rf"\b({'|'.join(NAMES.split())})\b")
 
 SETUP = ["a, b = 1, 2", "xs = [1]", "ys = [2]", "def f(): return 0", "def push(v, k): v.append(k)"]

@@ -151,6 +151,50 @@ SIDE_EFFECTS = Theme(
     ],
 )
 
+CUT = """\
+class Cut:
+    def __init__(self): self.kg = 1
+    def weigh(self, kg): self.kg += kg
+    def total(self): return self.kg + {n}
+    def dried(self): return self"""
+
+# h and the methods of `cuts` get there by way of other values, and a global may be set after that.
+ROUTES = Theme(
+    setup=[
+        "import functools as memo",
+        CUT,
+        "def new_cut():\n    cut = Cut()\n    return cut",
+        "def adder(k): return lambda: {n} + k",
+        "def plus(fn):\n    def wrapper(): return fn() + {n}\n    return wrapper",
+        "def visit(cut, k): cut.weigh(k)",
+        "def each(step, v): step(v, 1)",
+        "h = adder(0)",
+        "steps = [adder(1)]",
+        "cuts = [Cut()]",
+    ],
+    templates=[
+        "h = adder({k})",
+        "h = plus(f)",
+        "h = memo.lru_cache(maxsize=0)(f)",
+        "h = f if {m} % 2 else adder({k})",
+        "@plus\ndef h(): return {k}",
+        "steps.append(f)",
+        "steps[0] = adder({k})",
+        "cuts = [Cut() for _ in range(2)]",
+        "cuts = [new_cut(), Cut().dried()]",
+        "cuts = sorted([new_cut()], key=id)",
+        "cuts[0].weigh({k})",
+        "for cut in cuts: cut.weigh({k})",
+        "[cut.weigh({k}) for cut in cuts]",
+        "visit(cuts[-1], {k})",
+        "each(push, {v})",
+        "list(map(push, [{v}], [{k}]))",
+        "{n} = {k}",
+        "{n} = h()",
+    ],
+    results=["h()", "[step() for step in steps]", "[cut.total() for cut in cuts]"],
+)
+
 # f names a global that may be defined further down, and may or may not use it.
 LATER_GLOBALS = Theme(
     misplaced=["p = 7"],
@@ -200,6 +244,7 @@ THEMES = {
     "spellings": SPELLINGS,
     "collections": COLLECTIONS,
     "side_effects": SIDE_EFFECTS,
+    "routes": ROUTES,
     "later_globals": LATER_GLOBALS,
     "iterators": ITERATORS,
 }
