@@ -51,6 +51,9 @@
 - A cell whose run ended in an error counts as having run. Outputs aren't looked at.
 - A function's globals count for the cell that calls it or passes it on, and not for the one that
   defines it. A name that's defined nowhere is reported even in a function that's never called.
+- A function or an object is followed into a collection and out again, through the notebook's own
+  functions, and through the usual wrappers such as `partial` and `np.vectorize`. Using a collection
+  counts as passing on each function in it.
 - In the cells at the top whose run numbers are 1, 2, 3 and so on, a function is taken not to have
   needed a name from further down, since none existed yet.
 - `x = x + 1` and `x["a"] = 1` change x, but don't define it.

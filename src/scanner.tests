@@ -108,6 +108,16 @@ test "calls are followed through other functions, aliases and recursion" {
   expect reads([scale, "y = scale(2)", "y"]) == "y"
 }
 
+test "a function is kept by a wrapper, a decorator or a collection that it's added to" {
+  kept: Text = each("g = np.vectorize(scale)", "g = []\ng += [scale]", "g = \{}\ng[1] = scale")
+  expect reads([scale, kept, "g"]) == "g rate"
+
+  times: Text = "def times(k):\n  def decorate(f): return lambda: f() * k * rate\n  return decorate"
+  expect reads([times, "@times(2)\ndef g(): pass", "g()"]) == "g rate"
+  expect reads([times, "@times(2)\ndef g(): pass", "y = g()", "y"]) == "y"
+  expect reads([scale, "def f(): scale(1)", "[f() for scale in xs]"]) == "xs f scale rate"
+}
+
 test "a function's own names aren't the notebook's" {
   expect reads(["def f(a):\n  b = 1\n  return lambda: a + b + c", "f(1)"]) == "f c"
   expect reads(["def top(rows, n):\n  best = rows[:n]\n  return best", "top([], 1)"]) == "top"
@@ -256,6 +266,8 @@ test "a function can change its arguments" {
   expect changes([clean, "clean(a, b)"]) == "b"
   expect changes([clean, "clean(frame=a.part, n=b)"]) == "a"
   expect changes([clean, "clean(a, b.copy())"]) == ""
+  expect changes([clean, "a.pipe(clean, b)"]) == "b"
+  expect changes([clean, "def f(g): f(lambda: g)\nf(clean)"]) == "f"
   expect changes([clean, "def f(xs):\n  for x in xs: f(x); clean(1, x)", "f(a)"]) == "a"
   expect changes(["def f(df):\n  df = df.copy()\n  df[0] = 1", "f(a)"]) == ""
   expect changes(["def f(xs):\n  n = 0\n  def g():\n    nonlocal n\n    xs.pop()", "f(a)"]) == "a"

@@ -1,7 +1,8 @@
 """Follows one cell's statements in the order that Python would run them."""
 import ast
 import builtins
-from contextlib import contextmanager
+from contextlib import ExitStack, contextmanager
+from typing import NamedTuple
 
 from .functions import Function
 from .in_place import (
@@ -9,12 +10,14 @@ from .in_place import (
     containers,
     library_makes_iterator,
     named_items,
+    passed_through,
     root_name,
 )
 from .magics import MAY_READ, names_in_strings
 from .page import Origin, Page, Value
 from .syntax import (
     alternatives,
+    as_direct_call,
     assigned_values,
     body_of,
     carried_between_rounds,
@@ -59,7 +62,8 @@ class CellWalker(ast.NodeVisitor):
         self.methods = None  # the functions that the enclosing class has so far
         self.stored = {}  # the functions of each lambda or name that's assigned, and not called
         self.item_sources = {}  # the names that each comprehension's variable ranges over
-        self.changed_by_function = {}  # the answers of changed_inside
+        self.followed = {}  # the answers of `follow`
+        self.collected = {}  # the functions that each comprehension's results hold
         self.is_conditional = False
         self.expects_name_error = False
 
@@ -116,7 +120,8 @@ class CellWalker(ast.NodeVisitor):
             self.change_part(place)
 
     def change_part(self, place):
-        for name in sorted(self.globals_around({root_name(place)})):
+        roots = {root_name(part) for part in stored_parts(place)}
+        for name in sorted(self.globals_around(roots)):
             self.change_global(name)
 
     def change_global(self, name, is_needed=True):
@@ -142,16 +147,25 @@ class CellWalker(ast.NodeVisitor):
             for function in group:
                 for name in function.reads:
                     self.read(name, is_needed)
-                    if name in self.changed_inside(function) or name in self.page.iterators:
+                    if name in self.follow(function).changed or name in self.page.iterators:
                         for changed in sorted(self.page.with_items(name)):
                             self.change_global(changed, is_needed)
 
-    def changed_inside(self, function):
-        """The parameters and globals whose values a function changes in place."""
-        if function not in self.changed_by_function:
-            self.changed_by_function[function] = set()  # This is what a recursive call finds.
-            self.changed_by_function[function] = BodyWalker(function, self).changed_from_outside
-        return self.changed_by_function[function]
+    def follow(self, function, arguments=()):
+        """What a function does with these arguments, each of which is paired with its parameter."""
+        passed = [(parameter, tuple(self.functions_in(value))) for parameter, value in arguments]
+        key = function, tuple(pair for pair in passed if pair[1])
+        if key not in self.followed:
+            self.followed[key] = Outcome(set(), [])  # This is what a recursive call finds.
+            self.followed[key] = BodyWalker(*key, self).outcome
+        return self.followed[key]
+
+    def follow_call(self, call):
+        """Pairs the arguments and the outcome, for each function that the call may run."""
+        call = as_direct_call(call)
+        for function, receiver in self.holders.called_by(call):
+            arguments = function.arguments(call, receiver)
+            yield arguments, self.follow(function, arguments)
 
     def function(self, node):
         scopes = [scope for scope in self.local_scopes if scope is not self.class_members]
@@ -227,9 +241,10 @@ class CellWalker(ast.NodeVisitor):
                 self.read(name, is_needed=False)
         for place in changed_by_library(node, is_statement, self.page.imports):
             self.change_in_place(place)
-        for function, receiver in self.holders.called_by(node):
-            for parameter, argument in function.arguments(node, receiver):
-                if parameter in self.changed_inside(function):
+            self.keep_in(place, [each for passed in node.args for each in self.functions_in(passed)])
+        for arguments, outcome in self.follow_call(node):
+            for parameter, argument in arguments:
+                if parameter in outcome.changed:
                     self.change_part(argument)
 
     def delete(self, name):
@@ -250,11 +265,20 @@ class CellWalker(ast.NodeVisitor):
         self.visit(value)
 
     def functions_in(self, value):
-        return [
-            function
-            for part in stored_parts(value)
-            for function in self.stored.get(part) or self.holders.in_value(part)
-        ]
+        """The functions that a value keeps for later, once it has been visited."""
+        found = []
+        for part in (part for each in alternatives(value) for part in stored_parts(each)):
+            found += self.stored.get(part) or self.collected.get(part) or self.holders.in_value(part)
+            if isinstance(part, ast.Call):
+                found += [each for _, outcome in self.follow_call(part) for each in outcome.returned]
+                found += [each for passed in passed_through(part) for each in self.functions_in(passed)]
+        return list(dict.fromkeys(found))
+
+    def keep_in(self, place, functions):
+        """Notes that these functions have been put somewhere inside a name's value."""
+        root = root_name(place)
+        if root and not self.is_local(root) and root not in self.page.imports:
+            self.holders.set(root, functions, may_keep_old=True)
 
     def describe(self, value):
         possible = [each for each in alternatives(value) if not self.is_literal(each)]
@@ -293,7 +317,8 @@ class CellWalker(ast.NodeVisitor):
                 self.assign(part, value)
         else:
             self.visit(target)
-            self.call(self.functions_in(value))  # No name holds them, so they count here.
+            self.call(self.functions_in(value))  # A library may call them, so they count here too.
+            self.keep_in(target, self.functions_in(value))
 
     def assign_all(self, targets, value):
         self.visit_assigned(value)
@@ -328,6 +353,7 @@ class CellWalker(ast.NodeVisitor):
         self.visit(node.value)
         with self.page.assigning(values, self.is_conditional):
             self.assign(node.target, node)
+        self.keep_in(node.target, self.functions_in(node.value))
         for name in sorted(others):
             self.read(name)
             self.change(name)
@@ -371,12 +397,14 @@ class CellWalker(ast.NodeVisitor):
     visit_AsyncFor = visit_For
 
     def visit_NextItem(self, node):
+        functions = self.functions_in(node.iter)
         self.visit(node.target)
         variables = names_in(node.target, ast.Store)
         sources = self.globals_around(containers(node.iter) - variables) - variables
         for name in variables:
             if not self.is_local(name):
                 self.page.aliases.add_part(name, sources)
+                self.holders.set(name, functions, may_keep_old=True)
 
     def visit_While(self, node):
         self.visit(node.test)
@@ -415,24 +443,27 @@ class CellWalker(ast.NodeVisitor):
     # Inner scopes
 
     def comprehension(self, generators, results):
+        """Returns the functions that its results hold."""
         self.visit(generators[0].iter)
         parts = [part for generator in generators for part in (generator.iter, *generator.ifs)]
-        sources = {}
-        for each in generators:
-            with self.local_scope(sources), self.setting("item_sources", self.item_sources | sources):
-                around = self.globals_around(containers(each.iter))
-            sources |= dict.fromkeys(names_in(each.target, ast.Store), around)
-            parts += [ast.Name(name, ast.Load()) for name in sorted(names_in(each.target, ast.Load))]
-        with self.local_scope(sources), self.setting("item_sources", self.item_sources | sources):
+        with ExitStack() as scopes:
+            for each in generators:
+                variables = names_in(each.target, ast.Store)
+                sources = dict.fromkeys(variables, self.globals_around(containers(each.iter)))
+                scopes.enter_context(self.holders.also_holding(variables, self.functions_in(each.iter)))
+                scopes.enter_context(self.setting("item_sources", self.item_sources | sources))
+                scopes.enter_context(self.local_scope(variables))
+                parts += [ast.Name(name, ast.Load()) for name in sorted(names_in(each.target, ast.Load))]
             self.branches(parts[1:] + results, [])
+            return self.functions_in(results[-1])
 
     def visit_ListComp(self, node):
-        self.comprehension(node.generators, [node.elt])
+        self.collected[node] = self.comprehension(node.generators, [node.elt])
 
     visit_SetComp = visit_GeneratorExp = visit_ListComp
 
     def visit_DictComp(self, node):
-        self.comprehension(node.generators, [node.key, node.value])
+        self.collected[node] = self.comprehension(node.generators, [node.key, node.value])
 
     def visit_Lambda(self, node):
         self.visit(node.args)
@@ -441,7 +472,8 @@ class CellWalker(ast.NodeVisitor):
 
     def visit_FunctionDef(self, node):
         self.visit_all([*node.decorator_list, node.args, node.returns])
-        wrappers = [f for each in node.decorator_list for f in self.holders.in_value(each)]
+        decorators = [f for each in node.decorator_list for f in self.functions_in(each)]
+        wrappers = [f for each in decorators for f in self.follow(each).returned or [each]]
         self.bind(node.name, functions=[self.function(node), *wrappers])
 
     visit_AsyncFunctionDef = visit_FunctionDef
@@ -458,10 +490,15 @@ class CellWalker(ast.NodeVisitor):
             self.inherit(node.name, base)
 
 
-class BodyWalker(CellWalker):
-    """Follows a function's body as if it were a cell, only to find what it changes in place."""
+class Outcome(NamedTuple):
+    changed: set  # the parameters and globals whose values a function changes in place
+    returned: list  # the functions that its result holds
 
-    def __init__(self, function, caller):
+
+class BodyWalker(CellWalker):
+    """Follows a function's body as if it were a cell, only to find its Outcome."""
+
+    def __init__(self, function, passed, caller):
         # A parameter hides the global of the same name, which `function.reads` leaves out.
         outer = caller.top_page
         held = [(name, outer.holders.get(name)) for name in function.reads]
@@ -469,15 +506,17 @@ class BodyWalker(CellWalker):
         if function.takes_self:
             held.extend((name, function.methods) for name in function.positional[:1])
 
-        super().__init__(Page(held, imports))
+        super().__init__(Page([*held, *passed], imports))
         self.top_page = outer
-        self.changed_by_function = caller.changed_by_function
-        self.changed_from_outside = set()
+        self.followed = caller.followed
+        self.outer_function = function
+        self.passed = [each for _, functions in passed for each in functions]
+        self.outcome = Outcome(set(), [])
         self.visit_all(body_of(function.node))
 
     def change_global(self, name, is_needed=True):
         # After `df = df.copy()`, df is no longer the caller's value.
-        self.changed_from_outside |= self.page.aliases.of(name) - self.surely_set
+        self.outcome.changed.update(self.page.aliases.of(name) - self.surely_set)
 
     def call(self, functions, method=None):
         pass  # The cell's own walker follows these.
@@ -485,8 +524,20 @@ class BodyWalker(CellWalker):
     def visit_assigned(self, value):
         self.visit(value)
 
+    def visit_Return(self, node):
+        if node.value is not None:
+            self.visit(node.value)
+            self.outcome.returned.extend(self.functions_in(node.value))
+
     def visit_Lambda(self, node):
-        with self.local_scope(parameter_names(node)):
+        # It may call any function that the outer one was passed.
+        self.stored[node] = [self.outer_function.inner(node), *self.passed]
+        own_result = self.outcome._replace(returned=[])
+        with self.local_scope(parameter_names(node)), self.setting("outcome", own_result):
             self.branches(body_of(node), [])
 
-    visit_FunctionDef = visit_AsyncFunctionDef = visit_Lambda
+    def visit_FunctionDef(self, node):
+        self.visit_Lambda(node)
+        self.holders.set(node.name, self.stored[node], may_keep_old=True)
+
+    visit_AsyncFunctionDef = visit_FunctionDef

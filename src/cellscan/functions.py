@@ -1,6 +1,8 @@
 """A function looks up global names when it's called, so they count for the cell that uses it."""
 import ast
+import copy
 import symtable
+from contextlib import contextmanager
 
 from .syntax import names_in, only_updated
 
@@ -22,7 +24,7 @@ class Function:
         self.name = getattr(node, "name", None)
         self.is_method = methods is not None
         self.methods = methods  # all of its class's
-        self.positional = [each.arg for each in node.args.posonlyargs + node.args.args]
+        self.nested = {}  # the answers of `inner`
         self.takes_self = self.is_method and not any(
             "staticmethod" in names_in(each) for each in getattr(node, "decorator_list", [])
         )
@@ -39,6 +41,17 @@ class Function:
         updated = self.assigns & only_updated(node)
         self.defines = self.assigns - updated
         self.reads = sorted({s.get_name() for s in symbols if s.is_referenced()} | updated)
+
+    @property
+    def positional(self):
+        return [each.arg for each in self.node.args.posonlyargs + self.node.args.args]
+
+    def inner(self, node):
+        """A `def` or a lambda inside this one. It's taken to use the same globals."""
+        if node not in self.nested:
+            inner = self.nested[node] = copy.copy(self)
+            inner.node, inner.is_method, inner.takes_self = node, False, False
+        return self.nested[node]
 
     def arguments(self, call, receiver):
         """Pairs the name of each parameter with what a call passes for it."""
@@ -62,10 +75,20 @@ class Holders:
         if functions:
             self.first_held.setdefault(name, self.held[name])
 
+    @contextmanager
+    def also_holding(self, names, functions):
+        """Gives a comprehension's variables these functions, without hiding those of a global."""
+        before = {name: self.get(name) for name in names}
+        self.held.update({name: (*held, *functions) for name, held in before.items()})
+        yield
+        self.held.update(before)
+
     def in_value(self, value):
-        """The functions that an assigned value keeps for later, apart from its own lambdas."""
+        """The functions that a name, an item of it or a new object holds."""
         if isinstance(value, ast.Name):
             return self.get(value.id)
+        if isinstance(value, (ast.Subscript, ast.Starred)):
+            return self.in_value(value.value)
         if isinstance(value, ast.Call):
             return tuple(function for function in self.in_value(value.func) if function.is_method)
         return ()

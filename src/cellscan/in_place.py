@@ -74,13 +74,17 @@ def named_items(value):
     return [item for item in items if isinstance(item, ast.Name)]
 
 
+def passed_through(call):
+    """The expressions whose items a call such as `sorted(rows)` hands on."""
+    if called_name(call) in ("values", "items") and isinstance(call.func, ast.Attribute):
+        return [call.func.value]
+    return call.args if called_name(call) in ("enumerate", "zip", "reversed", "sorted", "list") else []
+
+
 def containers(iterable):
     """The names whose values a loop over `iterable` may change through its variable."""
-    if isinstance(iterable, ast.Call):
-        if called_name(iterable) in ("values", "items") and isinstance(iterable.func, ast.Attribute):
-            return containers(iterable.func.value)
-        if called_name(iterable) in ("enumerate", "zip", "reversed", "sorted", "list"):
-            return set().union(*map(containers, iterable.args))
+    if isinstance(iterable, ast.Call) and passed_through(iterable):
+        return set().union(*map(containers, passed_through(iterable)))
     return {root_name(part) for part in stored_parts(iterable)} - {None}
 
 

@@ -2,6 +2,9 @@
 import ast
 from collections import Counter
 
+# These keep a function for later, and don't call it.
+WRAPPERS = set("partial vectorize frompyfunc cache lru_cache jit njit".split())
+
 
 def name_uses(node, use=ast.expr_context):
     names = (inner for inner in ast.walk(node) if isinstance(inner, ast.Name))
@@ -73,13 +76,26 @@ def carried_between_rounds(body):
     return assigned & conditional
 
 
+def is_wrapping(call):
+    return called_name(call.func if isinstance(call.func, ast.Call) else call) in WRAPPERS
+
+
+def as_direct_call(call):
+    """f(df, 1) for df.pipe(f, 1), f(xs) for map(f, xs), and any other call as it is."""
+    if call.args and getattr(call.func, "attr", None) == "pipe":
+        return ast.Call(call.args[0], [call.func.value, *call.args[1:]], call.keywords)
+    if call.args and getattr(call.func, "id", None) == "map":
+        return ast.Call(call.args[0], call.args[1:], [])
+    return call
+
+
 def stored_parts(value):
-    """The values inside a literal collection or a `partial`, or else the value itself."""
+    """The values inside a literal collection or a wrapper, or else the value itself."""
     if isinstance(value, (ast.List, ast.Tuple, ast.Set)):
         return [part for item in value.elts for part in stored_parts(item)]
     if isinstance(value, ast.Dict):
         return [part for item in value.values for part in stored_parts(item)]
-    if isinstance(value, ast.Call) and called_name(value) == "partial":
+    if isinstance(value, ast.Call) and is_wrapping(value):
         return [part for item in value.args for part in stored_parts(item)]
     return [value]
 
