@@ -380,6 +380,25 @@ test "a supplier further down is rerun first" with scenarios {
   )
 }
 
+test "a waiting cell isn't overtaken by a change through its value's other name" with scenarios {
+  rows: List<(Int?, Str)> = [
+    (6, "cuts = [30]; late = cuts"),
+    (3, "cuts = cuts + [extra]"),
+    (4, "late.append(28)"),
+    (2, "extra = 34"),
+    (5, "print(cuts)"),
+  ]
+
+  warning = """
+    Missing definitions:
+      cell 2 [3]  cuts = cuts + [extra]
+        extra is only defined further down, in cell 4 [2]
+    """
+
+  expected = CommandResult { exit_code: 1, stdout: "2\n3\n5\n", stderr: warning + "\n" }
+  expect_run("--list n.ipynb", saved(rows), expected)
+}
+
 test "a call that ran first isn't moved below a global that it didn't need" with scenarios {
   rows: List<(Int?, Str)> = [
     (1, "kg = 100"),
