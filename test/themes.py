@@ -139,6 +139,21 @@ COLLECTIONS = Theme(
     results=["both", "named"],
 )
 
+# A cell that waits for p reads a shared list, or takes one of its names away.
+WAITING_ALIASES = Theme(
+    misplaced=["p = 7"],
+    setup=["zs = xs"],
+    templates=[
+        "zs = {v}",
+        "{v} = {v} + [p]",
+        "{n} = sum({v}) + p",
+        "{v} = [{k}]",
+        "del {v}",
+        "zs.append({k})",
+    ],
+    results=["zs"],
+)
+
 # f changes other names, and which ones depends on the cell that defined it.
 SIDE_EFFECTS = Theme(
     templates=[
@@ -243,6 +258,7 @@ THEMES = {
     "aliases": ALIASES,
     "spellings": SPELLINGS,
     "collections": COLLECTIONS,
+    "waiting_aliases": WAITING_ALIASES,
     "side_effects": SIDE_EFFECTS,
     "routes": ROUTES,
     "later_globals": LATER_GLOBALS,
