@@ -39,7 +39,8 @@
 ## Other rules
 - A clean run goes down the page, except that a cell waits for a name that's only defined further
   down. The first cell to define it then runs before those above that use it, and the name is
-  reported as well. The other cells that use or change it keep their order, where they can.
+  reported as well. The other cells that use or change it keep their order, where they can. So do
+  those that use one value by different names.
 - A cell is also stale if its supplier has no run number or the same one, or if another cell changed
   the name between the supplier's run and its own. Repeating the same import isn't such a change.
 - A cell that ran out of turn also changed what its names held at the time. If `cuts.append(28)`

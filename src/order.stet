@@ -35,8 +35,8 @@ spec fn only_look_up(all_waits: [Waits]) -> Bool {
   every at in 0..all_waits.size { only_looks_up(all_waits[at], at) }
 }
 
-// The last cell that changed a name, and those that have read it since. Its first definition
-// doesn't count, since that runs before the cells above it that use the name.
+// The last cell that changed a name, and those that have read it or parted from it since. Its first
+// definition doesn't count, since that runs before the cells above it that use the name.
 data History { changer: Int? = none, readers: List<Int> = [] }
 
 spec fn is_before(history: History, end: Int) -> Bool {
@@ -67,6 +67,15 @@ fn find_waits(page: [Scanned]) -> List<Waits> {
       edit history = histories.get_or_insert(name, History {})
       if history.changer is some(changer) { waits.users.push(changer) }
       history.readers.push(at)
+    }
+
+    for name in scanned.usage.parts_from {
+      invariant every _, history in histories {
+        are_before(history.readers, at + 1)
+          and if history.changer is some(changer) { 0 <= changer < at }
+      }
+
+      histories.get_or_insert(name, History {}).readers.push(at)
     }
 
     for name in scanned.usage.changes {

@@ -124,6 +124,7 @@ def scan(sources: list[str], run_first: int, history: list[int]) -> list[Usage]:
                 defines=walker.defines,
                 changes=walker.changes,
                 deletes=walker.deletes,
+                parts_from=walker.parts_from,
                 constants=walker.changes & constants,
                 side_effects=side_effects[at],
                 has_wildcard=walker.has_wildcard,

@@ -14,6 +14,9 @@ pub data Usage {
   changes: Set<Text> = Set(),
   // The names that it leaves deleted.
   deletes: Set<Text> = Set(),
+  // The names that shared a value with one that it sets or deletes. Until it has run, a change to
+  // one of them still shows in that name.
+  parts_from: Set<Text> = Set(),
   // The names among `changes` that only ever get one value, as pd does from each `import pandas`.
   constants: Set<Text> = Set(),
   // The other names that its last run changed, since it found values that aren't there in its turn.

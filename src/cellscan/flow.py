@@ -55,6 +55,7 @@ class CellWalker(ast.NodeVisitor):
         self.surely_set = set()  # set on every path to this point
         self.maybe_set = set()  # set on some path
         self.deletes = set()
+        self.parts_from = set()  # the names that shared a value with one that it sets or deletes
         self.imports = {}  # the Origin of each name that's left just as it was imported
         self.has_wildcard = False
         self.local_scopes = []  # the names of the enclosing classes, comprehensions and handlers
@@ -85,13 +86,17 @@ class CellWalker(ast.NodeVisitor):
         self.imports.pop(name, None)
         self.page.literals.discard(name)
 
+    def forget(self, name):
+        self.parts_from |= self.page.aliases.reaching(name) - {name}
+        self.page.forget(name)
+
     def bind(self, name, is_update=False, functions=()):
         if self.class_members is not None:
             self.class_members.add(name)
             self.methods.extend(functions)
         if self.is_local(name):
             return
-        self.page.forget(name)
+        self.forget(name)
         if not self.is_conditional:
             self.page.iterators.discard(name)
             self.page.collections.discard(name)
@@ -252,7 +257,7 @@ class CellWalker(ast.NodeVisitor):
         self.mentions.add(name)
         self.read(name, is_needed=not self.is_conditional)
         self.change(name)
-        self.page.forget(name)
+        self.forget(name)
         if not self.is_conditional:
             self.deletes.add(name)
 
