@@ -331,6 +331,26 @@ test "a method changes its object however the cell came by the object" with scen
   expect_run("--list n.ipynb", saved(rows), findings("2\n3\n4"))
 }
 
+test "a name in a query counts wherever the query is" with scenarios {
+  source: Str = each(`heavy(df)`, `df.query(f"{df.kg} > @limit")`, `df.query(expr="kg > @limit")`)
+  setup = "import df\n" + `def heavy(plots): return plots.query("kg > @limit")`
+  expect_run("--list n.ipynb", saved([(1, setup), (4, "limit = 30"), (3, source)]), findings("3"))
+}
+
+test "a misspelled name in a query is reported" with scenarios {
+  expect_run(
+    "n.ipynb",
+    saved([(1, "import df; limit = 30"), (2, `df.query("kg > @limt")`)]),
+    findings("""
+      Missing definitions:
+        cell 2 [2]  df.query("kg > @limt")
+          limt is defined nowhere
+
+      Nothing to rerun.
+      """),
+  )
+}
+
 test "missing definitions are reported though nothing is stale" with scenarios {
   rows: List<(Int?, Str)> = [
     (1, "df = df.dropna()"),
