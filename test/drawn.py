@@ -7,8 +7,8 @@ from kernel import Kernel, check_notebook
 
 # Every global that a template may use.
 NAMES = """a b t xs ys zs row f push Plot Trial plot p q r us g Scale lib tools it rest count_to
-    both named memo Cut cut cuts new_cut adder plus visit each h steps"""
-GLOBALS = re.compile(rf"\b({'|'.join(NAMES.split())})\b")
+    both named memo Cut cut cuts new_cut adder plus visit each h steps table"""
+GLOBALS = re.compile(rf"\b(?!f')({'|'.join(NAMES.split())})\b")  # but not the f of an f-string
 
 SETUP = ["a, b = 1, 2", "xs = [1]", "ys = [2]", "def f(): return 0", "def push(v, k): v.append(k)"]
 
@@ -108,7 +108,9 @@ def lists_together(kernels):
         earlier_runs += len(kernel.history)
 
     lists = [[] for _ in kernels]
-    for position in check_notebook(sources, runs)[0]:
+    listed, warnings = check_notebook(sources, runs)
+    assert "can't parse" not in warnings, warnings
+    for position in listed:
         index, at = places[position]
         lists[index].append(at)
     return lists

@@ -2,6 +2,7 @@
 import json
 import os
 import subprocess
+import sys
 
 
 class Kernel:
@@ -26,6 +27,12 @@ class Kernel:
 
     def result(self, at):
         return self.shown.get(at), at in self.failed
+
+
+def query(expr):
+    """Returns what follows the @, which it looks up where it's called, as a pandas table does."""
+    caller = sys._getframe(1)
+    return eval(expr.split("@")[1], caller.f_globals, caller.f_locals)
 
 
 def check_notebook(sources, runs):

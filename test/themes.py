@@ -210,6 +210,23 @@ ROUTES = Theme(
     results=["h()", "[step() for step in steps]", "[cut.total() for cut in cuts]"],
 )
 
+# kernel.py stands in for a table here.
+QUERIES = Theme(
+    setup=["import kernel as table"],
+    templates=[
+        "{n} = table.query('kg > @{m}') + {k}",
+        "{n} = table.query('kg > @f()') + {k}",
+        "display(table.query(expr='kg > @{n}'))",
+        "display(table.query(f'{{{k}}} > @{n}'))",
+        "display(table.query('kg' + ' > @{n}'))",
+        "display(list(map(lambda _: table.query('kg > @{n}'), {v})))",
+        "def f(): return table.query('kg > @{n}')",
+        "def f({n}={k}): return table.query('kg > @{n}')",
+        "def f(): return table.query(f'{{{k}}} > @{n}')",
+    ],
+    results=["f()"],
+)
+
 # f names a global that may be defined further down, and may or may not use it.
 LATER_GLOBALS = Theme(
     misplaced=["p = 7"],
@@ -261,6 +278,7 @@ THEMES = {
     "waiting_aliases": WAITING_ALIASES,
     "side_effects": SIDE_EFFECTS,
     "routes": ROUTES,
+    "queries": QUERIES,
     "later_globals": LATER_GLOBALS,
     "iterators": ITERATORS,
 }

@@ -1,5 +1,8 @@
 #!/usr/bin/env python3
-"""Misspells each use of a name in turn, in every kind of Python, and expects it to be reported."""
+"""Misspells each use of a name in turn, in every kind of Python, and expects it to be reported.
+
+It does that again with the name in a query's text.
+"""
 import ast
 
 from kernel import check_notebook
@@ -24,13 +27,18 @@ SAMPLES = [
     "from units import *\na(b)",
 ]
 
+# A pattern can't have a call in it, so `match` only gets the first of these.
+SPELLINGS = ["typo{}", 'df.query("kg > @typo{}")']
+
 cells = []
 for sample in SAMPLES:
     tree = ast.parse(sample)
     for node in ast.walk(tree):
         if isinstance(node, ast.Name) and isinstance(node.ctx, ast.Load):
-            name, node.id = node.id, f"typo{len(cells)}"
-            cells.append(ast.unparse(tree))
+            name = node.id
+            for spelling in SPELLINGS[:1] if sample.startswith("match") else SPELLINGS:
+                node.id = spelling.format(len(cells))
+                cells.append(ast.unparse(tree))
             node.id = name
 
 for runs in (range(1, len(cells) + 1), range(len(cells), 0, -1), [None] * len(cells)):
