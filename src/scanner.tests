@@ -40,7 +40,7 @@ test "the names of inner scopes aren't the notebook's" {
   expect reads(["[x * k for x in xs if x]"]) == "xs k"
   expect reads(["\{k: v for row in rows for k, v in row}"]) == "rows"
   expect reads(["[x for x in x]"]) == "x"
-  expect reads(["[0 for row[k] in xs]"]) == "xs k row"
+  expect reads(["[0 for row[k] in xs]"]) == "xs row k"
   expect changes(["[x for x in xs if (last := x)]"]) == "last"
   expect reads(["class C(Base):\n  rate = rate\n  twice = rate * 2"]) == "Base rate"
   expect changes(["try: pass\nexcept OSError as e: print(e)"]) == ""
@@ -353,6 +353,23 @@ test "Python that looks like a magic is left alone" {
 
 test "a query reads the names after its @ signs" {
   expect reads(["limit = kg = 1", `df.query("kg > @limit")`]) == "df limit"
+}
+
+test "an @ that may not be a variable's is only read from a cell above" {
+  source: Text = each(
+    `df.query("mail == 'crops@bureau'")`,
+    `df.query("select kg from cuts where year = @year")`,
+    `df.query("kg > @limit", local_dict={})`,
+    `df.query(f"kg > @limit_{1}")`,
+  )
+
+  expect last_usage([source]) == Usage { reads: ["df"] }
+  expect last_usage(["def f(df): {source}", "f(1)"]) == Usage { reads: ["f"] }
+}
+
+test "a shell line in a function, and a function in a magic, read their globals" {
+  expect reads(["url = 1", "def f(out):\n  !wget $url $out $HOME", "f(1)"]) == "f url"
+  expect reads([scale, "%timeit scale(2)"]) == "scale rate"
 }
 
 test "a function that ran before any cell below didn't need their names" {

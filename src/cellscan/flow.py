@@ -25,6 +25,7 @@ from .syntax import (
     is_generator,
     names_in,
     parameter_names,
+    places_in,
     stored_parts,
 )
 
@@ -148,9 +149,10 @@ class CellWalker(ast.NodeVisitor):
                 self.change(name)
             self.defines |= function.defines
             self.maybe_set |= function.defines
-        for group, is_needed in ((known, not self.ran_first), (possible, False)):
+        for group, is_called in ((known, not self.ran_first), (possible, False)):
             for function in group:
                 for name in function.reads:
+                    is_needed = is_called and name in function.needs
                     self.read(name, is_needed)
                     if name in self.follow(function).changed or name in self.page.iterators:
                         for changed in sorted(self.page.with_items(name)):
@@ -175,7 +177,7 @@ class CellWalker(ast.NodeVisitor):
     def function(self, node):
         scopes = [scope for scope in self.local_scopes if scope is not self.class_members]
         function = Function(node, set().union(*scopes), self.methods)
-        self.mentions.update(function.reads)
+        self.mentions.update(function.needs)
         return function
 
     def visit_all(self, nodes):
@@ -241,9 +243,12 @@ class CellWalker(ast.NodeVisitor):
 
     def visit_Call(self, node, is_statement=False):
         self.generic_visit(node)
-        for name in names_in_strings(node):
-            if not self.is_local(name):
+        for name, is_sure in names_in_strings(node):
+            if is_sure:
+                self.visit(ast.Name(name, ast.Load()))
+            elif not self.is_local(name):
                 self.read(name, is_needed=False)
+                self.call(self.holders.get(name))
         for place in changed_by_library(node, is_statement, self.page.imports):
             self.change_in_place(place)
             self.keep_in(place, [each for passed in node.args for each in self.functions_in(passed)])
@@ -458,7 +463,7 @@ class CellWalker(ast.NodeVisitor):
                 scopes.enter_context(self.holders.also_holding(variables, self.functions_in(each.iter)))
                 scopes.enter_context(self.setting("item_sources", self.item_sources | sources))
                 scopes.enter_context(self.local_scope(variables))
-                parts += [ast.Name(name, ast.Load()) for name in sorted(names_in(each.target, ast.Load))]
+                parts += places_in(each.target)
             self.branches(parts[1:] + results, [])
             return self.functions_in(results[-1])
 

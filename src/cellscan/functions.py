@@ -4,16 +4,19 @@ import copy
 import symtable
 from contextlib import contextmanager
 
+from .magics import names_in_strings
 from .syntax import names_in, only_updated
 
 
-def global_symbols(table):
-    for symbol in table.get_symbols():
-        # Python 3.11 takes a function named `top` for the module, and calls its locals global.
-        if symbol.is_declared_global() or (symbol.is_global() and not symbol.is_local()):
-            yield symbol
+def inner_symbols(table):
     for inner in table.get_children():
-        yield from global_symbols(inner)
+        yield from inner.get_symbols()
+        yield from inner_symbols(inner)
+
+
+def is_global(symbol):
+    # Python 3.11 takes a function named `top` for the module, and calls its locals global.
+    return symbol.is_declared_global() or (symbol.is_global() and not symbol.is_local())
 
 
 class Function:
@@ -31,16 +34,19 @@ class Function:
 
         # The function is compiled alone, since a cell's tables can't be matched to its nodes.
         top = symtable.symtable(ast.unparse(node), "function", "exec")
-        symbols = [
-            symbol
-            for table in top.get_children()
-            for symbol in global_symbols(table)
-            if symbol.get_name() not in enclosing_names and symbol.get_name() != "__class__"
-        ]
+        hidden = enclosing_names | {"__class__"}
+        symbols = [s for s in inner_symbols(top) if is_global(s) and s.get_name() not in hidden]
         self.assigns = {s.get_name() for s in symbols if s.is_assigned() or s.is_imported()}
         updated = self.assigns & only_updated(node)
         self.defines = self.assigns - updated
-        self.reads = sorted({s.get_name() for s in symbols if s.is_referenced()} | updated)
+
+        # symtable can't see the names in a query or a shell line.
+        hidden |= {s.get_name() for s in inner_symbols(top) if not is_global(s)}
+        calls = [each for each in ast.walk(node) if isinstance(each, ast.Call)]
+        quoted = [pair for call in calls for pair in names_in_strings(call) if pair[0] not in hidden]
+        self.needs = {s.get_name() for s in symbols if s.is_referenced()} | updated
+        self.needs.update(name for name, is_sure in quoted if is_sure)
+        self.reads = sorted(self.needs | {name for name, _ in quoted})
 
     @property
     def positional(self):

@@ -15,6 +15,12 @@ def names_in(node, use=ast.expr_context):
     return set(name_uses(node, use))
 
 
+def places_in(target):
+    """The items and attributes that a target assigns to."""
+    places = (node for node in ast.walk(target) if isinstance(node, (ast.Attribute, ast.Subscript)))
+    return [place for place in places if isinstance(place.ctx, ast.Store)]
+
+
 def called_name(call):
     """`f` for both f(x) and a.b.f(x), and None for anything else."""
     return getattr(call.func, "id", None) or getattr(call.func, "attr", None)
