@@ -517,6 +517,17 @@ test "a wildcard import doesn't hide a name that's defined nowhere" with scenari
   )
 }
 
+test "a script that ran again isn't hidden by a later one" with scenarios {
+  rows: List<(Int?, Str)> = [
+    (5, "%run load_cuts.py"),
+    (2, "%run charts.py"),
+    (3, "print(cuts)"),
+    (4, "cuts = []"),
+  ]
+
+  expect_run("--list n.ipynb", saved(rows), findings("2\n3"))
+}
+
 test "a cell that can't be parsed is reported, with a safe and short excerpt" with scenarios {
   broken = saved([(1, "# \u{1b}[2J" + "گ".repeat(40) + "\n(")])
   warning = """
