@@ -528,6 +528,23 @@ test "a script that ran again isn't hidden by a later one" with scenarios {
   expect_run("--list n.ipynb", saved(rows), findings("2\n3"))
 }
 
+test "a name's reader is listed after any wildcard above it has run again" with scenarios {
+  count = each(1..5)
+  again = each(0..count)
+  var rows = List<(Int?, Str)>()
+  for at in 0..count {
+    wildcard: Str = if at % 2 == 0 { "from units import *" } else { "%run load.py" }
+    rows.push((if at == again { count + 3 } else { at + 1 }, wildcard))
+  }
+
+  rows.push((count + 1, "print(maund)"))
+  rows.push((count + 2, "maund = 40"))
+
+  // The wildcards below that one run again too, since they may have replaced what it brings in.
+  listed = List.filled_by(count - again, at => "{again + at + 2}")
+  expect_run("--list n.ipynb", saved(rows), findings(listed.join("\n")))
+}
+
 test "a cell that can't be parsed is reported, with a safe and short excerpt" with scenarios {
   broken = saved([(1, "# \u{1b}[2J" + "گ".repeat(40) + "\n(")])
   warning = """
