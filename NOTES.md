@@ -72,7 +72,8 @@
 - A cell that can do without a name, as a `try` that catches NameError can, still depends on the
   cell above that deletes it. The name isn't reported as missing.
 - `from m import *` and `%run` supply the names that nothing above defines. Those that are defined
-  nowhere else are still reported, with a hint.
+  nowhere else are still reported, with a hint. Any of these wildcards above the reader may be the
+  source, so each depends on the one before it.
 - Python's and IPython's builtins are never missing. Calling a module's function doesn't change it.
 - The code in `%time`, `%%time`, `%%prun` and `%%capture` counts as Python. Shell lines and other
   magics only read the names that they use, if a cell above defines them.

@@ -3,6 +3,7 @@ import symtable
 import sys
 import warnings
 from functools import cache
+from itertools import pairwise
 
 from cellscan.flow import BUILTINS, CellWalker
 from cellscan.magics import parse_cell
@@ -74,15 +75,27 @@ def add_wildcard_names(walkers):
     """
     defined_somewhere = set().union(*(walker.defines for walker in walkers))
     mentioned = set().union(*(walker.mentions for walker in walkers)) - BUILTINS
-    defined_above, wildcards = set(), []
+    defined_above, wildcards, supplying = set(), [], []
     for walker in walkers:
         unexplained = (walker.reads.keys() & mentioned) - defined_above
         for wildcard in wildcards:
             wildcard.changes |= unexplained
             wildcard.defines |= unexplained & defined_somewhere
+        if unexplained:
+            supplying = list(wildcards)
         defined_above |= walker.defines
         if walker.has_wildcard:
             wildcards.append(walker)
+    link_wildcards(supplying)
+
+
+def link_wildcards(wildcards):
+    """A wildcard may only hand on a name from the one before it, so it depends on that."""
+    for number, (earlier, later) in enumerate(pairwise(wildcards), 1):
+        names = f"wildcard {number}'s names"  # The report shows this as it would one name.
+        earlier.defines.add(names)
+        earlier.changes.add(names)
+        later.reads[names] = True
 
 
 def constant_imports(walkers):
