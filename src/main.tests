@@ -351,6 +351,17 @@ test "a misspelled name in a query is reported" with scenarios {
   )
 }
 
+test "a cell that runs without an error isn't said to be missing a name" with scenarios {
+  source: Str = each(
+    "for at in range(3):\n  if at: kg += 30\n  else: kg = 28",
+    "from __future__ import annotations\nclass Plot:\n  def dried(self) -> Plot: pass",
+    "print(_3, _i2)",
+    "cd /content/drive",
+  )
+
+  expect_run("n.ipynb", saved([(4, source)]), CommandResult { stdout: "Nothing to rerun.\n" })
+}
+
 test "missing definitions are reported though nothing is stale" with scenarios {
   rows: List<(Int?, Str)> = [
     (1, "df = df.dropna()"),
