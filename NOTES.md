@@ -76,7 +76,8 @@
   source, so each depends on the one before it.
 - Python's and IPython's builtins are never missing. Calling a module's function doesn't change it.
 - The code in `%time`, `%%time`, `%%prun` and `%%capture` counts as Python. Shell lines and other
-  magics only read the names that they use, if a cell above defines them.
+  magics only read the names that they use, if a cell above defines them. `cd`, `ls`, `pwd` and a
+  few others count as magics without their `%`.
 - `df.query("kg > @limit")` needs limit, and so does `df.eval`. If the text is put together, looks
   like SQL or is given its own names, it only reads those that a cell above defines.
 - A cell that Python can't parse is reported, and is taken to read and define nothing.

@@ -5,7 +5,7 @@ import warnings
 from functools import cache
 from itertools import pairwise
 
-from cellscan.flow import BUILTINS, CellWalker
+from cellscan.flow import CellWalker, is_builtin
 from cellscan.magics import parse_cell
 from cellscan.page import Page
 from stet import Usage
@@ -46,7 +46,7 @@ def walk_page(sources, run_first):
     survey = Page()
     for source in sources:
         walk_cell(source, survey)
-    functions = [entry for entry in survey.holders.first_held.items() if entry[0] not in BUILTINS]
+    functions = [entry for entry in survey.holders.first_held.items() if not is_builtin(entry[0])]
     page = Page(functions, survey.imports)
     return [walk_cell(source, page, at < run_first) for at, source in enumerate(sources)]
 
@@ -74,7 +74,7 @@ def add_wildcard_names(walkers):
     That doesn't count as its only definition, so a name that's defined nowhere is still reported.
     """
     defined_somewhere = set().union(*(walker.defines for walker in walkers))
-    mentioned = set().union(*(walker.mentions for walker in walkers)) - BUILTINS
+    mentioned = {name for walker in walkers for name in walker.mentions if not is_builtin(name)}
     defined_above, wildcards, supplying = set(), [], []
     for walker in walkers:
         unexplained = (walker.reads.keys() & mentioned) - defined_above
@@ -128,12 +128,12 @@ def scan(sources: list[str], run_first: int, history: list[int]) -> list[Usage]:
     usages, set_above, deleted_above = [], set(), set()
     for at, (walker, syntax_error) in enumerate(walked):
         reads = [name for name, is_needed in walker.reads.items() if is_needed or name in set_above]
-        mentions = walker.mentions - set(reads) - walker.defines - BUILTINS
+        mentions = walker.mentions - set(reads) - walker.defines
         usages.append(
             Usage(
                 reads=reads,
                 may_be_absent={name for name in reads if name in deleted_above and not walker.reads[name]},
-                mentions=sorted(mentions),
+                mentions=sorted(name for name in mentions if not is_builtin(name)),
                 defines=walker.defines,
                 changes=walker.changes,
                 deletes=walker.deletes,

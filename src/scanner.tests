@@ -331,6 +331,13 @@ test "IPython's own lines are understood" {
     == Usage { reads: ["rate"], defines: Set.of(["x"]), changes: Set.of(["x"]) }
 }
 
+test "a magic without its % may be a formula" {
+  source: Text = each("pwd", "ls -la", "cd /content/drive\n")
+  expect last_usage([source]) == Usage {}
+  expect reads(["ls = 1", "ls"]) == "ls"
+  expect reads(["ls - typo"]) == "ls typo" and changes(["cd /= 2"]) == "cd"
+}
+
 test "magics can read and define names" {
   expect reads(["%time y = f(x)"]) == "f x" and defines(["%time y = f(x)"]) == "y"
   expect reads(["y = %time f(x)"]) == "f x"

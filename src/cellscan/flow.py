@@ -1,6 +1,7 @@
 """Follows one cell's statements in the order that Python would run them."""
 import ast
 import builtins
+import re
 from contextlib import ExitStack, contextmanager
 from typing import NamedTuple
 
@@ -33,6 +34,13 @@ from .syntax import (
 BUILTINS = set(dir(builtins)) | set(
     "exit quit help copyright credits license display get_ipython In Out _ __ ___ __builtins__".split()
 ) | {MAY_READ}
+
+# IPython keeps earlier inputs and results in names such as _i3 and _3.
+HISTORY_NAME = re.compile(r"_i?\d+|_i{1,3}|_[iod]h")
+
+
+def is_builtin(name):
+    return name in BUILTINS or HISTORY_NAME.fullmatch(name) is not None
 
 
 class NextItem(ast.AST):
@@ -78,7 +86,7 @@ class CellWalker(ast.NodeVisitor):
     def read(self, name, is_needed=True):
         if name in self.surely_set:
             return
-        if name in self.maybe_set or name in BUILTINS or self.expects_name_error or self.has_wildcard:
+        if name in self.maybe_set or is_builtin(name) or self.expects_name_error or self.has_wildcard:
             is_needed = False
         self.reads[name] = is_needed or self.reads.get(name, False)
 
@@ -102,7 +110,7 @@ class CellWalker(ast.NodeVisitor):
             self.page.iterators.discard(name)
             self.page.collections.discard(name)
         self.holders.set(name, functions, may_keep_old=self.is_conditional or is_update)
-        if not is_update or name not in self.reads or name in BUILTINS:
+        if not is_update or name not in self.reads or is_builtin(name):
             self.defines.add(name)
         self.change(name)
         self.surely_set.add(name)
@@ -348,8 +356,16 @@ class CellWalker(ast.NodeVisitor):
     def visit_NamedExpr(self, node):
         self.assign_all([node.target], node.value)
 
+    def annotation(self, node):
+        may_be_absent = self.expects_name_error or self.page.has_lazy_annotations
+        with self.setting("expects_name_error", may_be_absent):
+            self.visit_all([node])
+
+    def visit_arg(self, node):
+        self.annotation(node.annotation)
+
     def visit_AnnAssign(self, node):
-        self.visit(node.annotation)
+        self.annotation(node.annotation)
         if node.value is not None:
             self.visit_NamedExpr(node)
 
@@ -381,6 +397,7 @@ class CellWalker(ast.NodeVisitor):
     def visit_ImportFrom(self, node):
         module = "." * node.level + (node.module or "")
         for alias in node.names:
+            self.page.has_lazy_annotations |= (module, alias.name) == ("__future__", "annotations")
             if alias.name == "*":
                 self.has_wildcard = True
             else:
@@ -481,7 +498,8 @@ class CellWalker(ast.NodeVisitor):
             self.call([self.function(node)])
 
     def visit_FunctionDef(self, node):
-        self.visit_all([*node.decorator_list, node.args, node.returns])
+        self.visit_all([*node.decorator_list, node.args])
+        self.annotation(node.returns)
         decorators = [f for each in node.decorator_list for f in self.functions_in(each)]
         wrappers = [f for each in decorators for f in self.follow(each).returned or [each]]
         self.bind(node.name, functions=[self.function(node), *wrappers])

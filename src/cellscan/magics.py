@@ -9,6 +9,7 @@ MAY_READ = "__may_read__"
 NAME = r"[^\W\d]\w*"
 MAGIC_LINE = re.compile(r"(?P<indent>\s*)(?P<targets>[\w\s,.()\[\]'\"]+=\s*)?(?P<magic>[%!].*)")
 OPTIONAL_PERCENT = re.compile(r"\s*(pip|conda|cd|ls|mkdir|cat) +[^= ]")
+LOOKS_LIKE_PYTHON = re.compile(r"(cd|ls|pwd|whos?)( +[-/~][^\s=][^=\n]*)?")  # as a whole cell
 HELP_LINE = re.compile(r"(?P<indent>\s*)(\?.*|\S+\?\s*)")
 
 # Quoted text and column names in a query, and the arguments that give it other names than ours.
@@ -82,10 +83,12 @@ def rewrite_cell_magic(source):
 def parse_cell(source):
     """Returns the cell as plain Python, and its tree.
 
-    Only a line that Python refuses is rewritten, since one in a string or a formula can start
-    with % or ! too.
+    Only a line that Python refuses is rewritten as a magic, since one in a string or a formula can
+    start with % or ! too.
     """
     source = textwrap.dedent(re.sub(r"\r\n?", "\n", source))
+    if LOOKS_LIKE_PYTHON.fullmatch(source.strip()):
+        source = may_read(re.findall(NAME, source))
     lines = rewrite_cell_magic(source).split("\n")
     while True:
         python = "\n".join(lines)

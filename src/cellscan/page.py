@@ -34,6 +34,7 @@ class Page:
         self.literals = set()  # the names that hold a number or a string, which nothing can change
         self.iterators = set()  # the names that may hold an iterator, which reading changes
         self.collections = set()  # the names that may hold named items, as after `c = [a, b]`
+        self.has_lazy_annotations = False
 
     def with_items(self, name):
         """The name, and those of the items that it's known to hold."""

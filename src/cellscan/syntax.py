@@ -15,6 +15,12 @@ def names_in(node, use=ast.expr_context):
     return set(name_uses(node, use))
 
 
+def names_needed(node):
+    """The names whose values are used, as n's is by `n += 1` too."""
+    updates = (inner.target for inner in ast.walk(node) if isinstance(inner, ast.AugAssign))
+    return names_in(node, ast.Load).union(*map(names_in, updates))
+
+
 def places_in(target):
     """The items and attributes that a target assigns to."""
     places = (node for node in ast.walk(target) if isinstance(node, (ast.Attribute, ast.Subscript)))
@@ -49,34 +55,35 @@ def catches_name_error(handler):
     return handler.type is not None and "NameError" in names_in(handler.type)
 
 
-def only_updated(function):
-    """The names that a function only ever sets from their own value, as `n += 1` does."""
+def only_updated(code):
+    """The names that this code only ever sets from their own value, as `n += 1` does."""
     updates = Counter()
-    for node in ast.walk(function):
+    for node in ast.walk(code):
         if isinstance(node, ast.AugAssign):
             updates.update(names_in(node.target, ast.Store))
         elif isinstance(node, ast.Assign):
             for target in node.targets:
                 updates.update(names_in(target, ast.Store) & names_in(node.value))
-    stores = Counter(name_uses(function, ast.Store))
+    stores = Counter(name_uses(code, ast.Store))
     return {name for name in updates if updates[name] == stores[name]}
 
 
 def carried_between_rounds(body):
     """The names that a loop may set in one round and use in the next, as in `if i: use(last)`."""
-    nodes = [node for statement in body for node in ast.walk(statement)]
-    assigned = set()
+    block = ast.Module(body, [])
+    nodes = list(ast.walk(block))
+    assigned = names_in(block, ast.Store) - only_updated(block)
     for node in nodes:
-        if isinstance(node, ast.Assign):
-            for target in node.targets:
-                if not isinstance(target, (ast.Attribute, ast.Subscript)):
-                    assigned |= names_in(target) - names_in(node.value)
+        if isinstance(node, ast.alias):
+            assigned.add(node.asname or node.name.partition(".")[0])
+        elif isinstance(node, (ast.FunctionDef, ast.AsyncFunctionDef, ast.ClassDef)):
+            assigned.add(node.name)
 
     # The first round can only get past a name that's unset if it's used under a condition.
     conditional = set()
     for node in nodes:
         if isinstance(node, ast.If):
-            conditional.update(*(names_in(part, ast.Load) for part in node.body + node.orelse))
+            conditional.update(*(names_needed(part) for part in node.body + node.orelse))
         elif isinstance(node, (ast.IfExp, ast.BoolOp)):
             conditional |= names_in(node, ast.Load)
     return assigned & conditional
