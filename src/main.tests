@@ -412,10 +412,15 @@ test "a supplier further down is rerun first" with scenarios {
 }
 
 test "a waiting cell isn't overtaken by a change through its value's other name" with scenarios {
+  (shared, change): (Str, Str) = each(
+    ("cuts = [30]; late = cuts", "late.append(28)"),
+    ("cuts = [30]; years = [cuts]", "years[0].append(28)"),
+  )
+
   rows: List<(Int?, Str)> = [
-    (6, "cuts = [30]; late = cuts"),
+    (6, shared),
     (3, "cuts = cuts + [extra]"),
-    (4, "late.append(28)"),
+    (4, change),
     (2, "extra = 34"),
     (5, "print(cuts)"),
   ]

@@ -142,7 +142,7 @@ COLLECTIONS = Theme(
 # A cell that waits for p reads a shared list, or takes one of its names away.
 WAITING_ALIASES = Theme(
     misplaced=["p = 7"],
-    setup=["zs = xs"],
+    setup=["zs = xs", "both = [xs, ys]"],
     templates=[
         "zs = {v}",
         "{v} = {v} + [p]",
@@ -150,8 +150,10 @@ WAITING_ALIASES = Theme(
         "{v} = [{k}]",
         "del {v}",
         "zs.append({k})",
+        "both[0].append({k})",
+        "both[1].append({k})",
     ],
-    results=["zs"],
+    results=["zs", "both"],
 )
 
 # f changes other names, and which ones depends on the cell that defined it.
