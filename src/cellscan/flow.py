@@ -96,7 +96,7 @@ class CellWalker(ast.NodeVisitor):
         self.page.literals.discard(name)
 
     def forget(self, name):
-        self.parts_from |= self.page.aliases.reaching(name) - {name}
+        self.parts_from |= self.page.changers_of(name)
         self.page.forget(name)
 
     def bind(self, name, is_update=False, functions=()):

@@ -50,9 +50,17 @@ class Page:
         reached = self.aliases.of(name) - {name}
         return self.aliases.same_as(name) if reached.isdisjoint(self.collections) else reached
 
+    def holding(self, name):
+        """The collections that have this name's value as an item."""
+        return (self.aliases.of(name) & self.collections) - {name}
+
+    def changers_of(self, name):
+        """The other names through which its value can be changed."""
+        return (self.aliases.reaching(name) - {name}) | self.holding(name)
+
     def forget(self, name):
         self.imports.pop(name, None)
-        self.aliases.join(self.aliases.of(name) & self.collections - {name})  # They share an item.
+        self.aliases.join(self.holding(name))  # They still share the value.
         self.aliases.forget(name)
 
     @contextmanager
