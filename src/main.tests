@@ -362,6 +362,20 @@ test "a cell that runs without an error isn't said to be missing a name" with sc
   expect_run("n.ipynb", saved([(4, source)]), CommandResult { stdout: "Nothing to rerun.\n" })
 }
 
+test "several cells aren't taken to have run at one missing number" with scenarios {
+  rows: List<(Int?, Str)> = [
+    (1, "cuts = [30]"),
+    (5, "rate = 0.9"),
+    (2, "def note(): pass"),
+    (8, "print(cuts, rate)"),
+    (6, "note()"),
+    (7, "def note(): cuts.append(0)"),
+    (4, "year = 2026"),
+  ]
+
+  expect_run("n.ipynb", saved(rows), CommandResult { stdout: "Nothing to rerun.\n" })
+}
+
 test "missing definitions are reported though nothing is stale" with scenarios {
   rows: List<(Int?, Str)> = [
     (1, "df = df.dropna()"),
