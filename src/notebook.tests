@@ -60,3 +60,9 @@ test "a gap in the run numbers is filled by the cells that were passed over ther
   expect history_of([1, 4, none, 9]) == [0, 1, 3]
   expect history_of([Int.max_value(), 0, 0]) == [1, 2, 0]
 }
+
+test "a session is never taken to have had more runs than it had" (ran: List<u8>) {
+  var runs = List<Int?>.filled(8, none)
+  for at, cell in ran { runs[cell % 8] = at + 1 }
+  expect history_of(runs).size <= ran.size
+}
