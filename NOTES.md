@@ -7,6 +7,9 @@
   the list, the call may be flagged and put after the definition. Always saying yes would keep rule
   4, but spoil results that the list now gets right. Always saying no would miss stale results.
   If such a call did use it, and so ended in an error, it isn't flagged until then either.
+- Which cells ran at the missing run numbers? We guess, to find what a cell changed out of turn, and
+  following the list leaves new gaps. So rule 4 can fail: rarely, a wrong guess gives a second list
+  that isn't needed. Counting such changes only where there's no gap would miss stale results.
 - What of a cell that can do without a name, such as `try: cache` with `except NameError`, if no
   cell above sets the name? If it ran after a definition further down, its result may not be a clean
   run's. We don't flag it, since no rerun can take the name away. Only a restart can.
@@ -45,7 +48,8 @@
   the name between the supplier's run and its own. Repeating the same import isn't such a change.
 - A cell that ran out of turn also changed what its names held at the time. If `cuts.append(28)`
   ran after a `cuts = checked` that's further down, it changed `checked`. In working this out, cells
-  that were passed over at a gap in the run numbers, and ran later, are taken to have run there too.
+  that were passed over at a gap in the run numbers, and ran later, are taken to have run there too,
+  one for each missing number.
 - Where a reason could give one of several names, the globals of a function that the cell calls come
   in alphabetical order, and a name that it only sets under a condition comes after those it reads.
 - A cell that hasn't run is only listed if a listed cell needs it or supplies it.

@@ -376,6 +376,23 @@ test "several cells aren't taken to have run at one missing number" with scenari
   expect_run("n.ipynb", saved(rows), CommandResult { stdout: "Nothing to rerun.\n" })
 }
 
+// Cells 3 and 4 ran as 3 and 4, and then by the list. Nothing shows that it wasn't cells 6 and 7.
+test "the other known exception: a gap that the list left is put down to other cells"
+    with scenarios {
+  rows: List<(Int?, Str)> = [
+    (1, "cuts = [30]"),
+    (6, "rate = 0.9"),
+    (9, "print(cuts, rate)"),
+    (10, "print(rate)"),
+    (2, "def note(): pass"),
+    (7, "note()"),
+    (8, "def note(): cuts.append(0)"),
+    (5, "year = 2026"),
+  ]
+
+  expect_run("--list n.ipynb", saved(rows), findings("1\n3"))
+}
+
 test "missing definitions are reported though nothing is stale" with scenarios {
   rows: List<(Int?, Str)> = [
     (1, "df = df.dropna()"),

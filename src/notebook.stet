@@ -55,7 +55,8 @@ pub fn count_run_first(cells: [Cell]) -> Size {
 }
 
 // The positions of the cells in the order that they ran. Where run numbers are missing, the cells
-// that were passed over on the page, and ran later, are taken to have had a first run there.
+// that were passed over on the page, and ran later, are taken to have had a first run there, as
+// far as those numbers go.
 pub fn likely_history(cells: [Cell]) -> List<Int> {
   var runs = List<(Int, Int)>()
   for at, cell in cells {
@@ -64,9 +65,11 @@ pub fn likely_history(cells: [Cell]) -> List<Int> {
 
   var history = List<Int>(), last_run = 0, reached = 0
   for (run, at) in runs.sorted() {
-    if run - last_run > 1 {
-      for passed in reached..at {
-        if cells[passed].run is some(later) and later > run { history.push(passed) }
+    var lost_runs = run - last_run - 1
+    for passed in reached..at {
+      if lost_runs > 0 and cells[passed].run is some(later) and later > run {
+        history.push(passed)
+        lost_runs -= 1
       }
     }
 
