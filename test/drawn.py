@@ -1,6 +1,7 @@
 """Makes up notebooks and the sessions in which they're run, and checks NOTES.md's rules on them."""
 import random
 import re
+from multiprocessing import Pool
 from typing import NamedTuple
 
 from kernel import Kernel, check_notebook
@@ -143,7 +144,12 @@ def check_sessions(sessions):
         assert not rule, describe(rule, session, listed)
 
 
-def check_theme(theme, seeds):
-    for start in range(0, len(seeds), 10):
-        rngs = map(random.Random, seeds[start : start + 10])
-        check_sessions([each for rng in rngs for each in sessions_of(make_up(theme, rng), rng)])
+def check_seeds(theme, seeds):
+    rngs = map(random.Random, seeds)
+    check_sessions([each for rng in rngs for each in sessions_of(make_up(theme, rng), rng)])
+
+
+def check_themes(themes, seeds):
+    batches = [(theme, seeds[at : at + 10]) for theme in themes for at in range(0, len(seeds), 10)]
+    with Pool(4) as pool:
+        pool.starmap(check_seeds, batches, chunksize=1)

@@ -41,9 +41,10 @@ def check_notebook(sources, runs):
         {"cell_type": "code", "source": source, "execution_count": run}
         for source, run in zip(sources, runs)
     ]
-    with open("made_up.ipynb", "w") as file:
+    path = f"made_up_{os.getpid()}.ipynb"
+    with open(path, "w") as file:
         json.dump({"nbformat": 4, "cells": cells}, file)
-    command = [os.environ["PROGRAM"], "--list", "made_up.ipynb"]
+    command = [os.environ["PROGRAM"], "--list", path]
     done = subprocess.run(command, capture_output=True, text=True)
     assert done.returncode == (1 if done.stdout or done.stderr else 0), (done, cells)
     return [int(line) - 1 for line in done.stdout.split()], done.stderr

@@ -5,7 +5,7 @@ To search longer, run this with $PROGRAM set, and give it a number of notebooks 
 """
 import sys
 
-from drawn import Theme, check_theme
+from drawn import Theme, check_themes
 
 # t is set at the top, since no list can take a name away from a `try` that should find none.
 DELETIONS = Theme(
@@ -290,5 +290,4 @@ THEMES["mixed"] = Theme(*(list(dict.fromkeys(sum(lists, []))) for lists in zip(*
 
 if __name__ == "__main__":
     count, *names = sys.argv[1:] or [60]
-    for name in names or THEMES:
-        check_theme(THEMES[name], range(int(count)))
+    check_themes([THEMES[name] for name in names or THEMES], range(int(count)))
