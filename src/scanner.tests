@@ -197,6 +197,12 @@ test "reading an iterator changes it" {
   expect changes(["it = {made}", "it = list(it)", "list(it)"]) == ""
 }
 
+test "a name that's set on one path is no iterator there, but may still be one afterwards" {
+  expect changes(["f = open(p)", "for f in files: load(f)"]) == "f"
+  expect changes(["f = open(p)", "if c: f = []", "list(f)"]) == "f"
+  expect changes(["t = [a]", "for t in tables: t[0].sort()"]) == "t tables"
+}
+
 test "reading what only looks like an iterator changes nothing" {
   made: Text = each("a = s.map(f)", "a, b = zip(*rows)", "a = list(zip(b))", "a = g()")
   expect changes(["def g():\n  def h(): yield\n  return list(h())", made, "list(a)"]) == ""

@@ -106,9 +106,6 @@ class CellWalker(ast.NodeVisitor):
         if self.is_local(name):
             return
         self.forget(name)
-        if not self.is_conditional:
-            self.page.iterators.discard(name)
-            self.page.collections.discard(name)
         self.holders.set(name, functions, may_keep_old=self.is_conditional or is_update)
         if not is_update or name not in self.reads or is_builtin(name):
             self.defines.add(name)
@@ -205,15 +202,15 @@ class CellWalker(ast.NodeVisitor):
 
     def branches(self, *paths):
         """Follows paths of which exactly one runs. Each is a list of nodes."""
-        before, outcomes, aliases_after = self.surely_set, [], []
+        before, outcomes, pages_after = self.surely_set, [], []
         with self.setting("is_conditional", True):
             for path in paths:
                 self.surely_set = set(before)
-                with self.page.aliases.trying_path(aliases_after):
+                with self.page.trying_path(pages_after):
                     self.visit_all(path)
                 outcomes.append(self.surely_set)
         self.surely_set = set.intersection(*outcomes)
-        self.page.aliases.merge(aliases_after)
+        self.page.merge(pages_after)
 
     # Names and assignments
 

@@ -62,6 +62,8 @@ class Page:
         self.imports.pop(name, None)
         self.aliases.join(self.holding(name))  # They still share the value.
         self.aliases.forget(name)
+        self.iterators.discard(name)
+        self.collections.discard(name)
 
     @contextmanager
     def assigning(self, values, is_conditional):
@@ -77,3 +79,18 @@ class Page:
         self.iterators.update(name for name in values if values[name].is_iterator)
         if not is_conditional:
             self.literals.update(name for name in values if not values[name].sources)
+
+    @contextmanager
+    def trying_path(self, outcomes):
+        """Undoes what one path through a cell does, and adds that to `outcomes` for `merge`."""
+        before, aliases = (set(self.iterators), set(self.collections)), []
+        with self.aliases.trying_path(aliases):
+            yield
+        outcomes.append((*aliases, self.iterators, self.collections))
+        self.iterators, self.collections = before
+
+    def merge(self, outcomes):
+        """Keeps whatever holds after any of the paths."""
+        aliases, iterators, collections = zip(*outcomes)
+        self.aliases.merge(aliases)
+        self.iterators, self.collections = set().union(*iterators), set().union(*collections)
