@@ -260,6 +260,11 @@ test "a collection changes with its named items, and they only change through it
   expect changes(["n = 1\nrow = [n]", "n += 1"]) == "n"
 }
 
+test "collections aren't linked by the variable of a loop over each" {
+  loops: Text = "c = [a]; d = [b]\nfor t in c: pass\nfor t in d: pass\nfor t in c: pass"
+  expect changes([loops, "for u in c: u.sort()"]) == "a c t u"
+}
+
 test "a function's changes to a global belong to its caller" {
   expect changes(["def log(x): rows.append(x)"]) == "log"
   expect changes(["def log(x): rows.append(x)", "def f(): log(1)", "f()"]) == "rows"

@@ -51,3 +51,15 @@ for at in range(COUNT // 4):
     ]
 count = len(sources)
 assert rerun_list(sources, [count + 1, *range(2, count + 1)]) == list(range(2, count + 1))
+
+# Every group of cells has a collection and an iterator, and one variable loops over all of those.
+sources = ["import numpy as np"]
+for at in range(COUNT // 4):
+    sources += [
+        f"kg{at} = np.load()",
+        f"tables{at} = [kg{at}]",
+        f"for table in tables{at}: table.sort()",
+        f"rows{at} = zip(kg{at})",
+    ]
+count = len(sources)
+assert rerun_list(sources, [count + 1, *range(2, count + 1)]) == list(range(2, count + 1))

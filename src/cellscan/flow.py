@@ -126,19 +126,17 @@ class CellWalker(ast.NodeVisitor):
 
     def change_in_place(self, place):
         if self.is_global_name(place):
-            self.change_global(place.id)
+            self.change_globals(self.page.aliases.of(place.id))
         else:
             self.change_part(place)
 
     def change_part(self, place):
-        roots = {root_name(part) for part in stored_parts(place)}
-        for name in sorted(self.globals_around(roots)):
-            self.change_global(name)
+        self.change_globals(self.globals_around(set(map(root_name, stored_parts(place)))))
 
-    def change_global(self, name, is_needed=True):
-        for alias in sorted(self.page.aliases.of(name)):
-            self.read(alias, is_needed)
-            self.change(alias)
+    def change_globals(self, names, is_needed=True):
+        for name in sorted(names):
+            self.read(name, is_needed)
+            self.change(name)
 
     def call(self, functions, method=None):
         """Counts what these functions use. Naming one is taken as calling it, as `map(f, xs)` does.
@@ -160,8 +158,7 @@ class CellWalker(ast.NodeVisitor):
                     is_needed = is_called and name in function.needs
                     self.read(name, is_needed)
                     if name in self.follow(function).changed or name in self.page.iterators:
-                        for changed in sorted(self.page.with_items(name)):
-                            self.change_global(changed, is_needed)
+                        self.change_globals(self.page.with_items(name), is_needed)
 
     def follow(self, function, arguments=()):
         """What a function does with these arguments, each of which is paired with its parameter."""
@@ -223,7 +220,7 @@ class CellWalker(ast.NodeVisitor):
             self.mentions.add(node.id)
             self.read(node.id)
             if node.id in self.page.iterators:
-                self.change_global(node.id)
+                self.change_in_place(node)
             if node not in self.stored:
                 self.call(self.holders.get(node.id))
         else:
@@ -427,7 +424,7 @@ class CellWalker(ast.NodeVisitor):
         sources = self.globals_around(containers(node.iter) - variables) - variables
         for name in variables:
             if not self.is_local(name):
-                self.page.aliases.add_part(name, sources)
+                self.page.aliases.put(name, sources)
                 self.holders.set(name, functions, may_keep_old=True)
 
     def visit_While(self, node):
@@ -539,9 +536,9 @@ class BodyWalker(CellWalker):
         self.outcome = Outcome(set(), [])
         self.visit_all(body_of(function.node))
 
-    def change_global(self, name, is_needed=True):
+    def change_globals(self, names, is_needed=True):
         # After `df = df.copy()`, df is no longer the caller's value.
-        self.outcome.changed.update(self.page.aliases.of(name) - self.surely_set)
+        self.outcome.changed.update(names - self.surely_set)
 
     def call(self, functions, method=None):
         pass  # The cell's own walker follows these.

@@ -147,11 +147,6 @@ class Aliases:
         for name in names:
             self.put(name, self.of(name) | names)
 
-    def add_part(self, name, sources):
-        """Notes `for name in sources`."""
-        if sources:
-            self.put(name, set().union(*map(self.of, sources)))
-
     def add_heir(self, name, parent):
         """Notes `name = parent()` or `class name(parent)`. A change to a class shows in both."""
         for ancestor in self.reaching(parent):

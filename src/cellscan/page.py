@@ -37,10 +37,9 @@ class Page:
         self.has_lazy_annotations = False
 
     def with_items(self, name):
-        """The name, and those of the items that it's known to hold."""
-        if name not in self.collections:
-            return {name}
-        return {name} | (self.aliases.reaching(name) - self.classes)
+        """The names whose values may change with a part of this one's, such as its named items."""
+        items = self.aliases.reaching(name) - self.classes if name in self.collections else set()
+        return self.aliases.of(name) | items
 
     def changed_by_operator(self, name):
         """The other names that `name *= 0.9` changes, as it does with a list, an array or a table.
@@ -60,7 +59,6 @@ class Page:
 
     def forget(self, name):
         self.imports.pop(name, None)
-        self.aliases.join(self.holding(name))  # They still share the value.
         self.aliases.forget(name)
         self.iterators.discard(name)
         self.collections.discard(name)
@@ -76,6 +74,8 @@ class Page:
         with self.aliases.assigning(values):
             yield
         self.collections |= collections
+        for item in {item for value in values.values() for item in value.items}:
+            self.aliases.join(self.holding(item))  # They share it, even once its name is gone.
         self.iterators.update(name for name in values if values[name].is_iterator)
         if not is_conditional:
             self.literals.update(name for name in values if not values[name].sources)
