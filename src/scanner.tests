@@ -85,6 +85,11 @@ test "a cell that can't be parsed says why" {
   expect last_usage([source]).syntax_error is not none
 }
 
+test "nested calls of a method that has several versions don't take exponential time" {
+  classes: Text = "class A:\n  def m(self, x): pass\nclass B(A):\n  def m(self, x): pass\nb = B()"
+  expect reads([classes, "b.m(".repeat(40) + "x" + ")".repeat(40)]) == "b x"
+}
+
 test "a long formula is followed to its end" {
   expect reads(["first" + " + 1".repeat(2000)]) == "first"
 }

@@ -73,7 +73,7 @@ class CellWalker(ast.NodeVisitor):
         self.stored = {}  # the functions of each lambda or name that's assigned, and not called
         self.item_sources = {}  # the names that each comprehension's variable ranges over
         self.followed = {}  # the answers of `follow`
-        self.collected = {}  # the functions that each comprehension's results hold
+        self.in_result = {}  # the functions that the result of each call or comprehension holds
         self.is_conditional = False
         self.expects_name_error = False
 
@@ -280,11 +280,17 @@ class CellWalker(ast.NodeVisitor):
         """The functions that a value keeps for later, once it has been visited."""
         found = []
         for part in (part for each in alternatives(value) for part in stored_parts(each)):
-            found += self.stored.get(part) or self.collected.get(part) or self.holders.in_value(part)
-            if isinstance(part, ast.Call):
-                found += [each for _, outcome in self.follow_call(part) for each in outcome.returned]
-                found += [each for passed in passed_through(part) for each in self.functions_in(passed)]
+            if isinstance(part, ast.Call) and part not in self.in_result:
+                self.in_result[part] = self.functions_returned(part)
+            found += self.stored.get(part) or self.in_result.get(part) or self.holders.in_value(part)
         return list(dict.fromkeys(found))
+
+    def functions_returned(self, call):
+        return [
+            *self.holders.in_value(call),
+            *(each for _, outcome in self.follow_call(call) for each in outcome.returned),
+            *(each for passed in passed_through(call) for each in self.functions_in(passed)),
+        ]
 
     def keep_in(self, place, functions):
         """Notes that these functions have been put somewhere inside a name's value."""
@@ -479,12 +485,12 @@ class CellWalker(ast.NodeVisitor):
             return self.functions_in(results[-1])
 
     def visit_ListComp(self, node):
-        self.collected[node] = self.comprehension(node.generators, [node.elt])
+        self.in_result[node] = self.comprehension(node.generators, [node.elt])
 
     visit_SetComp = visit_GeneratorExp = visit_ListComp
 
     def visit_DictComp(self, node):
-        self.collected[node] = self.comprehension(node.generators, [node.key, node.value])
+        self.in_result[node] = self.comprehension(node.generators, [node.key, node.value])
 
     def visit_Lambda(self, node):
         self.visit(node.args)
