@@ -13,6 +13,14 @@
 - What of a cell that can do without a name, such as `try: cache` with `except NameError`, if no
   cell above sets the name? If it ran after a definition further down, its result may not be a clean
   run's. We don't flag it, since no rerun can take the name away. Only a restart can.
+- Should it warn of a restart? If the top cells have run since as 1, 2 and 3, an old [14] below them
+  looks up to date. Repeated run numbers sometimes show a restart, but we only compare a cell's with
+  its suppliers'. Nor do we warn if a notebook has outputs but no run numbers.
+- Should a part, as in `rows = tables["a"]`, or `*=` on a parameter, count as sharing a value? We say
+  no, and so miss some stale results. Yes would flag many sound ones, since `plots[plots.kg > 0]` is
+  a copy and `n += 1` leaves a caller's number alone.
+- Should a name that's defined nowhere be reported in a shell line or `%%timeit`? We don't, since
+  `$HOME` looks the same and we don't parse what's timed. That's an exception to rule 6.
 - SPEC.md doesn't say which cell is the supplier when several set a name. We take the page as what
   the analyst means: the nearest cell above that sets the name or changes its value.
 - Is the analyst's kernel still running? We assume so, and list only what has to run again in it.

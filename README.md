@@ -53,7 +53,9 @@ If no other reason applies, it gets this one, with the first such name that it u
 What depends on it is stale too, and the list has the cells that put its value back.
 
 ## What it can't see
-- A cell that was edited and not run again.
+- A cell that was edited and not run again, or that ran and was then deleted.
+- A restart. If you restart and run only the top cells, those below keep their higher numbers and
+  look up to date. A notebook that was saved without run numbers has nothing stale either.
 - A second run of an updating cell, when no cell that it supplies has a lower run number. So if you
   run `kg *= 1 - moisture` twice and then `print(kg)`, the result is wrong and nothing is reported.
 - Whether a call really uses each global that its function names. If one is only defined further
@@ -61,12 +63,19 @@ What depends on it is stale too, and the list has the cells that put its value b
   "Missing definitions" too. Move the definition up, and run every cell.
 - That a cell which can do without a name, such as `try: cache` with `except NameError`, found one
   that's only defined further down. Only a restart mends that.
-- Values that pass through files, databases, `exec`, `globals()` or a random generator's state.
+- Values that pass through files, databases, `exec`, `globals()`, `Out[3]`, `_` or a random
+  generator's state.
+- A missing name that's only used in a shell line, in a magic such as `%%timeit`, or in a query
+  whose text is put together.
+- One of the notebook's functions or objects that a library hands back, as `max(plots)` does, or
+  keeps for later, as a `Pipeline` does. What an iterator uses counts where it's made.
 - Some changes in place. It knows assignments to items and attributes, `inplace=True`, `out=`, the
-  usual methods such as `append` and `fit`, and the notebook's own functions. It follows a change
-  through `b = a`, from a loop's variable to what the loop is over, and from a class to its objects.
-  It follows one through `tables = [a, b]` too, but not a part that's taken out or put in later, as
-  in `rows = tables["a"]` or `tables.append(a)`, or `*=` on a parameter or most loops' variables.
+  usual methods such as `append` and `fit`, reading an iterator, and the notebook's own functions.
+  It follows a change through `b = a` and `tables = [a, b]`, from a loop's variable to what the loop
+  is over, and from a class to its objects. It doesn't follow:
+  - a part that's taken out or put in later, as in `rows = tables["a"]` or `tables.append(a)`;
+  - a value that a call hands back, as in `b = clean(a)` where clean returns a itself;
+  - `*=` on a parameter, or on a loop's variable unless the loop is over such a `tables`.
 
 ## What's proved
 The claims are on `Audit.of` in src/audit.stet. They start from whatever Python says that each cell
@@ -100,8 +109,8 @@ The rerun list:
   If it updates a name and any cell depends on it, the list has both it and that name's supplier.
 - Following the list leaves nothing stale (src/after_rerun.stet). This supposes that the order stays
   the same, that Python says the same of each cell afterwards, and that it finds no new change made
-  out of turn by a cell that wasn't listed. That's only tested, and is where the exception for a
-  function's global lies.
+  out of turn by a cell that wasn't listed. That can fail, and the first two open questions in
+  NOTES.md say when.
 
 Missing names:
 - A name that no cell defines is found for each cell that uses it, and no other name is said to be
@@ -109,16 +118,20 @@ Missing names:
 
 ## What's only tested
 - Reading the notebook, all that Python finds, printing the report, and the exit code.
-- The order of a clean run when a cell waits for a definition below.
+- The order of a clean run when a cell waits for a definition below. The proofs allow any order
+  then, and so don't say that each cell gets the right supplier.
 - Which reason and name are given when several apply, and names that are defined too late or
   deleted.
 - That following the list gives a clean run's results, in the two cases that NOTES.md promises.
   That's tried on generated notebooks, against a model of the kernel and against real Python
   (test/real_kernel.py and test/themes.py). They have names defined further down, aliases, `del`,
-  classes and functions that change globals, and leave out the other things that it can't see.
+  collections, iterators, queries, classes, and functions that change globals or are passed around.
+  They leave out the other things that it can't see.
 - That in those notebooks, a call whose function names a global from further down is the only
-  exception to that and to leaving nothing stale (test/exception.py).
-- That a misspelled name is reported, wherever in Python's syntax it's used (test/undefined.py).
+  exception to that and to leaving nothing stale (test/exception.py). Far longer searches also find
+  a needless second list, about once in 36,000 shuffled sessions.
+- That a misspelled name is reported, wherever in Python's syntax it's used (test/undefined.py), and
+  that a name which a loop sets in an earlier round isn't (test/defined.py).
 - That a notebook's code isn't run. Apart from that, package.stet lets the program write no file,
   and Python runs in a sandbox.
-- Size: 5,000 cells with 50 MB of pictures take one to three seconds (test/large.py).
+- Size: 5,000 cells with 50 MB of pictures take one to six seconds (test/large.py).
