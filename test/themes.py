@@ -151,7 +151,7 @@ WAITING_ALIASES = Theme(
         "del {v}",
         "zs.append({k})",
         "both[0].append({k})",
-        "both[1].append({k})",
+        "both[-1].append({k})",
     ],
     results=["zs", "both"],
 )
