@@ -1,6 +1,7 @@
 """Questions about a piece of syntax that need nothing else from the notebook."""
 import ast
 from collections import Counter
+from functools import cache
 
 # These keep a function for later, and don't call it.
 WRAPPERS = set("partial vectorize frompyfunc cache lru_cache jit njit".split())
@@ -40,6 +41,7 @@ def body_of(function):
     return [function.body] if isinstance(function, ast.Lambda) else function.body
 
 
+@cache
 def is_generator(function):
     waiting = list(body_of(function))
     while waiting:
