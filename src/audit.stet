@@ -41,6 +41,19 @@ spec fn is_left_alone(audit: Audit) -> Bool {
   audit.rerun.is_empty() and every reason in audit.stale { reason is none }
 }
 
+// Whether each output has a run number, and no two cells have the same one.
+spec fn has_own_run_numbers(cells: [Scanned]) -> Bool {
+  every scanned in cells {
+    if scanned.cell.run is none {
+      not scanned.cell.has_output
+    } else {
+      every other in cells {
+        other.cell.number == scanned.cell.number or other.cell.run != scanned.cell.run
+      }
+    }
+  }
+}
+
 pub fn Audit.of(page: [Scanned]) -> Audit {
   // Every cell is checked, once.
   claim is_permutation(result.cells, page)
@@ -94,6 +107,9 @@ pub fn Audit.of(page: [Scanned]) -> Audit {
     missing.has_undefined(result.cells, result.cells[at], result.missing[at])
       and missing.has_only_undefined(result.cells, result.cells[at], result.missing[at])
   }
+
+  // There's no all-clear if a run number is repeated, or an output has none.
+  claim if result.is_clean() { has_own_run_numbers(result.cells) }
 
   linked = Linked.new(order.clean_run(page))
   reasons = stale.find(linked)

@@ -5,6 +5,7 @@ pub data Cell {
   number: Int,  // The cell's place on the page, from 1. Text cells are counted too.
   source: Text,
   run: Int?,  // The N of `In [N]`, or none if the cell hasn't run.
+  has_output: Bool = false,
 }
 
 pub type Unsupported = format(Int) | language(Text)
@@ -18,6 +19,10 @@ fn read_source(node: json.Node) -> Text {
 fn read_language(metadata: json.Node) -> Text? {
   declared = metadata.at("kernelspec").at("language").opt_text()
   declared else metadata.at("language_info").at("name").opt_text()
+}
+
+fn has_output(cell: json.Node) -> Bool {
+  cell.at("outputs").as_list() is some(outputs) and outputs.count() > 0
 }
 
 pub fn read_cells(saved: [u8]) -> List<Cell> {
@@ -34,7 +39,8 @@ pub fn read_cells(saved: [u8]) -> List<Cell> {
     number += 1
     if node.at("cell_type").text() != "code" { continue }
     source = read_source(node.at("source"))
-    cells.push(Cell { number, source, run: node.at("execution_count").opt_int(min: 0) })
+    run = node.at("execution_count").opt_int(min: 0)
+    cells.push(Cell { number, source, run, has_output: has_output(node) })
   }
 
   cells

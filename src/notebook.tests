@@ -39,7 +39,14 @@ test "other formats and languages are refused" {
 
 test "an output may hold numbers that JSON doesn't allow" {
   cell = `{"cell_type": "code", "source": "NaN // 2", "outputs": [NaN, -Infinity]}`
-  expect read_cells(with_cells(cell)) == [Cell { number: 1, source: "NaN // 2", run: none }]
+  expect read_cells(with_cells(cell))
+    == [Cell { number: 1, source: "NaN // 2", run: none, has_output: true }]
+}
+
+test "only a list that isn't empty is output" {
+  outputs: Str = each("[]", "null", "7", `"text"`, `{"text": "100"}`)
+  cell = `{"cell_type": "code", "source": "", "outputs": ` + outputs + "}"
+  expect read_cells(with_cells(cell)) == [Cell { number: 1, source: "", run: none }]
 }
 
 fn with_runs(runs: [Int?]) -> List<Cell> { runs.map(run => Cell { number: 1, source: "", run }) }
