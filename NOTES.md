@@ -13,9 +13,6 @@
 - What of a cell that can do without a name, such as `try: cache` with `except NameError`, if no
   cell above sets the name? If it ran after a definition further down, its result may not be a clean
   run's. We don't flag it, since no rerun can take the name away. Only a restart can.
-- Should it warn of a restart? If the top cells have run since as 1, 2 and 3, an old [14] below them
-  looks up to date. Repeated run numbers sometimes show a restart, but we only compare a cell's with
-  its suppliers'. Nor do we warn if a notebook has outputs but no run numbers.
 - Should a part, as in `rows = tables["a"]`, or `*=` on a parameter, count as sharing a value? We say
   no, and so miss some stale results. Yes would flag many sound ones, since `plots[plots.kg > 0]` is
   a copy and `n += 1` leaves a caller's number alone.
@@ -46,6 +43,7 @@
    alone. So is one whose cells last ran in the order of a clean run, whatever gaps its run numbers
    have.
 8. Checking a notebook never runs its code or changes a file.
+9. A notebook with a repeated run number, or with output but no run number, never gets an all-clear.
 
 ## Other rules
 - A clean run goes down the page, except that a cell waits for a name that's only defined further
@@ -61,7 +59,8 @@
 - Where a reason could give one of several names, the globals of a function that the cell calls come
   in alphabetical order, and a name that it only sets under a condition comes after those it reads.
 - A cell that hasn't run is only listed if a listed cell needs it or supplies it.
-- A cell whose run ended in an error counts as having run. Outputs aren't looked at.
+- A cell whose run ended in an error counts as having run. What's in its output isn't looked at.
+- A cell has output if its `outputs` is a list that isn't empty.
 - A function's globals count for the cell that calls it or passes it on, and not for the one that
   defines it. A name that's defined nowhere is reported even in a function that's never called.
 - A function or an object is followed into a collection and out again, through the notebook's own

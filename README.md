@@ -31,11 +31,25 @@ Keep the whole of out/ together, since Python ships in it.
 isn't stale, but it has to load `plots` again, or cell 5 would take the moisture off twice.
 
 `out/stale-cells --list examples/wheat.ipynb` prints only the numbers of the cells to rerun, one on
-each line. Missing definitions and cells that can't be parsed then go to standard error.
+each line. Missing definitions, cells that can't be parsed and run numbers that can't be trusted
+then go to standard error.
 
 It exits with 0 if it found nothing, 1 if it found something, and 2 if it couldn't check the
 notebook. The list is for the kernel that the notebook was saved from. If that has been restarted,
 run every cell. NOTES.md has the exact rules.
+
+## Run numbers that can't be trusted
+A code cell is reported if it has output but no run number, or if a cell above has its run number,
+as can happen after a restart. The topmost cell with that number is named:
+
+    Run numbers can't be trusted, so restart and run every cell:
+      cell 3 [2]  acres = 8
+        has the same run number as cell 2 [2]
+      cell 5 [ ]  print(kg)
+        has output, but no run number
+
+The exit code is then 1, and "Nothing to rerun." is left out. What's stale and the list stay as they
+are.
 
 ## A change that may have been made twice
 A cell *updates* a name if it both needs that name from a supplier and changes it, as
@@ -54,8 +68,8 @@ What depends on it is stale too, and the list has the cells that put its value b
 
 ## What it can't see
 - A cell that was edited and not run again, or that ran and was then deleted.
-- A restart. If you restart and run only the top cells, those below keep their higher numbers and
-  look up to date. A notebook that was saved without run numbers has nothing stale either.
+- A restart that repeats no run number. If you restart and run only the top cells, those below may
+  keep higher numbers and look up to date. It doesn't guess at a restart from gaps.
 - A second run of an updating cell, when no cell that it supplies has a lower run number. So if you
   run `kg *= 1 - moisture` twice and then `print(kg)`, the result is wrong and nothing is reported.
 - Whether a call really uses each global that its function names. If one is only defined further
@@ -115,6 +129,11 @@ The rerun list:
 Missing names:
 - A name that no cell defines is found for each cell that uses it, and no other name is said to be
   defined nowhere.
+
+Run numbers:
+- A cell is found just when a cell above has its run number, or it has output but no run number. The
+  cell that's named is the topmost with that number.
+- A notebook that has such a cell is never taken to be clean.
 
 ## What's only tested
 - Reading the notebook, all that Python finds, printing the report, and the exit code.

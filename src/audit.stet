@@ -4,6 +4,7 @@ part after_rerun
 import ./missing { Missing }
 import ./order
 import ./rerun
+import ./run_numbers { Doubt }
 import ./stale { Reason }
 import ./supplies { Linked, Scanned, Supply, depends_on, is_supplier }
 
@@ -12,6 +13,7 @@ pub data Audit {
   cells: List<Scanned>,
   stale: List<Reason?>,
   missing: List<List<Missing>>,
+  doubts: List<Doubt?>,
   rerun: List<Size>,
 }
 
@@ -108,8 +110,15 @@ pub fn Audit.of(page: [Scanned]) -> Audit {
       and missing.has_only_undefined(result.cells, result.cells[at], result.missing[at])
   }
 
+  // Just those cells are reported that repeat the run number of one above, or have output but none.
+  claim result.doubts.size == page.size
+  claim every at in 0..page.size {
+    run_numbers.is_judged_rightly(result.cells, at, result.doubts[at])
+  }
+
   // There's no all-clear if a run number is repeated, or an output has none.
   claim if result.is_clean() { has_own_run_numbers(result.cells) }
+  claim result.trusts_run_numbers() == has_own_run_numbers(result.cells)
 
   linked = Linked.new(order.clean_run(page))
   reasons = stale.find(linked)
@@ -120,12 +129,21 @@ pub fn Audit.of(page: [Scanned]) -> Audit {
     second_run_is_redone(linked.cells, reasons, plan, again)
   }
 
-  Audit { cells: linked.cells, stale: reasons, missing: missing.find(linked), rerun: plan }
+  Audit {
+    cells: linked.cells,
+    stale: reasons,
+    missing: missing.find(linked),
+    doubts: run_numbers.find(linked.cells),
+    rerun: plan,
+  }
 }
+
+pub fn Audit.trusts_run_numbers(self) -> Bool { @doubts.all(doubt => doubt is none) }
 
 pub fn Audit.is_clean(self) -> Bool {
   @rerun.is_empty()
     and @missing.all(names => names.is_empty())
+    and @trusts_run_numbers()
     and @cells.all(scanned => scanned.usage.syntax_error is none)
 }
 

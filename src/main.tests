@@ -71,6 +71,10 @@ test "each other cause of staleness is explained" with scenarios {
         cell 6 [5]  c
           needs c from cell 5 [3], but cell 7 [4] changed it in between
 
+      Run numbers can't be trusted, so restart and run every cell:
+        cell 4 [2]  b
+          has the same run number as cell 3 [2]
+
       Rerun in this order:
         cell 1 [ ]  a = 1
         cell 2 [1]  a

@@ -84,8 +84,21 @@ fn syntax_section(audit: Audit) -> List<Text> {
   })
 }
 
+fn run_numbers_section(audit: Audit) -> List<Text> {
+  section("Run numbers can't be trusted, so restart and run every cell:", audit, at => {
+    match audit.doubts[at] {
+      none => []
+      some(:no_number) => ["has output, but no run number"]
+      some(:same_as(top)) => ["has the same run number as {label(audit.cells[top].cell)}"]
+    }
+  })
+}
+
 fn rerun_section(audit: Audit) -> List<Text> {
-  if audit.rerun.is_empty() { return ["Nothing to rerun."] }
+  if audit.rerun.is_empty() {
+    return if audit.trusts_run_numbers() { ["Nothing to rerun."] } else { [] }
+  }
+
   var lines: List<Text> = ["Rerun in this order:"]
   for at in audit.rerun { lines.push("  {heading(audit.cells[at].cell)}") }
   lines
@@ -104,6 +117,7 @@ pub fn full(audit: Audit) -> Text {
     stale_section(audit),
     missing_section(audit),
     syntax_section(audit),
+    run_numbers_section(audit),
     rerun_section(audit),
   ])
 }
@@ -114,4 +128,6 @@ pub fn rerun_list(audit: Audit) -> Text {
 }
 
 // The findings that a rerun can't mend.
-pub fn warnings(audit: Audit) -> Text { joined([missing_section(audit), syntax_section(audit)]) }
+pub fn warnings(audit: Audit) -> Text {
+  joined([missing_section(audit), syntax_section(audit), run_numbers_section(audit)])
+}
