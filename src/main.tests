@@ -423,6 +423,33 @@ test "missing definitions are reported though nothing is stale" with scenarios {
   )
 }
 
+test "the code that's timed or profiled is checked for missing names" with scenarios {
+  rows: List<(Int?, Str)> = [
+    (1, "kg = [1, 2]"),
+    (2, "%timeit -n 10 sum(kgs)"),
+    (3, "%%timeit\nt = sum(kg)\nt * acres"),
+    (4, "%prun -l 5 total = sum(kg)"),
+    (5, "print(total, t)"),
+    (6, "!ls $HOME"),
+  ]
+
+  expect_run(
+    "n.ipynb",
+    saved(rows),
+    findings("""
+      Missing definitions:
+        cell 2 [2]  %timeit -n 10 sum(kgs)
+          kgs is defined nowhere
+        cell 3 [3]  %%timeit
+          acres is defined nowhere
+        cell 5 [5]  print(total, t)
+          t is defined nowhere
+
+      Nothing to rerun.
+      """),
+  )
+}
+
 test "a supplier further down is rerun first" with scenarios {
   rows: List<(Int?, Str)> = [(3, "print(total)"), (4, "area = 6"), (2, "total = area * 3")]
   expect_run(
