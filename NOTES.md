@@ -16,8 +16,6 @@
 - Should a part, as in `rows = tables["a"]`, or `*=` on a parameter, count as sharing a value? We say
   no, and so miss some stale results. Yes would flag many sound ones, since `plots[plots.kg > 0]` is
   a copy and `n += 1` leaves a caller's number alone.
-- Should a name that's defined nowhere be reported in a shell line or `%%timeit`? We don't, since
-  `$HOME` looks the same and we don't parse what's timed. That's an exception to rule 6.
 - SPEC.md doesn't say which cell is the supplier when several set a name. We take the page as what
   the analyst means: the nearest cell above that sets the name or changes its value.
 - Is the analyst's kernel still running? We assume so, and list only what has to run again in it.
@@ -38,7 +36,8 @@
    - for every other cell, after a run from the top and then any one cell again.
 
    After other repeats it may not, since a second run can go unseen (README.md).
-6. A name that is defined nowhere is always reported.
+6. A name that is defined nowhere is always reported, except in a shell line or in a magic whose code
+   isn't read as Python (below). There `$HOME` looks just like a name.
 7. A notebook that was run once from top to bottom, with each name defined before its use, is left
    alone. So is one whose cells last ran in the order of a clean run, whatever gaps its run numbers
    have.
@@ -86,9 +85,12 @@
   nowhere else are still reported, with a hint. Any of these wildcards above the reader may be the
   source, so each depends on the one before it.
 - Python's and IPython's builtins are never missing. Calling a module's function doesn't change it.
-- The code in `%time`, `%%time`, `%%prun` and `%%capture` counts as Python. Shell lines and other
-  magics only read the names that they use, if a cell above defines them. `cd`, `ls`, `pwd` and a
-  few others count as magics without their `%`.
+- The code in `%time`, `%prun`, their `%%` forms and `%%capture` counts as Python, after any
+  options. The code in `%timeit` and `%%timeit` needs the names that it uses, but what it sets counts
+  only inside it.
+- Shell lines, other magics and timed code that Python can't parse only read the names that they
+  use, if a cell above defines them. `cd`, `ls`, `pwd` and a few others count as magics without
+  their `%`.
 - `df.query("kg > @limit")` needs limit, and so does `df.eval`. If the text is put together, looks
   like SQL or is given its own names, it only reads those that a cell above defines.
 - A cell that Python can't parse is reported, and is taken to read and define nothing.

@@ -79,8 +79,9 @@ What depends on it is stale too, and the list has the cells that put its value b
   that's only defined further down. Only a restart mends that.
 - Values that pass through files, databases, `exec`, `globals()`, `Out[3]`, `_` or a random
   generator's state.
-- A missing name that's only used in a shell line, in a magic such as `%%timeit`, or in a query
+- A missing name that's only used in a shell line, in a magic such as `%%bash`, or in a query
   whose text is put together.
+- What the code in `%timeit` changes in place, as `%timeit kg.sort()` does.
 - One of the notebook's functions or objects that a library hands back, as `max(plots)` does, or
   keeps for later, as a `Pipeline` does. What an iterator uses counts where it's made.
 - Some changes in place. It knows assignments to items and attributes, `inplace=True`, `out=`, the
@@ -150,7 +151,8 @@ Run numbers:
   exception to that and to leaving nothing stale (test/exception.py). Far longer searches also find
   a needless second list, about once in 36,000 shuffled sessions.
 - That a misspelled name is reported, wherever in Python's syntax it's used (test/undefined.py), and
-  that a name which a loop sets in an earlier round isn't (test/defined.py).
+  that a name which a loop sets in an earlier round isn't (test/defined.py). test/timed.py tries the
+  magics that run Python, against Python itself and not IPython.
 - That a notebook's code isn't run. Apart from that, package.stet lets the program write no file,
   and Python runs in a sandbox.
 - Size: 5,000 cells with 50 MB of pictures take one to six seconds (test/large.py).

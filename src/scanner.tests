@@ -340,7 +340,7 @@ test "IPython's own lines are understood" {
     "df.head?",
     "??df",
     "if True:\n  !ls",
-    "%timeit -n 5 y = f(1)",
+    "%timeit -n 5 y = len('a')",
   )
 
   expect last_usage(["{line}\nx = rate"])
@@ -360,6 +360,17 @@ test "magics can read and define names" {
   expect reads(["a = b = c = 1", "files = !ls $a \{b} c"]) == "a b"
   expect defines(["files = !ls\n%store -r a b"]) == "a b files"
   expect last_usage(["%run helpers.py"]).has_wildcard
+}
+
+test "timed code needs the names that it uses, and sets none" {
+  expect last_usage(["%timeit -n 5 y = f(x)"]) == Usage { reads: ["f", "x"] }
+  expect reads(["n = kg = y = 1", "%%timeit -n 5 y = df.kg\ny * rate"]) == "df rate"
+  expect reads(["x = 1", `%timeit df.query("kg > @limit"); os.system(f"ls {x}")`])
+    == "df limit os x"
+}
+
+test "timed code that Python can't parse only reads names from above" {
+  expect last_usage(["x = 1", "%timeit f(x"]) == Usage { reads: ["x"] }
 }
 
 test "a cell magic's body may or may not be Python" {

@@ -14,8 +14,8 @@ from .in_place import (
     passed_through,
     root_name,
 )
-from .magics import MAY_READ, names_in_strings
 from .page import Origin, Page, Value
+from .quoted import MAY_READ, names_in_strings
 from .syntax import (
     alternatives,
     as_direct_call,

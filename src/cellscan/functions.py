@@ -4,7 +4,7 @@ import copy
 import symtable
 from contextlib import contextmanager
 
-from .magics import names_in_strings
+from .quoted import names_in_strings
 from .syntax import names_in, only_updated
 
 

@@ -3,23 +3,23 @@ import ast
 import re
 import textwrap
 
-# A call of this stands for code that isn't Python. Its arguments are the names that it may read.
-MAY_READ = "__may_read__"
+from .flow import CellWalker
+from .page import Page
+from .quoted import MAY_READ, NAME
 
-NAME = r"[^\W\d]\w*"
 MAGIC_LINE = re.compile(r"(?P<indent>\s*)(?P<targets>[\w\s,.()\[\]'\"]+=\s*)?(?P<magic>[%!].*)")
 OPTIONAL_PERCENT = re.compile(r"\s*(pip|conda|cd|ls|mkdir|cat) +[^= ]")
 LOOKS_LIKE_PYTHON = re.compile(r"(cd|ls|pwd|whos?)( +[-/~][^\s=][^=\n]*)?")  # as a whole cell
 HELP_LINE = re.compile(r"(?P<indent>\s*)(\?.*|\S+\?\s*)")
 
-# Quoted text and column names in a query, and the arguments that give it other names than ours.
-QUOTED = re.compile(r"""(['"`])(\\.|[^\\])*?\1""")
-QUERY_SCOPES = ("local_dict", "global_dict", "resolvers")
-SQL = re.compile(r"\b(select|insert|update|delete|merge|declare|set|call|exec)\s+[\w*@(`]", re.I)
+# What getopt takes for the options of these magics. The letters in the second class have a value.
+OPTION_VALUE = r"""\s*("[^"]*"|'[^']*'|\S)+"""
+TIMEIT_OPTIONS = re.compile(rf"(-[tcqo]*([nrpv]{OPTION_VALUE}|[tcqo])(\s+|$))*(--(\s+|$))?")
+PRUN_OPTIONS = re.compile(rf"(-[rq]*([DlsT]{OPTION_VALUE}|[rq])(\s+|$))*(--(\s+|$))?")
 
 
-def may_read(names):
-    return f"{MAY_READ}({', '.join(map(repr, names))})"
+def may_read(names, needed=()):
+    return f"{MAY_READ}({', '.join([*needed, *map(repr, names)])})"
 
 
 def expanded_names(text):
@@ -32,12 +32,29 @@ def split_magic(text):
     return name, "".join(rest)
 
 
+def after_options(options, text):
+    return text[options.match(text).end() :]
+
+
+def python_for_timed(*pieces):
+    """IPython puts timed code in a function, so all that counts outside it is what it reads."""
+    walker = CellWalker(Page())
+    try:
+        walker.visit_all(parse_cell(piece)[1] for piece in pieces)
+    except SyntaxError:
+        return may_read(re.findall(NAME, " ".join(pieces)))
+    needed = [name for name, is_needed in walker.reads.items() if is_needed]
+    return may_read(walker.reads, needed + sorted(walker.mentions - walker.defines))
+
+
 def python_for_magic(magic):
     name, rest = split_magic(magic)
     if name == "%time":
         return rest or "pass"
-    if name in ("%timeit", "%prun"):
-        return may_read(re.findall(NAME, rest))
+    if name == "%prun":
+        return after_options(PRUN_OPTIONS, rest) or "pass"
+    if name == "%timeit":
+        return python_for_timed(after_options(TIMEIT_OPTIONS, rest))
     if name in ("%run", "%pylab"):
         return "from unseen import *"
     if name == "%store" and rest.startswith("-r"):
@@ -70,13 +87,15 @@ def rewrite_cell_magic(source):
     name, rest = split_magic(header)
     if not name.startswith("%%"):
         return source
-    if name in ("%%time", "%%prun"):
+    if name == "%%time":
         return blank_lines + body
+    if name == "%%prun":
+        return blank_lines + after_options(PRUN_OPTIONS, rest) + body
     if name == "%%capture":
         outputs = [word for word in rest.split() if word.isidentifier()]
         return blank_lines + body + "".join(f"\n{output} = None" for output in outputs)
     if name == "%%timeit":
-        return may_read(re.findall(NAME, rest + body))
+        return python_for_timed(after_options(TIMEIT_OPTIONS, rest), body)
     return may_read(expanded_names(rest + body))
 
 
@@ -97,27 +116,3 @@ def parse_cell(source):
         except SyntaxError as error:
             if not 1 <= (error.lineno or 0) <= len(lines) or not rewrite_line(lines, error.lineno - 1):
                 raise
-
-
-def is_text(node):
-    return isinstance(node, ast.Constant) and isinstance(node.value, str)
-
-
-def names_in_strings(call):
-    """Pairs each name that a call may look up by its text with whether it's sure to.
-
-    df.query("kg > @limit") is. A text that's put together, or is SQL, may mean something else by @.
-    """
-    if getattr(call.func, "id", None) == MAY_READ:
-        return [(each.value, False) for each in call.args if is_text(each)]
-    if getattr(call.func, "attr", None) not in ("query", "eval"):
-        return []
-
-    has_own_names = any(each.arg in (None, *QUERY_SCOPES) for each in call.keywords)
-    found = []
-    for query in call.args[:1] + [each.value for each in call.keywords if each.arg == "expr"]:
-        for text in filter(is_text, ast.walk(query)):
-            is_sure = text is query and not has_own_names and not SQL.search(text.value)
-            code = QUOTED.sub("", text.value) if is_sure else text.value
-            found += [(name, is_sure) for name in re.findall(f"@({NAME})", code)]
-    return found
