@@ -450,6 +450,29 @@ test "the code that's timed or profiled is checked for missing names" with scena
   )
 }
 
+test "a name that the same cell has deleted is reported" with scenarios {
+  rows: List<(Int?, Str)> = [
+    (1, "x = 1; del x; print(x)"),
+    (2, "y = 1; del y; y = 2; print(y)"),
+    (3, "del y; y; del z; z"),
+  ]
+
+  expect_run(
+    "n.ipynb",
+    saved(rows),
+    findings("""
+      Missing definitions:
+        cell 1 [1]  x = 1; del x; print(x)
+          x is deleted by cell 1 [1]
+        cell 3 [3]  del y; y; del z; z
+          z is defined nowhere
+          y is deleted by cell 3 [3]
+
+      Nothing to rerun.
+      """),
+  )
+}
+
 test "a supplier further down is rerun first" with scenarios {
   rows: List<(Int?, Str)> = [(3, "print(total)"), (4, "area = 6"), (2, "total = area * 3")]
   expect_run(
