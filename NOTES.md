@@ -81,6 +81,8 @@
   it, if the old value could then be read.
 - A cell that can do without a name, as a `try` that catches NameError can, still depends on the
   cell above that deletes it. The name isn't reported as missing.
+- A cell that needs a name after its own `del` is reported if the name is gone on every path there,
+  and isn't missing already.
 - `from m import *` and `%run` supply the names that nothing above defines. Those that are defined
   nowhere else are still reported, with a hint. Any of these wildcards above the reader may be the
   source, so each depends on the one before it.

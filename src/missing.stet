@@ -65,6 +65,13 @@ fn missing_from(linked: Linked, reader: Size, definers: Map<Text, Size>) -> List
     }
   }
 
+  // If the name was missing already, the `del` itself fails.
+  for name in usage.reads_deleted {
+    if definers.has(name) and not found.any(missing => missing.name == name) {
+      found.push(Missing { name, gap: :deleted(reader) })
+    }
+  }
+
   found
 }
 

@@ -133,6 +133,7 @@ def scan(sources: list[str], run_first: int, history: list[int]) -> list[Usage]:
             Usage(
                 reads=reads,
                 may_be_absent={name for name in reads if name in deleted_above and not walker.reads[name]},
+                reads_deleted=list(walker.reads_deleted),
                 mentions=sorted(name for name in mentions if not is_builtin(name)),
                 defines=walker.defines,
                 changes=walker.changes,

@@ -6,6 +6,8 @@ pub data Usage {
   reads: List<Text> = [],
   // The names among `reads` that a cell above deletes, but that this one can do without.
   may_be_absent: Set<Text> = Set(),
+  // The names that it needs where it's sure to have deleted them itself.
+  reads_deleted: List<Text> = [],
   // The other names that it refers to, such as the globals of a function that it doesn't call.
   mentions: List<Text> = [],
   // The names that it gives a value of their own. `x = x + 1` doesn't define x.

@@ -21,8 +21,10 @@ from .syntax import (
     as_direct_call,
     assigned_values,
     body_of,
+    bound_in,
     carried_between_rounds,
     catches_name_error,
+    has_jump,
     is_generator,
     names_in,
     parameter_names,
@@ -64,6 +66,8 @@ class CellWalker(ast.NodeVisitor):
         self.surely_set = set()  # set on every path to this point
         self.maybe_set = set()  # set on some path
         self.deletes = set()
+        self.surely_deleted = set()  # deleted on every path to this point
+        self.reads_deleted = {}  # those that it has gone on to need, in order of use
         self.parts_from = set()  # the names that shared a value with one that it sets or deletes
         self.imports = {}  # the Origin of each name that's left just as it was imported
         self.has_wildcard = False
@@ -84,9 +88,12 @@ class CellWalker(ast.NodeVisitor):
         return isinstance(node, ast.Name) and not self.is_local(node.id)
 
     def read(self, name, is_needed=True):
+        is_needed = is_needed and not is_builtin(name) and not self.expects_name_error
+        if is_needed and name in self.surely_deleted:
+            self.reads_deleted[name] = None
         if name in self.surely_set:
             return
-        if name in self.maybe_set or is_builtin(name) or self.expects_name_error or self.has_wildcard:
+        if name in self.maybe_set or self.has_wildcard:
             is_needed = False
         self.reads[name] = is_needed or self.reads.get(name, False)
 
@@ -113,6 +120,7 @@ class CellWalker(ast.NodeVisitor):
         self.surely_set.add(name)
         self.maybe_set.add(name)
         self.deletes.discard(name)
+        self.surely_deleted.discard(name)
 
     def globals_around(self, names):
         """The global names whose values a change to a part of these may change."""
@@ -152,6 +160,7 @@ class CellWalker(ast.NodeVisitor):
                 self.change(name)
             self.defines |= function.defines
             self.maybe_set |= function.defines
+            self.surely_deleted -= function.defines
         for group, is_called in ((known, not self.ran_first), (possible, False)):
             for function in group:
                 for name in function.reads:
@@ -199,14 +208,14 @@ class CellWalker(ast.NodeVisitor):
 
     def branches(self, *paths):
         """Follows paths of which exactly one runs. Each is a list of nodes."""
-        before, outcomes, pages_after = self.surely_set, [], []
+        before, outcomes, pages_after = (self.surely_set, self.surely_deleted), [], []
         with self.setting("is_conditional", True):
             for path in paths:
-                self.surely_set = set(before)
+                self.surely_set, self.surely_deleted = map(set, before)
                 with self.page.trying_path(pages_after):
                     self.visit_all(path)
-                outcomes.append(self.surely_set)
-        self.surely_set = set.intersection(*outcomes)
+                outcomes.append((self.surely_set, self.surely_deleted))
+        self.surely_set, self.surely_deleted = (set.intersection(*each) for each in zip(*outcomes))
         self.page.merge(pages_after)
 
     # Names and assignments
@@ -265,6 +274,7 @@ class CellWalker(ast.NodeVisitor):
         self.read(name, is_needed=not self.is_conditional)
         self.change(name)
         self.forget(name)
+        self.surely_deleted.add(name)
         if not self.is_conditional:
             self.deletes.add(name)
 
@@ -400,6 +410,7 @@ class CellWalker(ast.NodeVisitor):
             self.page.has_lazy_annotations |= (module, alias.name) == ("__future__", "annotations")
             if alias.name == "*":
                 self.has_wildcard = True
+                self.surely_deleted.clear()
             else:
                 self.bind_import(alias.asname or alias.name, Origin(module, alias.name))
 
@@ -438,12 +449,18 @@ class CellWalker(ast.NodeVisitor):
         self.loop(node.body, node.orelse)
 
     def loop(self, body, otherwise):
-        self.maybe_set |= carried_between_rounds(body)
+        carried = carried_between_rounds(body)
+        self.maybe_set |= carried
+        self.surely_deleted -= carried
         self.branches(body, [])
+        if self.surely_deleted and has_jump(body):
+            self.surely_deleted -= bound_in(body)  # A round may end before it deletes them again.
         self.branches(otherwise, [])
 
     def visit_Try(self, node):
         is_expected = self.expects_name_error or any(map(catches_name_error, node.handlers))
+        if self.surely_deleted and node.handlers:
+            self.surely_deleted -= bound_in(node.body)  # A handler may find them set.
         with self.setting("expects_name_error", is_expected):
             self.branches(node.body + node.orelse, *([handler] for handler in node.handlers))
         self.visit_all(node.finalbody)

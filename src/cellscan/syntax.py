@@ -70,20 +70,35 @@ def only_updated(code):
     return {name for name in updates if updates[name] == stores[name]}
 
 
+def declared_in(block):
+    """The names that this code imports, or gives to a function or a class."""
+    declared = set()
+    for node in ast.walk(block):
+        if isinstance(node, ast.alias):
+            declared.add(node.asname or node.name.partition(".")[0])
+        elif isinstance(node, (ast.FunctionDef, ast.AsyncFunctionDef, ast.ClassDef)):
+            declared.add(node.name)
+    return declared
+
+
+def bound_in(body):
+    """The names that these statements may set."""
+    block = ast.Module(body, [])
+    return names_in(block, ast.Store) | declared_in(block)
+
+
+def has_jump(body):
+    return any(isinstance(node, (ast.Break, ast.Continue)) for node in ast.walk(ast.Module(body, [])))
+
+
 def carried_between_rounds(body):
     """The names that a loop may set in one round and use in the next, as in `if i: use(last)`."""
     block = ast.Module(body, [])
-    nodes = list(ast.walk(block))
-    assigned = names_in(block, ast.Store) - only_updated(block)
-    for node in nodes:
-        if isinstance(node, ast.alias):
-            assigned.add(node.asname or node.name.partition(".")[0])
-        elif isinstance(node, (ast.FunctionDef, ast.AsyncFunctionDef, ast.ClassDef)):
-            assigned.add(node.name)
+    assigned = (names_in(block, ast.Store) - only_updated(block)) | declared_in(block)
 
     # The first round can only get past a name that's unset if it's used under a condition.
     conditional = set()
-    for node in nodes:
+    for node in ast.walk(block):
         if isinstance(node, ast.If):
             conditional.update(*(names_needed(part) for part in node.body + node.orelse))
         elif isinstance(node, (ast.IfExp, ast.BoolOp)):
