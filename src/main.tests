@@ -473,6 +473,27 @@ test "a name that the same cell has deleted is reported" with scenarios {
   )
 }
 
+const plot_class = "class Plot:\n    acres = 8\n    sizes = [acres * n for n in range(3)]"
+
+test "a comprehension in a class only sees the class's names in what it's over" with scenarios {
+  trial = "class Trial:\n    cuts = [1, 2]\n    doubled = [2 * n for n in cuts]"
+  expect_run(
+    "n.ipynb",
+    saved([(1, plot_class), (2, trial)]),
+    findings("""
+      Missing definitions:
+        cell 1 [1]  class Plot:
+          acres is defined nowhere
+
+      Nothing to rerun.
+      """),
+  )
+}
+
+test "a comprehension in a class depends on the notebook's own name" with scenarios {
+  expect_run("--list n.ipynb", saved([(3, "acres = 5"), (2, plot_class)]), findings("2"))
+}
+
 test "a supplier further down is rerun first" with scenarios {
   rows: List<(Int?, Str)> = [(3, "print(total)"), (4, "area = 6"), (2, "total = area * 3")]
   expect_run(
