@@ -83,6 +83,8 @@
   cell above that deletes it. The name isn't reported as missing.
 - A cell that needs a name after its own `del` is reported if the name is gone on every path there,
   and isn't missing already.
+- As in Python, a class's own names aren't seen in a class inside it, or in a comprehension apart
+  from what its first `for` is over. A name there is the notebook's.
 - `from m import *` and `%run` supply the names that nothing above defines. Those that are defined
   nowhere else are still reported, with a hint. Any of these wildcards above the reader may be the
   source, so each depends on the one before it.

@@ -152,8 +152,8 @@ Run numbers:
   a needless second list, about once in 36,000 shuffled sessions.
 - That a misspelled name is reported, wherever in Python's syntax it's used (test/undefined.py), and
   that a name which a loop sets in an earlier round isn't (test/defined.py). test/timed.py tries the
-  magics that run Python, against Python itself and not IPython, and test/deleted.py tries a `del`
-  in the same cell.
+  magics that run Python, against Python itself and not IPython. test/deleted.py tries a `del` in the
+  same cell, and test/scopes.py tries scopes inside each other.
 - That a notebook's code isn't run. Apart from that, package.stet lets the program write no file,
   and Python runs in a sandbox.
 - Size: 5,000 cells with 50 MB of pictures take one to six seconds (test/large.py).

@@ -71,8 +71,8 @@ class CellWalker(ast.NodeVisitor):
         self.parts_from = set()  # the names that shared a value with one that it sets or deletes
         self.imports = {}  # the Origin of each name that's left just as it was imported
         self.has_wildcard = False
-        self.local_scopes = []  # the names of the enclosing classes, comprehensions and handlers
-        self.class_members = None  # the one of those that assignments go to, in a class's body
+        self.local_scopes = []  # the names of the enclosing comprehensions and handlers
+        self.class_members = None  # the names set so far in a class's body, which no inner scope sees
         self.methods = None  # the functions that the enclosing class has so far
         self.stored = {}  # the functions of each lambda or name that's assigned, and not called
         self.item_sources = {}  # the names that each comprehension's variable ranges over
@@ -82,7 +82,7 @@ class CellWalker(ast.NodeVisitor):
         self.expects_name_error = False
 
     def is_local(self, name):
-        return any(name in scope for scope in self.local_scopes)
+        return name in (self.class_members or ()) or any(name in scope for scope in self.local_scopes)
 
     def is_global_name(self, node):
         return isinstance(node, ast.Name) and not self.is_local(node.id)
@@ -186,8 +186,7 @@ class CellWalker(ast.NodeVisitor):
             yield arguments, self.follow(function, arguments)
 
     def function(self, node):
-        scopes = [scope for scope in self.local_scopes if scope is not self.class_members]
-        function = Function(node, set().union(*scopes), self.methods)
+        function = Function(node, set().union(*self.local_scopes), self.methods)
         self.mentions.update(function.needs)
         return function
 
@@ -497,6 +496,7 @@ class CellWalker(ast.NodeVisitor):
                 scopes.enter_context(self.holders.also_holding(variables, self.functions_in(each.iter)))
                 scopes.enter_context(self.setting("item_sources", self.item_sources | sources))
                 scopes.enter_context(self.local_scope(variables))
+                scopes.enter_context(self.setting("class_members", None))
                 parts += places_in(each.target)
             self.branches(parts[1:] + results, [])
             return self.functions_in(results[-1])
@@ -526,9 +526,9 @@ class CellWalker(ast.NodeVisitor):
     def visit_ClassDef(self, node):
         self.visit_all([*node.decorator_list, *node.bases, *node.keywords])
         methods = [method for base in node.bases for method in self.holders.in_value(base)]
-        with self.local_scope(["__module__", "__qualname__"]), self.setting("methods", methods):
-            with self.setting("class_members", self.local_scopes[-1]):
-                self.visit_all(node.body)
+        members = {"__module__", "__qualname__"}
+        with self.setting("class_members", members), self.setting("methods", methods):
+            self.visit_all(node.body)
         self.bind(node.name, functions=methods)
         self.page.classes.add(node.name)
         for base in node.bases:
