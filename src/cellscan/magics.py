@@ -12,6 +12,9 @@ OPTIONAL_PERCENT = re.compile(r"\s*(pip|conda|cd|ls|mkdir|cat) +[^= ]")
 LOOKS_LIKE_PYTHON = re.compile(r"(cd|ls|pwd|whos?)( +[-/~][^\s=][^=\n]*)?")  # as a whole cell
 HELP_LINE = re.compile(r"(?P<indent>\s*)(\?.*|\S+\?\s*)")
 
+# A comment, or a string up to its closing quote or the end of the line.
+NOT_CODE = re.compile(r"""#.*|(?P<quote>'{3}|"{3}|['"])(\\.?|[^\\])*?(?P<end>(?P=quote)|$)""")
+
 # What getopt takes for the options of these magics. The letters in the second class have a value.
 OPTION_VALUE = r"""\s*("[^"]*"|'[^']*'|\S)+"""
 TIMEIT_OPTIONS = re.compile(rf"(-[tcqo]*([nrpv]{OPTION_VALUE}|[tcqo])(\s+|$))*(--(\s+|$))?")
@@ -82,6 +85,37 @@ def rewrite_line(lines, at):
     return True
 
 
+def left_open(line):
+    """What carries a line's statement on: its open brackets and quote, or a space for a backslash."""
+    code = NOT_CODE.sub("''", line)
+    brackets = "(" * (sum(map(code.count, "([{")) - sum(map(code.count, ")]}")))
+    for found in NOT_CODE.finditer(line):
+        if found["end"] == "" and (len(found["quote"]) == 3 or line.endswith("\\")):
+            return f"{brackets}{found['quote']} "
+    return brackets + (" " if code.endswith("\\") else "")
+
+
+def is_surely_refused(line):
+    """Whether the line looks like IPython's, and no statement in Python can start with it."""
+    if OPTIONAL_PERCENT.match(line) and not left_open(line):
+        try:
+            ast.parse(line.strip())
+        except SyntaxError:
+            return True
+    code = NOT_CODE.sub("''", line)
+    return bool(MAGIC_LINE.fullmatch(code) or HELP_LINE.fullmatch(code))
+
+
+def rewrite_sure_lines(lines):
+    """Returns whether there were any. Python only names one line each time that it parses the cell."""
+    before, still_open = list(lines), ""
+    for at in range(len(lines)):
+        while not still_open and is_surely_refused(lines[at]) and rewrite_line(lines, at):
+            pass  # What a magic runs may be another magic.
+        still_open = left_open(still_open + lines[at])
+    return lines != before
+
+
 def rewrite_cell_magic(source):
     blank_lines, header, body = re.fullmatch(r"(\s*)(.*)((?s:.*))", source).groups()
     name, rest = split_magic(header)
@@ -114,5 +148,7 @@ def parse_cell(source):
         try:
             return python, ast.parse(python)
         except SyntaxError as error:
+            if rewrite_sure_lines(lines):
+                continue
             if not 1 <= (error.lineno or 0) <= len(lines) or not rewrite_line(lines, error.lineno - 1):
                 raise
