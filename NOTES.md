@@ -71,6 +71,7 @@
 - After `b = a`, `b *= 2` is taken to change a too, as it does an array, unless a was set to a
   literal such as `0.1`. If b is then set only under a condition, it may still be a.
   Unpacking, `a = b = []`, `:=`, `a if c else d` and `a or d` share a value in the same way.
+- After a loop, its variable is still one of the items, so a change to those is a change to it.
 - After `tables = [a, b]`, or the same with a tuple, a set or a dict, a change to a changes tables.
   A change to an item of tables is taken to change both a and b.
 - Reading a name that holds an iterator changes it. That's a generator, or what comes from `open`,

@@ -38,6 +38,7 @@ def walk_cell(source, page, ran_first=False, may_fail=False):
         return CellWalker(page), str(error)
     except (RecursionError, MemoryError):
         return CellWalker(page), "it is nested too deeply"
+    walker.parts_from = page.sharing.end_cell()
     return walker, None
 
 

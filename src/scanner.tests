@@ -254,6 +254,12 @@ test "a change to a loop's item changes what the loop is over" {
   expect changes(["for row in rows: pass", "rows.sort()"]) == "rows"
 }
 
+test "a loop's variable is still an item after the loop" {
+  expect changes(["for row in rows: pass", "rows[0].sort()"]) == "row rows"
+  expect reads(["for row in rows: pass", "rows[0].sort()"]) == "rows"
+  expect scan(["for row in rows: pass", "rows[0].sort()", "row"])[1].reads == ["rows", "row"]
+}
+
 test "a collection changes with its named items, and they only change through it in part" {
   both: Text = "both = [a, b]"
   expect changes([both, "a.sort()"]) == "a both"

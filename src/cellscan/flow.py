@@ -8,14 +8,15 @@ from typing import NamedTuple
 from .functions import Function
 from .in_place import (
     changed_by_library,
-    containers,
     library_makes_iterator,
     named_items,
     passed_through,
     root_name,
+    taken_from,
 )
-from .page import Origin, Page, Value
+from .page import Origin, Page
 from .quoted import MAY_READ, names_in_strings
+from .sharing import ANY, changed_with, new_value, parts
 from .syntax import (
     alternatives,
     as_direct_call,
@@ -57,6 +58,7 @@ class CellWalker(ast.NodeVisitor):
         self.page = page
         self.top_page = page  # the notebook's, where `page` is a function's own
         self.holders = page.holders
+        self.sharing = page.sharing
         # Each name whose earlier value may be used, in order of use, and whether the cell needs it.
         # One that isn't needed is an optional read: it only counts if a cell above sets the name.
         self.reads = {}
@@ -75,7 +77,7 @@ class CellWalker(ast.NodeVisitor):
         self.class_members = None  # the names set so far in a class's body, which no inner scope sees
         self.methods = None  # the functions that the enclosing class has so far
         self.stored = {}  # the functions of each lambda or name that's assigned, and not called
-        self.item_sources = {}  # the names that each comprehension's variable ranges over
+        self.item_places = {}  # the places that each comprehension's variable ranges over
         self.followed = {}  # the answers of `follow`
         self.in_result = {}  # the functions that the result of each call or comprehension holds
         self.is_conditional = False
@@ -100,11 +102,6 @@ class CellWalker(ast.NodeVisitor):
     def change(self, name):
         self.changes.add(name)
         self.imports.pop(name, None)
-        self.page.literals.discard(name)
-
-    def forget(self, name):
-        self.parts_from |= self.page.changers_of(name)
-        self.page.forget(name)
 
     def bind(self, name, is_update=False, functions=()):
         if self.class_members is not None:
@@ -112,7 +109,7 @@ class CellWalker(ast.NodeVisitor):
             self.methods.extend(functions)
         if self.is_local(name):
             return
-        self.forget(name)
+        self.page.forget(name)
         self.holders.set(name, functions, may_keep_old=self.is_conditional or is_update)
         if not is_update or name not in self.reads or is_builtin(name):
             self.defines.add(name)
@@ -122,28 +119,35 @@ class CellWalker(ast.NodeVisitor):
         self.deletes.discard(name)
         self.surely_deleted.discard(name)
 
-    def globals_around(self, names):
-        """The global names whose values a change to a part of these may change."""
-        found = set()
-        for name in names - {None}:
-            if self.is_local(name):
-                found.update(self.item_sources.get(name, ()))
-            else:
-                found.update(self.page.with_items(name))
-        return found
+    def places_at(self, node):
+        """The places that a change to this expression's value may be at."""
+        if self.is_global_name(node):
+            return self.sharing.of(node.id)
+        if isinstance(node, ast.Name):
+            return self.item_places.get(node.id, set())
+        return parts(self.places_at(taken_from(node)), ...) if taken_from(node) else set()
 
-    def change_in_place(self, place):
-        if self.is_global_name(place):
-            self.change_globals(self.page.aliases.of(place.id))
-        else:
-            self.change_part(place)
+    def places_within(self, value):
+        return {place.part(...) for part in stored_parts(value) for place in self.places_at(part)}
 
-    def change_part(self, place):
-        self.change_globals(self.globals_around(set(map(root_name, stored_parts(place)))))
+    def places_of_items(self, iterable):
+        """The places that the variable of a loop over this may be at."""
+        if isinstance(iterable, ast.Call) and passed_through(iterable):
+            return set().union(*map(self.places_of_items, passed_through(iterable)))
+        return parts(self.places_at(iterable), ANY, ...) or self.places_within(iterable)
 
-    def change_globals(self, names, is_needed=True):
-        for name in sorted(names):
+    def change_in_place(self, node):
+        root = root_name(node)
+        if root and not self.is_local(root):
+            self.sharing.doubt_literal(root)
+        self.change_places(self.places_at(node) or self.places_within(node))
+
+    def change_places(self, places, is_needed=True):
+        """A name that only has a part isn't read, unless `add_reads_of_kept_values` finds cause."""
+        users = self.sharing.users_of(changed_with(places))
+        for name in sorted({name for name, keys in users if not keys}):
             self.read(name, is_needed)
+        for name, _ in users:
             self.change(name)
 
     def call(self, functions, method=None):
@@ -158,6 +162,7 @@ class CellWalker(ast.NodeVisitor):
         for function in possible:
             for name in function.assigns:
                 self.change(name)
+                self.sharing.doubt_literal(name)
             self.defines |= function.defines
             self.maybe_set |= function.defines
             self.surely_deleted -= function.defines
@@ -167,7 +172,7 @@ class CellWalker(ast.NodeVisitor):
                     is_needed = is_called and name in function.needs
                     self.read(name, is_needed)
                     if name in self.follow(function).changed or name in self.page.iterators:
-                        self.change_globals(self.page.with_items(name), is_needed)
+                        self.change_places(parts(self.sharing.of(name), ...), is_needed)
 
     def follow(self, function, arguments=()):
         """What a function does with these arguments, each of which is paired with its parameter."""
@@ -265,14 +270,14 @@ class CellWalker(ast.NodeVisitor):
         for arguments, outcome in self.follow_call(node):
             for parameter, argument in arguments:
                 if parameter in outcome.changed:
-                    self.change_part(argument)
+                    self.change_places(self.places_within(argument))
 
     def delete(self, name):
         # A conditional `del` is usually there to clear a name that may not exist.
         self.mentions.add(name)
         self.read(name, is_needed=not self.is_conditional)
         self.change(name)
-        self.forget(name)
+        self.page.forget(name)
         self.surely_deleted.add(name)
         if not self.is_conditional:
             self.deletes.add(name)
@@ -307,19 +312,16 @@ class CellWalker(ast.NodeVisitor):
         if root and not self.is_local(root) and root not in self.page.imports:
             self.holders.set(root, functions, may_keep_old=True)
 
-    def describe(self, value):
-        possible = [each for each in alternatives(value) if not self.is_literal(each)]
-        items = [item for each in possible for item in named_items(each)]
-        return Value(
-            sources=[each.id if self.is_global_name(each) else each for each in possible],
-            items=[item.id for item in items if self.is_global_name(item) and not self.is_literal(item)],
-            is_iterator=any(map(self.is_iterator, possible)),
-        )
-
-    def is_literal(self, value):
-        if self.is_global_name(value):
-            return value.id in self.page.literals
-        return isinstance(value, ast.Constant)
+    def places_given(self, value):
+        """The places that a name may be at once it's set to this."""
+        found = set()
+        for each in alternatives(value):
+            if self.is_global_name(each):
+                found |= self.sharing.of(each.id)
+            else:
+                items = set().union(*map(self.places_at, filter(self.is_global_name, named_items(each))))
+                found |= new_value(is_literal=isinstance(each, ast.Constant), items=items)
+        return found
 
     def is_iterator(self, value):
         if isinstance(value, ast.Call):
@@ -332,13 +334,11 @@ class CellWalker(ast.NodeVisitor):
     def inherit(self, name, parent):
         is_class = self.is_global_name(parent) and parent.id in self.page.classes
         if is_class and not self.is_local(name):
-            self.page.aliases.add_heir(name, parent.id)
+            self.sharing.add_heir(name, parent.id)
 
     def assign(self, target, value):
         if isinstance(target, ast.Name):
             self.bind(target.id, target.id in names_in(value), self.functions_in(value))
-            if isinstance(value, ast.Call):
-                self.inherit(target.id, value.func)
         elif isinstance(target, (ast.Tuple, ast.List)):
             for part in target.elts:
                 self.assign(part, value)
@@ -349,15 +349,22 @@ class CellWalker(ast.NodeVisitor):
 
     def assign_all(self, targets, value):
         self.visit_assigned(value)
-        values = {
-            name: self.describe(given)
+        given = {
+            name: part
             for target in targets
-            for name, given in assigned_values(target, value)
+            for name, part in assigned_values(target, value)
             if self.class_members is None and not self.is_local(name)
         }
-        with self.page.assigning(values, self.is_conditional):
-            for target in targets:
-                self.assign(target, value)
+        places = {part: self.places_given(part) for part in given.values()}
+        iterators = [name for name in given if any(map(self.is_iterator, alternatives(given[name])))]
+        for target in targets:
+            self.assign(target, value)
+        for name, part in given.items():
+            self.sharing.put(name, places[part])
+        self.page.iterators.update(iterators)
+        if isinstance(value, ast.Call):
+            for name in set().union(*(names_in(target, ast.Store) for target in targets)):
+                self.inherit(name, value.func)
 
     def visit_Assign(self, node):
         self.assign_all(node.targets, node.value)
@@ -379,19 +386,22 @@ class CellWalker(ast.NodeVisitor):
             self.visit_NamedExpr(node)
 
     def visit_AugAssign(self, node):
-        others, values = set(), {}
-        if self.is_global_name(node.target):
+        is_global = self.is_global_name(node.target)
+        if is_global:
             self.mentions.add(node.target.id)
             self.read(node.target.id)
-            others = self.page.changed_by_operator(node.target.id)
-            values[node.target.id] = Value([node.target.id])
         self.visit(node.value)
-        with self.page.assigning(values, self.is_conditional):
-            self.assign(node.target, node)
+        places = self.places_at(node.target) if is_global else set()
+        self.assign(node.target, node)
         self.keep_in(node.target, self.functions_in(node.value))
-        for name in sorted(others):
-            self.read(name)
-            self.change(name)
+        if is_global:
+            self.sharing.put(node.target.id, places)
+            self.sharing.doubt_literal(node.target.id)
+        self.change_by_operator(places)
+
+    def change_by_operator(self, places):
+        # A loop's variable is more likely a number, unless the loop is over named items.
+        self.change_places({place for place in places if not place.keys or place.whole.items})
 
     def bind_import(self, name, origin):
         self.bind(name)
@@ -434,13 +444,11 @@ class CellWalker(ast.NodeVisitor):
     visit_AsyncFor = visit_For
 
     def visit_NextItem(self, node):
-        functions = self.functions_in(node.iter)
+        functions, places = self.functions_in(node.iter), self.places_of_items(node.iter)
         self.visit(node.target)
-        variables = names_in(node.target, ast.Store)
-        sources = self.globals_around(containers(node.iter) - variables) - variables
-        for name in variables:
+        for name in names_in(node.target, ast.Store):
             if not self.is_local(name):
-                self.page.aliases.put(name, sources)
+                self.sharing.put(name, places | new_value())
                 self.holders.set(name, functions, may_keep_old=True)
 
     def visit_While(self, node):
@@ -451,6 +459,8 @@ class CellWalker(ast.NodeVisitor):
         carried = carried_between_rounds(body)
         self.maybe_set |= carried
         self.surely_deleted -= carried
+        for name in names_in(ast.Module(body, []), ast.Store):
+            self.sharing.doubt_literal(name)  # An earlier round may have set it.
         self.branches(body, [])
         if self.surely_deleted and has_jump(body):
             self.surely_deleted -= bound_in(body)  # A round may end before it deletes them again.
@@ -488,17 +498,17 @@ class CellWalker(ast.NodeVisitor):
     def comprehension(self, generators, results):
         """Returns the functions that its results hold."""
         self.visit(generators[0].iter)
-        parts = [part for generator in generators for part in (generator.iter, *generator.ifs)]
+        steps = [part for generator in generators for part in (generator.iter, *generator.ifs)]
         with ExitStack() as scopes:
             for each in generators:
                 variables = names_in(each.target, ast.Store)
-                sources = dict.fromkeys(variables, self.globals_around(containers(each.iter)))
+                places = dict.fromkeys(variables, self.places_of_items(each.iter))
                 scopes.enter_context(self.holders.also_holding(variables, self.functions_in(each.iter)))
-                scopes.enter_context(self.setting("item_sources", self.item_sources | sources))
+                scopes.enter_context(self.setting("item_places", self.item_places | places))
                 scopes.enter_context(self.local_scope(variables))
                 scopes.enter_context(self.setting("class_members", None))
-                parts += places_in(each.target)
-            self.branches(parts[1:] + results, [])
+                steps += places_in(each.target)
+            self.branches(steps[1:] + results, [])
             return self.functions_in(results[-1])
 
     def visit_ListComp(self, node):
@@ -559,9 +569,12 @@ class BodyWalker(CellWalker):
         self.outcome = Outcome(set(), [])
         self.visit_all(body_of(function.node))
 
-    def change_globals(self, names, is_needed=True):
+    def change_places(self, places, is_needed=True):
         # After `df = df.copy()`, df is no longer the caller's value.
-        self.outcome.changed.update(names - self.surely_set)
+        self.outcome.changed.update(whole.name for whole, _ in changed_with(places) if whole.name)
+
+    def change_by_operator(self, places):
+        pass
 
     def call(self, functions, method=None):
         pass  # The cell's own walker follows these.

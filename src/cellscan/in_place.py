@@ -1,7 +1,5 @@
 """Guesses which values are changed in place. There are no types to go by, only names."""
 import ast
-from collections import defaultdict
-from contextlib import contextmanager
 
 from .syntax import called_name, stored_parts
 
@@ -22,15 +20,20 @@ ITERATOR_BUILTINS = set("enumerate filter iter map open reversed zip".split())
 ITERATOR_FUNCTIONS = set("reader DictReader finditer iterdir iterrows itertuples".split())
 
 
+def taken_from(node):
+    """What a part is taken from: df.loc for df.loc[0, "kg"], and None for df.copy()."""
+    if isinstance(node, (ast.Attribute, ast.Subscript, ast.Starred)):
+        return node.value
+    if isinstance(node, ast.Call) and getattr(node.func, "attr", None) == "get":
+        return node.func.value
+    return None
+
+
 def root_name(node):
     """The name that holds a place: `df` for df.loc[0, "kg"], and None for df.copy().kg."""
-    while True:
-        if isinstance(node, (ast.Attribute, ast.Subscript, ast.Starred)):
-            node = node.value
-        elif isinstance(node, ast.Call) and getattr(node.func, "attr", None) == "get":
-            node = node.func.value
-        else:
-            return node.id if isinstance(node, ast.Name) else None
+    while taken_from(node):
+        node = taken_from(node)
+    return node.id if isinstance(node, ast.Name) else None
 
 
 def is_false(node):
@@ -79,91 +82,3 @@ def passed_through(call):
     if called_name(call) in ("values", "items") and isinstance(call.func, ast.Attribute):
         return [call.func.value]
     return call.args if called_name(call) in ("enumerate", "zip", "reversed", "sorted", "list") else []
-
-
-def containers(iterable):
-    """The names whose values a loop over `iterable` may change through its variable."""
-    if isinstance(iterable, ast.Call) and passed_through(iterable):
-        return set().union(*map(containers, passed_through(iterable)))
-    return {root_name(part) for part in stored_parts(iterable)} - {None}
-
-
-class Aliases:
-    """For each name, the other names whose values change when its own is changed in place."""
-
-    def __init__(self):
-        self.others = {}
-        self.reached_from = defaultdict(set)  # `others`, the other way around
-        self.replaced = {}  # what the current path through a cell has replaced in `others`
-
-    def put(self, name, reached):
-        before = self.others.get(name, set())
-        self.replaced.setdefault(name, before)
-        for other in before - reached:
-            self.reached_from[other].discard(name)
-        for other in reached - before:
-            self.reached_from[other].add(name)
-        self.others[name] = reached
-
-    def of(self, name):
-        return {name} | self.others.get(name, set())
-
-    def same_as(self, name):
-        """The other names of the very same value, and not of what it's a part of."""
-        return (self.of(name) & self.reached_from[name]) - {name}
-
-    def forget(self, name):
-        self.put(name, set())
-        for other in list(self.reached_from[name]):
-            self.put(other, self.others[other] - {name})
-
-    def reaching(self, name):
-        return {name} | self.reached_from[name]
-
-    @contextmanager
-    def assigning(self, values):
-        """Notes that the block gives each name its Value, all at once."""
-        takers = defaultdict(set)
-        for name, value in values.items():
-            for source in value.sources:
-                takers[source].add(name)
-
-        def afterwards(links, sources):
-            linked = set().union(*map(links, sources))
-            kept = {other for other in linked if isinstance(other, str) and other not in values}
-            return kept.union(*(takers[other] for other in linked))
-
-        links = [
-            (name, afterwards(self.of, sources), afterwards(self.reaching, [*sources, *items]))
-            for name, (sources, items, _) in values.items()
-        ]
-        yield
-        for name, reached, reaching in links:
-            self.put(name, self.of(name) | reached)
-            for other in reaching:
-                self.put(other, self.of(other) | {name})
-
-    def join(self, names):
-        for name in names:
-            self.put(name, self.of(name) | names)
-
-    def add_heir(self, name, parent):
-        """Notes `name = parent()` or `class name(parent)`. A change to a class shows in both."""
-        for ancestor in self.reaching(parent):
-            self.put(ancestor, self.of(ancestor) | {name})
-
-    @contextmanager
-    def trying_path(self, outcomes):
-        """Undoes what one path through a cell does, and adds that to `outcomes` for `merge`."""
-        outer, self.replaced = self.replaced, {}
-        yield
-        outcomes.append({name: self.others[name] for name in self.replaced})
-        for name, before in list(self.replaced.items()):
-            self.put(name, before)
-        self.replaced = outer
-
-    def merge(self, outcomes):
-        """Keeps whatever holds after any of the paths."""
-        for name in set().union(*outcomes):
-            before = self.others[name]
-            self.put(name, set().union(*(outcome.get(name, before) for outcome in outcomes)))
