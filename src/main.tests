@@ -313,6 +313,52 @@ test "a change to each of a list of tables reaches the tables" with scenarios {
   expect_run("--list n.ipynb", saved(rows), findings("1\n2\n3\n4"))
 }
 
+const load_sheets = `sheets = pd.read_excel("cuts.xlsx", sheet_name=None)`
+
+test "a change to a part is a change to the whole" with scenarios {
+  rows: List<(Int?, Str)> = [
+    (1, "import pandas as pd"),
+    (2, load_sheets),
+    (3, `punjab = sheets["Punjab"]`),
+    (7, "moisture = 0.12"),
+    (5, `punjab["kg"] *= 1 - moisture`),
+    (6, "print(sheets)"),
+  ]
+
+  expect_run(
+    "n.ipynb",
+    saved(rows),
+    findings("""
+      Stale results:
+        cell 5 [5]  punjab["kg"] *= 1 - moisture
+          needs moisture from cell 4 [7], which has run since
+        cell 6 [6]  print(sheets)
+          needs sheets from cell 5 [5], which is stale
+
+      Rerun in this order:
+        cell 2 [2]  sheets = pd.read_excel("cuts.xlsx", sheet_name=None)
+        cell 3 [3]  punjab = sheets["Punjab"]
+        cell 5 [5]  punjab["kg"] *= 1 - moisture
+        cell 6 [6]  print(sheets)
+      """),
+  )
+}
+
+test "a loop's variable takes a part, and a condition takes a copy" with scenarios {
+  rows: List<(Int?, Str)> = [
+    (1, "import pandas as pd"),
+    (2, load_sheets),
+    (3, `plots = pd.read_csv("plots.csv")`),
+    (9, "moisture = 0.12"),
+    (5, "for name in sheets:\n    table = sheets[name]\n    table['kg'] *= 1 - moisture"),
+    (6, "sown = plots[plots.kg > 0]\nsown['kg'] *= 1 - moisture"),
+    (7, "print(sheets)"),
+    (8, "print(plots)"),
+  ]
+
+  expect_run("--list n.ipynb", saved(rows), findings("2\n5\n6\n7"))
+}
+
 test "a function's globals count however the cell came by the function" with scenarios {
   (kept, used): (Str, Str) = each(
     ("import numpy as np\ndef dry(kg): return kg * rate\nf = np.vectorize(dry)", "f(30)"),
