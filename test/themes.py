@@ -156,6 +156,57 @@ WAITING_ALIASES = Theme(
     results=["zs", "both"],
 )
 
+# zs and the other lists may be parts of `book`, and so may `sheet`, which holds lists itself.
+BOOK = "book = {{'P': [[{k}], [1]], 'S': [[2], [{k}]]}}"
+
+PARTS = Theme(
+    setup=[
+        BOOK,
+        "tab = 'P'",
+        "sheet = book['P']",
+        "zs = sheet[0]",
+        "both = [xs, ys]",
+        "def mark(name, k):\n    row = book[name][0]\n    row.append(k)",
+        "def mark_in(v, at):\n    v = v[at]\n    v.append(0)",
+    ],
+    templates=[
+        BOOK,
+        "tab = 'S'",
+        "if {m} % 2: tab = 'P'",
+        "sheet = book['P']",
+        "sheet = book['S']",
+        "sheet = book[tab]",
+        "sheet = [[{k}], [3]]",
+        "zs = sheet[0]",
+        "zs = sheet[-1]",
+        "zs = book[tab][1]",
+        "zs, {v} = book['S'][0], sheet[1]",
+        "zs = both[0]",
+        "zs = zs[:]",
+        "if {m} % 2: zs = sheet[1]",
+        "{v} = zs",
+        "both = [zs, {v}]",
+        "both = [sheet[0], book['S'][1]]",
+        "for tab in book: sheet = book[tab]",
+        "for zs in sheet: pass",
+        "for at in range(2):\n    row = sheet[at]\n    row.append({k})",
+        "zs.append({k})",
+        "zs[0] += {k}",
+        "sheet.reverse()",
+        "sheet.insert(0, [{k}])",
+        "sheet[1].append({k})",
+        "book['P'][0].append({k})",
+        "both[0].append({k})",
+        "push(book[tab][-1], {k})",
+        "mark('S', {k})",
+        "[mark(name, {k}) for name in book]",
+        "mark_in(sheet, 1)",
+        "del book",
+        "display(book, sheet, zs)",
+    ],
+    results=["book", "sheet", "zs", "both"],
+)
+
 # f changes other names, and which ones depends on the cell that defined it.
 SIDE_EFFECTS = Theme(
     templates=[
@@ -278,6 +329,7 @@ THEMES = {
     "spellings": SPELLINGS,
     "collections": COLLECTIONS,
     "waiting_aliases": WAITING_ALIASES,
+    "parts": PARTS,
     "side_effects": SIDE_EFFECTS,
     "routes": ROUTES,
     "queries": QUERIES,
