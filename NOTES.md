@@ -71,9 +71,20 @@
 - After `b = a`, `b *= 2` is taken to change a too, as it does an array, unless a was set to a
   literal such as `0.1`. If b is then set only under a condition, it may still be a.
   Unpacking, `a = b = []`, `:=`, `a if c else d` and `a or d` share a value in the same way.
+- After `punjab = sheets["Punjab"]`, a change to punjab in place changes sheets too. That holds for
+  any part that's taken by single keys in brackets. A single key is a literal text or number, a name
+  set to one, or a loop's variable. Any other selection, such as `plots[plots.kg > 0]`, is a copy.
+- A function's parameter is a single key too, unless a call gives it something else and it selects
+  from another parameter.
+- A change through the whole, or through another part, changes each part that it may be in. Parts
+  with different keys are apart, but numbers only until the items may have moved. `append` and its
+  like, or setting a text key, leave the parts alone. Other writes may be to an array, and so show
+  in its rows, unless the whole was written out as a list or a dict.
+- A name that has been given another value no longer shares the old one.
 - After a loop, its variable is still one of the items, so a change to those is a change to it.
 - After `tables = [a, b]`, or the same with a tuple, a set or a dict, a change to a changes tables.
-  A change to an item of tables is taken to change both a and b.
+  A change to an item of tables is taken to change both a and b. They may be parts, as in
+  `[sheets["Punjab"], sheets["Sindh"]]`.
 - Reading a name that holds an iterator changes it. That's a generator, or what comes from `open`,
   itertools or the usual functions such as `zip`, `map` and `csv.reader`.
 - A change to one of the notebook's classes is a change to its subclasses and to the objects that

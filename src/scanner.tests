@@ -260,6 +260,60 @@ test "a loop's variable is still an item after the loop" {
   expect scan(["for row in rows: pass", "rows[0].sort()", "row"])[1].reads == ["rows", "row"]
 }
 
+test "a change to a part that was taken by single keys changes the whole" {
+  taken: Text = each(
+    "p = w['a']",
+    "p = w[-1][2.5]",
+    "k = 'a'\nj = k\np = w[j]",
+    "if c: k = 0\nelse: k = 1\np = w[k]",
+    "for k in ks: p = w[k]",
+    "q = w['a']\np = q['b']\ndel q",
+  )
+
+  expect changes([taken, "p.append(1)"]) == "p w"
+}
+
+test "any other selection is a copy" {
+  selected: Text =
+    each("w[w.kg > 0]", "w[mask]", "w[1:]", "w[['a']]", "w[0, 1]", "w[k + 1]", "w.loc[0]", "w.kg")
+  expect changes(["k = mask = 0\nmask = f()", "p = {selected}", "p['kg'] = 1"]) == "p"
+}
+
+test "a name that's given another value is no longer a part or its whole" {
+  expect changes(["p = w['a']", "p = p.copy()", "p.append(1)"]) == "p"
+  expect changes(["p = w['a']", "w = load()", "p.append(1)"]) == "p"
+  expect changes(["p = w['a']", "w = load()", "w['a'].append(1)"]) == "w"
+}
+
+test "a change through the whole or another part reaches only the parts that it may be in" {
+  taken: Text = "a = w['a']; b = w['b']; again = w['a']; kg = a['kg']"
+  expect changes([taken, "b.append(1)"]) == "b w"
+  expect changes([taken, "a['acres'] = 1"]) == "a again w"
+  expect changes([taken, "w['a']['kg'].append(1)"]) == "a again kg w"
+  expect changes([taken, "w['a'] = 1; w.pop('b')"]) == "w"
+  expect changes([taken, "for t in w.values(): t.sort()"]) == "a again b kg t w"
+}
+
+test "positions only tell parts apart until the items may have moved" {
+  expect changes(["a = w[0]", "a.sort()", "b = w[1]", "b.sort()"]) == "b w"
+  expect changes(["a = w[0]", "w.reverse()", "b = w[1]", "b.sort()"]) == "a b w"
+  expect changes(["a = w[0]", "b = w[-1]", "b.sort()"]) == "a b w"
+}
+
+test "a write to an array shows in its rows, but one to a list leaves its items alone" {
+  write: Text = each("w[0] = 1", "w[:, 0] = 1", "w.fill(0)")
+  expect changes(["w = load()\nrow = w[0]", write]) == "row w"
+  expect changes(["w = [[1], [2]]\nrow = w[0]", write]) == "w"
+}
+
+test "a function takes a part if the key is a single one" {
+  tidy: Text = "def tidy(t, k):\n  t = t[k]\n  t.sort()"
+  expect changes([tidy, "tidy(w, 'a')"]) == "w"
+  expect changes([tidy, "[tidy(w, k) for k in w]"]) == "w"
+  expect changes([tidy, "tidy(w, w.kg > 0)"]) == ""
+  expect changes(["def f():\n  p = w[k]\n  p.sort()", "k = 'a'", "f()"]) == "w"
+}
+
 test "a collection changes with its named items, and they only change through it in part" {
   both: Text = "both = [a, b]"
   expect changes([both, "a.sort()"]) == "a both"

@@ -7,27 +7,32 @@ from typing import NamedTuple
 
 from .functions import Function
 from .in_place import (
+    ITEM_METHODS,
     changed_by_library,
     library_makes_iterator,
-    named_items,
     passed_through,
     root_name,
     taken_from,
+    written_items,
 )
 from .page import Origin, Page
 from .quoted import MAY_READ, names_in_strings
-from .sharing import ANY, changed_with, new_value, parts
+from .sharing import ANY, changed_with, key_of, new_value, parts, views
 from .syntax import (
+    COLLECTIONS,
     alternatives,
     as_direct_call,
     assigned_values,
     body_of,
     bound_in,
+    called_name,
     carried_between_rounds,
     catches_name_error,
     has_jump,
     is_generator,
+    literal_key,
     names_in,
+    names_used_as_keys,
     parameter_names,
     places_in,
     stored_parts,
@@ -119,13 +124,32 @@ class CellWalker(ast.NodeVisitor):
         self.deletes.discard(name)
         self.surely_deleted.discard(name)
 
+    def single_key(self, node):
+        """The single key that this is, as `key_of` gives it."""
+        if self.is_global_name(node):
+            return key_of(self.sharing.of(node.id))
+        if isinstance(node, ast.Name):
+            return ANY if node.id in self.item_places else None
+        return literal_key(node)
+
+    def is_name_or_part(self, node):
+        """Whether it's a name, or a part of one that's taken by single keys in brackets."""
+        while isinstance(node, ast.Subscript) and self.single_key(node.slice) is not None:
+            node = node.value
+        return self.is_global_name(node)
+
+    def key_taken(self, node):
+        key = self.single_key(node.slice) if isinstance(node, ast.Subscript) else None
+        return ... if key is None else key
+
     def places_at(self, node):
         """The places that a change to this expression's value may be at."""
         if self.is_global_name(node):
             return self.sharing.of(node.id)
         if isinstance(node, ast.Name):
             return self.item_places.get(node.id, set())
-        return parts(self.places_at(taken_from(node)), ...) if taken_from(node) else set()
+        outer = taken_from(node)
+        return parts(self.places_at(outer), self.key_taken(node)) if outer else set()
 
     def places_within(self, value):
         return {place.part(...) for part in stored_parts(value) for place in self.places_at(part)}
@@ -144,7 +168,7 @@ class CellWalker(ast.NodeVisitor):
 
     def change_places(self, places, is_needed=True):
         """A name that only has a part isn't read, unless `add_reads_of_kept_values` finds cause."""
-        users = self.sharing.users_of(changed_with(places))
+        users = self.sharing.change(places)
         for name in sorted({name for name, keys in users if not keys}):
             self.read(name, is_needed)
         for name, _ in users:
@@ -177,7 +201,12 @@ class CellWalker(ast.NodeVisitor):
     def follow(self, function, arguments=()):
         """What a function does with these arguments, each of which is paired with its parameter."""
         passed = [(parameter, tuple(self.functions_in(value))) for parameter, value in arguments]
-        key = function, tuple(pair for pair in passed if pair[1])
+        selections = frozenset(
+            parameter
+            for parameter, value in arguments
+            if parameter in names_used_as_keys(function.node) and self.single_key(value) is None
+        )
+        key = function, tuple(pair for pair in passed if pair[1]), selections
         if key not in self.followed:
             self.followed[key] = Outcome(set(), [])  # This is what a recursive call finds.
             self.followed[key] = BodyWalker(*key, self).outcome
@@ -247,6 +276,8 @@ class CellWalker(ast.NodeVisitor):
 
     def visit_Subscript(self, node):
         self.generic_visit(node)
+        if isinstance(node.ctx, ast.Store) and not isinstance(self.key_taken(node), str):
+            self.change_places(views(self.places_at(node.value), self.key_taken(node)))
         if not isinstance(node.ctx, ast.Load):
             self.change_in_place(node.value)
 
@@ -266,6 +297,8 @@ class CellWalker(ast.NodeVisitor):
                 self.call(self.holders.get(name))
         for place in changed_by_library(node, is_statement, self.page.imports):
             self.change_in_place(place)
+            if called_name(node) not in ITEM_METHODS:
+                self.change_places(views(self.places_at(place)))
             self.keep_in(place, [each for passed in node.args for each in self.functions_in(passed)])
         for arguments, outcome in self.follow_call(node):
             for parameter, argument in arguments:
@@ -316,11 +349,13 @@ class CellWalker(ast.NodeVisitor):
         """The places that a name may be at once it's set to this."""
         found = set()
         for each in alternatives(value):
-            if self.is_global_name(each):
-                found |= self.sharing.of(each.id)
+            if self.is_name_or_part(each):
+                found |= self.places_at(each)
+            elif isinstance(each, ast.Constant) or literal_key(each) is not None:
+                found |= new_value(is_literal=True, key=literal_key(each))
             else:
-                items = set().union(*map(self.places_at, filter(self.is_global_name, named_items(each))))
-                found |= new_value(is_literal=isinstance(each, ast.Constant), items=items)
+                items = set().union(*map(self.places_at, filter(self.is_name_or_part, written_items(each))))
+                found |= new_value(is_collection=isinstance(each, COLLECTIONS), items=items)
         return found
 
     def is_iterator(self, value):
@@ -448,7 +483,7 @@ class CellWalker(ast.NodeVisitor):
         self.visit(node.target)
         for name in names_in(node.target, ast.Store):
             if not self.is_local(name):
-                self.sharing.put(name, places | new_value())
+                self.sharing.put(name, places | new_value(key=ANY))
                 self.holders.set(name, functions, may_keep_old=True)
 
     def visit_While(self, node):
@@ -553,15 +588,18 @@ class Outcome(NamedTuple):
 class BodyWalker(CellWalker):
     """Follows a function's body as if it were a cell, only to find its Outcome."""
 
-    def __init__(self, function, passed, caller):
+    def __init__(self, function, passed, selections, caller):
+        """A parameter is taken to be a single key, unless it's among `selections`."""
         # A parameter hides the global of the same name, which `function.reads` leaves out.
         outer = caller.top_page
         held = [(name, outer.holders.get(name)) for name in function.reads]
         imports = [(name, outer.imports[name]) for name in function.reads if name in outer.imports]
         if function.takes_self:
             held.extend((name, function.methods) for name in function.positional[:1])
+        keys = [name for name in function.reads if key_of(outer.sharing.of(name)) is not None]
+        keys.extend(set(parameter_names(function.node)) - selections)
 
-        super().__init__(Page([*held, *passed], imports))
+        super().__init__(Page([*held, *passed], imports, keys))
         self.top_page = outer
         self.followed = caller.followed
         self.outer_function = function

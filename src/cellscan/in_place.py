@@ -3,11 +3,15 @@ import ast
 
 from .syntax import called_name, stored_parts
 
-CHANGING_METHODS = set(
+# These add, remove or move a collection's items, and leave each as it is.
+ITEM_METHODS = set(
     """append appendleft extend extendleft insert remove pop popleft popitem clear sort reverse
     rotate update setdefault add discard difference_update intersection_update
-    symmetric_difference_update fill resize put fit partial_fit fit_transform fit_predict
-    set_params""".split()
+    symmetric_difference_update""".split()
+)
+
+CHANGING_METHODS = ITEM_METHODS | set(
+    "fill resize put fit partial_fit fit_transform fit_predict set_params".split()
 )
 
 # These change their first argument.
@@ -70,11 +74,10 @@ def library_makes_iterator(call, imports):
     )
 
 
-def named_items(value):
-    """The names that are written out in a list, a tuple, a set or a dict."""
+def written_items(value):
+    """The expressions that are written out in a list, a tuple, a set or a dict."""
     items = [part for part in stored_parts(value) if part is not value]
-    items = [item.value if isinstance(item, ast.Starred) else item for item in items]
-    return [item for item in items if isinstance(item, ast.Name)]
+    return [item.value if isinstance(item, ast.Starred) else item for item in items]
 
 
 def passed_through(call):

@@ -18,10 +18,10 @@ class Origin(NamedTuple):
 
 
 class Page:
-    def __init__(self, functions=(), imports=()):
+    def __init__(self, functions=(), imports=(), keys=()):
         self.holders = Holders(functions)
         self.imports = dict(imports)  # the Origin of each name that holds an import
-        self.sharing = Sharing()
+        self.sharing = Sharing(keys)
         self.classes = set()  # the names that the notebook's own classes have had
         self.iterators = set()  # the names that may hold an iterator, which reading changes
         self.has_lazy_annotations = False

@@ -1,4 +1,5 @@
 """Which names share a value or a part of one, so that a change through one shows in another."""
+from collections import Counter
 from contextlib import contextmanager
 from typing import NamedTuple
 
@@ -8,18 +9,28 @@ ANY = object()  # a key that may be any other
 class Whole:
     """A value that isn't known to be a part of another."""
 
-    def __init__(self, name=None, is_literal=False, items=()):
+    def __init__(self, name=None, is_literal=False, key=None, is_collection=False, items=()):
         self.name = name  # the name that had it before the walk began, if one did
         self.is_literal = is_literal  # whether it's a number or a text, which nothing can change
+        self.key = key  # the single key that it is, if it's one
+        self.is_collection = is_collection  # whether it's sure not to be an array or a table
         self.items = items  # the Place of each value that was written out in it, as by `[a, b]`
         self.parents = []  # the Place of each class that it was made from
         self.users = set()  # each name that has ever led into it, with the keys that it took
         self.shows_in = []  # its collections and heirs, each with the keys of the part it has
+        self.changes_at = Counter()  # how often it has been changed at each depth
         for item in items:
             item.whole.shows_in.append((self, item.keys))
 
     def is_unshared(self):
         return len(self.users) == 1 and not (self.name or self.items or self.parents or self.shows_in)
+
+
+class Position(NamedTuple):
+    """A key that's a number. Items move, so two only differ if they're counted the same way."""
+
+    number: int
+    counted: tuple  # whether it's from the end, and how many changes may have moved the items
 
 
 class Place(NamedTuple):
@@ -28,8 +39,13 @@ class Place(NamedTuple):
     whole: Whole
     keys: tuple = ()
 
-    def part(self, *keys):
-        return self if self.keys[-1:] == (...,) else Place(self.whole, self.keys + keys)
+    def part(self, key):
+        if ... in self.keys:
+            return self
+        if isinstance(key, int):
+            moves = sum(self.whole.changes_at[depth] for depth in range(len(self.keys) + 1))
+            key = Position(key, (key < 0, moves))
+        return Place(self.whole, (*self.keys, key))
 
 
 def new_value(**facts):
@@ -37,7 +53,26 @@ def new_value(**facts):
 
 
 def parts(places, *keys):
-    return {place.part(*keys) for place in places}
+    for key in keys:
+        places = {place.part(key) for place in places}
+    return places
+
+
+def views(places, *keys):
+    """The parts that a write to these may show in. An array's rows and a table's columns do."""
+    return parts({place for place in places if place.keys or not place.whole.is_collection}, *keys, ...)
+
+
+def key_of(places):
+    """The single key that a value is. That's ANY if it may be several, and None if it's none."""
+    keys = {None if place.keys else place.whole.key for place in places}
+    return keys.pop() if len(keys) == 1 else ANY
+
+
+def may_match(key, other):
+    if isinstance(key, Position) and isinstance(other, Position):
+        return key.number == other.number or key.counted != other.counted
+    return key == other or ANY in (key, other)
 
 
 def shows(changed, held):
@@ -45,6 +80,8 @@ def shows(changed, held):
     for changed_key, held_key in zip(changed, held):
         if ... in (changed_key, held_key):
             return True
+        if not may_match(changed_key, held_key):
+            return False
     return len(held) <= len(changed) or held[len(changed)] is ...
 
 
@@ -70,14 +107,15 @@ def changed_with(places):
 class Sharing:
     """The places that each name's value may be, at one point on the page."""
 
-    def __init__(self):
+    def __init__(self, keys=()):
+        self.keys = set(keys)  # the names that hold a single key at the start
         self.places = {}
         self.replaced = {}  # what the current path through a cell has replaced in `places`
         self.condensed = {}  # how many places each name had after `condense`
 
     def of(self, name):
         if name not in self.places:
-            whole = Whole(name)
+            whole = Whole(name, key=ANY if name in self.keys else None)
             whole.users.add((name, ()))
             self.places[name] = {Place(whole)}
         return self.places[name]
@@ -96,6 +134,13 @@ class Sharing:
             for name, held in whole.users
             if shows(keys, held) and (whole, held) in self.places[name]
         }
+
+    def change(self, places):
+        """Notes a change at these places, and returns its `users_of`."""
+        changed = changed_with(places)
+        for whole, keys in changed:
+            whole.changes_at[len(keys) - keys.count(...)] += 1
+        return self.users_of(changed)
 
     def is_literal(self, name):
         return all(place.whole.is_literal for place in self.of(name))
@@ -142,5 +187,5 @@ class Sharing:
         own = {place for place in self.places[name] if place.whole.is_unshared()}
         if own:
             is_literal = all(place.whole.is_literal for place in own)
-            self.put(name, self.places[name] - own | new_value(is_literal=is_literal))
+            self.put(name, self.places[name] - own | new_value(is_literal=is_literal, key=key_of(own)))
         self.condensed[name] = len(self.places[name])

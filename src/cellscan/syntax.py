@@ -6,6 +6,8 @@ from functools import cache
 # These keep a function for later, and don't call it.
 WRAPPERS = set("partial vectorize frompyfunc cache lru_cache jit njit".split())
 
+COLLECTIONS = ast.List, ast.Tuple, ast.Set, ast.Dict, ast.ListComp, ast.SetComp, ast.DictComp
+
 
 def name_uses(node, use=ast.expr_context):
     names = (inner for inner in ast.walk(node) if isinstance(inner, ast.Name))
@@ -51,6 +53,20 @@ def is_generator(function):
         if not isinstance(node, (ast.FunctionDef, ast.AsyncFunctionDef, ast.Lambda)):
             waiting.extend(ast.iter_child_nodes(node))
     return False
+
+
+@cache
+def names_used_as_keys(function):
+    keys = (node.slice for node in ast.walk(function) if isinstance(node, ast.Subscript))
+    return {key.id for key in keys if isinstance(key, ast.Name)}
+
+
+def literal_key(node):
+    """The text or the number that's written here, and None for anything else."""
+    if isinstance(node, ast.UnaryOp) and isinstance(node.op, ast.USub):
+        number = literal_key(node.operand)
+        return -number if isinstance(number, (int, float)) else None
+    return node.value if isinstance(node, ast.Constant) and node.value is not ... else None
 
 
 def catches_name_error(handler):
