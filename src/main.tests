@@ -359,6 +359,41 @@ test "a loop's variable takes a part, and a condition takes a copy" with scenari
   expect_run("--list n.ipynb", saved(rows), findings("2\n5\n6\n7"))
 }
 
+test "*= on a parameter changes the argument, unless that's a literal" with scenarios {
+  rows: List<(Int?, Str)> = [
+    (1, "import numpy as np"),
+    (2, "kg = np.ones(3)"),
+    (3, "acres = 8"),
+    (
+      4,
+      "def dry(a, m):\n  a *= 1 - m\n  return a.sum()\ndef sown(n, m):\n  n *= 1 - m\n  return n",
+    ),
+    (11, "moisture = 0.12"),
+    (6, "dry(kg, moisture)"),
+    (7, "sown(acres, moisture)"),
+    (8, "print(kg)"),
+    (9, "print(acres)"),
+  ]
+
+  expect_run("--list n.ipynb", saved(rows), findings("2\n6\n7\n8"))
+}
+
+test "*= on a loop's variable changes what it's over, but not on a copy" with scenarios {
+  rows: List<(Int?, Str)> = [
+    (1, "import numpy as np"),
+    (2, "fields = [np.ones(3) for _ in range(2)]"),
+    (3, "kg = np.ones(3)"),
+    (4, "def dried(a, m):\n    a = a.copy()\n    a *= 1 - m\n    return a"),
+    (10, "moisture = 0.12"),
+    (6, "for field in fields:\n    field *= 1 - moisture"),
+    (7, "dried(kg, moisture)"),
+    (8, "print(fields)"),
+    (9, "print(kg)"),
+  ]
+
+  expect_run("--list n.ipynb", saved(rows), findings("2\n6\n7\n8"))
+}
+
 test "a function's globals count however the cell came by the function" with scenarios {
   (kept, used): (Str, Str) = each(
     ("import numpy as np\ndef dry(kg): return kg * rate\nf = np.vectorize(dry)", "f(30)"),
