@@ -207,6 +207,52 @@ PARTS = Theme(
     results=["book", "sheet", "zs", "both"],
 )
 
+# `+=` changes a list in place, as `*=` does an array, but leaves a number or a text alone.
+OPERATORS = Theme(
+    setup=[
+        BOOK,
+        "sheet = book['P']",
+        "zs = sheet[0]",
+        "both = [xs, ys]",
+        "def grow(v, k):\n    v += [k]",
+        "def bump(n):\n    n += 1\n    return n",
+        "def grow_all(*lists):\n    for v in lists: grow(v, 0)",
+    ],
+    templates=[
+        BOOK,
+        "sheet = book['S']",
+        "zs = sheet[-1]",
+        "zs = {v}",
+        "zs = list(zs)",
+        "zs += [{k}]",
+        "sheet[0] += [{k}]",
+        "both[-1] += [{k}]",
+        "for row in sheet: row += [{k}]",
+        "for zs in book['P']: zs += [{k}]",
+        "for at, row in enumerate(both): row += [at]",
+        "for row in sheet:\n    row = row + [1]\n    row += [{k}]",
+        "last = []\nfor row in sheet:\n    last += [{k}]\n    last = row",
+        "def grow(v, k):\n    v += [k]",
+        "def grow(v, k):\n    v = v[:]\n    v += [k]",
+        "def grow(v, k):\n    row, v = v, []\n    row += [k]",
+        "def grow(v, k):\n    if k % 2: v = []\n    v += [k]",
+        "grow({v}, {k})",
+        "grow(k={k}, v=zs)",
+        "grow(book['P'][0], {k})",
+        "grow(zs if {m} % 2 else {v}, {k})",
+        "grow_all({v}, zs)",
+        "[grow(row, {k}) for row in sheet]",
+        "list(map(grow, both, [1, 2]))",
+        "{n} = bump({m})",
+        "def f():\n    global zs\n    zs += [{k}]\n    return 0",
+        "def f():\n    for row in sheet: row += [{k}]\n    return 0",
+        "def f():\n    grow({v}, {k})\n    return 0",
+        "display(f())",
+        "display(book, sheet, zs)",
+    ],
+    results=["book", "sheet", "zs", "both"],
+)
+
 # f changes other names, and which ones depends on the cell that defined it.
 SIDE_EFFECTS = Theme(
     templates=[
@@ -330,6 +376,7 @@ THEMES = {
     "collections": COLLECTIONS,
     "waiting_aliases": WAITING_ALIASES,
     "parts": PARTS,
+    "operators": OPERATORS,
     "side_effects": SIDE_EFFECTS,
     "routes": ROUTES,
     "queries": QUERIES,
