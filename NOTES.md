@@ -13,9 +13,6 @@
 - What of a cell that can do without a name, such as `try: cache` with `except NameError`, if no
   cell above sets the name? If it ran after a definition further down, its result may not be a clean
   run's. We don't flag it, since no rerun can take the name away. Only a restart can.
-- Should a part, as in `rows = tables["a"]`, or `*=` on a parameter, count as sharing a value? We say
-  no, and so miss some stale results. Yes would flag many sound ones, since `plots[plots.kg > 0]` is
-  a copy and `n += 1` leaves a caller's number alone.
 - SPEC.md doesn't say which cell is the supplier when several set a name. We take the page as what
   the analyst means: the nearest cell above that sets the name or changes its value.
 - Is the analyst's kernel still running? We assume so, and list only what has to run again in it.
@@ -80,6 +77,10 @@
   with different keys are apart, but numbers only until the items may have moved. `append` and its
   like, or setting a text key, leave the parts alone. Other writes may be to an array, and so show
   in its rows, unless the whole was written out as a list or a dict.
+- `*=` and its like change a part, a parameter or a loop's variable in place. So they change the
+  whole, the argument or what the loop is over, unless that was set to a literal such as `0.1`. A
+  list such as `[1, 2]` isn't a literal. An argument's attribute counts as a part of it, unless it's
+  a module's, as `np.pi` is. An argument such as `plots[plots.kg > 0]` is a copy.
 - A name that has been given another value no longer shares the old one.
 - After a loop, its variable is still one of the items, so a change to those is a change to it.
 - After `tables = [a, b]`, or the same with a tuple, a set or a dict, a change to a changes tables.

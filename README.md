@@ -84,15 +84,14 @@ What depends on it is stale too, and the list has the cells that put its value b
 - What the code in `%timeit` changes in place, as `%timeit kg.sort()` does.
 - One of the notebook's functions or objects that a library hands back, as `max(plots)` does, or
   keeps for later, as a `Pipeline` does. What an iterator uses counts where it's made.
-- Some changes in place. It knows assignments to items and attributes, `inplace=True`, `out=`, the
-  usual methods such as `append` and `fit`, reading an iterator, and the notebook's own functions.
+- Some changes in place. It knows assignments to items and attributes, `inplace=True`, `out=`, `*=`,
+  the usual methods such as `append` and `fit`, reading an iterator, and the notebook's own functions.
   It follows a change through `b = a`, `rows = tables["a"]` and `tables = [a, b]`, from a loop's
   variable to what the loop is over, and from a class to its objects. It doesn't follow:
   - a part that isn't taken by single keys in brackets, as in `rows = kg[1:]`, `rows = plot.cuts`,
     `rows = tables[f"{year}"]` or `a, b = tables`;
   - a part that's put in later, as in `tables.append(a)`;
-  - a value that a call hands back, as in `b = clean(a)` where clean returns a itself;
-  - `*=` on a parameter, or on a loop's variable unless the loop is over such a `tables`.
+  - a value that a call hands back, as in `b = clean(a)` where clean returns a itself.
 
 ## What's proved
 The claims are on `Audit.of` in src/audit.stet. They start from whatever Python says that each cell

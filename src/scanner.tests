@@ -235,7 +235,32 @@ test "an operator such as *= changes the other names of a value too, unless it's
   expect changes(["raw = load()\nkg = raw", "kg = kg * 0.9"]) == "kg"
   expect changes(["start = 0\nfirst = start", "total = first", "total += 1"]) == "total"
   expect changes(["a = []\nif c: a = 0", "b = a", "b *= 2"]) == "a b"
-  expect changes(["for n in ns: n += 1"]) == "n"
+}
+
+test "such an operator changes the whole, the argument or what a loop is over" {
+  source: Text = each("p = w['a']\np *= 2", "for p in w: p += 1", "p = 0\ndry(w)", "p = dry(w.kg)")
+  expect changes(["def dry(a): a *= 2", source]) == "p w"
+  expect changes(["def dry(a): a *= 2", "%store -r w", "dry(w)"]) == "w"
+  expect changes(["w = load()\nrow = w[0]", "w *= 2"]) == "row w"
+  expect changes(["w = [[1]]\nrow = w[0]", "w += [2]"]) == "w"
+}
+
+test "it leaves alone one that was set to a literal" {
+  functions: Text = "def dry(a): a *= 2\ndef dry_each(a):\n  for x in a: dry(x)"
+  literal: Text = each("w = 'kg'", "w = -0.1", "v = 1; w = v", "if c: w = 0\nelse: w = 1")
+  source: Text = each("p = w[0]\np *= 2", "for p in w: p += 1", "p = dry(w)", "p = dry_each(w)")
+  expect changes([functions, literal, source]) == "p"
+}
+
+test "it leaves alone what a copy was made from, and a module" {
+  source: Text = each("dry(w[w.kg > 0])", "dry(w.copy())", "dry(w + 1)", "dry(np.pi)")
+  expect changes(["import numpy as np\ndef dry(a): a *= 2", source]) == ""
+  expect changes(["for p in w: p = p + 1; p *= 2"]) == "p"
+}
+
+test "a name that a loop sets may no longer be a literal" {
+  carried: Text = "last = kg = 0\nfor _ in 'ab': last = kg; kg = load()"
+  expect changes(["def dry(a): a *= 2", carried, "dry(last)"]).contains("last")
 }
 
 test "a name may keep its value through an assignment" {

@@ -17,7 +17,7 @@ from .in_place import (
 )
 from .page import Origin, Page
 from .quoted import MAY_READ, names_in_strings
-from .sharing import ANY, changed_with, key_of, new_value, parts, views
+from .sharing import ANY, Place, Whole, changed_with, key_of, new_value, parts, views
 from .syntax import (
     COLLECTIONS,
     alternatives,
@@ -138,6 +138,15 @@ class CellWalker(ast.NodeVisitor):
             node = node.value
         return self.is_global_name(node)
 
+    def is_copy(self, node):
+        """Whether an argument is taken by some other selection, or is a module's constant."""
+        if isinstance(node, ast.Subscript) and self.single_key(node.slice) is None:
+            return True
+        if taken_from(node):
+            return self.is_copy(taken_from(node))
+        origin = self.page.imports.get(root_name(node))
+        return origin is not None and origin.is_module
+
     def key_taken(self, node):
         key = self.single_key(node.slice) if isinstance(node, ast.Subscript) else None
         return ... if key is None else key
@@ -152,7 +161,8 @@ class CellWalker(ast.NodeVisitor):
         return parts(self.places_at(outer), self.key_taken(node)) if outer else set()
 
     def places_within(self, value):
-        return {place.part(...) for part in stored_parts(value) for place in self.places_at(part)}
+        inner = (part for each in alternatives(value) for part in stored_parts(each))
+        return parts(set().union(*map(self.places_at, inner)), ...)
 
     def places_of_items(self, iterable):
         """The places that the variable of a loop over this may be at."""
@@ -195,7 +205,8 @@ class CellWalker(ast.NodeVisitor):
                 for name in function.reads:
                     is_needed = is_called and name in function.needs
                     self.read(name, is_needed)
-                    if name in self.follow(function).changed or name in self.page.iterators:
+                    outcome = self.follow(function)
+                    if name in outcome.changed or name in outcome.operated or name in self.page.iterators:
                         self.change_places(parts(self.sharing.of(name), ...), is_needed)
 
     def follow(self, function, arguments=()):
@@ -208,7 +219,7 @@ class CellWalker(ast.NodeVisitor):
         )
         key = function, tuple(pair for pair in passed if pair[1]), selections
         if key not in self.followed:
-            self.followed[key] = Outcome(set(), [])  # This is what a recursive call finds.
+            self.followed[key] = Outcome(set(), set(), [])  # This is what a recursive call finds.
             self.followed[key] = BodyWalker(*key, self).outcome
         return self.followed[key]
 
@@ -302,7 +313,8 @@ class CellWalker(ast.NodeVisitor):
             self.keep_in(place, [each for passed in node.args for each in self.functions_in(passed)])
         for arguments, outcome in self.follow_call(node):
             for parameter, argument in arguments:
-                if parameter in outcome.changed:
+                is_operated = parameter in outcome.operated and not self.is_copy(argument)
+                if is_operated or parameter in outcome.changed:
                     self.change_places(self.places_within(argument))
 
     def delete(self, name):
@@ -426,7 +438,7 @@ class CellWalker(ast.NodeVisitor):
             self.mentions.add(node.target.id)
             self.read(node.target.id)
         self.visit(node.value)
-        places = self.places_at(node.target) if is_global else set()
+        places = self.places_at(node.target)
         self.assign(node.target, node)
         self.keep_in(node.target, self.functions_in(node.value))
         if is_global:
@@ -435,8 +447,8 @@ class CellWalker(ast.NodeVisitor):
         self.change_by_operator(places)
 
     def change_by_operator(self, places):
-        # A loop's variable is more likely a number, unless the loop is over named items.
-        self.change_places({place for place in places if not place.keys or place.whole.items})
+        """`*=` and its like work in place on a list, an array or a table."""
+        self.change_places(places | views(places))
 
     def bind_import(self, name, origin):
         self.bind(name)
@@ -490,13 +502,24 @@ class CellWalker(ast.NodeVisitor):
         self.visit(node.test)
         self.loop(node.body, node.orelse)
 
+    @contextmanager
+    def repeating(self, names):
+        """A round may change the value that the one before it left in one of these names."""
+        earlier = {name: Place(Whole()) for name in sorted(names)}
+        before = {name: self.sharing.of(name) | {earlier[name]} for name in names}
+        for name in names:
+            self.sharing.put(name, before[name])
+        yield
+        for name, place in earlier.items():
+            if place.whole.changes_at:
+                self.change_places(parts(self.sharing.of(name) - before[name], ...))
+
     def loop(self, body, otherwise):
         carried = carried_between_rounds(body)
         self.maybe_set |= carried
         self.surely_deleted -= carried
-        for name in names_in(ast.Module(body, []), ast.Store):
-            self.sharing.doubt_literal(name)  # An earlier round may have set it.
-        self.branches(body, [])
+        with self.repeating(names_in(ast.Module(body, []), ast.Store)):
+            self.branches(body, [])
         if self.surely_deleted and has_jump(body):
             self.surely_deleted -= bound_in(body)  # A round may end before it deletes them again.
         self.branches(otherwise, [])
@@ -582,6 +605,7 @@ class CellWalker(ast.NodeVisitor):
 
 class Outcome(NamedTuple):
     changed: set  # the parameters and globals whose values a function changes in place
+    operated: set  # those that it uses `*=` or its like on
     returned: list  # the functions that its result holds
 
 
@@ -604,15 +628,18 @@ class BodyWalker(CellWalker):
         self.followed = caller.followed
         self.outer_function = function
         self.passed = [each for _, functions in passed for each in functions]
-        self.outcome = Outcome(set(), [])
+        self.outcome = Outcome(set(), set(), [])
         self.visit_all(body_of(function.node))
 
     def change_places(self, places, is_needed=True):
         # After `df = df.copy()`, df is no longer the caller's value.
         self.outcome.changed.update(whole.name for whole, _ in changed_with(places) if whole.name)
+        self.sharing.change(places)
 
     def change_by_operator(self, places):
-        pass
+        given = {place for place in places if place.whole.name and not place.keys}
+        self.outcome.operated.update(place.whole.name for place in given)
+        super().change_by_operator(places - given)
 
     def call(self, functions, method=None):
         pass  # The cell's own walker follows these.

@@ -62,7 +62,8 @@ class Function:
     def arguments(self, call, receiver):
         """Pairs the name of each parameter with what a call passes for it."""
         passed = [receiver, *call.args] if self.takes_self else call.args
-        return [*zip(self.positional, passed), *((each.arg, each.value) for each in call.keywords)]
+        rest = [self.node.args.vararg.arg] * len(passed) if self.node.args.vararg else []
+        return [*zip(self.positional + rest, passed), *((each.arg, each.value) for each in call.keywords)]
 
 
 class Holders:

@@ -62,7 +62,7 @@ def python_for_magic(magic):
         return "from unseen import *"
     if name == "%store" and rest.startswith("-r"):
         names = re.findall(NAME, rest[2:])
-        return " = ".join([*names, "None"]) if names else "from unseen import *"
+        return "; ".join(f"{name} = {may_read([])}" for name in names) or "from unseen import *"
     return may_read(expanded_names(magic))
 
 

@@ -111,6 +111,7 @@ class Sharing:
         self.keys = set(keys)  # the names that hold a single key at the start
         self.places = {}
         self.replaced = {}  # what the current path through a cell has replaced in `places`
+        self.depth = 0  # how many conditions and loops that path is inside
         self.condensed = {}  # how many places each name had after `condense`
 
     def of(self, name):
@@ -122,7 +123,7 @@ class Sharing:
 
     def put(self, name, places):
         self.replaced.setdefault(name, self.of(name))
-        for whole, keys in places:
+        for whole, keys in places - self.places[name]:
             whole.users.add((name, keys))
         self.places[name] = places
 
@@ -168,7 +169,9 @@ class Sharing:
     def trying_path(self, outcomes):
         """Undoes what one path through a cell does, and adds that to `outcomes` for `merge`."""
         outer, self.replaced = self.replaced, {}
+        self.depth += 1
         yield
+        self.depth -= 1
         outcomes.append({name: self.places[name] for name in self.replaced})
         self.places.update(self.replaced)
         self.replaced = outer
@@ -179,7 +182,7 @@ class Sharing:
             before = self.places[name]
             self.replaced.setdefault(name, before)
             self.places[name] = set().union(*(outcome.get(name, before) for outcome in outcomes))
-            if len(self.places[name]) > 2 * self.condensed.get(name, 1):
+            if self.depth == 0 and len(self.places[name]) > 2 * self.condensed.get(name, 1):
                 self.condense(name)
 
     def condense(self, name):
