@@ -63,3 +63,9 @@ for at in range(COUNT // 4):
     ]
 count = len(sources)
 assert rerun_list(sources, [count + 1, *range(2, count + 1)]) == list(range(2, count + 1))
+
+# The same few names are given a collection or a part again and again, and what's in those changes.
+group = ["tables = [kg]", "for table in tables: table *= 2", "if len(kg): both = [kg]", "row = kg[0]"]
+sources = ["import numpy as np\nkg = np.load()"] + group * (COUNT // 4)
+count = len(sources)
+assert rerun_list(sources, [count + 1, *range(2, count + 1)]) == list(range(2, count + 1))

@@ -17,13 +17,10 @@ class Whole:
         self.items = items  # the Place of each value that was written out in it, as by `[a, b]`
         self.parents = []  # the Place of each class that it was made from
         self.users = set()  # each name that has ever led into it, with the keys that it took
-        self.shows_in = []  # its collections and heirs, each with the keys of the part it has
+        self.shows_in = set()  # its collections and heirs, each with the keys of the part it has
         self.changes_at = Counter()  # how often it has been changed at each depth
         for item in items:
-            item.whole.shows_in.append((self, item.keys))
-
-    def is_unshared(self):
-        return len(self.users) == 1 and not (self.name or self.items or self.parents or self.shows_in)
+            item.whole.shows_in.add((self, item.keys))
 
 
 class Position(NamedTuple):
@@ -143,6 +140,17 @@ class Sharing:
             whole.changes_at[len(keys) - keys.count(...)] += 1
         return self.users_of(changed)
 
+    def is_only_held_by(self, whole, names):
+        holders = (name for name, keys in whole.users if (whole, keys) in self.places[name])
+        return not whole.shows_in and all(name in names for name in holders)
+
+    def release(self, places):
+        """Spares later changes the collections and heirs here that nothing holds any more."""
+        for whole in {whole for whole, _ in places if whole.items or whole.parents}:
+            if self.is_only_held_by(whole, []):
+                for inner, keys in (*whole.items, *whole.parents):
+                    inner.shows_in.discard((whole, keys))
+
     def is_literal(self, name):
         return all(place.whole.is_literal for place in self.of(name))
 
@@ -155,6 +163,7 @@ class Sharing:
         """Returns the names that can change a value which the cell took from one of its names."""
         left = set().union(*(before - self.places[name] for name, before in self.replaced.items()))
         self.replaced = {}
+        self.release(left)
         classes = closure(left, lambda whole, _: whole.parents) - left
         return {name for name, _ in self.users_of(changed_with(parts(left, ...)) | classes)}
 
@@ -163,7 +172,7 @@ class Sharing:
         for heir, _ in self.of(name):
             for place in self.of(parent):
                 heir.parents.append(place)
-                place.whole.shows_in.append((heir, place.keys))
+                place.whole.shows_in.add((heir, place.keys))
 
     @contextmanager
     def trying_path(self, outcomes):
@@ -186,9 +195,17 @@ class Sharing:
                 self.condense(name)
 
     def condense(self, name):
-        """Lets one value stand for those that only this name has had, as each loop adds another."""
-        own = {place for place in self.places[name] if place.whole.is_unshared()}
+        """Lets one value stand for those that only this name has, as each loop adds another."""
+        made = (place for place in self.places[name] if not place.whole.name and not place.whole.parents)
+        own = {place for place in made if self.is_only_held_by(place.whole, [name])}
         if own:
-            is_literal = all(place.whole.is_literal for place in own)
-            self.put(name, self.places[name] - own | new_value(is_literal=is_literal, key=key_of(own)))
+            merged = new_value(
+                is_literal=all(whole.is_literal for whole, _ in own),
+                key=key_of(own),
+                items={item for whole, _ in own for item in whole.items},
+            )
+            if any(keys and whole.items for whole, keys in own):
+                merged |= parts(merged, ...)
+            self.put(name, self.places[name] - own | merged)
+            self.release(own)
         self.condensed[name] = len(self.places[name])
