@@ -306,8 +306,8 @@ test "any other selection is a copy" {
 
 test "a name that's given another value is no longer a part or its whole" {
   expect changes(["p = w['a']", "p = p.copy()", "p.append(1)"]) == "p"
-  expect changes(["p = w['a']", "w = load()", "p.append(1)"]) == "p"
-  expect changes(["p = w['a']", "w = load()", "w['a'].append(1)"]) == "w"
+  expect changes(["w = load()\np = w['a']", "w = load()", "p.append(1)"]) == "p"
+  expect changes(["w = load()\np = w['a']", "w = load()", "w['a'].append(1)"]) == "w"
 }
 
 test "a change through the whole or another part reaches only the parts that it may be in" {
@@ -317,6 +317,13 @@ test "a change through the whole or another part reaches only the parts that it 
   expect changes([taken, "w['a']['kg'].append(1)"]) == "a again kg w"
   expect changes([taken, "w['a'] = 1; w.pop('b')"]) == "w"
   expect changes([taken, "for t in w.values(): t.sort()"]) == "a again b kg t w"
+}
+
+test "a part may be taken from a whole, or by a key, that's only defined further down" {
+  expect changes(["p = w['a']", "w = load()", "p.sort()"]) == "p w"
+  expect changes(["w = load()", "p = w[k]", "k = 'a'", "p.sort()"]) == "p w"
+  expect changes(["p = w['a']", "w = load()", "w = load()", "p.sort()"]) == "p"
+  expect changes(["n = k", "k = 1", "n += 1"]) == "n"
 }
 
 test "positions only tell parts apart until the items may have moved" {
@@ -522,4 +529,12 @@ test "a cell that ran out of turn may have changed another value" {
 test "a cell that ran before what it needs may have left an alias as it was" {
   sources: List<Text> = ["a = []\nb = a", "c = []", "b = c", "b.append(1)"]
   expect Scanner.scan(sources, run_first: 1, history: [0, 2, 3, 1])[3].side_effects == Set.of(["a"])
+}
+
+test "a change that would reach a part doesn't make that part exist" {
+  sources: List<Text> = [
+    "a = []\nb = a", "w = [[]]", "p = w[0]", "w[0].sort()", "b = p", "b.sort()",
+  ]
+  expect Scanner.scan(sources, run_first: 2, history: [0, 1, 3, 4, 5, 2])[5].side_effects
+    == Set.of(["a"])
 }
