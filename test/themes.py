@@ -253,6 +253,23 @@ OPERATORS = Theme(
     results=["book", "sheet", "zs", "both"],
 )
 
+# The cells that take a part of `shelf` may wait for it, or for their key.
+WAITING_PARTS = Theme(
+    misplaced=["shelf = {'P': [1], 'S': [2]}", "slot = 'P'", "p = 7"],
+    setup=["zs = [{k}]"],
+    templates=[
+        "zs = shelf['P']",
+        "zs = shelf[slot]",
+        "{v} = shelf['S']",
+        "zs = zs + [p]",
+        "zs += [{k}]",
+        "shelf['P'].append({k})",
+        "for row in shelf.values(): row += [{k}]",
+        "display(zs, p)",
+    ],
+    results=["shelf", "zs"],
+)
+
 # f changes other names, and which ones depends on the cell that defined it.
 SIDE_EFFECTS = Theme(
     templates=[
@@ -377,6 +394,7 @@ THEMES = {
     "waiting_aliases": WAITING_ALIASES,
     "parts": PARTS,
     "operators": OPERATORS,
+    "waiting_parts": WAITING_PARTS,
     "side_effects": SIDE_EFFECTS,
     "routes": ROUTES,
     "queries": QUERIES,
