@@ -8,6 +8,7 @@ from itertools import pairwise
 from cellscan.flow import CellWalker, is_builtin
 from cellscan.magics import parse_cell
 from cellscan.page import Page
+from cellscan.sharing import key_of
 from stet import Usage
 
 # A long chain such as a + b + c is a deep tree, and the walk takes several calls for each level.
@@ -43,13 +44,29 @@ def walk_cell(source, page, ran_first=False, may_fail=False):
 
 
 def walk_page(sources, run_first):
-    """Walks the page twice, since a cell may use a function or an import from further down."""
+    """Walks the page twice, since a cell may use a function, an import or a key from further down."""
     survey = Page()
     for source in sources:
         walk_cell(source, survey)
     functions = [entry for entry in survey.holders.first_held.items() if not is_builtin(entry[0])]
-    page = Page(functions, survey.imports)
-    return [walk_cell(source, page, at < run_first) for at, source in enumerate(sources)]
+    keys = [name for name, places in survey.sharing.places.items() if key_of(places) is not None]
+    page = Page(functions, survey.imports, keys)
+
+    walked, defined, awaited, has_wildcard = [], set(), set(), False
+    for at, source in enumerate(sources):
+        walker, syntax_error = walk_cell(source, page, at < run_first)
+        walked.append((walker, syntax_error))
+        for name in (walker.defines & awaited) - defined:
+            page.sharing.hand_up(name)
+        defined |= walker.defines
+        has_wildcard |= walker.has_wildcard
+        if not has_wildcard:  # It would supply them.
+            awaited.update(name for name, is_needed in walker.reads.items() if is_needed)
+    return walked
+
+
+def newly_set_by(walker):
+    return walker.changes if walker.has_wildcard else walker.defines
 
 
 def find_side_effects(sources, history, walkers):
@@ -64,7 +81,7 @@ def find_side_effects(sources, history, walkers):
         may_fail = any(is_needed and name not in existing for name, is_needed in in_turn.reads.items())
         found[at] = walk_cell(sources[at], page, may_fail=may_fail)[0].changes - in_turn.changes
         if not may_fail:
-            existing |= in_turn.changes
+            existing |= newly_set_by(in_turn)
         existing -= in_turn.deletes
     return found
 
@@ -146,7 +163,7 @@ def scan(sources: list[str], run_first: int, history: list[int]) -> list[Usage]:
                 syntax_error=syntax_error,
             )
         )
-        newly_set = walker.changes if walker.has_wildcard else walker.defines
+        newly_set = newly_set_by(walker)
         set_above |= newly_set
         deleted_above -= newly_set
         deleted_above |= walker.deletes

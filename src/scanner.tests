@@ -323,6 +323,7 @@ test "a part may be taken from a whole, or by a key, that's only defined further
   expect changes(["p = w['a']", "w = load()", "p.sort()"]) == "p w"
   expect changes(["w = load()", "p = w[k]", "k = 'a'", "p.sort()"]) == "p w"
   expect changes(["p = w['a']", "w = load()", "w = load()", "p.sort()"]) == "p"
+  expect changes(["%run load.py", "p = w['a']", "w = load()", "p.sort()"]) == "p"
   expect changes(["n = k", "k = 1", "n += 1"]) == "n"
 }
 
@@ -352,7 +353,8 @@ test "a collection changes with its named items, and they only change through it
   expect changes([both, "both[0].sort()"]) == "a b both"
   expect changes([both, "for kg in both: kg *= 0.9"]) == "a b both kg"
   expect changes([both, "both.append(c); both[0] = 1"]) == "both"
-  expect changes([both, "a = []", "a.sort()"]) == "a"
+  expect changes(["a = []", both, "a = []", "a.sort()"]) == "a"
+  expect changes([both, "a = []", "a.sort()"]) == "a both"
   expect changes(["class C: pass\na = C()\nc = C()", both, "both[0].k = 1"]) == "a b both"
   expect changes(["n = 1\nrow = [n]", "n += 1"]) == "n"
 }

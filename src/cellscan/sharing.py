@@ -107,6 +107,7 @@ class Sharing:
     def __init__(self, keys=()):
         self.keys = set(keys)  # the names that hold a single key at the start
         self.places = {}
+        self.first_places = {}  # what `places` had before the name was first set
         self.replaced = {}  # what the current path through a cell has replaced in `places`
         self.depth = 0  # how many conditions and loops that path is inside
         self.condensed = {}  # how many places each name had after `condense`
@@ -115,7 +116,7 @@ class Sharing:
         if name not in self.places:
             whole = Whole(name, key=ANY if name in self.keys else None)
             whole.users.add((name, ()))
-            self.places[name] = {Place(whole)}
+            self.places[name] = self.first_places[name] = {Place(whole)}
         return self.places[name]
 
     def put(self, name, places):
@@ -166,6 +167,11 @@ class Sharing:
         self.release(left)
         classes = closure(left, lambda whole, _: whole.parents) - left
         return {name for name, _ in self.users_of(changed_with(parts(left, ...)) | classes)}
+
+    def hand_up(self, name):
+        """Notes that the cells above waited for the value that the name has just been given."""
+        if not self.is_literal(name):
+            self.places[name] = self.of(name) | self.first_places[name]
 
     def add_heir(self, name, parent):
         """Notes `name = parent()` or `class name(parent)`. A change to a class shows in both."""
