@@ -205,8 +205,8 @@ class CellWalker(ast.NodeVisitor):
                 for name in function.reads:
                     is_needed = is_called and name in function.needs
                     self.read(name, is_needed)
-                    outcome = self.follow(function)
-                    if name in outcome.changed or name in outcome.operated or name in self.page.iterators:
+                    changed, operated, _ = self.follow(function)
+                    if name in changed or name in operated or name in self.page.iterators:
                         self.change_places(parts(self.sharing.of(name), ...), is_needed)
 
     def follow(self, function, arguments=()):
@@ -366,7 +366,8 @@ class CellWalker(ast.NodeVisitor):
             elif isinstance(each, ast.Constant) or literal_key(each) is not None:
                 found |= new_value(is_literal=True, key=literal_key(each))
             else:
-                items = set().union(*map(self.places_at, filter(self.is_name_or_part, written_items(each))))
+                shared = filter(self.is_name_or_part, written_items(each))
+                items = set().union(*map(self.places_at, shared))
                 found |= new_value(is_collection=isinstance(each, COLLECTIONS), items=items)
         return found
 
