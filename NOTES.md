@@ -1,53 +1,52 @@
 # Notes
 
 ## Open questions
-- Does a call need a global that its function names, but that's only defined further down? We say
-  no while the run numbers down to the call are 1, 2, 3 and so on, and yes otherwise. If the call
-  doesn't really use it, rules 4 and 5 can fail: once that cell or one above has run again, even by
-  the list, the call may be flagged and put after the definition. Always saying yes would keep rule
-  4, but spoil results that the list now gets right. Always saying no would miss stale results.
-  If such a call did use it, and so ended in an error, it isn't flagged until then either.
-- Which cells ran at the missing run numbers? We guess, to find what a cell changed out of turn, and
-  following the list leaves new gaps. So rule 4 can fail: rarely, a wrong guess gives a second list
-  that isn't needed. Counting such changes only where there's no gap would miss stale results.
-- What of a cell that can do without a name, such as `try: cache` with `except NameError`, if no
-  cell above sets the name? If it ran after a definition further down, its result may not be a clean
-  run's. We don't flag it, since no rerun can take the name away. Only a restart can.
-- SPEC.md doesn't say which cell is the supplier when several set a name. We take the page as what
-  the analyst means: the nearest cell above that sets the name or changes its value.
-- Is the analyst's kernel still running? We assume so, and list only what has to run again in it.
-- Should the list hold only stale cells? Rerunning just those can give wrong results, so it also has
-  the suppliers that must put a value back, and every cell that depends on a listed one.
-- Cells that need each other can't each come after the other. They keep the page's order, and the
-  upper one is reported as missing a definition.
-- Does a cell update a module's name if it uses the module and then repeats its import? We take it
-  not to, since the value stays the same.
+None.
 
 ## Rules that must always hold
 1. A cell that ran before one of its suppliers last ran is flagged as stale.
 2. Everything that depends on a stale cell is flagged too.
 3. The rerun list has every stale cell, has no cell twice, and has each cell after its suppliers.
-4. Following the rerun list leaves nothing stale.
+4. Following the rerun list leaves nothing stale. There are two exceptions:
+   - A function's global that's only defined further down. If a call doesn't really use it, the call
+     may be flagged once that cell or one above has run again, even by the list.
+   - A wrong guess at which cells ran at the missing run numbers. Rarely, that gives a second list
+     that isn't needed.
 5. Wherever the program sees the dependencies, following the list gives a clean run's results:
    - for every cell that has run, if none had run more than once;
    - for every other cell, after a run from the top and then any one cell again.
 
-   After other repeats it may not, since a second run can go unseen (README.md).
-6. A name that is defined nowhere is always reported, except in a shell line or in a magic whose code
-   isn't read as Python (below). There `$HOME` looks just like a name.
-7. A notebook that was run once from top to bottom, with each name defined before its use, is left
-   alone. So is one whose cells last ran in the order of a clean run, whatever gaps its run numbers
-   have.
+   That includes a value that's shared through a part, a parameter or a loop's variable. After other
+   repeats it may not, since a second run can go unseen (README.md). There are two exceptions:
+   - A function's global that's only defined further down. A call that doesn't use it may be put
+     after its definition. One that ran first, and failed for want of it, isn't flagged until it or
+     a cell above has run again.
+   - A cell that can do without a name, such as `try: cache` with `except NameError`, if it ran
+     after the name's only definition further down. No rerun can take the name away.
+6. A name that is defined nowhere is always reported. The exceptions are shell lines and other
+   magics whose code isn't read as Python, where `$HOME` looks just like a name, and the queries and
+   unparsed code that are named below.
+7. A sound notebook that was run once from top to bottom, with each name defined before its use, is
+   left alone. So is one whose cells last ran in the order of a clean run, whatever gaps its run
+   numbers have. The exception is a function's global that's only defined further down: a call that
+   doesn't use it is flagged, unless the run numbers down to the call are 1, 2, 3 and so on.
 8. Checking a notebook never runs its code or changes a file.
 9. A notebook with a repeated run number, or with output but no run number, never gets an all-clear.
 
 ## Other rules
+- When several cells set a name, its supplier is the nearest one above that sets it or changes its
+  value.
+- The list is for a kernel that's still running. Besides the stale cells, it has the suppliers that
+  must put a value back, and every cell that depends on a listed one.
 - A clean run goes down the page, except that a cell waits for a name that's only defined further
   down. The first cell to define it then runs before those above that use it, and the name is
   reported as well. The other cells that use or change it keep their order, where they can. So do
   those that use one value by different names.
+- Cells that need each other keep the page's order, and the upper one is reported as missing a
+  definition.
 - A cell is also stale if its supplier has no run number or the same one, or if another cell changed
-  the name between the supplier's run and its own. Repeating the same import isn't such a change.
+  the name between the supplier's run and its own. Repeating the same import isn't such a change,
+  and nor is it an update.
 - A cell that ran out of turn also changed what its names held at the time. If `cuts.append(28)`
   ran after a `cuts = checked` that's further down, it changed `checked`. In working this out, cells
   that were passed over at a gap in the run numbers, and ran later, are taken to have run there too,
@@ -63,7 +62,7 @@
   functions, and through the usual wrappers such as `partial` and `np.vectorize`. Using a collection
   counts as passing on each function in it.
 - In the cells at the top whose run numbers are 1, 2, 3 and so on, a function is taken not to have
-  needed a name from further down, since none existed yet.
+  needed a name from further down, since none existed yet. Any other call needs all that it names.
 - `x = x + 1` and `x["a"] = 1` change x, but don't define it.
 - After `b = a`, `b *= 2` is taken to change a too, as it does an array, unless a was set to a
   literal such as `0.1`. If b is then set only under a condition, it may still be a.
@@ -71,17 +70,19 @@
 - After `punjab = sheets["Punjab"]`, a change to punjab in place changes sheets too. That holds for
   any part that's taken by single keys in brackets. A single key is a literal text or number, a name
   set to one, or a loop's variable. Any other selection, such as `plots[plots.kg > 0]`, is a copy.
-- A function's parameter is a single key too, unless a call gives it something else and it selects
-  from another parameter.
+- A function's parameter is taken to be a single key too. Where it selects from another parameter,
+  what the call passes decides.
 - A change through the whole, or through another part, changes each part that it may be in. Parts
   with different keys are apart, but numbers only until the items may have moved. `append` and its
   like, or setting a text key, leave the parts alone. Other writes may be to an array, and so show
   in its rows, unless the whole was written out as a list or a dict.
 - `*=` and its like change a part, a parameter or a loop's variable in place. So they change the
   whole, the argument or what the loop is over, unless that was set to a literal such as `0.1`. A
-  list such as `[1, 2]` isn't a literal. An argument's attribute counts as a part of it, unless it's
-  a module's, as `np.pi` is. An argument such as `plots[plots.kg > 0]` is a copy.
-- A name that has been given another value no longer shares the old one.
+  list such as `[1, 2]` isn't a literal, and nor is a name after `+=`.
+- `dry(plot.kg)` changes plot if dry uses `*=` on its parameter. `dry(np.pi)` leaves the module
+  alone, and `dry(plots[plots.kg > 0])` or `dry(kg[1:])` is given a copy.
+- A name that has been given another value no longer shares the old one. A first definition further
+  down isn't another value, since the cells above wait for it.
 - After a loop, its variable is still one of the items, so a change to those is a change to it.
 - After `tables = [a, b]`, or the same with a tuple, a set or a dict, a change to a changes tables.
   A change to an item of tables is taken to change both a and b. They may be parts, as in

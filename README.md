@@ -75,6 +75,8 @@ What depends on it is stale too, and the list has the cells that put its value b
 - Whether a call really uses each global that its function names. If one is only defined further
   down, the call may be flagged wrongly, even after you follow the list. It's then reported under
   "Missing definitions" too. Move the definition up, and run every cell.
+- Which cells ran at the missing run numbers. It guesses, and rarely that gives a second list that
+  isn't needed.
 - That a cell which can do without a name, such as `try: cache` with `except NameError`, found one
   that's only defined further down. Only a restart mends that.
 - Values that pass through files, databases, `exec`, `globals()`, `Out[3]`, `_` or a random
@@ -85,13 +87,17 @@ What depends on it is stale too, and the list has the cells that put its value b
 - One of the notebook's functions or objects that a library hands back, as `max(plots)` does, or
   keeps for later, as a `Pipeline` does. What an iterator uses counts where it's made.
 - Some changes in place. It knows assignments to items and attributes, `inplace=True`, `out=`, `*=`,
-  the usual methods such as `append` and `fit`, reading an iterator, and the notebook's own functions.
-  It follows a change through `b = a`, `rows = tables["a"]` and `tables = [a, b]`, from a loop's
-  variable to what the loop is over, and from a class to its objects. It doesn't follow:
+  the usual methods such as `append` and `fit`, reading an iterator, and the notebook's own
+  functions. It follows a change through `b = a`, `rows = tables["a"]` and `tables = [a, b]`, from a
+  parameter to its argument, from a loop's variable to what the loop is over, and from a class to
+  its objects. It doesn't follow:
   - a part that isn't taken by single keys in brackets, as in `rows = kg[1:]`, `rows = plot.cuts`,
     `rows = tables[f"{year}"]` or `a, b = tables`;
   - a part that's put in later, as in `tables.append(a)`;
-  - a value that a call hands back, as in `b = clean(a)` where clean returns a itself.
+  - a value that a call hands back, as in `b = clean(a)` where clean returns a itself, or
+    leaves in a global;
+  - a parameter's default, as in `def dry(a=kg)`;
+  - a value that a loop hands from round to round through two names, as in `old = new; new = row`.
 
 ## What's proved
 The claims are on `Audit.of` in src/audit.stet. They start from whatever Python says that each cell
@@ -125,8 +131,7 @@ The rerun list:
   If it updates a name and any cell depends on it, the list has both it and that name's supplier.
 - Following the list leaves nothing stale (src/after_rerun.stet). This supposes that the order stays
   the same, that Python says the same of each cell afterwards, and that it finds no new change made
-  out of turn by a cell that wasn't listed. That can fail, and the first two open questions in
-  NOTES.md say when.
+  out of turn by a cell that wasn't listed. That can fail, and rule 4 in NOTES.md says when.
 
 Missing names:
 - A name that no cell defines is found for each cell that uses it, and no other name is said to be
@@ -135,7 +140,8 @@ Missing names:
 Run numbers:
 - A cell is found just when a cell above has its run number, or it has output but no run number. The
   cell that's named is the topmost with that number.
-- A notebook that has such a cell is never taken to be clean.
+- A notebook that has such a cell is never taken to be clean. Leaving out "Nothing to rerun." and
+  exiting with 1 are only tested.
 
 ## What's only tested
 - Reading the notebook, all that Python finds, printing the report, and the exit code.
@@ -145,9 +151,10 @@ Run numbers:
   deleted.
 - That following the list gives a clean run's results, in the two cases that NOTES.md promises.
   That's tried on generated notebooks, against a model of the kernel and against real Python
-  (test/real_kernel.py and test/themes.py). They have names defined further down, aliases, `del`,
-  collections, iterators, queries, classes, and functions that change globals or are passed around.
-  They leave out the other things that it can't see.
+  (test/real_kernel.py and test/themes.py). They have names defined further down, aliases, parts,
+  `+=` on shared values, `del`, collections, iterators, queries, classes, and functions that change
+  globals or are passed around. Lists and dicts stand in for arrays and tables. They leave out the
+  other things that it can't see.
 - That in those notebooks, a call whose function names a global from further down is the only
   exception to that and to leaving nothing stale (test/exception.py). Far longer searches also find
   a needless second list, about once in 36,000 shuffled sessions.
