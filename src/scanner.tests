@@ -245,6 +245,13 @@ test "such an operator changes the whole, the argument or what a loop is over" {
   expect changes(["w = [[1]]\nrow = w[0]", "w += [2]"]) == "w"
 }
 
+test "it changes an argument that's packed or unpacked on the way" {
+  expect changes(["def dry(**all):\n  for a in all.values(): a *= 2", "dry(punjab=w)"]) == "w"
+  expect changes(["def dry(m, a): a *= m", "dry(*pair)"]) == "pair"
+  expect changes(["def dry(m, a): a *= m", "dry(moisture, **named)"]) == "named"
+  expect changes(["def dry(a, m): a *= m", "dry(w, *rest, **named)"]) == "w"
+}
+
 test "it leaves alone one that was set to a literal" {
   functions: Text = "def dry(a): a *= 2\ndef dry_each(a):\n  for x in a: dry(x)"
   literal: Text = each("w = 'kg'", "w = -0.1", "v = 1; w = v", "if c: w = 0\nelse: w = 1")
