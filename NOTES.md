@@ -81,6 +81,10 @@ None.
   list such as `[1, 2]` isn't a literal, and nor is a name after `+=`.
 - `dry(plot.kg)` changes plot if dry uses `*=` on its parameter. `dry(np.pi)` leaves the module
   alone, and `dry(plots[plots.kg > 0])` or `dry(kg[1:])` is given a copy.
+- What's unpacked in a call, as in `dry(*pair)` or `dry(**named)`, may go to any parameter that has
+  no other argument. So may an argument after a `*`.
+- A loop is taken to be over all that its items come from: both of `zip(fields, rates)`, or the
+  whole of `fields[1:]`.
 - A name that has been given another value no longer shares the old one. A first definition further
   down isn't another value, since the cells above wait for it.
 - After a loop, its variable is still one of the items, so a change to those is a change to it.

@@ -154,7 +154,7 @@ Run numbers:
   (test/real_kernel.py and test/themes.py). They have names defined further down, aliases, parts,
   `+=` on shared values, `del`, collections, iterators, queries, classes, and functions that change
   globals or are passed around. Lists and dicts stand in for arrays and tables. They leave out the
-  other things that it can't see.
+  other things that it can't see. test/arguments.py tries each way to pass a value to a function.
 - That in those notebooks, a call whose function names a global from further down is the only
   exception to that and to leaving nothing stale (test/exception.py). Far longer searches also find
   a needless second list, about once in 36,000 shuffled sessions.

@@ -350,6 +350,7 @@ test "a function takes a part if the key is a single one" {
   tidy: Text = "def tidy(t, k):\n  t = t[k]\n  t.sort()"
   expect changes([tidy, "tidy(w, 'a')"]) == "w"
   expect changes([tidy, "[tidy(w, k) for k in w]"]) == "w"
+  expect changes([tidy, "tidy(w, *keys)"]) == "w"
   expect changes([tidy, "tidy(w, w.kg > 0)"]) == ""
   expect changes(["def f():\n  p = w[k]\n  p.sort()", "k = 'a'", "f()"]) == "w"
 }

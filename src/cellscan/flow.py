@@ -212,10 +212,12 @@ class CellWalker(ast.NodeVisitor):
     def follow(self, function, arguments=()):
         """What a function does with these arguments, each of which is paired with its parameter."""
         passed = [(parameter, tuple(self.functions_in(value))) for parameter, value in arguments]
+        unpacked = {parameter for parameter, value in arguments if isinstance(value, ast.Starred)}
+        used_as_keys = names_used_as_keys(function.node) - unpacked
         selections = frozenset(
             parameter
             for parameter, value in arguments
-            if parameter in names_used_as_keys(function.node) and self.single_key(value) is None
+            if parameter in used_as_keys and self.single_key(value) is None
         )
         key = function, tuple(pair for pair in passed if pair[1]), selections
         if key not in self.followed:

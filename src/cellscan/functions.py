@@ -3,9 +3,10 @@ import ast
 import copy
 import symtable
 from contextlib import contextmanager
+from itertools import product, takewhile
 
 from .quoted import names_in_strings
-from .syntax import names_in, only_updated
+from .syntax import names_in, only_updated, parameter_names
 
 
 def inner_symbols(table):
@@ -60,10 +61,24 @@ class Function:
         return self.nested[node]
 
     def arguments(self, call, receiver):
-        """Pairs the name of each parameter with what a call passes for it."""
+        """Pairs the name of each parameter with what a call may pass for it."""
+        args = self.node.args
         passed = [receiver, *call.args] if self.takes_self else call.args
-        rest = [self.node.args.vararg.arg] * len(passed) if self.node.args.vararg else []
-        return [*zip(self.positional + rest, passed), *((each.arg, each.value) for each in call.keywords)]
+        placed = list(takewhile(lambda value: not isinstance(value, ast.Starred), passed))
+        rest = [args.vararg.arg] * len(placed) if args.vararg else []
+        pairs = list(zip(self.positional + rest, placed))
+        pairs += [(self.parameter_for(each.arg), each.value) for each in call.keywords if each.arg]
+
+        # What's unpacked, or comes after a `*`, may go to any parameter that has room.
+        full = {name for name, _ in pairs} - {each.arg for each in (args.vararg, args.kwarg) if each}
+        free = [name for name in parameter_names(self.node) if name not in full]
+        unpacked = [ast.Starred(each.value) for each in call.keywords if not each.arg]
+        return [*pairs, *product(free, passed[len(placed) :] + unpacked)]
+
+    def parameter_for(self, keyword):
+        args = self.node.args
+        is_named = any(each.arg == keyword for each in args.args + args.kwonlyargs)
+        return args.kwarg.arg if args.kwarg and not is_named else keyword
 
 
 class Holders:
