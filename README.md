@@ -164,5 +164,6 @@ Run numbers:
   same cell, and test/scopes.py tries scopes inside each other.
 - That a notebook's code isn't run. Apart from that, package.stet lets the program write no file,
   and Python runs in a sandbox.
-- Size: 5,000 cells with 50 MB of pictures take one to six seconds (test/large.py). A cell of
+- Size: 5,000 cells with 50 MB of pictures take one to six seconds (test/large.py). That grows
+  to half a minute if each changes a numbered part of one value by a name of its own. A cell of
   2,000 shell lines takes about as long as one of ordinary lines (test/long_cell.py).

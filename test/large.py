@@ -69,3 +69,8 @@ group = ["tables = [kg]", "for table in tables: table *= 2", "if len(kg): both =
 sources = ["import numpy as np\nkg = np.load()"] + group * (COUNT // 4)
 count = len(sources)
 assert rerun_list(sources, [count + 1, *range(2, count + 1)]) == list(range(2, count + 1))
+
+# Every cell takes another part of one value and changes it, by one name or by a name of its own.
+for template in "row = kg[{0}]\nrow *= 2", "row{0} = kg['{0}']\nrow{0} *= 2":
+    sources = ["kg = dict()"] + [template.format(at) for at in range(1, COUNT)]
+    assert rerun_list(sources, [COUNT + 1, *range(2, COUNT + 1)]) == list(range(2, COUNT + 1))

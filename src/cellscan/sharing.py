@@ -1,9 +1,24 @@
 """Which names share a value or a part of one, so that a change through one shows in another."""
-from collections import Counter
+from collections import Counter, defaultdict
 from contextlib import contextmanager
 from typing import NamedTuple
 
 ANY = object()  # a key that may be any other
+
+
+class Users:
+    """The names that may lead into one value, each with the keys that it takes."""
+
+    def __init__(self):
+        self.groups = defaultdict(set)  # by the first key if that's a text, and otherwise under None
+
+    def group(self, keys):
+        return self.groups[keys[0] if starts_with_text(keys) else None]
+
+    def near(self, keys=()):
+        """Leaves out those that start with another text than these keys do."""
+        groups = (self.group(keys), self.group(())) if starts_with_text(keys) else self.groups.values()
+        return (user for group in groups for user in group)
 
 
 class Whole:
@@ -16,7 +31,7 @@ class Whole:
         self.is_collection = is_collection  # whether it's sure not to be an array or a table
         self.items = items  # the Place of each value that was written out in it, as by `[a, b]`
         self.parents = []  # the Place of each class that it was made from
-        self.users = set()  # each name that has ever led into it, with the keys that it took
+        self.users = Users()
         self.shows_in = set()  # its collections and heirs, each with the keys of the part it has
         self.changes_at = Counter()  # how often it has been changed at each depth
         for item in items:
@@ -43,6 +58,10 @@ class Place(NamedTuple):
             moves = sum(self.whole.changes_at[depth] for depth in range(len(self.keys) + 1))
             key = Position(key, (key < 0, moves))
         return Place(self.whole, (*self.keys, key))
+
+
+def starts_with_text(keys):
+    return bool(keys) and isinstance(keys[0], str)
 
 
 def new_value(**facts):
@@ -115,14 +134,14 @@ class Sharing:
     def of(self, name):
         if name not in self.places:
             whole = Whole(name, key=ANY if name in self.keys else None)
-            whole.users.add((name, ()))
+            whole.users.group(()).add((name, ()))
             self.places[name] = self.first_places[name] = {Place(whole)}
         return self.places[name]
 
     def put(self, name, places):
         self.replaced.setdefault(name, self.of(name))
         for whole, keys in places - self.places[name]:
-            whole.users.add((name, keys))
+            whole.users.group(keys).add((name, keys))
         self.places[name] = places
 
     def users_of(self, changed):
@@ -130,7 +149,7 @@ class Sharing:
         return {
             (name, held)
             for whole, keys in changed
-            for name, held in whole.users
+            for name, held in whole.users.near(keys)
             if shows(keys, held) and (whole, held) in self.places[name]
         }
 
@@ -142,7 +161,7 @@ class Sharing:
         return self.users_of(changed)
 
     def is_only_held_by(self, whole, names):
-        holders = (name for name, keys in whole.users if (whole, keys) in self.places[name])
+        holders = (name for name, keys in whole.users.near() if (whole, keys) in self.places[name])
         return not whole.shows_in and all(name in names for name in holders)
 
     def release(self, places):
@@ -151,6 +170,12 @@ class Sharing:
             if self.is_only_held_by(whole, []):
                 for inner, keys in (*whole.items, *whole.parents):
                     inner.shows_in.discard((whole, keys))
+
+    def release_parts(self, name, places):
+        """Spares later changes the parts here that the name doesn't hold any more."""
+        for whole, keys in places - self.places[name]:
+            if keys:
+                whole.users.group(keys).discard((name, keys))
 
     def is_literal(self, name):
         return all(place.whole.is_literal for place in self.of(name))
@@ -163,6 +188,8 @@ class Sharing:
     def end_cell(self):
         """Returns the names that can change a value which the cell took from one of its names."""
         left = set().union(*(before - self.places[name] for name, before in self.replaced.items()))
+        for name, before in self.replaced.items():
+            self.release_parts(name, before)
         self.replaced = {}
         self.release(left)
         classes = closure(left, lambda whole, _: whole.parents) - left
