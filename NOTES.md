@@ -16,8 +16,10 @@ None.
    - for every cell that has run, if none had run more than once;
    - for every other cell, after a run from the top and then any one cell again.
 
-   That includes a value that's shared through a part, a parameter or a loop's variable. After other
-   repeats it may not, since a second run can go unseen (README.md). There are two exceptions:
+   That includes a value that's shared through a part, a parameter or a loop's variable, or that
+   passes through a known file. After other repeats it may not, since a second run can go unseen
+   (README.md). There are three exceptions:
+   - A notebook whose report says that an input file was overwritten.
    - A function's global that's only defined further down. A call that doesn't use it may be put
      after its definition. One that ran first, and failed for want of it, isn't flagged until it or
      a cell above has run again.
@@ -30,8 +32,10 @@ None.
    left alone. So is one whose cells last ran in the order of a clean run, whatever gaps its run
    numbers have. The exception is a function's global that's only defined further down: a call that
    doesn't use it is flagged, unless the run numbers down to the call are 1, 2, 3 and so on.
-8. Checking a notebook never runs its code or changes a file.
+8. Checking a notebook never runs its code, changes a file, or opens one that the notebook names.
 9. A notebook with a repeated run number, or with output but no run number, never gets an all-clear.
+10. The list never has a cell read an input file that the notebook has overwritten, unless the
+    report says so.
 
 ## Other rules
 - When several cells set a name, its supplier is the nearest one above that sets it or changes its
@@ -117,3 +121,14 @@ None.
   like SQL or is given its own names, it only reads those that a cell above defines.
 - A cell that Python can't parse is reported, and is taken to read and define nothing.
 - Only notebooks in format 4 are read, and one that names a language other than Python is refused.
+
+### Files
+- A file's supplier is the nearest cell above that writes it or adds to it. The rules for names then
+  hold for files, but a file is never a missing definition, and no cell waits for a writer below.
+- Adding to a file both needs it and changes it. A file that cells only add to is ignored.
+- A cell doesn't need a file that it's sure to have written first.
+- What a function does with files counts for the cell that calls it or passes it on.
+- A file is only followed if its path is known at that point of a clean run.
+- A file that a cell needs, and that no cell above writes or adds to, is that cell's input. It's
+  reported if a cell with a lower run number writes it, or if the cell is listed and any writer has
+  run. That changes neither what's stale nor the list.
