@@ -854,3 +854,73 @@ test "an old format is refused" with scenarios {
     refusal("n.ipynb: its format is 3, and only format 4 is read"),
   )
 }
+
+test "a result is followed through a file" with scenarios {
+  rows: List<(Int?, Str)> = [
+    (1, "import pandas as pd"),
+    (7, "moisture = 0.12"),
+    (3, `cuts = pd.read_csv("cuts.csv")`),
+    (4, `(cuts * (1 - moisture)).to_csv("out/dry.csv")`),
+    (5, `final = pd.read_csv("./out/dry.csv")`),
+    (6, "final.sum()"),
+  ]
+
+  expect_run(
+    "n.ipynb",
+    saved(rows),
+    findings("""
+      Stale results:
+        cell 4 [4]  (cuts * (1 - moisture)).to_csv("out/dry.csv")
+          needs moisture from cell 2 [7], which has run since
+        cell 5 [5]  final = pd.read_csv("./out/dry.csv")
+          needs file "out/dry.csv" from cell 4 [4], which is stale
+        cell 6 [6]  final.sum()
+          needs final from cell 5 [5], which is stale
+
+      Rerun in this order:
+        cell 4 [4]  (cuts * (1 - moisture)).to_csv("out/dry.csv")
+        cell 5 [5]  final = pd.read_csv("./out/dry.csv")
+        cell 6 [6]  final.sum()
+      """),
+  )
+}
+
+test "a file that may have been added to twice is written again" with scenarios {
+  rows: List<(Int?, Str)> = [
+    (1, "import pandas as pd"),
+    (2, `pd.read_csv("punjab.csv").to_csv("all.csv")`),
+    (5, `pd.read_csv("sindh.csv").to_csv("all.csv", mode="a")`),
+    (4, `pd.read_csv("all.csv").sum()`),
+  ]
+
+  expect_run(
+    "n.ipynb",
+    saved(rows),
+    findings("""
+      Stale results:
+        cell 3 [5]  pd.read_csv("sindh.csv").to_csv("all.csv", mode="a")
+          changes file "all.csv" from cell 2 [2], and may have done so twice
+        cell 4 [4]  pd.read_csv("all.csv").sum()
+          needs file "all.csv" from cell 3 [5], which has run since
+
+      Rerun in this order:
+        cell 2 [2]  pd.read_csv("punjab.csv").to_csv("all.csv")
+        cell 3 [5]  pd.read_csv("sindh.csv").to_csv("all.csv", mode="a")
+        cell 4 [4]  pd.read_csv("all.csv").sum()
+      """),
+  )
+}
+
+test "an input, a log and a cell's own scratch file are left alone" with scenarios {
+  rows: List<(Int?, Str)> = [
+    (1, "import pandas as pd"),
+    (2, `cuts = pd.read_csv("cuts.csv")`),
+    (3, `cuts.dropna().to_csv("cuts.csv")`),
+    (8, `print("start", file=open("run.log", "a"))`),
+    (5, `print("end", file=open("run.log", "a"))`),
+    (9, `pd.read_csv("old.csv").to_pickle("tmp.pkl")`),
+    (7, "pd.read_csv(\"new.csv\").to_pickle(\"tmp.pkl\")\npd.read_pickle(\"tmp.pkl\").sum()"),
+  ]
+
+  expect_run("n.ipynb", saved(rows), CommandResult { stdout: "Nothing to rerun.\n" })
+}

@@ -5,6 +5,7 @@ import warnings
 from functools import cache
 from itertools import pairwise
 
+from cellscan.files import is_file
 from cellscan.flow import CellWalker, is_builtin
 from cellscan.magics import parse_cell
 from cellscan.page import Page
@@ -61,8 +62,12 @@ def walk_page(sources, run_first):
         defined |= walker.defines
         has_wildcard |= walker.has_wildcard
         if not has_wildcard:  # It would supply them.
-            awaited.update(name for name, is_needed in walker.reads.items() if is_needed)
+            awaited.update(needed_names(walker))
     return walked
+
+
+def needed_names(walker):
+    return [name for name, is_needed in walker.reads.items() if is_needed and not is_file(name)]
 
 
 def newly_set_by(walker):
@@ -78,7 +83,7 @@ def find_side_effects(sources, history, walkers):
     page, existing = Page(), set()
     for at in history:
         in_turn = walkers[at]
-        may_fail = any(is_needed and name not in existing for name, is_needed in in_turn.reads.items())
+        may_fail = not existing.issuperset(needed_names(in_turn))
         found[at] = walk_cell(sources[at], page, may_fail=may_fail)[0].changes - in_turn.changes
         if not may_fail:
             existing |= newly_set_by(in_turn)
@@ -135,11 +140,33 @@ def add_reads_of_kept_values(walkers):
         read_below.update(walker.reads)
 
 
+def drop_logs(walkers):
+    """A file that cells only add to is ignored."""
+    not_logs = set().union(*(walker.not_logs for walker in walkers))
+    for walker in walkers:
+        for log in set(filter(is_file, walker.changes)) - not_logs:
+            walker.changes.remove(log)
+            del walker.reads[log]
+
+
+def link_files(walkers):
+    """A file is never missing or waited for, so a cell only reads one that a cell above defines."""
+    written_above = set()
+    for walker in walkers:
+        for file in set(filter(is_file, walker.reads)) - written_above:
+            del walker.reads[file]
+        written = set(filter(is_file, walker.changes))
+        walker.defines |= written
+        written_above |= written
+
+
 def scan(sources: list[str], run_first: int, history: list[int]) -> list[Usage]:
     walked = walk_page(sources, run_first)
     walkers = [walker for walker, _ in walked]
+    drop_logs(walkers)
     add_reads_of_kept_values(walkers)
     add_wildcard_names(walkers)
+    link_files(walkers)
     constants = constant_imports(walkers)
     side_effects = find_side_effects(sources, history, walkers)
 

@@ -1,6 +1,7 @@
 // Asks Python what each cell reads and changes. scanner.py answers the port.
 
-// What one cell does with the notebook's global names.
+// What one cell does with the notebook's global names. A file counts as a name, which is spelled as
+// in `file "out/dry.csv"`. A cell defines and changes each file that it writes or adds to.
 pub data Usage {
   // The names whose earlier value the cell may use when it runs.
   reads: List<Text> = [],

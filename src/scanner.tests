@@ -548,3 +548,94 @@ test "a change that would reach a part doesn't make that part exist" {
   expect Scanner.scan(sources, run_first: 2, history: [0, 1, 3, 4, 5, 2])[5].side_effects
     == Set.of(["a"])
 }
+
+// The paths of the files among these names.
+fn paths(names: [Text]) -> Text {
+  names.filter_map(name => name.strip_prefix(`file "`)?.trim_suffix(`"`)).sorted().join(" ")
+}
+
+fn written(sources: [Text]) -> Text { paths(last_usage(sources).changes.keys()) }
+
+// Says which of the files a and b the last cell needs, below one that writes both.
+fn needed(sources: [Text]) -> Text {
+  above: List<Text> = ["open('a', 'w'), open('b', 'w')"]
+  paths(last_usage(above + sources).reads)
+}
+
+test "each format of table is written and read" {
+  format = each("csv", "excel", "json", "parquet", "pickle", "stata")
+  expect written(["df.to_{format}('a')"]) == "a" and needed(["df.to_{format}('a')"]) == ""
+  expect written(["pd.read_{format}('a')"]) == "" and needed(["pd.read_{format}('a')"]) == "a"
+}
+
+test "a file is written with its path and mode by position or by keyword" {
+  source: Text = each(
+    "df.to_csv(index=False, path_or_buf='a', mode='w')",
+    "df.to_excel(excel_writer='a')",
+    "df.to_parquet(path='a')",
+    "import pandas as pd\npd.to_pickle(df, 'a')",
+    "with pd.ExcelWriter('a') as book: df.to_excel(book, 'b')",
+    "np.savetxt(X=kg, fname='a')",
+    "from numpy import savetxt as save\nsave('a', kg)",
+    "open('a', 'wb')",
+    "open(mode='xt', file='a')",
+  )
+
+  expect written([source]) == "a" and needed([source]) == ""
+}
+
+test "a file is read in the same ways" {
+  source: Text = each(
+    "pd.read_csv(filepath_or_buffer='a')",
+    "pd.read_excel(sheet_name='b', io='a')",
+    "read_json(path_or_buf='a')",
+    "np.loadtxt('a')",
+    "open('a')",
+    "open('a', 'rb')",
+    "io.open('a', mode='rt')",
+  )
+
+  expect written([source]) == "" and needed([source]) == "a"
+}
+
+test "adding to a file both needs it and changes it" {
+  source: Text = each("open('a', 'ab')", "df.to_csv('a', mode='a')", "ExcelWriter('a', mode='a')")
+  expect needed([source]) == "a" and written(["open('a')", source]) == "a"
+}
+
+test "a file that cells only add to is ignored" {
+  usage = last_usage(["open('log', 'a')", "open('log', 'a')"])
+  expect usage.reads.is_empty() and usage.changes.is_empty()
+}
+
+test "other calls use no file" {
+  source: Text = each(
+    "df.to_csv()",
+    "df.to_csv(*rest, 'a')",
+    "archive.open('a')",
+    "open('a', 'r+')",
+    "open('a', mode)",
+    "open(1, 'w')",
+    "def read_csv(name): pass\nread_csv('a')",
+  )
+
+  expect written([source]) == "" and needed([source]) == ""
+}
+
+test "a path has one spelling" {
+  expect written([`open('.//out\\./x//dry.csv', 'w')`]) == "out/x/dry.csv"
+  expect written(["open('/a./../.b', 'w')"]) == "/a./../.b"
+  expect written([`open('گندم\ud800', 'w')`]) == `گندم\ud800`
+}
+
+test "a cell doesn't need a file that it's sure to have written first" {
+  expect needed(["df.to_csv('a')\nopen('a', 'a')\npd.read_csv('./a')"]) == ""
+  expect needed(["if c: df.to_csv('a')\nelse: open('a', 'w')\npd.read_csv('a')"]) == ""
+  expect needed(["if c: df.to_csv('a')\npd.read_csv('a')"]) == "a"
+  expect needed(["pd.read_csv('a').to_csv('a')"]) == "a"
+}
+
+test "a cell that may keep a file depends on it only if a cell below reads it" {
+  expect paths(scan(["open('a', 'w')", "if c: open('a', 'w')", "open('a')"])[1].reads) == "a"
+  expect paths(scan(["open('a', 'w')", "if c: open('a', 'w')"])[1].reads) == ""
+}

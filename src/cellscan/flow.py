@@ -5,6 +5,7 @@ import re
 from contextlib import ExitStack, contextmanager
 from typing import NamedTuple
 
+from .files import ADD, READ, WRITE, file_used
 from .functions import Function
 from .in_place import (
     ITEM_METHODS,
@@ -16,7 +17,7 @@ from .in_place import (
     written_items,
 )
 from .page import Origin, Page
-from .quoted import MAY_READ, names_in_strings
+from .quoted import MAY_READ, is_text, names_in_strings
 from .sharing import ANY, Place, Whole, changed_with, key_of, new_value, parts, views
 from .syntax import (
     COLLECTIONS,
@@ -76,6 +77,7 @@ class CellWalker(ast.NodeVisitor):
         self.surely_deleted = set()  # deleted on every path to this point
         self.reads_deleted = {}  # those that it has gone on to need, in order of use
         self.parts_from = set()  # the names that shared a value with one that it sets or deletes
+        self.not_logs = set()  # the files that it reads or writes, and doesn't only add to
         self.imports = {}  # the Origin of each name that's left just as it was imported
         self.has_wildcard = False
         self.local_scopes = []  # the names of the enclosing comprehensions and handlers
@@ -318,6 +320,7 @@ class CellWalker(ast.NodeVisitor):
                 is_operated = parameter in outcome.operated and not self.is_copy(argument)
                 if is_operated or parameter in outcome.changed:
                     self.change_places(self.places_within(argument))
+        self.call_with_files(node)
 
     def delete(self, name):
         # A conditional `del` is usually there to clear a name that may not exist.
@@ -472,6 +475,26 @@ class CellWalker(ast.NodeVisitor):
                 self.surely_deleted.clear()
             else:
                 self.bind_import(alias.asname or alias.name, Origin(module, alias.name))
+
+    # Files
+
+    def text_of(self, node):
+        return node.value if is_text(node) else None
+
+    def use_file(self, action, file):
+        if action != WRITE and file not in self.surely_set:
+            self.reads[file] = True
+        if action != READ:
+            self.changes.add(file)
+        if action == WRITE:
+            self.surely_set.add(file)
+        if action != ADD:
+            self.not_logs.add(file)
+
+    def call_with_files(self, call):
+        used = file_used(call, self.page.imports, self.text_of)
+        if used and not self.holders.called_by(call):
+            self.use_file(*used)
 
     # Control flow
 

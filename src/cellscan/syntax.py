@@ -35,6 +35,14 @@ def called_name(call):
     return getattr(call.func, "id", None) or getattr(call.func, "attr", None)
 
 
+def full_name(node, imports):
+    """`os.path.join` for any import of that. What has no name is left blank, as in `.to_csv`."""
+    if isinstance(node, ast.Attribute):
+        return f"{full_name(node.value, imports)}.{node.attr}"
+    name = getattr(node, "id", "")
+    return ".".join(filter(None, imports.get(name, [name])))
+
+
 def parameter_names(function):
     return [node.arg for node in ast.iter_child_nodes(function.args) if isinstance(node, ast.arg)]
 
