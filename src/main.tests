@@ -924,3 +924,27 @@ test "an input, a log and a cell's own scratch file are left alone" with scenari
 
   expect_run("n.ipynb", saved(rows), CommandResult { stdout: "Nothing to rerun.\n" })
 }
+
+test "a file that another cell wrote in between is put back" with scenarios {
+  rows: List<(Int?, Str)> = [
+    (1, "import pandas as pd"),
+    (2, "%%writefile tmp.csv\nkg\n90"),
+    (6, `pd.read_csv("tmp.csv").sum()`),
+    (4, "with open(\"tmp.csv\", \"w\") as f:\n    f.write(\"kg\\n80\")"),
+    (5, `pd.read_csv("tmp.csv").mean()`),
+  ]
+
+  expect_run(
+    "n.ipynb",
+    saved(rows),
+    findings("""
+      Stale results:
+        cell 3 [6]  pd.read_csv("tmp.csv").sum()
+          needs file "tmp.csv" from cell 2 [2], but cell 4 [4] changed it in between
+
+      Rerun in this order:
+        cell 2 [2]  %%writefile tmp.csv
+        cell 3 [6]  pd.read_csv("tmp.csv").sum()
+      """),
+  )
+}

@@ -639,3 +639,11 @@ test "a cell that may keep a file depends on it only if a cell below reads it" {
   expect paths(scan(["open('a', 'w')", "if c: open('a', 'w')", "open('a')"])[1].reads) == "a"
   expect paths(scan(["open('a', 'w')", "if c: open('a', 'w')"])[1].reads) == ""
 }
+
+test "%%writefile writes its file, or adds to it" {
+  expect written(["%%writefile ./a\nopen('b', 'w')"]) == "a" and needed(["%%writefile a\n90"]) == ""
+  expect written([`%%writefile "crop cuts.csv"`]) == "crop cuts.csv"
+  expect needed([each("%%writefile -a a\n90", "%%writefile 'a' --append\n90")]) == "a"
+  expect written([each("%%writefile", "%%writefile $name", `%%writefile {out}/a`)]) == ""
+  expect last_usage(["%%writefile a"]).mentions.is_empty()
+}

@@ -7,9 +7,12 @@ from .syntax import full_name
 
 READ, WRITE, ADD = "read", "write", "add"
 
+# A call of this, with a path and a mode, stands for `%%writefile`.
+WRITEFILE = "__writefile__"
+
 FORMATS = "csv excel json parquet pickle stata".split()
 READERS = {"loadtxt", *(f"read_{each}" for each in FORMATS)}
-WRITERS = {"ExcelWriter", "savetxt", *(f"to_{each}" for each in FORMATS)}
+WRITERS = {WRITEFILE, "ExcelWriter", "savetxt", *(f"to_{each}" for each in FORMATS)}
 
 # Other calls of this name, such as an archive's, may not be given a file's path.
 OPENERS = {"open", "io.open", "builtins.open"}

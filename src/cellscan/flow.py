@@ -5,7 +5,7 @@ import re
 from contextlib import ExitStack, contextmanager
 from typing import NamedTuple
 
-from .files import ADD, READ, WRITE, file_used
+from .files import ADD, READ, WRITE, WRITEFILE, file_used
 from .functions import Function
 from .in_place import (
     ITEM_METHODS,
@@ -42,7 +42,7 @@ from .syntax import (
 # `site` and IPython add these to Python's own.
 BUILTINS = set(dir(builtins)) | set(
     "exit quit help copyright credits license display get_ipython In Out _ __ ___ __builtins__".split()
-) | {MAY_READ}
+) | {MAY_READ, WRITEFILE}
 
 # IPython keeps earlier inputs and results in names such as _i3 and _3.
 HISTORY_NAME = re.compile(r"_i?\d+|_i{1,3}|_[iod]h")

@@ -3,6 +3,7 @@ import ast
 import re
 import textwrap
 
+from .files import WRITEFILE
 from .flow import CellWalker
 from .page import Page
 from .quoted import MAY_READ, NAME
@@ -48,6 +49,14 @@ def python_for_timed(*pieces):
         return may_read(re.findall(NAME, " ".join(pieces)))
     needed = [name for name, is_needed in walker.reads.items() if is_needed]
     return may_read(walker.reads, needed + sorted(walker.mentions - walker.defines))
+
+
+def python_for_writefile(arguments):
+    words = re.findall(r"""'[^']*'|"[^"]*"|\S+""", arguments)
+    paths = [word.strip("\"'") for word in words if word not in ("-a", "--append")]
+    if len(paths) != 1 or expanded_names(arguments):
+        return "pass"
+    return f"{WRITEFILE}({paths[0]!r}, mode={'a' if len(words) > 1 else 'w'!r})"
 
 
 def python_for_magic(magic):
@@ -130,7 +139,8 @@ def rewrite_cell_magic(source):
         return blank_lines + body + "".join(f"\n{output} = None" for output in outputs)
     if name == "%%timeit":
         return python_for_timed(after_options(TIMEIT_OPTIONS, rest), body)
-    return may_read(expanded_names(rest + body))
+    reading = may_read(expanded_names(rest + body))
+    return f"{reading}; {python_for_writefile(rest)}" if name == "%%writefile" else reading
 
 
 def parse_cell(source):
