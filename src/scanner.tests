@@ -647,3 +647,97 @@ test "%%writefile writes its file, or adds to it" {
   expect written([each("%%writefile", "%%writefile $name", `%%writefile {out}/a`)]) == ""
   expect last_usage(["%%writefile a"]).mentions.is_empty()
 }
+
+test "a known path is made of texts, whole numbers and the names that hold them" {
+  path = each(
+    "out + '/kg_2026'",
+    "Path(out) / ('kg_' + f'\{year}')",
+    "f'\{folder}/kg_\{last + 1}'",
+    "pathlib.Path('.', out, name)",
+    "Path() / 'out/' / name",
+    "os.path.join(folder, name)",
+    "join(out + '\\\\', name)",
+  )
+
+  setup = """
+    import os.path, pathlib
+    from os.path import join
+    from pathlib import Path
+    out, last = 'out', 2025
+    year: int = 2026
+    folder = Path('./out/')
+    name = 'kg'
+    name += f'_\{year}'
+    """
+
+  expect written([setup, "open({path}, 'w')"]) == "out/kg_2026"
+}
+
+test "a step that starts at the root or a drive drops those before it" {
+  expect written(["open(Path('out') / '/a', 'w')"]) == "/a"
+  expect written([`open(os.path.join('out', 'D:\\a'), 'w')`]) == "D:/a"
+}
+
+test "a mode may be in a name too" {
+  expect needed(["mode = 'a'", "df.to_csv('a', mode=mode)"]) == "a"
+}
+
+test "any other path isn't followed" {
+  path = each(
+    "f'\{year:04}'",
+    "f'\{out!r}'",
+    "f'\{0.5}'",
+    "f'\{True}'",
+    "f'\{year - 1}'",
+    "f'\{year / 2}'",
+    "out + year",
+    "str(year)",
+    "out.upper()",
+    "'/'.join(out, out)",
+    "Path(*out)",
+    "other",
+  )
+
+  expect written(["out, year = 'out', 2026", "open({path}, 'w')"]) == ""
+}
+
+test "a name is known while it's sure to hold one value" {
+  between: Text = each(
+    "p = 'b'\np = 'a'",
+    "q = p\nq += 'b'",
+    "if c: p = 'a'",
+    "if c: p = 'b'; p = 'a'\nelse: pass",
+    "for q in qs: print(p)",
+    "[p for p in ps]",
+    "class C: p = 'b'",
+    "def f(): p = 'b'\nf()",
+  )
+
+  expect written(["p = 'a'", between, "open(p, 'w')"]) == "a"
+  expect written(["p = 'a'\nif c: p = 'b'\nelse: open(p, 'w')\np = 'c'"]) == "a"
+  expect written(["for q in qs: p = 'a'; open(p, 'w')"]) == "a"
+}
+
+test "a name that may hold another value isn't" {
+  source: Text = each(
+    "p = input()\nopen(p, 'w')",
+    "p *= 2\nopen(p, 'w')",
+    "del p\nopen(p, 'w')",
+    "if c: p = 'b'\nopen(p, 'w')",
+    "if c: q = 'b'\nopen(q, 'w')",
+    "for p in ['a']: open(p, 'w')",
+    "[open(p, 'w') for p in ps]",
+    "while c: open(p, 'w'); p += 'b'",
+    "while c: open(p, 'w'); move()",
+    "move()\nopen(p, 'w')",
+    "try: p = 'b'; load(); p = 'a'\nexcept OSError: open(p, 'w')",
+  )
+
+  expect written(["p = 'a'\ndef move():\n  global p\n  p = 'b'", source]) == ""
+}
+
+test "a path may be built in thousands of steps, but can't fill the memory" {
+  expect written(["n = 0\n" + "if c: n += 0\n".repeat(6000) + "open(f'a\{n}', 'w')"]) == "a0"
+  doubled = "p, n = 'a', 1\n" + "p += p\n".repeat(99) + "n += n\n".repeat(15_000)
+  expect last_usage([doubled + "open(p, 'w'), open(f'\{n}', 'w')"]).changes == Set.of(["p", "n"])
+}

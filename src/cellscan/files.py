@@ -24,7 +24,7 @@ MODE_POSITIONS = {"open": 1, "ExcelWriter": 4, "to_csv": 8, "to_json": 12}
 
 def file_name(path):
     """The report shows this as it would any other name."""
-    path = re.sub(r"(?<![^/])\./", "", re.sub(r"[/\\]+", "/", path))
+    path = re.sub(r"(?<![^/])\./", "", re.sub("/+", "/", path))
     return f'file "{path}"'.encode(errors="backslashreplace").decode()  # Stet takes only UTF-8.
 
 

@@ -17,7 +17,8 @@ from .in_place import (
     written_items,
 )
 from .page import Origin, Page
-from .quoted import MAY_READ, is_text, names_in_strings
+from .paths import value_of
+from .quoted import MAY_READ, names_in_strings
 from .sharing import ANY, Place, Whole, changed_with, key_of, new_value, parts, views
 from .syntax import (
     COLLECTIONS,
@@ -58,6 +59,12 @@ class NextItem(ast.AST):
     _fields = ("target", "iter")
 
 
+class Interrupted(ast.AST):
+    """The step that starts each handler of a `try`, whose body may have set these names."""
+
+    _fields = ("names",)
+
+
 class CellWalker(ast.NodeVisitor):
     def __init__(self, page, ran_first=False):
         self.ran_first = ran_first  # whether no cell below had run when this one did
@@ -65,6 +72,7 @@ class CellWalker(ast.NodeVisitor):
         self.top_page = page  # the notebook's, where `page` is a function's own
         self.holders = page.holders
         self.sharing = page.sharing
+        self.known = page.known
         # Each name whose earlier value may be used, in order of use, and whether the cell needs it.
         # One that isn't needed is an optional read: it only counts if a cell above sets the name.
         self.reads = {}
@@ -199,6 +207,7 @@ class CellWalker(ast.NodeVisitor):
             for name in function.assigns:
                 self.change(name)
                 self.sharing.doubt_literal(name)
+            self.known.forget(function.assigns)
             self.defines |= function.defines
             self.maybe_set |= function.defines
             self.surely_deleted -= function.defines
@@ -409,11 +418,13 @@ class CellWalker(ast.NodeVisitor):
             if self.class_members is None and not self.is_local(name)
         }
         places = {part: self.places_given(part) for part in given.values()}
+        values = {name: self.value_of(part) for name, part in given.items()}
         iterators = [name for name in given if any(map(self.is_iterator, alternatives(given[name])))]
         for target in targets:
             self.assign(target, value)
         for name, part in given.items():
             self.sharing.put(name, places[part])
+            self.known.put(name, values[name])
         self.page.iterators.update(iterators)
         if isinstance(value, ast.Call):
             for name in set().union(*(names_in(target, ast.Store) for target in targets)):
@@ -445,11 +456,13 @@ class CellWalker(ast.NodeVisitor):
             self.read(node.target.id)
         self.visit(node.value)
         places = self.places_at(node.target)
+        value = self.value_of(ast.BinOp(node.target, node.op, node.value))
         self.assign(node.target, node)
         self.keep_in(node.target, self.functions_in(node.value))
         if is_global:
             self.sharing.put(node.target.id, places)
             self.sharing.doubt_literal(node.target.id)
+            self.known.put(node.target.id, value)
         self.change_by_operator(places)
 
     def change_by_operator(self, places):
@@ -478,8 +491,20 @@ class CellWalker(ast.NodeVisitor):
 
     # Files
 
+    def value_of(self, node):
+        return value_of(node, self.page.imports, self.value_of_name)
+
+    def value_of_name(self, name):
+        return None if self.is_local(name) else self.known.get(name)
+
     def text_of(self, node):
-        return node.value if is_text(node) else None
+        return self.top_page.known.text(self.value_of(node))
+
+    def may_be_set_by(self, body):
+        """The names that these statements may set, themselves or through a function."""
+        named = [each for name in names_in(ast.Module(body, [])) for each in self.holders.get(name)]
+        called = self.holders.reached_from(named, lambda _: True)
+        return bound_in(body).union(*(function.assigns for function in called))
 
     def use_file(self, action, file):
         if action != WRITE and file not in self.surely_set:
@@ -544,6 +569,7 @@ class CellWalker(ast.NodeVisitor):
         carried = carried_between_rounds(body)
         self.maybe_set |= carried
         self.surely_deleted -= carried
+        self.known.forget(self.may_be_set_by(body))
         with self.repeating(names_in(ast.Module(body, []), ast.Store)):
             self.branches(body, [])
         if self.surely_deleted and has_jump(body):
@@ -554,11 +580,15 @@ class CellWalker(ast.NodeVisitor):
         is_expected = self.expects_name_error or any(map(catches_name_error, node.handlers))
         if self.surely_deleted and node.handlers:
             self.surely_deleted -= bound_in(node.body)  # A handler may find them set.
+        start = Interrupted(self.may_be_set_by(node.body))
         with self.setting("expects_name_error", is_expected):
-            self.branches(node.body + node.orelse, *([handler] for handler in node.handlers))
+            self.branches(node.body + node.orelse, *([start, handler] for handler in node.handlers))
         self.visit_all(node.finalbody)
 
     visit_TryStar = visit_Try
+
+    def visit_Interrupted(self, node):
+        self.known.forget(node.names)
 
     def visit_ExceptHandler(self, node):
         self.visit_all([node.type])

@@ -3,6 +3,7 @@ from contextlib import contextmanager
 from typing import NamedTuple
 
 from .functions import Holders
+from .paths import Known
 from .sharing import Sharing, new_value
 
 
@@ -22,6 +23,7 @@ class Page:
         self.holders = Holders(functions)
         self.imports = dict(imports)  # the Origin of each name that holds an import
         self.sharing = Sharing(keys)
+        self.known = Known()
         self.classes = set()  # the names that the notebook's own classes have had
         self.iterators = set()  # the names that may hold an iterator, which reading changes
         self.has_lazy_annotations = False
@@ -29,19 +31,21 @@ class Page:
     def forget(self, name):
         self.imports.pop(name, None)
         self.sharing.put(name, new_value())
+        self.known.put(name, None)
         self.iterators.discard(name)
 
     @contextmanager
     def trying_path(self, outcomes):
         """Undoes what one path through a cell does, and adds that to `outcomes` for `merge`."""
-        before, shared = set(self.iterators), []
-        with self.sharing.trying_path(shared):
+        before, shared, known = set(self.iterators), [], []
+        with self.sharing.trying_path(shared), self.known.trying_path(known):
             yield
-        outcomes.append((*shared, self.iterators))
+        outcomes.append((*shared, *known, self.iterators))
         self.iterators = before
 
     def merge(self, outcomes):
         """Keeps whatever holds after any of the paths."""
-        shared, iterators = zip(*outcomes)
+        shared, known, iterators = zip(*outcomes)
         self.sharing.merge(shared)
+        self.known.merge(known)
         self.iterators = set().union(*iterators)

@@ -1,0 +1,123 @@
+"""The texts and whole numbers that names are sure to hold, of which a known path is made.
+
+A value is one of those, a Joined, or None if it isn't known.
+"""
+import ast
+import posixpath
+import re
+from collections import ChainMap
+from contextlib import contextmanager
+from pathlib import PurePosixPath
+
+from .syntax import full_name, literal_key
+
+LONGEST_PATH = 32_767  # No system takes more, and `s += s` can soon fill the memory.
+
+
+class Joined:
+    """A value that's made of others. Few are ever a path, so it's only worked out when it's needed."""
+
+    def __init__(self, join, parts):
+        self.join, self.parts = join, parts
+
+
+def joined(join, parts):
+    return None if None in parts else Joined(join, parts)
+
+
+def work_out(join, parts):
+    try:
+        value = None if None in parts else join(*parts)
+        return value if len(str(value)) <= LONGEST_PATH else None
+    except ValueError:  # Python won't write out a number with thousands of digits.
+        return None
+
+
+def add(left, right):
+    return left + right if type(left) is type(right) else None
+
+
+def fill_in(*parts):
+    return "".join(map(str, parts))
+
+
+def join_steps(*steps):
+    if not steps or not all(isinstance(step, str) for step in steps):
+        return None
+    drives = [at for at, step in enumerate(steps) if re.match("[A-Za-z]:/", step)]
+    return posixpath.join(*steps[max(drives, default=0) :])
+
+
+def make_path(*steps):
+    path = join_steps("", *steps)
+    return None if path is None else str(PurePosixPath(path))
+
+
+def agree(*values):
+    return values[0] if len(set(values)) == 1 else None
+
+
+OPERATORS = {ast.Add: add, ast.Div: make_path}
+FUNCTIONS = {"Path": make_path, "pathlib.Path": make_path, "os.path.join": join_steps}
+
+
+def value_of(node, imports, value_of_name):
+    if isinstance(node, ast.Name):
+        return value_of_name(node.id)
+    if isinstance(node, ast.BinOp):
+        join, parts = OPERATORS.get(type(node.op)), [node.left, node.right]
+    elif isinstance(node, ast.Call) and not node.keywords:
+        join, parts = FUNCTIONS.get(full_name(node.func, imports)), node.args
+    elif isinstance(node, ast.JoinedStr):
+        join, parts = fill_in, node.values
+    elif isinstance(node, ast.FormattedValue) and node.conversion == -1 and not node.format_spec:
+        join, parts = fill_in, [node.value]
+    else:
+        literal = literal_key(node)
+        if isinstance(literal, str):
+            return literal.replace("\\", "/")
+        return literal if type(literal) is int else None
+    return join and joined(join, [value_of(part, imports, value_of_name) for part in parts])
+
+
+class Known:
+    """The value of each name, at one point on the page."""
+
+    def __init__(self):
+        self.values = ChainMap()  # with a map in front for each condition that the point is inside
+        self.worked_out = {}
+
+    def get(self, name):
+        return self.values.get(name)
+
+    def put(self, name, value):
+        self.values[name] = value
+
+    def forget(self, names):
+        self.values.update(dict.fromkeys(names))
+
+    @contextmanager
+    def trying_path(self, outcomes):
+        """Undoes what one path through a cell does, and adds that to `outcomes` for `merge`."""
+        self.values.maps.insert(0, {})
+        yield
+        outcomes.append(self.values.maps.pop(0))
+
+    def merge(self, outcomes):
+        """Keeps the values that are the same after all of the paths."""
+        for name in set().union(*outcomes):
+            self.put(name, joined(agree, [outcome.get(name, self.get(name)) for outcome in outcomes]))
+
+    def text(self, value):
+        """The text that a value comes to, if it's one. It may build on thousands of cells."""
+        found, waiting = self.worked_out, [value] if isinstance(value, Joined) else []
+        while waiting:
+            last = waiting[-1]
+            if last in found:
+                waiting.pop()
+            elif unknown := [part for part in last.parts if isinstance(part, Joined) and part not in found]:
+                waiting.extend(unknown)
+            else:
+                found[last] = work_out(last.join, [found.get(part, part) for part in last.parts])
+        value = found.get(value, value)
+        return value if isinstance(value, str) else None
