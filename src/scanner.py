@@ -44,19 +44,25 @@ def walk_cell(source, page, ran_first=False, may_fail=False):
     return walker, None
 
 
+def note_values(walker, page):
+    defined = {name for name in walker.defines if not is_builtin(name)}  # No cell waits for those.
+    page.known.end_cell(defined, walker.changes.intersection(needed_names(walker)))
+
+
 def walk_page(sources, run_first):
-    """Walks the page twice, since a cell may use a function, an import or a key from further down."""
+    """Walks the page twice, since a cell may use a function, an import or a value from further down."""
     survey = Page()
     for source in sources:
-        walk_cell(source, survey)
+        note_values(walk_cell(source, survey)[0], survey)
     functions = [entry for entry in survey.holders.first_held.items() if not is_builtin(entry[0])]
     keys = [name for name, places in survey.sharing.places.items() if key_of(places) is not None]
-    page = Page(functions, survey.imports, keys)
+    page = Page(functions, survey.imports, keys, survey.known.firsts)
 
     walked, defined, awaited, has_wildcard = [], set(), set(), False
     for at, source in enumerate(sources):
         walker, syntax_error = walk_cell(source, page, at < run_first)
         walked.append((walker, syntax_error))
+        note_values(walker, page)
         for name in (walker.defines & awaited) - defined:
             page.sharing.hand_up(name)
         defined |= walker.defines

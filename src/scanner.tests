@@ -741,3 +741,25 @@ test "a path may be built in thousands of steps, but can't fill the memory" {
   doubled = "p, n = 'a', 1\n" + "p += p\n".repeat(99) + "n += n\n".repeat(15_000)
   expect last_usage([doubled + "open(p, 'w'), open(f'\{n}', 'w')"]).changes == Set.of(["p", "n"])
 }
+
+// The files that the cell at this position writes.
+fn written_at(at: Int, sources: [Text]) -> Text { paths(scan(sources)[at].changes.keys()) }
+
+test "a path may be made of names that are only defined further down" {
+  expect written_at(0, ["open(p, 'w')", "p = 'a'", "p = 'b'"]) == "a"
+  expect written_at(0, ["open(p, 'w')", "p = q + 'c'", "q = r + 'b'", "r = 'a'"]) == "abc"
+  expect written(["p += 'b'", "p = 'a'", "open(p, 'w')"]) == "ab"
+}
+
+test "such a name isn't known if the cell doesn't wait for it, or it has no one value" {
+  expect written_at(0, ["open(dir, 'w')", "dir = 'a'"]) == ""
+  expect written_at(1, ["from paths import *", "open(p, 'w')", "p = 'a'"]) == ""
+  expect written_at(0, ["open(p, 'w')", "if c: p = 'a'"]) == ""
+  expect written_at(0, ["open(p, 'w')", "p = q + 'a'", "q = p"]) == ""
+}
+
+test "a cell that ran out of turn may have written another file" {
+  sources: List<Text> = ["p = 'a'", "open(p, 'w')", "p = 'b'"]
+  usage = Scanner.scan(sources, run_first: 0, history: [0, 2, 1])[1]
+  expect paths(usage.changes.keys()) == "a" and paths(usage.side_effects.keys()) == "b"
+}

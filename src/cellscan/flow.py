@@ -484,7 +484,7 @@ class CellWalker(ast.NodeVisitor):
         for alias in node.names:
             self.page.has_lazy_annotations |= (module, alias.name) == ("__future__", "annotations")
             if alias.name == "*":
-                self.has_wildcard = True
+                self.has_wildcard = self.known.has_wildcard = True
                 self.surely_deleted.clear()
             else:
                 self.bind_import(alias.asname or alias.name, Origin(module, alias.name))

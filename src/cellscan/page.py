@@ -19,11 +19,11 @@ class Origin(NamedTuple):
 
 
 class Page:
-    def __init__(self, functions=(), imports=(), keys=()):
+    def __init__(self, functions=(), imports=(), keys=(), firsts=()):
         self.holders = Holders(functions)
         self.imports = dict(imports)  # the Origin of each name that holds an import
         self.sharing = Sharing(keys)
-        self.known = Known()
+        self.known = Known(firsts)
         self.classes = set()  # the names that the notebook's own classes have had
         self.iterators = set()  # the names that may hold an iterator, which reading changes
         self.has_lazy_annotations = False

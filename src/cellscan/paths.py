@@ -83,18 +83,36 @@ def value_of(node, imports, value_of_name):
 class Known:
     """The value of each name, at one point on the page."""
 
-    def __init__(self):
+    def __init__(self, firsts=()):
         self.values = ChainMap()  # with a map in front for each condition that the point is inside
+        self.firsts = dict(firsts)  # what each name's first definition gives it, once that's seen
+        self.defined = set()
+        self.updated = {}  # what the last cell to update each name left in it
+        self.has_wildcard = False
         self.worked_out = {}
 
+    def first(self, name):
+        return self.firsts.setdefault(name, Joined(agree, [None]))
+
     def get(self, name):
-        return self.values.get(name)
+        """A cell waits for a name that's only defined further down, unless a wildcard supplies it."""
+        if name in self.values:
+            return self.values[name]
+        return None if self.has_wildcard else self.first(name)
 
     def put(self, name, value):
         self.values[name] = value
 
     def forget(self, names):
         self.values.update(dict.fromkeys(names))
+
+    def end_cell(self, defined, updated):
+        """A name's first definition runs before the cells above it that update the name."""
+        for name in defined - self.defined:
+            self.first(name).parts = [self.get(name)]
+            self.put(name, self.updated.get(name, self.get(name)))
+        self.defined |= defined
+        self.updated.update((name, self.get(name)) for name in updated)
 
     @contextmanager
     def trying_path(self, outcomes):
@@ -110,14 +128,13 @@ class Known:
 
     def text(self, value):
         """The text that a value comes to, if it's one. It may build on thousands of cells."""
-        found, waiting = self.worked_out, [value] if isinstance(value, Joined) else []
+        found, waiting = self.worked_out, [(value, False)]
         while waiting:
-            last = waiting[-1]
-            if last in found:
-                waiting.pop()
-            elif unknown := [part for part in last.parts if isinstance(part, Joined) and part not in found]:
-                waiting.extend(unknown)
-            else:
+            last, has_parts = waiting.pop()
+            if has_parts:
                 found[last] = work_out(last.join, [found.get(part, part) for part in last.parts])
+            elif isinstance(last, Joined) and last not in found:
+                found[last] = None  # This is what values that are made of each other find.
+                waiting += [(last, True), *((part, False) for part in last.parts)]
         value = found.get(value, value)
         return value if isinstance(value, str) else None
