@@ -948,3 +948,31 @@ test "a file that another cell wrote in between is put back" with scenarios {
       """),
   )
 }
+
+test "a file is known however its path is put together" with scenarios {
+  rows: List<(Int?, Str)> = [
+    (1, "import os\nimport pandas as pd\nfrom pathlib import Path"),
+    (2, "out = Path(\"out\")\nyear = 2026"),
+    (3, "def load():\n    return pd.read_excel(os.path.join(\"out\", \"wheat_2026.xlsx\"))"),
+    (8, `pd.read_csv("cuts.csv").to_excel(out / f"wheat_{year}.xlsx")`),
+    (5, "load().sum()"),
+    (6, `pd.read_excel("out/wheat_2025.xlsx").sum()`),
+    (7, `pd.read_excel(io="out\\wheat_" + "2026.xlsx").mean()`),
+  ]
+
+  expect_run(
+    "n.ipynb",
+    saved(rows),
+    findings("""
+      Stale results:
+        cell 5 [5]  load().sum()
+          needs file "out/wheat_2026.xlsx" from cell 4 [8], which has run since
+        cell 7 [7]  pd.read_excel(io="out\\\\wheat_" + "2026.xlsx").mean()
+          needs file "out/wheat_2026.xlsx" from cell 4 [8], which has run since
+
+      Rerun in this order:
+        cell 5 [5]  load().sum()
+        cell 7 [7]  pd.read_excel(io="out\\\\wheat_" + "2026.xlsx").mean()
+      """),
+  )
+}

@@ -763,3 +763,78 @@ test "a cell that ran out of turn may have written another file" {
   usage = Scanner.scan(sources, run_first: 0, history: [0, 2, 1])[1]
   expect paths(usage.changes.keys()) == "a" and paths(usage.side_effects.keys()) == "b"
 }
+
+test "a function's files count for the cell that calls it or passes it on" {
+  functions =
+    "def load(): return open('a')\ndef save(): open('b', 'w')\nboth = lambda: (load(), save())"
+  expect needed([functions]) == "" and written([functions]) == ""
+
+  call: Text = each("load(); save()", "both()", "list(map(both, xs))", "%timeit both()")
+  expect needed([functions, call]) == "a" and written([functions, call]) == "b"
+}
+
+test "a function's path is made of its own names, and of its globals as they are at each call" {
+  save = "def save():\n  name = f'kg_\{year}'\n  open(name, 'w')"
+  expect written(["year = 1", save, "year = 2\nsave()\nyear = 3\nsave()"]) == "kg_2 kg_3"
+  expect written([save, "def run(year): save()", "year = 2", "run(1)"]) == "kg_2"
+  expect written(["def f():\n  from numpy import savetxt as s\n  s('a', kg)", "f()"]) == "a"
+  expect written(["def f():\n  p = 'a'\n  def g(): open(p, 'w')\n  g()", "f()"]) == "a"
+}
+
+test "a path that's made from a parameter isn't followed, nor one that may have changed" {
+  function: Text = each(
+    "def f(p='a'): open(p, 'w')",
+    "def f():\n  print(p)\n  def g(p): open(p, 'w')\n  g('b')",
+    "def f():\n  q = 'a'\n  g = lambda: open(q, 'w')\n  q = input()\n  g()",
+  )
+
+  expect written(["p = 'a'", function, "f()"]) == ""
+}
+
+test "a call may be sure to have written a file first" {
+  setup = "def save(df=0): open('a', 'w')\ndef load(): return open('a')"
+  source: Text = each(
+    "save()\nload()",
+    "df.pipe(save)\nopen('a')",
+    "open('a', 'w')\nload()",
+    "def f(): save(); return load()\nf()",
+    "def f():\n  save()\n  if c: f()\nf()\nload()",
+  )
+
+  expect needed([setup, source]) == ""
+}
+
+test "a function that may not get to its write leaves the file needed" {
+  setup = "def save(df=0): open('a', 'w')"
+  source: Text = each(
+    "map(save, xs)",
+    "if c: save()",
+    "def f():\n  if c: return\n  save()\nf()",
+    "def f(): yield save()\nf()",
+    "steps = [save, lambda: 0]\nsteps[n]()",
+  )
+
+  expect needed([setup, source + "\nopen('a')"]) == "a" and written([setup, source]) == "a"
+}
+
+test "only the methods that a cell may run use their files" {
+  setup = """
+    class Store:
+      def __init__(self): open('b')
+      def load(self): return open('a')
+      def save(self): open('a', 'w')
+    class Survey:
+      def __init__(self): self.store = Store()
+      def finish(self): self.store.save()
+      def __len__(self): return len(open('b').read())
+    def finish(store): store.save()
+    store = Store()
+    survey = Survey()
+    """
+
+  expect needed([setup]) == "b" and written([setup]) == ""
+  expect needed([setup, "store.load()"]) == "a" and written([setup, "store.load()"]) == ""
+  expect written([setup, "import numpy as np\nnp.save(store)"]) == ""
+  expect needed([setup, "len(survey)"]) == "b"
+  expect written([setup, each("store.save()", "survey.finish()", "finish(store)")]) == "a"
+}

@@ -18,6 +18,8 @@ WRITERS = {WRITEFILE, "ExcelWriter", "savetxt", *(f"to_{each}" for each in FORMA
 OPENERS = {"open", "io.open", "builtins.open"}
 OPEN_MODES = {"r": READ, "w": WRITE, "x": WRITE, "a": ADD}
 
+FILE_CALLS = READERS | WRITERS | {"open"}
+
 PATH_KEYWORDS = set("file fname io path path_or_buf filepath_or_buffer excel_writer".split())
 MODE_POSITIONS = {"open": 1, "ExcelWriter": 4, "to_csv": 8, "to_json": 12}
 
@@ -30,6 +32,14 @@ def file_name(path):
 
 def is_file(name):
     return name.startswith('file "')
+
+
+def has_file_call(code, imports):
+    """Whether it's worth looking for files in this code."""
+    nodes = list(ast.walk(code))
+    names = [full_name(node.func, imports) for node in nodes if isinstance(node, ast.Call)]
+    names += [node.name for node in nodes if isinstance(node, ast.alias)]
+    return any(name.rpartition(".")[2] in FILE_CALLS for name in names)
 
 
 def argument(call, position, keywords):

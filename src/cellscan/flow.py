@@ -2,11 +2,12 @@
 import ast
 import builtins
 import re
+from collections import Counter
 from contextlib import ExitStack, contextmanager
 from typing import NamedTuple
 
-from .files import ADD, READ, WRITE, WRITEFILE, file_used
-from .functions import Function
+from .files import ADD, READ, WRITE, WRITEFILE, file_used, is_file
+from .functions import Function, Reach
 from .in_place import (
     ITEM_METHODS,
     changed_by_library,
@@ -33,6 +34,7 @@ from .syntax import (
     has_jump,
     is_generator,
     literal_key,
+    name_uses,
     names_in,
     names_used_as_keys,
     parameter_names,
@@ -94,6 +96,8 @@ class CellWalker(ast.NodeVisitor):
         self.stored = {}  # the functions of each lambda or name that's assigned, and not called
         self.item_places = {}  # the places that each comprehension's variable ranges over
         self.followed = {}  # the answers of `follow`
+        self.reach = Reach()
+        self.followed_files = {}  # the answers of `files_of`, under the state that they hold for
         self.in_result = {}  # the functions that the result of each call or comprehension holds
         self.is_conditional = False
         self.expects_name_error = False
@@ -219,6 +223,8 @@ class CellWalker(ast.NodeVisitor):
                     changed, operated, _ = self.follow(function)
                     if name in changed or name in operated or name in self.page.iterators:
                         self.change_places(parts(self.sharing.of(name), ...), is_needed)
+        self.reach.add(possible)
+        self.use_files_of([function for function in functions if function.may_run_unnamed])
 
     def follow(self, function, arguments=()):
         """What a function does with these arguments, each of which is paired with its parameter."""
@@ -233,7 +239,7 @@ class CellWalker(ast.NodeVisitor):
         key = function, tuple(pair for pair in passed if pair[1]), selections
         if key not in self.followed:
             self.followed[key] = Outcome(set(), set(), [])  # This is what a recursive call finds.
-            self.followed[key] = BodyWalker(*key, self).outcome
+            self.followed[key] = BodyWalker(*key, self).walk()
         return self.followed[key]
 
     def follow_call(self, call):
@@ -244,7 +250,7 @@ class CellWalker(ast.NodeVisitor):
             yield arguments, self.follow(function, arguments)
 
     def function(self, node):
-        function = Function(node, set().union(*self.local_scopes), self.methods)
+        function = Function(node, set().union(*self.local_scopes), self.methods, self.page.imports)
         self.mentions.update(function.needs)
         return function
 
@@ -295,6 +301,7 @@ class CellWalker(ast.NodeVisitor):
     def visit_Attribute(self, node):
         self.visit(node.value)
         self.call(self.holders.in_value(node.value), method=node.attr)
+        self.use_files_of(self.methods_named_by(node))
         if not isinstance(node.ctx, ast.Load):
             self.change_in_place(node.value)
 
@@ -506,9 +513,13 @@ class CellWalker(ast.NodeVisitor):
         called = self.holders.reached_from(named, lambda _: True)
         return bound_in(body).union(*(function.assigns for function in called))
 
-    def use_file(self, action, file):
-        if action != WRITE and file not in self.surely_set:
+    def need_file(self, file):
+        if file not in self.surely_set:
             self.reads[file] = True
+
+    def use_file(self, action, file):
+        if action != WRITE:
+            self.need_file(file)
         if action != READ:
             self.changes.add(file)
         if action == WRITE:
@@ -517,9 +528,44 @@ class CellWalker(ast.NodeVisitor):
             self.not_logs.add(file)
 
     def call_with_files(self, call):
-        used = file_used(call, self.page.imports, self.text_of)
-        if used and not self.holders.called_by(call):
+        called = [function for function, _ in self.holders.called_by(as_direct_call(call))]
+        if called:
+            self.use_files_of(called, is_sure=called_name(call) != "map")
+        elif used := file_used(call, self.page.imports, self.text_of):
             self.use_file(*used)
+
+    def methods_named_by(self, attribute):
+        """Where the object's class isn't known, that's any method in reach that has the name."""
+        if attribute.attr not in self.reach.methods or root_name(attribute) in self.page.imports:
+            return []
+        own = [each for each in self.holders.in_value(attribute.value) if each.name == attribute.attr]
+        return own or self.reach.methods[attribute.attr]
+
+    def use_files_of(self, functions, is_sure=False):
+        """Any of these functions may run here. `is_sure` says that one of them does."""
+        if not functions or not self.reach.has_file_call:
+            return
+        followed = self.files_followed_now()
+        found = [self.files_of(function, followed) for function in functions]
+        for uses in found:
+            for file in uses.needs:
+                self.need_file(file)
+            self.changes.update(uses.changes)
+            self.not_logs.update(uses.not_logs)
+        if is_sure:
+            self.surely_set |= frozenset.intersection(*(uses.surely_written for uses in found))
+
+    def files_followed_now(self):
+        state = len(self.reach.functions), *map(self.known.get, self.reach.globals)
+        if state not in self.followed_files:
+            self.followed_files = {state: {}}
+        return self.followed_files[state]
+
+    def files_of(self, function, followed):
+        if function not in followed:
+            followed[function] = FileUses()  # This is what a recursive call finds.
+            followed[function] = FileWalker(function, self, followed).walk()
+        return followed[function]
 
     # Control flow
 
@@ -685,7 +731,10 @@ class BodyWalker(CellWalker):
         self.outer_function = function
         self.passed = [each for _, functions in passed for each in functions]
         self.outcome = Outcome(set(), set(), [])
-        self.visit_all(body_of(function.node))
+
+    def walk(self):
+        self.visit_all(body_of(self.outer_function.node))
+        return self.outcome
 
     def change_places(self, places, is_needed=True):
         # After `df = df.copy()`, df is no longer the caller's value.
@@ -720,3 +769,52 @@ class BodyWalker(CellWalker):
         self.holders.set(node.name, self.stored[node], may_keep_old=True)
 
     visit_AsyncFunctionDef = visit_FunctionDef
+
+
+class FileUses(NamedTuple):
+    needs: tuple = ()  # in order of use
+    changes: tuple = ()
+    not_logs: frozenset = frozenset()
+    surely_written: frozenset = frozenset()  # by the time that a call returns
+
+
+class FileWalker(BodyWalker):
+    """Follows a function's body with the values that its globals have now, to find its FileUses."""
+
+    def __init__(self, function, caller, followed):
+        super().__init__(function, (), frozenset(), caller)
+        self.reach = caller.reach
+        self.followed_files = followed
+        self.set_at_returns = []
+        for name in set(function.reads) - set(parameter_names(function.node)):
+            self.known.put(name, self.top_page.known.get(name))
+
+    def walk(self):
+        super().walk()
+        node = self.outer_function.node
+        runs_later = is_generator(node) or isinstance(node, ast.AsyncFunctionDef)
+        surely_set = () if runs_later else self.surely_set.intersection(*self.set_at_returns)
+        return FileUses(
+            needs=tuple(filter(is_file, self.reads)),
+            changes=tuple(filter(is_file, self.changes)),
+            not_logs=frozenset(self.not_logs),
+            surely_written=frozenset(filter(is_file, surely_set)),
+        )
+
+    def files_followed_now(self):
+        return self.followed_files
+
+    def call(self, functions, method=None):
+        self.use_files_of([function for function in functions if function.may_run_unnamed])
+
+    def visit_Return(self, node):
+        super().visit_Return(node)
+        self.set_at_returns.append(set(self.surely_set))
+
+    def visit_Lambda(self, node):
+        # It may be called after the outer one has given a name another value.
+        outer = self.outer_function.node
+        stores = Counter(name_uses(outer, ast.Store))
+        unsettled = [name for name, count in stores.items() if count > 1]
+        with self.local_scope(unsettled), self.setting("set_at_returns", []):
+            super().visit_Lambda(node)

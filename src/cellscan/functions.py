@@ -2,9 +2,11 @@
 import ast
 import copy
 import symtable
+from collections import defaultdict
 from contextlib import contextmanager
 from itertools import product, takewhile
 
+from .files import has_file_call
 from .quoted import names_in_strings
 from .syntax import names_in, only_updated, parameter_names
 
@@ -23,12 +25,13 @@ def is_global(symbol):
 class Function:
     """A `def` or a lambda that isn't inside another, with the global names that it uses."""
 
-    def __init__(self, node, enclosing_names, methods):
+    def __init__(self, node, enclosing_names, methods, imports):
         self.node = node
         self.name = getattr(node, "name", None)
         self.is_method = methods is not None
         self.methods = methods  # all of its class's
         self.nested = {}  # the answers of `inner`
+        self.has_file_call = has_file_call(node, imports)
         self.takes_self = self.is_method and not any(
             "staticmethod" in names_in(each) for each in getattr(node, "decorator_list", [])
         )
@@ -52,6 +55,12 @@ class Function:
     @property
     def positional(self):
         return [each.arg for each in self.node.args.posonlyargs + self.node.args.args]
+
+    @property
+    def may_run_unnamed(self):
+        """Whether passing on what holds it may run it. Most methods have to be asked for by name."""
+        is_special = self.name is None or self.name.startswith("__") and self.name.endswith("__")
+        return not self.is_method or (is_special and self.name != "__init__")
 
     def inner(self, node):
         """A `def` or a lambda inside this one. It's taken to use the same globals."""
@@ -79,6 +88,25 @@ class Function:
         args = self.node.args
         is_named = any(each.arg == keyword for each in args.args + args.kwonlyargs)
         return args.kwarg.arg if args.kwarg and not is_named else keyword
+
+
+class Reach:
+    """The functions that a cell may have called so far."""
+
+    def __init__(self):
+        self.functions = set()
+        self.globals = set()
+        self.methods = defaultdict(list)  # by their names
+        self.has_file_call = False
+
+    def add(self, functions):
+        for function in functions:
+            if function not in self.functions:
+                self.functions.add(function)
+                self.globals.update(function.reads)
+                self.has_file_call |= function.has_file_call
+                if function.is_method:
+                    self.methods[function.name].append(function)
 
 
 class Holders:
