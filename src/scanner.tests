@@ -838,3 +838,10 @@ test "only the methods that a cell may run use their files" {
   expect needed([setup, "len(survey)"]) == "b"
   expect written([setup, each("store.save()", "survey.finish()", "finish(store)")]) == "a"
 }
+
+test "timed code uses files, though the names that it sets are its own" {
+  source: Text =
+    each("%timeit -n 1 open(p); open('b', 'w')", "%%timeit q = 'b'\nopen(p)\nopen(q, 'w')")
+  expect needed(["p = 'a'", source]) == "a" and changes(["p = 'a'", source]) == `file "b"`
+  expect last_usage(["%%timeit\nfrom units import *\nopen('a')"]).syntax_error is none
+}

@@ -3,7 +3,7 @@ import ast
 import builtins
 import re
 from collections import Counter
-from contextlib import ExitStack, contextmanager
+from contextlib import ExitStack, contextmanager, suppress
 from typing import NamedTuple
 
 from .files import ADD, READ, WRITE, WRITEFILE, file_used, is_file
@@ -19,7 +19,7 @@ from .in_place import (
 )
 from .page import Origin, Page
 from .paths import value_of
-from .quoted import MAY_READ, names_in_strings
+from .quoted import MAY_READ, names_in_strings, timed_function
 from .sharing import ANY, Place, Whole, changed_with, key_of, new_value, parts, views
 from .syntax import (
     COLLECTIONS,
@@ -533,6 +533,11 @@ class CellWalker(ast.NodeVisitor):
             self.use_files_of(called, is_sure=called_name(call) != "map")
         elif used := file_used(call, self.page.imports, self.text_of):
             self.use_file(*used)
+        elif timed := timed_function(call):
+            with suppress(SyntaxError):  # A function can't have `from units import *`, for one.
+                function = Function(timed, set(), None, self.page.imports)
+                self.reach.add([function])
+                self.use_files_of([function], is_sure=True)
 
     def methods_named_by(self, attribute):
         """Where the object's class isn't known, that's any method in reach that has the name."""

@@ -3,7 +3,7 @@ import ast
 import re
 import textwrap
 
-from .files import WRITEFILE
+from .files import WRITEFILE, has_file_call, is_file
 from .flow import CellWalker
 from .page import Page
 from .quoted import MAY_READ, NAME
@@ -22,8 +22,9 @@ TIMEIT_OPTIONS = re.compile(rf"(-[tcqo]*([nrpv]{OPTION_VALUE}|[tcqo])(\s+|$))*(-
 PRUN_OPTIONS = re.compile(rf"(-[rq]*([DlsT]{OPTION_VALUE}|[rq])(\s+|$))*(--(\s+|$))?")
 
 
-def may_read(names, needed=()):
-    return f"{MAY_READ}({', '.join([*needed, *map(repr, names)])})"
+def may_read(names, needed=(), timed=None):
+    keywords = [f"timed={timed!r}"] if timed else []
+    return f"{MAY_READ}({', '.join([*needed, *map(repr, names), *keywords])})"
 
 
 def expanded_names(text):
@@ -41,14 +42,17 @@ def after_options(options, text):
 
 
 def python_for_timed(*pieces):
-    """IPython puts timed code in a function, so all that counts outside it is what it reads."""
+    """IPython puts timed code in a function, so of its names, only those that it reads count."""
     walker = CellWalker(Page())
     try:
-        walker.visit_all(parse_cell(piece)[1] for piece in pieces)
+        pythons, trees = zip(*map(parse_cell, pieces))
+        walker.visit_all(trees)
     except SyntaxError:
         return may_read(re.findall(NAME, " ".join(pieces)))
-    needed = [name for name, is_needed in walker.reads.items() if is_needed]
-    return may_read(walker.reads, needed + sorted(walker.mentions - walker.defines))
+    reads = [name for name in walker.reads if not is_file(name)]
+    needed = [name for name in reads if walker.reads[name]]
+    code = "\n".join(pythons) if any(has_file_call(tree, {}) for tree in trees) else None
+    return may_read(reads, needed + sorted(walker.mentions - walker.defines), code)
 
 
 def python_for_writefile(arguments):

@@ -3,7 +3,7 @@ import ast
 import re
 
 # A call of this stands for code that isn't Python. Its arguments are the names that it needs, and
-# in quotes those that it may read.
+# in quotes those that it may read. `timed=` has the text of any timed code that uses files.
 MAY_READ = "__may_read__"
 
 NAME = r"[^\W\d]\w*"
@@ -16,6 +16,15 @@ SQL = re.compile(r"\b(select|insert|update|delete|merge|declare|set|call|exec)\s
 
 def is_text(node):
     return isinstance(node, ast.Constant) and isinstance(node.value, str)
+
+
+def timed_function(call):
+    """The timed code that a call stands for, in a function as IPython has it. It's None if there's none."""
+    if getattr(call.func, "id", None) != MAY_READ or not call.keywords:
+        return None
+    function = ast.parse("def timed(): pass").body[0]
+    function.body = ast.parse(call.keywords[0].value.value).body
+    return function
 
 
 def names_in_strings(call):
