@@ -845,3 +845,9 @@ test "timed code uses files, though the names that it sets are its own" {
   expect needed(["p = 'a'", source]) == "a" and changes(["p = 'a'", source]) == `file "b"`
   expect last_usage(["%%timeit\nfrom units import *\nopen('a')"]).syntax_error is none
 }
+
+test "a write whose mode isn't known may keep what was in the file" {
+  sources: List<Text> = ["open('a', 'w')", "df.to_csv('a', mode='a' if n else 'w')", "open('a')"]
+  expect written_at(1, sources) == "a" and paths(scan(sources)[1].reads) == "a"
+  expect paths(scan(sources[..2])[1].reads) == ""
+}

@@ -5,7 +5,7 @@ from itertools import takewhile
 
 from .syntax import full_name
 
-READ, WRITE, ADD = "read", "write", "add"
+READ, WRITE, ADD, WRITE_OR_ADD = "read", "write", "add", "write or add"
 
 # A call of this, with a path and a mode, stands for `%%writefile`.
 WRITEFILE = "__writefile__"
@@ -53,7 +53,7 @@ def action_of(name, mode):
     if name in READERS:
         return READ
     if name in WRITERS:
-        return ADD if "a" in (mode or "") else WRITE
+        return WRITE_OR_ADD if mode is None else ADD if "a" in mode else WRITE
     return OPEN_MODES.get(re.sub("[bt]", "", mode or ""))
 
 

@@ -518,7 +518,7 @@ class CellWalker(ast.NodeVisitor):
             self.reads[file] = True
 
     def use_file(self, action, file):
-        if action != WRITE:
+        if action in (READ, ADD):
             self.need_file(file)
         if action != READ:
             self.changes.add(file)
