@@ -1,6 +1,7 @@
 // Puts together all that's found about a notebook.
 part after_rerun
 
+import ./inputs { Overwritten }
 import ./missing { Missing }
 import ./order
 import ./rerun
@@ -13,6 +14,7 @@ pub data Audit {
   cells: List<Scanned>,
   stale: List<Reason?>,
   missing: List<List<Missing>>,
+  overwritten: List<List<Overwritten>>,
   doubts: List<Doubt?>,
   rerun: List<Size>,
 }
@@ -110,6 +112,16 @@ pub fn Audit.of(page: [Scanned]) -> Audit {
       and missing.has_only_undefined(result.cells, result.cells[at], result.missing[at])
   }
 
+  // Just those inputs are reported that were overwritten, and there's no all-clear then.
+  claim result.overwritten.size == page.size
+  claim every at in 0..page.size {
+    inputs.is_judged_rightly(result.cells, result.rerun, at, result.overwritten[at])
+  }
+
+  claim if result.is_clean() {
+    every files in result.overwritten { files.is_empty() }
+  }
+
   // Just those cells are reported that repeat the run number of one above, or have output but none.
   claim result.doubts.size == page.size
   claim every at in 0..page.size {
@@ -133,6 +145,7 @@ pub fn Audit.of(page: [Scanned]) -> Audit {
     cells: linked.cells,
     stale: reasons,
     missing: missing.find(linked),
+    overwritten: inputs.find(linked.cells, plan),
     doubts: run_numbers.find(linked.cells),
     rerun: plan,
   }
@@ -140,9 +153,12 @@ pub fn Audit.of(page: [Scanned]) -> Audit {
 
 pub fn Audit.trusts_run_numbers(self) -> Bool { @doubts.all(doubt => doubt is none) }
 
+pub fn Audit.has_its_inputs(self) -> Bool { @overwritten.all(files => files.is_empty()) }
+
 pub fn Audit.is_clean(self) -> Bool {
   @rerun.is_empty()
     and @missing.all(names => names.is_empty())
+    and @has_its_inputs()
     and @trusts_run_numbers()
     and @cells.all(scanned => scanned.usage.syntax_error is none)
 }

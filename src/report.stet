@@ -84,6 +84,14 @@ fn syntax_section(audit: Audit) -> List<Text> {
   })
 }
 
+fn inputs_section(audit: Audit) -> List<Text> {
+  section("Input files were overwritten, so put them back and run every cell:", audit, at => {
+    audit.overwritten[at].map(each => {
+      "needs {each.file} as it was before {label(audit.cells[each.writer].cell)} wrote it"
+    })
+  })
+}
+
 fn run_numbers_section(audit: Audit) -> List<Text> {
   section("Run numbers can't be trusted, so restart and run every cell:", audit, at => {
     match audit.doubts[at] {
@@ -96,7 +104,11 @@ fn run_numbers_section(audit: Audit) -> List<Text> {
 
 fn rerun_section(audit: Audit) -> List<Text> {
   if audit.rerun.is_empty() {
-    return if audit.trusts_run_numbers() { ["Nothing to rerun."] } else { [] }
+    return if audit.has_its_inputs() and audit.trusts_run_numbers() {
+      ["Nothing to rerun."]
+    } else {
+      []
+    }
   }
 
   var lines: List<Text> = ["Rerun in this order:"]
@@ -117,6 +129,7 @@ pub fn full(audit: Audit) -> Text {
     stale_section(audit),
     missing_section(audit),
     syntax_section(audit),
+    inputs_section(audit),
     run_numbers_section(audit),
     rerun_section(audit),
   ])
@@ -129,5 +142,10 @@ pub fn rerun_list(audit: Audit) -> Text {
 
 // The findings that a rerun can't mend.
 pub fn warnings(audit: Audit) -> Text {
-  joined([missing_section(audit), syntax_section(audit), run_numbers_section(audit)])
+  joined([
+    missing_section(audit),
+    syntax_section(audit),
+    inputs_section(audit),
+    run_numbers_section(audit),
+  ])
 }

@@ -5,7 +5,7 @@ import warnings
 from functools import cache
 from itertools import pairwise
 
-from cellscan.files import is_file
+from cellscan.files import is_file, path_of
 from cellscan.flow import CellWalker, is_builtin
 from cellscan.magics import parse_cell
 from cellscan.page import Page
@@ -156,14 +156,17 @@ def drop_logs(walkers):
 
 
 def link_files(walkers):
-    """A file is never missing or waited for, so a cell only reads one that a cell above defines."""
-    written_above = set()
+    """Returns each cell's inputs, and takes them out of its reads, so none is missing or waited for."""
+    inputs, written_above = [], set()
     for walker in walkers:
-        for file in set(filter(is_file, walker.reads)) - written_above:
+        unsupplied = set(filter(is_file, walker.reads)) - written_above
+        inputs.append(sorted((file for file in unsupplied if walker.reads[file]), key=path_of))
+        for file in unsupplied:
             del walker.reads[file]
         written = set(filter(is_file, walker.changes))
         walker.defines |= written
         written_above |= written
+    return inputs
 
 
 def scan(sources: list[str], run_first: int, history: list[int]) -> list[Usage]:
@@ -172,7 +175,7 @@ def scan(sources: list[str], run_first: int, history: list[int]) -> list[Usage]:
     drop_logs(walkers)
     add_reads_of_kept_values(walkers)
     add_wildcard_names(walkers)
-    link_files(walkers)
+    inputs = link_files(walkers)
     constants = constant_imports(walkers)
     side_effects = find_side_effects(sources, history, walkers)
 
@@ -184,6 +187,7 @@ def scan(sources: list[str], run_first: int, history: list[int]) -> list[Usage]:
             Usage(
                 reads=reads,
                 may_be_absent={name for name in reads if name in deleted_above and not walker.reads[name]},
+                inputs=inputs[at],
                 reads_deleted=list(walker.reads_deleted),
                 mentions=sorted(name for name in mentions if not is_builtin(name)),
                 defines=walker.defines,

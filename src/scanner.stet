@@ -7,6 +7,8 @@ pub data Usage {
   reads: List<Text> = [],
   // The names among `reads` that a cell above deletes, but that this one can do without.
   may_be_absent: Set<Text> = Set(),
+  // The files that it needs and that no cell above writes, sorted by path. They aren't in `reads`.
+  inputs: List<Text> = [],
   // The names that it needs where it's sure to have deleted them itself.
   reads_deleted: List<Text> = [],
   // The other names that it refers to, such as the globals of a function that it doesn't call.

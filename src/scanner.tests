@@ -851,3 +851,9 @@ test "a write whose mode isn't known may keep what was in the file" {
   expect written_at(1, sources) == "a" and paths(scan(sources)[1].reads) == "a"
   expect paths(scan(sources[..2])[1].reads) == ""
 }
+
+test "a file that no cell above writes is an input, and those are sorted by path" {
+  usage = scan(["open('b', 'w')", "open('a b'), open('b'), open('a')", "open('a', 'w')"])[1]
+  expect usage.inputs == [`file "a"`, `file "a b"`] and usage.reads == [`file "b"`]
+  expect scan(["if c: open('a', 'w')", "open('a')"]).all(each => each.inputs.is_empty())
+}

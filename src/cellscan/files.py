@@ -34,6 +34,10 @@ def is_file(name):
     return name.startswith('file "')
 
 
+def path_of(file):
+    return file.removeprefix('file "').removesuffix('"')
+
+
 def has_file_call(code, imports):
     """Whether it's worth looking for files in this code."""
     nodes = list(ast.walk(code))
