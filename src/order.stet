@@ -36,7 +36,8 @@ spec fn only_look_up(all_waits: [Waits]) -> Bool {
 }
 
 // The last cell that changed a name, and those that have read it or parted from it since. Its first
-// definition doesn't count, since that runs before the cells above it that use the name.
+// definition doesn't count, since that runs before the cells above it that use the name. A file's
+// first write does, if a cell above needs it as an input.
 data History { changer: Int? = none, readers: List<Int> = [] }
 
 spec fn is_before(history: History, end: Int) -> Bool {
@@ -49,6 +50,7 @@ fn find_waits(page: [Scanned]) -> List<Waits> {
 
   definers = first_definers(page)
   var found = List<Waits>(), suppliers = Map<Text, Int>(), histories = Map<Text, History>()
+  var inputs = Set<Text>()
   for at, scanned in page {
     invariant found.size == at and if is_defined_before_use(page) { only_look_up(found) }
     invariant every _, supplier in suppliers { 0 <= supplier < at }
@@ -69,7 +71,8 @@ fn find_waits(page: [Scanned]) -> List<Waits> {
       history.readers.push(at)
     }
 
-    for name in scanned.usage.parts_from {
+    inputs.extend(scanned.usage.inputs)
+    for name in scanned.usage.parts_from.keys() + scanned.usage.inputs {
       invariant every _, history in histories {
         are_before(history.readers, at + 1)
           and if history.changer is some(changer) { 0 <= changer < at }
@@ -85,7 +88,7 @@ fn find_waits(page: [Scanned]) -> List<Waits> {
       invariant every other, supplier in suppliers { supplier < at or not _rest.has(other) }
       invariant every other, history in histories { history.changer != at or not _rest.has(other) }
 
-      if definers.get(name) != at {
+      if definers.get(name) != at or inputs.has(name) {
         if suppliers.get(name) is some(supplier) { waits.users.push(supplier) }
         edit history = histories.get_or_insert(name, History {})
         if history.changer is some(changer) { waits.users.push(changer) }

@@ -35,6 +35,14 @@ test "cells that need each other keep their order, and others wait for them" {
   expect numbers(["= b", "a = b", "b = a"]) == [2, 3, 1]
 }
 
+test "a waiting cell's input isn't overwritten meanwhile, unless it waits for the writer" {
+  writer: Str = each("f =", "f rate =")
+  var cells = page([(none, "= rate"), (none, writer), (none, "rate =")])
+  cells[0].usage.inputs = ["f"]
+  expected: List<Int> = if writer == "f =" { [3, 1, 2] } else { [2, 1, 3] }
+  expect clean_run(cells).map(scanned => scanned.cell.number) == expected
+}
+
 type Name = a | b | c | d | e
 
 test "any page is ordered with each cell once" (drawn: List<(Name, Name?, Name?)>) {
