@@ -20,10 +20,11 @@ def is_text(node):
 
 def timed_function(call):
     """The timed code that a call stands for, in a function as IPython has it. It's None if there's none."""
-    if getattr(call.func, "id", None) != MAY_READ or not call.keywords:
+    texts = [each.value.value for each in call.keywords if is_text(each.value)]
+    if getattr(call.func, "id", None) != MAY_READ or not texts:
         return None
     function = ast.parse("def timed(): pass").body[0]
-    function.body = ast.parse(call.keywords[0].value.value).body
+    function.body = ast.parse(texts[0]).body
     return function
 
 
