@@ -25,8 +25,19 @@ spec fn has_spoiled(
       or listed.has(reader) and cells[writer].cell.run is not none)
 }
 
+// Whether the list has the writer write the file before the reader's turn.
+spec fn will_spoil(
+  cells: [Scanned],
+  listed: [Size],
+  reader: Size,
+  writer: Size,
+  file: Text,
+) -> Bool {
+  writer < reader and listed.has(writer) and listed.has(reader) and writes(cells, writer, file)
+}
+
 // Whether this is the topmost writer that has spoiled the file, or none if there's no such writer.
-spec fn is_blamed_rightly(
+spec fn is_topmost(
   cells: [Scanned],
   listed: [Size],
   reader: Size,
@@ -41,6 +52,23 @@ spec fn is_blamed_rightly(
     }
   } else {
     every other in 0..cells.size { not has_spoiled(cells, listed, reader, other, file) }
+  }
+}
+
+// A writer that has spoiled the file is named in preference to one that will.
+spec fn is_blamed_rightly(
+  cells: [Scanned],
+  listed: [Size],
+  reader: Size,
+  file: Text,
+  blamed: Size?,
+) -> Bool {
+  if not is_topmost(cells, listed, reader, file, none) {
+    is_topmost(cells, listed, reader, file, blamed)
+  } else if blamed is some(writer) {
+    will_spoil(cells, listed, reader, writer, file)
+  } else {
+    every writer: Size { not will_spoil(cells, listed, reader, writer, file) }
   }
 }
 
@@ -65,9 +93,13 @@ pub spec fn is_judged_rightly(
     }
 }
 
-fn blame(cells: [Scanned], listed: [Size], reader: Size, file: Text) -> Size? {
+fn does_write(scanned: Scanned, file: Text) -> Bool {
+  scanned.usage.changes.has(file) or scanned.usage.side_effects.has(file)
+}
+
+fn topmost_spoiler(cells: [Scanned], listed: [Size], reader: Size, file: Text) -> Size? {
   proved require reader < cells.size
-  claim is_blamed_rightly(cells, listed, reader, file, result)
+  claim is_topmost(cells, listed, reader, file, result)
 
   is_listed = listed.has(reader)
   var topmost: Size? = none
@@ -78,10 +110,21 @@ fn blame(cells: [Scanned], listed: [Size], reader: Size, file: Text) -> Size? {
     }
 
     if topmost is some(top) and cells[top].cell.number <= scanned.cell.number { continue }
-    if scanned.usage.changes.has(file) or scanned.usage.side_effects.has(file) { topmost = writer }
+    if does_write(scanned, file) { topmost = writer }
   }
 
   topmost
+}
+
+fn blame(cells: [Scanned], listed: [Size], reader: Size, file: Text) -> Size? {
+  proved require reader < cells.size
+  claim is_blamed_rightly(cells, listed, reader, file, result)
+
+  if topmost_spoiler(cells, listed, reader, file) is some(writer) { return writer }
+
+  // A writer further down comes first in the list if the reader waits for one of its names.
+  if not listed.has(reader) { return none }
+  listed.first_where(writer => writer < reader and does_write(cells[writer], file))
 }
 
 fn overwritten_for(cells: [Scanned], listed: [Size], reader: Size) -> List<Overwritten> {
