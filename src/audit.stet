@@ -145,7 +145,7 @@ pub fn Audit.of(page: [Scanned]) -> Audit {
     cells: linked.cells,
     stale: reasons,
     missing: missing.find(linked),
-    overwritten: inputs.find(linked.cells, plan),
+    overwritten: inputs.find(linked, plan),
     doubts: run_numbers.find(linked.cells),
     rerun: plan,
   }

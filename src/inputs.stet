@@ -1,6 +1,6 @@
 // Finds the input files that the notebook has overwritten, which no rerun can put back.
-import ./stale { ran_before }
-import ./supplies { Scanned }
+import ./stale { are_runs, ran_before }
+import ./supplies { Linked, Scanned, depends_on }
 
 // A cell needs the file as it was before the cell at `writer` wrote it.
 pub data Overwritten { file: Text, writer: Size }
@@ -36,6 +36,34 @@ spec fn will_spoil(
   writer < reader and listed.has(writer) and listed.has(reader) and writes(cells, writer, file)
 }
 
+// Whether some number from 1 up to this cell's run number is that of no cell.
+spec fn follows_gap(cells: [Scanned], scanned: Scanned) -> Bool {
+  scanned.cell.run is some(end) and any run in 1..end {
+    every other in cells { other.cell.run != run }
+  }
+}
+
+// Whether a cell that it supplies ran before it, and may have been supplied by a run that's lost.
+spec fn may_have_run_twice(cells: [Scanned], supplier: Size) -> Bool {
+  any reader in 0..cells.size {
+    depends_on(cells, reader, supplier)
+      and ran_before(cells[reader], cells[supplier])
+      and follows_gap(cells, cells[reader])
+  }
+}
+
+// Whether the list will have the writer spoil the file, or the reader's own earlier run may have.
+spec fn may_spoil(
+  cells: [Scanned],
+  listed: [Size],
+  reader: Size,
+  writer: Size,
+  file: Text,
+) -> Bool {
+  will_spoil(cells, listed, reader, writer, file)
+    or writer == reader and writes(cells, writer, file) and may_have_run_twice(cells, reader)
+}
+
 // Whether this is the topmost writer that has spoiled the file, or none if there's no such writer.
 spec fn is_topmost(
   cells: [Scanned],
@@ -55,7 +83,7 @@ spec fn is_topmost(
   }
 }
 
-// A writer that has spoiled the file is named in preference to one that will.
+// A writer that has spoiled the file is named in preference to one that may.
 spec fn is_blamed_rightly(
   cells: [Scanned],
   listed: [Size],
@@ -66,9 +94,9 @@ spec fn is_blamed_rightly(
   if not is_topmost(cells, listed, reader, file, none) {
     is_topmost(cells, listed, reader, file, blamed)
   } else if blamed is some(writer) {
-    will_spoil(cells, listed, reader, writer, file)
+    may_spoil(cells, listed, reader, writer, file)
   } else {
-    every writer: Size { not will_spoil(cells, listed, reader, writer, file) }
+    every writer: Size { not may_spoil(cells, listed, reader, writer, file) }
   }
 }
 
@@ -116,35 +144,69 @@ fn topmost_spoiler(cells: [Scanned], listed: [Size], reader: Size, file: Text) -
   topmost
 }
 
-fn blame(cells: [Scanned], listed: [Size], reader: Size, file: Text) -> Size? {
-  proved require reader < cells.size
-  claim is_blamed_rightly(cells, listed, reader, file, result)
+// This stops at the first such number, so it takes no more steps than there are cells.
+fn has_lost_run_before(cells: [Scanned], runs: Set<Int>, at: Size) -> Bool {
+  proved require at < cells.size and are_runs(cells, runs)
+  claim result == follows_gap(cells, cells[at])
 
+  end = cells[at].cell.run else return false
+  for run in 1..end {
+    if not runs.has(run) { return true }
+  }
+
+  false
+}
+
+fn shows_earlier_run(linked: Linked, runs: Set<Int>, supplier: Size) -> Bool {
+  proved require supplier < linked.cells.size and are_runs(linked.cells, runs)
+  claim result == may_have_run_twice(linked.cells, supplier)
+
+  supplied_at = linked.cells[supplier].cell.run else return false
+  for reader, supplies in linked.supplies {
+    if not supplies.any(supply => supply.supplier == supplier) { continue }
+    read_at = linked.cells[reader].cell.run else continue
+    if read_at < supplied_at and has_lost_run_before(linked.cells, runs, reader) { return true }
+  }
+
+  false
+}
+
+fn blame(linked: Linked, runs: Set<Int>, listed: [Size], reader: Size, file: Text) -> Size? {
+  proved require reader < linked.cells.size and are_runs(linked.cells, runs)
+  claim is_blamed_rightly(linked.cells, listed, reader, file, result)
+
+  cells = linked.cells
   if topmost_spoiler(cells, listed, reader, file) is some(writer) { return writer }
+  if does_write(cells[reader], file) and shows_earlier_run(linked, runs, reader) { return reader }
 
   // A writer further down comes first in the list if the reader waits for one of its names.
   if not listed.has(reader) { return none }
   listed.first_where(writer => writer < reader and does_write(cells[writer], file))
 }
 
-fn overwritten_for(cells: [Scanned], listed: [Size], reader: Size) -> List<Overwritten> {
-  proved require reader < cells.size
-  claim is_judged_rightly(cells, listed, reader, result)
+fn overwritten_for(
+  linked: Linked,
+  runs: Set<Int>,
+  listed: [Size],
+  reader: Size,
+) -> List<Overwritten> {
+  proved require reader < linked.cells.size and are_runs(linked.cells, runs)
+  claim is_judged_rightly(linked.cells, listed, reader, result)
 
   var found = List<Overwritten>()
-  for file in cells[reader].usage.inputs {
-    if blame(cells, listed, reader, file) is some(writer) {
-      found.push(Overwritten { file, writer })
-    }
+  for file in linked.cells[reader].usage.inputs {
+    writer = blame(linked, runs, listed, reader, file) else continue
+    found.push(Overwritten { file, writer })
   }
 
   found
 }
 
 // Returns the overwritten inputs of each cell. `listed` is the rerun list.
-pub fn find(cells: [Scanned], listed: [Size]) -> List<List<Overwritten>> {
-  claim result.size == cells.size
-  claim every at in 0..cells.size { is_judged_rightly(cells, listed, at, result[at]) }
+pub fn find(linked: Linked, listed: [Size]) -> List<List<Overwritten>> {
+  claim result.size == linked.cells.size
+  claim every at in 0..result.size { is_judged_rightly(linked.cells, listed, at, result[at]) }
 
-  List.filled_by(cells.size, reader => overwritten_for(cells, listed, reader))
+  runs = Set.of(linked.cells.filter_map(scanned => scanned.cell.run))
+  List.filled_by(linked.cells.size, reader => overwritten_for(linked, runs, listed, reader))
 }

@@ -236,7 +236,7 @@ fn mark_later_suppliers(linked: Linked, reader: Size, edit is_ahead: [Bool]) {
   }
 }
 
-spec fn are_runs(cells: [Scanned], runs: Set<Int>) -> Bool {
+pub spec fn are_runs(cells: [Scanned], runs: Set<Int>) -> Bool {
   every run: Int {
     runs.has(run) == any scanned in cells { scanned.cell.run == run }
   }
