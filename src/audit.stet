@@ -45,6 +45,22 @@ spec fn is_left_alone(audit: Audit) -> Bool {
   audit.rerun.is_empty() and every reason in audit.stale { reason is none }
 }
 
+// Whether the cell with this turn in the list is warned of each input that's written by then.
+spec fn is_warned_if_inputs_are_gone(audit: Audit, turn: Int) -> Bool {
+  0 <= turn < audit.rerun.size
+    and audit.rerun[turn] < audit.cells.size
+    and audit.rerun[turn] < audit.overwritten.size
+    and every file in audit.cells[audit.rerun[turn]].usage.inputs {
+      inputs.is_found(audit.overwritten[audit.rerun[turn]], file)
+        or every writer in 0..audit.cells.size {
+          if inputs.writes(audit.cells, writer, file) {
+            audit.cells[writer].cell.run is none
+              and every earlier in 0..turn { audit.rerun[earlier] != writer }
+          }
+        }
+    }
+}
+
 // Whether each output has a run number, and no two cells have the same one.
 spec fn has_own_run_numbers(cells: [Scanned]) -> Bool {
   every scanned in cells {
@@ -121,6 +137,10 @@ pub fn Audit.of(page: [Scanned]) -> Audit {
   claim if result.is_clean() {
     every files in result.overwritten { files.is_empty() }
   }
+
+  // The list never has a cell read an input that's been overwritten by then, unless that's
+  // reported.
+  claim every turn in 0..result.rerun.size { is_warned_if_inputs_are_gone(result, turn) }
 
   // Just those cells are reported that repeat the run number of one above, or have output but none.
   claim result.doubts.size == page.size

@@ -1060,3 +1060,32 @@ test "with --list, an overwritten input goes to standard error, just before the 
     stderr: warning + repeated,
   })
 }
+
+test "an input is reported if the list itself would overwrite it first" with scenarios {
+  rows: List<(Int?, Str)> = [
+    (1, "print(open('cuts.csv').read(), rate)"),
+    (none, "rate = 0.1; open('cuts.csv', 'w')"),
+  ]
+
+  expect_run(
+    "n.ipynb",
+    saved(rows),
+    findings("""
+      Stale results:
+        cell 1 [1]  print(open('cuts.csv').read(), rate)
+          needs rate from cell 2 [ ], which hasn't run
+
+      Missing definitions:
+        cell 1 [1]  print(open('cuts.csv').read(), rate)
+          rate is only defined further down, in cell 2 [ ]
+
+      Input files were overwritten, so put them back and run every cell:
+        cell 1 [1]  print(open('cuts.csv').read(), rate)
+          needs file "cuts.csv" as it was before cell 2 [ ] wrote it
+
+      Rerun in this order:
+        cell 2 [ ]  rate = 0.1; open('cuts.csv', 'w')
+        cell 1 [1]  print(open('cuts.csv').read(), rate)
+      """),
+  )
+}
