@@ -128,14 +128,10 @@ pub fn Audit.of(page: [Scanned]) -> Audit {
       and missing.has_only_undefined(result.cells, result.cells[at], result.missing[at])
   }
 
-  // Just those inputs are reported that were overwritten, and there's no all-clear then.
+  // Just those inputs are reported that were overwritten, or may have been.
   claim result.overwritten.size == page.size
   claim every at in 0..page.size {
     inputs.is_judged_rightly(result.cells, result.rerun, at, result.overwritten[at])
-  }
-
-  claim if result.is_clean() {
-    every files in result.overwritten { files.is_empty() }
   }
 
   // The list never has a cell read an input that's been overwritten by then, unless that's
@@ -176,6 +172,11 @@ pub fn Audit.trusts_run_numbers(self) -> Bool { @doubts.all(doubt => doubt is no
 pub fn Audit.has_its_inputs(self) -> Bool { @overwritten.all(files => files.is_empty()) }
 
 pub fn Audit.is_clean(self) -> Bool {
+  // There's no all-clear if an input is reported.
+  claim if result {
+    every files in @overwritten { files.is_empty() }
+  }
+
   @rerun.is_empty()
     and @missing.all(names => names.is_empty())
     and @has_its_inputs()
