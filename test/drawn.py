@@ -120,7 +120,7 @@ def lists_together(kernels):
 
 def broken_rule(session, kernel, listed, listed_after):
     sources, clean_order = session.notebook
-    clean = Kernel(sources).run(clean_order)
+    clean = type(kernel)(sources).run(clean_order)
     if session.history == clean_order and listed:
         return "7: a clean run isn't left alone"
     if any(kernel.result(at) != clean.result(at) for at in session.promised):
