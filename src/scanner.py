@@ -2,6 +2,7 @@
 import symtable
 import sys
 import warnings
+from collections import Counter
 from functools import cache
 from itertools import pairwise
 
@@ -156,11 +157,17 @@ def drop_logs(walkers):
 
 
 def link_files(walkers):
-    """Returns each cell's inputs, and takes them out of its reads, so none is missing or waited for."""
+    """Returns each cell's inputs, and takes them out of its reads, so none is missing or waited for.
+
+    A cell that only sometimes writes a file may hand on what another left there. So it needs the
+    file, unless it's the only writer.
+    """
+    writers = Counter(file for walker in walkers for file in walker.changes if is_file(file))
     inputs, written_above = [], set()
     for walker in walkers:
         unsupplied = set(filter(is_file, walker.reads)) - written_above
-        inputs.append(sorted((file for file in unsupplied if walker.reads[file]), key=path_of))
+        needed = (file for file in unsupplied if walker.reads[file] or writers[file] > 1)
+        inputs.append(sorted(needed, key=path_of))
         for file in unsupplied:
             del walker.reads[file]
         written = set(filter(is_file, walker.changes))

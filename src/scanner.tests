@@ -857,3 +857,9 @@ test "a file that no cell above writes is an input, and those are sorted by path
   expect usage.inputs == [`file "a"`, `file "a b"`] and usage.reads == [`file "b"`]
   expect scan(["if c: open('a', 'w')", "open('a')"]).all(each => each.inputs.is_empty())
 }
+
+test "a cell that only sometimes writes a file has it as an input, if another cell writes it too" {
+  sources: List<Text> = ["if not exists('a'): open('a', 'w')", "open('a', 'a')", "open('a')"]
+  expect scan(sources)[0].inputs == [`file "a"`]
+  expect scan([sources[0], "open('a', 'w')", "open('a')"])[0].inputs.is_empty()
+}

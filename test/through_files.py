@@ -32,6 +32,7 @@ TEMPLATES = [
     "name = '{x}.txt'",
     "open({f}, 'w').write(str({n} + {k}))",
     "with open({f}, mode='wt') as out: out.write(str({k}))",
+    "if {k} % 2: open({f}, 'w').write(str({n}))",
     "open({f}, 'a').write(str({n}))",
     "text = open({f}).read()\nopen({g}, 'w').write(text + '{k}')",
     "open({f}, 'w').write(str({n}))\ndisplay(open({g}).read())",
