@@ -1089,3 +1089,17 @@ test "an input is reported if the list itself would overwrite it first" with sce
       """),
   )
 }
+
+test "a workbook that's filled in by several cells is opened again, and its reader follows"
+    with scenarios {
+  rows: List<(Int?, Str)> = [
+    (1, "import pandas as pd"),
+    (7, "kg = pd.read_csv('cuts.csv')"),
+    (3, "book = pd.ExcelWriter('wheat.xlsx')"),
+    (4, "kg.to_excel(book)"),
+    (5, "book.close()"),
+    (6, "pd.read_excel('wheat.xlsx')"),
+  ]
+
+  expect_run("--list n.ipynb", saved(rows), findings("3\n4\n5\n6"))
+}

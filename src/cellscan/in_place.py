@@ -22,6 +22,7 @@ CHANGING_FUNCTIONS = set(
 # These return an iterator, which reading uses up. A table's own `map` and `filter` don't.
 ITERATOR_BUILTINS = set("enumerate filter iter map open reversed zip".split())
 ITERATOR_FUNCTIONS = set("reader DictReader finditer iterdir iterrows itertuples".split())
+ITERATOR_FUNCTIONS.add("ExcelWriter")  # Using one changes it, as with what `open` returns.
 
 
 def taken_from(node):
