@@ -34,6 +34,14 @@ END
 expect_exit 0 "$PROGRAM" trap.ipynb
 test ! -e ran
 
+# Nor are the files that it names opened. Opening this pipe would wait for ever.
+mkfifo cuts.csv
+cat > pipe.ipynb <<'END'
+{"nbformat": 4, "cells": [{"cell_type": "code", "execution_count": 1,
+  "source": "text = open('cuts.csv').read()\nopen('cuts.csv', 'w').write(text)"}]}
+END
+expect_exit 0 timeout 60 "$PROGRAM" pipe.ipynb
+
 expect_exit 2 "$PROGRAM" missing
 expect_text err 'no such file or folder'
 
