@@ -4,6 +4,7 @@ import builtins
 import re
 from collections import Counter
 from contextlib import ExitStack, contextmanager, suppress
+from functools import cache
 from typing import NamedTuple
 
 from .files import ADD, READ, WRITE, WRITEFILE, file_used, is_file
@@ -24,6 +25,7 @@ from .sharing import ANY, Place, Whole, changed_with, key_of, new_value, parts, 
 from .syntax import (
     COLLECTIONS,
     alternatives,
+    as_block,
     as_direct_call,
     assigned_values,
     body_of,
@@ -35,6 +37,7 @@ from .syntax import (
     is_generator,
     literal_key,
     name_uses,
+    named_in,
     names_in,
     names_used_as_keys,
     parameter_names,
@@ -59,6 +62,12 @@ class NextItem(ast.AST):
     """The step that starts each round of a `for`."""
 
     _fields = ("target", "iter")
+
+
+@cache
+def round_of(loop):
+    """The steps of a `for`. They're the same ones on each walk, so what's found of them can be kept."""
+    return NextItem(loop.target, loop.iter), *loop.body
 
 
 class Interrupted(ast.AST):
@@ -509,7 +518,7 @@ class CellWalker(ast.NodeVisitor):
 
     def may_be_set_by(self, body):
         """The names that these statements may set, themselves or through a function."""
-        named = [each for name in names_in(ast.Module(body, [])) for each in self.holders.get(name)]
+        named = [each for name in named_in(body) for each in self.holders.get(name)]
         called = self.holders.reached_from(named, lambda _: True)
         return bound_in(body).union(*(function.assigns for function in called))
 
@@ -588,7 +597,7 @@ class CellWalker(ast.NodeVisitor):
 
     def visit_For(self, node):
         self.visit(node.iter)
-        self.loop([NextItem(node.target, node.iter), *node.body], node.orelse)
+        self.loop(round_of(node), node.orelse)
 
     visit_AsyncFor = visit_For
 
@@ -602,7 +611,7 @@ class CellWalker(ast.NodeVisitor):
 
     def visit_While(self, node):
         self.visit(node.test)
-        self.loop(node.body, node.orelse)
+        self.loop(tuple(node.body), node.orelse)
 
     @contextmanager
     def repeating(self, names):
@@ -621,7 +630,7 @@ class CellWalker(ast.NodeVisitor):
         self.maybe_set |= carried
         self.surely_deleted -= carried
         self.known.forget(self.may_be_set_by(body))
-        with self.repeating(names_in(ast.Module(body, []), ast.Store)):
+        with self.repeating(names_in(as_block(body), ast.Store)):
             self.branches(body, [])
         if self.surely_deleted and has_jump(body):
             self.surely_deleted -= bound_in(body)  # A round may end before it deletes them again.
@@ -630,8 +639,8 @@ class CellWalker(ast.NodeVisitor):
     def visit_Try(self, node):
         is_expected = self.expects_name_error or any(map(catches_name_error, node.handlers))
         if self.surely_deleted and node.handlers:
-            self.surely_deleted -= bound_in(node.body)  # A handler may find them set.
-        start = Interrupted(self.may_be_set_by(node.body))
+            self.surely_deleted -= bound_in(tuple(node.body))  # A handler may find them set.
+        start = Interrupted(self.may_be_set_by(tuple(node.body)))
         with self.setting("expects_name_error", is_expected):
             self.branches(node.body + node.orelse, *([start, handler] for handler in node.handlers))
         self.visit_all(node.finalbody)

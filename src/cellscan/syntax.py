@@ -105,19 +105,30 @@ def declared_in(block):
     return declared
 
 
+def as_block(body):
+    return ast.Module(list(body), [])
+
+
+@cache
+def named_in(body):
+    return names_in(as_block(body))
+
+
+@cache
 def bound_in(body):
     """The names that these statements may set."""
-    block = ast.Module(body, [])
+    block = as_block(body)
     return names_in(block, ast.Store) | declared_in(block)
 
 
 def has_jump(body):
-    return any(isinstance(node, (ast.Break, ast.Continue)) for node in ast.walk(ast.Module(body, [])))
+    return any(isinstance(node, (ast.Break, ast.Continue)) for node in ast.walk(as_block(body)))
 
 
+@cache
 def carried_between_rounds(body):
     """The names that a loop may set in one round and use in the next, as in `if i: use(last)`."""
-    block = ast.Module(body, [])
+    block = as_block(body)
     assigned = (names_in(block, ast.Store) - only_updated(block)) | declared_in(block)
 
     # The first round can only get past a name that's unset if it's used under a condition.
