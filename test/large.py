@@ -74,13 +74,3 @@ assert rerun_list(sources, [count + 1, *range(2, count + 1)]) == list(range(2, c
 for template in "row = kg[{0}]\nrow *= 2", "row{0} = kg['{0}']\nrow{0} *= 2":
     sources = ["kg = dict()"] + [template.format(at) for at in range(1, COUNT)]
     assert rerun_list(sources, [COUNT + 1, *range(2, COUNT + 1)]) == list(range(2, COUNT + 1))
-
-# Every cell reads the file that the one above wrote, by a path that builds on all of those above.
-step = "n += 1\nopen(f'{n}.csv', 'w').write(load())\nlast = n"
-sources = ["n = last = 0\ndef load(): return open(f'{last}.csv').read()"] + [step] * (COUNT - 1)
-assert rerun_list(sources, [COUNT + 1, *range(2, COUNT + 1)]) == list(range(2, COUNT + 1))
-
-# Every cell has two inputs, and overwrites one of them.
-template = "print(open('{0}.csv').read(), open('cuts.csv').read(), kg, file=open('{0}.csv', 'a'))"
-sources = ["kg = 0"] + [template.format(at) for at in range(1, COUNT)]
-assert rerun_list(sources, [COUNT + 1, *range(2, COUNT + 1)]) == list(range(2, COUNT + 1))

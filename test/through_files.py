@@ -85,7 +85,8 @@ def fill(template, rng):
 
 
 def make_up(rng):
-    sources = [SETUP] + [fill(template, rng) for template in rng.choices(TEMPLATES, k=rng.randrange(2, 8))]
+    templates = rng.choices(TEMPLATES, k=rng.randrange(2, 8))
+    sources = [SETUP] + [fill(template, rng) for template in templates]
     if rng.randrange(2):  # Otherwise the files are inputs.
         sources[0] += "open('x.txt', 'w').write('5'), open('y.txt', 'w').write('6')"
     sources += ["display(a, b)", "display(open('x.txt').read())", "display(load())"]

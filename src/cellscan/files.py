@@ -62,7 +62,7 @@ def action_of(name, mode):
 
 
 def file_used(call, imports, text_of):
-    """What the call does and to which file, or None. `text_of` gives an expression's text if it's known."""
+    """What the call does and to which file, or None. `text_of` gives a known text, or None."""
     whole_name = full_name(call.func, imports)
     name = whole_name.rpartition(".")[2]
     if name not in READERS and name not in WRITERS and whole_name not in OPENERS:

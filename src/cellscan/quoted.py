@@ -19,7 +19,7 @@ def is_text(node):
 
 
 def timed_function(call):
-    """The timed code that a call stands for, in a function as IPython has it. It's None if there's none."""
+    """Any timed code that a call stands for, in a function as IPython has it."""
     texts = [each.value.value for each in call.keywords if is_text(each.value)]
     if getattr(call.func, "id", None) != MAY_READ or not texts:
         return None
