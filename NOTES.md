@@ -1,7 +1,15 @@
 # Notes
 
 ## Open questions
-None.
+1. Should an overwritten input be reported in two more cases than the ticket's two? It is, since
+   rules 5 and 10 would be broken otherwise:
+   - A cell writes its own input and has run again, but isn't listed. Its readers would be rerun on a
+     doubled figure, and then get an all-clear. It's taken to have run again if it supplies a cell
+     with a lower run number, and some number from 1 up to that one is no cell's.
+   - A listed cell waits for a name from a cell further down, which writes its input and has never
+     run. The list itself would overwrite the input first.
+2. Should `open` count with "w+", "a+" or "r+", or as `Path.open`? The ticket doesn't list those, so
+   they aren't followed.
 
 ## Rules that must always hold
 1. A cell that ran before one of its suppliers last ran is flagged as stale.
@@ -125,10 +133,23 @@ None.
 ### Files
 - A file's supplier is the nearest cell above that writes it or adds to it. The rules for names then
   hold for files, but a file is never a missing definition, and no cell waits for a writer below.
-- Adding to a file both needs it and changes it. A file that cells only add to is ignored.
-- A cell doesn't need a file that it's sure to have written first.
-- What a function does with files counts for the cell that calls it or passes it on.
-- A file is only followed if its path is known at that point of a clean run.
-- A file that a cell needs, and that no cell above writes or adds to, is that cell's input. It's
-  reported if a cell with a lower run number writes it, or if the cell is listed and any writer has
-  run. That changes neither what's stale nor the list.
+  Such a writer stays after a cell that needs the file as an input, where it can.
+- A cell doesn't need a file that it's sure to have written first, itself or by a call.
+- What a function does with files counts for the cell that calls it or passes it on. A method's only
+  counts where it's asked for by name, apart from special ones such as `__len__`. The files of the
+  code in `%timeit` count too.
+- A path is worked out as at that point of a clean run, so its names may be defined further down.
+  `+` adds two numbers. A step that starts with `/` or a drive drops those before it. The path of
+  `%%writefile` isn't known if it has `$name` or `{name}`, nor is one that no system could take, of
+  over 32,767 characters.
+- A "b" or "t" in a mode makes no difference, and a mode may be in a name. If it isn't known, `open`
+  isn't followed, and a call such as `to_csv` is taken to write the file only sometimes.
+- A cell that only sometimes writes a file needs it, if a cell below could then read what was there
+  and any other cell writes it too.
+- A cell that ran out of turn also wrote the files that its paths named at the time. That counts as
+  writing an input.
+- If an input is overwritten in one of README.md's two cases, the topmost such writer is named.
+  Otherwise it's the cell itself, or the first writer on the list (open question 1).
+- Using a name that holds an `ExcelWriter` changes it, as with what comes from `open`.
+- One of the notebook's own functions that's called `read_csv`, or the like, only does what its body
+  does.

@@ -31,12 +31,41 @@ Keep the whole of out/ together, since Python ships in it.
 isn't stale, but it has to load `plots` again, or cell 5 would take the moisture off twice.
 
 `out/stale-cells --list examples/wheat.ipynb` prints only the numbers of the cells to rerun, one on
-each line. Missing definitions, cells that can't be parsed and run numbers that can't be trusted
-then go to standard error.
+each line. Missing definitions, cells that can't be parsed, overwritten inputs and run numbers that
+can't be trusted then go to standard error.
 
 It exits with 0 if it found nothing, 1 if it found something, and 2 if it couldn't check the
 notebook. The list is for the kernel that the notebook was saved from. If that has been restarted,
 run every cell. NOTES.md has the exact rules.
+
+## Files
+Results are followed through files as they are through names. The files are never opened.
+
+    cell 5 [5]  final = pd.read_csv("./out/dry.csv")
+      needs file "out/dry.csv" from cell 4 [4], which is stale
+
+- Writing is `to_csv`, `to_excel`, `to_json`, `to_parquet`, `to_pickle`, `to_stata`, `ExcelWriter`,
+  `savetxt`, `%%writefile`, and `open` with mode "w" or "x".
+- Reading is the six matching `read_` calls, `loadtxt`, and `open` with no mode or "r".
+- Adding is writing with mode "a", or `%%writefile -a`. That both needs the file and changes it. A
+  file that cells only add to, such as a log, is ignored.
+
+**Only a known path is followed.** That's one made of literal texts, whole numbers and names that
+are sure to hold one or a known path, joined by `+`, `/`, a plain f-string, `Path` or
+`os.path.join`. Any other isn't, such as one made from a loop's variable, a parameter, `str(year)`
+or `f"{year:04}"`. Two paths are the same file if they're equal once `\` is read as `/`, and `./`
+steps and doubled slashes are dropped.
+
+A file that a cell needs, and that no cell above writes or adds to, is that cell's *input*. No rerun
+can put one back, so it's reported if a cell with a lower run number writes it, or if the cell is on
+the list and any cell that writes it has run. NOTES.md has two rarer cases.
+
+    Input files were overwritten, so put them back and run every cell:
+      cell 3 [3]  cuts = pd.read_csv("cuts.csv")
+        needs file "cuts.csv" as it was before cell 5 [5] wrote it
+
+The exit code is then 1, and "Nothing to rerun." is left out. What's stale and the list stay as they
+are.
 
 ## Run numbers that can't be trusted
 A code cell is reported if it has output but no run number, or if a cell above has its run number,
@@ -79,8 +108,15 @@ What depends on it is stale too, and the list has the cells that put its value b
   isn't needed.
 - That a cell which can do without a name, such as `try: cache` with `except NameError`, found one
   that's only defined further down. Only a restart mends that.
-- Values that pass through files, databases, `exec`, `globals()`, `Out[3]`, `_` or a random
-  generator's state.
+- Values that pass through databases, `exec`, `globals()`, `Out[3]`, `_` or a random generator's
+  state.
+- A file whose path isn't known, or that's used in another way, as by `np.save`, `Path.open`,
+  `gzip.open`, a shell line or `open` with a "+" in its mode. It knows nothing of `os.chdir`, `..`,
+  links or changes from outside the notebook. Nor does it know a path that a function leaves in a
+  global, or that the cell which another waits for further down also gives a new value.
+- When a file that one cell opens is written by the cells below. The cell that opens it is the
+  writer, so a reader that ran before the others isn't flagged.
+- That a file's only writer wrote it under a condition which a clean run doesn't meet.
 - A missing name that's only used in a shell line, in a magic such as `%%bash`, or in a query
   whose text is put together.
 - What the code in `%timeit` changes in place, as `%timeit kg.sort()` does.
@@ -103,7 +139,8 @@ What depends on it is stale too, and the list has the cells that put its value b
 The claims are on `Audit.of` in src/audit.stet. They start from whatever Python says that each cell
 reads, defines and changes, and end before the report is worded. They cover the runs that finish.
 A cell's supplier of a name is the last cell before it, in the order of a clean run, that changes
-the name. Repeating the same import makes a cell the supplier, but isn't otherwise a change.
+the name. Repeating the same import makes a cell the supplier, but isn't otherwise a change. A file
+that a cell above writes counts as a name.
 
 The order:
 - Every code cell is checked, once.
@@ -137,6 +174,14 @@ Missing names:
 - A name that no cell defines is found for each cell that uses it, and no other name is said to be
   defined nowhere.
 
+Input files:
+- An input is found just in the two cases above and the two in NOTES.md. In the two above, the
+  writer that's named is the topmost such cell.
+- If a listed cell has an input, and a cell that writes it has run or is earlier in the list, that
+  input is found.
+- A notebook in which one is found is never taken to be clean. Which files are a cell's inputs, and
+  which it writes, is only tested.
+
 Run numbers:
 - A cell is found just when a cell above has its run number, or it has output but no run number. The
   cell that's named is the topmost with that number.
@@ -158,12 +203,17 @@ Run numbers:
 - That in those notebooks, a call whose function names a global from further down is the only
   exception to that and to leaving nothing stale (test/exception.py). Far longer searches also find
   a needless second list, about once in 36,000 shuffled sessions.
+- That results which pass through files get the same promises, unless an overwritten input is
+  reported, and that a clean run is left alone (test/through_files.py). That runs `open` on files in
+  memory. The calls of pandas and NumPy, and `%%writefile`, are only tried as text.
 - That a misspelled name is reported, wherever in Python's syntax it's used (test/undefined.py), and
   that a name which a loop sets in an earlier round isn't (test/defined.py). test/timed.py tries the
   magics that run Python, against Python itself and not IPython. test/deleted.py tries a `del` in the
   same cell, and test/scopes.py tries scopes inside each other.
-- That a notebook's code isn't run. Apart from that, package.stet lets the program write no file,
-  and Python runs in a sandbox.
-- Size: 5,000 cells with 50 MB of pictures take one to six seconds (test/large.py). That grows
-  to half a minute if each changes a numbered part of one value by a name of its own. A cell of
-  2,000 shell lines takes about as long as one of ordinary lines (test/long_cell.py).
+- That a notebook's code isn't run, and its files aren't opened. Apart from that, package.stet lets
+  the program read only the notebook and write no file, and Python runs in a sandbox.
+- Size: 5,000 cells with 50 MB of pictures take two to eight seconds (test/large.py), and about ten
+  if each uses files (test/many_files.py). That grows to half a minute if each changes a numbered
+  part of one value by a name of its own, or defines and calls a function that loops and uses a
+  file. A cell of 2,000 shell lines takes about as long as one of ordinary lines
+  (test/long_cell.py).
