@@ -1,15 +1,13 @@
 # Notes
 
 ## Open questions
-1. Should an overwritten input be reported in two more cases than the ticket's two? It is, since
-   rules 5 and 10 would be broken otherwise:
-   - A cell writes its own input and has run again, but isn't listed. Its readers would be rerun on a
-     doubled figure, and then get an all-clear. It's taken to have run again if it supplies a cell
-     with a lower run number, and some number from 1 up to that one is no cell's.
-   - A listed cell waits for a name from a cell further down, which writes its input and has never
-     run. The list itself would overwrite the input first.
-2. Should `open` count with "w+", "a+" or "r+", or as `Path.open`? The ticket doesn't list those, so
-   they aren't followed.
+The ticket on scratch cells says to pass over one "much as over a text cell". That would break rules
+below that it doesn't name, so they're kept in these cases. Is that what's wanted?
+1. A scratch cell that has run, and changes a value or a file, isn't harmless (rules 5 and 10). A
+   cell that then read it is stale, even after "Run all", since a clean run skips the scratch cell.
+   The list puts the value back, and an input that it overwrote is reported.
+2. A name that's defined nowhere is reported in a scratch cell too (rule 6).
+3. So is a scratch cell's repeated run number, or its output without one (rule 9).
 
 ## Rules that must always hold
 1. A cell that ran before one of its suppliers last ran is flagged as stale.
@@ -32,7 +30,8 @@
      after its definition. One that ran first, and failed for want of it, isn't flagged until it or
      a cell above has run again.
    - A cell that can do without a name, such as `try: cache` with `except NameError`, if it ran
-     after the name's only definition further down. No rerun can take the name away.
+     after the name's only definition, further down or in a scratch cell. No rerun can take the
+     name away.
 6. A name that is defined nowhere is always reported. The exceptions are shell lines and other
    magics whose code isn't read as Python, where `$HOME` looks just like a name, and the queries and
    unparsed code that are named below.
@@ -40,10 +39,13 @@
    left alone. So is one whose cells last ran in the order of a clean run, whatever gaps its run
    numbers have. The exception is a function's global that's only defined further down: a call that
    doesn't use it is flagged, unless the run numbers down to the call are 1, 2, 3 and so on.
+   Scratch cells may have run at any time, but a notebook isn't sound if an ordinary cell read what
+   one of them changed.
 8. Checking a notebook never runs its code, changes a file, or opens one that the notebook names.
 9. A notebook with a repeated run number, or with output but no run number, never gets an all-clear.
 10. The list never has a cell read an input file that the notebook has overwritten, unless the
     report says so.
+11. A scratch cell is never called stale, and never put on the list.
 
 ## Other rules
 - When several cells set a name, its supplier is the nearest one above that sets it or changes its
@@ -148,8 +150,29 @@
   and any other cell writes it too.
 - A cell that ran out of turn also wrote the files that its paths named at the time. That counts as
   writing an input.
+- An overwritten input is reported in two more cases than README.md's two:
+  - A cell writes its own input and has run again, but isn't listed. It's taken to have run again if
+    it supplies a cell with a lower run number, and some number from 1 up to that one is no cell's.
+  - A listed cell waits for a name from a cell further down, which writes its input and has never
+    run. The list itself would overwrite the input first.
 - If an input is overwritten in one of README.md's two cases, the topmost such writer is named.
-  Otherwise it's the cell itself, or the first writer on the list (open question 1).
+  Otherwise it's the cell itself, or the first writer on the list.
 - Using a name that holds an `ExcelWriter` changes it, as with what comes from `open`.
 - One of the notebook's own functions that's called `read_csv`, or the like, only does what its body
   does.
+
+### Scratch cells
+- A code cell is a scratch cell if the `tags` list in its `metadata` has exactly the text "scratch".
+  Metadata or tags in any other form mean an ordinary cell, and aren't an error.
+- A clean run skips it. It has no suppliers or inputs, it supplies nothing, and no cell waits for
+  it. It isn't reported if it can't be parsed. It counts in the numbering of the cells.
+- A name that only scratch cells define is missing for an ordinary cell, even in a function that's
+  never called, and the topmost of them is named. A scratch cell itself only misses a name that no
+  cell of either kind defines.
+- A wildcard in a scratch cell only gives a hint to scratch cells.
+- What a scratch cell changes counts as a change made out of turn, wherever it is on the page.
+  Repeating the same import isn't one.
+- Its run number isn't a missing one. In finding the cells at the top that ran as 1, 2, 3 and so on,
+  scratch cells and their numbers are skipped.
+- Only its last run counts, unless the run numbers are just those of a run down the whole page and
+  then that scratch cell once more. It's then taken to have run in its place too.
