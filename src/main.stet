@@ -36,7 +36,9 @@ fn load(file: cli.File) -> List<Cell> {
 
 fn scan(cells: [Cell]) -> List<Scanned> {
   sources = cells.map(cell => cell.source)
-  usages = Scanner.scan(sources, notebook.count_run_first(cells), notebook.likely_history(cells))
+  scratch = Set.of(List.filled_by(cells.size, at => at).filter(at => cells[at].is_scratch))
+  usages =
+    Scanner.scan(sources, notebook.count_run_first(cells), notebook.likely_history(cells), scratch)
   List.filled_by(cells.size, at => Scanned { cell: cells[at], usage: usages[at] })
 }
 

@@ -11,15 +11,16 @@ fn refusal(message: Str) -> CommandResult {
   CommandResult { exit_code: 2, stderr: "stale-cells: {message}\n" }
 }
 
-// A notebook with a cell for each run number and source.
-fn saved(rows: [(Int?, Str)]) -> Text {
-  cells = rows.map(((run, source)) => {
-    count = if run is some(number) { "{number}" } else { "null" }
-    `{"cell_type": "code", "execution_count": ` + "{count}, \"source\": {json.quote(source)}}"
-  })
-
-  `{"nbformat": 4, "cells": [` + cells.join(",") + "]}"
+// `more` is any further members, each after a comma.
+fn code(run: Int?, source: Str, more: Str = "") -> Text {
+  count = if run is some(number) { "{number}" } else { "null" }
+  `{"cell_type": "code", "execution_count": ` + "{count}, \"source\": {json.quote(source)}{more}}"
 }
+
+fn with_cells(cells: [Text]) -> Text { `{"nbformat": 4, "cells": [` + cells.join(",") + "]}" }
+
+// A notebook with a cell for each run number and source.
+fn saved(rows: [(Int?, Str)]) -> Text { with_cells(rows.map(((run, source)) => code(run, source))) }
 
 fn findings(report: Str) -> CommandResult { CommandResult { exit_code: 1, stdout: report + "\n" } }
 
@@ -1102,4 +1103,126 @@ test "a workbook that's filled in by several cells is opened again, and its read
   ]
 
   expect_run("--list n.ipynb", saved(rows), findings("3\n4\n5\n6"))
+}
+
+const scratch_tag = `, "metadata": {"tags": ["scratch"]}`
+const text_cell = `{"cell_type": "markdown", "source": "# Wheat"}`
+const all_clear = CommandResult { stdout: "Nothing to rerun.\n" }
+
+fn scratch(run: Int?, source: Str) -> Text { code(run, source, scratch_tag) }
+
+test "a quick look at the data may be run again" with scenarios {
+  cells: List<Text> = [
+    text_cell,
+    code(1, "import pandas as pd"),
+    code(2, `cuts = pd.read_csv("crop_cuts.csv")`),
+    scratch(6, "cuts.head()"),
+    code(4, `cuts["dry"] = cuts["kg"] * 0.88`),
+    code(5, `cuts["dry"].mean()`),
+  ]
+
+  expect_run("n.ipynb", with_cells(cells), all_clear)
+}
+
+test "a scratch cell is never stale or listed, but counts in the numbering" with scenarios {
+  cells: List<Text> = [
+    code(7, "moisture = 0.12"),
+    code(2, "dry = 100 * (1 - moisture)"),
+    code(3, "dry", `, "metadata": {"collapsed": true, "tags": ["hide-input", "scratch"]}`),
+    text_cell,
+    code(4, "total = dry * 8"),
+    scratch(5, "print(total, moisture)"),
+    code(6, "print(total)"),
+  ]
+
+  expect_run(
+    "n.ipynb",
+    with_cells(cells),
+    findings("""
+      Stale results:
+        cell 2 [2]  dry = 100 * (1 - moisture)
+          needs moisture from cell 1 [7], which has run since
+        cell 5 [4]  total = dry * 8
+          needs dry from cell 2 [2], which is stale
+        cell 7 [6]  print(total)
+          needs total from cell 5 [4], which is stale
+
+      Rerun in this order:
+        cell 2 [2]  dry = 100 * (1 - moisture)
+        cell 5 [4]  total = dry * 8
+        cell 7 [6]  print(total)
+      """),
+  )
+}
+
+test "only the exact tag makes a scratch cell" with scenarios {
+  cells = [
+    code(9, "kg = 100"),
+    code(2, "print(kg)", `, "metadata": {"tags": ["Scratch", "scratchpad", " scratch"]}`),
+    code(3, "print(kg)", `, "metadata": {"tags": "scratch"}`),
+    code(4, "print(kg)", `, "metadata": null`),
+    scratch(5, "print(kg)"),
+    code(6, "print(kg)", `, "metadata": {"scratch": true, "tags": [7, null]}`),
+    code(7, "# scratch\nprint(kg)", `, "tags": ["scratch"]`),
+  ]
+
+  expect_run("--list n.ipynb", with_cells(cells), findings("2\n3\n4\n6\n7"))
+}
+
+test "a scratch cell supplies nothing, and needn't parse" with scenarios {
+  cells = [
+    code(1, "kg = 100"),
+    scratch(none, "kg = 5"),
+    scratch(none, "print(kg"),
+    code(2, "print(kg)"),
+  ]
+  expect_run("n.ipynb", with_cells(cells), all_clear)
+}
+
+test "a scratch cell isn't listed for a file that it reads" with scenarios {
+  cells = [
+    code(1, "import pandas as pd"),
+    code(7, "moisture = 0.12"),
+    code(3, `pd.DataFrame([100 * (1 - moisture)]).to_csv("dry.csv")`),
+    scratch(4, `pd.read_csv("dry.csv").head()`),
+    code(5, `final = pd.read_csv("dry.csv")`),
+    scratch(6, "final.describe()"),
+  ]
+
+  expect_run("--list n.ipynb", with_cells(cells), findings("3\n5"))
+}
+
+test "a scratch cell has no inputs, and a log that it reads is still a log" with scenarios {
+  cells = [
+    scratch(4, "open('dry.csv').read(), open('log.txt').read()"),
+    code(1, "open('dry.csv', 'w')"),
+    code(3, "open('log.txt', 'a')"),
+    code(2, "open('log.txt', 'a')"),
+  ]
+
+  expect_run("n.ipynb", with_cells(cells), all_clear)
+}
+
+test "a scratch cell's run isn't taken for a second run of an update" with scenarios {
+  cells = [code(1, "kg = 100"), scratch(3, "kg"), code(4, "kg *= 0.9"), code(2, "print(kg)")]
+  expect_run("--list n.ipynb", with_cells(cells), findings("4"))
+}
+
+test "a scratch cell's run number has to be one that can be trusted" with scenarios {
+  cells = [
+    code(1, "kg = 100"),
+    scratch(1, "kg"),
+    code(none, "kg", scratch_tag + `, "outputs": [{}]`),
+  ]
+  expect_run(
+    "n.ipynb",
+    with_cells(cells),
+    findings("""
+      Run numbers can't be trusted, so restart and run every cell:
+        cell 2 [1]  kg
+          has the same run number as cell 1 [1]
+        cell 3 [ ]  kg
+          has output, but no run number
+      """),
+  )
 }

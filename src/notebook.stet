@@ -6,6 +6,7 @@ pub data Cell {
   source: Text,
   run: Int?,  // The N of `In [N]`, or none if the cell hasn't run.
   has_output: Bool = false,
+  is_scratch: Bool = false,  // Whether it's only a quick look, which a clean run skips.
 }
 
 pub type Unsupported = format(Int) | language(Text)
@@ -25,6 +26,11 @@ fn has_output(cell: json.Node) -> Bool {
   cell.at("outputs").as_list() is some(outputs) and outputs.count() > 0
 }
 
+fn is_scratch(cell: json.Node) -> Bool {
+  cell.at("metadata").at("tags").as_list() is some(tags)
+    and tags.any(tag => tag.as_text() == "scratch")
+}
+
 pub fn read_cells(saved: [u8]) -> List<Cell> {
   // Python writes NaN in the saved data of a chart.
   document = json.parse(json.make_strict(saved, :null))
@@ -40,18 +46,27 @@ pub fn read_cells(saved: [u8]) -> List<Cell> {
     if node.at("cell_type").text() != "code" { continue }
     source = read_source(node.at("source"))
     run = node.at("execution_count").opt_int(min: 0)
-    cells.push(Cell { number, source, run, has_output: has_output(node) })
+    cells.push(Cell {
+      number,
+      source,
+      run,
+      has_output: has_output(node),
+      is_scratch: is_scratch(node),
+    })
   }
 
   cells
 }
 
 // How many cells at the top were the first to run in their session, in the order of the page, as
-// after "Restart and run all". Nothing below them had run at the time.
+// after "Restart and run all". Nothing below them had run at the time, apart from scratch cells.
 pub fn count_run_first(cells: [Cell]) -> Size {
+  scratch_runs = Set.of(cells.filter_map(cell => if cell.is_scratch { cell.run } else { none }))
   var runs = 0, count: Size = 0
   for at, cell in cells {
+    if cell.is_scratch { continue }
     run = cell.run else continue
+    while runs + 1 < run and scratch_runs.has(runs + 1) { runs += 1 }
     if run != runs + 1 { break }
     runs = run
     count = at + 1

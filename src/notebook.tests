@@ -49,12 +49,47 @@ test "only a list that isn't empty is output" {
   expect read_cells(with_cells(cell)) == [Cell { number: 1, source: "", run: none }]
 }
 
+test "the tag scratch marks a cell, whatever other tags it has" {
+  tags: Str = each(`["scratch"]`, `["hide-input", 7, null, "scratch"]`, `["\u0073cratch"]`)
+  cell = `{"cell_type": "code", "source": "", "metadata": {"tags": ` + tags + "}}"
+  expect read_cells(with_cells(cell))[0].is_scratch
+}
+
+test "any other metadata means an ordinary cell" {
+  metadata: Str = each(
+    "null",
+    "7",
+    `"scratch"`,
+    `["scratch"]`,
+    `{"scratch": true}`,
+    `{"tags": "scratch"}`,
+    `{"tags": {"scratch": "scratch"}}`,
+    `{"tags": ["Scratch", "scratchpad", " scratch", ["scratch"], 7, null]}`,
+  )
+
+  cell = `{"cell_type": "code", "source": "# scratch", "tags": ["scratch"], "metadata": `
+  expect not read_cells(with_cells(cell + metadata + "}"))[0].is_scratch
+}
+
 fn with_runs(runs: [Int?]) -> List<Cell> { runs.map(run => Cell { number: 1, source: "", run }) }
 
 test "the cells that ran first end at the first gap in the run numbers" {
   expect count_run_first(with_runs([1, none, 2, 4, 3])) == 3
   expect count_run_first(with_runs([1, 2, none])) == 2
   expect count_run_first(with_runs([2, 3])) == 0
+}
+
+fn with_scratch(runs: [Int?], scratch: [Int]) -> List<Cell> {
+  var cells = with_runs(runs)
+  for at in scratch { cells[at].is_scratch = true }
+  cells
+}
+
+test "scratch cells and their run numbers don't end the cells that ran first" {
+  expect count_run_first(with_scratch([1, 2, 3], [1])) == 3
+  expect count_run_first(with_scratch([1, 9, 2], [1])) == 3
+  expect count_run_first(with_scratch([1, 4, 3, 2], [2, 3])) == 2
+  expect count_run_first(with_scratch([1, 2, 4], [1])) == 1
 }
 
 fn history_of(runs: [Int?]) -> List<Int> {

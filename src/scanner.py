@@ -176,7 +176,8 @@ def link_files(walkers):
     return inputs
 
 
-def scan(sources: list[str], run_first: int, history: list[int]) -> list[Usage]:
+def scan(sources: list[str], run_first: int, history: list[int], scratch: set[int]) -> list[Usage]:
+    sources = ["" if at in scratch else source for at, source in enumerate(sources)]
     walked = walk_page(sources, run_first)
     walkers = [walker for walker, _ in walked]
     drop_logs(walkers)

@@ -37,6 +37,7 @@ pub data Usage {
 pub port Scanner {
   // Takes the cells' sources in page order, and answers for each. The first `run_first` of them ran
   // before any cell below, so the functions that they name can't have used a value from there.
-  // `history` has the position of each cell that ran, in the order of their runs.
-  scan(sources: [Text], run_first: Size, history: [Int]) readonly -> List<Usage>
+  // `history` has the position of each cell that ran, in the order of their runs, and `scratch`
+  // that of each scratch cell.
+  scan(sources: [Text], run_first: Size, history: [Int], scratch: Set<Int>) readonly -> List<Usage>
 }

@@ -1,6 +1,8 @@
 // These tests call the real Python.
 
-fn scan(sources: [Text]) -> List<Usage> { Scanner.scan(sources, run_first: 0, history: []) }
+fn scan(sources: [Text]) -> List<Usage> {
+  Scanner.scan(sources, run_first: 0, history: [], scratch: Set())
+}
 
 // Scans the cells as one notebook, and returns what the last does.
 fn last_usage(sources: [Text]) -> Usage { scan(sources)[sources.size - 1] }
@@ -510,8 +512,10 @@ test "a shell line in a function, and a function in a magic, read their globals"
 
 test "a function that ran before any cell below didn't need their names" {
   sources: List<Text> = ["def f(x): return rate if x else a", "a = 1", "f(0), b", "rate = b = 1"]
-  expect Scanner.scan(sources, run_first: 2, history: [])[2].reads == ["f", "a", "rate", "b"]
-  expect Scanner.scan(sources, run_first: 3, history: [])[2].reads == ["f", "a", "b"]
+  expect Scanner.scan(sources, run_first: 2, history: [], scratch: Set())[2].reads
+    == ["f", "a", "rate", "b"]
+  expect Scanner.scan(sources, run_first: 3, history: [], scratch: Set())[2].reads
+    == ["f", "a", "b"]
 }
 
 test "a wildcard supplies what a function or a method reads" {
@@ -521,7 +525,7 @@ test "a wildcard supplies what a function or a method reads" {
     "f(), C()",
   ]
 
-  usages = Scanner.scan(sources, run_first: 3, history: [])
+  usages = Scanner.scan(sources, run_first: 3, history: [], scratch: Set())
   expect usages[0].changes == Set.of(["acre", "maund"])
   expect usages[2].reads == ["f", "acre", "C", "maund"]
 }
@@ -532,21 +536,28 @@ test "a cell that ran out of turn may have changed another value" {
     ["a = []\ndef f(): pass", "f()", "def f(): a.append(1)"],
   )
 
-  expect Scanner.scan(sources, run_first: 1, history: [0, 2, 1])[1].side_effects == Set.of(["a"])
-  expect Scanner.scan(sources, run_first: 2, history: [0, 1])[1].side_effects.is_empty()
+  expect Scanner.scan(sources, run_first: 1, history: [0, 2, 1], scratch: Set())[1].side_effects
+    == Set.of(["a"])
+  expect Scanner.scan(sources, run_first: 2, history: [0, 1], scratch: Set())[1].side_effects
+    .is_empty()
 }
 
 test "a cell that ran before what it needs may have left an alias as it was" {
   sources: List<Text> = ["a = []\nb = a", "c = []", "b = c", "b.append(1)"]
-  expect Scanner.scan(sources, run_first: 1, history: [0, 2, 3, 1])[3].side_effects == Set.of(["a"])
+  expect Scanner.scan(sources, run_first: 1, history: [0, 2, 3, 1], scratch: Set())[3].side_effects
+    == Set.of(["a"])
 }
 
 test "a change that would reach a part doesn't make that part exist" {
   sources: List<Text> = [
     "a = []\nb = a", "w = [[]]", "p = w[0]", "w[0].sort()", "b = p", "b.sort()",
   ]
-  expect Scanner.scan(sources, run_first: 2, history: [0, 1, 3, 4, 5, 2])[5].side_effects
-    == Set.of(["a"])
+  expect Scanner.scan(
+    sources,
+    run_first: 2,
+    history: [0, 1, 3, 4, 5, 2],
+    scratch: Set(),
+  )[5].side_effects == Set.of(["a"])
 }
 
 // The paths of the files among these names.
@@ -760,7 +771,7 @@ test "such a name isn't known if the cell doesn't wait for it, or it has no one 
 
 test "a cell that ran out of turn may have written another file" {
   sources: List<Text> = ["p = 'a'", "open(p, 'w')", "p = 'b'"]
-  usage = Scanner.scan(sources, run_first: 0, history: [0, 2, 1])[1]
+  usage = Scanner.scan(sources, run_first: 0, history: [0, 2, 1], scratch: Set())[1]
   expect paths(usage.changes.keys()) == "a" and paths(usage.side_effects.keys()) == "b"
 }
 
