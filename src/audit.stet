@@ -122,7 +122,7 @@ pub fn Audit.of(page: [Scanned]) -> Audit {
   claim if order.is_defined_before_use(page) and stale.ran_in_order(page) { is_left_alone(result) }
 
   // A name that's defined nowhere is reported for each cell that uses it, and no other is called
-  // so.
+  // so. The same goes for an ordinary cell's name that only scratch cells define.
   claim every at in 0..page.size {
     missing.has_undefined(result.cells, result.cells[at], result.missing[at])
       and missing.has_only_undefined(result.cells, result.cells[at], result.missing[at])

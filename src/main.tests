@@ -1226,3 +1226,120 @@ test "a scratch cell's run number has to be one that can be trusted" with scenar
       """),
   )
 }
+
+test "a name that only scratch cells define is missing, and the topmost is named" with scenarios {
+  cells = [
+    code(1, "kg = 100"),
+    scratch(2, "acres = 8"),
+    scratch(3, "acres = 9"),
+    code(4, "print(kg * acres)"),
+  ]
+  expect_run(
+    "n.ipynb",
+    with_cells(cells),
+    findings("""
+      Missing definitions:
+        cell 4 [4]  print(kg * acres)
+          acres is only defined in scratch cell 2 [2]
+
+      Nothing to rerun.
+      """),
+  )
+}
+
+test "no cell waits for a scratch cell further down" with scenarios {
+  cells = [
+    code(3, "kg = 100"),
+    code(2, "print(kg)"),
+    code(none, "print(kg * acres)"),
+    scratch(none, "acres = 8"),
+  ]
+  warning = """
+    Missing definitions:
+      cell 3 [ ]  print(kg * acres)
+        acres is only defined in scratch cell 4 [ ]
+
+    """
+
+  expect_run("--list n.ipynb", with_cells(cells), CommandResult {
+    ..findings("2"),
+    stderr: warning,
+  })
+}
+
+test "a function can't count on a scratch cell's names, and a scratch cell's isn't followed"
+    with scenarios {
+  cells = [
+    scratch(1, "rate = 0.9\ndef show(): print(kg)"),
+    code(2, "def dry(kg): return kg * rate"),
+    code(4, "kg = 100"),
+    code(3, "show()"),
+  ]
+
+  expect_run(
+    "n.ipynb",
+    with_cells(cells),
+    findings("""
+      Missing definitions:
+        cell 2 [2]  def dry(kg): return kg * rate
+          rate is only defined in scratch cell 1 [1]
+        cell 4 [3]  show()
+          show is only defined in scratch cell 1 [1]
+
+      Nothing to rerun.
+      """),
+  )
+}
+
+test "a scratch cell only misses a name that's defined nowhere" with scenarios {
+  cells = [
+    scratch(1, "print(top, kg, gone, kgs); count += 1"),
+    scratch(2, "top = 5"),
+    code(3, "kg = gone = 100; del gone"),
+  ]
+
+  expect_run(
+    "n.ipynb",
+    with_cells(cells),
+    findings("""
+      Missing definitions:
+        cell 1 [1]  print(top, kg, gone, kgs); count += 1
+          count is defined nowhere
+          kgs is defined nowhere
+
+      Nothing to rerun.
+      """),
+  )
+}
+
+test "a scratch cell's wildcard is only a hint to scratch cells" with scenarios {
+  cells = [scratch(4, "from units import *"), scratch(2, "acre"), code(3, "maund")]
+  expect_run(
+    "n.ipynb",
+    with_cells(cells),
+    findings("""
+      Missing definitions:
+        cell 2 [2]  acre
+          acre is defined nowhere, but cell 1 [4] may bring it in
+        cell 3 [3]  maund
+          maund is defined nowhere
+
+      Nothing to rerun.
+      """),
+  )
+}
+
+test "an ordinary wildcard may bring in a name that a scratch cell defines" with scenarios {
+  cells = [code(1, "from units import *"), scratch(4, "maund = 40"), code(2, "maund")]
+  expect_run(
+    "n.ipynb",
+    with_cells(cells),
+    findings("""
+      Missing definitions:
+        cell 3 [2]  maund
+          maund is only defined in scratch cell 2 [4], but cell 1 [1] may bring it in
+
+      Nothing to rerun.
+      """),
+  )
+}

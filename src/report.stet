@@ -33,15 +33,20 @@ fn why_stale(audit: Audit, reason: Reason) -> Text {
   }
 }
 
-fn wildcard_hint(audit: Audit) -> Text {
-  scanned = audit.cells.first_where(each => each.usage.has_wildcard) else return ""
+// An ordinary cell can't count on a scratch cell's wildcard.
+fn wildcard_hint(audit: Audit, reader: Size) -> Text {
+  scanned = audit.cells.first_where(each => {
+    each.usage.has_wildcard and (audit.cells[reader].cell.is_scratch or not each.cell.is_scratch)
+  }) else return ""
+
   ", but {label(scanned.cell)} may bring it in"
 }
 
 fn why_missing(audit: Audit, reader: Size, missing: Missing) -> Text {
   name = missing.name
   match missing.gap {
-    :nowhere => "{name} is defined nowhere{wildcard_hint(audit)}"
+    :nowhere => "{name} is defined nowhere{wildcard_hint(audit, reader)}"
+    :in_scratch(definer) => "{name} is only defined in scratch {label(audit.cells[definer].cell)}{wildcard_hint(audit, reader)}"
     :too_late(definer) if definer == reader => "{name} is used before this cell defines it"
     :too_late(definer) =>
       "{name} isn't defined until {label(audit.cells[definer].cell)}, which depends on this cell"

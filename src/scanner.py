@@ -176,7 +176,23 @@ def link_files(walkers):
     return inputs
 
 
+def walk_scratch_cells(sources, run_first, scratch):
+    """They get a walk of their own, since they see the ordinary cells but mustn't be seen by them."""
+    walked = walk_page(sources, run_first) if scratch else []
+    return {at: walked[at][0] for at in scratch}
+
+
+def scratch_usage(walker):
+    mentions = (walker.mentions - walker.defines).union(needed_names(walker))
+    return Usage(
+        mentions=sorted(name for name in mentions if not is_builtin(name)),
+        scratch_defines=walker.defines,
+        has_wildcard=walker.has_wildcard,
+    )
+
+
 def scan(sources: list[str], run_first: int, history: list[int], scratch: set[int]) -> list[Usage]:
+    scratch_walkers = walk_scratch_cells(sources, run_first, scratch)
     sources = ["" if at in scratch else source for at, source in enumerate(sources)]
     walked = walk_page(sources, run_first)
     walkers = [walker for walker, _ in walked]
@@ -189,6 +205,9 @@ def scan(sources: list[str], run_first: int, history: list[int], scratch: set[in
 
     usages, set_above, deleted_above = [], set(), set()
     for at, (walker, syntax_error) in enumerate(walked):
+        if at in scratch:
+            usages.append(scratch_usage(scratch_walkers[at]))
+            continue
         reads = [name for name, is_needed in walker.reads.items() if is_needed or name in set_above]
         mentions = walker.mentions - set(reads) - walker.defines
         usages.append(

@@ -2,6 +2,8 @@
 
 // What one cell does with the notebook's global names. A file counts as a name, which is spelled as
 // in `file "out/dry.csv"`. A cell defines and changes each file that it writes or adds to.
+//
+// A clean run skips a scratch cell, so all the names that it uses are only `mentions`.
 pub data Usage {
   // The names whose earlier value the cell may use when it runs.
   reads: List<Text> = [],
@@ -15,6 +17,8 @@ pub data Usage {
   mentions: List<Text> = [],
   // The names that it gives a value of their own. `x = x + 1` doesn't define x.
   defines: Set<Text> = Set(),
+  // What a scratch cell has in place of `defines`.
+  scratch_defines: Set<Text> = Set(),
   // The names whose value it replaces, changes in place or deletes.
   changes: Set<Text> = Set(),
   // The names that it leaves deleted.
