@@ -117,7 +117,16 @@ pub fn Audit.of(page: [Scanned]) -> Audit {
     if ran_again(result.cells, again) { is_redone_if_used(result.cells, result.rerun, again) }
   }
 
-  // Cells that ran in the order of a clean run are left alone.
+  // A scratch cell is never stale or listed, and isn't any cell's supplier.
+  claim every at in 0..page.size {
+    if result.cells[at].cell.is_scratch {
+      result.stale[at] is none
+        and not result.rerun.has(at)
+        and every reader in 0..page.size { not depends_on(result.cells, reader, at) }
+    }
+  }
+
+  // Cells that ran in the order of a clean run are left alone, whenever scratch cells took a look.
   claim if stale.ran_in_order(result.cells) { is_left_alone(result) }
   claim if order.is_defined_before_use(page) and stale.ran_in_order(page) { is_left_alone(result) }
 

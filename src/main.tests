@@ -1343,3 +1343,92 @@ test "an ordinary wildcard may bring in a name that a scratch cell defines" with
       """),
   )
 }
+
+test "a cell that read what a scratch cell had changed is stale" with scenarios {
+  change: Str = each("kg = [5]", "kg.sort()", "del kg", "dry()", "same[0] = 5", "k = kg; k *= 2")
+  cells = [
+    code(1, "kg = same = [100]\ndef dry(): kg[0] *= 0.9"),
+    scratch(2, change),
+    code(3, "print(kg)"),
+  ]
+
+  expect_run(
+    "n.ipynb",
+    with_cells(cells),
+    findings("""
+      Stale results:
+        cell 3 [3]  print(kg)
+          needs kg from cell 1 [1], but cell 2 [2] changed it in between
+
+      Rerun in this order:
+        cell 1 [1]  kg = same = [100]
+        cell 3 [3]  print(kg)
+      """),
+  )
+}
+
+test "a scratch cell's later change only matters if the list needs the value" with scenarios {
+  for (rate_run, expected) in [(2, CommandResult {}), (5, findings("1\n4"))] {
+    cells = [
+      code(1, "kg = 100"),
+      code(rate_run, "rate = 0.9"),
+      scratch(4, "kg = 5"),
+      code(3, "kg * rate"),
+    ]
+    expect_run("--list n.ipynb", with_cells(cells), expected)
+  }
+}
+
+test "a scratch cell changed what its names held when it ran" with scenarios {
+  cells = [
+    code(1, "raw = [100]"),
+    code(2, "kg = [5]"),
+    scratch(4, "kg.sort()"),
+    code(3, "kg = raw"),
+    code(5, "print(raw)"),
+  ]
+
+  expect_run("--list n.ipynb", with_cells(cells), findings("1\n4\n5"))
+}
+
+test "a value that was changed through a scratch cell's alias is made again" with scenarios {
+  cells = [
+    code(1, "raw = [100]"),
+    code(2, "kg = [5]"),
+    scratch(3, "kg = raw"),
+    code(4, "kg.append(1)"),
+    code(5, "print(raw)"),
+  ]
+
+  expect_run("--list n.ipynb", with_cells(cells), findings("1\n2\n4\n5"))
+}
+
+test "a scratch cell may repeat an import, but not replace it" with scenarios {
+  for (library, expected) in [("pandas", CommandResult {}), ("polars", findings("1\n3"))] {
+    cells = [code(1, "import pandas as pd"), scratch(2, "import {library} as pd"), code(3, "pd.NA")]
+    expect_run("--list n.ipynb", with_cells(cells), expected)
+  }
+}
+
+test "a file that a scratch cell wrote in between is put back" with scenarios {
+  cells = [
+    code(1, "open('dry.csv', 'w')"),
+    scratch(2, "open('dry.csv', 'a')"),
+    code(3, "open('dry.csv')"),
+  ]
+
+  expect_run("--list n.ipynb", with_cells(cells), findings("1\n3"))
+}
+
+test "an input that a scratch cell has overwritten is reported" with scenarios {
+  cells = [scratch(1, "open('cuts.csv', 'w')"), code(2, "open('cuts.csv')")]
+  expect_run(
+    "n.ipynb",
+    with_cells(cells),
+    findings("""
+      Input files were overwritten, so put them back and run every cell:
+        cell 2 [2]  open('cuts.csv')
+          needs file "cuts.csv" as it was before cell 1 [1] wrote it
+      """),
+  )
+}

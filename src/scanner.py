@@ -81,15 +81,15 @@ def newly_set_by(walker):
     return walker.changes if walker.has_wildcard else walker.defines
 
 
-def find_side_effects(sources, history, walkers):
+def find_side_effects(sources, history, walkers, scratch_walkers):
     """Walks the cells in the order that they ran, to find what else each changed in its last run."""
     found = [set() for _ in sources]
-    if history == list(range(len(sources))):
+    if history == list(range(len(sources))) and not scratch_walkers:
         return found
 
     page, existing = Page(), set()
     for at in history:
-        in_turn = walkers[at]
+        in_turn = scratch_walkers.get(at, walkers[at])
         may_fail = not existing.issuperset(needed_names(in_turn))
         found[at] = walk_cell(sources[at], page, may_fail=may_fail)[0].changes - in_turn.changes
         if not may_fail:
@@ -129,12 +129,12 @@ def link_wildcards(wildcards):
 
 
 def constant_imports(walkers):
-    """The names that are only ever changed by the same import."""
+    """The Origin of each name that's only ever changed by the same import."""
     origins = {}
     for walker in walkers:
         for name in walker.changes:
             origins.setdefault(name, set()).add(walker.imports.get(name))
-    return {name for name, found in origins.items() if len(found) == 1 and None not in found}
+    return {name: found.pop() for name, found in origins.items() if len(found) == 1 and None not in found}
 
 
 def add_reads_of_kept_values(walkers):
@@ -182,31 +182,32 @@ def walk_scratch_cells(sources, run_first, scratch):
     return {at: walked[at][0] for at in scratch}
 
 
-def scratch_usage(walker):
+def scratch_usage(walker, side_effects, constants):
+    imported_again = {name for name, origin in walker.imports.items() if constants.get(name) == origin}
     mentions = (walker.mentions - walker.defines).union(needed_names(walker))
     return Usage(
         mentions=sorted(name for name in mentions if not is_builtin(name)),
         scratch_defines=walker.defines,
+        side_effects=(walker.changes | side_effects) - imported_again,
         has_wildcard=walker.has_wildcard,
     )
 
 
 def scan(sources: list[str], run_first: int, history: list[int], scratch: set[int]) -> list[Usage]:
     scratch_walkers = walk_scratch_cells(sources, run_first, scratch)
-    sources = ["" if at in scratch else source for at, source in enumerate(sources)]
-    walked = walk_page(sources, run_first)
+    walked = walk_page(["" if at in scratch else source for at, source in enumerate(sources)], run_first)
     walkers = [walker for walker, _ in walked]
     drop_logs(walkers)
     add_reads_of_kept_values(walkers)
     add_wildcard_names(walkers)
     inputs = link_files(walkers)
     constants = constant_imports(walkers)
-    side_effects = find_side_effects(sources, history, walkers)
+    side_effects = find_side_effects(sources, history, walkers, scratch_walkers)
 
     usages, set_above, deleted_above = [], set(), set()
     for at, (walker, syntax_error) in enumerate(walked):
         if at in scratch:
-            usages.append(scratch_usage(scratch_walkers[at]))
+            usages.append(scratch_usage(scratch_walkers[at], side_effects[at], constants))
             continue
         reads = [name for name, is_needed in walker.reads.items() if is_needed or name in set_above]
         mentions = walker.mentions - set(reads) - walker.defines
@@ -221,7 +222,7 @@ def scan(sources: list[str], run_first: int, history: list[int], scratch: set[in
                 changes=walker.changes,
                 deletes=walker.deletes,
                 parts_from=walker.parts_from,
-                constants=walker.changes & constants,
+                constants=walker.changes & constants.keys(),
                 side_effects=side_effects[at],
                 has_wildcard=walker.has_wildcard,
                 syntax_error=syntax_error,

@@ -3,7 +3,8 @@
 // What one cell does with the notebook's global names. A file counts as a name, which is spelled as
 // in `file "out/dry.csv"`. A cell defines and changes each file that it writes or adds to.
 //
-// A clean run skips a scratch cell, so all the names that it uses are only `mentions`.
+// A clean run skips a scratch cell, so all the names that it uses are only `mentions`, and all that
+// it changes are `side_effects`.
 pub data Usage {
   // The names whose earlier value the cell may use when it runs.
   reads: List<Text> = [],

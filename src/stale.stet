@@ -16,10 +16,24 @@ pub spec fn ran_before(first: Scanned, second: Scanned) -> Bool {
   first.cell.run is some(earlier) and second.cell.run is some(later) and earlier < later
 }
 
-// Whether every cell has run, and each before all that follow it.
+// Whether the cell hasn't run, or changed nothing that any cell reads.
+spec fn only_looked(cells: [Scanned], scratch: Scanned) -> Bool {
+  scratch.cell.run is none or every reader in cells {
+    every name in reader.usage.reads { not scratch.usage.side_effects.has(name) }
+  }
+}
+
+// Whether every ordinary cell has run, and each before all that follow it. Scratch cells that only
+// looked may have run at any time.
 pub spec fn ran_in_order(cells: [Scanned]) -> Bool {
   every second in 0..cells.size {
-    every first in 0..second { ran_before(cells[first], cells[second]) }
+    if cells[second].cell.is_scratch {
+      only_looked(cells, cells[second])
+    } else {
+      every first in 0..second {
+        cells[first].cell.is_scratch or ran_before(cells[first], cells[second])
+      }
+    }
   }
 }
 
@@ -78,7 +92,7 @@ pub spec fn replaces(scanned: Scanned, name: Text) -> Bool {
 }
 
 // Whether a third cell changed the name after the supplier ran, and before the reader did. Its
-// side effects count if it comes after the reader, or is stale.
+// side effects count if it comes after the reader, is stale or is a scratch cell.
 pub spec fn came_between(
   cells: [Scanned],
   reasons: [Reason?],
@@ -96,7 +110,7 @@ pub spec fn came_between(
     and not ran_before(cells[reader], cells[other])
     and (replaces(cells[other], supply.name)
       or cells[other].usage.side_effects.has(supply.name)
-        and (other > reader or is_flagged(reasons, other)))
+        and (other > reader or is_flagged(reasons, other) or cells[other].cell.is_scratch))
 }
 
 pub spec fn is_flagged(reasons: [Reason?], at: Int) -> Bool {
@@ -155,7 +169,7 @@ fn mismatch(cells: [Scanned], reader: Size, supply: Supply, earlier: [Reason?]) 
     if scanned.overwrites(supply.name) { return :overwritten(other) }
 
     // A sound cell before the reader found the values of a clean run, so it changed nothing else.
-    is_out_of_turn = other > reader or earlier[other] is not none
+    is_out_of_turn = other > reader or earlier[other] is not none or scanned.cell.is_scratch
     if is_out_of_turn and scanned.usage.side_effects.has(supply.name) { return :overwritten(other) }
   }
 

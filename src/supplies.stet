@@ -3,7 +3,9 @@
 import ./notebook { Cell }
 import ./scanner { Usage }
 
+// A scratch cell takes no part in a clean run.
 pub data Scanned { cell: Cell, usage: Usage }
+  where not @cell.is_scratch or @usage.reads.is_empty() and @usage.changes.is_empty()
 
 // Whether running the cell may destroy a value that another cell gave the name.
 pub fn Scanned.overwrites(self, name: Text) -> Bool {
