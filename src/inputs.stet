@@ -22,6 +22,9 @@ spec fn has_spoiled(
   reader < cells.size
     and writes(cells, writer, file)
     and (ran_before(cells[writer], cells[reader])
+      or cells[writer].cell.earlier_run is some(earlier)
+        and cells[reader].cell.run is some(read_at)
+        and earlier < read_at
       or listed.has(reader) and cells[writer].cell.run is not none)
 }
 
@@ -133,7 +136,8 @@ fn topmost_spoiler(cells: [Scanned], listed: [Size], reader: Size, file: Text) -
   var topmost: Size? = none
   for writer, scanned in cells {
     run = scanned.cell.run else continue
-    if not is_listed and not (cells[reader].cell.run is some(read_at) and run < read_at) {
+    first_run = scanned.cell.earlier_run else run
+    if not is_listed and not (cells[reader].cell.run is some(read_at) and first_run < read_at) {
       continue
     }
 

@@ -1432,3 +1432,42 @@ test "an input that a scratch cell has overwritten is reported" with scenarios {
       """),
   )
 }
+
+test "running a scratch cell again doesn't hide what it changed in a run down the page"
+    with scenarios {
+  cells = [
+    code(1, "kg = 100"),
+    scratch(5, "kg = 5; open('cuts.csv', 'w')"),
+    code(3, "print(kg)"),
+    code(4, "open('cuts.csv')"),
+  ]
+
+  expect_run(
+    "n.ipynb",
+    with_cells(cells),
+    findings("""
+      Stale results:
+        cell 3 [3]  print(kg)
+          needs kg from cell 1 [1], but an earlier run of cell 2 [5] changed it in between
+
+      Input files were overwritten, so put them back and run every cell:
+        cell 4 [4]  open('cuts.csv')
+          needs file "cuts.csv" as it was before cell 2 [5] wrote it
+
+      Rerun in this order:
+        cell 1 [1]  kg = 100
+        cell 3 [3]  print(kg)
+      """),
+  )
+}
+
+test "a call that ran first still did, after a scratch cell above has run again" with scenarios {
+  cells = [
+    code(1, "def dry(kg): return kg if kg else rate"),
+    scratch(5, "dry(1)"),
+    code(3, "dry(100)"),
+    code(4, "rate = 0.9"),
+  ]
+
+  expect_run("n.ipynb", with_cells(cells), all_clear)
+}

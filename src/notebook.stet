@@ -7,6 +7,8 @@ pub data Cell {
   run: Int?,  // The N of `In [N]`, or none if the cell hasn't run.
   has_output: Bool = false,
   is_scratch: Bool = false,  // Whether it's only a quick look, which a clean run skips.
+  // The number of a scratch cell's run before that, if the others show it.
+  earlier_run: Int? = none,
 }
 
 pub type Unsupported = format(Int) | language(Text)
@@ -29,6 +31,21 @@ fn has_output(cell: json.Node) -> Bool {
 fn is_scratch(cell: json.Node) -> Bool {
   cell.at("metadata").at("tags").as_list() is some(tags)
     and tags.any(tag => tag.as_text() == "scratch")
+}
+
+// Notes the earlier run of a scratch cell, if the run numbers are just those of a run down the page
+// and then that cell once more.
+fn note_earlier_run(edit cells: [Cell]) {
+  runs = cells.filter_map(cell => cell.run)
+  last = runs.max() else return
+  start = last - runs.size
+  turn = runs.find(last) else return
+  for at, run in runs {
+    if start < 1 or at != turn and run != start + at { return }
+  }
+
+  edit again = cells.first_where(cell => cell.run == last) else return
+  if again.is_scratch { again.earlier_run = start + turn }
 }
 
 pub fn read_cells(saved: [u8]) -> List<Cell> {
@@ -55,13 +72,17 @@ pub fn read_cells(saved: [u8]) -> List<Cell> {
     })
   }
 
+  note_earlier_run(edit cells)
   cells
 }
 
 // How many cells at the top were the first to run in their session, in the order of the page, as
 // after "Restart and run all". Nothing below them had run at the time, apart from scratch cells.
 pub fn count_run_first(cells: [Cell]) -> Size {
-  scratch_runs = Set.of(cells.filter_map(cell => if cell.is_scratch { cell.run } else { none }))
+  scratch_runs = Set.of(
+    cells.filter_map(cell => if cell.is_scratch { cell.run } else { none })
+      + cells.filter_map(cell => cell.earlier_run)
+  )
   var runs = 0, count: Size = 0
   for at, cell in cells {
     if cell.is_scratch { continue }

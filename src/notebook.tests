@@ -92,6 +92,23 @@ test "scratch cells and their run numbers don't end the cells that ran first" {
   expect count_run_first(with_scratch([1, 2, 4], [1])) == 1
 }
 
+fn earlier_runs(runs: [Int?], scratch: [Int]) -> List<Int?> {
+  var cells = with_scratch(runs, scratch)
+  note_earlier_run(edit cells)
+  cells.map(cell => cell.earlier_run)
+}
+
+test "a run down the page and then a scratch cell again shows that cell's earlier run" {
+  expect earlier_runs([1, 4, 3], [1, 2]) == [none, 2, none]
+  expect earlier_runs([9, none, 7, 8], [0]) == [6, none, none, none]
+}
+
+test "no other run numbers show an earlier run" {
+  runs: List<Int?> =
+    each([1, 3, 2], [1, 9, 3], [3, 4, 1], [1, 4, 4], [0, 3, 2], [4, 2, 3], [none, none, none])
+  expect earlier_runs(runs, [1]) == [none, none, none]
+}
+
 fn history_of(runs: [Int?]) -> List<Int> {
   likely_history(runs.map(run => Cell { number: 1, source: "", run }))
 }

@@ -19,6 +19,10 @@ fn heading(cell: Cell) -> Text {
   "{label(cell)}  {excerpt}{if excerpt.size < line.size { "..." } else { "" }}"
 }
 
+fn changer_label(changer: Cell) -> Text {
+  if changer.earlier_run is none { label(changer) } else { "an earlier run of {label(changer)}" }
+}
+
 fn why_stale(audit: Audit, reason: Reason) -> Text {
   name = reason.supply.name
   supplier = label(audit.cells[reason.supply.supplier].cell)
@@ -26,8 +30,7 @@ fn why_stale(audit: Audit, reason: Reason) -> Text {
     :ran_later => "needs {name} from {supplier}, which has run since"
     :same_run => "needs {name} from {supplier}, which has the same run number"
     :never_ran => "needs {name} from {supplier}, which hasn't run"
-    :overwritten(other) =>
-      "needs {name} from {supplier}, but {label(audit.cells[other].cell)} changed it in between"
+    :overwritten(other) => "needs {name} from {supplier}, but {changer_label(audit.cells[other].cell)} changed it in between"
     :supplier_is_stale => "needs {name} from {supplier}, which is stale"
     :maybe_twice => "changes {name} from {supplier}, and may have done so twice"
   }

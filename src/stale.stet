@@ -91,6 +91,16 @@ pub spec fn replaces(scanned: Scanned, name: Text) -> Bool {
   scanned.usage.changes.has(name) and not scanned.usage.constants.has(name)
 }
 
+// Whether the last run of `other`, or an earlier one that's known, may have come between these two.
+spec fn ran_between(other: Scanned, first: Scanned, second: Scanned) -> Bool {
+  other.cell.run is not none
+    and (not ran_before(other, first) and not ran_before(second, other)
+      or other.cell.earlier_run is some(earlier)
+        and first.cell.run is some(start)
+        and second.cell.run is some(end)
+        and start <= earlier <= end)
+}
+
 // Whether a third cell changed the name after the supplier ran, and before the reader did. Its
 // side effects count if it comes after the reader, is stale or is a scratch cell.
 pub spec fn came_between(
@@ -105,9 +115,7 @@ pub spec fn came_between(
     and other != supply.supplier
     and is_supplier(cells, supply.supplier, reader, supply.name)
     and ran_before(cells[supply.supplier], cells[reader])
-    and cells[other].cell.run is not none
-    and not ran_before(cells[other], cells[supply.supplier])
-    and not ran_before(cells[reader], cells[other])
+    and ran_between(cells[other], cells[supply.supplier], cells[reader])
     and (replaces(cells[other], supply.name)
       or cells[other].usage.side_effects.has(supply.name)
         and (other > reader or is_flagged(reasons, other) or cells[other].cell.is_scratch))
@@ -165,7 +173,9 @@ fn mismatch(cells: [Scanned], reader: Size, supply: Supply, earlier: [Reason?]) 
   for other, scanned in cells {
     if other == reader or other == supply.supplier { continue }
     run = scanned.cell.run else continue
-    if run < supplied_at or run > read_at { continue }
+    ran_earlier =
+      scanned.cell.earlier_run is some(earlier_run) and supplied_at <= earlier_run <= read_at
+    if not ran_earlier and (run < supplied_at or run > read_at) { continue }
     if scanned.overwrites(supply.name) { return :overwritten(other) }
 
     // A sound cell before the reader found the values of a clean run, so it changed nothing else.

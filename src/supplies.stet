@@ -5,7 +5,10 @@ import ./scanner { Usage }
 
 // A scratch cell takes no part in a clean run.
 pub data Scanned { cell: Cell, usage: Usage }
-  where not @cell.is_scratch or @usage.reads.is_empty() and @usage.changes.is_empty()
+  where not @cell.is_scratch or @usage.reads.is_empty() and @usage.changes.is_empty(),
+    if @cell.earlier_run is some(earlier) {
+      @cell.is_scratch and @cell.run is some(run) and earlier < run
+    }
 
 // Whether running the cell may destroy a value that another cell gave the name.
 pub fn Scanned.overwrites(self, name: Text) -> Bool {
