@@ -171,7 +171,7 @@ below that it doesn't name, so they're kept in these cases. Is that what's wante
   cell of either kind defines.
 - A wildcard in a scratch cell only gives a hint to scratch cells.
 - What a scratch cell changes counts as a change made out of turn, wherever it is on the page.
-  Repeating the same import isn't one.
+  Repeating the same import isn't one. Once it has run, it's another writer of the files it writes.
 - Its run number isn't a missing one. In finding the cells at the top that ran as 1, 2, 3 and so on,
   scratch cells and their numbers are skipped.
 - Only its last run counts, unless the run numbers are just those of a run down the whole page and

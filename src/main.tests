@@ -1471,3 +1471,18 @@ test "a call that ran first still did, after a scratch cell above has run again"
 
   expect_run("n.ipynb", with_cells(cells), all_clear)
 }
+
+test "a cell that only sometimes writes a file may hand on what a scratch cell wrote"
+    with scenarios {
+  rest = [code(2, "if input(): open('dry.csv', 'w')"), code(3, "open('dry.csv')")]
+  expect_run("n.ipynb", with_cells([scratch(none, "open('dry.csv', 'w')")] + rest), all_clear)
+  expect_run(
+    "n.ipynb",
+    with_cells([scratch(1, "open('dry.csv', 'w')")] + rest),
+    findings("""
+      Input files were overwritten, so put them back and run every cell:
+        cell 2 [2]  if input(): open('dry.csv', 'w')
+          needs file "dry.csv" as it was before cell 1 [1] wrote it
+      """),
+  )
+}

@@ -156,13 +156,13 @@ def drop_logs(walkers):
             del walker.reads[log]
 
 
-def link_files(walkers):
+def link_files(walkers, scratch_that_ran):
     """Returns each cell's inputs, and takes them out of its reads, so none is missing or waited for.
 
     A cell that only sometimes writes a file may hand on what another left there. So it needs the
     file, unless it's the only writer.
     """
-    writers = Counter(file for walker in walkers for file in walker.changes if is_file(file))
+    writers = Counter(file for each in walkers + scratch_that_ran for file in each.changes if is_file(file))
     inputs, written_above = [], set()
     for walker in walkers:
         unsupplied = set(filter(is_file, walker.reads)) - written_above
@@ -200,7 +200,7 @@ def scan(sources: list[str], run_first: int, history: list[int], scratch: set[in
     drop_logs(walkers)
     add_reads_of_kept_values(walkers)
     add_wildcard_names(walkers)
-    inputs = link_files(walkers)
+    inputs = link_files(walkers, [scratch_walkers[at] for at in scratch.intersection(history)])
     constants = constant_imports(walkers)
     side_effects = find_side_effects(sources, history, walkers, scratch_walkers)
 

@@ -35,12 +35,14 @@ def query(expr):
     return eval(expr.split("@")[1], caller.f_globals, caller.f_locals)
 
 
-def check_notebook(sources, runs):
+def check_notebook(sources, runs, scratch=()):
     """Returns the positions on the rerun list, and the warnings."""
     cells = [
         {"cell_type": "code", "source": source, "execution_count": run}
         for source, run in zip(sources, runs)
     ]
+    for at in scratch:
+        cells[at]["metadata"] = {"tags": ["scratch"]}
     path = f"made_up_{os.getpid()}.ipynb"
     with open(path, "w") as file:
         json.dump({"nbformat": 4, "cells": cells}, file)

@@ -1,0 +1,80 @@
+#!/usr/bin/env python3
+"""Follows the rerun list in real Python, for notebooks with scratch cells that may do anything.
+
+To search longer, run this with $PROGRAM set, and give it a number of notebooks.
+"""
+import random
+import sys
+from collections import Counter
+from contextlib import suppress
+from multiprocessing import Pool
+
+import drawn
+import through_files
+from drawn import Notebook, Session, broken_rule, describe, sessions_of
+from kernel import check_notebook
+from themes import THEMES
+
+# A scratch cell has no place in a clean run that waits for a definition further down.
+IN_PAGE_ORDER = [theme for theme in THEMES.values() if not theme.misplaced]
+
+
+class Kernel(through_files.DiskKernel):
+    def run(self, positions):
+        for at in positions:
+            with suppress(LookupError, TypeError):  # A scratch cell may have left anything.
+                super().run([at])
+        return self
+
+
+def make_up(rng):
+    """Returns a notebook whose clean run skips some cells, and the positions of those."""
+    if rng.randrange(4):
+        theme = rng.choice(IN_PAGE_ORDER)
+        sources = drawn.make_up(theme, rng).sources
+        looks = [drawn.fill(each, rng) for each in rng.choices(theme.templates + drawn.PLAIN, k=3)]
+    else:
+        sources, order = through_files.make_up(rng)
+        sources = [sources[at] for at in order]
+        looks = [through_files.fill(each, rng) for each in rng.choices(through_files.TEMPLATES, k=3)]
+
+    scratch = sorted(rng.sample(range(len(sources) + len(looks)), len(looks)))
+    for at, look in zip(scratch, looks):
+        sources.insert(at, look)
+    return Notebook(sources, [at for at in range(len(sources)) if at not in scratch]), scratch
+
+
+def sessions_with_scratch(notebook, scratch, rng):
+    page = list(range(len(notebook.sources)))
+    for _, history, promised in sessions_of(Notebook(notebook.sources, page), rng):
+        yield Session(notebook, history, [at for at in promised if at not in scratch])
+    for history in notebook.clean_order, [*page, rng.choice(scratch)]:
+        yield Session(notebook, history, notebook.clean_order)
+
+
+def check_session(session, scratch):
+    """Says how the session ended. A broken rule fails."""
+    kernel = Kernel(session.notebook.sources).run(session.history)
+    listed, warnings = check_notebook(kernel.sources, kernel.runs, scratch)
+    assert not set(listed) & set(scratch), describe("11: a scratch cell is listed", session, listed)
+    if "Input files were overwritten" in warnings and session.history != session.notebook.clean_order:
+        return "reported"
+
+    kernel.run(listed)
+    listed_after = check_notebook(kernel.sources, kernel.runs, scratch)[0] if listed else []
+    rule = broken_rule(session, kernel, listed, listed_after)
+    assert not rule, f"{describe(rule, session, listed)}, scratch: {scratch}"
+    return "mended" if listed else "left alone"
+
+
+def check_seed(seed):
+    rng = random.Random(seed)
+    notebook, scratch = make_up(rng)
+    return Counter(check_session(each, scratch) for each in sessions_with_scratch(notebook, scratch, rng))
+
+
+if __name__ == "__main__":
+    with Pool(4) as pool:
+        outcomes = sum(pool.map(check_seed, range(int(sys.argv[1]) if sys.argv[1:] else 30)), Counter())
+    assert outcomes["mended"] and outcomes["left alone"] and outcomes["reported"], outcomes
+    print(dict(outcomes))
