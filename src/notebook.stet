@@ -98,7 +98,7 @@ pub fn count_run_first(cells: [Cell]) -> Size {
 
 // The positions of the cells in the order that they ran. Where run numbers are missing, the cells
 // that were passed over on the page, and ran later, are taken to have had a first run there, as
-// far as those numbers go.
+// far as those numbers go. A look at a scratch cell doesn't say how far down the analyst had got.
 pub fn likely_history(cells: [Cell]) -> List<Int> {
   var runs = List<(Int, Int)>()
   for at, cell in cells {
@@ -112,12 +112,13 @@ pub fn likely_history(cells: [Cell]) -> List<Int> {
       if lost_runs > 0 and cells[passed].run is some(later) and later > run {
         history.push(passed)
         lost_runs -= 1
+        reached = passed + 1
       }
     }
 
     history.push(at)
     last_run = run
-    reached = max(reached, at + 1)
+    if not cells[at].is_scratch { reached = max(reached, at + 1) }
   }
 
   history

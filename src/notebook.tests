@@ -120,6 +120,11 @@ test "a gap in the run numbers is filled by the cells that were passed over ther
   expect history_of([Int.max_value(), 0, 0]) == [1, 2, 0]
 }
 
+test "a scratch cell further down doesn't keep a later gap from being filled" {
+  expect likely_history(with_scratch([1, 5, 4, 2], [3])) == [0, 3, 1, 2, 1]
+  expect likely_history(with_scratch([1, 6, 7, 5, 3], [4])) == [0, 1, 4, 2, 3, 1, 2]
+}
+
 test "a session is never taken to have had more runs than it had" (ran: List<u8>) {
   var runs = List<Int?>.filled(8, none)
   for at, cell in ran { runs[cell % 8] = at + 1 }
