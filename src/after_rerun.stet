@@ -5,6 +5,8 @@ part of audit
 // same of it as before, apart from the side effects of a cell that ran again.
 spec fn is_saved_again(cells: [Scanned], listed: [Size], at: Int, after: Scanned) -> Bool {
   0 <= at < cells.size
+    and after.cell.is_scratch == cells[at].cell.is_scratch
+    and (after.cell.earlier_run is none or after.cell.earlier_run == cells[at].cell.earlier_run)
     and after.usage.reads == cells[at].usage.reads
     and (every name: Text {
       after.usage.changes.has(name) == cells[at].usage.changes.has(name)
@@ -46,6 +48,9 @@ spec fn is_follow_up(first: Audit, later: Audit) -> Bool {
     and (every at in 0..first.cells.size { stale.is_judged_rightly(first.cells, first.stale, at) })
     and (every at in 0..later.cells.size { stale.is_judged_rightly(later.cells, later.stale, at) })
     and has_stale(first.rerun, first.stale)
+    and (every at in first.rerun {
+      at < first.cells.size and not first.cells[at].cell.is_scratch
+    })
     and rerun.is_rising(first.rerun)
     and rerun.is_sound(first.cells, first.rerun)
 }
@@ -108,6 +113,13 @@ proof fn nothing_came_between(
   require every at in 0..reader { later.stale[at] is none }
   require is_supplier(first.cells, supply.supplier, reader, supply.name)
   claim not stale.came_between(later.cells, later.stale, reader, supply, other)
+
+  // A cell with an earlier run is a scratch cell, which hasn't run again. That run came before its
+  // last.
+  if other < later.cells.size and later.cells[other].cell.earlier_run is some(earlier) {
+    prove first.cells[other].cell.is_scratch and not first.rerun.has(other)
+    prove first.cells[other].cell.run is some(run) and earlier < run
+  }
 
   // If the reader wasn't listed, the same cell would have made it stale the first time.
   reason = Reason { supply, cause: :overwritten(other) }

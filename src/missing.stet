@@ -67,7 +67,18 @@ fn scratch_definers(cells: [Scanned]) -> Map<Text, Size> {
 
   var definers = Map<Text, Size>()
   for at, scanned in cells {
+    invariant are_scratch_definers(cells, at, definers)
+
     for name in scanned.usage.scratch_defines {
+      invariant every other: Text {
+        definers.has(other)
+          == is_in_scratch(cells, if _rest.has(other) { at } else { at + 1 }, other)
+      }
+
+      invariant every other, top in definers {
+        is_topmost_in_scratch(cells, if _rest.has(other) { at } else { at + 1 }, top, other)
+      }
+
       if definers.get(name) is some(top) and cells[top].cell.number <= scanned.cell.number {
         continue
       }

@@ -90,6 +90,12 @@ spec fn are_needed(cells: [Scanned], is_chosen: [Bool], given: [Bool]) -> Bool {
   }
 }
 
+spec fn adds_no_scratch(cells: [Scanned], is_chosen: [Bool], given: [Bool]) -> Bool {
+  is_chosen.size == cells.size and given.size == cells.size and every at in 0..cells.size {
+    if cells[at].cell.is_scratch { is_chosen[at] == given[at] }
+  }
+}
+
 // Adds every cell that depends on a chosen one.
 fn choose_dependents(linked: Linked, edit is_chosen: [Bool]) {
   proved require is_chosen.size == linked.cells.size
@@ -97,6 +103,7 @@ fn choose_dependents(linked: Linked, edit is_chosen: [Bool]) {
   claim every reader in 0..is_chosen.size { follows_suppliers(linked, is_chosen, reader) }
   claim if not (old is_chosen).has(true) { not is_chosen.has(true) }
   claim are_needed(linked.cells, is_chosen, old is_chosen)
+  claim adds_no_scratch(linked.cells, is_chosen, old is_chosen)
 
   for reader, supplies in linked.supplies {
     invariant are_needed(linked.cells, is_chosen, old is_chosen)
@@ -153,6 +160,7 @@ fn choose_restorers(linked: Linked, edit is_chosen: [Bool]) -> Bool {
   claim if not result { is_chosen == old is_chosen }
   claim if not (old is_chosen).has(true) { not result }
   claim are_needed(linked.cells, is_chosen, old is_chosen)
+  claim adds_no_scratch(linked.cells, is_chosen, old is_chosen)
   claim if not result {
     every reader in 0..is_chosen.size { is_served_if_chosen(linked, is_chosen, reader) }
   }
@@ -192,6 +200,7 @@ fn choose(linked: Linked, is_stale: [Bool]) -> List<Bool> {
   claim every reader in 0..result.size { is_served_if_chosen(linked, result, reader) }
   claim if not is_stale.has(true) { not result.has(true) }
   claim are_needed(linked.cells, result, is_stale)
+  claim adds_no_scratch(linked.cells, result, is_stale)
 
   var is_chosen = copy is_stale
   loop {
@@ -281,6 +290,7 @@ pub fn plan(linked: Linked, is_stale: [Bool]) -> List<Size> {
   claim has_restorers(linked.cells, result)
   claim has_values(linked.cells, result)
   claim if not is_stale.has(true) { result.is_empty() }
+  claim every at in result { is_stale[at] or not linked.cells[at].cell.is_scratch }
   claim every list: List<Size> {
     if is_sound(linked.cells, list) and has_chosen(list, is_stale) {
       every at in result { list.has(at) }
