@@ -43,6 +43,7 @@ pub proof fn following_the_list_leaves_nothing_stale(page: [Scanned], later_page
 // Whether `later` is an audit of the same cells, after the list of `first` was followed.
 spec fn is_follow_up(first: Audit, later: Audit) -> Bool {
   was_followed(first.cells, first.rerun, later.cells)
+    and (every scanned in first.cells { scanned.is_consistent() })
     and first.stale.size == first.cells.size
     and later.stale.size == later.cells.size
     and (every at in 0..first.cells.size { stale.is_judged_rightly(first.cells, first.stale, at) })

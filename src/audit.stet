@@ -118,6 +118,7 @@ pub fn Audit.of(page: [Scanned]) -> Audit {
   }
 
   // A scratch cell is never stale or listed, and isn't any cell's supplier.
+  claim every scanned in result.cells { scanned.is_consistent() }
   claim every at in 0..page.size {
     if result.cells[at].cell.is_scratch {
       result.stale[at] is none

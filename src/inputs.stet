@@ -129,7 +129,7 @@ fn does_write(scanned: Scanned, file: Text) -> Bool {
 }
 
 fn topmost_spoiler(cells: [Scanned], listed: [Size], reader: Size, file: Text) -> Size? {
-  proved require reader < cells.size
+  proved require reader < cells.size and every scanned in cells { scanned.is_consistent() }
   claim is_topmost(cells, listed, reader, file, result)
 
   is_listed = listed.has(reader)

@@ -160,6 +160,7 @@ spec fn is_matched(cells: [Scanned], reasons: [Reason?], reader: Int, supply: Su
 // Says why the value that the reader last saw isn't the one that its supplier last made.
 fn mismatch(cells: [Scanned], reader: Size, supply: Supply, earlier: [Reason?]) -> Cause? {
   proved require is_supplier(cells, supply.supplier, reader, supply.name)
+  proved require every scanned in cells { scanned.is_consistent() }
   claim if ran_before(cells[reader], cells[supply.supplier]) { result is not none }
   claim if result is some(cause) { is_true(cells, earlier, reader, Reason { supply, cause }) }
   claim if result is none { is_matched(cells, earlier, reader, supply) }

@@ -3,12 +3,19 @@
 import ./notebook { Cell }
 import ./scanner { Usage }
 
-// A scratch cell takes no part in a clean run.
 pub data Scanned { cell: Cell, usage: Usage }
-  where not @cell.is_scratch or @usage.reads.is_empty() and @usage.changes.is_empty(),
-    if @cell.earlier_run is some(earlier) {
-      @cell.is_scratch and @cell.run is some(run) and earlier < run
+
+// A scratch cell takes no part in a clean run, and only such a cell has an earlier run.
+pub fn Scanned.is_consistent(self) -> Bool {
+  if not @cell.is_scratch { return @cell.earlier_run is none }
+  @usage.reads.is_empty()
+    and @usage.changes.is_empty()
+    and if @cell.earlier_run is some(earlier) {
+      @cell.run is some(run) and earlier < run
+    } else {
+      true
     }
+}
 
 // Whether running the cell may destroy a value that another cell gave the name.
 pub fn Scanned.overwrites(self, name: Text) -> Bool {
@@ -46,6 +53,7 @@ pub spec fn are_supplies(cells: [Scanned], reader: Int, supplies: [Supply]) -> B
 
 pub type Linked { pub readonly cells: List<Scanned>, pub readonly supplies: List<List<Supply>> }
   claim @supplies.size == @cells.size
+  claim every scanned in @cells { scanned.is_consistent() }
   claim every reader in 0..@cells.size { are_supplies(@cells, reader, @supplies[reader]) }
 
 spec fn has_last_changers(cells: [Scanned], end: Int, last_changer: Map<Text, Size>) -> Bool {
@@ -56,6 +64,7 @@ spec fn has_last_changers(cells: [Scanned], end: Int, last_changer: Map<Text, Si
 }
 
 pub fn Linked.new(take cells: List<Scanned>) -> Linked {
+  require cells.all(scanned => scanned.is_consistent())
   claim identical(result.cells, old cells)
 
   var supplies = List<List<Supply>>(), last_changer = Map<Text, Size>()
