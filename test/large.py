@@ -8,11 +8,13 @@ COUNT = 5000
 picture = {"output_type": "display_data", "data": {"image/png": "A" * 10_000}}
 
 
-def rerun_list(sources, runs):
+def rerun_list(sources, runs, scratch=()):
     cells = [
         {"cell_type": "code", "source": source, "execution_count": run, "outputs": [picture]}
         for source, run in zip(sources, runs)
     ]
+    for at in scratch:
+        cells[at]["metadata"] = {"tags": ["scratch"]}
     with open("large.ipynb", "w") as file:
         json.dump({"nbformat": 4, "cells": cells}, file)
     command = [os.environ["PROGRAM"], "--list", "large.ipynb"]
@@ -74,3 +76,8 @@ assert rerun_list(sources, [count + 1, *range(2, count + 1)]) == list(range(2, c
 for template in "row = kg[{0}]\nrow *= 2", "row{0} = kg['{0}']\nrow{0} *= 2":
     sources = ["kg = dict()"] + [template.format(at) for at in range(1, COUNT)]
     assert rerun_list(sources, [COUNT + 1, *range(2, COUNT + 1)]) == list(range(2, COUNT + 1))
+
+# Every other cell is a scratch cell that looks at the table, and the first cell ran again.
+sources = ["df = {}", "df"] + ["df[len(df)] = 0", "top = sorted(df)"] * (COUNT // 2 - 1)
+runs = [COUNT + 1, *range(2, COUNT + 1)]
+assert rerun_list(sources, runs, scratch=range(1, COUNT, 2)) == list(range(3, COUNT, 2))
