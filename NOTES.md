@@ -173,6 +173,7 @@ below that it doesn't name, so they're kept in these cases. Is that what's wante
 - What a scratch cell changes counts as a change made out of turn, wherever it is on the page.
   Repeating the same import isn't one. Once it has run, it's another writer of the files it writes.
 - Its run number isn't a missing one. In finding the cells at the top that ran as 1, 2, 3 and so on,
-  scratch cells and their numbers are skipped.
+  scratch cells and their numbers are skipped. Running one doesn't pass over the cells above it, in
+  the guess at later gaps.
 - Only its last run counts, unless the run numbers are just those of a run down the whole page and
   then that scratch cell once more. It's then taken to have run in its place too.

@@ -38,6 +38,25 @@ It exits with 0 if it found nothing, 1 if it found something, and 2 if it couldn
 notebook. The list is for the kernel that the notebook was saved from. If that has been restarted,
 run every cell. NOTES.md has the exact rules.
 
+## Scratch cells
+To keep a cell for a quick look at the data, give it the tag `scratch`. In JupyterLab and Notebook
+7, select the cell, open the property inspector in the right sidebar, and choose "Add Tag". In the
+classic notebook, choose View, Cell Toolbar, Tags. It's saved as `"metadata": {"tags": ["scratch"]}`,
+and has to be spelled just so.
+
+A scratch cell is no part of the analysis, and a clean run skips it. It's never stale or on the
+list, it supplies nothing, and it isn't reported if it can't be parsed. It still counts in the
+numbering. A name that only scratch cells define is missing for the other cells:
+
+    Missing definitions:
+      cell 4 [4]  print(kg * acres)
+        acres is only defined in scratch cell 2 [2]
+
+Run one whenever you like, so long as it only looks. If it changes a value or a file, as
+`cuts.dropna(inplace=True)` does, a cell that then reads that is stale, and the list puts the value
+back. An input that it overwrites is reported. So are a name in it that's defined nowhere, and a run
+number that can't be trusted.
+
 ## Files
 Results are followed through files as they are through names. The files are never opened.
 
@@ -108,6 +127,10 @@ What depends on it is stale too, and the list has the cells that put its value b
   isn't needed.
 - That a cell which can do without a name, such as `try: cache` with `except NameError`, found one
   that's only defined further down. Only a restart mends that.
+- That such a cell found a scratch cell's name, or that a scratch cell replaced a builtin, as
+  `sum = 0` does. Only a restart mends those too.
+- What a scratch cell changed before its last run, unless that was in a run down the whole page and
+  it alone has run since, once. Nor what it changed by a wildcard, or if it can't be parsed.
 - Values that pass through databases, `exec`, `globals()`, `Out[3]`, `_` or a random generator's
   state.
 - A file whose path isn't known, or that's used in another way, as by `np.save`, `Path.open`,
@@ -145,15 +168,16 @@ that a cell above writes counts as a name.
 The order:
 - Every code cell is checked, once.
 - If no cell reads a name that's only defined further down, the order of a clean run is the page's.
-- If every cell has run, in the order of a clean run, nothing is stale and the list is empty,
-  whatever gaps the run numbers have.
+- If every ordinary cell has run, in the order of a clean run, nothing is stale and the list is
+  empty, whatever gaps the run numbers have. Scratch cells may have run at any time, if they changed
+  nothing that an ordinary cell reads.
 
 Stale cells:
 - A cell that ran before one of its suppliers last ran is stale, and so is everything that depends
   on a stale cell.
 - So is a cell that has run, if its supplier has no run number or the same one, or another cell
   changed the name between their runs. A change that the other cell only made by running out of turn
-  counts if that cell is stale, or comes later in the order.
+  counts if that cell is stale, comes later in the order or is a scratch cell.
 - So is a cell that may have updated a name twice, by the rule above.
 - No other cell is stale, and the reason that's found for a stale one is true of it.
 
@@ -166,13 +190,22 @@ The rerun list:
 - Every listed cell is needed: any list that keeps those two rules has it.
 - Say that the cells ran in the order of a clean run, as 1, 2, 3 and so on, and then one ran again.
   If it updates a name and any cell depends on it, the list has both it and that name's supplier.
-- Following the list leaves nothing stale (src/after_rerun.stet). This supposes that the order stays
-  the same, that Python says the same of each cell afterwards, and that it finds no new change made
-  out of turn by a cell that wasn't listed. That can fail, and rule 4 in NOTES.md says when.
+- Following the list leaves nothing stale (src/after_rerun.stet). This supposes that the order and
+  the tags stay the same, that Python says the same of each cell afterwards, and that no new change
+  made out of turn, or earlier run of a scratch cell, is found for a cell that wasn't listed. That
+  can fail, and rule 4 in NOTES.md says when.
+
+Scratch cells:
+- A scratch cell is never stale, never on the list and no cell's supplier. This rests on Python
+  saying that it reads and changes nothing in a clean run, which is checked on every run.
+- Reading the tag, and finding what a scratch cell changed and whether it had an earlier run, are
+  only tested.
 
 Missing names:
 - A name that no cell defines is found for each cell that uses it, and no other name is said to be
   defined nowhere.
+- A name that only scratch cells define is found for each ordinary cell that uses it, with the
+  topmost of them. No other name is said to be so.
 
 Input files:
 - An input is found just in the two cases above and the two in NOTES.md. In the two above, the
@@ -206,6 +239,10 @@ Run numbers:
 - That results which pass through files get the same promises, unless an overwritten input is
   reported, and that a clean run is left alone (test/through_files.py). That runs `open` on files in
   memory. The calls of pandas and NumPy, and `%%writefile`, are only tried as text.
+- That the same promises hold when scratch cells change values and files (test/scratch_cells.py).
+  Longer searches find a needless second list about once in 3,500 of those sessions, and more often
+  if a cell waits for a definition below. In each, a scratch cell changed a value in place, and the
+  guess at the missing runs gave that value a second name.
 - That a misspelled name is reported, wherever in Python's syntax it's used (test/undefined.py), and
   that a name which a loop sets in an earlier round isn't (test/defined.py). test/timed.py tries the
   magics that run Python, against Python itself and not IPython. test/deleted.py tries a `del` in the
@@ -216,4 +253,4 @@ Run numbers:
   if each uses files (test/many_files.py). That grows to half a minute if each changes a numbered
   part of one value by a name of its own, or defines and calls a function that loops and uses a
   file. A cell of 2,000 shell lines takes about as long as one of ordinary lines
-  (test/long_cell.py).
+  (test/long_cell.py). A notebook with any scratch cell takes up to twice as long.
