@@ -41,8 +41,8 @@ run every cell. NOTES.md has the exact rules.
 ## Scratch cells
 To keep a cell for a quick look at the data, give it the tag `scratch`. In JupyterLab and Notebook
 7, select the cell, open the property inspector in the right sidebar, and choose "Add Tag". In the
-classic notebook, choose View, Cell Toolbar, Tags. It's saved as `"metadata": {"tags": ["scratch"]}`,
-and has to be spelled just so.
+classic notebook, choose View, Cell Toolbar, Tags. It's saved as
+`"metadata": {"tags": ["scratch"]}`, and has to be spelled just so.
 
 A scratch cell is no part of the analysis, and a clean run skips it. It's never stale or on the
 list, it supplies nothing, and it isn't reported if it can't be parsed. It still counts in the
@@ -209,7 +209,7 @@ Missing names:
 
 Input files:
 - An input is found just in the two cases above and the two in NOTES.md. In the two above, the
-  writer that's named is the topmost such cell.
+  writer that's named is the topmost such cell. A scratch cell's earlier run counts as a run number.
 - If a listed cell has an input, and a cell that writes it has run or is earlier in the list, that
   input is found.
 - A notebook in which one is found is never taken to be clean. Which files are a cell's inputs, and

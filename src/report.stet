@@ -30,7 +30,10 @@ fn why_stale(audit: Audit, reason: Reason) -> Text {
     :ran_later => "needs {name} from {supplier}, which has run since"
     :same_run => "needs {name} from {supplier}, which has the same run number"
     :never_ran => "needs {name} from {supplier}, which hasn't run"
-    :overwritten(other) => "needs {name} from {supplier}, but {changer_label(audit.cells[other].cell)} changed it in between"
+    :overwritten(other) => {
+      changer = changer_label(audit.cells[other].cell)
+      "needs {name} from {supplier}, but {changer} changed it in between"
+    }
     :supplier_is_stale => "needs {name} from {supplier}, which is stale"
     :maybe_twice => "changes {name} from {supplier}, and may have done so twice"
   }
@@ -49,7 +52,8 @@ fn why_missing(audit: Audit, reader: Size, missing: Missing) -> Text {
   name = missing.name
   match missing.gap {
     :nowhere => "{name} is defined nowhere{wildcard_hint(audit, reader)}"
-    :in_scratch(definer) => "{name} is only defined in scratch {label(audit.cells[definer].cell)}{wildcard_hint(audit, reader)}"
+    :in_scratch(definer) => "{name} is only defined in scratch {label(audit.cells[definer].cell)}"
+      + wildcard_hint(audit, reader)
     :too_late(definer) if definer == reader => "{name} is used before this cell defines it"
     :too_late(definer) =>
       "{name} isn't defined until {label(audit.cells[definer].cell)}, which depends on this cell"
