@@ -159,11 +159,17 @@ What depends on it is stale too, and the list has the cells that put its value b
   - a value that a loop hands from round to round through two names, as in `old = new; new = row`.
 
 ## What's proved
-The claims are on `Audit.of` in src/audit.stet. They start from whatever Python says that each cell
-reads, defines and changes, and end before the report is worded. They cover the runs that finish.
-A cell's supplier of a name is the last cell before it, in the order of a clean run, that changes
-the name. Repeating the same import makes a cell the supplier, but isn't otherwise a change. A file
-that a cell above writes counts as a name.
+The claims are in src/audit.stet. They hold whenever the program finishes, with three limits:
+- They take on trust what the Python part finds that each cell reads, defines and changes. That's
+  only tested, and a change that it misses can leave a wrong result unreported.
+- They know only each cell's last run, apart from one earlier run of a scratch cell (see "What it
+  can't see"). So "nothing is stale" doesn't prove that the results are a clean run's.
+- They end before the report is worded.
+
+A cell's *supplier* of a name is the last cell before it, in the order of a clean run, that changes
+the name. A file that a cell above writes counts as a name. Repeating an import makes a cell the
+supplier. It isn't otherwise a change, so long as every ordinary cell that changes the name does so
+by that same import.
 
 The order:
 - Every code cell is checked, once.
@@ -175,9 +181,10 @@ The order:
 Stale cells:
 - A cell that ran before one of its suppliers last ran is stale, and so is everything that depends
   on a stale cell.
-- So is a cell that has run, if its supplier has no run number or the same one, or another cell
-  changed the name between their runs. A change that the other cell only made by running out of turn
-  counts if that cell is stale, comes later in the order or is a scratch cell.
+- So is a cell that has run, if its supplier has no run number or the same one.
+- So is a cell that read a name after a third cell's last run had changed what the supplier left. If
+  the third cell only changed it by running out of turn, that counts when it's stale, comes after
+  the reader in a clean run, or is a scratch cell.
 - So is a cell that may have updated a name twice, by the rule above.
 - No other cell is stale, and the reason that's found for a stale one is true of it.
 
@@ -188,16 +195,17 @@ The rerun list:
   is, the supplier has run, no cell's last run has changed the name since, and no cell that's listed
   earlier does. So if a listed cell has already updated a value, that value's supplier is listed.
 - Every listed cell is needed: any list that keeps those two rules has it.
-- Say that the cells ran in the order of a clean run, as 1, 2, 3 and so on, and then one ran again.
-  If it updates a name and any cell depends on it, the list has both it and that name's supplier.
-- Following the list leaves nothing stale (src/after_rerun.stet). This supposes that the order and
-  the tags stay the same, that Python says the same of each cell afterwards, and that no new change
-  made out of turn, or earlier run of a scratch cell, is found for a cell that wasn't listed. That
-  can fail, and rule 4 in NOTES.md says when.
+- Say that every code cell ran in its turn, as 1, 2, 3 and so on, with none skipped, and then one
+  ran again. If it updates a name and any cell depends on it, the list has both it and that name's
+  supplier.
+- After you follow the list, a second check finds nothing stale (src/after_rerun.stet). This
+  supposes that it finds the same order, the same scratch cells, and the same reads and changes, and
+  nothing new about what the cells off the list did. The new run numbers can upset that, and rule 4
+  in NOTES.md says when.
 
 Scratch cells:
-- A scratch cell is never stale, never on the list and no cell's supplier. This rests on Python
-  saying that it reads and changes nothing in a clean run, which is checked on every run.
+- A scratch cell is never stale, never on the list and no cell's supplier. This rests on the Python
+  part giving it no reads or changes in a clean run, which the program checks for every notebook.
 - Reading the tag, and finding what a scratch cell changed and whether it had an earlier run, are
   only tested.
 
@@ -208,16 +216,16 @@ Missing names:
   topmost of them. No other name is said to be so.
 
 Input files:
-- An input is found just in the two cases above and the two in NOTES.md. In the two above, the
-  writer that's named is the topmost such cell. A scratch cell's earlier run counts as a run number.
-- If a listed cell has an input, and a cell that writes it has run or is earlier in the list, that
-  input is found.
-- A notebook in which one is found is never taken to be clean. Which files are a cell's inputs, and
+- An input is found to be overwritten just in the two cases under "Files" and the two in NOTES.md.
+  In the first two, the topmost such writer is named, and a scratch cell's earlier run counts too.
+- A listed cell's input is always found to be overwritten if a cell that writes it has run, or is
+  earlier in the list.
+- A notebook with such an input is never taken to be clean. Which files are a cell's inputs, and
   which it writes, is only tested.
 
 Run numbers:
-- A cell is found just when a cell above has its run number, or it has output but no run number. The
-  cell that's named is the topmost with that number.
+- A cell's run number is doubted just when a cell above has the same one, or the cell has output but
+  no number. The topmost cell with the repeated number is named.
 - A notebook that has such a cell is never taken to be clean. Leaving out "Nothing to rerun." and
   exiting with 1 are only tested.
 
