@@ -148,3 +148,176 @@ README.md or NOTES.md allows each of these, but each could hurt a user.
 - **A name that a magic sets is "defined nowhere",** as res is after `%%bash --out res`.
 - **A typo in a scratch cell keeps the exit code at 1,** even if that cell has never run. That's
   open question 2 in NOTES.md.
+
+## 2027-01-08, a second look at the same code
+The bugs above are still open, and aren't repeated. What was tried, all on the built program:
+- About 200 hand-written notebooks, run in IPython 8.12, on imports, wildcards, iterators, classes,
+  closures, files and odd syntax. The list was followed, and the results were compared with a clean
+  run's. There's still no pandas here, so bug 7 used a small stand-in for `query`.
+- 266 files of Python's own library, cut into cells and numbered as after "Run all". None was called
+  stale or refused, and nothing panicked.
+- About 30 large or tangled notebooks, with pasted tables, long `elif` chains and recursion. The
+  slowest took 19 s.
+- Odd run numbers and JSON. The released program through a link, from a pipe, to a full disk, and in
+  a folder that has its own ast.py. These held up.
+
+Inputs are written as above. Each was run from the top, and then one cell was edited and run again,
+unless its run numbers are 1, 2, 3.
+
+### Bugs, worst first
+Bugs 1 to 9 leave a wrong result or an error on the page, and the last check is an all-clear.
+
+**1. The list counts on an import to put a value back, and so applies a change twice.**
+
+    [1] from settings import kg         # settings.py has kg = {"Punjab": 100}
+    [5] rate = 0.5                      # was 0.9
+    [3] kg["Punjab"] *= rate
+    [4] print(kg)
+
+- Right: a clean run gives 50.0 (rule 5). Python doesn't load a module twice, so no rerun can put kg
+  back, and the report should say so, as it does for an overwritten input.
+- Got: the list 1, 3, 4, with no warning. Following it shows 45.0.
+- It's the same with `import settings` and `settings.kg *= rate`.
+
+**2. Some iterators aren't seen to be used up, so following the list gives 0.**
+
+    [1] from pathlib import Path
+        files = Path(".").glob("*.csv")     # one file, which holds 100
+    [4] rate = 0.5                          # was 0.9
+    [3] print(rate * sum(int(f.read_text()) for f in files))
+
+- Right: the list is 1, 3, as it is with `iterdir`, and gives 50.0. `glob` returns a generator, and
+  NOTES.md says that reading one changes it.
+- Got: the list is only 3, which then shows 0.0.
+- It's the same with `rglob`, `os.walk`, `a, b = tee(kg)`, `{"a": zip(kg, acres)}` and a class with
+  `__next__`. So it is with `rows = load()`, if load returns `csv.reader(...)` or `(k for k in kg)`.
+
+**3. A wildcard or `%run` isn't seen to replace a name that another cell sets.**
+
+    [4] from math import *
+        z = 1.96                        # was 1.64
+    [2] e = 0.05
+    [3] print(round(z**2 * 0.25 / e**2))
+
+- Right: the list is 2, 3, as it is with `from math import e`, and gives 384 (rule 5). README.md
+  gives a wildcard's changes as a limit only for scratch cells.
+- Got: the list is only 3, which then uses math's e and shows 0. No warning is given at any point.
+- It's the same with `%run settings.py` in cell 1, whose default cell 2 overrides. If the default is
+  in the cell above the `%run`, and is edited, the list skips the `%run` and the default wins.
+
+**4. A cell that repeats an import loses a setting that was made through the module.**
+
+    [1] import os
+    [4] os.environ["YEAR"] = "2024"     # was "2023"
+    [3] import os
+        print(os.environ["YEAR"])
+
+- Right: cell 3 is stale, since it shows 2023 and a clean run gives 2024 (rule 5).
+- Got: only cell 2 is called stale, and the list is 1, 2. Cell 3 keeps 2023. This is the harmful
+  side of bug 5 in the first review, which only had the false alarm.
+- With `import settings`, `import settings as s`, `settings.kg = 2` and `print(s.kg)`, even the
+  first check is an all-clear.
+
+**5. A change that a method makes through `super()` is missed.**
+
+    [1] class Plot:
+            kg = 100
+            def dry(self, r): self.kg *= r
+        class Irrigated(Plot):
+            def clean(self, r): super().dry(r)
+    [2] p = Irrigated()
+    [6] rate = 0.5                      # was 0.9
+    [4] p.clean(rate)
+    [5] print(p.kg)
+
+- Right: the list is 2, 4, 5, as it is with `self.dry(r)`, and gives 50.0 (rules 2 and 5).
+- Got: the list is only 4. That applies both rates, and cell 5 keeps 90.0.
+- A method's change is also missed after `with Plot() as p`, after `dry = p.dry`, in
+  `plots.get("a").dry(rate)`, and for a method that's added later, as by `Plot.wet = wet`.
+
+**6. A function is lost in `dict(...)`, in joined lists, or in one of the notebook's objects.**
+
+    [1] def dry(kg): return kg * rate
+        steps = dict(dry=dry)
+    [4] rate = 0.5                      # was 0.9
+    [3] print(steps["dry"](100))
+
+- Right: cell 3 is stale, as it is with `{"dry": dry}`. NOTES.md says that a function is followed
+  "into a collection and out again".
+- Got: an all-clear, with 90.0 on the page for 50.0.
+- It's the same with `[abs] + [dry]`, and with `Survey(dry)` whose `__init__` keeps the function.
+  Objects are lost too: `plots["a"].dry(rate)` changes nothing if plots is `dict(a=Plot())` or
+  `defaultdict(Plot)`.
+
+**7. A query isn't read if its text is in a name.**
+
+    [1] cuts = ...                      # a table with kg 2 and 9
+    [4] limit = 5                       # was 1
+    [3] q = "kg > @limit"
+        print(cuts.query(q))
+
+- Right: cell 3 is stale, as it is with the text in the call (rule 1). NOTES.md says that even a
+  text that's put together reads the names that a cell above defines.
+- Got: an all-clear, with both rows on the page. So does `for q in ["kg > @limit"]`.
+
+**8. What a function keeps between calls isn't seen to change.**
+
+    [1] def tally():
+            n = 0
+            def add(kg):
+                nonlocal n
+                n += kg
+                return n
+            return add
+    [2] add = tally()
+    [5] rate = 0.5                      # was 0.9
+    [4] print(add(100 * rate))
+
+- Right: the list is 2, 4, and gives 50.0 (rule 5). README.md says that it knows the changes of the
+  notebook's own functions, and this isn't among the exceptions.
+- Got: the list is only 4, which then shows 140.0. It's the same if add appends to a list of tally's.
+
+**9. Two kinds of statement are misread.**
+- `kg = 0` [1], `text = "n/a"` [5] (was "100"), `with suppress(ValueError): kg = int(text)` [3] and
+  `print(kg)` [4]. Right: the list is 1, 3, 4, as it is with `try`, and gives 0. Got: 3, 4 and 100.
+- `e = 0.05` [1], `rate = 0.5` [5], `print(rate / e)` [3], and then `try: int("n/a")` with
+  `except ValueError as e: pass` [4], which deletes e. Right: the list is 1, 3. Got: only 3, which
+  ends in a NameError.
+
+**10. Sound code is refused or reported.** Each ran in IPython, and should get an all-clear (rule 7).
+- A function with a zero-width non-joiner or a no-break space between an f-string's braces, as in
+  `def label(r): return f"{r['KEY']} acres"`, where KEY is Urdu text with a U+200C in it. Got: "Unable
+  to avoid backslash in f-string expression part", and every use of label is "defined nowhere".
+- `try: cache` with `except: cache = {}`, or with `except Exception`. Both catch NameError, which
+  NOTES.md allows for. Got: "cache is used before this cell defines it".
+- `total = 0` and then `global total`, in one cell. Got: it can't be parsed.
+- Pasted code that still has its `>>>` prompts, an indented body under `%%capture`, and
+  `files["a-b"] = !ls`. Got: they can't be parsed.
+- A notebook whose `kernelspec` has `"language": ""`, and whose `language_info` says "python". Got:
+  "its language is , not Python", and exit 2.
+
+**11. The text under `%%writefile` is taken to read names, though IPython fills in none there.**
+- Input: `rate = 0.5` [4], `%%writefile c.json` with the line `{"rate": 3}` [2], and
+  `print(open("c.json").read())` [3].
+- Right: an all-clear, since the file is the same whatever rate is.
+- Got: cell 2 "needs rate from cell 1 [4]", and the list is 2, 3. A `%%bash` cell with a `$year` of
+  its own is flagged in the same way.
+
+### For the owner to decide
+README.md or NOTES.md allows each of these, or doesn't say, but each could hurt a user.
+- **A builtin that an ordinary cell replaces.** After `sum = sum(kg) * rate`, the list reruns that
+  cell, which ends in a TypeError. The next check is an all-clear, with the old total below. So it
+  is when `max = 500` is below a listed cell that calls `max`. README.md warns only of scratch cells.
+- **A script that the notebook writes.** Editing a `%%writefile helpers.py` cell makes nothing stale
+  that came from `%run helpers.py` or `import helpers`.
+- **Paths that are kept in a dict or a class,** as in `open(paths["dry"])`, or set in an `if` or a
+  `try`, aren't known. A reader stays stale with no warning. Should an unknown path get a note?
+- **A listed cell that opens a file with mode "x"** fails, since the file is there by then. Its
+  reader shows the old value under a new run number, and then it's an all-clear.
+- **A part taken by `a = rows.get("a")`** is treated as a copy, so the list applies a change to it
+  twice. `rows["a"]` is followed.
+- **Settings that are made by a call or a magic,** such as `%env YEAR=2024` or
+  `getcontext().prec = 5`, make nothing stale.
+- **Newer Python.** Built with 3.11, the program can't parse 3.12's `f"{r["kg"]}"`, and calls that
+  cell's names missing. README.md doesn't say to build with a Python as new as the analysts'.
+- **Magics without their `%`,** such as `run settings.py`, `time x = f()` and `history`, are reported.
