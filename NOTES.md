@@ -1,13 +1,7 @@
 # Notes
 
 ## Open questions
-The ticket on scratch cells says to pass over one "much as over a text cell". That would break rules
-below that it doesn't name, so they're kept in these cases. Is that what's wanted?
-1. A scratch cell that has run, and changes a value or a file, isn't harmless (rules 5 and 10). A
-   cell that then read it is stale, even after "Run all", since a clean run skips the scratch cell.
-   The list puts the value back, and an input that it overwrote is reported.
-2. A name that's defined nowhere is reported in a scratch cell too (rule 6).
-3. So is a scratch cell's repeated run number, or its output without one (rule 9).
+None.
 
 ## Rules that must always hold
 1. A cell that ran before one of its suppliers last ran is flagged as stale.
@@ -46,6 +40,10 @@ below that it doesn't name, so they're kept in these cases. Is that what's wante
 10. The list never has a cell read an input file that the notebook has overwritten, unless the
     report says so.
 11. A scratch cell is never called stale, and never put on the list.
+12. A scratch cell that has run, and changes a value or a file, isn't harmless. A cell that then
+    read it is stale, even after "Run all", since a clean run skips the scratch cell. The list puts
+    the value back, and an input that it overwrote is reported.
+13. Rules 6 and 9 hold for scratch cells too.
 
 ## Other rules
 - When several cells set a name, its supplier is the nearest one above that sets it or changes its
