@@ -1486,3 +1486,40 @@ test "a cell that only sometimes writes a file may hand on what a scratch cell w
       """),
   )
 }
+
+test "a change in a loop over a filtered or joined list reaches the list" with scenarios {
+  over: Str = each(
+    `[q for q in plots if q["kg"]]`,
+    `(q for q in plots if q["kg"])`,
+    "plots + []",
+    "itertools.chain([], plots)",
+    "filter(None, plots)",
+    "tuple(plots)",
+    "plots.copy()",
+  )
+
+  rows: List<(Int?, Str)> = [
+    (1, `import itertools; plots = [{"kg": 100}]`),
+    (5, "rate = 0.5"),
+    (3, "for p in {over}: p['kg'] *= rate"),
+    (4, "print(plots)"),
+  ]
+
+  expect_run("--list n.ipynb", saved(rows), findings("1\n3\n4"))
+}
+
+test "so it does if an earlier cell made the list, but a table's copy stays a copy" with scenarios {
+  rows: List<(Int?, Str)> = [
+    (1, `rabi = [{"kg": 100}]; kharif = [{"kg": 40}]`),
+    (2, "both = rabi + kharif"),
+    (3, `import pandas as pd; cuts = pd.read_csv("cuts.csv")`),
+    (4, "dry = cuts.copy()"),
+    (10, "rate = 0.5"),
+    (6, `for p in both: p["kg"] *= rate`),
+    (7, `dry["kg"] *= rate`),
+    (8, "print(kharif)"),
+    (9, "print(cuts)"),
+  ]
+
+  expect_run("--list n.ipynb", saved(rows), findings("1\n2\n4\n6\n7\n8"))
+}
