@@ -35,8 +35,7 @@ def query(expr):
     return eval(expr.split("@")[1], caller.f_globals, caller.f_locals)
 
 
-def check_notebook(sources, runs, scratch=()):
-    """Returns the positions on the rerun list, and the warnings."""
+def run_program(options, sources, runs, scratch=()):
     cells = [
         {"cell_type": "code", "source": source, "execution_count": run}
         for source, run in zip(sources, runs)
@@ -46,7 +45,11 @@ def check_notebook(sources, runs, scratch=()):
     path = f"made_up_{os.getpid()}.ipynb"
     with open(path, "w") as file:
         json.dump({"nbformat": 4, "cells": cells}, file)
-    command = [os.environ["PROGRAM"], "--list", path]
-    done = subprocess.run(command, capture_output=True, text=True)
-    assert done.returncode == (1 if done.stdout or done.stderr else 0), (done, cells)
+    return subprocess.run([os.environ["PROGRAM"], *options, path], capture_output=True, text=True)
+
+
+def check_notebook(sources, runs, scratch=()):
+    """Returns the positions on the rerun list, and the warnings."""
+    done = run_program(["--list"], sources, runs, scratch)
+    assert done.returncode == (1 if done.stdout or done.stderr else 0), (done, sources, runs)
     return [int(line) - 1 for line in done.stdout.split()], done.stderr

@@ -139,6 +139,34 @@ COLLECTIONS = Theme(
     results=["both", "named"],
 )
 
+# `both` is a new list of the items of `sheet`, or of lists that have names of their own.
+DERIVED = Theme(
+    setup=["sheet = [[{k}], [1]]", "both = [xs, ys]"],
+    templates=[
+        "sheet = [[{k}], [2]]",
+        "sheet = [row for row in sheet if row]",
+        "both = [row for row in sheet if row[0] >= 0]",
+        "both = sheet + [{v}]",
+        "both = both + sheet",
+        "both += sheet",
+        "both = sheet.copy()",
+        "both = list(filter(None, both))",
+        "if {m} % 2: both = sheet[:]",
+        "both.append([{k}])",
+        "both[0].append({k})",
+        "sheet[-1].append({k})",
+        "push(both, [{k}])",
+        "push(both[-1], {k})",
+        "for row in both: row.append({k})",
+        "for row in tuple(sheet): row[0] += {k}",
+        "[row.append({k}) for row in both + sheet]",
+        "def f():\n    for row in both.copy(): row.append({k})\n    return 0",
+        "display(f())",
+        "display(both, sheet)",
+    ],
+    results=["both", "sheet"],
+)
+
 # A cell that waits for p reads a shared list, or takes one of its names away.
 WAITING_ALIASES = Theme(
     misplaced=["p = 7"],
@@ -391,6 +419,7 @@ THEMES = {
     "aliases": ALIASES,
     "spellings": SPELLINGS,
     "collections": COLLECTIONS,
+    "derived": DERIVED,
     "waiting_aliases": WAITING_ALIASES,
     "parts": PARTS,
     "operators": OPERATORS,
