@@ -87,7 +87,7 @@ None.
 - A change through the whole, or through another part, changes each part that it may be in. Parts
   with different keys are apart, but numbers only until the items may have moved. `append` and its
   like, or setting a text key, leave the parts alone. Other writes may be to an array, and so show
-  in its rows, unless the whole was written out as a list or a dict.
+  in its rows, unless the whole is known to be a list or a dict.
 - `*=` and its like change a part, a parameter or a loop's variable in place. So they change the
   whole, the argument or what the loop is over, unless that was set to a literal such as `0.1`. A
   list such as `[1, 2]` isn't a literal, and nor is a name after `+=`.
@@ -97,6 +97,12 @@ None.
   no other argument. So may an argument after a `*`.
 - A loop is taken to be over all that its items come from: both of `zip(fields, rates)`, or the
   whole of `fields[1:]`.
+- A list that's filtered, joined or copied from others has their items, so a change to an item shows
+  in both. That's by a comprehension, a generator, `+`, `+=`, `extend`, a slice, `copy`, itertools or
+  a call such as `filter`, `tuple` and `sorted`. A change to the new list itself, such as `append`,
+  spares the old, and so does any change if the old was written out with only literals.
+- A copy, a slice or a sum of what comes from pandas, NumPy or Polars is a copy. If it isn't known
+  whether the value is a list or a table, the two only share a change through a loop's variable.
 - A name that has been given another value no longer shares the old one. A first definition further
   down isn't another value, since the cells above wait for it.
 - After a loop, its variable is still one of the items, so a change to those is a change to it.

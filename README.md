@@ -148,10 +148,14 @@ What depends on it is stale too, and the list has the cells that put its value b
 - Some changes in place. It knows assignments to items and attributes, `inplace=True`, `out=`, `*=`,
   the usual methods such as `append` and `fit`, reading an iterator, and the notebook's own
   functions. It follows a change through `b = a`, `rows = tables["a"]` and `tables = [a, b]`, from a
-  parameter to its argument, from a loop's variable to what the loop is over, and from a class to
-  its objects. It doesn't follow:
-  - a part that isn't taken by single keys in brackets, as in `rows = kg[1:]`, `rows = plot.cuts`,
-    `rows = tables[f"{year}"]` or `a, b = tables`;
+  parameter to its argument, from a loop's variable to what the loop is over, between a list and
+  one that's filtered, joined or copied from it, and from a class to its objects. It doesn't follow:
+  - a part that isn't taken by single keys in brackets, as in `rows = plot.cuts`,
+    `rows = tables[f"{year}"]`, `a, b = tables` or an array's `rows = kg[1:]`;
+  - a change that isn't through a loop's variable, to an item of a copy of what may be a table, as
+    in `a = load()`, `b = a.copy()` and `b[0]["kg"] = 0`;
+  - a change through the old list to a part that a new one picked out of each item, as in
+    `[p["cuts"] for p in plots]`;
   - a part that's put in later, as in `tables.append(a)`;
   - a value that a call hands back, as in `b = clean(a)` where clean returns a itself, or
     leaves in a global;

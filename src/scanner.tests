@@ -874,3 +874,32 @@ test "a cell that only sometimes writes a file has it as an input, if another ce
   expect scan(sources)[0].inputs == [`file "a"`]
   expect scan([sources[0], "open('a', 'w')", "open('a')"])[0].inputs.is_empty()
 }
+
+test "a list that's made from another has the same items" {
+  made: Text = each("[q for q in a if q]", "a + []", "a.copy()", "a[1:]", "sorted(a)", "[*iter(a)]")
+  setup = "a = [f()]\nb = {made}"
+  expect changes([setup, each("b[0].sort()", "a[0].sort()")]) == "a b"
+  expect changes([setup, each("b.sort()", "b[0] = 1", "b += [1]", "shuffle(b)")]) == "b"
+  expect changes([setup, "def f(rows): rows.sort()", "f(a)"]) == "a"
+}
+
+test "a copy of what may be a table only shares what a loop takes from it" {
+  setup = "a = load()\nb = {each("a.copy()", "a + a", "a[1:]")}"
+  expect changes([setup, each("for p in b: p.sort()", "for p in a: p.sort()")]) == "a b p"
+  expect changes([setup, each("b['kg'] *= 2", "b[0] *= 2", "b.loc[0] = 1", "b *= 2")]) == "b"
+  expect changes([setup, "a['kg'] *= 2"]) == "a"
+}
+
+test "a table's copy or selection shares nothing" {
+  made: Text = each("a.copy()", "a + a", "a[1:]", "a[a.kg > 0].copy()", "a.filter(None, a)")
+  loaded: Text = each("pd.read_csv(path).dropna()", "ones(3) * 2")
+  setup = "import pandas as pd\nfrom numpy import ones\na = {loaded}\nb = {made}"
+  expect changes([setup, "for _, p in b.items(): p *= 2"]) == "_ b p"
+  expect changes([setup, "for p in a.copy(): p *= 2"]) == "p"
+  expect changes([setup, "for p in a: p *= 2"]) == "a p"
+}
+
+test "comprehensions inside each other don't take exponential time" {
+  nested = "[q for q in ".repeat(40) + "a" + "]".repeat(40)
+  expect changes(["for p in {nested}: p.sort()"]) == "a p"
+}

@@ -14,6 +14,10 @@ def stale_cells(kernel):
     return {int(number) - 1 for number in re.findall(r"^  cell (\d+)", first_section, re.M)}
 
 
+def outdated_cells(kernel, clean):
+    return {at for at in range(len(kernel.sources)) if kernel.result(at) != clean.result(at)}
+
+
 def faults(sources):
     """Pairs each cell that the program gets wrong with what's wrong."""
     page = range(len(sources))
@@ -26,14 +30,14 @@ def faults(sources):
 
     kernel.sources = clean.sources
     kernel.run([0])
-    outdated = {at for at in page if kernel.result(at) != clean.result(at)}
-    yield from ((at, "an outdated result isn't flagged") for at in outdated - stale_cells(kernel))
+    unflagged = outdated_cells(kernel, clean) - stale_cells(kernel)
+    yield from ((at, "an outdated result isn't flagged") for at in unflagged)
 
     listed, _ = check_notebook(kernel.sources, kernel.runs)
-    yield from ((at, "a cell is listed for nothing") for at in listed if sources[at].endswith("# spared"))
+    yield from ((at, "a cell is listed in vain") for at in listed if sources[at].endswith("# spared"))
 
     kernel.run(listed)
-    yield from ((at, "the list leaves a wrong result") for at in page if kernel.result(at) != clean.result(at))
+    yield from ((at, "the list leaves a wrong result") for at in outdated_cells(kernel, clean))
     yield from ((at, "there's a second list") for at in check_notebook(kernel.sources, kernel.runs)[0])
 
 
@@ -47,4 +51,5 @@ def check_cases(setup, cases):
     wrong = {}
     for at, fault in faults(sources):
         wrong.setdefault(case_at[at], f"{fault}, at {sources[at]!r} in {case_at[at]}")
-    assert not wrong, f"{len(wrong)} of {len(cases)} cases are wrong:\n" + "\n".join([*wrong.values()][:5])
+    examples = "\n".join([*wrong.values()][:5])
+    assert not wrong, f"{len(wrong)} of {len(cases)} cases are wrong:\n{examples}"

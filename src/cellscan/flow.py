@@ -4,14 +4,19 @@ import builtins
 import re
 from collections import Counter
 from contextlib import ExitStack, contextmanager, suppress
+from dataclasses import dataclass, field, replace
 from functools import cache
 from typing import NamedTuple
 
 from .files import ADD, READ, WRITE, WRITEFILE, file_used, is_file
 from .functions import Function, Reach
 from .in_place import (
+    CONVERSIONS,
     ITEM_METHODS,
+    TABLE_LIBRARIES,
     changed_by_library,
+    copied_from,
+    has_only_literals,
     library_makes_iterator,
     passed_through,
     root_name,
@@ -21,9 +26,23 @@ from .in_place import (
 from .page import Origin, Page
 from .paths import value_of
 from .quoted import MAY_READ, names_in_strings, timed_function
-from .sharing import ANY, Place, Whole, changed_with, key_of, new_value, parts, views
+from .sharing import (
+    ANY,
+    ITEM,
+    Place,
+    Source,
+    Whole,
+    changed_with,
+    each_item,
+    key_of,
+    looped_over,
+    new_value,
+    parts,
+    views,
+)
 from .syntax import (
-    COLLECTIONS,
+    COMPREHENSIONS,
+    WRITTEN_OUT,
     alternatives,
     as_block,
     as_direct_call,
@@ -35,6 +54,7 @@ from .syntax import (
     catches_name_error,
     has_jump,
     is_generator,
+    is_mapping,
     literal_key,
     name_uses,
     named_in,
@@ -42,7 +62,10 @@ from .syntax import (
     names_used_as_keys,
     parameter_names,
     places_in,
+    result_of,
     stored_parts,
+    tuple_parts,
+    unpacked_in,
 )
 
 # `site` and IPython add these to Python's own.
@@ -183,15 +206,89 @@ class CellWalker(ast.NodeVisitor):
         outer = taken_from(node)
         return parts(self.places_at(outer), self.key_taken(node)) if outer else set()
 
-    def places_within(self, value):
+    def places_stored(self, value):
         inner = (part for each in alternatives(value) for part in stored_parts(each))
-        return parts(set().union(*map(self.places_at, inner)), ...)
+        return set().union(*map(self.places_at, inner))
+
+    def places_within(self, value):
+        return parts(self.places_stored(value), ...)
+
+    def is_table(self, node):
+        """Whether it's known to be a table or an array, or to come from one."""
+        if isinstance(node, ast.BinOp):
+            return self.is_table(node.right) or self.is_table(node.left)
+        if isinstance(node, ast.Call):
+            return called_name(node) not in CONVERSIONS and self.is_table(node.func)
+        if taken_from(node):
+            return self.is_table(taken_from(node))
+        if not self.is_global_name(node):
+            return False
+        if origin := self.page.imports.get(node.id):
+            return origin.module.partition(".")[0] in TABLE_LIBRARIES
+        return all(place.whole.is_table for place in self.sharing.of(node.id))
+
+    def is_collection(self, node):
+        """Whether it's known to be a list, a dict, an iterator or the like, and so not a table."""
+        if isinstance(node, WRITTEN_OUT + COMPREHENSIONS) or passed_through(node, self.page.imports):
+            return True
+        if originals := copied_from(node, self.page.imports):
+            return not self.is_table(node) and any(map(self.is_collection, originals))
+        return isinstance(node, ast.Name) and any(each.is_collection for each in self.places_at(node))
+
+    def lenders(self, iterable):
+        """The places whose items a loop over this goes through."""
+        found = set()
+        for each in alternatives(iterable):
+            handed_on = passed_through(each, self.page.imports)
+            if isinstance(each, ast.Starred):
+                handed_on = [each.value]
+            elif isinstance(each, WRITTEN_OUT):
+                handed_on = unpacked_in(each)
+            elif not handed_on and not self.is_table(each):
+                handed_on = copied_from(each, self.page.imports)
+            found.update(*map(self.lenders, handed_on))
+
+            if isinstance(each, COMPREHENSIONS):
+                found |= self.lenders_of_comprehension(each)
+            elif isinstance(each, WRITTEN_OUT) or not handed_on:
+                found |= self.places_at(each) or self.places_within(each)
+        return found
+
+    def lenders_of_comprehension(self, node):
+        found = set()
+        with self.ranging_over(node.generators):
+            for part in tuple_parts(result_of(node)):
+                is_variable = isinstance(part, ast.Name) and part.id in self.item_places
+                places = self.places_at(part)
+                found.update(map(looped_over, places) if is_variable else parts(places, ...))
+        return found
 
     def places_of_items(self, iterable):
         """The places that the variable of a loop over this may be at."""
-        if isinstance(iterable, ast.Call) and passed_through(iterable):
-            return set().union(*map(self.places_of_items, passed_through(iterable)))
-        return parts(self.places_at(iterable), ANY, ...) or self.places_within(iterable)
+        return each_item(self.lenders(iterable))
+
+    def sources_of(self, iterable, is_collection):
+        """The Sources of a value with this one's items. What's picked from one may be a number."""
+        return {
+            Source(place, is_collection and not place.whole.is_table and ITEM not in place.keys)
+            for place in self.lenders(iterable)
+            if place.may_have_changeable_items
+        }
+
+    def sources_if_new(self, value):
+        """The Sources of a value that's made here from the items of others."""
+        if isinstance(value, WRITTEN_OUT):
+            unnamed = (each for each in unpacked_in(value) if not root_name(each))  # See written_items.
+            return set().union(*(self.sources_of(each, True) for each in unnamed))
+        is_collection = self.is_collection(value) and not isinstance(value, ast.Name)
+        is_copy = copied_from(value, self.page.imports) and not self.is_table(value)
+        return self.sources_of(value, is_collection) if is_collection or is_copy else set()
+
+    def join(self, places, added):
+        """Notes `a += added` or `a.extend(added)`, for the places of a."""
+        for place in places:
+            if place.is_collection and not isinstance(added, WRITTEN_OUT):
+                place.whole.add_sources(self.sources_of(added, True))
 
     def change_in_place(self, node):
         root = root_name(node)
@@ -229,11 +326,15 @@ class CellWalker(ast.NodeVisitor):
                 for name in function.reads:
                     is_needed = is_called and name in function.needs
                     self.read(name, is_needed)
-                    changed, operated, _ = self.follow(function)
-                    if name in changed or name in operated or name in self.page.iterators:
-                        self.change_places(parts(self.sharing.of(name), ...), is_needed)
+                    self.change_global(name, self.follow(function), is_needed)
         self.reach.add(possible)
         self.use_files_of([function for function in functions if function.may_run_unnamed])
+
+    def change_global(self, name, outcome, is_needed):
+        if name in outcome.changed or name in outcome.operated or name in self.page.iterators:
+            places = self.sharing.of(name)
+            items = each_item(places) if name in outcome.looped_over else set()
+            self.change_places(outcome.reached(name, places) | items, is_needed)
 
     def follow(self, function, arguments=()):
         """What a function does with these arguments, each of which is paired with its parameter."""
@@ -247,16 +348,16 @@ class CellWalker(ast.NodeVisitor):
         )
         key = function, tuple(pair for pair in passed if pair[1]), selections
         if key not in self.followed:
-            self.followed[key] = Outcome(set(), set(), [])  # This is what a recursive call finds.
+            self.followed[key] = Outcome()  # This is what a recursive call finds.
             self.followed[key] = BodyWalker(*key, self).walk()
         return self.followed[key]
 
     def follow_call(self, call):
-        """Pairs the arguments and the outcome, for each function that the call may run."""
+        """Gives each function that the call may run, with its arguments and the outcome."""
         call = as_direct_call(call)
         for function, receiver in self.holders.called_by(call):
             arguments = function.arguments(call, receiver)
-            yield arguments, self.follow(function, arguments)
+            yield function, arguments, self.follow(function, arguments)
 
     def function(self, node):
         function = Function(node, set().union(*self.local_scopes), self.methods, self.page.imports)
@@ -340,12 +441,24 @@ class CellWalker(ast.NodeVisitor):
             if called_name(node) not in ITEM_METHODS:
                 self.change_places(views(self.places_at(place)))
             self.keep_in(place, [each for passed in node.args for each in self.functions_in(passed)])
-        for arguments, outcome in self.follow_call(node):
+            if called_name(node) == "extend" and node.args:
+                self.join(self.places_at(place), node.args[0])
+        for function, arguments, outcome in self.follow_call(node):
             for parameter, argument in arguments:
                 is_operated = parameter in outcome.operated and not self.is_copy(argument)
                 if is_operated or parameter in outcome.changed:
-                    self.change_places(self.places_within(argument))
+                    self.change_argument(node, function, parameter, argument, outcome)
         self.call_with_files(node)
+
+    def change_argument(self, call, function, parameter, argument, outcome):
+        places = outcome.reached(parameter, self.places_stored(argument))
+        is_looped_over = parameter in outcome.looped_over and not function.packs(parameter)
+        if is_looped_over or is_mapping(call) or isinstance(argument, ast.Starred):
+            places |= self.places_of_items(argument)
+        elif parameter in outcome.changed_inside:
+            sources = set().union(*map(self.sources_if_new, alternatives(argument)))
+            places |= each_item({source.place for source in sources if source.is_sure})
+        self.change_places(places)
 
     def delete(self, name):
         # A conditional `del` is usually there to clear a name that may not exist.
@@ -372,13 +485,18 @@ class CellWalker(ast.NodeVisitor):
             if isinstance(part, ast.Call) and part not in self.in_result:
                 self.in_result[part] = self.functions_returned(part)
             found += self.stored.get(part) or self.in_result.get(part) or self.holders.in_value(part)
+            for original in copied_from(part, self.page.imports):
+                found += self.functions_in(original)
+            if isinstance(part, ast.Starred):
+                found += self.functions_in(part.value)
         return list(dict.fromkeys(found))
 
     def functions_returned(self, call):
+        handed_on = passed_through(call, self.page.imports)
         return [
             *self.holders.in_value(call),
-            *(each for _, outcome in self.follow_call(call) for each in outcome.returned),
-            *(each for passed in passed_through(call) for each in self.functions_in(passed)),
+            *(each for *_, outcome in self.follow_call(call) for each in outcome.returned),
+            *(each for passed in handed_on for each in self.functions_in(passed)),
         ]
 
     def keep_in(self, place, functions):
@@ -397,8 +515,13 @@ class CellWalker(ast.NodeVisitor):
                 found |= new_value(is_literal=True, key=literal_key(each))
             else:
                 shared = filter(self.is_name_or_part, written_items(each))
-                items = set().union(*map(self.places_at, shared))
-                found |= new_value(is_collection=isinstance(each, COLLECTIONS), items=items)
+                found |= new_value(
+                    is_collection=self.is_collection(each),
+                    is_table=self.is_table(each),
+                    has_only_literals=has_only_literals(each),
+                    items=set().union(*map(self.places_at, shared)),
+                    sources=self.sources_if_new(each),
+                )
         return found
 
     def is_iterator(self, value):
@@ -480,6 +603,8 @@ class CellWalker(ast.NodeVisitor):
             self.sharing.doubt_literal(node.target.id)
             self.known.put(node.target.id, value)
         self.change_by_operator(places)
+        if isinstance(node.op, ast.Add):
+            self.join(places, node.value)
 
     def change_by_operator(self, places):
         """`*=` and its like work in place on a list, an array or a table."""
@@ -669,10 +794,9 @@ class CellWalker(ast.NodeVisitor):
 
     # Inner scopes
 
-    def comprehension(self, generators, results):
-        """Returns the functions that its results hold."""
-        self.visit(generators[0].iter)
-        steps = [part for generator in generators for part in (generator.iter, *generator.ifs)]
+    @contextmanager
+    def ranging_over(self, generators):
+        """Enters a comprehension's scope."""
         with ExitStack() as scopes:
             for each in generators:
                 variables = names_in(each.target, ast.Store)
@@ -681,7 +805,14 @@ class CellWalker(ast.NodeVisitor):
                 scopes.enter_context(self.setting("item_places", self.item_places | places))
                 scopes.enter_context(self.local_scope(variables))
                 scopes.enter_context(self.setting("class_members", None))
-                steps += places_in(each.target)
+            yield
+
+    def comprehension(self, generators, results):
+        """Returns the functions that its results hold."""
+        self.visit(generators[0].iter)
+        steps = [part for generator in generators for part in (generator.iter, *generator.ifs)]
+        steps += [place for generator in generators for place in places_in(generator.target)]
+        with self.ranging_over(generators):
             self.branches(steps[1:] + results, [])
             return self.functions_in(results[-1])
 
@@ -719,10 +850,22 @@ class CellWalker(ast.NodeVisitor):
             self.inherit(node.name, base)
 
 
-class Outcome(NamedTuple):
-    changed: set  # the parameters and globals whose values a function changes in place
-    operated: set  # those that it uses `*=` or its like on
-    returned: list  # the functions that its result holds
+@dataclass
+class Outcome:
+    """What a function does. The sets have the names of its parameters and globals."""
+
+    changed: set = field(default_factory=set)  # those whose values it changes in place
+    changed_inside: set = field(default_factory=set)  # those of them whose items it may change
+    looped_over: set = field(default_factory=set)  # those of them that a loop takes the items from
+    operated: set = field(default_factory=set)  # those that it uses `*=` or its like on
+    returned: list = field(default_factory=list)  # the functions that its result holds
+
+    def reached(self, name, places):
+        """Where its change to a name may be. One to a list itself spares the items that it shares."""
+        if name in self.changed_inside:
+            return parts(places, ...)
+        lists = {place for place in places if place.shares_items}
+        return lists | parts(places - lists, ...)
 
 
 class BodyWalker(CellWalker):
@@ -744,7 +887,7 @@ class BodyWalker(CellWalker):
         self.followed = caller.followed
         self.outer_function = function
         self.passed = [each for _, functions in passed for each in functions]
-        self.outcome = Outcome(set(), set(), [])
+        self.outcome = Outcome()
 
     def walk(self):
         self.visit_all(body_of(self.outer_function.node))
@@ -752,7 +895,10 @@ class BodyWalker(CellWalker):
 
     def change_places(self, places, is_needed=True):
         # After `df = df.copy()`, df is no longer the caller's value.
-        self.outcome.changed.update(whole.name for whole, _ in changed_with(places) if whole.name)
+        given = [(whole.name, keys) for whole, keys in changed_with(places) if whole.name]
+        self.outcome.changed.update(name for name, _ in given)
+        self.outcome.changed_inside.update(name for name, keys in given if keys)
+        self.outcome.looped_over.update(name for name, keys in given if keys[:1] == (ITEM,))
         self.sharing.change(places)
 
     def change_by_operator(self, places):
@@ -774,7 +920,7 @@ class BodyWalker(CellWalker):
     def visit_Lambda(self, node):
         # It may call any function that the outer one was passed.
         self.stored[node] = [self.outer_function.inner(node), *self.passed]
-        own_result = self.outcome._replace(returned=[])
+        own_result = replace(self.outcome, returned=[])
         with self.local_scope(parameter_names(node)), self.setting("outcome", own_result):
             self.branches(body_of(node), [])
 

@@ -84,6 +84,11 @@ class Function:
         unpacked = [ast.Starred(each.value) for each in call.keywords if not each.arg]
         return [*pairs, *product(free, passed[len(placed) :] + unpacked)]
 
+    def packs(self, parameter):
+        """Whether it's a `*` or `**` parameter, which has its arguments as items."""
+        args = self.node.args
+        return any(each and each.arg == parameter for each in (args.vararg, args.kwarg))
+
     def parameter_for(self, keyword):
         args = self.node.args
         is_named = any(each.arg == keyword for each in args.args + args.kwonlyargs)

@@ -1,7 +1,7 @@
 """Guesses which values are changed in place. There are no types to go by, only names."""
 import ast
 
-from .syntax import called_name, stored_parts
+from .syntax import WRITTEN_OUT, added_up, called_name, full_name, literal_key, stored_parts
 
 # These add, remove or move a collection's items, and leave each as it is.
 ITEM_METHODS = set(
@@ -23,6 +23,25 @@ CHANGING_FUNCTIONS = set(
 ITERATOR_BUILTINS = set("enumerate filter iter map open reversed zip".split())
 ITERATOR_FUNCTIONS = set("reader DictReader finditer iterdir iterrows itertuples".split())
 ITERATOR_FUNCTIONS.add("ExcelWriter")  # Using one changes it, as with what `open` returns.
+
+# These hand on the items of their arguments, from the first position here up to the second.
+PASSED_THROUGH = {
+    **dict.fromkeys("tuple set frozenset dict iter collections.deque random.sample".split(), (0, 1)),
+    "filter": (1, 2),
+    **{
+        f"itertools.{name}": positions
+        for names, positions in [
+            ("chain chain.from_iterable product zip_longest", (0, None)),
+            ("batched combinations compress cycle groupby islice pairwise permutations tee", (0, 1)),
+            ("dropwhile filterfalse takewhile", (1, 2)),
+        ]
+        for name in names.split()
+    },
+}
+
+# What comes from these is a table or an array, until one of the methods makes it a list or a dict.
+TABLE_LIBRARIES = {"pandas", "numpy", "polars"}
+CONVERSIONS = {"tolist", "to_list", "to_dict", "to_dicts"}
 
 
 def taken_from(node):
@@ -76,13 +95,40 @@ def library_makes_iterator(call, imports):
 
 
 def written_items(value):
-    """The expressions that are written out in a list, a tuple, a set or a dict."""
-    items = [part for part in stored_parts(value) if part is not value]
+    """The expressions that are written out in a list, a tuple, a set or a dict, or a sum of them."""
+    items = [part for each in added_up(value) for part in stored_parts(each) if part is not each]
     return [item.value if isinstance(item, ast.Starred) else item for item in items]
 
 
-def passed_through(call):
+def has_only_literals(value):
+    if not isinstance(value, WRITTEN_OUT):
+        return False
+    items = value.values if isinstance(value, ast.Dict) else value.elts
+    return all(literal_key(item) is not None for item in items)
+
+
+def passed_through(value, imports):
     """The expressions whose items a call such as `sorted(rows)` hands on."""
-    if called_name(call) in ("values", "items") and isinstance(call.func, ast.Attribute):
-        return [call.func.value]
-    return call.args if called_name(call) in ("enumerate", "zip", "reversed", "sorted", "list") else []
+    if not isinstance(value, ast.Call):
+        return []
+    if called_name(value) in ("values", "items") and isinstance(value.func, ast.Attribute):
+        return [value.func.value]
+    if called_name(value) in ("enumerate", "zip", "reversed", "sorted", "list"):
+        return value.args
+    name = full_name(value.func, imports)
+    if name == "sum" and value.args[1:] and isinstance(value.args[1], WRITTEN_OUT):
+        return value.args
+    return value.args[slice(*PASSED_THROUGH.get(name, (0, 0)))]
+
+
+def copied_from(value, imports):
+    """What a copy, a slice or a sum is made from. It has the same items if those are lists."""
+    if isinstance(value, ast.Subscript) and isinstance(value.slice, ast.Slice):
+        return [value.value]
+    if isinstance(value, ast.Call) and full_name(value.func, imports) == "copy.copy":
+        return value.args
+    if isinstance(value, ast.Call) and getattr(value.func, "attr", None) == "copy":
+        return [] if value.args or value.keywords else [value.func.value]
+    operands = added_up(value)
+    is_number_or_text = any(isinstance(each, (ast.Constant, ast.JoinedStr)) for each in operands)
+    return [] if len(operands) == 1 or is_number_or_text else operands

@@ -4,6 +4,7 @@ from contextlib import contextmanager
 from typing import NamedTuple
 
 ANY = object()  # a key that may be any other
+ITEM = object()  # the same, where it's a loop that takes the item
 
 
 class Users:
@@ -24,18 +25,56 @@ class Users:
 class Whole:
     """A value that isn't known to be a part of another."""
 
-    def __init__(self, name=None, is_literal=False, key=None, is_collection=False, items=()):
+    def __init__(
+        self,
+        name=None,
+        is_literal=False,
+        key=None,
+        is_collection=False,
+        is_table=False,
+        has_only_literals=False,
+        items=(),
+        sources=(),
+    ):
         self.name = name  # the name that had it before the walk began, if one did
         self.is_literal = is_literal  # whether it's a number or a text, which nothing can change
         self.key = key  # the single key that it is, if it's one
         self.is_collection = is_collection  # whether it's sure not to be an array or a table
-        self.items = items  # the Place of each value that was written out in it, as by `[a, b]`
+        self.is_table = is_table  # whether it's known to be one of those
+        self.has_only_literals = has_only_literals  # whether it was written out so, as `[1, 2]` is
+        self.items = set()  # the Place of each value that was written out in it, as by `[a, b]`
         self.parents = []  # the Place of each class that it was made from
         self.users = Users()
         self.shows_in = set()  # its collections and heirs, each with the keys of the part it has
         self.changes_at = Counter()  # how often it has been changed at each depth
+        self.sources = set()  # each Source that it took items from
+        self.lent_to = set()  # the values that took items from it, each with its Source
+        self.add_items(items)
+        self.add_sources(sources)
+
+    def add_items(self, items):
+        self.items.update(items)
         for item in items:
             item.whole.shows_in.add((self, item.keys))
+
+    def add_sources(self, sources):
+        self.sources.update(sources)
+        for source in sources:
+            source.place.whole.lent_to.add((self, source))
+
+    def drop_sources(self, sources):
+        for source in list(sources):
+            self.sources.remove(source)
+            source.place.whole.lent_to.remove((self, source))
+
+    def hand_over(self):
+        """Steps out from between its sources and its one borrower, or `a = a + b` makes a chain."""
+        [(borrower, lent)] = self.lent_to
+        if borrower is not self and not lent.place.keys and (lent.is_sure or not self.items):
+            places = {each.place for each in self.sources if each.place.whole is not borrower}
+            borrower.drop_sources([lent])
+            borrower.add_items(self.items)
+            borrower.add_sources({Source(place, lent.is_sure) for place in places})
 
 
 class Position(NamedTuple):
@@ -59,6 +98,37 @@ class Place(NamedTuple):
             key = Position(key, (key < 0, moves))
         return Place(self.whole, (*self.keys, key))
 
+    @property
+    def is_collection(self):
+        return self.whole.is_collection and not self.keys
+
+    @property
+    def shares_items(self):
+        return self.is_collection and bool(self.whole.sources or self.whole.lent_to)
+
+    @property
+    def may_have_changeable_items(self):
+        whole = self.whole
+        return not whole.is_literal and (not whole.has_only_literals or bool(whole.changes_at))
+
+
+class Source(NamedTuple):
+    """A collection whose items are in another too, as a's are after `b = a.copy()`.
+
+    If it isn't sure, b may be a table with values of its own. Only a change through a loop's
+    variable then counts, since that isn't how a table is changed.
+    """
+
+    place: Place
+    is_sure: bool
+
+    def lends(self, changed):
+        """Whether a change at these keys of the source's whole is to an item that it has lent."""
+        whole, held = self.place
+        if held == () or held == (...,) and self.is_sure:
+            return ITEM in changed or bool(changed) and whole.is_collection
+        return changed[len(held) :][:1] == (ITEM,) and ... not in held and shows(changed, held)
+
 
 def starts_with_text(keys):
     return bool(keys) and isinstance(keys[0], str)
@@ -74,9 +144,19 @@ def parts(places, *keys):
     return places
 
 
+def each_item(places):
+    """Where the variable of a loop over these may be. It may be unpacked from an item."""
+    return parts(places, ITEM, ...)
+
+
+def looped_over(place):
+    """The reverse of `each_item`."""
+    return Place(place.whole, place.keys[:-2]) if place.keys[-2:] == (ITEM, ...) else place
+
+
 def views(places, *keys):
     """The parts that a write to these may show in. An array's rows and a table's columns do."""
-    return parts({place for place in places if place.keys or not place.whole.is_collection}, *keys, ...)
+    return parts({place for place in places if not place.is_collection}, *keys, ...)
 
 
 def key_of(places):
@@ -88,7 +168,7 @@ def key_of(places):
 def may_match(key, other):
     if isinstance(key, Position) and isinstance(other, Position):
         return key.number == other.number or key.counted != other.counted
-    return key == other or ANY in (key, other)
+    return key == other or ANY in (key, other) or ITEM in (key, other)
 
 
 def shows(changed, held):
@@ -111,13 +191,23 @@ def closure(places, neighbors):
     return reached
 
 
+def inner_places(whole, keys):
+    if not keys:
+        return ()
+    sources = {source.place for source in whole.sources if source.is_sure or keys[0] is ITEM}
+    return parts(whole.items, ...) | each_item(sources)
+
+
+def outer_places(whole, keys):
+    yield from (Place(outer, (...,)) for outer, held in whole.shows_in if shows(keys, held))
+    if ITEM in keys or keys and whole.is_collection:
+        yield from each_item({Place(outer) for outer, source in whole.lent_to if source.lends(keys)})
+
+
 def changed_with(places):
     """These places, the items that they may be, and the collections and heirs that show those."""
-    inner = closure(places, lambda whole, keys: parts(whole.items, ...) if keys else ())
-    return closure(
-        [place for place in inner if not place.whole.is_literal],
-        lambda whole, keys: [Place(outer, (...,)) for outer, held in whole.shows_in if shows(keys, held)],
-    )
+    inner = closure(places, inner_places)
+    return closure([place for place in inner if not place.whole.is_literal], outer_places)
 
 
 class Sharing:
@@ -166,10 +256,15 @@ class Sharing:
 
     def release(self, places):
         """Spares later changes the collections and heirs here that nothing holds any more."""
-        for whole in {whole for whole, _ in places if whole.items or whole.parents}:
-            if self.is_only_held_by(whole, []):
+        for whole in {whole for whole, _ in places if whole.items or whole.parents or whole.sources}:
+            if not self.is_only_held_by(whole, []):
+                continue
+            if len(whole.lent_to) == 1:
+                whole.hand_over()
+            if not whole.lent_to:
                 for inner, keys in (*whole.items, *whole.parents):
                     inner.shows_in.discard((whole, keys))
+                whole.drop_sources(whole.sources)
 
     def release_parts(self, name, places):
         """Spares later changes the parts here that the name doesn't hold any more."""
@@ -191,9 +286,10 @@ class Sharing:
         for name, before in self.replaced.items():
             self.release_parts(name, before)
         self.replaced = {}
-        self.release(left)
         classes = closure(left, lambda whole, _: whole.parents) - left
-        return {name for name, _ in self.users_of(changed_with(parts(left, ...)) | classes)}
+        users = self.users_of(changed_with(parts(left, ...)) | classes)
+        self.release(left)
+        return {name for name, _ in users}
 
     def hand_up(self, name):
         """Notes that the cells above waited for the value that the name has just been given."""
@@ -231,14 +327,25 @@ class Sharing:
         """Lets one value stand for those that only this name has, as each loop adds another."""
         made = (place for place in self.places[name] if not place.whole.name and not place.whole.parents)
         own = {place for place in made if self.is_only_held_by(place.whole, [name])}
+        wholes = {whole for whole, _ in own}
+        if any(borrower not in wholes for whole in wholes for borrower, _ in whole.lent_to):
+            own = {place for place in own if not place.whole.lent_to}
+            wholes = {whole for whole, _ in own}
         if own:
+            sources = (source for whole in wholes for source in whole.sources)
             merged = new_value(
                 is_literal=all(whole.is_literal for whole, _ in own),
                 key=key_of(own),
+                is_collection=all(whole.is_collection for whole in wholes),
                 items={item for whole, _ in own for item in whole.items},
+                sources={source for source in sources if source.place.whole not in wholes},
             )
             if any(keys and whole.items for whole, keys in own):
                 merged |= parts(merged, ...)
+            if any(keys and whole.sources for whole, keys in own):
+                merged |= each_item(merged)
             self.put(name, self.places[name] - own | merged)
+            for whole in wholes:
+                whole.drop_sources(whole.sources)
             self.release(own)
         self.condensed[name] = len(self.places[name])

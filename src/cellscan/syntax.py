@@ -6,7 +6,8 @@ from functools import cache
 # These keep a function for later, and don't call it.
 WRAPPERS = set("partial vectorize frompyfunc cache lru_cache jit njit".split())
 
-COLLECTIONS = ast.List, ast.Tuple, ast.Set, ast.Dict, ast.ListComp, ast.SetComp, ast.DictComp
+WRITTEN_OUT = ast.List, ast.Tuple, ast.Set, ast.Dict
+COMPREHENSIONS = ast.ListComp, ast.SetComp, ast.DictComp, ast.GeneratorExp
 
 
 def name_uses(node, use=ast.expr_context):
@@ -145,11 +146,15 @@ def is_wrapping(call):
     return called_name(call.func if isinstance(call.func, ast.Call) else call) in WRAPPERS
 
 
+def is_mapping(call):
+    return getattr(call.func, "id", None) == "map"
+
+
 def as_direct_call(call):
     """f(df, 1) for df.pipe(f, 1), f(xs) for map(f, xs), and any other call as it is."""
     if call.args and getattr(call.func, "attr", None) == "pipe":
         return ast.Call(call.args[0], [call.func.value, *call.args[1:]], call.keywords)
-    if call.args and getattr(call.func, "id", None) == "map":
+    if call.args and is_mapping(call):
         return ast.Call(call.args[0], call.args[1:], [])
     return call
 
@@ -165,6 +170,10 @@ def stored_parts(value):
     return [value]
 
 
+def unpacked_in(value):
+    return [part.value for part in stored_parts(value) if isinstance(part, ast.Starred)]
+
+
 def alternatives(value):
     """The expressions of which one gives the value: a and b for `a if c else b` or `a or b`."""
     if isinstance(value, ast.IfExp):
@@ -172,6 +181,26 @@ def alternatives(value):
     if isinstance(value, ast.BoolOp):
         return [each for operand in value.values for each in alternatives(operand)]
     return [value.target if isinstance(value, ast.NamedExpr) else value]
+
+
+def added_up(value):
+    """a, b and c for `a + b + c`, and any other value by itself."""
+    if isinstance(value, ast.BinOp) and isinstance(value.op, ast.Add):
+        return added_up(value.left) + added_up(value.right)
+    return [value]
+
+
+def result_of(comprehension):
+    return comprehension.value if isinstance(comprehension, ast.DictComp) else comprehension.elt
+
+
+def tuple_parts(value):
+    """The expressions that a value may be, or may have in a tuple."""
+    return [
+        part
+        for each in alternatives(value)
+        for part in (sum(map(tuple_parts, each.elts), []) if isinstance(each, ast.Tuple) else [each])
+    ]
 
 
 def assigned_values(target, value):
