@@ -1523,3 +1523,35 @@ test "so it does if an earlier cell made the list, but a table's copy stays a co
 
   expect_run("--list n.ipynb", saved(rows), findings("1\n2\n4\n6\n7\n8"))
 }
+
+test "an iterator is made again, however the notebook came by it" with scenarios {
+  (made, used): (Str, Str) = each(
+    (`files = Path(".").glob("*.csv")`, "files"),
+    (`files = Path(".").rglob("*.csv")`, "files"),
+    (`files = glob.iglob("*.csv")`, "files"),
+    (`files = os.walk(".")`, "files"),
+    ("a, b = itertools.tee([100])", "b"),
+    (`kept = {"a": zip([100], [8])}`, `kept["a"]`),
+    ("rows = Rows()", "rows"),
+    ("rows = load()", "rows"),
+  )
+
+  setup = """
+    import glob, itertools, os
+    from pathlib import Path
+    def load(): return (k for k in [100])
+    class Rows:
+      def __iter__(self): return self
+      def __next__(self): raise StopIteration
+    """
+
+  rows: List<(Int?, Str)> = [(1, setup), (2, made), (5, "rate = 0.5"), (4, "rate * sum({used})")]
+  expect_run("--list n.ipynb", saved(rows), findings("2\n4"))
+}
+
+test "a list of files isn't used up" with scenarios {
+  made: Str =
+    each("import glob; names = glob.glob('*')", "from glob import glob; names = glob('*')")
+  rows: List<(Int?, Str)> = [(1, made), (4, "rate = 0.5"), (3, "print(rate * len(names))")]
+  expect_run("--list n.ipynb", saved(rows), findings("3"))
+}
