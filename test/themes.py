@@ -390,8 +390,10 @@ ITERATORS = Theme(
     setup=[
         "import itertools as tools",
         "def count_to(end): yield from range(end)",
+        "def evens(end): return filter(None, range(0, end, 2))",
         "it = iter(range({k}))",
         "rest = it",
+        "kept = {{'it': iter(range({k}))}}",
     ],
     templates=[
         "it = list({v})",
@@ -399,6 +401,12 @@ ITERATORS = Theme(
         "it = (item + {k} for item in list({v}))",
         "it = count_to({k})",
         "it = tools.islice(range(99), {k})",
+        "it = evens({k})",
+        "it, rest = tools.tee(range({k}))",
+        "kept = {{'it': it}}",
+        "kept['it'] = evens({k})",
+        "rest = kept['it']",
+        "{n} += next(iter(kept['it']), 0)",
         "if {m} % 2: it = list({v})",
         "if {m} % 2: it = reversed(range({k}))",
         "rest = it",
@@ -409,7 +417,7 @@ ITERATORS = Theme(
         "display(f())",
         "display({n}, list(it))",
     ],
-    results=["list(it)", "list(rest)"],
+    results=["list(it)", "list(rest)", "list(kept['it'])"],
 )
 
 THEMES = {
