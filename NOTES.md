@@ -110,7 +110,10 @@ None.
   A change to an item of tables is taken to change both a and b. They may be parts, as in
   `[sheets["Punjab"], sheets["Sindh"]]`.
 - Reading a name that holds an iterator changes it. That's a generator, or what comes from `open`,
-  itertools or the usual functions such as `zip`, `map` and `csv.reader`.
+  itertools or the usual functions such as `zip`, `map`, `csv.reader`, `os.walk` and a Path's `glob`.
+  So is an object whose class has `__next__`, and a table that's read with `chunksize`.
+- An iterator is followed into a collection or an attribute and out again, and through the notebook's
+  own functions. Any use of a value that holds one is taken to change that value, and its iterators.
 - A change to one of the notebook's classes is a change to its subclasses and to the objects that
   were made from it, as by `plot = Plot()`.
 - A cell that sets a name only under a condition, or in a loop, depends on the cell above that set

@@ -145,6 +145,8 @@ What depends on it is stale too, and the list has the cells that put its value b
 - What the code in `%timeit` changes in place, as `%timeit kg.sort()` does.
 - One of the notebook's functions or objects that a library hands back, as `max(plots)` does, or
   keeps for later, as a `Pipeline` does. What an iterator uses counts where it's made.
+- An iterator that comes from a library call that it doesn't know, from `with ... as`, or from a
+  method of an object whose class isn't known, as in `farm.plot.rows()`.
 - Some changes in place. It knows assignments to items and attributes, `inplace=True`, `out=`, `*=`,
   the usual methods such as `append` and `fit`, reading an iterator, and the notebook's own
   functions. It follows a change through `b = a`, `rows = tables["a"]` and `tables = [a, b]`, from a

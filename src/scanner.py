@@ -48,6 +48,7 @@ def walk_cell(source, page, ran_first=False, may_fail=False):
 def note_values(walker, page):
     defined = {name for name in walker.defines if not is_builtin(name)}  # No cell waits for those.
     page.known.end_cell(defined, walker.changes.intersection(needed_names(walker)))
+    page.kept.end_cell(defined)
 
 
 def walk_page(sources, run_first):
@@ -57,7 +58,7 @@ def walk_page(sources, run_first):
         note_values(walk_cell(source, survey)[0], survey)
     functions = [entry for entry in survey.holders.first_held.items() if not is_builtin(entry[0])]
     keys = [name for name, places in survey.sharing.places.items() if key_of(places) is not None]
-    page = Page(functions, survey.imports, keys, survey.known.firsts)
+    page = Page(functions, survey.imports, keys, survey.known.firsts, survey.kept.firsts.items())
 
     walked, defined, awaited, has_wildcard = [], set(), set(), False
     for at, source in enumerate(sources):

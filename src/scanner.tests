@@ -903,3 +903,35 @@ test "comprehensions inside each other don't take exponential time" {
   nested = "[q for q in ".repeat(40) + "a" + "]".repeat(40)
   expect changes(["for p in {nested}: p.sort()"]) == "a p"
 }
+
+test "a table that's read in pieces is an iterator, and a picture that's opened isn't" {
+  setup = "import gzip, pandas as pd\nfrom PIL import Image"
+  made: Text = each("pd.read_csv(p, chunksize=9)", "gzip.open(p)", "p.open()")
+  expect changes([setup, "a = {made}", "list(a)"]) == "a"
+  other: Text = each("pd.read_csv(p, chunksize=None)", "Image.open(p)")
+  expect changes([setup, "a = {other}", "list(a)"]) == ""
+}
+
+test "a value doesn't keep an iterator whose items it has taken" {
+  taking: Text = each(
+    "a.extend(zip(b))",
+    "a += zip(b)",
+    "a[:] = zip(b)",
+    "a.update(zip(b))",
+    "a.columns = map(f, b)",
+    "import pandas as pd\na = pd.read_csv(p)\na['kg'] = zip(b)",
+    "import a\na.stdout = open(p)",
+  )
+
+  expect changes([taking, "print(a)"]) == ""
+}
+
+test "an iterator may be defined further down" {
+  expect scan(["list(it)", "it = zip(a)", "it = []"])[0].changes == Set.of(["it"])
+}
+
+test "collections of an iterator inside each other don't take exponential time" {
+  doubled = "a = zip(b)\n" + "a = \{'x': a, 'y': a}\n".repeat(40)
+  expect changes([doubled + "c = a", "del a", "print(c)"]) == "c"
+  expect changes(["def f(x): return f([x]) or f((x, x)) or x", "a = f(zip(b))", "a"]) == "a"
+}

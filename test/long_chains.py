@@ -9,6 +9,7 @@ COUNT = 5000
 TEMPLATES = [
     "rows = rows + [plot]\nrows[0].clear()",
     "if rows: rows = [row for row in rows if row]",
+    "rows = [iter(plot), *iter(rows)]",
 ]
 
 for template in TEMPLATES:

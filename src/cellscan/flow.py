@@ -8,7 +8,9 @@ from dataclasses import dataclass, field, replace
 from functools import cache
 from typing import NamedTuple
 
+from .contents import AN_ITERATOR, NOTHING, Contents, key_at, unpack
 from .files import ADD, READ, WRITE, WRITEFILE, file_used, is_file
+from .finder import Finder
 from .functions import Function, Reach
 from .in_place import (
     CONVERSIONS,
@@ -17,7 +19,6 @@ from .in_place import (
     changed_by_library,
     copied_from,
     has_only_literals,
-    library_makes_iterator,
     passed_through,
     root_name,
     taken_from,
@@ -107,6 +108,7 @@ class CellWalker(ast.NodeVisitor):
         self.holders = page.holders
         self.sharing = page.sharing
         self.known = page.known
+        self.kept = page.kept
         # Each name whose earlier value may be used, in order of use, and whether the cell needs it.
         # One that isn't needed is an optional read: it only counts if a cell above sets the name.
         self.reads = {}
@@ -127,6 +129,8 @@ class CellWalker(ast.NodeVisitor):
         self.methods = None  # the functions that the enclosing class has so far
         self.stored = {}  # the functions of each lambda or name that's assigned, and not called
         self.item_places = {}  # the places that each comprehension's variable ranges over
+        self.item_contents = {}  # and the Contents of each
+        self.finder = Finder(self)
         self.followed = {}  # the answers of `follow`
         self.reach = Reach()
         self.followed_files = {}  # the answers of `files_of`, under the state that they hold for
@@ -327,16 +331,39 @@ class CellWalker(ast.NodeVisitor):
                     is_needed = is_called and name in function.needs
                     self.read(name, is_needed)
                     self.change_global(name, self.follow(function), is_needed)
+                    self.use_up(name, is_needed)
+        for function in possible:
+            for name in function.assigns.union(function.reads):
+                self.kept.add(name, self.follow(function).left.get(name, NOTHING))
         self.reach.add(possible)
         self.use_files_of([function for function in functions if function.may_run_unnamed])
 
     def change_global(self, name, outcome, is_needed):
-        if name in outcome.changed or name in outcome.operated or name in self.page.iterators:
+        if name in outcome.changed or name in outcome.operated:
             places = self.sharing.of(name)
             items = each_item(places) if name in outcome.looped_over else set()
             self.change_places(outcome.reached(name, places) | items, is_needed)
 
-    def follow(self, function, arguments=()):
+    def use_up(self, name, is_needed=True):
+        """Reading an iterator changes it, and so does reading what it's kept in."""
+        if not self.kept.of(name).has_iterator():
+            return
+        self.sharing.doubt_literal(name)
+        used = {name}
+        if any(keys for _, keys in self.kept.of(name)):
+            users = self.sharing.users_of(changed_with(parts(self.sharing.of(name), ...)))
+            used.update(other for other, _ in users if self.kept.of(other).has_iterator())
+        self.change_places(set().union(*map(self.sharing.of, used)), is_needed)
+
+    def contents_passed(self, function, parameter, argument, is_mapped):
+        contents = self.finder.contents_of(argument)
+        if is_mapped:
+            contents = contents.items()
+        elif isinstance(argument, ast.Starred):  # This may stand for a `**`.
+            contents = self.finder.contents_of(argument.value).at()
+        return contents.inside() if function.packs(parameter) else contents
+
+    def follow(self, function, arguments=(), is_mapped=False):
         """What a function does with these arguments, each of which is paired with its parameter."""
         passed = [(parameter, tuple(self.functions_in(value))) for parameter, value in arguments]
         unpacked = {parameter for parameter, value in arguments if isinstance(value, ast.Starred)}
@@ -346,7 +373,9 @@ class CellWalker(ast.NodeVisitor):
             for parameter, value in arguments
             if parameter in used_as_keys and self.single_key(value) is None
         )
-        key = function, tuple(pair for pair in passed if pair[1]), selections
+        given = [(pair[0], self.contents_passed(function, *pair, is_mapped)) for pair in arguments]
+        given = frozenset(pair for pair in given if pair[1])
+        key = function, tuple(pair for pair in passed if pair[1]), selections, given
         if key not in self.followed:
             self.followed[key] = Outcome()  # This is what a recursive call finds.
             self.followed[key] = BodyWalker(*key, self).walk()
@@ -354,10 +383,10 @@ class CellWalker(ast.NodeVisitor):
 
     def follow_call(self, call):
         """Gives each function that the call may run, with its arguments and the outcome."""
-        call = as_direct_call(call)
-        for function, receiver in self.holders.called_by(call):
-            arguments = function.arguments(call, receiver)
-            yield function, arguments, self.follow(function, arguments)
+        direct = as_direct_call(call)
+        for function, receiver in self.holders.called_by(direct):
+            arguments = function.arguments(direct, receiver)
+            yield function, arguments, self.follow(function, arguments, is_mapping(call))
 
     def function(self, node):
         function = Function(node, set().union(*self.local_scopes), self.methods, self.page.imports)
@@ -401,8 +430,7 @@ class CellWalker(ast.NodeVisitor):
         elif isinstance(node.ctx, ast.Load):
             self.mentions.add(node.id)
             self.read(node.id)
-            if node.id in self.page.iterators:
-                self.change_in_place(node)
+            self.use_up(node.id)
             if node not in self.stored:
                 self.call(self.holders.get(node.id))
         else:
@@ -441,6 +469,7 @@ class CellWalker(ast.NodeVisitor):
             if called_name(node) not in ITEM_METHODS:
                 self.change_places(views(self.places_at(place)))
             self.keep_in(place, [each for passed in node.args for each in self.functions_in(passed)])
+            self.keep_contents(place, self.finder.added_by(node))
             if called_name(node) == "extend" and node.args:
                 self.join(self.places_at(place), node.args[0])
         for function, arguments, outcome in self.follow_call(node):
@@ -459,6 +488,7 @@ class CellWalker(ast.NodeVisitor):
             sources = set().union(*map(self.sources_if_new, alternatives(argument)))
             places |= each_item({source.place for source in sources if source.is_sure})
         self.change_places(places)
+        self.keep_contents(argument, outcome.left.get(parameter, NOTHING))
 
     def delete(self, name):
         # A conditional `del` is usually there to clear a name that may not exist.
@@ -524,13 +554,27 @@ class CellWalker(ast.NodeVisitor):
                 )
         return found
 
-    def is_iterator(self, value):
-        if isinstance(value, ast.Call):
-            called = [function.node for function, _ in self.holders.called_by(value)]
-            return any(map(is_generator, called)) or library_makes_iterator(value, self.page.imports)
-        if self.is_global_name(value):
-            return value.id in self.page.iterators
-        return isinstance(value, ast.GeneratorExp)
+    def keep_contents(self, node, contents):
+        """Notes what has been put inside this value. A table takes an iterator's items at once."""
+        root = root_name(node)
+        if not contents or not root or root in self.page.imports or self.is_table(node):
+            return
+        for name, _ in self.sharing.users_of(changed_with(self.places_at(node))):
+            if name != root:
+                self.kept.add(name, contents.anywhere())
+        while taken_from(node):
+            contents, node = contents.inside(key_at(node)), taken_from(node)
+        if not self.is_local(root):
+            self.kept.add(root, contents)
+
+    def give_contents(self, target, contents):
+        for part, given in unpack(target, contents):
+            if self.is_global_name(part):
+                self.kept.put(part.id, given)
+            elif isinstance(getattr(part, "slice", None), ast.Slice):
+                self.keep_contents(part.value, given.items().inside())
+            elif taken_from(part) and key_at(part) not in ("columns", "index"):  # These are a table's.
+                self.keep_contents(part.value, given.inside(key_at(part)))
 
     def inherit(self, name, parent):
         is_class = self.is_global_name(parent) and parent.id in self.page.classes
@@ -558,13 +602,14 @@ class CellWalker(ast.NodeVisitor):
         }
         places = {part: self.places_given(part) for part in given.values()}
         values = {name: self.value_of(part) for name, part in given.items()}
-        iterators = [name for name in given if any(map(self.is_iterator, alternatives(given[name])))]
+        contents = {part: self.finder.contents_of(part) for part in {value, *given.values()}}
         for target in targets:
             self.assign(target, value)
+            self.give_contents(target, contents[value])
         for name, part in given.items():
             self.sharing.put(name, places[part])
             self.known.put(name, values[name])
-        self.page.iterators.update(iterators)
+            self.kept.put(name, contents[part])
         if isinstance(value, ast.Call):
             for name in set().union(*(names_in(target, ast.Store) for target in targets)):
                 self.inherit(name, value.func)
@@ -596,7 +641,9 @@ class CellWalker(ast.NodeVisitor):
         self.visit(node.value)
         places = self.places_at(node.target)
         value = self.value_of(ast.BinOp(node.target, node.op, node.value))
+        contents = self.finder.contents_of(node.target) | self.finder.contents_of(node.value).within()
         self.assign(node.target, node)
+        self.give_contents(node.target, contents)
         self.keep_in(node.target, self.functions_in(node.value))
         if is_global:
             self.sharing.put(node.target.id, places)
@@ -728,7 +775,9 @@ class CellWalker(ast.NodeVisitor):
 
     def visit_NextItem(self, node):
         functions, places = self.functions_in(node.iter), self.places_of_items(node.iter)
+        contents = self.finder.items_of(node.iter)
         self.visit(node.target)
+        self.give_contents(node.target, contents)
         for name in names_in(node.target, ast.Store):
             if not self.is_local(name):
                 self.sharing.put(name, places | new_value(key=ANY))
@@ -801,8 +850,11 @@ class CellWalker(ast.NodeVisitor):
             for each in generators:
                 variables = names_in(each.target, ast.Store)
                 places = dict.fromkeys(variables, self.places_of_items(each.iter))
+                given = unpack(each.target, self.finder.items_of(each.iter))
+                contents = {part.id: held for part, held in given if isinstance(part, ast.Name)}
                 scopes.enter_context(self.holders.also_holding(variables, self.functions_in(each.iter)))
                 scopes.enter_context(self.setting("item_places", self.item_places | places))
+                scopes.enter_context(self.setting("item_contents", self.item_contents | contents))
                 scopes.enter_context(self.local_scope(variables))
                 scopes.enter_context(self.setting("class_members", None))
             yield
@@ -859,6 +911,8 @@ class Outcome:
     looped_over: set = field(default_factory=set)  # those of them that a loop takes the items from
     operated: set = field(default_factory=set)  # those that it uses `*=` or its like on
     returned: list = field(default_factory=list)  # the functions that its result holds
+    result: Contents = NOTHING
+    left: dict = field(default_factory=dict)  # the Contents that it puts in each name or its value
 
     def reached(self, name, places):
         """Where its change to a name may be. One to a list itself spares the items that it shares."""
@@ -871,7 +925,7 @@ class Outcome:
 class BodyWalker(CellWalker):
     """Follows a function's body as if it were a cell, only to find its Outcome."""
 
-    def __init__(self, function, passed, selections, caller):
+    def __init__(self, function, passed, selections, given, caller):
         """A parameter is taken to be a single key, unless it's among `selections`."""
         # A parameter hides the global of the same name, which `function.reads` leaves out.
         outer = caller.top_page
@@ -881,8 +935,11 @@ class BodyWalker(CellWalker):
             held.extend((name, function.methods) for name in function.positional[:1])
         keys = [name for name in function.reads if key_of(outer.sharing.of(name)) is not None]
         keys.extend(set(parameter_names(function.node)) - selections)
+        contents = [(name, outer.kept.of(name)) for name in function.reads]
 
-        super().__init__(Page([*held, *passed], imports, keys))
+        super().__init__(Page([*held, *passed], imports, keys, contents=contents))
+        for parameter, each in given:
+            self.kept.add(parameter, each)
         self.top_page = outer
         self.followed = caller.followed
         self.outer_function = function
@@ -890,8 +947,19 @@ class BodyWalker(CellWalker):
         self.outcome = Outcome()
 
     def walk(self):
-        self.visit_all(body_of(self.outer_function.node))
-        return self.outcome
+        function, outcome, before = self.outer_function, self.outcome, dict(self.kept.contents)
+        self.visit_all(body_of(function.node))
+        for name in outcome.changed | outcome.operated:
+            outcome.left[name] = Contents(self.kept.of(name) - before.get(name, NOTHING)).within()
+        outcome.left.update((name, self.kept.of(name)) for name in function.assigns)
+
+        if isinstance(function.node, ast.Lambda):
+            outcome.result = self.finder.contents_of(function.node.body)
+        if is_generator(function.node):
+            outcome.result |= AN_ITERATOR
+        if function.takes_self and function.name == "__init__" and function.positional:
+            outcome.result = self.kept.of(function.positional[0])
+        return outcome
 
     def change_places(self, places, is_needed=True):
         # After `df = df.copy()`, df is no longer the caller's value.
@@ -909,6 +977,9 @@ class BodyWalker(CellWalker):
     def call(self, functions, method=None):
         pass  # The cell's own walker follows these.
 
+    def use_up(self, name, is_needed=True):
+        pass  # It reads the globals and the arguments too.
+
     def visit_assigned(self, value):
         self.visit(value)
 
@@ -916,6 +987,15 @@ class BodyWalker(CellWalker):
         if node.value is not None:
             self.visit(node.value)
             self.outcome.returned.extend(self.functions_in(node.value))
+            self.outcome.result |= self.finder.contents_of(node.value)
+
+    def visit_Yield(self, node):
+        self.generic_visit(node)
+        self.outcome.result |= self.finder.contents_of(node.value).inside()
+
+    def visit_YieldFrom(self, node):
+        self.generic_visit(node)
+        self.outcome.result |= self.finder.items_of(node.value).inside()
 
     def visit_Lambda(self, node):
         # It may call any function that the outer one was passed.
@@ -942,7 +1022,7 @@ class FileWalker(BodyWalker):
     """Follows a function's body with the values that its globals have now, to find its FileUses."""
 
     def __init__(self, function, caller, followed):
-        super().__init__(function, (), frozenset(), caller)
+        super().__init__(function, (), frozenset(), (), caller)
         self.reach = caller.reach
         self.followed_files = followed
         self.set_at_returns = []

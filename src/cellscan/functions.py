@@ -32,9 +32,9 @@ class Function:
         self.methods = methods  # all of its class's
         self.nested = {}  # the answers of `inner`
         self.has_file_call = has_file_call(node, imports)
-        self.takes_self = self.is_method and not any(
-            "staticmethod" in names_in(each) for each in getattr(node, "decorator_list", [])
-        )
+        decorators = {name for each in getattr(node, "decorator_list", []) for name in names_in(each)}
+        self.takes_self = self.is_method and "staticmethod" not in decorators
+        self.is_property = bool(decorators & {"property", "cached_property"})
 
         # The function is compiled alone, since a cell's tables can't be matched to its nodes.
         top = symtable.symtable(ast.unparse(node), "function", "exec")

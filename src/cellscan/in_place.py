@@ -21,8 +21,14 @@ CHANGING_FUNCTIONS = set(
 
 # These return an iterator, which reading uses up. A table's own `map` and `filter` don't.
 ITERATOR_BUILTINS = set("enumerate filter iter map open reversed zip".split())
-ITERATOR_FUNCTIONS = set("reader DictReader finditer iterdir iterrows itertuples".split())
+ITERATOR_FUNCTIONS = set(
+    "reader DictReader finditer iterdir iglob rglob scandir walk fwalk iterrows itertuples".split()
+)
 ITERATOR_FUNCTIONS.add("ExcelWriter")  # Using one changes it, as with what `open` returns.
+
+# So do a Path's methods of these names, but of the functions, only these. `glob.glob` returns a list.
+PATH_ITERATORS = {"glob", "open"}
+FILE_OPENERS = {f"{module}.open" for module in "io codecs gzip bz2 lzma".split()}
 
 # These hand on the items of their arguments, from the first position here up to the second.
 PASSED_THROUGH = {
@@ -87,6 +93,12 @@ def changed_by_library(call, is_statement, imports):
 
 def library_makes_iterator(call, imports):
     origin = imports.get(root_name(call.func))
+    if getattr(call.func, "attr", None) in PATH_ITERATORS:
+        name = full_name(call.func, imports)
+        return name in FILE_OPENERS or origin is None and name != "glob.glob"
+    if (called_name(call) or "").startswith("read_"):  # A table may be read in pieces.
+        options = {each.arg for each in call.keywords if not is_false(each.value)}
+        return bool(options & {"chunksize", "iterator"})
     return (
         getattr(call.func, "id", None) in ITERATOR_BUILTINS
         or called_name(call) in ITERATOR_FUNCTIONS

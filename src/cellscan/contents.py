@@ -1,0 +1,133 @@
+"""What a value is or has inside it, where that's an iterator."""
+import ast
+from contextlib import contextmanager
+from typing import NamedTuple
+
+from .sharing import ANY, may_match
+from .syntax import literal_key
+
+ITERATOR = object()
+
+# Below this depth, keys aren't told apart. That keeps `a = [a, a]` from doubling what's known.
+KEYS_KEPT = 3
+
+
+class Held(NamedTuple):
+    """Its keys are a dict's texts, attributes, a tuple's positions or ANY. `...` is anywhere inside."""
+
+    thing: object
+    keys: tuple = ()
+
+
+class Contents(frozenset):
+    """All that's Held by one value."""
+
+    def __or__(self, other):
+        return Contents(super().__or__(other)) if other else self
+
+    def inside(self, key=ANY):
+        """Those of a collection that has this value at the key."""
+        deeper = ((thing, (key, *keys)) for thing, keys in self)
+        return Contents(
+            Held(thing, (*keys[:KEYS_KEPT], ...) if keys[KEYS_KEPT:] else keys) for thing, keys in deeper
+        )
+
+    def at(self, key=ANY):
+        found = set()
+        for thing, keys in self:
+            if keys == (...,):
+                found |= {Held(thing), Held(thing, keys)}
+            elif keys and may_match(keys[0], key):
+                found.add(Held(thing, keys[1:]))
+        return Contents(found)
+
+    def items(self):
+        """Those of a loop's variable. A loop doesn't go through a dict's values, or attributes."""
+        return Contents(held for held in self if held.keys and not isinstance(held.keys[0], str)).at()
+
+    def within(self):
+        """Leaves out what the value itself is."""
+        return Contents(held for held in self if held.keys)
+
+    def anywhere(self):
+        """Those of a value that has these somewhere inside it."""
+        return Contents(Held(thing, (...,)) for thing, _ in self)
+
+    def has_iterator(self):
+        return any(thing is ITERATOR for thing, _ in self)
+
+
+NOTHING = Contents()
+AN_ITERATOR = Contents([Held(ITERATOR)])
+
+
+def together(all_contents):
+    return Contents(held for contents in all_contents for held in contents)
+
+
+def key_written(node):
+    """The key of a dict's entry. Only a text is kept, since a list's items may move."""
+    return literal_key(node) if isinstance(literal_key(node), str) else ANY
+
+
+def key_at(node):
+    """The key that `a.key`, `a[key]` or `a.get(key)` puts or looks for."""
+    if isinstance(node, ast.Attribute):
+        return node.attr
+    if isinstance(node, ast.Subscript):
+        return key_written(node.slice)
+    return key_written(node.args[0]) if isinstance(node, ast.Call) and node.args else ANY
+
+
+def unpack(target, contents):
+    """Pairs each name, item or attribute in a target with what it's given."""
+    if isinstance(target, ast.Starred):
+        return unpack(target.value, contents.inside())
+    if not isinstance(target, (ast.Tuple, ast.List)):
+        return [(target, contents)]
+    has_star = any(isinstance(each, ast.Starred) for each in target.elts)
+    return [
+        pair
+        for at, each in enumerate(target.elts)
+        for pair in unpack(each, contents.items() if has_star else contents.at(at))
+    ]
+
+
+class Kept:
+    """The Contents of each name, at one point on the page."""
+
+    def __init__(self, assumed=()):
+        self.contents = {name: contents for name, contents in assumed if contents}
+        self.firsts = {}  # what each name's first definition gave it
+
+    def of(self, name):
+        return self.contents.get(name, NOTHING)
+
+    def put(self, name, contents):
+        if contents:
+            self.contents[name] = contents
+        else:
+            self.contents.pop(name, None)
+
+    def add(self, name, contents):
+        self.put(name, self.of(name) | contents)
+
+    def end_cell(self, defined):
+        for name in defined:
+            self.firsts.setdefault(name, self.of(name))
+
+    @contextmanager
+    def trying_path(self, outcomes):
+        """Undoes what one path through a cell does, and adds that to `outcomes` for `merge`."""
+        before = dict(self.contents)
+        yield
+        outcomes.append(self.contents)
+        self.contents = before
+
+    def merge(self, outcomes):
+        """Keeps whatever holds after any of the paths."""
+        self.contents, *others = outcomes
+        for other in others:
+            if other != self.contents:
+                for name, contents in other.items() - self.contents.items():
+                    self.add(name, contents)
