@@ -1555,3 +1555,38 @@ test "a list of files isn't used up" with scenarios {
   rows: List<(Int?, Str)> = [(1, made), (4, "rate = 0.5"), (3, "print(rate * len(names))")]
   expect_run("--list n.ipynb", saved(rows), findings("3"))
 }
+
+const load_cuts = `import pandas as pd; cuts = pd.read_csv("cuts.csv")`
+
+test "a query's text may be in a name" with scenarios {
+  rows: List<(Int?, Str)> = [
+    (1, load_cuts),
+    (5, "limit = 5"),
+    (3, `q = "kg > @limit"`),
+    (4, "print(cuts.query(q))"),
+  ]
+
+  expect_run(
+    "n.ipynb",
+    saved(rows),
+    findings("""
+      Stale results:
+        cell 4 [4]  print(cuts.query(q))
+          needs limit from cell 2 [5], which has run since
+
+      Rerun in this order:
+        cell 4 [4]  print(cuts.query(q))
+      """),
+  )
+}
+
+test "a loop may be over the texts of queries" with scenarios {
+  rows: List<(Int?, Str)> = [
+    (1, load_cuts),
+    (5, "limit = 5"),
+    (3, `queries = ["kg > 0", "kg > @limit"]`),
+    (4, "for q in queries: print(cuts.query(q))"),
+  ]
+
+  expect_run("--list n.ipynb", saved(rows), findings("4"))
+}
