@@ -356,8 +356,14 @@ ROUTES = Theme(
 
 # kernel.py stands in for a table here.
 QUERIES = Theme(
-    setup=["import kernel as table"],
+    setup=["import kernel as table", "cond = 'kg > @{n}'", "conds = ['kg > @{n}']"],
     templates=[
+        "cond = 'kg > @{n}'",
+        "if {m} % 2: cond = 'kg > @{n}'",
+        "conds = [cond, 'kg > @{n}']",
+        "{n} = table.query(cond) + {k}",
+        "display([table.query(text) for text in conds])",
+        "def f(): return table.query(cond)",
         "{n} = table.query('kg > @{m}') + {k}",
         "{n} = table.query('kg > @f()') + {k}",
         "display(table.query(expr='kg > @{n}'))",
