@@ -136,6 +136,10 @@ None.
   their `%`.
 - `df.query("kg > @limit")` needs limit, and so does `df.eval`. If the text is put together, looks
   like SQL or is given its own names, it only reads those that a cell above defines.
+- A query's text is followed as an iterator is, and into a loop's variable. Its names count for the
+  cell that makes the call. If it's one of several that may be picked, as by `queries[0]`, the names
+  of each are read, but only those that a cell above defines. So it is if a text that comes from a
+  name has an @ in the middle of a word.
 - A cell that Python can't parse is reported, and is taken to read and define nothing.
 - Only notebooks in format 4 are read, and one that names a language other than Python is refused.
 

@@ -141,7 +141,11 @@ What depends on it is stale too, and the list has the cells that put its value b
   writer, so a reader that ran before the others isn't flagged.
 - That a file's only writer wrote it under a condition which a clean run doesn't meet.
 - A missing name that's only used in a shell line, in a magic such as `%%bash`, or in a query
-  whose text is put together.
+  whose text is put together or picked from several.
+- The names in a query whose text can't be told from the notebook's code, so a change to one isn't
+  flagged. That's a text that's read from a file or from `input()`, that a library hands back, that's
+  set in a class's body, or that a loop sets for its next round. So is a name that's spelled from
+  pieces which aren't known, as in `f"kg > @{name}"` with a loop's variable.
 - What the code in `%timeit` changes in place, as `%timeit kg.sort()` does.
 - One of the notebook's functions or objects that a library hands back, as `max(plots)` does, or
   keeps for later, as a `Pipeline` does. What an iterator uses counts where it's made.

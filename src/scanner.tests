@@ -935,3 +935,32 @@ test "collections of an iterator inside each other don't take exponential time" 
   expect changes([doubled + "c = a", "del a", "print(c)"]) == "c"
   expect changes(["def f(x): return f([x]) or f((x, x)) or x", "a = f(zip(b))", "a"]) == "a"
 }
+
+test "a text in a name is only read from a cell above, if it may not be a query as it stands" {
+  kept: Text = each(
+    `q = "mail == 'crops@bureau'"`,
+    `q = "crops@bureau"`,
+    `q = "select kg from cuts where year = @year"`,
+    `q = "kg > @limit_"; q += "1"`,
+    `qs = ["kg > @limit", "kg > 0"]; q = qs[1]`,
+    "qs = ['kg > @limit', 'kg > 0']; del qs[0]\nfor q in qs: pass",
+  )
+
+  expect last_usage([kept, "df.query(q)"]) == Usage { reads: ["df", "q"] }
+  expect reads(["q = 'kg > @limit'", "df.query(q, local_dict=\{})"]) == "df q"
+}
+
+test "a text in a name may be defined further down, or used in timed code" {
+  expect scan(["df.eval(q)", "q = 'kg * @rate'"])[0].reads == ["df", "q", "rate"]
+  expect reads(["q = 'kg > @limit'", "%timeit df.query(q)"]) == "df q limit"
+}
+
+test "a function may name itself in a query" {
+  expect reads(["q = 'kg > @f(df)'\ndef f(df): df.query(q)", "f(1)"]) == "f q"
+}
+
+test "a name that's misspelled in a function's own query isn't put down to a call that ran first" {
+  sources: List<Text> = ["def f(df): df.query('kg > @limt')", "f(1)"]
+  usages = Scanner.scan(sources, run_first: 2, history: [], scratch: Set())
+  expect usages[0].mentions == ["limt"] and usages[1] == Usage { reads: ["f"] }
+}

@@ -1,4 +1,4 @@
-"""What a value is or has inside it, where that's an iterator."""
+"""What a value is or has inside it, where that's an iterator or a text that may be a query."""
 import ast
 from contextlib import contextmanager
 from typing import NamedTuple
@@ -10,6 +10,13 @@ ITERATOR = object()
 
 # Below this depth, keys aren't told apart. That keeps `a = [a, a]` from doubling what's known.
 KEYS_KEPT = 3
+
+
+class Query(NamedTuple):
+    """A text with an @. It isn't sure if it may be only a piece, or one that isn't picked."""
+
+    text: str
+    is_sure: bool
 
 
 class Held(NamedTuple):
@@ -32,26 +39,50 @@ class Contents(frozenset):
             Held(thing, (*keys[:KEYS_KEPT], ...) if keys[KEYS_KEPT:] else keys) for thing, keys in deeper
         )
 
-    def at(self, key=ANY):
-        found = set()
-        for thing, keys in self:
-            if keys == (...,):
-                found |= {Held(thing), Held(thing, keys)}
-            elif keys and may_match(keys[0], key):
-                found.add(Held(thing, keys[1:]))
-        return Contents(found)
+    def each(self):
+        """Those of every item or attribute."""
+        anywhere = (held for held in self if held.keys == (...,))
+        deeper = (Held(thing, keys[1:]) for thing, keys in self if keys)
+        return Contents([*anywhere, *deeper])
+
+    def at(self, key):
+        exact = Contents(held for held in self if key is not ANY and held.keys[:1] == (key,))
+        possible = Contents(
+            Held(thing, keys)
+            for thing, keys in self - exact
+            if keys and (keys[0] is ... or may_match(keys[0], key))
+        )
+        return exact.each() | possible.each().doubted()
 
     def items(self):
         """Those of a loop's variable. A loop doesn't go through a dict's values, or attributes."""
-        return Contents(held for held in self if held.keys and not isinstance(held.keys[0], str)).at()
+        return Contents(held for held in self.within() if not isinstance(held.keys[0], str)).each()
 
     def within(self):
         """Leaves out what the value itself is."""
         return Contents(held for held in self if held.keys)
 
+    def same_items(self):
+        """Those of a copy, a slice or a sum, in which the items may be at other positions."""
+        return self.within() | self.items().inside()
+
     def anywhere(self):
         """Those of a value that has these somewhere inside it."""
-        return Contents(Held(thing, (...,)) for thing, _ in self)
+        return Contents(Held(thing, (...,)) for thing, _ in self).doubted()
+
+    def doubted(self):
+        return Contents(
+            Held(Query(thing.text, False) if isinstance(thing, Query) else thing, keys)
+            for thing, keys in self
+        )
+
+    def pieces(self):
+        """Those of a text that's put together from what's in this value."""
+        return Contents(Held(thing) for thing, _ in self if isinstance(thing, Query)).doubted()
+
+    def queries(self):
+        """The texts that the value itself may be."""
+        return sorted(thing for thing, keys in self if isinstance(thing, Query) and not keys)
 
     def has_iterator(self):
         return any(thing is ITERATOR for thing, _ in self)
@@ -89,7 +120,7 @@ def unpack(target, contents):
     return [
         pair
         for at, each in enumerate(target.elts)
-        for pair in unpack(each, contents.items() if has_star else contents.at(at))
+        for pair in unpack(each, contents.items().doubted() if has_star else contents.at(at))
     ]
 
 
@@ -111,6 +142,11 @@ class Kept:
 
     def add(self, name, contents):
         self.put(name, self.of(name) | contents)
+
+    def doubt(self, name):
+        """Notes that a text may have been taken out of the name's value."""
+        if name in self.contents:
+            self.put(name, self.of(name).doubted())
 
     def end_cell(self, defined):
         for name in defined:

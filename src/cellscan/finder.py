@@ -1,12 +1,18 @@
 """Works out the Contents of an expression, at the point that a walker has got to."""
 import ast
 
-from .contents import AN_ITERATOR, NOTHING, key_at, key_written, together
+from .contents import AN_ITERATOR, NOTHING, Contents, Held, Query, key_at, key_written, together
 from .in_place import copied_from, library_makes_iterator, passed_through
-from .syntax import alternatives, called_name, full_name, is_mapping, result_of
+from .quoted import has_address, is_text
+from .syntax import added_up, alternatives, called_name, full_name, is_mapping, result_of
 
 # Of the calls that hand on their arguments' items, these leave each as it is.
-SAME_ITEMS = set("list tuple set frozenset sorted reversed iter deque filter chain islice".split())
+SAME_ITEMS = set("list tuple set frozenset sorted reversed iter deque chain".split())
+SOME_ITEMS = {"filter", "islice"}
+
+# These make a text from others, or a list of texts from one.
+TEXT_CALLS = set("str format join replace strip lstrip rstrip lower dedent".split())
+SPLITS = {"split", "splitlines"}
 
 
 class Finder(ast.NodeVisitor):
@@ -24,10 +30,29 @@ class Finder(ast.NodeVisitor):
     def items_of(self, node):
         return self.contents_of(node).items()
 
+    def pieces_of(self, nodes):
+        return together(map(self.contents_of, nodes)).pieces()
+
     def generic_visit(self, node):
-        """A copy or a sum has the same items, but a sum may have them at other positions."""
-        originals = together(map(self.contents_of, copied_from(node, self.page.imports)))
-        return originals.within() | originals.items().inside() if originals else NOTHING
+        return NOTHING
+
+    def visit_Constant(self, node):
+        if not is_text(node) or "@" not in node.value:
+            return NOTHING
+        return Contents([Held(Query(node.value, is_sure=not has_address(node.value)))])
+
+    def visit_JoinedStr(self, node):
+        return self.pieces_of(node.values)
+
+    def visit_FormattedValue(self, node):
+        return self.pieces_of([node.value])
+
+    def visit_BinOp(self, node):
+        if isinstance(node.op, ast.Mod):
+            return self.pieces_of([node.left, node.right])
+        operands = added_up(node) if isinstance(node.op, ast.Add) else [node.left, node.right]
+        found = together(map(self.contents_of, operands))
+        return found.same_items() | Contents(found - found.within()).pieces() if found else NOTHING
 
     def visit_Name(self, node):
         if self.walker.is_local(node.id):
@@ -35,9 +60,12 @@ class Finder(ast.NodeVisitor):
         return self.page.kept.of(node.id)
 
     def visit_IfExp(self, node):
-        return together(map(self.contents_of, alternatives(node)))
+        return together(map(self.contents_of, alternatives(node))).doubted()
 
-    visit_BoolOp = visit_NamedExpr = visit_IfExp
+    visit_BoolOp = visit_IfExp
+
+    def visit_NamedExpr(self, node):
+        return self.contents_of(node.target)
 
     def visit_Starred(self, node):
         return self.items_of(node.value)
@@ -53,14 +81,15 @@ class Finder(ast.NodeVisitor):
         return together(self.contents_of(item).inside(at) for at, item in enumerate(node.elts))
 
     def visit_Dict(self, node):
-        return together(
+        return self.pieces_of(node.keys).inside() | together(
             self.contents_of(value).inside(key_written(key)) if key else self.contents_of(value)
             for key, value in zip(node.keys, node.values)
         )
 
     def visit_ListComp(self, node):
         with self.walker.ranging_over(node.generators):
-            return self.contents_of(result_of(node)).inside()
+            found = self.contents_of(result_of(node)).inside()
+        return found.doubted() if any(each.ifs for each in node.generators) else found
 
     visit_SetComp = visit_DictComp = visit_ListComp
 
@@ -69,7 +98,7 @@ class Finder(ast.NodeVisitor):
 
     def visit_Subscript(self, node):
         if isinstance(node.slice, ast.Slice):
-            return self.generic_visit(node)
+            return self.contents_of(node.value).same_items().doubted()
         position = getattr(node.slice, "value", None)
         return self.contents_of(node.value).at(position if type(position) is int else key_at(node))
 
@@ -94,6 +123,10 @@ class Finder(ast.NodeVisitor):
             return AN_ITERATOR.inside()
         if library_makes_iterator(call, self.page.imports):
             return AN_ITERATOR
+        if called_name(call) in TEXT_CALLS | SPLITS:
+            arguments = [*call.args, *(each.value for each in call.keywords)]
+            pieces = self.pieces_of([getattr(call.func, "value", None), *arguments])
+            return pieces.inside() if called_name(call) in SPLITS else pieces
         if called_name(call) in ("dict", "SimpleNamespace"):
             return self.in_keywords(call)
         if getattr(call.func, "id", None) in self.walker.top_page.classes:  # It may be a dataclass.
@@ -112,16 +145,20 @@ class Finder(ast.NodeVisitor):
         if name in ("get", "pop", "popleft") and isinstance(call.func, ast.Attribute):
             return self.contents_of(call.func.value).at(key_at(call))
         if name == "next":
-            return together(map(self.items_of, call.args[:1]))
+            return together(map(self.items_of, call.args[:1])).doubted()
+        if name == "keys" and isinstance(call.func, ast.Attribute):
+            return self.items_of(call.func.value).inside()
         passed = [self.contents_of(each) for each in passed_through(call, self.page.imports)]
         if not passed:
-            return self.generic_visit(call)
+            return together(map(self.contents_of, copied_from(call, self.page.imports))).within()
         if name in SAME_ITEMS:
             return together(passed).items().inside()
+        if name in SOME_ITEMS:
+            return together(passed).items().inside().doubted()
         if name == "values":
-            return passed[0].at().inside()
+            return passed[0].each().inside()
         if name == "items":
-            return passed[0].at().inside(1).inside()
+            return (passed[0].items().inside(0).doubted() | passed[0].each().inside(1)).inside()
         if name == "enumerate":
             return passed[0].items().inside(1).inside()
         if name == "zip" and not any(isinstance(each, ast.Starred) for each in call.args):

@@ -26,7 +26,7 @@ from .in_place import (
 )
 from .page import Origin, Page
 from .paths import value_of
-from .quoted import MAY_READ, names_in_strings, timed_function
+from .quoted import MAY_READ, names_in_query, names_in_strings, queries_in, timed_function
 from .sharing import (
     ANY,
     ITEM,
@@ -53,6 +53,7 @@ from .syntax import (
     called_name,
     carried_between_rounds,
     catches_name_error,
+    defaults_of,
     has_jump,
     is_generator,
     is_mapping,
@@ -132,6 +133,7 @@ class CellWalker(ast.NodeVisitor):
         self.item_contents = {}  # and the Contents of each
         self.finder = Finder(self)
         self.followed = {}  # the answers of `follow`
+        self.queried = set()  # the globals that the queries of the functions that it calls name
         self.reach = Reach()
         self.followed_files = {}  # the answers of `files_of`, under the state that they hold for
         self.in_result = {}  # the functions that the result of each call or comprehension holds
@@ -298,6 +300,7 @@ class CellWalker(ast.NodeVisitor):
         root = root_name(node)
         if root and not self.is_local(root):
             self.sharing.doubt_literal(root)
+            self.kept.doubt(root)
         self.change_places(self.places_at(node) or self.places_within(node))
 
     def change_places(self, places, is_needed=True):
@@ -332,11 +335,22 @@ class CellWalker(ast.NodeVisitor):
                     self.read(name, is_needed)
                     self.change_global(name, self.follow(function), is_needed)
                     self.use_up(name, is_needed)
+                self.read_queried(self.follow(function), is_called=group is known)
         for function in possible:
             for name in function.assigns.union(function.reads):
                 self.kept.add(name, self.follow(function).left.get(name, NOTHING))
         self.reach.add(possible)
         self.use_files_of([function for function in functions if function.may_run_unnamed])
+
+    def read_queried(self, outcome, is_called=True):
+        for name, is_sure in sorted(outcome.queried):
+            if is_sure and is_called:
+                self.mentions.add(name)
+            self.read(name, is_needed=is_sure and is_called and not self.ran_first)
+            self.use_up(name, is_needed=False)
+            if name not in self.queried:  # A function may name itself in a query.
+                self.queried.add(name)
+                self.call(self.holders.get(name))
 
     def change_global(self, name, outcome, is_needed):
         if name in outcome.changed or name in outcome.operated:
@@ -360,7 +374,7 @@ class CellWalker(ast.NodeVisitor):
         if is_mapped:
             contents = contents.items()
         elif isinstance(argument, ast.Starred):  # This may stand for a `**`.
-            contents = self.finder.contents_of(argument.value).at()
+            contents = self.finder.contents_of(argument.value).each()
         return contents.inside() if function.packs(parameter) else contents
 
     def follow(self, function, arguments=(), is_mapped=False):
@@ -390,6 +404,7 @@ class CellWalker(ast.NodeVisitor):
 
     def function(self, node):
         function = Function(node, set().union(*self.local_scopes), self.methods, self.page.imports)
+        function.defaults = {name: self.finder.contents_of(value) for name, value in defaults_of(node)}
         self.mentions.update(function.needs)
         return function
 
@@ -458,12 +473,8 @@ class CellWalker(ast.NodeVisitor):
 
     def visit_Call(self, node, is_statement=False):
         self.generic_visit(node)
-        for name, is_sure in names_in_strings(node):
-            if is_sure:
-                self.visit(ast.Name(name, ast.Load()))
-            elif not self.is_local(name):
-                self.read(name, is_needed=False)
-                self.call(self.holders.get(name))
+        for name, is_sure in names_in_strings(node) + self.names_in_held_texts(node):
+            self.look_up(name, is_sure)
         for place in changed_by_library(node, is_statement, self.page.imports):
             self.change_in_place(place)
             if called_name(node) not in ITEM_METHODS:
@@ -473,11 +484,30 @@ class CellWalker(ast.NodeVisitor):
             if called_name(node) == "extend" and node.args:
                 self.join(self.places_at(place), node.args[0])
         for function, arguments, outcome in self.follow_call(node):
+            self.read_queried(outcome)
             for parameter, argument in arguments:
                 is_operated = parameter in outcome.operated and not self.is_copy(argument)
                 if is_operated or parameter in outcome.changed:
                     self.change_argument(node, function, parameter, argument, outcome)
         self.call_with_files(node)
+
+    def look_up(self, name, is_sure):
+        if is_sure:
+            self.visit(ast.Name(name, ast.Load()))
+        elif not self.is_local(name):
+            self.read(name, is_needed=False)
+            self.call(self.holders.get(name))
+
+    def names_in_held_texts(self, call):
+        """As `names_in_strings`, for a query whose text comes from somewhere else."""
+        direct, found = as_direct_call(call), []
+        for query in queries_in(direct):
+            contents = self.finder.contents_of(query)
+            texts = (contents.items() if is_mapping(call) else contents).queries()
+            if not any(each.is_sure for each in texts):
+                texts.append((self.text_of(query) or "", False))
+            found += [pair for text, is_sure in texts for pair in names_in_query(direct, text, is_sure)]
+        return found
 
     def change_argument(self, call, function, parameter, argument, outcome):
         places = outcome.reached(parameter, self.places_stored(argument))
@@ -641,7 +671,7 @@ class CellWalker(ast.NodeVisitor):
         self.visit(node.value)
         places = self.places_at(node.target)
         value = self.value_of(ast.BinOp(node.target, node.op, node.value))
-        contents = self.finder.contents_of(node.target) | self.finder.contents_of(node.value).within()
+        contents = self.finder.contents_of(ast.BinOp(node.target, node.op, node.value))
         self.assign(node.target, node)
         self.give_contents(node.target, contents)
         self.keep_in(node.target, self.functions_in(node.value))
@@ -719,6 +749,7 @@ class CellWalker(ast.NodeVisitor):
                 function = Function(timed, set(), None, self.page.imports)
                 self.reach.add([function])
                 self.use_files_of([function], is_sure=True)
+                self.read_queried(self.follow(function))
 
     def methods_named_by(self, attribute):
         """Where the object's class isn't known, that's any method in reach that has the name."""
@@ -911,6 +942,7 @@ class Outcome:
     looped_over: set = field(default_factory=set)  # those of them that a loop takes the items from
     operated: set = field(default_factory=set)  # those that it uses `*=` or its like on
     returned: list = field(default_factory=list)  # the functions that its result holds
+    queried: set = field(default_factory=set)  # other globals in queries, with whether it's sure
     result: Contents = NOTHING
     left: dict = field(default_factory=dict)  # the Contents that it puts in each name or its value
 
@@ -940,6 +972,8 @@ class BodyWalker(CellWalker):
         super().__init__(Page([*held, *passed], imports, keys, contents=contents))
         for parameter, each in given:
             self.kept.add(parameter, each)
+        for parameter in function.defaults.keys() - dict(given).keys():
+            self.kept.add(parameter, function.defaults[parameter].doubted())
         self.top_page = outer
         self.followed = caller.followed
         self.outer_function = function
@@ -976,6 +1010,14 @@ class BodyWalker(CellWalker):
 
     def call(self, functions, method=None):
         pass  # The cell's own walker follows these.
+
+    def look_up(self, name, is_sure):
+        super().look_up(name, is_sure)
+        if name not in self.outer_function.hidden and name not in self.outer_function.needs:
+            self.outcome.queried.add((name, is_sure))
+
+    def read_queried(self, outcome, is_called=True):
+        self.outcome.queried.update(outcome.queried)
 
     def use_up(self, name, is_needed=True):
         pass  # It reads the globals and the arguments too.

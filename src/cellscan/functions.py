@@ -30,6 +30,7 @@ class Function:
         self.name = getattr(node, "name", None)
         self.is_method = methods is not None
         self.methods = methods  # all of its class's
+        self.defaults = {}  # the Contents of each parameter's default
         self.nested = {}  # the answers of `inner`
         self.has_file_call = has_file_call(node, imports)
         decorators = {name for each in getattr(node, "decorator_list", []) for name in names_in(each)}
@@ -46,6 +47,7 @@ class Function:
 
         # symtable can't see the names in a query or a shell line.
         hidden |= {s.get_name() for s in inner_symbols(top) if not is_global(s)}
+        self.hidden = hidden  # the names that aren't the notebook's inside it
         calls = [each for each in ast.walk(node) if isinstance(each, ast.Call)]
         quoted = [pair for call in calls for pair in names_in_strings(call) if pair[0] not in hidden]
         self.needs = {s.get_name() for s in symbols if s.is_referenced()} | updated

@@ -6,7 +6,7 @@ import textwrap
 from .files import WRITEFILE, has_file_call, is_file
 from .flow import CellWalker
 from .page import Page
-from .quoted import MAY_READ, NAME
+from .quoted import MAY_READ, NAME, has_query
 
 MAGIC_LINE = re.compile(r"(?P<indent>\s*)(?P<targets>[\w\s,.()\[\]'\"]+=\s*)?(?P<magic>[%!].*)")
 OPTIONAL_PERCENT = re.compile(r"\s*(pip|conda|cd|ls|mkdir|cat) +[^= ]")
@@ -51,7 +51,8 @@ def python_for_timed(*pieces):
         return may_read(re.findall(NAME, " ".join(pieces)))
     reads = [name for name in walker.reads if not is_file(name)]
     needed = [name for name in reads if walker.reads[name]]
-    code = "\n".join(pythons) if any(has_file_call(tree, {}) for tree in trees) else None
+    is_followed = any(has_file_call(tree, {}) or has_query(tree) for tree in trees)
+    code = "\n".join(pythons) if is_followed else None
     return may_read(reads, needed + sorted(walker.mentions - walker.defines), code)
 
 

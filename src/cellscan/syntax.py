@@ -48,6 +48,14 @@ def parameter_names(function):
     return [node.arg for node in ast.iter_child_nodes(function.args) if isinstance(node, ast.arg)]
 
 
+def defaults_of(function):
+    """Pairs the name of each parameter that has a default with that expression."""
+    args = function.args
+    positional = zip(reversed(args.posonlyargs + args.args), reversed(args.defaults))
+    pairs = [*positional, *zip(args.kwonlyargs, args.kw_defaults)]
+    return [(parameter.arg, default) for parameter, default in pairs if default]
+
+
 def body_of(function):
     return [function.body] if isinstance(function, ast.Lambda) else function.body
 
