@@ -158,6 +158,11 @@ pub fn Audit.of(page: [Scanned]) -> Audit {
   claim if result.is_clean() { has_own_run_numbers(result.cells) }
   claim result.trusts_run_numbers() == has_own_run_numbers(result.cells)
 
+  // Nor is there one if an ordinary cell on the page ended in an error.
+  claim if result.is_clean() {
+    every scanned in page { scanned.cell.is_scratch or not scanned.cell.has_error }
+  }
+
   linked = Linked.new(order.clean_run(page))
   reasons = stale.find(linked)
   plan = rerun.plan(linked, reasons.map(reason => reason is not none))

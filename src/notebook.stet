@@ -6,6 +6,7 @@ pub data Cell {
   source: Text,
   run: Int?,  // The N of `In [N]`, or none if the cell hasn't run.
   has_output: Bool = false,
+  has_error: Bool = false,  // Whether its last run ended in an error.
   is_scratch: Bool = false,  // Whether it's only a quick look, which a clean run skips.
   // The number of a scratch cell's run before that, if the others show it.
   earlier_run: Int? = none,
@@ -26,6 +27,11 @@ fn read_language(metadata: json.Node) -> Text? {
 
 fn has_output(cell: json.Node) -> Bool {
   cell.at("outputs").as_list() is some(outputs) and outputs.count() > 0
+}
+
+fn has_error(cell: json.Node) -> Bool {
+  cell.at("outputs").as_list() is some(outputs)
+    and outputs.any(output => output.at("output_type").as_text() == "error")
 }
 
 fn is_scratch(cell: json.Node) -> Bool {
@@ -68,6 +74,7 @@ pub fn read_cells(saved: [u8]) -> List<Cell> {
       source,
       run,
       has_output: has_output(node),
+      has_error: has_error(node),
       is_scratch: is_scratch(node),
     })
   }
