@@ -44,6 +44,7 @@ None.
     read it is stale, even after "Run all", since a clean run skips the scratch cell. The list puts
     the value back, and an input that it overwrote is reported.
 13. Rules 6 and 9 hold for scratch cells too.
+14. A notebook in which an ordinary cell ended in an error never gets an all-clear.
 
 ## Other rules
 - When several cells set a name, its supplier is the nearest one above that sets it or changes its
@@ -66,7 +67,8 @@ None.
 - Where a reason could give one of several names, the globals of a function that the cell calls come
   in alphabetical order, and a name that it only sets under a condition comes after those it reads.
 - A cell that hasn't run is only listed if a listed cell needs it or supplies it.
-- A cell whose run ended in an error counts as having run. What's in its output isn't looked at.
+- A cell whose run ended in an error is reported, even if it has no run number. For what's stale and
+  for the list, it counts as any other cell does. Nothing else in an output is looked at.
 - A cell has output if its `outputs` is a list that isn't empty.
 - A function's globals count for the cell that calls it or passes it on, and not for the one that
   defines it. A name that's defined nowhere is reported even in a function that's never called.

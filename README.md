@@ -31,8 +31,8 @@ Keep the whole of out/ together, since Python ships in it.
 isn't stale, but it has to load `plots` again, or cell 5 would take the moisture off twice.
 
 `out/stale-cells --list examples/wheat.ipynb` prints only the numbers of the cells to rerun, one on
-each line. Missing definitions, cells that can't be parsed, overwritten inputs and run numbers that
-can't be trusted then go to standard error.
+each line. Missing definitions, cells that can't be parsed, overwritten inputs, run numbers that
+can't be trusted and cells that ended in an error then go to standard error.
 
 It exits with 0 if it found nothing, 1 if it found something, and 2 if it couldn't check the
 notebook. The list is for the kernel that the notebook was saved from. If that has been restarted,
@@ -45,8 +45,8 @@ classic notebook, choose View, Cell Toolbar, Tags. It's saved as
 `"metadata": {"tags": ["scratch"]}`, and has to be spelled just so.
 
 A scratch cell is no part of the analysis, and a clean run skips it. It's never stale or on the
-list, it supplies nothing, and it isn't reported if it can't be parsed. It still counts in the
-numbering. A name that only scratch cells define is missing for the other cells:
+list, it supplies nothing, and it isn't reported if it can't be parsed or ended in an error. It
+still counts in the numbering. A name that only scratch cells define is missing for the other cells:
 
     Missing definitions:
       cell 4 [4]  print(kg * acres)
@@ -95,6 +95,16 @@ as can happen after a restart. The topmost cell with that number is named:
         has the same run number as cell 2 [2]
       cell 5 [ ]  print(kg)
         has output, but no run number
+
+The exit code is then 1, and "Nothing to rerun." is left out. What's stale and the list stay as they
+are.
+
+## Cells that ended in an error
+The cells below one that failed may show what an earlier run left. So each ordinary cell whose
+`outputs` list has an object whose `output_type` is "error" is reported, in the page's order:
+
+    These cells ended in an error, so fix them and check again:
+      cell 2 [4]  total = kg["Sind"]
 
 The exit code is then 1, and "Nothing to rerun." is left out. What's stale and the list stay as they
 are.
@@ -238,6 +248,11 @@ Run numbers:
   no number. The topmost cell with the repeated number is named.
 - A notebook that has such a cell is never taken to be clean. Leaving out "Nothing to rerun." and
   exiting with 1 are only tested.
+
+Errors:
+- A notebook is found to have a failed cell just when an ordinary cell has an error, and it's then
+  never taken to be clean. Reading the error from the outputs, listing those cells, leaving out
+  "Nothing to rerun." and exiting with 1 are only tested.
 
 ## What's only tested
 - Reading the notebook, all that Python finds, printing the report, and the exit code.

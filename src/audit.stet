@@ -163,6 +163,9 @@ pub fn Audit.of(page: [Scanned]) -> Audit {
     every scanned in page { scanned.cell.is_scratch or not scanned.cell.has_error }
   }
 
+  claim result.has_failures()
+    == any scanned in page { scanned.cell.has_error and not scanned.cell.is_scratch }
+
   linked = Linked.new(order.clean_run(page))
   reasons = stale.find(linked)
   plan = rerun.plan(linked, reasons.map(reason => reason is not none))
@@ -186,6 +189,8 @@ pub fn Audit.trusts_run_numbers(self) -> Bool { @doubts.all(doubt => doubt is no
 
 pub fn Audit.has_its_inputs(self) -> Bool { @overwritten.all(files => files.is_empty()) }
 
+pub fn Audit.has_failures(self) -> Bool { @cells.any(scanned => scanned.cell.is_failure()) }
+
 pub fn Audit.is_clean(self) -> Bool {
   // There's no all-clear if an input is reported.
   claim if result {
@@ -196,6 +201,7 @@ pub fn Audit.is_clean(self) -> Bool {
     and @missing.all(names => names.is_empty())
     and @has_its_inputs()
     and @trusts_run_numbers()
+    and not @has_failures()
     and @cells.all(scanned => scanned.usage.syntax_error is none)
 }
 

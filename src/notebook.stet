@@ -6,11 +6,14 @@ pub data Cell {
   source: Text,
   run: Int?,  // The N of `In [N]`, or none if the cell hasn't run.
   has_output: Bool = false,
-  has_error: Bool = false,  // Whether its last run ended in an error.
+  has_error: Bool = false,   // Whether its last run ended in an error.
   is_scratch: Bool = false,  // Whether it's only a quick look, which a clean run skips.
   // The number of a scratch cell's run before that, if the others show it.
   earlier_run: Int? = none,
 }
+
+// A scratch cell is no part of the analysis, so its error doesn't count.
+pub fn Cell.is_failure(self) -> Bool { @has_error and not @is_scratch }
 
 pub type Unsupported = format(Int) | language(Text)
 

@@ -62,12 +62,14 @@ fn why_missing(audit: Audit, reader: Size, missing: Missing) -> Text {
   }
 }
 
+fn page_order(audit: Audit) -> List<Int> {
+  List.filled_by(audit.cells.size, at => at).sorted_by(at => audit.cells[at].cell.number)
+}
+
 // Lists each cell that has remarks, with those below it. It's empty if there are none.
 fn section(title: Str, audit: Audit, remarks_on: fn(Size) -> List<Text>) -> List<Text> {
-  page_order =
-    List.filled_by(audit.cells.size, at => at).sorted_by(at => audit.cells[at].cell.number)
   var lines = List<Text>()
-  for at in page_order {
+  for at in page_order(audit) {
     remarks = remarks_on(at)
     if remarks.is_empty() { continue }
     lines.push("  {heading(audit.cells[at].cell)}")
@@ -114,9 +116,20 @@ fn run_numbers_section(audit: Audit) -> List<Text> {
   })
 }
 
+fn errors_section(audit: Audit) -> List<Text> {
+  if not audit.has_failures() { return [] }
+  var lines: List<Text> = ["These cells ended in an error, so fix them and check again:"]
+  for at in page_order(audit) {
+    cell = audit.cells[at].cell
+    if cell.is_failure() { lines.push("  {heading(cell)}") }
+  }
+
+  lines
+}
+
 fn rerun_section(audit: Audit) -> List<Text> {
   if audit.rerun.is_empty() {
-    return if audit.has_its_inputs() and audit.trusts_run_numbers() {
+    return if audit.has_its_inputs() and audit.trusts_run_numbers() and not audit.has_failures() {
       ["Nothing to rerun."]
     } else {
       []
@@ -143,6 +156,7 @@ pub fn full(audit: Audit) -> Text {
     syntax_section(audit),
     inputs_section(audit),
     run_numbers_section(audit),
+    errors_section(audit),
     rerun_section(audit),
   ])
 }
@@ -159,5 +173,6 @@ pub fn warnings(audit: Audit) -> Text {
     syntax_section(audit),
     inputs_section(audit),
     run_numbers_section(audit),
+    errors_section(audit),
   ])
 }
