@@ -1658,3 +1658,58 @@ test "a scratch cell's error, and outputs in any other form, are passed over" wi
 
   expect_run("n.ipynb", with_cells([code(1, "kg = 1", more)]), all_clear)
 }
+
+test "repeating an import doesn't hide a setting" with scenarios {
+  rows: List<(Int?, Str)> = [
+    (1, "import os"),
+    (5, `year = "2024"`),
+    (3, `os.environ["YEAR"] = year`),
+    (4, `import os; print(os.environ["YEAR"])`),
+  ]
+
+  expect_run(
+    "n.ipynb",
+    saved(rows),
+    findings("""
+      Stale results:
+        cell 3 [3]  os.environ["YEAR"] = year
+          needs year from cell 2 [5], which has run since
+        cell 4 [4]  import os; print(os.environ["YEAR"])
+          needs os from cell 3 [3], which is stale
+
+      Rerun in this order:
+        cell 1 [1]  import os
+        cell 3 [3]  os.environ["YEAR"] = year
+        cell 4 [4]  import os; print(os.environ["YEAR"])
+      """),
+  )
+}
+
+test "repeating an import doesn't change a module that has a setting" with scenarios {
+  setup = code(1, "import pandas as pd\npd.options.display.max_rows = 5")
+  again = "import pandas as pd\npd.NA"
+  load = `cuts = pd.read_csv("a.csv")`
+  cells: List<Text> = each(
+    [setup, scratch(2, again), code(3, load), code(4, "print(cuts)")],
+    [setup, code(3, load), code(2, again)],
+    [setup, code(3, again), code(2, load)],
+    [code(2, again), setup, code(3, load)],
+  )
+
+  expect_run("n.ipynb", with_cells(cells), all_clear)
+}
+
+test "a cell that repeats an import is stale if it read another cell's setting out of turn"
+    with scenarios {
+  setting = `import os; os.environ["YEAR"] = "2024"`
+  reader = code(3, `import os; print(os.getenv("YEAR"))`)
+  cells: List<Text> = each(
+    [code(1, "import os"), reader, code(2, setting)],
+    [code(1, "import os"), reader, scratch(2, setting)],
+  )
+
+  scenarios.run(main, autostart: false, files: [("n.ipynb", with_cells(cells))], () => {
+    expect run_command("n.ipynb").stdout
+      .contains("needs os from cell 1 [1], but cell 3 [2] changed")
+  })
+}
