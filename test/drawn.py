@@ -9,7 +9,7 @@ from kernel import Kernel, check_notebook
 # Every global that a template may use.
 NAMES = """a b t xs ys zs row f push Plot Trial plot p q r us g Scale lib tools it rest count_to
     both named memo Cut cut cuts new_cut adder plus visit each h steps table book sheet tab
-    mark mark_in grow grow_all bump last shelf slot evens kept cond conds"""
+    mark mark_in grow grow_all bump last shelf slot evens kept cond conds conf other env"""
 GLOBALS = re.compile(rf"\b(?!f')({'|'.join(NAMES.split())})\b")  # but not the f of an f-string
 
 SETUP = ["a, b = 1, 2", "xs = [1]", "ys = [2]", "def f(): return 0", "def push(v, k): v.append(k)"]

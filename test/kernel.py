@@ -1,8 +1,10 @@
 """Runs cells in real Python, and asks the built program about the result."""
+import builtins
 import json
 import os
 import subprocess
 import sys
+from types import SimpleNamespace
 
 
 class Kernel:
@@ -11,6 +13,14 @@ class Kernel:
         self.runs = [None] * len(sources)
         self.shown = {}  # what each cell last displayed
         self.failed = set()  # the cells whose last run ended in an error
+        self.modules = {}
+        self.names["__builtins__"] = vars(builtins) | {"__import__": self.load}
+
+    def load(self, name, *arguments):
+        """Each kernel has its own module for any name that starts with conf, and loads it once."""
+        if not name.startswith("conf"):
+            return __import__(name, *arguments)
+        return self.modules.setdefault(name, SimpleNamespace(year=0, env={"Y": 0}))
 
     def run(self, positions):
         for at in positions:

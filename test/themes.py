@@ -426,6 +426,28 @@ ITERATORS = Theme(
     results=["list(it)", "list(rest)", "list(kept['it'])"],
 )
 
+# No import takes a setting back, so the first cell to make one sets all that the others do.
+SETTINGS = Theme(
+    setup=["import conf", "conf.year, conf.env['Y'] = {k}, {k}"],
+    templates=[
+        "import conf",
+        "import conf as other",
+        "from conf import env",
+        "conf.year = {n}",
+        "import conf\nconf.year += {k}",
+        "conf.env['Y'] = {n}\nimport conf",
+        "other.year = {k}",
+        "env['Y'] = {n}",
+        "import conf\ndisplay(conf.year)",
+        "import conf\n{n} = conf.env['Y']",
+        "from conf import env\ndisplay(env)",
+        "display(other.year)",
+        "def f():\n    import conf\n    return conf.year",
+        "display(f())",
+    ],
+    results=["conf.year", "conf.env"],
+)
+
 THEMES = {
     "deletions": DELETIONS,
     "classes": CLASSES,
@@ -443,6 +465,7 @@ THEMES = {
     "queries": QUERIES,
     "later_globals": LATER_GLOBALS,
     "iterators": ITERATORS,
+    "settings": SETTINGS,
 }
 
 # Each field of this one has what all of the others have in it.
