@@ -1,7 +1,9 @@
 # Notes
 
 ## Open questions
-None.
+1. No rerun can take back a change to a module, as after `settings.kg *= rate` (rule 5's first
+   exception). The list reruns the import all the same, as the ticket on all-clears asks for
+   `os.environ`. Should the report warn of this, as it does of an overwritten input?
 
 ## Rules that must always hold
 1. A cell that ran before one of its suppliers last ran is flagged as stale.
@@ -18,7 +20,9 @@ None.
 
    That includes a value that's shared through a part, a parameter or a loop's variable, or that
    passes through a known file. After other repeats it may not, since a second run can go unseen
-   (README.md). There are three exceptions:
+   (README.md). There are four exceptions:
+   - A change to a module that the list would have to take back. It reruns the import, but Python
+     doesn't load a module twice.
    - A notebook whose report says that an input file was overwritten.
    - A function's global that's only defined further down. A call that doesn't use it may be put
      after its definition. One that ran first, and failed for want of it, isn't flagged until it or
@@ -60,6 +64,12 @@ None.
 - A cell is also stale if its supplier has no run number or the same one, or if another cell changed
   the name between the supplier's run and its own. Repeating the same import isn't such a change,
   and nor is it an update.
+- A change to an import in place, as by `os.environ["YEAR"] = year`, is a *setting*. If another cell
+  makes one, a cell's repeat of an import from above counts as if it weren't there. That supposes
+  that nothing else sets or deletes the name. Any other repeat makes its cell the supplier.
+- A cell that uses a module by any other import, or calls a function that imports it, depends on the
+  last cell above that made a setting in it. The report calls that "the settings of os". What `from`
+  imports shares the settings of its module, but two members don't share each other's.
 - A cell that ran out of turn also changed what its names held at the time. If `cuts.append(28)`
   ran after a `cuts = checked` that's further down, it changed `checked`. In working this out, cells
   that were passed over at a gap in the run numbers, and ran later, are taken to have run there too,

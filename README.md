@@ -159,6 +159,10 @@ What depends on it is stale too, and the list has the cells that put its value b
 - What the code in `%timeit` changes in place, as `%timeit kg.sort()` does.
 - One of the notebook's functions or objects that a library hands back, as `max(plots)` does, or
   keeps for later, as a `Pipeline` does. What an iterator uses counts where it's made.
+- That an import doesn't put a module back as it was. So the list applies `settings.kg *= rate` a
+  second time, and a cell that it reruns still finds a setting from further down or from a scratch
+  cell. Only a restart mends those. Nor does it see a setting that's made by a module's function or
+  a magic, as in `pd.set_option(...)`, `os.environ.update(...)` or `%env`.
 - An iterator that comes from a library call that it doesn't know, from `with ... as`, or from a
   method of an object whose class isn't known, as in `farm.plot.rows()`.
 - Some changes in place. It knows assignments to items and attributes, `inplace=True`, `out=`, `*=`,
@@ -188,8 +192,8 @@ The claims are in src/audit.stet. They hold whenever the program finishes, with 
 
 A cell's *supplier* of a name is the last cell before it, in the order of a clean run, that changes
 the name. A file that a cell above writes counts as a name. Repeating an import makes a cell the
-supplier. It isn't otherwise a change, so long as every ordinary cell that changes the name does so
-by that same import.
+supplier, unless another cell changes the module (NOTES.md). It isn't otherwise a change, so long as
+every ordinary cell that sets the name does so by that same import.
 
 The order:
 - Every code cell is checked, once.

@@ -8,6 +8,7 @@ from itertools import pairwise
 
 from cellscan.files import is_file, path_of
 from cellscan.flow import CellWalker, is_builtin
+from cellscan.imports import Settings, is_settings
 from cellscan.magics import parse_cell
 from cellscan.page import Page
 from cellscan.sharing import key_of
@@ -27,9 +28,9 @@ def parse(source):
     return tree
 
 
-def walk_cell(source, page, ran_first=False, may_fail=False):
+def walk_cell(source, page, ran_first=False, repeats=(), may_fail=False):
     """Returns what the cell does, and why it can't be parsed if it can't."""
-    walker = CellWalker(page, ran_first)
+    walker = CellWalker(page, ran_first, repeats)
     try:
         if may_fail:
             walker.branches([parse(source)], [])
@@ -51,18 +52,44 @@ def note_values(walker, page):
     page.kept.end_cell(defined)
 
 
-def walk_page(sources, run_first):
+def steady_imports(walkers):
+    """The Origin of each name that's only ever set by the same import."""
+    origins = {}
+    for walker in walkers:
+        for name, origin in walker.origins.items():
+            origins.setdefault(name, set()).add(origin)
+    return {name: found.pop() for name, found in origins.items() if len(found) == 1 and None not in found}
+
+
+def only_imported(walker, steady):
+    """The names that the cell does nothing to, but to give them their one import."""
+    imported = {name for name, origin in walker.origins.items() if origin and origin == steady.get(name)}
+    return imported - walker.altered
+
+
+def find_repeats(walkers, scratch_that_ran):
+    """Gives each cell's repeated imports of what another cell changes, which supply nothing new."""
+    steady, imported_above = steady_imports(walkers), set()
+    changers = Counter(name for walker in [*walkers, *scratch_that_ran] for name in walker.altered)
+    for walker in walkers:
+        repeated = imported_above.intersection(walker.origins)
+        yield {name for name in repeated if changers[name] > (1 if name in walker.altered else 0)}
+        imported_above.update(name for name in walker.surely_set if name in steady)
+
+
+def walk_page(sources, run_first, scratch_that_ran=()):
     """Walks the page twice, since a cell may use a function, an import or a value from further down."""
-    survey = Page()
+    survey, surveyed = Page(), []
     for source in sources:
-        note_values(walk_cell(source, survey)[0], survey)
+        surveyed.append(walk_cell(source, survey)[0])
+        note_values(surveyed[-1], survey)
     functions = [entry for entry in survey.holders.first_held.items() if not is_builtin(entry[0])]
     keys = [name for name, places in survey.sharing.places.items() if key_of(places) is not None]
     page = Page(functions, survey.imports, keys, survey.known.firsts, survey.kept.firsts.items())
 
     walked, defined, awaited, has_wildcard = [], set(), set(), False
-    for at, source in enumerate(sources):
-        walker, syntax_error = walk_cell(source, page, at < run_first)
+    for at, repeats in enumerate(find_repeats(surveyed, scratch_that_ran)):
+        walker, syntax_error = walk_cell(sources[at], page, at < run_first, repeats)
         walked.append((walker, syntax_error))
         note_values(walker, page)
         for name in (walker.defines & awaited) - defined:
@@ -82,7 +109,7 @@ def newly_set_by(walker):
     return walker.changes if walker.has_wildcard else walker.defines
 
 
-def find_side_effects(sources, history, walkers, scratch_walkers):
+def find_side_effects(sources, history, walkers, scratch_walkers, overwritten_by):
     """Walks the cells in the order that they ran, to find what else each changed in its last run."""
     found = [set() for _ in sources]
     if history == list(range(len(sources))) and not scratch_walkers:
@@ -92,7 +119,8 @@ def find_side_effects(sources, history, walkers, scratch_walkers):
     for at in history:
         in_turn = scratch_walkers.get(at, walkers[at])
         may_fail = not existing.issuperset(needed_names(in_turn))
-        found[at] = walk_cell(sources[at], page, may_fail=may_fail)[0].changes - in_turn.changes
+        walker, _ = walk_cell(sources[at], page, may_fail=may_fail)
+        found[at] = overwritten_by(walker) - in_turn.changes
         if not may_fail:
             existing |= newly_set_by(in_turn)
         existing -= in_turn.deletes
@@ -111,6 +139,7 @@ def add_wildcard_names(walkers):
         unexplained = (walker.reads.keys() & mentioned) - defined_above
         for wildcard in wildcards:
             wildcard.changes |= unexplained
+            wildcard.origins.update(dict.fromkeys(unexplained))
             wildcard.defines |= unexplained & defined_somewhere
         if unexplained:
             supplying = list(wildcards)
@@ -129,13 +158,15 @@ def link_wildcards(wildcards):
         later.reads[names] = True
 
 
-def constant_imports(walkers):
-    """The Origin of each name that's only ever changed by the same import."""
-    origins = {}
+def link_settings(walkers):
+    """A cell that uses an import depends on the last cell above that changed it, by whatever name."""
+    settings = Settings(set().union(*(walker.changes for walker in walkers)))
     for walker in walkers:
-        for name in walker.changes:
-            origins.setdefault(name, set()).add(walker.imports.get(name))
-    return {name: found.pop() for name, found in origins.items() if len(found) == 1 and None not in found}
+        walker.changes = settings.among(walker.changes)
+        changed = set(filter(is_settings, walker.changes))
+        walker.defines |= changed
+        walker.reads.update(dict.fromkeys(sorted(changed | settings.among(walker.settings)), False))
+    return settings
 
 
 def add_reads_of_kept_values(walkers):
@@ -183,32 +214,38 @@ def walk_scratch_cells(sources, run_first, scratch):
     return {at: walked[at][0] for at in scratch}
 
 
-def scratch_usage(walker, side_effects, constants):
-    imported_again = {name for name, origin in walker.imports.items() if constants.get(name) == origin}
+def scratch_usage(walker, side_effects):
     mentions = (walker.mentions - walker.defines).union(needed_names(walker))
     return Usage(
         mentions=sorted(name for name in mentions if not is_builtin(name)),
         scratch_defines=walker.defines,
-        side_effects=(walker.changes | side_effects) - imported_again,
+        side_effects=side_effects,
         has_wildcard=walker.has_wildcard,
     )
 
 
 def scan(sources: list[str], run_first: int, history: list[int], scratch: set[int]) -> list[Usage]:
     scratch_walkers = walk_scratch_cells(sources, run_first, scratch)
-    walked = walk_page(["" if at in scratch else source for at, source in enumerate(sources)], run_first)
+    scratch_that_ran = [scratch_walkers[at] for at in scratch.intersection(history)]
+    ordinary = ["" if at in scratch else source for at, source in enumerate(sources)]
+    walked = walk_page(ordinary, run_first, scratch_that_ran)
     walkers = [walker for walker, _ in walked]
     drop_logs(walkers)
     add_reads_of_kept_values(walkers)
     add_wildcard_names(walkers)
-    inputs = link_files(walkers, [scratch_walkers[at] for at in scratch.intersection(history)])
-    constants = constant_imports(walkers)
-    side_effects = find_side_effects(sources, history, walkers, scratch_walkers)
+    inputs = link_files(walkers, scratch_that_ran)
+    settings, steady = link_settings(walkers), steady_imports(walkers)
+
+    def overwritten_by(walker):
+        return settings.among(walker.changes) - only_imported(walker, steady)
+
+    side_effects = find_side_effects(sources, history, walkers, scratch_walkers, overwritten_by)
 
     usages, set_above, deleted_above = [], set(), set()
     for at, (walker, syntax_error) in enumerate(walked):
         if at in scratch:
-            usages.append(scratch_usage(scratch_walkers[at], side_effects[at], constants))
+            look = scratch_walkers[at]
+            usages.append(scratch_usage(look, overwritten_by(look) | side_effects[at]))
             continue
         reads = [name for name, is_needed in walker.reads.items() if is_needed or name in set_above]
         mentions = walker.mentions - set(reads) - walker.defines
@@ -223,7 +260,7 @@ def scan(sources: list[str], run_first: int, history: list[int], scratch: set[in
                 changes=walker.changes,
                 deletes=walker.deletes,
                 parts_from=walker.parts_from,
-                constants=walker.changes & constants.keys(),
+                constants=only_imported(walker, steady),
                 side_effects=side_effects[at],
                 has_wildcard=walker.has_wildcard,
                 syntax_error=syntax_error,

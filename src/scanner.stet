@@ -2,6 +2,7 @@
 
 // What one cell does with the notebook's global names. A file counts as a name, which is spelled as
 // in `file "out/dry.csv"`. A cell defines and changes each file that it writes or adds to.
+// So it does `the settings of os`, if it changes that module in place.
 //
 // A clean run skips a scratch cell, so all the names that it uses are only `mentions`, and all that
 // it changes are `side_effects`.
@@ -27,7 +28,7 @@ pub data Usage {
   // The names that shared a value with one that it sets or deletes. Until it has run, a change to
   // one of them still shows in that name.
   parts_from: Set<Text> = Set(),
-  // The names among `changes` that only ever get one value, as pd does from each `import pandas`.
+  // The names among `changes` that it only imports, where every cell that sets them does the same.
   constants: Set<Text> = Set(),
   // The other names that its last run changed, since it found values that aren't there in its turn.
   // `kg.sort()` changes raw if it runs after a `kg = raw` that's further down.

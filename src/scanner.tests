@@ -418,11 +418,33 @@ test "a change to a class reaches its subclasses and objects" {
   expect changes([model, "s = 0", "Sub.k = 1"]) == "Sub"
 }
 
-test "a name is constant if only the same import ever changes it" {
+test "a name is constant if only the same import ever sets it" {
   pandas: Text = "import pandas as pd"
   expect last_usage([pandas, pandas]).constants == Set.of(["pd"])
-  other: Text = each("import polars as pd", "pd = 1", "pd.limit = 1", pandas + "\npd.limit = 1")
+  other: Text = each("import polars as pd", "pd = 1", pandas + "\npd.limit = 1")
   expect last_usage([other, pandas]).constants.is_empty()
+}
+
+test "it isn't constant for a cell that changes the module" {
+  pandas: Text = "import pandas as pd"
+  setting: Text = each("pd.limit = 1", pandas + "\npd.limit = 1", "pd.limit = 1\n" + pandas)
+  expect last_usage([pandas, setting]).constants.is_empty()
+  expect scan([pandas, setting])[0].constants == Set.of(["pd"])
+  expect last_usage(["pd.limit = 1", pandas]).constants == Set.of(["pd"])
+}
+
+test "a repeated import is passed over if another cell changes the module, and the name has it" {
+  setup: Text = "import os\nos.limit = 1"
+  expect last_usage([setup, "import os"]) == Usage {}
+  expect reads([setup, "import os\nos.limit"]) == "os the settings of os"
+  expect changes([setup, "del os\nimport os"]) == "os"
+  expect changes([setup, "os = 1", "import os"]) == "os"
+  expect changes(["if c: import os", "os.limit = 1", "import os"]) == "os"
+  expect reads(["import os", "import os\nos.limit = 1"]) == ""
+}
+
+test "a cell that first imports a module doesn't depend on a setting that waits for it" {
+  expect reads(["os.limit = 1", "import os\nos.limit"]) == ""
 }
 
 test "a wildcard supplies the names that nothing above explains" {

@@ -12,6 +12,7 @@ from .contents import AN_ITERATOR, NOTHING, Contents, key_at, unpack
 from .files import ADD, READ, WRITE, WRITEFILE, file_used, is_file
 from .finder import Finder
 from .functions import Function, Reach
+from .imports import imported_by, is_settings
 from .in_place import (
     CONVERSIONS,
     ITEM_METHODS,
@@ -24,7 +25,7 @@ from .in_place import (
     taken_from,
     written_items,
 )
-from .page import Origin, Page
+from .page import Page
 from .paths import value_of
 from .quoted import MAY_READ, names_in_query, names_in_strings, queries_in, timed_function
 from .sharing import (
@@ -102,8 +103,9 @@ class Interrupted(ast.AST):
 
 
 class CellWalker(ast.NodeVisitor):
-    def __init__(self, page, ran_first=False):
+    def __init__(self, page, ran_first=False, repeats=()):
         self.ran_first = ran_first  # whether no cell below had run when this one did
+        self.repeats = repeats  # the names whose import is passed over
         self.page = page
         self.top_page = page  # the notebook's, where `page` is a function's own
         self.holders = page.holders
@@ -123,7 +125,9 @@ class CellWalker(ast.NodeVisitor):
         self.reads_deleted = {}  # those that it has gone on to need, in order of use
         self.parts_from = set()  # the names that shared a value with one that it sets or deletes
         self.not_logs = set()  # the files that it reads or writes, and doesn't only add to
-        self.imports = {}  # the Origin of each name that's left just as it was imported
+        self.origins = {}  # for each name that it sets or deletes, the Origin if it's left an import
+        self.altered = set()  # the names whose value it changes in place
+        self.settings = set()  # those of each import that it uses
         self.has_wildcard = False
         self.local_scopes = []  # the names of the enclosing comprehensions and handlers
         self.class_members = None  # the names set so far in a class's body, which no inner scope sees
@@ -147,6 +151,8 @@ class CellWalker(ast.NodeVisitor):
         return isinstance(node, ast.Name) and not self.is_local(node.id)
 
     def read(self, name, is_needed=True):
+        if name in self.page.imports:
+            self.settings.add(self.page.imports[name].settings)
         is_needed = is_needed and not is_builtin(name) and not self.expects_name_error
         if is_needed and name in self.surely_deleted:
             self.reads_deleted[name] = None
@@ -158,7 +164,7 @@ class CellWalker(ast.NodeVisitor):
 
     def change(self, name):
         self.changes.add(name)
-        self.imports.pop(name, None)
+        self.origins[name] = None
 
     def bind(self, name, is_update=False, functions=()):
         if self.class_members is not None:
@@ -306,10 +312,10 @@ class CellWalker(ast.NodeVisitor):
     def change_places(self, places, is_needed=True):
         """A name that only has a part isn't read, unless `add_reads_of_kept_values` finds cause."""
         users = self.sharing.change(places)
-        for name in sorted({name for name, keys in users if not keys}):
+        for name in sorted({name for name, keys in users if not keys and not is_settings(name)}):
             self.read(name, is_needed)
-        for name, _ in users:
-            self.change(name)
+        self.changes.update(name for name, _ in users)
+        self.altered.update(name for name, _ in users)
 
     def call(self, functions, method=None):
         """Counts what these functions use. Naming one is taken as calling it, as `map(f, xs)` does.
@@ -337,6 +343,9 @@ class CellWalker(ast.NodeVisitor):
                     self.use_up(name, is_needed)
                 self.read_queried(self.follow(function), is_called=group is known)
         for function in possible:
+            self.settings |= function.settings
+            for name in sorted(function.settings):
+                self.change_global(name, self.follow(function), is_needed=False)
             for name in function.assigns.union(function.reads):
                 self.kept.add(name, self.follow(function).left.get(name, NOTHING))
         self.reach.add(possible)
@@ -688,24 +697,26 @@ class CellWalker(ast.NodeVisitor):
         self.change_places(places | views(places))
 
     def bind_import(self, name, origin):
+        is_global = self.class_members is None and not self.is_local(name)
+        if name in self.repeats and is_global and self.page.imports.get(name) == origin:
+            return
         self.bind(name)
-        if not self.is_local(name):
-            self.page.imports[name] = self.imports[name] = origin
+        if not origin.is_module:
+            self.settings.add(origin.settings)  # It takes the member as it is now.
+        if is_global:
+            self.page.imports[name] = self.origins[name] = origin
+            self.sharing.put(name, self.sharing.of(origin.settings))
 
     def visit_Import(self, node):
-        for alias in node.names:
-            module = alias.name if alias.asname else alias.name.partition(".")[0]
-            self.bind_import(alias.asname or module, Origin(module, None))
-
-    def visit_ImportFrom(self, node):
-        module = "." * node.level + (node.module or "")
-        for alias in node.names:
-            self.page.has_lazy_annotations |= (module, alias.name) == ("__future__", "annotations")
-            if alias.name == "*":
+        for name, origin in imported_by(node):
+            self.page.has_lazy_annotations |= origin == ("__future__", "annotations")
+            if name == "*":
                 self.has_wildcard = self.known.has_wildcard = True
                 self.surely_deleted.clear()
             else:
-                self.bind_import(alias.asname or alias.name, Origin(module, alias.name))
+                self.bind_import(name, origin)
+
+    visit_ImportFrom = visit_Import
 
     # Files
 

@@ -7,6 +7,7 @@ from contextlib import contextmanager
 from itertools import product, takewhile
 
 from .files import has_file_call
+from .imports import imported_by
 from .quoted import names_in_strings
 from .syntax import names_in, only_updated, parameter_names
 
@@ -33,6 +34,7 @@ class Function:
         self.defaults = {}  # the Contents of each parameter's default
         self.nested = {}  # the answers of `inner`
         self.has_file_call = has_file_call(node, imports)
+        self.settings = {origin.settings for each in ast.walk(node) for _, origin in imported_by(each)}
         decorators = {name for each in getattr(node, "decorator_list", []) for name in names_in(each)}
         self.takes_self = self.is_method and "staticmethod" not in decorators
         self.is_property = bool(decorators & {"property", "cached_property"})

@@ -1,22 +1,10 @@
 """What the cells above have left in each name, as far as it matters to those below."""
 from contextlib import contextmanager
-from typing import NamedTuple
 
 from .contents import NOTHING, Kept
 from .functions import Holders
 from .paths import Known
 from .sharing import Sharing, new_value
-
-
-class Origin(NamedTuple):
-    """What an import binds a name to. `member` is None for a plain `import`."""
-
-    module: str
-    member: str | None
-
-    @property
-    def is_module(self):
-        return self.member is None
 
 
 class Page:

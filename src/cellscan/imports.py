@@ -1,0 +1,63 @@
+"""Python loads a module once, so every import of it finds the changes that cells have made to it.
+
+Among a cell's names, those changes are one such as `the settings of os`.
+"""
+import ast
+from collections import defaultdict
+from typing import NamedTuple
+
+SETTINGS = "the settings of "  # The report shows this as it would any other name.
+
+
+class Origin(NamedTuple):
+    """What an import binds a name to. `member` is None for a plain `import`."""
+
+    module: str
+    member: str | None
+
+    @property
+    def is_module(self):
+        return self.member is None
+
+    @property
+    def settings(self):
+        return SETTINGS + ".".join(filter(None, self))
+
+
+def is_settings(name):
+    return name.startswith(SETTINGS)
+
+
+def imported_by(node):
+    """Pairs each name that a statement imports with its Origin. A wildcard's name is `*`."""
+    if isinstance(node, ast.ImportFrom):
+        module = "." * node.level + (node.module or "")
+        return [(alias.asname or alias.name, Origin(module, alias.name)) for alias in node.names]
+    if not isinstance(node, ast.Import):
+        return []
+    modules = [alias.name if alias.asname else alias.name.partition(".")[0] for alias in node.names]
+    return [(alias.asname or module, Origin(module, None)) for alias, module in zip(node.names, modules)]
+
+
+def enclosing(name):
+    """The settings of os, for those of os.environ."""
+    return [name[:at] for at, letter in enumerate(name) if letter == "."]
+
+
+class Settings:
+    """The settings that a notebook's cells change. A member's count as its module's, if those do."""
+
+    def __init__(self, changes):
+        changed = set(filter(is_settings, changes))
+        self.names = {name for name in changed if changed.isdisjoint(enclosing(name))}
+        self.members = defaultdict(set)
+        for name in self.names:
+            for outer in enclosing(name):
+                self.members[outer].add(name)
+
+    def among(self, names):
+        """Has the notebook's own settings in place of any that they overlap."""
+        found = {name for name in names if not is_settings(name)}
+        for name in filter(is_settings, names):
+            found |= self.names.intersection([name, *enclosing(name)]) | self.members[name]
+        return found
