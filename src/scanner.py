@@ -1,4 +1,5 @@
 """The Python side of scanner.stet."""
+import gc
 import symtable
 import sys
 import warnings
@@ -16,6 +17,9 @@ from stet import Usage
 
 # A long chain such as a + b + c is a deep tree, and the walk takes several calls for each level.
 sys.setrecursionlimit(20_000)
+
+# Most of what a walk makes is kept to the end, so looking for garbage often only wastes time.
+gc.set_threshold(50_000)
 
 # Warnings about an analyst's code, such as a doubtful escape in a string, aren't ours to print.
 warnings.simplefilter("ignore")

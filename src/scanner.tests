@@ -94,6 +94,7 @@ test "nested calls of a method that has several versions don't take exponential 
 
 test "a long formula is followed to its end" {
   expect reads(["first" + " + 1".repeat(2000)]) == "first"
+  expect reads(["total = first" + " - first".repeat(6000)]) == "first"
 }
 
 const scale: Text = "def scale(x, unit=base):\n  y = x * rate\n  return y"

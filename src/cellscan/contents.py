@@ -46,6 +46,8 @@ class Contents(frozenset):
         return Contents([*anywhere, *deeper])
 
     def at(self, key):
+        if not self:  # Few values hold anything.
+            return self
         exact = Contents(held for held in self if key is not ANY and held.keys[:1] == (key,))
         possible = Contents(
             Held(thing, keys)
@@ -93,7 +95,7 @@ AN_ITERATOR = Contents([Held(ITERATOR)])
 
 
 def together(all_contents):
-    return Contents(held for contents in all_contents for held in contents)
+    return Contents(NOTHING.union(*all_contents))
 
 
 def key_written(node):

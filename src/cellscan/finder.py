@@ -4,7 +4,7 @@ import ast
 from .contents import AN_ITERATOR, NOTHING, Contents, Held, Query, key_at, key_written, together
 from .in_place import copied_from, library_makes_iterator, passed_through
 from .quoted import has_address, is_text
-from .syntax import added_up, alternatives, called_name, full_name, is_mapping, result_of
+from .syntax import alternatives, called_name, full_name, is_mapping, operands_of, result_of
 
 # Of the calls that hand on their arguments' items, these leave each as it is.
 SAME_ITEMS = set("list tuple set frozenset sorted reversed iter deque chain".split())
@@ -48,11 +48,9 @@ class Finder(ast.NodeVisitor):
         return self.pieces_of([node.value])
 
     def visit_BinOp(self, node):
-        if isinstance(node.op, ast.Mod):
-            return self.pieces_of([node.left, node.right])
-        operands = added_up(node) if isinstance(node.op, ast.Add) else [node.left, node.right]
-        found = together(map(self.contents_of, operands))
-        return found.same_items() | Contents(found - found.within()).pieces() if found else NOTHING
+        """The operands may be collections, or the pieces of a text."""
+        found = together(map(self.contents_of, operands_of(node, ast.operator)))
+        return found.same_items() | found.pieces() if found else NOTHING
 
     def visit_Name(self, node):
         if self.walker.is_local(node.id):

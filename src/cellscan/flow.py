@@ -322,6 +322,8 @@ class CellWalker(ast.NodeVisitor):
 
         Any method of an object may get called, but only `method` and `__init__` are known to be.
         """
+        if not functions:
+            return
         known = self.holders.reached_from(
             functions, lambda function: not function.is_method or function.name in (method, "__init__")
         )
@@ -334,22 +336,27 @@ class CellWalker(ast.NodeVisitor):
             self.defines |= function.defines
             self.maybe_set |= function.defines
             self.surely_deleted -= function.defines
-        for group, is_called in ((known, not self.ran_first), (possible, False)):
+        for group, is_called in ((known, True), (possible, False)):
             for function in group:
-                for name in function.reads:
-                    is_needed = is_called and name in function.needs
-                    self.read(name, is_needed)
-                    self.change_global(name, self.follow(function), is_needed)
-                    self.use_up(name, is_needed)
-                self.read_queried(self.follow(function), is_called=group is known)
-        for function in possible:
-            self.settings |= function.settings
-            for name in sorted(function.settings):
-                self.change_global(name, self.follow(function), is_needed=False)
-            for name in function.assigns.union(function.reads):
-                self.kept.add(name, self.follow(function).left.get(name, NOTHING))
+                if function.uses_globals:
+                    self.use_globals(function, is_called)
         self.reach.add(possible)
         self.use_files_of([function for function in functions if function.may_run_unnamed])
+
+    def use_globals(self, function, is_called):
+        outcome = self.follow(function)
+        self.settings |= function.settings
+        for name in function.reads:
+            is_needed = is_called and not self.ran_first and name in function.needs
+            self.read(name, is_needed)
+            self.change_global(name, outcome, is_needed)
+            self.use_up(name, is_needed)
+        for name in sorted(function.settings):
+            self.change_global(name, outcome, is_needed=False)
+        self.read_queried(outcome, is_called)
+        for name, contents in outcome.left.items():
+            if contents and (name in function.reads or name in function.assigns):
+                self.kept.add(name, contents)
 
     def read_queried(self, outcome, is_called=True):
         for name, is_sure in sorted(outcome.queried):
@@ -388,6 +395,8 @@ class CellWalker(ast.NodeVisitor):
 
     def follow(self, function, arguments=(), is_mapped=False):
         """What a function does with these arguments, each of which is paired with its parameter."""
+        if not arguments:
+            return self.outcome_of(function, (), frozenset(), frozenset())
         passed = [(parameter, tuple(self.functions_in(value))) for parameter, value in arguments]
         unpacked = {parameter for parameter, value in arguments if isinstance(value, ast.Starred)}
         used_as_keys = names_used_as_keys(function.node) - unpacked
@@ -398,7 +407,9 @@ class CellWalker(ast.NodeVisitor):
         )
         given = [(pair[0], self.contents_passed(function, *pair, is_mapped)) for pair in arguments]
         given = frozenset(pair for pair in given if pair[1])
-        key = function, tuple(pair for pair in passed if pair[1]), selections, given
+        return self.outcome_of(function, tuple(pair for pair in passed if pair[1]), selections, given)
+
+    def outcome_of(self, *key):
         if key not in self.followed:
             self.followed[key] = Outcome()  # This is what a recursive call finds.
             self.followed[key] = BodyWalker(*key, self).walk()

@@ -8,7 +8,7 @@ from itertools import product, takewhile
 
 from .files import has_file_call
 from .imports import imported_by
-from .quoted import names_in_strings
+from .quoted import names_in_strings, queries_in
 from .syntax import names_in, only_updated, parameter_names
 
 
@@ -55,6 +55,7 @@ class Function:
         self.needs = {s.get_name() for s in symbols if s.is_referenced()} | updated
         self.needs.update(name for name, is_sure in quoted if is_sure)
         self.reads = sorted(self.needs | {name for name, _ in quoted})
+        self.uses_globals = any([self.reads, self.assigns, self.settings, *map(queries_in, calls)])
 
     @property
     def positional(self):

@@ -1,7 +1,7 @@
 """Guesses which values are changed in place. There are no types to go by, only names."""
 import ast
 
-from .syntax import WRITTEN_OUT, added_up, called_name, full_name, literal_key, stored_parts
+from .syntax import WRITTEN_OUT, called_name, full_name, literal_key, operands_of, stored_parts
 
 # These add, remove or move a collection's items, and leave each as it is.
 ITEM_METHODS = set(
@@ -108,7 +108,7 @@ def library_makes_iterator(call, imports):
 
 def written_items(value):
     """The expressions that are written out in a list, a tuple, a set or a dict, or a sum of them."""
-    items = [part for each in added_up(value) for part in stored_parts(each) if part is not each]
+    items = [part for each in operands_of(value) for part in stored_parts(each) if part is not each]
     return [item.value if isinstance(item, ast.Starred) else item for item in items]
 
 
@@ -137,10 +137,13 @@ def copied_from(value, imports):
     """What a copy, a slice or a sum is made from. It has the same items if those are lists."""
     if isinstance(value, ast.Subscript) and isinstance(value.slice, ast.Slice):
         return [value.value]
-    if isinstance(value, ast.Call) and full_name(value.func, imports) == "copy.copy":
-        return value.args
-    if isinstance(value, ast.Call) and getattr(value.func, "attr", None) == "copy":
-        return [] if value.args or value.keywords else [value.func.value]
-    operands = added_up(value)
+    if isinstance(value, ast.Call) and called_name(value) == "copy":
+        if full_name(value.func, imports) == "copy.copy":
+            return value.args
+        is_method = isinstance(value.func, ast.Attribute) and not value.args and not value.keywords
+        return [value.func.value] if is_method else []
+    if not isinstance(value, ast.BinOp):
+        return []
+    operands = operands_of(value)
     is_number_or_text = any(isinstance(each, (ast.Constant, ast.JoinedStr)) for each in operands)
     return [] if len(operands) == 1 or is_number_or_text else operands

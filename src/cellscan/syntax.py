@@ -44,8 +44,9 @@ def full_name(node, imports):
     return ".".join(filter(None, imports.get(name, [name])))
 
 
+@cache
 def parameter_names(function):
-    return [node.arg for node in ast.iter_child_nodes(function.args) if isinstance(node, ast.arg)]
+    return tuple(node.arg for node in ast.iter_child_nodes(function.args) if isinstance(node, ast.arg))
 
 
 def defaults_of(function):
@@ -191,11 +192,16 @@ def alternatives(value):
     return [value.target if isinstance(value, ast.NamedExpr) else value]
 
 
-def added_up(value):
+def operands_of(value, operator=ast.Add):
     """a, b and c for `a + b + c`, and any other value by itself."""
-    if isinstance(value, ast.BinOp) and isinstance(value.op, ast.Add):
-        return added_up(value.left) + added_up(value.right)
-    return [value]
+    found, waiting = [], [value]
+    while waiting:
+        last = waiting.pop()
+        if isinstance(last, ast.BinOp) and isinstance(last.op, operator):
+            waiting += [last.right, last.left]
+        else:
+            found.append(last)
+    return found
 
 
 def result_of(comprehension):
