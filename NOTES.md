@@ -112,7 +112,8 @@
 - A list that's filtered, joined or copied from others has their items, so a change to an item shows
   in both. That's by a comprehension, a generator, `+`, `+=`, `extend`, a slice, `copy`, itertools or
   a call such as `filter`, `tuple` and `sorted`. A change to the new list itself, such as `append`,
-  spares the old, and so does any change if the old was written out with only literals.
+  spares the old, and so does any change if the old is still as it was written out, with only
+  literals. Otherwise its items aren't known to be numbers, so `b[0] *= 2` is taken to change both.
 - A copy, a slice or a sum of what comes from pandas, NumPy or Polars is a copy. If it isn't known
   whether the value is a list or a table, the two only share a change through a loop's variable.
 - A name that has been given another value no longer shares the old one. A first definition further

@@ -270,6 +270,11 @@ Errors:
   `+=` on shared values, `del`, collections, iterators, queries, classes, and functions that change
   globals or are passed around. Lists and dicts stand in for arrays and tables. They leave out the
   other things that it can't see. test/arguments.py tries each way to pass a value to a function.
+- That after an edit, each outdated result is flagged and the list gives a clean run's results, where
+  a list is made from another's items (test/same_items.py), an iterator is kept (test/used_up.py), a
+  query's text is in a name (test/query_texts.py) or a module has a setting (test/settings.py). Real
+  Python judges those, with stand-ins for a table's `query` and for the modules. That a table's copy
+  stays a copy is only tried as text.
 - That in those notebooks, a call whose function names a global from further down is the only
   exception to that and to leaving nothing stale (test/exception.py). Far longer searches also find
   a needless second list, about once in 36,000 shuffled sessions.
@@ -286,8 +291,9 @@ Errors:
   same cell, and test/scopes.py tries scopes inside each other.
 - That a notebook's code isn't run, and its files aren't opened. Apart from that, package.stet lets
   the program read only the notebook and write no file, and Python runs in a sandbox.
-- Size: 5,000 cells with 50 MB of pictures take two to eight seconds (test/large.py), and about ten
-  if each uses files (test/many_files.py). That grows to half a minute if each changes a numbered
-  part of one value by a name of its own, or defines and calls a function that loops and uses a
-  file. A cell of 2,000 shell lines takes about as long as one of ordinary lines
-  (test/long_cell.py). A notebook with any scratch cell takes up to twice as long.
+- Size: 5,000 cells with 50 MB of pictures take three to twelve seconds (test/large.py and
+  test/large_shared.py). They take about ten if each builds on the list before (test/long_chains.py)
+  or uses files (test/many_files.py). That grows to half a minute or more if each changes a numbered
+  part of one value by a name of its own, keeps an iterator of its own, or defines and calls a
+  function that loops and uses a file. A cell of 2,000 shell lines takes about as long as one of
+  ordinary lines (test/long_cell.py). A notebook with any scratch cell takes up to twice as long.
