@@ -987,3 +987,9 @@ test "a name that's misspelled in a function's own query isn't put down to a cal
   usages = Scanner.scan(sources, run_first: 2, history: [], scratch: Set())
   expect usages[0].mentions == ["limt"] and usages[1] == Usage { reads: ["f"] }
 }
+
+test "a folder's glob is an iterator, even if the folder is imported" {
+  setup = "import config, glob as g\nfrom config import DATA"
+  expect changes([setup, "a = {each("DATA", "config.DATA")}.glob(p)", "list(a)"]) == "a"
+  expect changes([setup, "a = g.glob(p)", "list(a)"]) == ""
+}

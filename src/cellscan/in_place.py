@@ -26,8 +26,7 @@ ITERATOR_FUNCTIONS = set(
 )
 ITERATOR_FUNCTIONS.add("ExcelWriter")  # Using one changes it, as with what `open` returns.
 
-# So do a Path's methods of these names, but of the functions, only these. `glob.glob` returns a list.
-PATH_ITERATORS = {"glob", "open"}
+# So do these and a Path's `open`, but not others of that name, such as `Image.open`.
 FILE_OPENERS = {f"{module}.open" for module in "io codecs gzip bz2 lzma".split()}
 
 # These hand on the items of their arguments, from the first position here up to the second.
@@ -93,9 +92,11 @@ def changed_by_library(call, is_statement, imports):
 
 def library_makes_iterator(call, imports):
     origin = imports.get(root_name(call.func))
-    if getattr(call.func, "attr", None) in PATH_ITERATORS:
-        name = full_name(call.func, imports)
-        return name in FILE_OPENERS or origin is None and name != "glob.glob"
+    method = getattr(call.func, "attr", None)
+    if method == "glob":  # A Path's returns an iterator, but this one returns a list.
+        return full_name(call.func, imports) != "glob.glob"
+    if method == "open":
+        return origin is None or full_name(call.func, imports) in FILE_OPENERS
     if (called_name(call) or "").startswith("read_"):  # A table may be read in pieces.
         options = {each.arg for each in call.keywords if not is_false(each.value)}
         return bool(options & {"chunksize", "iterator"})
