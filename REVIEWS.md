@@ -1,5 +1,9 @@
 # Reviews
 
+The ticket "Five ways to get an all-clear with a wrong result on the page" fixed bugs 1 and 5 of the
+first review below, and bugs 2, 4 and 7 of the second. A cell that ended in an error is now
+reported, and the questions on scratch cells are settled.
+
 ## 2027-01-08, after "Leave scratch cells alone"
 What was tried, all on the built program:
 - 65 hand-written notebooks in real Python, each with every cell run again or run early. The list
