@@ -56,7 +56,7 @@ def check_session(session, scratch):
     """Says how the session ended. A broken rule fails."""
     kernel = Kernel(session.notebook.sources).run(session.history)
     listed, warnings = check_notebook(kernel.sources, kernel.runs, scratch)
-    assert not set(listed) & set(scratch), describe("11: a scratch cell is listed", session, listed)
+    assert not set(listed) & set(scratch), describe("10: a scratch cell is listed", session, listed)
     if "Input files were overwritten" in warnings and session.history != session.notebook.clean_order:
         return "reported"
 

@@ -109,7 +109,7 @@ def check_session(session):
     kernel.needs.clear()
     kernel.run(listed)
     spoiled = inputs & {(at, path) for at, path, writer in kernel.needs if writer is not None}
-    assert not spoiled, describe("10: an overwritten input is read", session, listed)
+    assert not spoiled, describe("9: an overwritten input is read", session, listed)
 
     listed_after = check_notebook(kernel.sources, kernel.runs)[0] if listed else []
     rule = broken_rule(session, kernel, listed, listed_after)
