@@ -849,11 +849,8 @@ test "a file that isn't a notebook is refused" with scenarios {
 }
 
 test "an old format is refused" with scenarios {
-  expect_run(
-    "n.ipynb",
-    `{"nbformat": 3}`,
-    refusal("n.ipynb: its format is 3, and only format 4 is read"),
-  )
+  old_format: Str = each(`{"nbformat": 3}`, `{"nbformat": 3, "worksheets": []}`)
+  expect_run("n.ipynb", old_format, refusal("n.ipynb: its format is 3, and only format 4 is read"))
 }
 
 test "a result is followed through a file" with scenarios {
@@ -1712,4 +1709,130 @@ test "a cell that repeats an import is stale if it read another cell's setting o
     expect run_command("n.ipynb").stdout
       .contains("needs os from cell 1 [1], but cell 3 [2] changed")
   })
+}
+
+test "a definition further down that has run since makes its reader stale" with scenarios {
+  rows: List<(Int?, Str)> = [
+    (1, "kg = 100"),
+    (3, "total = kg * rate"),
+    (4, "print(total)"),
+    (5, "rate = 0.5"),
+  ]
+
+  expect_run(
+    "n.ipynb",
+    saved(rows),
+    findings("""
+      Stale results:
+        cell 2 [3]  total = kg * rate
+          needs rate from cell 4 [5], which has run since
+        cell 3 [4]  print(total)
+          needs total from cell 2 [3], which is stale
+
+      Missing definitions:
+        cell 2 [3]  total = kg * rate
+          rate is only defined further down, in cell 4 [5]
+
+      Rerun in this order:
+        cell 2 [3]  total = kg * rate
+        cell 3 [4]  print(total)
+      """),
+  )
+}
+
+test "cells that need each other aren't stale if they ran down the page" with scenarios {
+  expect_run(
+    "n.ipynb",
+    saved([(1, "kg = maunds * 40"), (2, "maunds = kg / 40")]),
+    findings("""
+      Missing definitions:
+        cell 1 [1]  kg = maunds * 40
+          maunds isn't defined until cell 2 [2], which depends on this cell
+
+      Nothing to rerun.
+      """),
+  )
+}
+
+test "missing names come before the cells that can't be parsed" with scenarios {
+  expect_run(
+    "n.ipynb",
+    saved([(1, "from units import *"), (2, "print(maund * 40)"), (3, "kg = (")]),
+    findings("""
+      Missing definitions:
+        cell 2 [2]  print(maund * 40)
+          maund is defined nowhere, but cell 1 [1] may bring it in
+
+      Not checked, because Python can't parse them:
+        cell 3 [3]  kg = (
+          line 1: '(' was never closed
+
+      Nothing to rerun.
+      """),
+  )
+}
+
+test "a long first line is cut short wherever its cell is named" with scenarios {
+  long = `print("Dry weight of the Punjab crop cuts, in kg:", 100 * (1 - moisture))`
+  expect_run(
+    "n.ipynb",
+    saved([(none, "moisture = 0.12"), (1, long)]),
+    findings("""
+      Stale results:
+        cell 2 [1]  print("Dry weight of the Punjab crop cuts, in kg:", 100 * (1...
+          needs moisture from cell 1 [ ], which hasn't run
+
+      Rerun in this order:
+        cell 1 [ ]  moisture = 0.12
+        cell 2 [1]  print("Dry weight of the Punjab crop cuts, in kg:", 100 * (1...
+      """),
+  )
+}
+
+test "a list that a scratch cell sorted is made again" with scenarios {
+  expect_run(
+    "n.ipynb",
+    with_cells([code(1, "kg = [2, 1]"), scratch(2, "kg.sort()"), code(3, "print(kg)")]),
+    findings("""
+      Stale results:
+        cell 3 [3]  print(kg)
+          needs kg from cell 1 [1], but cell 2 [2] changed it in between
+
+      Rerun in this order:
+        cell 1 [1]  kg = [2, 1]
+        cell 3 [3]  print(kg)
+      """),
+  )
+}
+
+test "a cell that imports a module's member depends on the module's settings" with scenarios {
+  rows: List<(Int?, Str)> = [
+    (1, "import os"),
+    (3, `os.environ["YEAR"] = "2024"`),
+    (2, "from os import environ\nprint(environ.get(\"YEAR\"))"),
+  ]
+
+  expect_run(
+    "n.ipynb",
+    saved(rows),
+    findings("""
+      Stale results:
+        cell 3 [2]  from os import environ
+          needs the settings of os from cell 2 [3], which has run since
+
+      Rerun in this order:
+        cell 3 [2]  from os import environ
+      """),
+  )
+}
+
+test "a deleted name is reported for a cell that hasn't run, which isn't listed" with scenarios {
+  warning = """
+    Missing definitions:
+      cell 3 [ ]  print(kg)
+        kg is deleted by cell 2 [2]
+    """
+
+  rows: List<(Int?, Str)> = [(1, "kg = 100"), (2, "del kg"), (none, "print(kg)")]
+  expect_run("--list n.ipynb", saved(rows), CommandResult { exit_code: 1, stderr: warning + "\n" })
 }
