@@ -10,7 +10,7 @@ spec fn is_saved_again(cells: [Scanned], listed: [Size], at: Int, after: Scanned
     and after.usage.reads == cells[at].usage.reads
     and (every name: Text {
       after.usage.changes.has(name) == cells[at].usage.changes.has(name)
-        and after.usage.constants.has(name) == cells[at].usage.constants.has(name)
+        and after.usage.only_imported.has(name) == cells[at].usage.only_imported.has(name)
     })
     and if listed.has(at) {
       after.cell.run is not none

@@ -52,8 +52,8 @@ def walk_cell(source, page, ran_first=False, repeats=(), may_fail=False):
 
 def note_values(walker, page):
     defined = {name for name in walker.defines if not is_builtin(name)}  # No cell waits for those.
-    page.known.end_cell(defined, walker.changes.intersection(needed_names(walker)))
-    page.kept.end_cell(defined)
+    page.paths.end_cell(defined, walker.changes.intersection(needed_names(walker)))
+    page.iterators_and_queries.end_cell(defined)
 
 
 def steady_imports(walkers):
@@ -87,9 +87,10 @@ def walk_page(sources, run_first, scratch_that_ran=()):
     for source in sources:
         surveyed.append(walk_cell(source, survey)[0])
         note_values(surveyed[-1], survey)
-    functions = [entry for entry in survey.holders.first_held.items() if not is_builtin(entry[0])]
+    functions = [entry for entry in survey.functions.first_held.items() if not is_builtin(entry[0])]
     keys = [name for name, places in survey.sharing.places.items() if key_of(places) is not None]
-    page = Page(functions, survey.imports, keys, survey.known.firsts, survey.kept.firsts.items())
+    contents = survey.iterators_and_queries.firsts.items()
+    page = Page(functions, survey.imports, keys, survey.paths.firsts, contents)
 
     walked, defined, awaited, has_wildcard = [], set(), set(), False
     for at, repeats in enumerate(find_repeats(surveyed, scratch_that_ran)):
@@ -173,7 +174,7 @@ def link_settings(walkers):
     return settings
 
 
-def add_reads_of_kept_values(walkers):
+def read_values_handed_on(walkers):
     """A cell that only sometimes sets a name may hand on its earlier value to a cell below."""
     read_below = set()
     for walker in reversed(walkers):
@@ -235,7 +236,7 @@ def scan(sources: list[str], run_first: int, history: list[int], scratch: set[in
     walked = walk_page(ordinary, run_first, scratch_that_ran)
     walkers = [walker for walker, _ in walked]
     drop_logs(walkers)
-    add_reads_of_kept_values(walkers)
+    read_values_handed_on(walkers)
     add_wildcard_names(walkers)
     inputs = link_files(walkers, scratch_that_ran)
     settings, steady = link_settings(walkers), steady_imports(walkers)
@@ -264,7 +265,7 @@ def scan(sources: list[str], run_first: int, history: list[int], scratch: set[in
                 changes=walker.changes,
                 deletes=walker.deletes,
                 parts_from=walker.parts_from,
-                constants=only_imported(walker, steady),
+                only_imported=only_imported(walker, steady),
                 side_effects=side_effects[at],
                 has_wildcard=walker.has_wildcard,
                 syntax_error=syntax_error,

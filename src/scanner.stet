@@ -29,7 +29,7 @@ pub data Usage {
   // one of them still shows in that name.
   parts_from: Set<Text> = Set(),
   // The names among `changes` that it only imports, where every cell that sets them does the same.
-  constants: Set<Text> = Set(),
+  only_imported: Set<Text> = Set(),
   // The other names that its last run changed, since it found values that aren't there in its turn.
   // `kg.sort()` changes raw if it runs after a `kg = raw` that's further down.
   side_effects: Set<Text> = Set(),

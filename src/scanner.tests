@@ -419,19 +419,19 @@ test "a change to a class reaches its subclasses and objects" {
   expect changes([model, "s = 0", "Sub.k = 1"]) == "Sub"
 }
 
-test "a name is constant if only the same import ever sets it" {
+test "a name is only imported if nothing but the same import ever sets it" {
   pandas: Text = "import pandas as pd"
-  expect last_usage([pandas, pandas]).constants == Set.of(["pd"])
+  expect last_usage([pandas, pandas]).only_imported == Set.of(["pd"])
   other: Text = each("import polars as pd", "pd = 1", pandas + "\npd.limit = 1")
-  expect last_usage([other, pandas]).constants.is_empty()
+  expect last_usage([other, pandas]).only_imported.is_empty()
 }
 
-test "it isn't constant for a cell that changes the module" {
+test "a cell that changes a module does more than import it" {
   pandas: Text = "import pandas as pd"
   setting: Text = each("pd.limit = 1", pandas + "\npd.limit = 1", "pd.limit = 1\n" + pandas)
-  expect last_usage([pandas, setting]).constants.is_empty()
-  expect scan([pandas, setting])[0].constants == Set.of(["pd"])
-  expect last_usage(["pd.limit = 1", pandas]).constants == Set.of(["pd"])
+  expect last_usage([pandas, setting]).only_imported.is_empty()
+  expect scan([pandas, setting])[0].only_imported == Set.of(["pd"])
+  expect last_usage(["pd.limit = 1", pandas]).only_imported == Set.of(["pd"])
 }
 
 test "a repeated import is passed over if another cell changes the module, and the name has it" {

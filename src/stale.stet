@@ -52,7 +52,7 @@ pub spec fn is_flagged_if_due(cells: [Scanned], reasons: [Reason?], reader: Int)
 pub spec fn updates(cells: [Scanned], updater: Int, supplier: Int, name: Text) -> Bool {
   is_supplier(cells, supplier, updater, name)
     and cells[updater].usage.changes.has(name)
-    and not cells[updater].usage.constants.has(name)
+    and not cells[updater].usage.only_imported.has(name)
 }
 
 // Whether the cell supplies one of those before `end` that has a lower run number.
@@ -88,7 +88,7 @@ pub spec fn is_flagged_if_twice(cells: [Scanned], updater: Int, reason: Reason?)
 
 // Whether running the cell in its turn may destroy the value that the name had.
 pub spec fn replaces(scanned: Scanned, name: Text) -> Bool {
-  scanned.usage.changes.has(name) and not scanned.usage.constants.has(name)
+  scanned.usage.changes.has(name) and not scanned.usage.only_imported.has(name)
 }
 
 // Whether the last run of `other`, or an earlier one that's known, may have come between these two.

@@ -19,7 +19,7 @@ pub fn Scanned.is_consistent(self) -> Bool {
 
 // Whether running the cell may destroy a value that another cell gave the name.
 pub fn Scanned.overwrites(self, name: Text) -> Bool {
-  @usage.changes.has(name) and not @usage.constants.has(name)
+  @usage.changes.has(name) and not @usage.only_imported.has(name)
 }
 
 // A cell gets the value of `name` from the cell at `supplier`.

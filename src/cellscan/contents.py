@@ -19,15 +19,18 @@ class Query(NamedTuple):
     is_sure: bool
 
 
-class Held(NamedTuple):
-    """Its keys are a dict's texts, attributes, a tuple's positions or ANY. `...` is anywhere inside."""
+class IteratorOrQuery(NamedTuple):
+    """ITERATOR or a Query, and the keys that lead to it inside a value.
+
+    A key is a dict's text, an attribute, a tuple's position or ANY. `...` is anywhere inside.
+    """
 
     thing: object
     keys: tuple = ()
 
 
 class Contents(frozenset):
-    """All that's Held by one value."""
+    """Each IteratorOrQuery that one value is or holds."""
 
     def __or__(self, other):
         return Contents(super().__or__(other)) if other else self
@@ -36,13 +39,14 @@ class Contents(frozenset):
         """Those of a collection that has this value at the key."""
         deeper = ((thing, (key, *keys)) for thing, keys in self)
         return Contents(
-            Held(thing, (*keys[:KEYS_KEPT], ...) if keys[KEYS_KEPT:] else keys) for thing, keys in deeper
+            IteratorOrQuery(thing, (*keys[:KEYS_KEPT], ...) if keys[KEYS_KEPT:] else keys)
+            for thing, keys in deeper
         )
 
     def each(self):
         """Those of every item or attribute."""
         anywhere = (held for held in self if held.keys == (...,))
-        deeper = (Held(thing, keys[1:]) for thing, keys in self if keys)
+        deeper = (IteratorOrQuery(thing, keys[1:]) for thing, keys in self if keys)
         return Contents([*anywhere, *deeper])
 
     def at(self, key):
@@ -50,7 +54,7 @@ class Contents(frozenset):
             return self
         exact = Contents(held for held in self if key is not ANY and held.keys[:1] == (key,))
         possible = Contents(
-            Held(thing, keys)
+            IteratorOrQuery(thing, keys)
             for thing, keys in self - exact
             if keys and (keys[0] is ... or may_match(keys[0], key))
         )
@@ -70,17 +74,18 @@ class Contents(frozenset):
 
     def anywhere(self):
         """Those of a value that has these somewhere inside it."""
-        return Contents(Held(thing, (...,)) for thing, _ in self).doubted()
+        return Contents(IteratorOrQuery(thing, (...,)) for thing, _ in self).doubted()
 
     def doubted(self):
         return Contents(
-            Held(Query(thing.text, False) if isinstance(thing, Query) else thing, keys)
+            IteratorOrQuery(Query(thing.text, False) if isinstance(thing, Query) else thing, keys)
             for thing, keys in self
         )
 
     def pieces(self):
         """Those of a text that's put together from what's in this value."""
-        return Contents(Held(thing) for thing, _ in self if isinstance(thing, Query)).doubted()
+        texts = (IteratorOrQuery(thing) for thing, _ in self if isinstance(thing, Query))
+        return Contents(texts).doubted()
 
     def queries(self):
         """The texts that the value itself may be."""
@@ -91,7 +96,7 @@ class Contents(frozenset):
 
 
 NOTHING = Contents()
-AN_ITERATOR = Contents([Held(ITERATOR)])
+AN_ITERATOR = Contents([IteratorOrQuery(ITERATOR)])
 
 
 def together(all_contents):
@@ -126,7 +131,7 @@ def unpack(target, contents):
     ]
 
 
-class Kept:
+class IteratorsAndQueriesByName:
     """The Contents of each name, at one point on the page."""
 
     def __init__(self, assumed=()):
@@ -155,15 +160,15 @@ class Kept:
             self.firsts.setdefault(name, self.of(name))
 
     @contextmanager
-    def trying_path(self, outcomes):
-        """Undoes what one path through a cell does, and adds that to `outcomes` for `merge`."""
+    def trying_branch(self, outcomes):
+        """Undoes what one branch of a cell does, and adds that to `outcomes` for `merge`."""
         before = dict(self.contents)
         yield
         outcomes.append(self.contents)
         self.contents = before
 
     def merge(self, outcomes):
-        """Keeps whatever holds after any of the paths."""
+        """Keeps whatever holds after any of the branches."""
         self.contents, *others = outcomes
         for other in others:
             if other != self.contents:

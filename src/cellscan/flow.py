@@ -10,7 +10,6 @@ from typing import NamedTuple
 
 from .contents import AN_ITERATOR, NOTHING, Contents, key_at, unpack
 from .files import ADD, READ, WRITE, WRITEFILE, file_used, is_file
-from .finder import Finder
 from .functions import Function, Reach
 from .imports import imported_by, is_settings
 from .in_place import (
@@ -25,14 +24,15 @@ from .in_place import (
     taken_from,
     written_items,
 )
+from .iterators_and_queries import IteratorAndQueryFinder
 from .page import Page
 from .paths import value_of
 from .quoted import MAY_READ, names_in_query, names_in_strings, queries_in, timed_function
 from .sharing import (
     ANY,
     ITEM,
+    Loan,
     Place,
-    Source,
     Whole,
     changed_with,
     each_item,
@@ -108,10 +108,10 @@ class CellWalker(ast.NodeVisitor):
         self.repeats = repeats  # the names whose import is passed over
         self.page = page
         self.top_page = page  # the notebook's, where `page` is a function's own
-        self.holders = page.holders
+        self.functions = page.functions
         self.sharing = page.sharing
-        self.known = page.known
-        self.kept = page.kept
+        self.paths = page.paths
+        self.iterators_and_queries = page.iterators_and_queries
         # Each name whose earlier value may be used, in order of use, and whether the cell needs it.
         # One that isn't needed is an optional read: it only counts if a cell above sets the name.
         self.reads = {}
@@ -135,7 +135,7 @@ class CellWalker(ast.NodeVisitor):
         self.stored = {}  # the functions of each lambda or name that's assigned, and not called
         self.item_places = {}  # the places that each comprehension's variable ranges over
         self.item_contents = {}  # and the Contents of each
-        self.finder = Finder(self)
+        self.finder = IteratorAndQueryFinder(self)
         self.followed = {}  # the answers of `follow`
         self.queried = set()  # the globals that the queries of the functions that it calls name
         self.reach = Reach()
@@ -173,7 +173,7 @@ class CellWalker(ast.NodeVisitor):
         if self.is_local(name):
             return
         self.page.forget(name)
-        self.holders.set(name, functions, may_keep_old=self.is_conditional or is_update)
+        self.functions.set(name, functions, may_keep_old=self.is_conditional or is_update)
         if not is_update or name not in self.reads or is_builtin(name):
             self.defines.add(name)
         self.change(name)
@@ -279,38 +279,38 @@ class CellWalker(ast.NodeVisitor):
         """The places that the variable of a loop over this may be at."""
         return each_item(self.lenders(iterable))
 
-    def sources_of(self, iterable, is_collection):
-        """The Sources of a value with this one's items. What's picked from one may be a number."""
+    def loans_from(self, iterable, is_collection):
+        """The Loans of a value with this one's items. What's picked from one may be a number."""
         return {
-            Source(place, is_collection and not place.whole.is_table and ITEM not in place.keys)
+            Loan(place, is_collection and not place.whole.is_table and ITEM not in place.keys)
             for place in self.lenders(iterable)
             if place.may_have_changeable_items
         }
 
-    def sources_if_new(self, value):
-        """The Sources of a value that's made here from the items of others."""
+    def loans_if_new(self, value):
+        """The Loans of a value that's made here from the items of others."""
         if isinstance(value, WRITTEN_OUT):
             unnamed = (each for each in unpacked_in(value) if not root_name(each))  # See written_items.
-            return set().union(*(self.sources_of(each, True) for each in unnamed))
+            return set().union(*(self.loans_from(each, True) for each in unnamed))
         is_collection = self.is_collection(value) and not isinstance(value, ast.Name)
         is_copy = copied_from(value, self.page.imports) and not self.is_table(value)
-        return self.sources_of(value, is_collection) if is_collection or is_copy else set()
+        return self.loans_from(value, is_collection) if is_collection or is_copy else set()
 
     def join(self, places, added):
         """Notes `a += added` or `a.extend(added)`, for the places of a."""
         for place in places:
             if place.is_collection and not isinstance(added, WRITTEN_OUT):
-                place.whole.add_sources(self.sources_of(added, True))
+                place.whole.add_loans(self.loans_from(added, True))
 
     def change_in_place(self, node):
         root = root_name(node)
         if root and not self.is_local(root):
             self.sharing.doubt_literal(root)
-            self.kept.doubt(root)
+            self.iterators_and_queries.doubt(root)
         self.change_places(self.places_at(node) or self.places_within(node))
 
     def change_places(self, places, is_needed=True):
-        """A name that only has a part isn't read, unless `add_reads_of_kept_values` finds cause."""
+        """A name that only has a part isn't read, unless `read_values_handed_on` finds cause."""
         users = self.sharing.change(places)
         for name in sorted({name for name, keys in users if not keys and not is_settings(name)}):
             self.read(name, is_needed)
@@ -324,15 +324,15 @@ class CellWalker(ast.NodeVisitor):
         """
         if not functions:
             return
-        known = self.holders.reached_from(
+        known = self.functions.reached_from(
             functions, lambda function: not function.is_method or function.name in (method, "__init__")
         )
-        possible = self.holders.reached_from(functions, lambda _: True)
+        possible = self.functions.reached_from(functions, lambda _: True)
         for function in possible:
             for name in function.assigns:
                 self.change(name)
                 self.sharing.doubt_literal(name)
-            self.known.forget(function.assigns)
+            self.paths.forget(function.assigns)
             self.defines |= function.defines
             self.maybe_set |= function.defines
             self.surely_deleted -= function.defines
@@ -356,7 +356,7 @@ class CellWalker(ast.NodeVisitor):
         self.read_queried(outcome, is_called)
         for name, contents in outcome.left.items():
             if contents and (name in function.reads or name in function.assigns):
-                self.kept.add(name, contents)
+                self.iterators_and_queries.add(name, contents)
 
     def read_queried(self, outcome, is_called=True):
         for name, is_sure in sorted(outcome.queried):
@@ -366,7 +366,7 @@ class CellWalker(ast.NodeVisitor):
             self.use_up(name, is_needed=False)
             if name not in self.queried:  # A function may name itself in a query.
                 self.queried.add(name)
-                self.call(self.holders.get(name))
+                self.call(self.functions.get(name))
 
     def change_global(self, name, outcome, is_needed):
         if name in outcome.changed or name in outcome.operated:
@@ -376,13 +376,14 @@ class CellWalker(ast.NodeVisitor):
 
     def use_up(self, name, is_needed=True):
         """Reading an iterator changes it, and so does reading what it's kept in."""
-        if not self.kept.of(name).has_iterator():
+        held = self.iterators_and_queries
+        if not held.of(name).has_iterator():
             return
         self.sharing.doubt_literal(name)
         used = {name}
-        if any(keys for _, keys in self.kept.of(name)):
+        if any(keys for _, keys in held.of(name)):
             users = self.sharing.users_of(changed_with(parts(self.sharing.of(name), ...)))
-            used.update(other for other, _ in users if self.kept.of(other).has_iterator())
+            used.update(other for other, _ in users if held.of(other).has_iterator())
         self.change_places(set().union(*map(self.sharing.of, used)), is_needed)
 
     def contents_passed(self, function, parameter, argument, is_mapped):
@@ -418,7 +419,7 @@ class CellWalker(ast.NodeVisitor):
     def follow_call(self, call):
         """Gives each function that the call may run, with its arguments and the outcome."""
         direct = as_direct_call(call)
-        for function, receiver in self.holders.called_by(direct):
+        for function, receiver in self.functions.called_by(direct):
             arguments = function.arguments(direct, receiver)
             yield function, arguments, self.follow(function, arguments, is_mapping(call))
 
@@ -434,22 +435,22 @@ class CellWalker(ast.NodeVisitor):
                 self.visit(node)
 
     @contextmanager
-    def setting(self, attribute, value):
+    def temporarily(self, attribute, value):
         before = getattr(self, attribute)
         setattr(self, attribute, value)
         yield
         setattr(self, attribute, before)
 
     def local_scope(self, names):
-        return self.setting("local_scopes", [*self.local_scopes, set(names)])
+        return self.temporarily("local_scopes", [*self.local_scopes, set(names)])
 
     def branches(self, *paths):
         """Follows paths of which exactly one runs. Each is a list of nodes."""
         before, outcomes, pages_after = (self.surely_set, self.surely_deleted), [], []
-        with self.setting("is_conditional", True):
+        with self.temporarily("is_conditional", True):
             for path in paths:
                 self.surely_set, self.surely_deleted = map(set, before)
-                with self.page.trying_path(pages_after):
+                with self.page.trying_branch(pages_after):
                     self.visit_all(path)
                 outcomes.append((self.surely_set, self.surely_deleted))
         self.surely_set, self.surely_deleted = (set.intersection(*each) for each in zip(*outcomes))
@@ -467,13 +468,13 @@ class CellWalker(ast.NodeVisitor):
             self.read(node.id)
             self.use_up(node.id)
             if node not in self.stored:
-                self.call(self.holders.get(node.id))
+                self.call(self.functions.get(node.id))
         else:
             self.delete(node.id)
 
     def visit_Attribute(self, node):
         self.visit(node.value)
-        self.call(self.holders.in_value(node.value), method=node.attr)
+        self.call(self.functions.in_value(node.value), method=node.attr)
         self.use_files_of(self.methods_named_by(node))
         if not isinstance(node.ctx, ast.Load):
             self.change_in_place(node.value)
@@ -499,8 +500,8 @@ class CellWalker(ast.NodeVisitor):
             self.change_in_place(place)
             if called_name(node) not in ITEM_METHODS:
                 self.change_places(views(self.places_at(place)))
-            self.keep_in(place, [each for passed in node.args for each in self.functions_in(passed)])
-            self.keep_contents(place, self.finder.added_by(node))
+            self.store_functions(place, [each for passed in node.args for each in self.functions_in(passed)])
+            self.store_iterators_and_queries(place, self.finder.added_by(node))
             if called_name(node) == "extend" and node.args:
                 self.join(self.places_at(place), node.args[0])
         for function, arguments, outcome in self.follow_call(node):
@@ -516,7 +517,7 @@ class CellWalker(ast.NodeVisitor):
             self.visit(ast.Name(name, ast.Load()))
         elif not self.is_local(name):
             self.read(name, is_needed=False)
-            self.call(self.holders.get(name))
+            self.call(self.functions.get(name))
 
     def names_in_held_texts(self, call):
         """As `names_in_strings`, for a query whose text comes from somewhere else."""
@@ -535,10 +536,10 @@ class CellWalker(ast.NodeVisitor):
         if is_looped_over or is_mapping(call) or isinstance(argument, ast.Starred):
             places |= self.places_of_items(argument)
         elif parameter in outcome.changed_inside:
-            sources = set().union(*map(self.sources_if_new, alternatives(argument)))
-            places |= each_item({source.place for source in sources if source.is_sure})
+            loans = set().union(*map(self.loans_if_new, alternatives(argument)))
+            places |= each_item({loan.place for loan in loans if loan.is_sure})
         self.change_places(places)
-        self.keep_contents(argument, outcome.left.get(parameter, NOTHING))
+        self.store_iterators_and_queries(argument, outcome.left.get(parameter, NOTHING))
 
     def delete(self, name):
         # A conditional `del` is usually there to clear a name that may not exist.
@@ -555,7 +556,7 @@ class CellWalker(ast.NodeVisitor):
             if isinstance(part, ast.Lambda):
                 self.stored[part] = (self.function(part),)
             elif isinstance(part, ast.Name):
-                self.stored[part] = self.holders.get(part.id)
+                self.stored[part] = self.functions.get(part.id)
         self.visit(value)
 
     def functions_in(self, value):
@@ -564,7 +565,7 @@ class CellWalker(ast.NodeVisitor):
         for part in (part for each in alternatives(value) for part in stored_parts(each)):
             if isinstance(part, ast.Call) and part not in self.in_result:
                 self.in_result[part] = self.functions_returned(part)
-            found += self.stored.get(part) or self.in_result.get(part) or self.holders.in_value(part)
+            found += self.stored.get(part) or self.in_result.get(part) or self.functions.in_value(part)
             for original in copied_from(part, self.page.imports):
                 found += self.functions_in(original)
             if isinstance(part, ast.Starred):
@@ -574,16 +575,16 @@ class CellWalker(ast.NodeVisitor):
     def functions_returned(self, call):
         handed_on = passed_through(call, self.page.imports)
         return [
-            *self.holders.in_value(call),
+            *self.functions.in_value(call),
             *(each for *_, outcome in self.follow_call(call) for each in outcome.returned),
             *(each for passed in handed_on for each in self.functions_in(passed)),
         ]
 
-    def keep_in(self, place, functions):
+    def store_functions(self, place, functions):
         """Notes that these functions have been put somewhere inside a name's value."""
         root = root_name(place)
         if root and not self.is_local(root) and root not in self.page.imports:
-            self.holders.set(root, functions, may_keep_old=True)
+            self.functions.set(root, functions, may_keep_old=True)
 
     def places_given(self, value):
         """The places that a name may be at once it's set to this."""
@@ -600,31 +601,31 @@ class CellWalker(ast.NodeVisitor):
                     is_table=self.is_table(each),
                     has_only_literals=has_only_literals(each),
                     items=set().union(*map(self.places_at, shared)),
-                    sources=self.sources_if_new(each),
+                    loans=self.loans_if_new(each),
                 )
         return found
 
-    def keep_contents(self, node, contents):
+    def store_iterators_and_queries(self, node, contents):
         """Notes what has been put inside this value. A table takes an iterator's items at once."""
         root = root_name(node)
         if not contents or not root or root in self.page.imports or self.is_table(node):
             return
         for name, _ in self.sharing.users_of(changed_with(self.places_at(node))):
             if name != root:
-                self.kept.add(name, contents.anywhere())
+                self.iterators_and_queries.add(name, contents.anywhere())
         while taken_from(node):
             contents, node = contents.inside(key_at(node)), taken_from(node)
         if not self.is_local(root):
-            self.kept.add(root, contents)
+            self.iterators_and_queries.add(root, contents)
 
     def give_contents(self, target, contents):
         for part, given in unpack(target, contents):
             if self.is_global_name(part):
-                self.kept.put(part.id, given)
+                self.iterators_and_queries.put(part.id, given)
             elif isinstance(getattr(part, "slice", None), ast.Slice):
-                self.keep_contents(part.value, given.items().inside())
+                self.store_iterators_and_queries(part.value, given.items().inside())
             elif taken_from(part) and key_at(part) not in ("columns", "index"):  # These are a table's.
-                self.keep_contents(part.value, given.inside(key_at(part)))
+                self.store_iterators_and_queries(part.value, given.inside(key_at(part)))
 
     def inherit(self, name, parent):
         is_class = self.is_global_name(parent) and parent.id in self.page.classes
@@ -640,7 +641,7 @@ class CellWalker(ast.NodeVisitor):
         else:
             self.visit(target)
             self.call(self.functions_in(value))  # A library may call them, so they count here too.
-            self.keep_in(target, self.functions_in(value))
+            self.store_functions(target, self.functions_in(value))
 
     def assign_all(self, targets, value):
         self.visit_assigned(value)
@@ -658,8 +659,8 @@ class CellWalker(ast.NodeVisitor):
             self.give_contents(target, contents[value])
         for name, part in given.items():
             self.sharing.put(name, places[part])
-            self.known.put(name, values[name])
-            self.kept.put(name, contents[part])
+            self.paths.put(name, values[name])
+            self.iterators_and_queries.put(name, contents[part])
         if isinstance(value, ast.Call):
             for name in set().union(*(names_in(target, ast.Store) for target in targets)):
                 self.inherit(name, value.func)
@@ -672,7 +673,7 @@ class CellWalker(ast.NodeVisitor):
 
     def annotation(self, node):
         may_be_absent = self.expects_name_error or self.page.has_lazy_annotations
-        with self.setting("expects_name_error", may_be_absent):
+        with self.temporarily("expects_name_error", may_be_absent):
             self.visit_all([node])
 
     def visit_arg(self, node):
@@ -694,11 +695,11 @@ class CellWalker(ast.NodeVisitor):
         contents = self.finder.contents_of(ast.BinOp(node.target, node.op, node.value))
         self.assign(node.target, node)
         self.give_contents(node.target, contents)
-        self.keep_in(node.target, self.functions_in(node.value))
+        self.store_functions(node.target, self.functions_in(node.value))
         if is_global:
             self.sharing.put(node.target.id, places)
             self.sharing.doubt_literal(node.target.id)
-            self.known.put(node.target.id, value)
+            self.paths.put(node.target.id, value)
         self.change_by_operator(places)
         if isinstance(node.op, ast.Add):
             self.join(places, node.value)
@@ -722,7 +723,7 @@ class CellWalker(ast.NodeVisitor):
         for name, origin in imported_by(node):
             self.page.has_lazy_annotations |= origin == ("__future__", "annotations")
             if name == "*":
-                self.has_wildcard = self.known.has_wildcard = True
+                self.has_wildcard = self.paths.has_wildcard = True
                 self.surely_deleted.clear()
             else:
                 self.bind_import(name, origin)
@@ -735,15 +736,15 @@ class CellWalker(ast.NodeVisitor):
         return value_of(node, self.page.imports, self.value_of_name)
 
     def value_of_name(self, name):
-        return None if self.is_local(name) else self.known.get(name)
+        return None if self.is_local(name) else self.paths.get(name)
 
     def text_of(self, node):
-        return self.top_page.known.text(self.value_of(node))
+        return self.top_page.paths.text(self.value_of(node))
 
     def may_be_set_by(self, body):
         """The names that these statements may set, themselves or through a function."""
-        named = [each for name in named_in(body) for each in self.holders.get(name)]
-        called = self.holders.reached_from(named, lambda _: True)
+        named = [each for name in named_in(body) for each in self.functions.get(name)]
+        called = self.functions.reached_from(named, lambda _: True)
         return bound_in(body).union(*(function.assigns for function in called))
 
     def need_file(self, file):
@@ -761,7 +762,7 @@ class CellWalker(ast.NodeVisitor):
             self.not_logs.add(file)
 
     def call_with_files(self, call):
-        called = [function for function, _ in self.holders.called_by(as_direct_call(call))]
+        called = [function for function, _ in self.functions.called_by(as_direct_call(call))]
         if called:
             self.use_files_of(called, is_sure=called_name(call) != "map")
         elif used := file_used(call, self.page.imports, self.text_of):
@@ -777,7 +778,7 @@ class CellWalker(ast.NodeVisitor):
         """Where the object's class isn't known, that's any method in reach that has the name."""
         if attribute.attr not in self.reach.methods or root_name(attribute) in self.page.imports:
             return []
-        own = [each for each in self.holders.in_value(attribute.value) if each.name == attribute.attr]
+        own = [each for each in self.functions.in_value(attribute.value) if each.name == attribute.attr]
         return own or self.reach.methods[attribute.attr]
 
     def use_files_of(self, functions, is_sure=False):
@@ -795,7 +796,7 @@ class CellWalker(ast.NodeVisitor):
             self.surely_set |= frozenset.intersection(*(uses.surely_written for uses in found))
 
     def files_followed_now(self):
-        state = len(self.reach.functions), *map(self.known.get, self.reach.globals)
+        state = len(self.reach.functions), *map(self.paths.get, self.reach.globals)
         if state not in self.followed_files:
             self.followed_files = {state: {}}
         return self.followed_files[state]
@@ -834,7 +835,7 @@ class CellWalker(ast.NodeVisitor):
         for name in names_in(node.target, ast.Store):
             if not self.is_local(name):
                 self.sharing.put(name, places | new_value(key=ANY))
-                self.holders.set(name, functions, may_keep_old=True)
+                self.functions.set(name, functions, may_keep_old=True)
 
     def visit_While(self, node):
         self.visit(node.test)
@@ -856,7 +857,7 @@ class CellWalker(ast.NodeVisitor):
         carried = carried_between_rounds(body)
         self.maybe_set |= carried
         self.surely_deleted -= carried
-        self.known.forget(self.may_be_set_by(body))
+        self.paths.forget(self.may_be_set_by(body))
         with self.repeating(names_in(as_block(body), ast.Store)):
             self.branches(body, [])
         if self.surely_deleted and has_jump(body):
@@ -868,14 +869,14 @@ class CellWalker(ast.NodeVisitor):
         if self.surely_deleted and node.handlers:
             self.surely_deleted -= bound_in(tuple(node.body))  # A handler may find them set.
         start = Interrupted(self.may_be_set_by(tuple(node.body)))
-        with self.setting("expects_name_error", is_expected):
+        with self.temporarily("expects_name_error", is_expected):
             self.branches(node.body + node.orelse, *([start, handler] for handler in node.handlers))
         self.visit_all(node.finalbody)
 
     visit_TryStar = visit_Try
 
     def visit_Interrupted(self, node):
-        self.known.forget(node.names)
+        self.paths.forget(node.names)
 
     def visit_ExceptHandler(self, node):
         self.visit_all([node.type])
@@ -905,11 +906,11 @@ class CellWalker(ast.NodeVisitor):
                 places = dict.fromkeys(variables, self.places_of_items(each.iter))
                 given = unpack(each.target, self.finder.items_of(each.iter))
                 contents = {part.id: held for part, held in given if isinstance(part, ast.Name)}
-                scopes.enter_context(self.holders.also_holding(variables, self.functions_in(each.iter)))
-                scopes.enter_context(self.setting("item_places", self.item_places | places))
-                scopes.enter_context(self.setting("item_contents", self.item_contents | contents))
+                scopes.enter_context(self.functions.also_holding(variables, self.functions_in(each.iter)))
+                scopes.enter_context(self.temporarily("item_places", self.item_places | places))
+                scopes.enter_context(self.temporarily("item_contents", self.item_contents | contents))
                 scopes.enter_context(self.local_scope(variables))
-                scopes.enter_context(self.setting("class_members", None))
+                scopes.enter_context(self.temporarily("class_members", None))
             yield
 
     def comprehension(self, generators, results):
@@ -945,9 +946,9 @@ class CellWalker(ast.NodeVisitor):
 
     def visit_ClassDef(self, node):
         self.visit_all([*node.decorator_list, *node.bases, *node.keywords])
-        methods = [method for base in node.bases for method in self.holders.in_value(base)]
+        methods = [method for base in node.bases for method in self.functions.in_value(base)]
         members = {"__module__", "__qualname__"}
-        with self.setting("class_members", members), self.setting("methods", methods):
+        with self.temporarily("class_members", members), self.temporarily("methods", methods):
             self.visit_all(node.body)
         self.bind(node.name, functions=methods)
         self.page.classes.add(node.name)
@@ -983,19 +984,19 @@ class BodyWalker(CellWalker):
         """A parameter is taken to be a single key, unless it's among `selections`."""
         # A parameter hides the global of the same name, which `function.reads` leaves out.
         outer = caller.top_page
-        held = [(name, outer.holders.get(name)) for name in function.reads]
+        held = [(name, outer.functions.get(name)) for name in function.reads]
         imports = [(name, outer.imports[name]) for name in function.reads if name in outer.imports]
         if function.takes_self:
             held.extend((name, function.methods) for name in function.positional[:1])
         keys = [name for name in function.reads if key_of(outer.sharing.of(name)) is not None]
         keys.extend(set(parameter_names(function.node)) - selections)
-        contents = [(name, outer.kept.of(name)) for name in function.reads]
+        contents = [(name, outer.iterators_and_queries.of(name)) for name in function.reads]
 
         super().__init__(Page([*held, *passed], imports, keys, contents=contents))
         for parameter, each in given:
-            self.kept.add(parameter, each)
+            self.iterators_and_queries.add(parameter, each)
         for parameter in function.defaults.keys() - dict(given).keys():
-            self.kept.add(parameter, function.defaults[parameter].doubted())
+            self.iterators_and_queries.add(parameter, function.defaults[parameter].doubted())
         self.top_page = outer
         self.followed = caller.followed
         self.outer_function = function
@@ -1003,18 +1004,19 @@ class BodyWalker(CellWalker):
         self.outcome = Outcome()
 
     def walk(self):
-        function, outcome, before = self.outer_function, self.outcome, dict(self.kept.contents)
+        function, outcome, held = self.outer_function, self.outcome, self.iterators_and_queries
+        before = dict(held.contents)
         self.visit_all(body_of(function.node))
         for name in outcome.changed | outcome.operated:
-            outcome.left[name] = Contents(self.kept.of(name) - before.get(name, NOTHING)).within()
-        outcome.left.update((name, self.kept.of(name)) for name in function.assigns)
+            outcome.left[name] = Contents(held.of(name) - before.get(name, NOTHING)).within()
+        outcome.left.update((name, held.of(name)) for name in function.assigns)
 
         if isinstance(function.node, ast.Lambda):
             outcome.result = self.finder.contents_of(function.node.body)
         if is_generator(function.node):
             outcome.result |= AN_ITERATOR
         if function.takes_self and function.name == "__init__" and function.positional:
-            outcome.result = self.kept.of(function.positional[0])
+            outcome.result = held.of(function.positional[0])
         return outcome
 
     def change_places(self, places, is_needed=True):
@@ -1065,12 +1067,12 @@ class BodyWalker(CellWalker):
         # It may call any function that the outer one was passed.
         self.stored[node] = [self.outer_function.inner(node), *self.passed]
         own_result = replace(self.outcome, returned=[])
-        with self.local_scope(parameter_names(node)), self.setting("outcome", own_result):
+        with self.local_scope(parameter_names(node)), self.temporarily("outcome", own_result):
             self.branches(body_of(node), [])
 
     def visit_FunctionDef(self, node):
         self.visit_Lambda(node)
-        self.holders.set(node.name, self.stored[node], may_keep_old=True)
+        self.functions.set(node.name, self.stored[node], may_keep_old=True)
 
     visit_AsyncFunctionDef = visit_FunctionDef
 
@@ -1091,7 +1093,7 @@ class FileWalker(BodyWalker):
         self.followed_files = followed
         self.set_at_returns = []
         for name in set(function.reads) - set(parameter_names(function.node)):
-            self.known.put(name, self.top_page.known.get(name))
+            self.paths.put(name, self.top_page.paths.get(name))
 
     def walk(self):
         super().walk()
@@ -1120,5 +1122,5 @@ class FileWalker(BodyWalker):
         outer = self.outer_function.node
         stores = Counter(name_uses(outer, ast.Store))
         unsettled = [name for name, count in stores.items() if count > 1]
-        with self.local_scope(unsettled), self.setting("set_at_returns", []):
+        with self.local_scope(unsettled), self.temporarily("set_at_returns", []):
             super().visit_Lambda(node)

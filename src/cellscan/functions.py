@@ -119,7 +119,7 @@ class Reach:
                     self.methods[function.name].append(function)
 
 
-class Holders:
+class FunctionsByName:
     """Which of the notebook's own functions each name holds, at one point on the page."""
 
     def __init__(self, assumed=()):

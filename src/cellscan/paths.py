@@ -80,8 +80,8 @@ def value_of(node, imports, value_of_name):
     return join and joined(join, [value_of(part, imports, value_of_name) for part in parts])
 
 
-class Known:
-    """The value of each name, at one point on the page."""
+class PathsByName:
+    """The known path, or piece of one, that each name holds at one point on the page."""
 
     def __init__(self, firsts=()):
         self.values = ChainMap()  # with a map in front for each condition that the point is inside
@@ -115,14 +115,14 @@ class Known:
         self.updated.update((name, self.get(name)) for name in updated)
 
     @contextmanager
-    def trying_path(self, outcomes):
-        """Undoes what one path through a cell does, and adds that to `outcomes` for `merge`."""
+    def trying_branch(self, outcomes):
+        """Undoes what one branch of a cell does, and adds that to `outcomes` for `merge`."""
         self.values.maps.insert(0, {})
         yield
         outcomes.append(self.values.maps.pop(0))
 
     def merge(self, outcomes):
-        """Keeps the values that are the same after all of the paths."""
+        """Keeps the values that are the same after all of the branches."""
         for name in set().union(*outcomes):
             self.put(name, joined(agree, [outcome.get(name, self.get(name)) for outcome in outcomes]))
 

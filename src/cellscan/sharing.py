@@ -34,7 +34,7 @@ class Whole:
         is_table=False,
         has_only_literals=False,
         items=(),
-        sources=(),
+        loans=(),
     ):
         self.name = name  # the name that had it before the walk began, if one did
         self.is_literal = is_literal  # whether it's a number or a text, which nothing can change
@@ -47,34 +47,34 @@ class Whole:
         self.users = Users()
         self.shows_in = set()  # its collections and heirs, each with the keys of the part it has
         self.changes_at = Counter()  # how often it has been changed at each depth
-        self.sources = set()  # each Source that it took items from
-        self.lent_to = set()  # the values that took items from it, each with its Source
+        self.loans = set()  # each Loan by which it took items from another
+        self.lent_to = set()  # the values that took items from it, each with its Loan
         self.add_items(items)
-        self.add_sources(sources)
+        self.add_loans(loans)
 
     def add_items(self, items):
         self.items.update(items)
         for item in items:
             item.whole.shows_in.add((self, item.keys))
 
-    def add_sources(self, sources):
-        self.sources.update(sources)
-        for source in sources:
-            source.place.whole.lent_to.add((self, source))
+    def add_loans(self, loans):
+        self.loans.update(loans)
+        for loan in loans:
+            loan.place.whole.lent_to.add((self, loan))
 
-    def drop_sources(self, sources):
-        for source in list(sources):
-            self.sources.remove(source)
-            source.place.whole.lent_to.remove((self, source))
+    def drop_loans(self, loans):
+        for loan in list(loans):
+            self.loans.remove(loan)
+            loan.place.whole.lent_to.remove((self, loan))
 
     def hand_over(self):
-        """Steps out from between its sources and its one borrower, or `a = a + b` makes a chain."""
+        """Steps out from between its lenders and its one borrower, or `a = a + b` makes a chain."""
         [(borrower, lent)] = self.lent_to
         if borrower is not self and not lent.place.keys and (lent.is_sure or not self.items):
-            places = {each.place for each in self.sources if each.place.whole is not borrower}
-            borrower.drop_sources([lent])
+            places = {each.place for each in self.loans if each.place.whole is not borrower}
+            borrower.drop_loans([lent])
             borrower.add_items(self.items)
-            borrower.add_sources({Source(place, lent.is_sure) for place in places})
+            borrower.add_loans({Loan(place, lent.is_sure) for place in places})
 
 
 class Position(NamedTuple):
@@ -104,7 +104,7 @@ class Place(NamedTuple):
 
     @property
     def shares_items(self):
-        return self.is_collection and bool(self.whole.sources or self.whole.lent_to)
+        return self.is_collection and bool(self.whole.loans or self.whole.lent_to)
 
     @property
     def may_have_changeable_items(self):
@@ -112,8 +112,8 @@ class Place(NamedTuple):
         return not whole.is_literal and (not whole.has_only_literals or bool(whole.changes_at))
 
 
-class Source(NamedTuple):
-    """A collection whose items are in another too, as a's are after `b = a.copy()`.
+class Loan(NamedTuple):
+    """The items that the collection at `place` has lent to another, as a has after `b = a.copy()`.
 
     If it isn't sure, b may be a table with values of its own. Only a change through a loop's
     variable then counts, since that isn't how a table is changed.
@@ -122,8 +122,8 @@ class Source(NamedTuple):
     place: Place
     is_sure: bool
 
-    def lends(self, changed):
-        """Whether a change at these keys of the source's whole is to an item that it has lent."""
+    def covers(self, changed):
+        """Whether a change at these keys of the lender's whole is to an item that it has lent."""
         whole, held = self.place
         if held == () or held == (...,) and self.is_sure:
             return ITEM in changed or bool(changed) and whole.is_collection
@@ -194,14 +194,14 @@ def closure(places, neighbors):
 def inner_places(whole, keys):
     if not keys:
         return ()
-    sources = {source.place for source in whole.sources if source.is_sure or keys[0] is ITEM}
-    return parts(whole.items, ...) | each_item(sources)
+    lenders = {loan.place for loan in whole.loans if loan.is_sure or keys[0] is ITEM}
+    return parts(whole.items, ...) | each_item(lenders)
 
 
 def outer_places(whole, keys):
     yield from (Place(outer, (...,)) for outer, held in whole.shows_in if shows(keys, held))
     if ITEM in keys or keys and whole.is_collection:
-        yield from each_item({Place(outer) for outer, source in whole.lent_to if source.lends(keys)})
+        yield from each_item({Place(outer) for outer, loan in whole.lent_to if loan.covers(keys)})
 
 
 def changed_with(places):
@@ -256,7 +256,7 @@ class Sharing:
 
     def release(self, places):
         """Spares later changes the collections and heirs here that nothing holds any more."""
-        for whole in {whole for whole, _ in places if whole.items or whole.parents or whole.sources}:
+        for whole in {whole for whole, _ in places if whole.items or whole.parents or whole.loans}:
             if not self.is_only_held_by(whole, []):
                 continue
             if len(whole.lent_to) == 1:
@@ -264,7 +264,7 @@ class Sharing:
             if not whole.lent_to:
                 for inner, keys in (*whole.items, *whole.parents):
                     inner.shows_in.discard((whole, keys))
-                whole.drop_sources(whole.sources)
+                whole.drop_loans(whole.loans)
 
     def release_parts(self, name, places):
         """Spares later changes the parts here that the name doesn't hold any more."""
@@ -304,8 +304,8 @@ class Sharing:
                 place.whole.shows_in.add((heir, place.keys))
 
     @contextmanager
-    def trying_path(self, outcomes):
-        """Undoes what one path through a cell does, and adds that to `outcomes` for `merge`."""
+    def trying_branch(self, outcomes):
+        """Undoes what one branch of a cell does, and adds that to `outcomes` for `merge`."""
         outer, self.replaced = self.replaced, {}
         self.depth += 1
         yield
@@ -315,7 +315,7 @@ class Sharing:
         self.replaced = outer
 
     def merge(self, outcomes):
-        """Keeps whatever holds after any of the paths."""
+        """Keeps whatever holds after any of the branches."""
         for name in set().union(*outcomes):
             before = self.places[name]
             self.replaced.setdefault(name, before)
@@ -332,20 +332,20 @@ class Sharing:
             own = {place for place in own if not place.whole.lent_to}
             wholes = {whole for whole, _ in own}
         if own:
-            sources = (source for whole in wholes for source in whole.sources)
+            loans = (loan for whole in wholes for loan in whole.loans)
             merged = new_value(
                 is_literal=all(whole.is_literal for whole, _ in own),
                 key=key_of(own),
                 is_collection=all(whole.is_collection for whole in wholes),
                 items={item for whole, _ in own for item in whole.items},
-                sources={source for source in sources if source.place.whole not in wholes},
+                loans={loan for loan in loans if loan.place.whole not in wholes},
             )
             if any(keys and whole.items for whole, keys in own):
                 merged |= parts(merged, ...)
-            if any(keys and whole.sources for whole, keys in own):
+            if any(keys and whole.loans for whole, keys in own):
                 merged |= each_item(merged)
             self.put(name, self.places[name] - own | merged)
             for whole in wholes:
-                whole.drop_sources(whole.sources)
+                whole.drop_loans(whole.loans)
             self.release(own)
         self.condensed[name] = len(self.places[name])

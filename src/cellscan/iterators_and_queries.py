@@ -1,7 +1,16 @@
 """Works out the Contents of an expression, at the point that a walker has got to."""
 import ast
 
-from .contents import AN_ITERATOR, NOTHING, Contents, Held, Query, key_at, key_written, together
+from .contents import (
+    AN_ITERATOR,
+    NOTHING,
+    Contents,
+    IteratorOrQuery,
+    Query,
+    key_at,
+    key_written,
+    together,
+)
 from .in_place import copied_from, library_makes_iterator, passed_through
 from .quoted import has_address, is_text
 from .syntax import alternatives, called_name, full_name, is_mapping, operands_of, result_of
@@ -15,7 +24,7 @@ TEXT_CALLS = set("str format join replace strip lstrip rstrip lower dedent".spli
 SPLITS = {"split", "splitlines"}
 
 
-class Finder(ast.NodeVisitor):
+class IteratorAndQueryFinder(ast.NodeVisitor):
     def __init__(self, walker):
         self.walker, self.page = walker, walker.page
         self.found = {}  # Calls and comprehensions inside each other would take exponential time.
@@ -39,7 +48,7 @@ class Finder(ast.NodeVisitor):
     def visit_Constant(self, node):
         if not is_text(node) or "@" not in node.value:
             return NOTHING
-        return Contents([Held(Query(node.value, is_sure=not has_address(node.value)))])
+        return Contents([IteratorOrQuery(Query(node.value, is_sure=not has_address(node.value)))])
 
     def visit_JoinedStr(self, node):
         return self.pieces_of(node.values)
@@ -55,7 +64,7 @@ class Finder(ast.NodeVisitor):
     def visit_Name(self, node):
         if self.walker.is_local(node.id):
             return self.walker.item_contents.get(node.id, NOTHING)
-        return self.page.kept.of(node.id)
+        return self.page.iterators_and_queries.of(node.id)
 
     def visit_IfExp(self, node):
         return together(map(self.contents_of, alternatives(node))).doubted()
@@ -102,7 +111,7 @@ class Finder(ast.NodeVisitor):
 
     def visit_Attribute(self, node):
         found = self.contents_of(node.value).at(node.attr)
-        for method in self.page.holders.in_value(node.value):
+        for method in self.page.functions.in_value(node.value):
             if method.name == node.attr and method.is_property:
                 found |= self.walker.follow(method, list(zip(method.positional, [node.value]))).result
         return found
@@ -112,7 +121,7 @@ class Finder(ast.NodeVisitor):
         found = together(outcome.result for *_, outcome in followed)
         if is_mapping(node):
             return found.inside() | AN_ITERATOR
-        if any(method.name == "__next__" for method in self.page.holders.in_value(node)):
+        if any(method.name == "__next__" for method in self.page.functions.in_value(node)):
             found |= AN_ITERATOR
         return found if followed else found | self.made_by_library(node) | self.handed_on(node)
 
