@@ -1,7 +1,5 @@
 """Follows one cell's statements in the order that Python would run them."""
 import ast
-import builtins
-import re
 from collections import Counter
 from contextlib import ExitStack, contextmanager, suppress
 from dataclasses import dataclass, field, replace
@@ -9,9 +7,10 @@ from functools import cache
 from typing import NamedTuple
 
 from .contents import AN_ITERATOR, NOTHING, Contents, key_at, unpack
-from .files import ADD, READ, WRITE, WRITEFILE, file_used, is_file
+from .effects import Effects
+from .files import ADD, READ, WRITE, file_used, is_file
 from .functions import Function, Reach
-from .imports import imported_by, is_settings
+from .imports import ImportTracker, is_settings
 from .in_place import (
     CONVERSIONS,
     ITEM_METHODS,
@@ -25,9 +24,11 @@ from .in_place import (
     written_items,
 )
 from .iterators_and_queries import IteratorAndQueryFinder
+from .names import NameTracker
 from .page import Page
 from .paths import value_of
-from .quoted import MAY_READ, names_in_query, names_in_strings, queries_in, timed_function
+from .quoted import names_in_query, names_in_strings, queries_in, timed_function
+from .scope import Scope, temporarily
 from .sharing import (
     ANY,
     ITEM,
@@ -71,18 +72,6 @@ from .syntax import (
     unpacked_in,
 )
 
-# `site` and IPython add these to Python's own.
-BUILTINS = set(dir(builtins)) | set(
-    "exit quit help copyright credits license display get_ipython In Out _ __ ___ __builtins__".split()
-) | {MAY_READ, WRITEFILE}
-
-# IPython keeps earlier inputs and results in names such as _i3 and _3.
-HISTORY_NAME = re.compile(r"_i?\d+|_i{1,3}|_[iod]h")
-
-
-def is_builtin(name):
-    return name in BUILTINS or HISTORY_NAME.fullmatch(name) is not None
-
 
 class NextItem(ast.AST):
     """The step that starts each round of a `for`."""
@@ -105,96 +94,37 @@ class Interrupted(ast.AST):
 class CellWalker(ast.NodeVisitor):
     def __init__(self, page, ran_first=False, repeats=()):
         self.ran_first = ran_first  # whether no cell below had run when this one did
-        self.repeats = repeats  # the names whose import is passed over
         self.page = page
         self.top_page = page  # the notebook's, where `page` is a function's own
         self.functions = page.functions
         self.sharing = page.sharing
         self.paths = page.paths
         self.iterators_and_queries = page.iterators_and_queries
-        # Each name whose earlier value may be used, in order of use, and whether the cell needs it.
-        # One that isn't needed is an optional read: it only counts if a cell above sets the name.
-        self.reads = {}
-        self.mentions = set()  # the globals that it names, even in a function that isn't called
-        self.defines = set()
-        self.changes = set()
-        self.surely_set = set()  # set on every path to this point
-        self.maybe_set = set()  # set on some path
-        self.deletes = set()
-        self.surely_deleted = set()  # deleted on every path to this point
-        self.reads_deleted = {}  # those that it has gone on to need, in order of use
-        self.parts_from = set()  # the names that shared a value with one that it sets or deletes
-        self.not_logs = set()  # the files that it reads or writes, and doesn't only add to
-        self.origins = {}  # for each name that it sets or deletes, the Origin if it's left an import
-        self.altered = set()  # the names whose value it changes in place
-        self.settings = set()  # those of each import that it uses
-        self.has_wildcard = False
-        self.local_scopes = []  # the names of the enclosing comprehensions and handlers
-        self.class_members = None  # the names set so far in a class's body, which no inner scope sees
-        self.methods = None  # the functions that the enclosing class has so far
+        self.effects = Effects()
+        self.scope = Scope()
+        self.names = NameTracker(self)
+        self.imports = ImportTracker(self, repeats)
         self.stored = {}  # the functions of each lambda or name that's assigned, and not called
-        self.item_places = {}  # the places that each comprehension's variable ranges over
-        self.item_contents = {}  # and the Contents of each
         self.finder = IteratorAndQueryFinder(self)
         self.followed = {}  # the answers of `follow`
         self.queried = set()  # the globals that the queries of the functions that it calls name
         self.reach = Reach()
         self.followed_files = {}  # the answers of `files_of`, under the state that they hold for
         self.in_result = {}  # the functions that the result of each call or comprehension holds
-        self.is_conditional = False
-        self.expects_name_error = False
-
-    def is_local(self, name):
-        return name in (self.class_members or ()) or any(name in scope for scope in self.local_scopes)
-
-    def is_global_name(self, node):
-        return isinstance(node, ast.Name) and not self.is_local(node.id)
-
-    def read(self, name, is_needed=True):
-        if name in self.page.imports:
-            self.settings.add(self.page.imports[name].settings)
-        is_needed = is_needed and not is_builtin(name) and not self.expects_name_error
-        if is_needed and name in self.surely_deleted:
-            self.reads_deleted[name] = None
-        if name in self.surely_set:
-            return
-        if name in self.maybe_set or self.has_wildcard:
-            is_needed = False
-        self.reads[name] = is_needed or self.reads.get(name, False)
-
-    def change(self, name):
-        self.changes.add(name)
-        self.origins[name] = None
-
-    def bind(self, name, is_update=False, functions=()):
-        if self.class_members is not None:
-            self.class_members.add(name)
-            self.methods.extend(functions)
-        if self.is_local(name):
-            return
-        self.page.forget(name)
-        self.functions.set(name, functions, may_keep_old=self.is_conditional or is_update)
-        if not is_update or name not in self.reads or is_builtin(name):
-            self.defines.add(name)
-        self.change(name)
-        self.surely_set.add(name)
-        self.maybe_set.add(name)
-        self.deletes.discard(name)
-        self.surely_deleted.discard(name)
 
     def single_key(self, node):
         """The single key that this is, as `key_of` gives it."""
-        if self.is_global_name(node):
+        if self.scope.is_global_name(node):
             return key_of(self.sharing.of(node.id))
         if isinstance(node, ast.Name):
-            return ANY if node.id in self.item_places else None
+            return ANY if node.id in self.scope.item_places else None
         return literal_key(node)
 
     def is_name_or_part(self, node):
         """Whether it's a name, or a part of one that's taken by single keys in brackets."""
         while isinstance(node, ast.Subscript) and self.single_key(node.slice) is not None:
             node = node.value
-        return self.is_global_name(node)
+        return self.scope.is_global_name(node)
 
     def is_copy(self, node):
         """Whether an argument is taken by some other selection, or is a module's constant."""
@@ -211,10 +141,10 @@ class CellWalker(ast.NodeVisitor):
 
     def places_at(self, node):
         """The places that a change to this expression's value may be at."""
-        if self.is_global_name(node):
+        if self.scope.is_global_name(node):
             return self.sharing.of(node.id)
         if isinstance(node, ast.Name):
-            return self.item_places.get(node.id, set())
+            return self.scope.item_places.get(node.id, set())
         outer = taken_from(node)
         return parts(self.places_at(outer), self.key_taken(node)) if outer else set()
 
@@ -233,7 +163,7 @@ class CellWalker(ast.NodeVisitor):
             return called_name(node) not in CONVERSIONS and self.is_table(node.func)
         if taken_from(node):
             return self.is_table(taken_from(node))
-        if not self.is_global_name(node):
+        if not self.scope.is_global_name(node):
             return False
         if origin := self.page.imports.get(node.id):
             return origin.module.partition(".")[0] in TABLE_LIBRARIES
@@ -270,7 +200,7 @@ class CellWalker(ast.NodeVisitor):
         found = set()
         with self.ranging_over(node.generators):
             for part in tuple_parts(result_of(node)):
-                is_variable = isinstance(part, ast.Name) and part.id in self.item_places
+                is_variable = isinstance(part, ast.Name) and part.id in self.scope.item_places
                 places = self.places_at(part)
                 found.update(map(looped_over, places) if is_variable else parts(places, ...))
         return found
@@ -304,7 +234,7 @@ class CellWalker(ast.NodeVisitor):
 
     def change_in_place(self, node):
         root = root_name(node)
-        if root and not self.is_local(root):
+        if root and not self.scope.is_local(root):
             self.sharing.doubt_literal(root)
             self.iterators_and_queries.doubt(root)
         self.change_places(self.places_at(node) or self.places_within(node))
@@ -313,9 +243,9 @@ class CellWalker(ast.NodeVisitor):
         """A name that only has a part isn't read, unless `read_values_handed_on` finds cause."""
         users = self.sharing.change(places)
         for name in sorted({name for name, keys in users if not keys and not is_settings(name)}):
-            self.read(name, is_needed)
-        self.changes.update(name for name, _ in users)
-        self.altered.update(name for name, _ in users)
+            self.names.read(name, is_needed)
+        self.effects.changes.update(name for name, _ in users)
+        self.effects.altered.update(name for name, _ in users)
 
     def call(self, functions, method=None):
         """Counts what these functions use. Naming one is taken as calling it, as `map(f, xs)` does.
@@ -329,13 +259,7 @@ class CellWalker(ast.NodeVisitor):
         )
         possible = self.functions.reached_from(functions, lambda _: True)
         for function in possible:
-            for name in function.assigns:
-                self.change(name)
-                self.sharing.doubt_literal(name)
-            self.paths.forget(function.assigns)
-            self.defines |= function.defines
-            self.maybe_set |= function.defines
-            self.surely_deleted -= function.defines
+            self.names.assign_globals_of(function)
         for group, is_called in ((known, True), (possible, False)):
             for function in group:
                 if function.uses_globals:
@@ -345,10 +269,10 @@ class CellWalker(ast.NodeVisitor):
 
     def use_globals(self, function, is_called):
         outcome = self.follow(function)
-        self.settings |= function.settings
+        self.effects.settings_used |= function.settings
         for name in function.reads:
             is_needed = is_called and not self.ran_first and name in function.needs
-            self.read(name, is_needed)
+            self.names.read(name, is_needed)
             self.change_global(name, outcome, is_needed)
             self.use_up(name, is_needed)
         for name in sorted(function.settings):
@@ -361,8 +285,8 @@ class CellWalker(ast.NodeVisitor):
     def read_queried(self, outcome, is_called=True):
         for name, is_sure in sorted(outcome.queried):
             if is_sure and is_called:
-                self.mentions.add(name)
-            self.read(name, is_needed=is_sure and is_called and not self.ran_first)
+                self.effects.mentions.add(name)
+            self.names.read(name, is_needed=is_sure and is_called and not self.ran_first)
             self.use_up(name, is_needed=False)
             if name not in self.queried:  # A function may name itself in a query.
                 self.queried.add(name)
@@ -424,9 +348,9 @@ class CellWalker(ast.NodeVisitor):
             yield function, arguments, self.follow(function, arguments, is_mapping(call))
 
     def function(self, node):
-        function = Function(node, set().union(*self.local_scopes), self.methods, self.page.imports)
+        function = Function(node, set().union(*self.scope.local_names), self.scope.methods, self.page.imports)
         function.defaults = {name: self.finder.contents_of(value) for name, value in defaults_of(node)}
-        self.mentions.update(function.needs)
+        self.effects.mentions.update(function.needs)
         return function
 
     def visit_all(self, nodes):
@@ -434,43 +358,29 @@ class CellWalker(ast.NodeVisitor):
             if node is not None:
                 self.visit(node)
 
-    @contextmanager
-    def temporarily(self, attribute, value):
-        before = getattr(self, attribute)
-        setattr(self, attribute, value)
-        yield
-        setattr(self, attribute, before)
-
-    def local_scope(self, names):
-        return self.temporarily("local_scopes", [*self.local_scopes, set(names)])
-
     def branches(self, *paths):
         """Follows paths of which exactly one runs. Each is a list of nodes."""
-        before, outcomes, pages_after = (self.surely_set, self.surely_deleted), [], []
-        with self.temporarily("is_conditional", True):
-            for path in paths:
-                self.surely_set, self.surely_deleted = map(set, before)
-                with self.page.trying_branch(pages_after):
-                    self.visit_all(path)
-                outcomes.append((self.surely_set, self.surely_deleted))
-        self.surely_set, self.surely_deleted = (set.intersection(*each) for each in zip(*outcomes))
+        names_after, pages_after = [], []
+        for path in paths:
+            with self.names.trying_branch(names_after), self.page.trying_branch(pages_after):
+                self.visit_all(path)
+        self.names.merge(names_after)
         self.page.merge(pages_after)
 
     # Names and assignments
 
     def visit_Name(self, node):
         if isinstance(node.ctx, ast.Store):
-            self.bind(node.id)
-        elif self.is_local(node.id):
+            self.names.bind(node.id)
+        elif self.scope.is_local(node.id):
             pass
         elif isinstance(node.ctx, ast.Load):
-            self.mentions.add(node.id)
-            self.read(node.id)
+            self.names.use(node.id)
             self.use_up(node.id)
             if node not in self.stored:
                 self.call(self.functions.get(node.id))
         else:
-            self.delete(node.id)
+            self.names.delete(node.id)
 
     def visit_Attribute(self, node):
         self.visit(node.value)
@@ -515,8 +425,8 @@ class CellWalker(ast.NodeVisitor):
     def look_up(self, name, is_sure):
         if is_sure:
             self.visit(ast.Name(name, ast.Load()))
-        elif not self.is_local(name):
-            self.read(name, is_needed=False)
+        elif not self.scope.is_local(name):
+            self.names.read(name, is_needed=False)
             self.call(self.functions.get(name))
 
     def names_in_held_texts(self, call):
@@ -540,16 +450,6 @@ class CellWalker(ast.NodeVisitor):
             places |= each_item({loan.place for loan in loans if loan.is_sure})
         self.change_places(places)
         self.store_iterators_and_queries(argument, outcome.left.get(parameter, NOTHING))
-
-    def delete(self, name):
-        # A conditional `del` is usually there to clear a name that may not exist.
-        self.mentions.add(name)
-        self.read(name, is_needed=not self.is_conditional)
-        self.change(name)
-        self.page.forget(name)
-        self.surely_deleted.add(name)
-        if not self.is_conditional:
-            self.deletes.add(name)
 
     def visit_assigned(self, value):
         for part in stored_parts(value):
@@ -583,7 +483,7 @@ class CellWalker(ast.NodeVisitor):
     def store_functions(self, place, functions):
         """Notes that these functions have been put somewhere inside a name's value."""
         root = root_name(place)
-        if root and not self.is_local(root) and root not in self.page.imports:
+        if root and not self.scope.is_local(root) and root not in self.page.imports:
             self.functions.set(root, functions, may_keep_old=True)
 
     def places_given(self, value):
@@ -615,12 +515,12 @@ class CellWalker(ast.NodeVisitor):
                 self.iterators_and_queries.add(name, contents.anywhere())
         while taken_from(node):
             contents, node = contents.inside(key_at(node)), taken_from(node)
-        if not self.is_local(root):
+        if not self.scope.is_local(root):
             self.iterators_and_queries.add(root, contents)
 
     def give_contents(self, target, contents):
         for part, given in unpack(target, contents):
-            if self.is_global_name(part):
+            if self.scope.is_global_name(part):
                 self.iterators_and_queries.put(part.id, given)
             elif isinstance(getattr(part, "slice", None), ast.Slice):
                 self.store_iterators_and_queries(part.value, given.items().inside())
@@ -628,13 +528,13 @@ class CellWalker(ast.NodeVisitor):
                 self.store_iterators_and_queries(part.value, given.inside(key_at(part)))
 
     def inherit(self, name, parent):
-        is_class = self.is_global_name(parent) and parent.id in self.page.classes
-        if is_class and not self.is_local(name):
+        is_class = self.scope.is_global_name(parent) and parent.id in self.page.classes
+        if is_class and not self.scope.is_local(name):
             self.sharing.add_heir(name, parent.id)
 
     def assign(self, target, value):
         if isinstance(target, ast.Name):
-            self.bind(target.id, target.id in names_in(value), self.functions_in(value))
+            self.names.bind(target.id, target.id in names_in(value), self.functions_in(value))
         elif isinstance(target, (ast.Tuple, ast.List)):
             for part in target.elts:
                 self.assign(part, value)
@@ -649,7 +549,7 @@ class CellWalker(ast.NodeVisitor):
             name: part
             for target in targets
             for name, part in assigned_values(target, value)
-            if self.class_members is None and not self.is_local(name)
+            if self.scope.sets_global(name)
         }
         places = {part: self.places_given(part) for part in given.values()}
         values = {name: self.value_of(part) for name, part in given.items()}
@@ -672,8 +572,8 @@ class CellWalker(ast.NodeVisitor):
         self.assign_all([node.target], node.value)
 
     def annotation(self, node):
-        may_be_absent = self.expects_name_error or self.page.has_lazy_annotations
-        with self.temporarily("expects_name_error", may_be_absent):
+        may_be_absent = self.names.expects_name_error or self.page.has_lazy_annotations
+        with temporarily(self.names, "expects_name_error", may_be_absent):
             self.visit_all([node])
 
     def visit_arg(self, node):
@@ -685,10 +585,9 @@ class CellWalker(ast.NodeVisitor):
             self.visit_NamedExpr(node)
 
     def visit_AugAssign(self, node):
-        is_global = self.is_global_name(node.target)
+        is_global = self.scope.is_global_name(node.target)
         if is_global:
-            self.mentions.add(node.target.id)
-            self.read(node.target.id)
+            self.names.use(node.target.id)
         self.visit(node.value)
         places = self.places_at(node.target)
         value = self.value_of(ast.BinOp(node.target, node.op, node.value))
@@ -708,25 +607,8 @@ class CellWalker(ast.NodeVisitor):
         """`*=` and its like work in place on a list, an array or a table."""
         self.change_places(places | views(places))
 
-    def bind_import(self, name, origin):
-        is_global = self.class_members is None and not self.is_local(name)
-        if name in self.repeats and is_global and self.page.imports.get(name) == origin:
-            return
-        self.bind(name)
-        if not origin.is_module:
-            self.settings.add(origin.settings)  # It takes the member as it is now.
-        if is_global:
-            self.page.imports[name] = self.origins[name] = origin
-            self.sharing.put(name, self.sharing.of(origin.settings))
-
     def visit_Import(self, node):
-        for name, origin in imported_by(node):
-            self.page.has_lazy_annotations |= origin == ("__future__", "annotations")
-            if name == "*":
-                self.has_wildcard = self.paths.has_wildcard = True
-                self.surely_deleted.clear()
-            else:
-                self.bind_import(name, origin)
+        self.imports.follow(node)
 
     visit_ImportFrom = visit_Import
 
@@ -736,7 +618,7 @@ class CellWalker(ast.NodeVisitor):
         return value_of(node, self.page.imports, self.value_of_name)
 
     def value_of_name(self, name):
-        return None if self.is_local(name) else self.paths.get(name)
+        return None if self.scope.is_local(name) else self.paths.get(name)
 
     def text_of(self, node):
         return self.top_page.paths.text(self.value_of(node))
@@ -748,18 +630,18 @@ class CellWalker(ast.NodeVisitor):
         return bound_in(body).union(*(function.assigns for function in called))
 
     def need_file(self, file):
-        if file not in self.surely_set:
-            self.reads[file] = True
+        if file not in self.effects.surely_set:
+            self.effects.reads[file] = True
 
     def use_file(self, action, file):
         if action in (READ, ADD):
             self.need_file(file)
         if action != READ:
-            self.changes.add(file)
+            self.effects.changes.add(file)
         if action == WRITE:
-            self.surely_set.add(file)
+            self.effects.surely_set.add(file)
         if action != ADD:
-            self.not_logs.add(file)
+            self.effects.not_logs.add(file)
 
     def call_with_files(self, call):
         called = [function for function, _ in self.functions.called_by(as_direct_call(call))]
@@ -790,10 +672,10 @@ class CellWalker(ast.NodeVisitor):
         for uses in found:
             for file in uses.needs:
                 self.need_file(file)
-            self.changes.update(uses.changes)
-            self.not_logs.update(uses.not_logs)
+            self.effects.changes.update(uses.changes)
+            self.effects.not_logs.update(uses.not_logs)
         if is_sure:
-            self.surely_set |= frozenset.intersection(*(uses.surely_written for uses in found))
+            self.effects.surely_set |= frozenset.intersection(*(uses.surely_written for uses in found))
 
     def files_followed_now(self):
         state = len(self.reach.functions), *map(self.paths.get, self.reach.globals)
@@ -833,7 +715,7 @@ class CellWalker(ast.NodeVisitor):
         self.visit(node.target)
         self.give_contents(node.target, contents)
         for name in names_in(node.target, ast.Store):
-            if not self.is_local(name):
+            if not self.scope.is_local(name):
                 self.sharing.put(name, places | new_value(key=ANY))
                 self.functions.set(name, functions, may_keep_old=True)
 
@@ -854,22 +736,20 @@ class CellWalker(ast.NodeVisitor):
                 self.change_places(parts(self.sharing.of(name) - before[name], ...))
 
     def loop(self, body, otherwise):
-        carried = carried_between_rounds(body)
-        self.maybe_set |= carried
-        self.surely_deleted -= carried
+        self.names.may_have_set(carried_between_rounds(body))
         self.paths.forget(self.may_be_set_by(body))
         with self.repeating(names_in(as_block(body), ast.Store)):
             self.branches(body, [])
-        if self.surely_deleted and has_jump(body):
-            self.surely_deleted -= bound_in(body)  # A round may end before it deletes them again.
+        if self.names.surely_deleted and has_jump(body):
+            self.names.surely_deleted -= bound_in(body)  # A round may end before it deletes them again.
         self.branches(otherwise, [])
 
     def visit_Try(self, node):
-        is_expected = self.expects_name_error or any(map(catches_name_error, node.handlers))
-        if self.surely_deleted and node.handlers:
-            self.surely_deleted -= bound_in(tuple(node.body))  # A handler may find them set.
+        is_expected = self.names.expects_name_error or any(map(catches_name_error, node.handlers))
+        if self.names.surely_deleted and node.handlers:
+            self.names.surely_deleted -= bound_in(tuple(node.body))  # A handler may find them set.
         start = Interrupted(self.may_be_set_by(tuple(node.body)))
-        with self.temporarily("expects_name_error", is_expected):
+        with temporarily(self.names, "expects_name_error", is_expected):
             self.branches(node.body + node.orelse, *([start, handler] for handler in node.handlers))
         self.visit_all(node.finalbody)
 
@@ -880,7 +760,7 @@ class CellWalker(ast.NodeVisitor):
 
     def visit_ExceptHandler(self, node):
         self.visit_all([node.type])
-        with self.local_scope([node.name]):
+        with self.scope.with_locals([node.name]):
             self.visit_all(node.body)
 
     def visit_Match(self, node):
@@ -891,7 +771,7 @@ class CellWalker(ast.NodeVisitor):
         self.generic_visit(node)
         captured = node.rest if isinstance(node, ast.MatchMapping) else node.name
         if captured is not None:
-            self.bind(captured)
+            self.names.bind(captured)
 
     visit_MatchStar = visit_MatchMapping = visit_MatchAs
 
@@ -907,10 +787,7 @@ class CellWalker(ast.NodeVisitor):
                 given = unpack(each.target, self.finder.items_of(each.iter))
                 contents = {part.id: held for part, held in given if isinstance(part, ast.Name)}
                 scopes.enter_context(self.functions.also_holding(variables, self.functions_in(each.iter)))
-                scopes.enter_context(self.temporarily("item_places", self.item_places | places))
-                scopes.enter_context(self.temporarily("item_contents", self.item_contents | contents))
-                scopes.enter_context(self.local_scope(variables))
-                scopes.enter_context(self.temporarily("class_members", None))
+                scopes.enter_context(self.scope.in_comprehension(places, contents))
             yield
 
     def comprehension(self, generators, results):
@@ -940,17 +817,16 @@ class CellWalker(ast.NodeVisitor):
         self.annotation(node.returns)
         decorators = [f for each in node.decorator_list for f in self.functions_in(each)]
         wrappers = [f for each in decorators for f in self.follow(each).returned or [each]]
-        self.bind(node.name, functions=[self.function(node), *wrappers])
+        self.names.bind(node.name, functions=[self.function(node), *wrappers])
 
     visit_AsyncFunctionDef = visit_FunctionDef
 
     def visit_ClassDef(self, node):
         self.visit_all([*node.decorator_list, *node.bases, *node.keywords])
         methods = [method for base in node.bases for method in self.functions.in_value(base)]
-        members = {"__module__", "__qualname__"}
-        with self.temporarily("class_members", members), self.temporarily("methods", methods):
+        with self.scope.in_class(methods):
             self.visit_all(node.body)
-        self.bind(node.name, functions=methods)
+        self.names.bind(node.name, functions=methods)
         self.page.classes.add(node.name)
         for base in node.bases:
             self.inherit(node.name, base)
@@ -1067,7 +943,7 @@ class BodyWalker(CellWalker):
         # It may call any function that the outer one was passed.
         self.stored[node] = [self.outer_function.inner(node), *self.passed]
         own_result = replace(self.outcome, returned=[])
-        with self.local_scope(parameter_names(node)), self.temporarily("outcome", own_result):
+        with self.scope.with_locals(parameter_names(node)), temporarily(self, "outcome", own_result):
             self.branches(body_of(node), [])
 
     def visit_FunctionDef(self, node):
@@ -1099,11 +975,11 @@ class FileWalker(BodyWalker):
         super().walk()
         node = self.outer_function.node
         runs_later = is_generator(node) or isinstance(node, ast.AsyncFunctionDef)
-        surely_set = () if runs_later else self.surely_set.intersection(*self.set_at_returns)
+        surely_set = () if runs_later else self.effects.surely_set.intersection(*self.set_at_returns)
         return FileUses(
-            needs=tuple(filter(is_file, self.reads)),
-            changes=tuple(filter(is_file, self.changes)),
-            not_logs=frozenset(self.not_logs),
+            needs=tuple(filter(is_file, self.effects.reads)),
+            changes=tuple(filter(is_file, self.effects.changes)),
+            not_logs=frozenset(self.effects.not_logs),
             surely_written=frozenset(filter(is_file, surely_set)),
         )
 
@@ -1115,12 +991,12 @@ class FileWalker(BodyWalker):
 
     def visit_Return(self, node):
         super().visit_Return(node)
-        self.set_at_returns.append(set(self.surely_set))
+        self.set_at_returns.append(set(self.effects.surely_set))
 
     def visit_Lambda(self, node):
         # It may be called after the outer one has given a name another value.
         outer = self.outer_function.node
         stores = Counter(name_uses(outer, ast.Store))
         unsettled = [name for name, count in stores.items() if count > 1]
-        with self.local_scope(unsettled), self.temporarily("set_at_returns", []):
+        with self.scope.with_locals(unsettled), temporarily(self, "set_at_returns", []):
             super().visit_Lambda(node)

@@ -39,6 +39,33 @@ def imported_by(node):
     return [(alias.asname or module, Origin(module, None)) for alias, module in zip(node.names, modules)]
 
 
+class ImportTracker:
+    def __init__(self, walker, repeats):
+        self.page, self.scope, self.effects = walker.page, walker.scope, walker.effects
+        self.names = walker.names
+        self.repeats = repeats  # the names whose import is passed over
+
+    def follow(self, statement):
+        for name, origin in imported_by(statement):
+            self.page.has_lazy_annotations |= origin == ("__future__", "annotations")
+            if name == "*":
+                self.effects.has_wildcard = self.page.paths.has_wildcard = True
+                self.names.surely_deleted.clear()
+            else:
+                self.bind(name, origin)
+
+    def bind(self, name, origin):
+        is_global = self.scope.sets_global(name)
+        if name in self.repeats and is_global and self.page.imports.get(name) == origin:
+            return
+        self.names.bind(name)
+        if not origin.is_module:
+            self.effects.settings_used.add(origin.settings)  # It takes the member as it is now.
+        if is_global:
+            self.page.imports[name] = self.effects.origins[name] = origin
+            self.page.sharing.put(name, self.page.sharing.of(origin.settings))
+
+
 def enclosing(name):
     """The settings of os, for those of os.environ."""
     return [name[:at] for at, letter in enumerate(name) if letter == "."]

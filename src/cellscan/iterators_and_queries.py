@@ -26,7 +26,7 @@ SPLITS = {"split", "splitlines"}
 
 class IteratorAndQueryFinder(ast.NodeVisitor):
     def __init__(self, walker):
-        self.walker, self.page = walker, walker.page
+        self.walker, self.page, self.scope = walker, walker.page, walker.scope
         self.found = {}  # Calls and comprehensions inside each other would take exponential time.
 
     def contents_of(self, node):
@@ -62,8 +62,8 @@ class IteratorAndQueryFinder(ast.NodeVisitor):
         return found.same_items() | found.pieces() if found else NOTHING
 
     def visit_Name(self, node):
-        if self.walker.is_local(node.id):
-            return self.walker.item_contents.get(node.id, NOTHING)
+        if self.scope.is_local(node.id):
+            return self.scope.item_contents.get(node.id, NOTHING)
         return self.page.iterators_and_queries.of(node.id)
 
     def visit_IfExp(self, node):

@@ -49,11 +49,11 @@ def python_for_timed(*pieces):
         walker.visit_all(trees)
     except SyntaxError:
         return may_read(re.findall(NAME, " ".join(pieces)))
-    reads = [name for name in walker.reads if not is_file(name)]
-    needed = [name for name in reads if walker.reads[name]]
+    effects = walker.effects
+    reads = [name for name in effects.reads if not is_file(name)]
     is_followed = any(has_file_call(tree, {}) or has_query(tree) for tree in trees)
     code = "\n".join(pythons) if is_followed else None
-    return may_read(reads, needed + sorted(walker.mentions - walker.defines), code)
+    return may_read(reads, effects.needed_names() + sorted(effects.mentions - effects.defines), code)
 
 
 def python_for_writefile(arguments):
