@@ -6,46 +6,22 @@ from dataclasses import dataclass, field, replace
 from functools import cache
 from typing import NamedTuple
 
+from .changes import BodyChangeTracker, CellChangeTracker
 from .contents import AN_ITERATOR, NOTHING, Contents, key_at, unpack
 from .effects import Effects
 from .files import ADD, READ, WRITE, file_used, is_file
 from .functions import Function, Reach
-from .imports import ImportTracker, is_settings
-from .in_place import (
-    CONVERSIONS,
-    ITEM_METHODS,
-    TABLE_LIBRARIES,
-    changed_by_library,
-    copied_from,
-    has_only_literals,
-    passed_through,
-    root_name,
-    taken_from,
-    written_items,
-)
+from .imports import ImportTracker
+from .in_place import changed_by_library, copied_from, passed_through, root_name, taken_from
 from .iterators_and_queries import IteratorAndQueryFinder
 from .names import NameTracker
 from .page import Page
 from .paths import value_of
+from .places import PlaceFinder
 from .quoted import names_in_query, names_in_strings, queries_in, timed_function
 from .scope import Scope, temporarily
-from .sharing import (
-    ANY,
-    ITEM,
-    Loan,
-    Place,
-    Whole,
-    changed_with,
-    each_item,
-    key_of,
-    looped_over,
-    new_value,
-    parts,
-    views,
-)
+from .sharing import ANY, changed_with, key_of, new_value, parts
 from .syntax import (
-    COMPREHENSIONS,
-    WRITTEN_OUT,
     alternatives,
     as_block,
     as_direct_call,
@@ -59,17 +35,13 @@ from .syntax import (
     has_jump,
     is_generator,
     is_mapping,
-    literal_key,
     name_uses,
     named_in,
     names_in,
     names_used_as_keys,
     parameter_names,
     places_in,
-    result_of,
     stored_parts,
-    tuple_parts,
-    unpacked_in,
 )
 
 
@@ -104,6 +76,8 @@ class CellWalker(ast.NodeVisitor):
         self.scope = Scope()
         self.names = NameTracker(self)
         self.imports = ImportTracker(self, repeats)
+        self.places = PlaceFinder(self)
+        self.changes = CellChangeTracker(self)
         self.stored = {}  # the functions of each lambda or name that's assigned, and not called
         self.finder = IteratorAndQueryFinder(self)
         self.followed = {}  # the answers of `follow`
@@ -111,141 +85,6 @@ class CellWalker(ast.NodeVisitor):
         self.reach = Reach()
         self.followed_files = {}  # the answers of `files_of`, under the state that they hold for
         self.in_result = {}  # the functions that the result of each call or comprehension holds
-
-    def single_key(self, node):
-        """The single key that this is, as `key_of` gives it."""
-        if self.scope.is_global_name(node):
-            return key_of(self.sharing.of(node.id))
-        if isinstance(node, ast.Name):
-            return ANY if node.id in self.scope.item_places else None
-        return literal_key(node)
-
-    def is_name_or_part(self, node):
-        """Whether it's a name, or a part of one that's taken by single keys in brackets."""
-        while isinstance(node, ast.Subscript) and self.single_key(node.slice) is not None:
-            node = node.value
-        return self.scope.is_global_name(node)
-
-    def is_copy(self, node):
-        """Whether an argument is taken by some other selection, or is a module's constant."""
-        if isinstance(node, ast.Subscript) and self.single_key(node.slice) is None:
-            return True
-        if taken_from(node):
-            return self.is_copy(taken_from(node))
-        origin = self.page.imports.get(root_name(node))
-        return origin is not None and origin.is_module
-
-    def key_taken(self, node):
-        key = self.single_key(node.slice) if isinstance(node, ast.Subscript) else None
-        return ... if key is None else key
-
-    def places_at(self, node):
-        """The places that a change to this expression's value may be at."""
-        if self.scope.is_global_name(node):
-            return self.sharing.of(node.id)
-        if isinstance(node, ast.Name):
-            return self.scope.item_places.get(node.id, set())
-        outer = taken_from(node)
-        return parts(self.places_at(outer), self.key_taken(node)) if outer else set()
-
-    def places_stored(self, value):
-        inner = (part for each in alternatives(value) for part in stored_parts(each))
-        return set().union(*map(self.places_at, inner))
-
-    def places_within(self, value):
-        return parts(self.places_stored(value), ...)
-
-    def is_table(self, node):
-        """Whether it's known to be a table or an array, or to come from one."""
-        if isinstance(node, ast.BinOp):
-            return self.is_table(node.right) or self.is_table(node.left)
-        if isinstance(node, ast.Call):
-            return called_name(node) not in CONVERSIONS and self.is_table(node.func)
-        if taken_from(node):
-            return self.is_table(taken_from(node))
-        if not self.scope.is_global_name(node):
-            return False
-        if origin := self.page.imports.get(node.id):
-            return origin.module.partition(".")[0] in TABLE_LIBRARIES
-        return all(place.whole.is_table for place in self.sharing.of(node.id))
-
-    def is_collection(self, node):
-        """Whether it's known to be a list, a dict, an iterator or the like, and so not a table."""
-        if isinstance(node, WRITTEN_OUT + COMPREHENSIONS) or passed_through(node, self.page.imports):
-            return True
-        if originals := copied_from(node, self.page.imports):
-            return not self.is_table(node) and any(map(self.is_collection, originals))
-        return isinstance(node, ast.Name) and any(each.is_collection for each in self.places_at(node))
-
-    def lenders(self, iterable):
-        """The places whose items a loop over this goes through."""
-        found = set()
-        for each in alternatives(iterable):
-            handed_on = passed_through(each, self.page.imports)
-            if isinstance(each, ast.Starred):
-                handed_on = [each.value]
-            elif isinstance(each, WRITTEN_OUT):
-                handed_on = unpacked_in(each)
-            elif not handed_on and not self.is_table(each):
-                handed_on = copied_from(each, self.page.imports)
-            found.update(*map(self.lenders, handed_on))
-
-            if isinstance(each, COMPREHENSIONS):
-                found |= self.lenders_of_comprehension(each)
-            elif isinstance(each, WRITTEN_OUT) or not handed_on:
-                found |= self.places_at(each) or self.places_within(each)
-        return found
-
-    def lenders_of_comprehension(self, node):
-        found = set()
-        with self.ranging_over(node.generators):
-            for part in tuple_parts(result_of(node)):
-                is_variable = isinstance(part, ast.Name) and part.id in self.scope.item_places
-                places = self.places_at(part)
-                found.update(map(looped_over, places) if is_variable else parts(places, ...))
-        return found
-
-    def places_of_items(self, iterable):
-        """The places that the variable of a loop over this may be at."""
-        return each_item(self.lenders(iterable))
-
-    def loans_from(self, iterable, is_collection):
-        """The Loans of a value with this one's items. What's picked from one may be a number."""
-        return {
-            Loan(place, is_collection and not place.whole.is_table and ITEM not in place.keys)
-            for place in self.lenders(iterable)
-            if place.may_have_changeable_items
-        }
-
-    def loans_if_new(self, value):
-        """The Loans of a value that's made here from the items of others."""
-        if isinstance(value, WRITTEN_OUT):
-            unnamed = (each for each in unpacked_in(value) if not root_name(each))  # See written_items.
-            return set().union(*(self.loans_from(each, True) for each in unnamed))
-        is_collection = self.is_collection(value) and not isinstance(value, ast.Name)
-        is_copy = copied_from(value, self.page.imports) and not self.is_table(value)
-        return self.loans_from(value, is_collection) if is_collection or is_copy else set()
-
-    def join(self, places, added):
-        """Notes `a += added` or `a.extend(added)`, for the places of a."""
-        for place in places:
-            if place.is_collection and not isinstance(added, WRITTEN_OUT):
-                place.whole.add_loans(self.loans_from(added, True))
-
-    def change_in_place(self, node):
-        root = root_name(node)
-        if root and not self.scope.is_local(root):
-            self.sharing.doubt_literal(root)
-            self.iterators_and_queries.doubt(root)
-        self.change_places(self.places_at(node) or self.places_within(node))
-
-    def change_places(self, places, is_needed=True):
-        """A name that only has a part isn't read, unless `read_values_handed_on` finds cause."""
-        users = self.sharing.change(places)
-        for name in sorted({name for name, keys in users if not keys and not is_settings(name)}):
-            self.names.read(name, is_needed)
-        self.effects.changes.update(name for name, _ in users)
-        self.effects.altered.update(name for name, _ in users)
 
     def call(self, functions, method=None):
         """Counts what these functions use. Naming one is taken as calling it, as `map(f, xs)` does.
@@ -273,10 +112,10 @@ class CellWalker(ast.NodeVisitor):
         for name in function.reads:
             is_needed = is_called and not self.ran_first and name in function.needs
             self.names.read(name, is_needed)
-            self.change_global(name, outcome, is_needed)
-            self.use_up(name, is_needed)
+            self.changes.to_global(name, outcome, is_needed)
+            self.changes.use_up(name, is_needed)
         for name in sorted(function.settings):
-            self.change_global(name, outcome, is_needed=False)
+            self.changes.to_global(name, outcome, is_needed=False)
         self.read_queried(outcome, is_called)
         for name, contents in outcome.left.items():
             if contents and (name in function.reads or name in function.assigns):
@@ -287,28 +126,10 @@ class CellWalker(ast.NodeVisitor):
             if is_sure and is_called:
                 self.effects.mentions.add(name)
             self.names.read(name, is_needed=is_sure and is_called and not self.ran_first)
-            self.use_up(name, is_needed=False)
+            self.changes.use_up(name, is_needed=False)
             if name not in self.queried:  # A function may name itself in a query.
                 self.queried.add(name)
                 self.call(self.functions.get(name))
-
-    def change_global(self, name, outcome, is_needed):
-        if name in outcome.changed or name in outcome.operated:
-            places = self.sharing.of(name)
-            items = each_item(places) if name in outcome.looped_over else set()
-            self.change_places(outcome.reached(name, places) | items, is_needed)
-
-    def use_up(self, name, is_needed=True):
-        """Reading an iterator changes it, and so does reading what it's kept in."""
-        held = self.iterators_and_queries
-        if not held.of(name).has_iterator():
-            return
-        self.sharing.doubt_literal(name)
-        used = {name}
-        if any(keys for _, keys in held.of(name)):
-            users = self.sharing.users_of(changed_with(parts(self.sharing.of(name), ...)))
-            used.update(other for other, _ in users if held.of(other).has_iterator())
-        self.change_places(set().union(*map(self.sharing.of, used)), is_needed)
 
     def contents_passed(self, function, parameter, argument, is_mapped):
         contents = self.finder.contents_of(argument)
@@ -328,7 +149,7 @@ class CellWalker(ast.NodeVisitor):
         selections = frozenset(
             parameter
             for parameter, value in arguments
-            if parameter in used_as_keys and self.single_key(value) is None
+            if parameter in used_as_keys and self.places.single_key(value) is None
         )
         given = [(pair[0], self.contents_passed(function, *pair, is_mapped)) for pair in arguments]
         given = frozenset(pair for pair in given if pair[1])
@@ -375,26 +196,27 @@ class CellWalker(ast.NodeVisitor):
         elif self.scope.is_local(node.id):
             pass
         elif isinstance(node.ctx, ast.Load):
-            self.names.use(node.id)
-            self.use_up(node.id)
-            if node not in self.stored:
-                self.call(self.functions.get(node.id))
+            self.load(node)
         else:
             self.names.delete(node.id)
+
+    def load(self, node):
+        self.names.use(node.id)
+        self.changes.use_up(node.id)
+        if node not in self.stored:
+            self.call(self.functions.get(node.id))
 
     def visit_Attribute(self, node):
         self.visit(node.value)
         self.call(self.functions.in_value(node.value), method=node.attr)
         self.use_files_of(self.methods_named_by(node))
         if not isinstance(node.ctx, ast.Load):
-            self.change_in_place(node.value)
+            self.changes.inside(node.value)
 
     def visit_Subscript(self, node):
         self.generic_visit(node)
-        if isinstance(node.ctx, ast.Store) and not isinstance(self.key_taken(node), str):
-            self.change_places(views(self.places_at(node.value), self.key_taken(node)))
         if not isinstance(node.ctx, ast.Load):
-            self.change_in_place(node.value)
+            self.changes.to_item(node)
 
     def visit_Expr(self, node):
         if isinstance(node.value, ast.Call):
@@ -407,19 +229,18 @@ class CellWalker(ast.NodeVisitor):
         for name, is_sure in names_in_strings(node) + self.names_in_held_texts(node):
             self.look_up(name, is_sure)
         for place in changed_by_library(node, is_statement, self.page.imports):
-            self.change_in_place(place)
-            if called_name(node) not in ITEM_METHODS:
-                self.change_places(views(self.places_at(place)))
+            self.changes.by_library(node, place)
             self.store_functions(place, [each for passed in node.args for each in self.functions_in(passed)])
             self.store_iterators_and_queries(place, self.finder.added_by(node))
             if called_name(node) == "extend" and node.args:
-                self.join(self.places_at(place), node.args[0])
+                self.changes.join(self.places.at(place), node.args[0])
         for function, arguments, outcome in self.follow_call(node):
             self.read_queried(outcome)
             for parameter, argument in arguments:
-                is_operated = parameter in outcome.operated and not self.is_copy(argument)
+                is_operated = parameter in outcome.operated and not self.places.is_copy(argument)
                 if is_operated or parameter in outcome.changed:
-                    self.change_argument(node, function, parameter, argument, outcome)
+                    self.changes.to_argument(node, function, parameter, argument, outcome)
+                    self.store_iterators_and_queries(argument, outcome.left.get(parameter, NOTHING))
         self.call_with_files(node)
 
     def look_up(self, name, is_sure):
@@ -439,17 +260,6 @@ class CellWalker(ast.NodeVisitor):
                 texts.append((self.text_of(query) or "", False))
             found += [pair for text, is_sure in texts for pair in names_in_query(direct, text, is_sure)]
         return found
-
-    def change_argument(self, call, function, parameter, argument, outcome):
-        places = outcome.reached(parameter, self.places_stored(argument))
-        is_looped_over = parameter in outcome.looped_over and not function.packs(parameter)
-        if is_looped_over or is_mapping(call) or isinstance(argument, ast.Starred):
-            places |= self.places_of_items(argument)
-        elif parameter in outcome.changed_inside:
-            loans = set().union(*map(self.loans_if_new, alternatives(argument)))
-            places |= each_item({loan.place for loan in loans if loan.is_sure})
-        self.change_places(places)
-        self.store_iterators_and_queries(argument, outcome.left.get(parameter, NOTHING))
 
     def visit_assigned(self, value):
         for part in stored_parts(value):
@@ -486,31 +296,12 @@ class CellWalker(ast.NodeVisitor):
         if root and not self.scope.is_local(root) and root not in self.page.imports:
             self.functions.set(root, functions, may_keep_old=True)
 
-    def places_given(self, value):
-        """The places that a name may be at once it's set to this."""
-        found = set()
-        for each in alternatives(value):
-            if self.is_name_or_part(each):
-                found |= self.places_at(each)
-            elif isinstance(each, ast.Constant) or literal_key(each) is not None:
-                found |= new_value(is_literal=True, key=literal_key(each))
-            else:
-                shared = filter(self.is_name_or_part, written_items(each))
-                found |= new_value(
-                    is_collection=self.is_collection(each),
-                    is_table=self.is_table(each),
-                    has_only_literals=has_only_literals(each),
-                    items=set().union(*map(self.places_at, shared)),
-                    loans=self.loans_if_new(each),
-                )
-        return found
-
     def store_iterators_and_queries(self, node, contents):
         """Notes what has been put inside this value. A table takes an iterator's items at once."""
         root = root_name(node)
-        if not contents or not root or root in self.page.imports or self.is_table(node):
+        if not contents or not root or root in self.page.imports or self.places.is_table(node):
             return
-        for name, _ in self.sharing.users_of(changed_with(self.places_at(node))):
+        for name, _ in self.sharing.users_of(changed_with(self.places.at(node))):
             if name != root:
                 self.iterators_and_queries.add(name, contents.anywhere())
         while taken_from(node):
@@ -526,11 +317,6 @@ class CellWalker(ast.NodeVisitor):
                 self.store_iterators_and_queries(part.value, given.items().inside())
             elif taken_from(part) and key_at(part) not in ("columns", "index"):  # These are a table's.
                 self.store_iterators_and_queries(part.value, given.inside(key_at(part)))
-
-    def inherit(self, name, parent):
-        is_class = self.scope.is_global_name(parent) and parent.id in self.page.classes
-        if is_class and not self.scope.is_local(name):
-            self.sharing.add_heir(name, parent.id)
 
     def assign(self, target, value):
         if isinstance(target, ast.Name):
@@ -551,7 +337,7 @@ class CellWalker(ast.NodeVisitor):
             for name, part in assigned_values(target, value)
             if self.scope.sets_global(name)
         }
-        places = {part: self.places_given(part) for part in given.values()}
+        places = {part: self.places.given(part) for part in given.values()}
         values = {name: self.value_of(part) for name, part in given.items()}
         contents = {part: self.finder.contents_of(part) for part in {value, *given.values()}}
         for target in targets:
@@ -563,7 +349,7 @@ class CellWalker(ast.NodeVisitor):
             self.iterators_and_queries.put(name, contents[part])
         if isinstance(value, ast.Call):
             for name in set().union(*(names_in(target, ast.Store) for target in targets)):
-                self.inherit(name, value.func)
+                self.changes.inherit(name, value.func)
 
     def visit_Assign(self, node):
         self.assign_all(node.targets, node.value)
@@ -589,7 +375,7 @@ class CellWalker(ast.NodeVisitor):
         if is_global:
             self.names.use(node.target.id)
         self.visit(node.value)
-        places = self.places_at(node.target)
+        places = self.places.at(node.target)
         value = self.value_of(ast.BinOp(node.target, node.op, node.value))
         contents = self.finder.contents_of(ast.BinOp(node.target, node.op, node.value))
         self.assign(node.target, node)
@@ -599,13 +385,9 @@ class CellWalker(ast.NodeVisitor):
             self.sharing.put(node.target.id, places)
             self.sharing.doubt_literal(node.target.id)
             self.paths.put(node.target.id, value)
-        self.change_by_operator(places)
+        self.changes.by_operator(places)
         if isinstance(node.op, ast.Add):
-            self.join(places, node.value)
-
-    def change_by_operator(self, places):
-        """`*=` and its like work in place on a list, an array or a table."""
-        self.change_places(places | views(places))
+            self.changes.join(places, node.value)
 
     def visit_Import(self, node):
         self.imports.follow(node)
@@ -710,7 +492,7 @@ class CellWalker(ast.NodeVisitor):
     visit_AsyncFor = visit_For
 
     def visit_NextItem(self, node):
-        functions, places = self.functions_in(node.iter), self.places_of_items(node.iter)
+        functions, places = self.functions_in(node.iter), self.places.of_items(node.iter)
         contents = self.finder.items_of(node.iter)
         self.visit(node.target)
         self.give_contents(node.target, contents)
@@ -723,22 +505,10 @@ class CellWalker(ast.NodeVisitor):
         self.visit(node.test)
         self.loop(tuple(node.body), node.orelse)
 
-    @contextmanager
-    def repeating(self, names):
-        """A round may change the value that the one before it left in one of these names."""
-        earlier = {name: Place(Whole()) for name in sorted(names)}
-        before = {name: self.sharing.of(name) | {earlier[name]} for name in names}
-        for name in names:
-            self.sharing.put(name, before[name])
-        yield
-        for name, place in earlier.items():
-            if place.whole.changes_at:
-                self.change_places(parts(self.sharing.of(name) - before[name], ...))
-
     def loop(self, body, otherwise):
         self.names.may_have_set(carried_between_rounds(body))
         self.paths.forget(self.may_be_set_by(body))
-        with self.repeating(names_in(as_block(body), ast.Store)):
+        with self.changes.repeating(names_in(as_block(body), ast.Store)):
             self.branches(body, [])
         if self.names.surely_deleted and has_jump(body):
             self.names.surely_deleted -= bound_in(body)  # A round may end before it deletes them again.
@@ -783,7 +553,7 @@ class CellWalker(ast.NodeVisitor):
         with ExitStack() as scopes:
             for each in generators:
                 variables = names_in(each.target, ast.Store)
-                places = dict.fromkeys(variables, self.places_of_items(each.iter))
+                places = dict.fromkeys(variables, self.places.of_items(each.iter))
                 given = unpack(each.target, self.finder.items_of(each.iter))
                 contents = {part.id: held for part, held in given if isinstance(part, ast.Name)}
                 scopes.enter_context(self.functions.also_holding(variables, self.functions_in(each.iter)))
@@ -829,7 +599,7 @@ class CellWalker(ast.NodeVisitor):
         self.names.bind(node.name, functions=methods)
         self.page.classes.add(node.name)
         for base in node.bases:
-            self.inherit(node.name, base)
+            self.changes.inherit(node.name, base)
 
 
 @dataclass
@@ -878,6 +648,7 @@ class BodyWalker(CellWalker):
         self.outer_function = function
         self.passed = [each for _, functions in passed for each in functions]
         self.outcome = Outcome()
+        self.changes = BodyChangeTracker(self)
 
     def walk(self):
         function, outcome, held = self.outer_function, self.outcome, self.iterators_and_queries
@@ -895,18 +666,9 @@ class BodyWalker(CellWalker):
             outcome.result = held.of(function.positional[0])
         return outcome
 
-    def change_places(self, places, is_needed=True):
-        # After `df = df.copy()`, df is no longer the caller's value.
-        given = [(whole.name, keys) for whole, keys in changed_with(places) if whole.name]
-        self.outcome.changed.update(name for name, _ in given)
-        self.outcome.changed_inside.update(name for name, keys in given if keys)
-        self.outcome.looped_over.update(name for name, keys in given if keys[:1] == (ITEM,))
-        self.sharing.change(places)
-
-    def change_by_operator(self, places):
-        given = {place for place in places if place.whole.name and not place.keys}
-        self.outcome.operated.update(place.whole.name for place in given)
-        super().change_by_operator(places - given)
+    def load(self, node):
+        self.names.use(node.id)
+        self.call(self.functions.get(node.id))
 
     def call(self, functions, method=None):
         pass  # The cell's own walker follows these.
@@ -918,9 +680,6 @@ class BodyWalker(CellWalker):
 
     def read_queried(self, outcome, is_called=True):
         self.outcome.queried.update(outcome.queried)
-
-    def use_up(self, name, is_needed=True):
-        pass  # It reads the globals and the arguments too.
 
     def visit_assigned(self, value):
         self.visit(value)

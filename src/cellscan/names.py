@@ -100,4 +100,6 @@ class NameTracker:
 
     def merge(self, outcomes):
         """Keeps what's sure after all of the branches."""
-        self.effects.surely_set, self.surely_deleted = (set.intersection(*each) for each in zip(*outcomes))
+        surely_set, surely_deleted = zip(*outcomes)
+        self.effects.surely_set = set.intersection(*surely_set)
+        self.surely_deleted = set.intersection(*surely_deleted)
