@@ -2,27 +2,27 @@
 import ast
 from collections import Counter
 from contextlib import ExitStack, contextmanager, suppress
-from dataclasses import dataclass, field, replace
+from dataclasses import replace
 from functools import cache
 from typing import NamedTuple
 
+from .calls import NOTHING_PASSED, CallFollower, Outcome
 from .changes import BodyChangeTracker, CellChangeTracker
-from .contents import AN_ITERATOR, NOTHING, Contents, key_at, unpack
+from .contents import AN_ITERATOR, NOTHING, Contents, unpack
 from .effects import Effects
 from .files import ADD, READ, WRITE, file_used, is_file
-from .functions import Function, Reach
+from .functions import Function, FunctionTracker, Reach
 from .imports import ImportTracker
-from .in_place import changed_by_library, copied_from, passed_through, root_name, taken_from
-from .iterators_and_queries import IteratorAndQueryFinder
+from .in_place import changed_by_library, root_name
+from .iterators_and_queries import IteratorAndQueryTracker
 from .names import NameTracker
 from .page import Page
 from .paths import value_of
 from .places import PlaceFinder
 from .quoted import names_in_query, names_in_strings, queries_in, timed_function
 from .scope import Scope, temporarily
-from .sharing import ANY, changed_with, key_of, new_value, parts
+from .sharing import ANY, key_of, new_value
 from .syntax import (
-    alternatives,
     as_block,
     as_direct_call,
     assigned_values,
@@ -38,7 +38,6 @@ from .syntax import (
     name_uses,
     named_in,
     names_in,
-    names_used_as_keys,
     parameter_names,
     places_in,
     stored_parts,
@@ -67,24 +66,20 @@ class CellWalker(ast.NodeVisitor):
     def __init__(self, page, ran_first=False, repeats=()):
         self.ran_first = ran_first  # whether no cell below had run when this one did
         self.page = page
-        self.top_page = page  # the notebook's, where `page` is a function's own
-        self.functions = page.functions
-        self.sharing = page.sharing
+        self.bodies = Bodies(page)
         self.paths = page.paths
-        self.iterators_and_queries = page.iterators_and_queries
         self.effects = Effects()
         self.scope = Scope()
         self.names = NameTracker(self)
         self.imports = ImportTracker(self, repeats)
         self.places = PlaceFinder(self)
         self.changes = CellChangeTracker(self)
-        self.stored = {}  # the functions of each lambda or name that's assigned, and not called
-        self.finder = IteratorAndQueryFinder(self)
-        self.followed = {}  # the answers of `follow`
+        self.functions = FunctionTracker(self)
+        self.contents = IteratorAndQueryTracker(self)
+        self.calls = CallFollower(self)
         self.queried = set()  # the globals that the queries of the functions that it calls name
         self.reach = Reach()
         self.followed_files = {}  # the answers of `files_of`, under the state that they hold for
-        self.in_result = {}  # the functions that the result of each call or comprehension holds
 
     def call(self, functions, method=None):
         """Counts what these functions use. Naming one is taken as calling it, as `map(f, xs)` does.
@@ -93,10 +88,10 @@ class CellWalker(ast.NodeVisitor):
         """
         if not functions:
             return
-        known = self.functions.reached_from(
+        known = self.page.functions.reached_from(
             functions, lambda function: not function.is_method or function.name in (method, "__init__")
         )
-        possible = self.functions.reached_from(functions, lambda _: True)
+        possible = self.page.functions.reached_from(functions, lambda _: True)
         for function in possible:
             self.names.assign_globals_of(function)
         for group, is_called in ((known, True), (possible, False)):
@@ -107,7 +102,7 @@ class CellWalker(ast.NodeVisitor):
         self.use_files_of([function for function in functions if function.may_run_unnamed])
 
     def use_globals(self, function, is_called):
-        outcome = self.follow(function)
+        outcome = self.calls.follow(function)
         self.effects.settings_used |= function.settings
         for name in function.reads:
             is_needed = is_called and not self.ran_first and name in function.needs
@@ -119,7 +114,7 @@ class CellWalker(ast.NodeVisitor):
         self.read_queried(outcome, is_called)
         for name, contents in outcome.left.items():
             if contents and (name in function.reads or name in function.assigns):
-                self.iterators_and_queries.add(name, contents)
+                self.page.iterators_and_queries.add(name, contents)
 
     def read_queried(self, outcome, is_called=True):
         for name, is_sure in sorted(outcome.queried):
@@ -129,48 +124,11 @@ class CellWalker(ast.NodeVisitor):
             self.changes.use_up(name, is_needed=False)
             if name not in self.queried:  # A function may name itself in a query.
                 self.queried.add(name)
-                self.call(self.functions.get(name))
-
-    def contents_passed(self, function, parameter, argument, is_mapped):
-        contents = self.finder.contents_of(argument)
-        if is_mapped:
-            contents = contents.items()
-        elif isinstance(argument, ast.Starred):  # This may stand for a `**`.
-            contents = self.finder.contents_of(argument.value).each()
-        return contents.inside() if function.packs(parameter) else contents
-
-    def follow(self, function, arguments=(), is_mapped=False):
-        """What a function does with these arguments, each of which is paired with its parameter."""
-        if not arguments:
-            return self.outcome_of(function, (), frozenset(), frozenset())
-        passed = [(parameter, tuple(self.functions_in(value))) for parameter, value in arguments]
-        unpacked = {parameter for parameter, value in arguments if isinstance(value, ast.Starred)}
-        used_as_keys = names_used_as_keys(function.node) - unpacked
-        selections = frozenset(
-            parameter
-            for parameter, value in arguments
-            if parameter in used_as_keys and self.places.single_key(value) is None
-        )
-        given = [(pair[0], self.contents_passed(function, *pair, is_mapped)) for pair in arguments]
-        given = frozenset(pair for pair in given if pair[1])
-        return self.outcome_of(function, tuple(pair for pair in passed if pair[1]), selections, given)
-
-    def outcome_of(self, *key):
-        if key not in self.followed:
-            self.followed[key] = Outcome()  # This is what a recursive call finds.
-            self.followed[key] = BodyWalker(*key, self).walk()
-        return self.followed[key]
-
-    def follow_call(self, call):
-        """Gives each function that the call may run, with its arguments and the outcome."""
-        direct = as_direct_call(call)
-        for function, receiver in self.functions.called_by(direct):
-            arguments = function.arguments(direct, receiver)
-            yield function, arguments, self.follow(function, arguments, is_mapping(call))
+                self.call(self.page.functions.get(name))
 
     def function(self, node):
         function = Function(node, set().union(*self.scope.local_names), self.scope.methods, self.page.imports)
-        function.defaults = {name: self.finder.contents_of(value) for name, value in defaults_of(node)}
+        function.defaults = {name: self.contents.of(value) for name, value in defaults_of(node)}
         self.effects.mentions.update(function.needs)
         return function
 
@@ -203,12 +161,12 @@ class CellWalker(ast.NodeVisitor):
     def load(self, node):
         self.names.use(node.id)
         self.changes.use_up(node.id)
-        if node not in self.stored:
-            self.call(self.functions.get(node.id))
+        if node not in self.functions.stored:
+            self.call(self.page.functions.get(node.id))
 
     def visit_Attribute(self, node):
         self.visit(node.value)
-        self.call(self.functions.in_value(node.value), method=node.attr)
+        self.call(self.page.functions.held_by(node.value), method=node.attr)
         self.use_files_of(self.methods_named_by(node))
         if not isinstance(node.ctx, ast.Load):
             self.changes.inside(node.value)
@@ -230,17 +188,18 @@ class CellWalker(ast.NodeVisitor):
             self.look_up(name, is_sure)
         for place in changed_by_library(node, is_statement, self.page.imports):
             self.changes.by_library(node, place)
-            self.store_functions(place, [each for passed in node.args for each in self.functions_in(passed)])
-            self.store_iterators_and_queries(place, self.finder.added_by(node))
+            functions = [each for passed in node.args for each in self.functions.in_value(passed)]
+            self.functions.store_functions(place, functions)
+            self.contents.store_iterators_and_queries(place, self.contents.added_by(node))
             if called_name(node) == "extend" and node.args:
                 self.changes.join(self.places.at(place), node.args[0])
-        for function, arguments, outcome in self.follow_call(node):
+        for function, arguments, outcome in self.calls.follow_call(node):
             self.read_queried(outcome)
             for parameter, argument in arguments:
                 is_operated = parameter in outcome.operated and not self.places.is_copy(argument)
                 if is_operated or parameter in outcome.changed:
                     self.changes.to_argument(node, function, parameter, argument, outcome)
-                    self.store_iterators_and_queries(argument, outcome.left.get(parameter, NOTHING))
+                    self.contents.store_iterators_and_queries(argument, outcome.left.get(parameter, NOTHING))
         self.call_with_files(node)
 
     def look_up(self, name, is_sure):
@@ -248,13 +207,13 @@ class CellWalker(ast.NodeVisitor):
             self.visit(ast.Name(name, ast.Load()))
         elif not self.scope.is_local(name):
             self.names.read(name, is_needed=False)
-            self.call(self.functions.get(name))
+            self.call(self.page.functions.get(name))
 
     def names_in_held_texts(self, call):
         """As `names_in_strings`, for a query whose text comes from somewhere else."""
         direct, found = as_direct_call(call), []
         for query in queries_in(direct):
-            contents = self.finder.contents_of(query)
+            contents = self.contents.of(query)
             texts = (contents.items() if is_mapping(call) else contents).queries()
             if not any(each.is_sure for each in texts):
                 texts.append((self.text_of(query) or "", False))
@@ -264,70 +223,21 @@ class CellWalker(ast.NodeVisitor):
     def visit_assigned(self, value):
         for part in stored_parts(value):
             if isinstance(part, ast.Lambda):
-                self.stored[part] = (self.function(part),)
+                self.functions.stored[part] = (self.function(part),)
             elif isinstance(part, ast.Name):
-                self.stored[part] = self.functions.get(part.id)
+                self.functions.stored[part] = self.page.functions.get(part.id)
         self.visit(value)
-
-    def functions_in(self, value):
-        """The functions that a value keeps for later, once it has been visited."""
-        found = []
-        for part in (part for each in alternatives(value) for part in stored_parts(each)):
-            if isinstance(part, ast.Call) and part not in self.in_result:
-                self.in_result[part] = self.functions_returned(part)
-            found += self.stored.get(part) or self.in_result.get(part) or self.functions.in_value(part)
-            for original in copied_from(part, self.page.imports):
-                found += self.functions_in(original)
-            if isinstance(part, ast.Starred):
-                found += self.functions_in(part.value)
-        return list(dict.fromkeys(found))
-
-    def functions_returned(self, call):
-        handed_on = passed_through(call, self.page.imports)
-        return [
-            *self.functions.in_value(call),
-            *(each for *_, outcome in self.follow_call(call) for each in outcome.returned),
-            *(each for passed in handed_on for each in self.functions_in(passed)),
-        ]
-
-    def store_functions(self, place, functions):
-        """Notes that these functions have been put somewhere inside a name's value."""
-        root = root_name(place)
-        if root and not self.scope.is_local(root) and root not in self.page.imports:
-            self.functions.set(root, functions, may_keep_old=True)
-
-    def store_iterators_and_queries(self, node, contents):
-        """Notes what has been put inside this value. A table takes an iterator's items at once."""
-        root = root_name(node)
-        if not contents or not root or root in self.page.imports or self.places.is_table(node):
-            return
-        for name, _ in self.sharing.users_of(changed_with(self.places.at(node))):
-            if name != root:
-                self.iterators_and_queries.add(name, contents.anywhere())
-        while taken_from(node):
-            contents, node = contents.inside(key_at(node)), taken_from(node)
-        if not self.scope.is_local(root):
-            self.iterators_and_queries.add(root, contents)
-
-    def give_contents(self, target, contents):
-        for part, given in unpack(target, contents):
-            if self.scope.is_global_name(part):
-                self.iterators_and_queries.put(part.id, given)
-            elif isinstance(getattr(part, "slice", None), ast.Slice):
-                self.store_iterators_and_queries(part.value, given.items().inside())
-            elif taken_from(part) and key_at(part) not in ("columns", "index"):  # These are a table's.
-                self.store_iterators_and_queries(part.value, given.inside(key_at(part)))
 
     def assign(self, target, value):
         if isinstance(target, ast.Name):
-            self.names.bind(target.id, target.id in names_in(value), self.functions_in(value))
+            self.names.bind(target.id, target.id in names_in(value), self.functions.in_value(value))
         elif isinstance(target, (ast.Tuple, ast.List)):
             for part in target.elts:
                 self.assign(part, value)
         else:
             self.visit(target)
-            self.call(self.functions_in(value))  # A library may call them, so they count here too.
-            self.store_functions(target, self.functions_in(value))
+            self.call(self.functions.in_value(value))  # A library may call them, so they count here too.
+            self.functions.store_functions(target, self.functions.in_value(value))
 
     def assign_all(self, targets, value):
         self.visit_assigned(value)
@@ -339,14 +249,14 @@ class CellWalker(ast.NodeVisitor):
         }
         places = {part: self.places.given(part) for part in given.values()}
         values = {name: self.value_of(part) for name, part in given.items()}
-        contents = {part: self.finder.contents_of(part) for part in {value, *given.values()}}
+        contents = {part: self.contents.of(part) for part in {value, *given.values()}}
         for target in targets:
             self.assign(target, value)
-            self.give_contents(target, contents[value])
+            self.contents.give(target, contents[value])
         for name, part in given.items():
-            self.sharing.put(name, places[part])
+            self.page.sharing.put(name, places[part])
             self.paths.put(name, values[name])
-            self.iterators_and_queries.put(name, contents[part])
+            self.page.iterators_and_queries.put(name, contents[part])
         if isinstance(value, ast.Call):
             for name in set().union(*(names_in(target, ast.Store) for target in targets)):
                 self.changes.inherit(name, value.func)
@@ -377,13 +287,13 @@ class CellWalker(ast.NodeVisitor):
         self.visit(node.value)
         places = self.places.at(node.target)
         value = self.value_of(ast.BinOp(node.target, node.op, node.value))
-        contents = self.finder.contents_of(ast.BinOp(node.target, node.op, node.value))
+        contents = self.contents.of(ast.BinOp(node.target, node.op, node.value))
         self.assign(node.target, node)
-        self.give_contents(node.target, contents)
-        self.store_functions(node.target, self.functions_in(node.value))
+        self.contents.give(node.target, contents)
+        self.functions.store_functions(node.target, self.functions.in_value(node.value))
         if is_global:
-            self.sharing.put(node.target.id, places)
-            self.sharing.doubt_literal(node.target.id)
+            self.page.sharing.put(node.target.id, places)
+            self.page.sharing.doubt_literal(node.target.id)
             self.paths.put(node.target.id, value)
         self.changes.by_operator(places)
         if isinstance(node.op, ast.Add):
@@ -403,12 +313,12 @@ class CellWalker(ast.NodeVisitor):
         return None if self.scope.is_local(name) else self.paths.get(name)
 
     def text_of(self, node):
-        return self.top_page.paths.text(self.value_of(node))
+        return self.bodies.page.paths.text(self.value_of(node))
 
     def may_be_set_by(self, body):
         """The names that these statements may set, themselves or through a function."""
-        named = [each for name in named_in(body) for each in self.functions.get(name)]
-        called = self.functions.reached_from(named, lambda _: True)
+        named = [each for name in named_in(body) for each in self.page.functions.get(name)]
+        called = self.page.functions.reached_from(named, lambda _: True)
         return bound_in(body).union(*(function.assigns for function in called))
 
     def need_file(self, file):
@@ -426,7 +336,7 @@ class CellWalker(ast.NodeVisitor):
             self.effects.not_logs.add(file)
 
     def call_with_files(self, call):
-        called = [function for function, _ in self.functions.called_by(as_direct_call(call))]
+        called = [function for function, _ in self.page.functions.called_by(as_direct_call(call))]
         if called:
             self.use_files_of(called, is_sure=called_name(call) != "map")
         elif used := file_used(call, self.page.imports, self.text_of):
@@ -436,13 +346,13 @@ class CellWalker(ast.NodeVisitor):
                 function = Function(timed, set(), None, self.page.imports)
                 self.reach.add([function])
                 self.use_files_of([function], is_sure=True)
-                self.read_queried(self.follow(function))
+                self.read_queried(self.calls.follow(function))
 
     def methods_named_by(self, attribute):
         """Where the object's class isn't known, that's any method in reach that has the name."""
         if attribute.attr not in self.reach.methods or root_name(attribute) in self.page.imports:
             return []
-        own = [each for each in self.functions.in_value(attribute.value) if each.name == attribute.attr]
+        own = [each for each in self.page.functions.held_by(attribute.value) if each.name == attribute.attr]
         return own or self.reach.methods[attribute.attr]
 
     def use_files_of(self, functions, is_sure=False):
@@ -492,14 +402,14 @@ class CellWalker(ast.NodeVisitor):
     visit_AsyncFor = visit_For
 
     def visit_NextItem(self, node):
-        functions, places = self.functions_in(node.iter), self.places.of_items(node.iter)
-        contents = self.finder.items_of(node.iter)
+        functions, places = self.functions.in_value(node.iter), self.places.of_items(node.iter)
+        contents = self.contents.of_items(node.iter)
         self.visit(node.target)
-        self.give_contents(node.target, contents)
+        self.contents.give(node.target, contents)
         for name in names_in(node.target, ast.Store):
             if not self.scope.is_local(name):
-                self.sharing.put(name, places | new_value(key=ANY))
-                self.functions.set(name, functions, may_keep_old=True)
+                self.page.sharing.put(name, places | new_value(key=ANY))
+                self.page.functions.set(name, functions, may_keep_old=True)
 
     def visit_While(self, node):
         self.visit(node.test)
@@ -554,9 +464,9 @@ class CellWalker(ast.NodeVisitor):
             for each in generators:
                 variables = names_in(each.target, ast.Store)
                 places = dict.fromkeys(variables, self.places.of_items(each.iter))
-                given = unpack(each.target, self.finder.items_of(each.iter))
+                given = unpack(each.target, self.contents.of_items(each.iter))
                 contents = {part.id: held for part, held in given if isinstance(part, ast.Name)}
-                scopes.enter_context(self.functions.also_holding(variables, self.functions_in(each.iter)))
+                scopes.enter_context(self.page.functions.also_holding(variables, self.functions.in_value(each.iter)))
                 scopes.enter_context(self.scope.in_comprehension(places, contents))
             yield
 
@@ -567,33 +477,33 @@ class CellWalker(ast.NodeVisitor):
         steps += [place for generator in generators for place in places_in(generator.target)]
         with self.ranging_over(generators):
             self.branches(steps[1:] + results, [])
-            return self.functions_in(results[-1])
+            return self.functions.in_value(results[-1])
 
     def visit_ListComp(self, node):
-        self.in_result[node] = self.comprehension(node.generators, [node.elt])
+        self.functions.in_result[node] = self.comprehension(node.generators, [node.elt])
 
     visit_SetComp = visit_GeneratorExp = visit_ListComp
 
     def visit_DictComp(self, node):
-        self.in_result[node] = self.comprehension(node.generators, [node.key, node.value])
+        self.functions.in_result[node] = self.comprehension(node.generators, [node.key, node.value])
 
     def visit_Lambda(self, node):
         self.visit(node.args)
-        if node not in self.stored:
+        if node not in self.functions.stored:
             self.call([self.function(node)])
 
     def visit_FunctionDef(self, node):
         self.visit_all([*node.decorator_list, node.args])
         self.annotation(node.returns)
-        decorators = [f for each in node.decorator_list for f in self.functions_in(each)]
-        wrappers = [f for each in decorators for f in self.follow(each).returned or [each]]
+        decorators = [f for each in node.decorator_list for f in self.functions.in_value(each)]
+        wrappers = [f for each in decorators for f in self.calls.follow(each).returned or [each]]
         self.names.bind(node.name, functions=[self.function(node), *wrappers])
 
     visit_AsyncFunctionDef = visit_FunctionDef
 
     def visit_ClassDef(self, node):
         self.visit_all([*node.decorator_list, *node.bases, *node.keywords])
-        methods = [method for base in node.bases for method in self.functions.in_value(base)]
+        methods = [method for base in node.bases for method in self.page.functions.held_by(base)]
         with self.scope.in_class(methods):
             self.visit_all(node.body)
         self.names.bind(node.name, functions=methods)
@@ -602,56 +512,53 @@ class CellWalker(ast.NodeVisitor):
             self.changes.inherit(node.name, base)
 
 
-@dataclass
-class Outcome:
-    """What a function does. The sets have the names of its parameters and globals."""
+class Bodies:
+    """Walks the bodies of the functions that one cell may run."""
 
-    changed: set = field(default_factory=set)  # those whose values it changes in place
-    changed_inside: set = field(default_factory=set)  # those of them whose items it may change
-    looped_over: set = field(default_factory=set)  # those of them that a loop takes the items from
-    operated: set = field(default_factory=set)  # those that it uses `*=` or its like on
-    returned: list = field(default_factory=list)  # the functions that its result holds
-    queried: set = field(default_factory=set)  # other globals in queries, with whether it's sure
-    result: Contents = NOTHING
-    left: dict = field(default_factory=dict)  # the Contents that it puts in each name or its value
+    def __init__(self, page):
+        self.page = page  # the notebook's, where a body is walked on a Page of its own
+        self.outcomes = {}
 
-    def reached(self, name, places):
-        """Where its change to a name may be. One to a list itself spares the items that it shares."""
-        if name in self.changed_inside:
-            return parts(places, ...)
-        lists = {place for place in places if place.shares_items}
-        return lists | parts(places - lists, ...)
+    def outcome_of(self, function, passed):
+        key = function, passed
+        if key not in self.outcomes:
+            self.outcomes[key] = Outcome()  # This is what a recursive call finds.
+            self.outcomes[key] = BodyWalker(self, function, passed).walk()
+        return self.outcomes[key]
+
+
+def page_inside(function, passed, outer):
+    """What a function's globals and parameters hold as it starts."""
+    # A parameter hides the global of the same name, which `function.reads` leaves out.
+    held = [(name, outer.functions.get(name)) for name in function.reads]
+    if function.takes_self:
+        held.extend((name, function.methods) for name in function.positional[:1])
+    imports = [(name, outer.imports[name]) for name in function.reads if name in outer.imports]
+    keys = [name for name in function.reads if key_of(outer.sharing.of(name)) is not None]
+    keys.extend(set(parameter_names(function.node)) - passed.selections)
+    contents = [(name, outer.iterators_and_queries.of(name)) for name in function.reads]
+
+    page = Page([*held, *passed.functions], imports, keys, contents=contents)
+    for parameter, each in passed.contents:
+        page.iterators_and_queries.add(parameter, each)
+    for parameter in function.defaults.keys() - dict(passed.contents).keys():
+        page.iterators_and_queries.add(parameter, function.defaults[parameter].doubted())
+    return page
 
 
 class BodyWalker(CellWalker):
     """Follows a function's body as if it were a cell, only to find its Outcome."""
 
-    def __init__(self, function, passed, selections, given, caller):
-        """A parameter is taken to be a single key, unless it's among `selections`."""
-        # A parameter hides the global of the same name, which `function.reads` leaves out.
-        outer = caller.top_page
-        held = [(name, outer.functions.get(name)) for name in function.reads]
-        imports = [(name, outer.imports[name]) for name in function.reads if name in outer.imports]
-        if function.takes_self:
-            held.extend((name, function.methods) for name in function.positional[:1])
-        keys = [name for name in function.reads if key_of(outer.sharing.of(name)) is not None]
-        keys.extend(set(parameter_names(function.node)) - selections)
-        contents = [(name, outer.iterators_and_queries.of(name)) for name in function.reads]
-
-        super().__init__(Page([*held, *passed], imports, keys, contents=contents))
-        for parameter, each in given:
-            self.iterators_and_queries.add(parameter, each)
-        for parameter in function.defaults.keys() - dict(given).keys():
-            self.iterators_and_queries.add(parameter, function.defaults[parameter].doubted())
-        self.top_page = outer
-        self.followed = caller.followed
+    def __init__(self, bodies, function, passed):
+        super().__init__(page_inside(function, passed, bodies.page))
+        self.bodies = bodies
         self.outer_function = function
-        self.passed = [each for _, functions in passed for each in functions]
+        self.passed_functions = [each for _, functions in passed.functions for each in functions]
         self.outcome = Outcome()
         self.changes = BodyChangeTracker(self)
 
     def walk(self):
-        function, outcome, held = self.outer_function, self.outcome, self.iterators_and_queries
+        function, outcome, held = self.outer_function, self.outcome, self.page.iterators_and_queries
         before = dict(held.contents)
         self.visit_all(body_of(function.node))
         for name in outcome.changed | outcome.operated:
@@ -659,7 +566,7 @@ class BodyWalker(CellWalker):
         outcome.left.update((name, held.of(name)) for name in function.assigns)
 
         if isinstance(function.node, ast.Lambda):
-            outcome.result = self.finder.contents_of(function.node.body)
+            outcome.result = self.contents.of(function.node.body)
         if is_generator(function.node):
             outcome.result |= AN_ITERATOR
         if function.takes_self and function.name == "__init__" and function.positional:
@@ -668,7 +575,7 @@ class BodyWalker(CellWalker):
 
     def load(self, node):
         self.names.use(node.id)
-        self.call(self.functions.get(node.id))
+        self.call(self.page.functions.get(node.id))
 
     def call(self, functions, method=None):
         pass  # The cell's own walker follows these.
@@ -687,27 +594,27 @@ class BodyWalker(CellWalker):
     def visit_Return(self, node):
         if node.value is not None:
             self.visit(node.value)
-            self.outcome.returned.extend(self.functions_in(node.value))
-            self.outcome.result |= self.finder.contents_of(node.value)
+            self.outcome.returned.extend(self.functions.in_value(node.value))
+            self.outcome.result |= self.contents.of(node.value)
 
     def visit_Yield(self, node):
         self.generic_visit(node)
-        self.outcome.result |= self.finder.contents_of(node.value).inside()
+        self.outcome.result |= self.contents.of(node.value).inside()
 
     def visit_YieldFrom(self, node):
         self.generic_visit(node)
-        self.outcome.result |= self.finder.items_of(node.value).inside()
+        self.outcome.result |= self.contents.of_items(node.value).inside()
 
     def visit_Lambda(self, node):
         # It may call any function that the outer one was passed.
-        self.stored[node] = [self.outer_function.inner(node), *self.passed]
+        self.functions.stored[node] = [self.outer_function.inner(node), *self.passed_functions]
         own_result = replace(self.outcome, returned=[])
         with self.scope.with_locals(parameter_names(node)), temporarily(self, "outcome", own_result):
             self.branches(body_of(node), [])
 
     def visit_FunctionDef(self, node):
         self.visit_Lambda(node)
-        self.functions.set(node.name, self.stored[node], may_keep_old=True)
+        self.page.functions.set(node.name, self.functions.stored[node], may_keep_old=True)
 
     visit_AsyncFunctionDef = visit_FunctionDef
 
@@ -723,12 +630,12 @@ class FileWalker(BodyWalker):
     """Follows a function's body with the values that its globals have now, to find its FileUses."""
 
     def __init__(self, function, caller, followed):
-        super().__init__(function, (), frozenset(), (), caller)
+        super().__init__(caller.bodies, function, NOTHING_PASSED)
         self.reach = caller.reach
         self.followed_files = followed
         self.set_at_returns = []
         for name in set(function.reads) - set(parameter_names(function.node)):
-            self.paths.put(name, self.top_page.paths.get(name))
+            self.paths.put(name, self.bodies.page.paths.get(name))
 
     def walk(self):
         super().walk()

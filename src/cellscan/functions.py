@@ -8,8 +8,9 @@ from itertools import product, takewhile
 
 from .files import has_file_call
 from .imports import imported_by
+from .in_place import copied_from, passed_through, root_name
 from .quoted import names_in_strings, queries_in
-from .syntax import names_in, only_updated, parameter_names
+from .syntax import alternatives, names_in, only_updated, parameter_names, stored_parts
 
 
 def inner_symbols(table):
@@ -143,22 +144,22 @@ class FunctionsByName:
         yield
         self.held.update(before)
 
-    def in_value(self, value):
+    def held_by(self, value):
         """The functions that a name, an item of it or a new object holds."""
         if isinstance(value, ast.Name):
             return self.get(value.id)
         if isinstance(value, (ast.Subscript, ast.Starred)):
-            return self.in_value(value.value)
+            return self.held_by(value.value)
         if isinstance(value, ast.Call):
-            return tuple(function for function in self.in_value(value.func) if function.is_method)
+            return tuple(function for function in self.held_by(value.func) if function.is_method)
         return ()
 
     def called_by(self, call):
         """Pairs each function that a call may run with the expression that's its `self`, if any."""
         if isinstance(call.func, ast.Attribute):
-            methods = self.in_value(call.func.value)
+            methods = self.held_by(call.func.value)
             return [(each, call.func.value) for each in methods if each.name == call.func.attr]
-        held = self.in_value(call.func)
+        held = self.held_by(call.func)
         return [(each, None) for each in held if not each.is_method or each.name == "__init__"]
 
     def reached_from(self, functions, follows):
@@ -171,3 +172,40 @@ class FunctionsByName:
                 for name in function.reads:
                     waiting.extend(self.get(name))
         return list(reached)
+
+
+class FunctionTracker:
+    """Follows the notebook's functions through expressions, and into the values that keep them."""
+
+    def __init__(self, walker):
+        self.walker, self.page, self.scope = walker, walker.page, walker.scope
+        self.stored = {}  # the functions of each lambda or name that's assigned, and not called
+        self.in_result = {}  # the functions that the result of each call or comprehension holds
+
+    def in_value(self, value):
+        """The functions that a value keeps for later, once it has been visited."""
+        found = []
+        for part in (part for each in alternatives(value) for part in stored_parts(each)):
+            if isinstance(part, ast.Call) and part not in self.in_result:
+                self.in_result[part] = self.returned_by(part)
+            seen = self.stored.get(part) or self.in_result.get(part)
+            found += seen or self.page.functions.held_by(part)
+            for original in copied_from(part, self.page.imports):
+                found += self.in_value(original)
+            if isinstance(part, ast.Starred):
+                found += self.in_value(part.value)
+        return list(dict.fromkeys(found))
+
+    def returned_by(self, call):
+        handed_on = passed_through(call, self.page.imports)
+        return [
+            *self.page.functions.held_by(call),
+            *(each for *_, outcome in self.walker.calls.follow_call(call) for each in outcome.returned),
+            *(each for passed in handed_on for each in self.in_value(passed)),
+        ]
+
+    def store_functions(self, place, functions):
+        """Notes that these functions have been put somewhere inside a name's value."""
+        root = root_name(place)
+        if root and not self.scope.is_local(root) and root not in self.page.imports:
+            self.page.functions.set(root, functions, may_keep_old=True)

@@ -1,4 +1,4 @@
-"""Works out the Contents of an expression, at the point that a walker has got to."""
+"""Follows iterators and the texts of queries through expressions, and into the values that keep them."""
 import ast
 
 from .contents import (
@@ -10,9 +10,11 @@ from .contents import (
     key_at,
     key_written,
     together,
+    unpack,
 )
-from .in_place import copied_from, library_makes_iterator, passed_through
+from .in_place import copied_from, library_makes_iterator, passed_through, root_name, taken_from
 from .quoted import has_address, is_text
+from .sharing import changed_with
 from .syntax import alternatives, called_name, full_name, is_mapping, operands_of, result_of
 
 # Of the calls that hand on their arguments' items, these leave each as it is.
@@ -24,23 +26,49 @@ TEXT_CALLS = set("str format join replace strip lstrip rstrip lower dedent".spli
 SPLITS = {"split", "splitlines"}
 
 
-class IteratorAndQueryFinder(ast.NodeVisitor):
+class IteratorAndQueryTracker(ast.NodeVisitor):
+    """Visiting an expression gives its Contents, at the point that the walker has got to."""
+
     def __init__(self, walker):
         self.walker, self.page, self.scope = walker, walker.page, walker.scope
+        self.places = walker.places
         self.found = {}  # Calls and comprehensions inside each other would take exponential time.
 
-    def contents_of(self, node):
+    def of(self, node):
         if not isinstance(node, ast.Call) and not hasattr(node, "generators"):
             return self.visit(node)
         if node not in self.found:
             self.found[node] = self.visit(node)
         return self.found[node]
 
-    def items_of(self, node):
-        return self.contents_of(node).items()
+    def of_items(self, node):
+        return self.of(node).items()
 
     def pieces_of(self, nodes):
-        return together(map(self.contents_of, nodes)).pieces()
+        return together(map(self.of, nodes)).pieces()
+
+    def store_iterators_and_queries(self, node, contents):
+        """Notes what has been put inside this value. A table takes an iterator's items at once."""
+        root = root_name(node)
+        if not contents or not root or root in self.page.imports or self.places.is_table(node):
+            return
+        for name, _ in self.page.sharing.users_of(changed_with(self.places.at(node))):
+            if name != root:
+                self.page.iterators_and_queries.add(name, contents.anywhere())
+        while taken_from(node):
+            contents, node = contents.inside(key_at(node)), taken_from(node)
+        if not self.scope.is_local(root):
+            self.page.iterators_and_queries.add(root, contents)
+
+    def give(self, target, contents):
+        """Notes that the target of an assignment or a loop gets a value with these Contents."""
+        for part, given in unpack(target, contents):
+            if self.scope.is_global_name(part):
+                self.page.iterators_and_queries.put(part.id, given)
+            elif isinstance(getattr(part, "slice", None), ast.Slice):
+                self.store_iterators_and_queries(part.value, given.items().inside())
+            elif taken_from(part) and key_at(part) not in ("columns", "index"):  # These are a table's.
+                self.store_iterators_and_queries(part.value, given.inside(key_at(part)))
 
     def generic_visit(self, node):
         return NOTHING
@@ -58,7 +86,7 @@ class IteratorAndQueryFinder(ast.NodeVisitor):
 
     def visit_BinOp(self, node):
         """The operands may be collections, or the pieces of a text."""
-        found = together(map(self.contents_of, operands_of(node, ast.operator)))
+        found = together(map(self.of, operands_of(node, ast.operator)))
         return found.same_items() | found.pieces() if found else NOTHING
 
     def visit_Name(self, node):
@@ -67,35 +95,35 @@ class IteratorAndQueryFinder(ast.NodeVisitor):
         return self.page.iterators_and_queries.of(node.id)
 
     def visit_IfExp(self, node):
-        return together(map(self.contents_of, alternatives(node))).doubted()
+        return together(map(self.of, alternatives(node))).doubted()
 
     visit_BoolOp = visit_IfExp
 
     def visit_NamedExpr(self, node):
-        return self.contents_of(node.target)
+        return self.of(node.target)
 
     def visit_Starred(self, node):
-        return self.items_of(node.value)
+        return self.of_items(node.value)
 
     def visit_List(self, node):
-        return together(map(self.contents_of, node.elts)).inside()
+        return together(map(self.of, node.elts)).inside()
 
     visit_Set = visit_List
 
     def visit_Tuple(self, node):
         if any(isinstance(item, ast.Starred) for item in node.elts):
             return self.visit_List(node)
-        return together(self.contents_of(item).inside(at) for at, item in enumerate(node.elts))
+        return together(self.of(item).inside(at) for at, item in enumerate(node.elts))
 
     def visit_Dict(self, node):
         return self.pieces_of(node.keys).inside() | together(
-            self.contents_of(value).inside(key_written(key)) if key else self.contents_of(value)
+            self.of(value).inside(key_written(key)) if key else self.of(value)
             for key, value in zip(node.keys, node.values)
         )
 
     def visit_ListComp(self, node):
         with self.walker.ranging_over(node.generators):
-            found = self.contents_of(result_of(node)).inside()
+            found = self.of(result_of(node)).inside()
         return found.doubted() if any(each.ifs for each in node.generators) else found
 
     visit_SetComp = visit_DictComp = visit_ListComp
@@ -105,23 +133,24 @@ class IteratorAndQueryFinder(ast.NodeVisitor):
 
     def visit_Subscript(self, node):
         if isinstance(node.slice, ast.Slice):
-            return self.contents_of(node.value).same_items().doubted()
+            return self.of(node.value).same_items().doubted()
         position = getattr(node.slice, "value", None)
-        return self.contents_of(node.value).at(position if type(position) is int else key_at(node))
+        return self.of(node.value).at(position if type(position) is int else key_at(node))
 
     def visit_Attribute(self, node):
-        found = self.contents_of(node.value).at(node.attr)
-        for method in self.page.functions.in_value(node.value):
+        found = self.of(node.value).at(node.attr)
+        for method in self.page.functions.held_by(node.value):
             if method.name == node.attr and method.is_property:
-                found |= self.walker.follow(method, list(zip(method.positional, [node.value]))).result
+                arguments = list(zip(method.positional, [node.value]))
+                found |= self.walker.calls.follow(method, arguments).result
         return found
 
     def visit_Call(self, node):
-        followed = list(self.walker.follow_call(node))
+        followed = list(self.walker.calls.follow_call(node))
         found = together(outcome.result for *_, outcome in followed)
         if is_mapping(node):
             return found.inside() | AN_ITERATOR
-        if any(method.name == "__next__" for method in self.page.functions.in_value(node)):
+        if any(method.name == "__next__" for method in self.page.functions.held_by(node)):
             found |= AN_ITERATOR
         return found if followed else found | self.made_by_library(node) | self.handed_on(node)
 
@@ -136,13 +165,13 @@ class IteratorAndQueryFinder(ast.NodeVisitor):
             return pieces.inside() if called_name(call) in SPLITS else pieces
         if called_name(call) in ("dict", "SimpleNamespace"):
             return self.in_keywords(call)
-        if getattr(call.func, "id", None) in self.walker.top_page.classes:  # It may be a dataclass.
-            return self.in_keywords(call) | together(map(self.contents_of, call.args)).inside()
+        if getattr(call.func, "id", None) in self.walker.bodies.page.classes:  # It may be a dataclass.
+            return self.in_keywords(call) | together(map(self.of, call.args)).inside()
         return NOTHING
 
     def in_keywords(self, call):
         return together(
-            self.contents_of(each.value).inside(each.arg) if each.arg else self.contents_of(each.value)
+            self.of(each.value).inside(each.arg) if each.arg else self.of(each.value)
             for each in call.keywords
         )
 
@@ -150,14 +179,14 @@ class IteratorAndQueryFinder(ast.NodeVisitor):
         """What a library's call takes from its arguments, or from the value whose method it is."""
         name = called_name(call)
         if name in ("get", "pop", "popleft") and isinstance(call.func, ast.Attribute):
-            return self.contents_of(call.func.value).at(key_at(call))
+            return self.of(call.func.value).at(key_at(call))
         if name == "next":
-            return together(map(self.items_of, call.args[:1])).doubted()
+            return together(map(self.of_items, call.args[:1])).doubted()
         if name == "keys" and isinstance(call.func, ast.Attribute):
-            return self.items_of(call.func.value).inside()
-        passed = [self.contents_of(each) for each in passed_through(call, self.page.imports)]
+            return self.of_items(call.func.value).inside()
+        passed = [self.of(each) for each in passed_through(call, self.page.imports)]
         if not passed:
-            return together(map(self.contents_of, copied_from(call, self.page.imports))).within()
+            return together(map(self.of, copied_from(call, self.page.imports))).within()
         if name in SAME_ITEMS:
             return together(passed).items().inside()
         if name in SOME_ITEMS:
@@ -176,9 +205,9 @@ class IteratorAndQueryFinder(ast.NodeVisitor):
         """What a method such as `append` puts in its value."""
         name = called_name(call)
         if name in ("append", "appendleft", "add", "insert", "setdefault"):
-            return together(map(self.contents_of, call.args[-1:])).inside()
+            return together(map(self.of, call.args[-1:])).inside()
         if name in ("extend", "extendleft"):
-            return together(map(self.items_of, call.args)).inside()
+            return together(map(self.of_items, call.args)).inside()
         if name == "update":
-            return together(map(self.contents_of, call.args)).within() | self.in_keywords(call)
+            return together(map(self.of, call.args)).within() | self.in_keywords(call)
         return NOTHING
