@@ -4,27 +4,26 @@ from collections import Counter
 from contextlib import ExitStack, contextmanager, suppress
 from dataclasses import replace
 from functools import cache
-from typing import NamedTuple
 
 from .calls import NOTHING_PASSED, CallFollower, Outcome
 from .changes import BodyChangeTracker, CellChangeTracker
 from .contents import AN_ITERATOR, NOTHING, Contents, unpack
 from .effects import Effects
-from .files import ADD, READ, WRITE, file_used, is_file
-from .functions import Function, FunctionTracker, Reach
+from .files import FileTracker, FileUses, FunctionFiles, is_file
+from .functions import Function, FunctionTracker
 from .imports import ImportTracker
-from .in_place import changed_by_library, root_name
+from .in_place import changed_by_library
 from .iterators_and_queries import IteratorAndQueryTracker
 from .names import NameTracker
 from .page import Page
-from .paths import value_of
+from .paths import PathFinder
 from .places import PlaceFinder
-from .quoted import names_in_query, names_in_strings, queries_in, timed_function
+from .queries import BodyQueryTracker, CellQueryTracker
+from .quoted import timed_function
 from .scope import Scope, temporarily
 from .sharing import ANY, key_of, new_value
 from .syntax import (
     as_block,
-    as_direct_call,
     assigned_values,
     body_of,
     bound_in,
@@ -34,7 +33,6 @@ from .syntax import (
     defaults_of,
     has_jump,
     is_generator,
-    is_mapping,
     name_uses,
     named_in,
     names_in,
@@ -67,7 +65,6 @@ class CellWalker(ast.NodeVisitor):
         self.ran_first = ran_first  # whether no cell below had run when this one did
         self.page = page
         self.bodies = Bodies(page)
-        self.paths = page.paths
         self.effects = Effects()
         self.scope = Scope()
         self.names = NameTracker(self)
@@ -77,9 +74,9 @@ class CellWalker(ast.NodeVisitor):
         self.functions = FunctionTracker(self)
         self.contents = IteratorAndQueryTracker(self)
         self.calls = CallFollower(self)
-        self.queried = set()  # the globals that the queries of the functions that it calls name
-        self.reach = Reach()
-        self.followed_files = {}  # the answers of `files_of`, under the state that they hold for
+        self.paths = PathFinder(self)
+        self.queries = CellQueryTracker(self)
+        self.files = FileTracker(self, FunctionFiles(self))
 
     def call(self, functions, method=None):
         """Counts what these functions use. Naming one is taken as calling it, as `map(f, xs)` does.
@@ -98,8 +95,8 @@ class CellWalker(ast.NodeVisitor):
             for function in group:
                 if function.uses_globals:
                     self.use_globals(function, is_called)
-        self.reach.add(possible)
-        self.use_files_of([function for function in functions if function.may_run_unnamed])
+        self.files.of_functions.add(possible)
+        self.files.use_unnamed(functions)
 
     def use_globals(self, function, is_called):
         outcome = self.calls.follow(function)
@@ -111,20 +108,10 @@ class CellWalker(ast.NodeVisitor):
             self.changes.use_up(name, is_needed)
         for name in sorted(function.settings):
             self.changes.to_global(name, outcome, is_needed=False)
-        self.read_queried(outcome, is_called)
+        self.queries.read_those_of(outcome, is_called)
         for name, contents in outcome.left.items():
             if contents and (name in function.reads or name in function.assigns):
                 self.page.iterators_and_queries.add(name, contents)
-
-    def read_queried(self, outcome, is_called=True):
-        for name, is_sure in sorted(outcome.queried):
-            if is_sure and is_called:
-                self.effects.mentions.add(name)
-            self.names.read(name, is_needed=is_sure and is_called and not self.ran_first)
-            self.changes.use_up(name, is_needed=False)
-            if name not in self.queried:  # A function may name itself in a query.
-                self.queried.add(name)
-                self.call(self.page.functions.get(name))
 
     def function(self, node):
         function = Function(node, set().union(*self.scope.local_names), self.scope.methods, self.page.imports)
@@ -167,7 +154,7 @@ class CellWalker(ast.NodeVisitor):
     def visit_Attribute(self, node):
         self.visit(node.value)
         self.call(self.page.functions.held_by(node.value), method=node.attr)
-        self.use_files_of(self.methods_named_by(node))
+        self.files.use_method(node)
         if not isinstance(node.ctx, ast.Load):
             self.changes.inside(node.value)
 
@@ -184,8 +171,7 @@ class CellWalker(ast.NodeVisitor):
 
     def visit_Call(self, node, is_statement=False):
         self.generic_visit(node)
-        for name, is_sure in names_in_strings(node) + self.names_in_held_texts(node):
-            self.look_up(name, is_sure)
+        self.queries.follow(node)
         for place in changed_by_library(node, is_statement, self.page.imports):
             self.changes.by_library(node, place)
             functions = [each for passed in node.args for each in self.functions.in_value(passed)]
@@ -194,31 +180,23 @@ class CellWalker(ast.NodeVisitor):
             if called_name(node) == "extend" and node.args:
                 self.changes.join(self.places.at(place), node.args[0])
         for function, arguments, outcome in self.calls.follow_call(node):
-            self.read_queried(outcome)
+            self.queries.read_those_of(outcome)
             for parameter, argument in arguments:
                 is_operated = parameter in outcome.operated and not self.places.is_copy(argument)
                 if is_operated or parameter in outcome.changed:
                     self.changes.to_argument(node, function, parameter, argument, outcome)
                     self.contents.store_iterators_and_queries(argument, outcome.left.get(parameter, NOTHING))
-        self.call_with_files(node)
+        self.files.follow(node)
+        if timed := timed_function(node):
+            self.follow_timed(timed)
 
-    def look_up(self, name, is_sure):
-        if is_sure:
-            self.visit(ast.Name(name, ast.Load()))
-        elif not self.scope.is_local(name):
-            self.names.read(name, is_needed=False)
-            self.call(self.page.functions.get(name))
-
-    def names_in_held_texts(self, call):
-        """As `names_in_strings`, for a query whose text comes from somewhere else."""
-        direct, found = as_direct_call(call), []
-        for query in queries_in(direct):
-            contents = self.contents.of(query)
-            texts = (contents.items() if is_mapping(call) else contents).queries()
-            if not any(each.is_sure for each in texts):
-                texts.append((self.text_of(query) or "", False))
-            found += [pair for text, is_sure in texts for pair in names_in_query(direct, text, is_sure)]
-        return found
+    def follow_timed(self, node):
+        """magics.py has spelled out the names in timed code, which leaves its files and queries."""
+        with suppress(SyntaxError):  # A function can't have `from units import *`, for one.
+            function = Function(node, set(), None, self.page.imports)
+            self.files.of_functions.add([function])
+            self.files.use_those_of([function], is_sure=True)
+            self.queries.read_those_of(self.calls.follow(function))
 
     def visit_assigned(self, value):
         for part in stored_parts(value):
@@ -248,14 +226,14 @@ class CellWalker(ast.NodeVisitor):
             if self.scope.sets_global(name)
         }
         places = {part: self.places.given(part) for part in given.values()}
-        values = {name: self.value_of(part) for name, part in given.items()}
+        values = {name: self.paths.value_of(part) for name, part in given.items()}
         contents = {part: self.contents.of(part) for part in {value, *given.values()}}
         for target in targets:
             self.assign(target, value)
             self.contents.give(target, contents[value])
         for name, part in given.items():
             self.page.sharing.put(name, places[part])
-            self.paths.put(name, values[name])
+            self.page.paths.put(name, values[name])
             self.page.iterators_and_queries.put(name, contents[part])
         if isinstance(value, ast.Call):
             for name in set().union(*(names_in(target, ast.Store) for target in targets)):
@@ -286,7 +264,7 @@ class CellWalker(ast.NodeVisitor):
             self.names.use(node.target.id)
         self.visit(node.value)
         places = self.places.at(node.target)
-        value = self.value_of(ast.BinOp(node.target, node.op, node.value))
+        value = self.paths.value_of(ast.BinOp(node.target, node.op, node.value))
         contents = self.contents.of(ast.BinOp(node.target, node.op, node.value))
         self.assign(node.target, node)
         self.contents.give(node.target, contents)
@@ -294,7 +272,7 @@ class CellWalker(ast.NodeVisitor):
         if is_global:
             self.page.sharing.put(node.target.id, places)
             self.page.sharing.doubt_literal(node.target.id)
-            self.paths.put(node.target.id, value)
+            self.page.paths.put(node.target.id, value)
         self.changes.by_operator(places)
         if isinstance(node.op, ast.Add):
             self.changes.join(places, node.value)
@@ -303,83 +281,6 @@ class CellWalker(ast.NodeVisitor):
         self.imports.follow(node)
 
     visit_ImportFrom = visit_Import
-
-    # Files
-
-    def value_of(self, node):
-        return value_of(node, self.page.imports, self.value_of_name)
-
-    def value_of_name(self, name):
-        return None if self.scope.is_local(name) else self.paths.get(name)
-
-    def text_of(self, node):
-        return self.bodies.page.paths.text(self.value_of(node))
-
-    def may_be_set_by(self, body):
-        """The names that these statements may set, themselves or through a function."""
-        named = [each for name in named_in(body) for each in self.page.functions.get(name)]
-        called = self.page.functions.reached_from(named, lambda _: True)
-        return bound_in(body).union(*(function.assigns for function in called))
-
-    def need_file(self, file):
-        if file not in self.effects.surely_set:
-            self.effects.reads[file] = True
-
-    def use_file(self, action, file):
-        if action in (READ, ADD):
-            self.need_file(file)
-        if action != READ:
-            self.effects.changes.add(file)
-        if action == WRITE:
-            self.effects.surely_set.add(file)
-        if action != ADD:
-            self.effects.not_logs.add(file)
-
-    def call_with_files(self, call):
-        called = [function for function, _ in self.page.functions.called_by(as_direct_call(call))]
-        if called:
-            self.use_files_of(called, is_sure=called_name(call) != "map")
-        elif used := file_used(call, self.page.imports, self.text_of):
-            self.use_file(*used)
-        elif timed := timed_function(call):
-            with suppress(SyntaxError):  # A function can't have `from units import *`, for one.
-                function = Function(timed, set(), None, self.page.imports)
-                self.reach.add([function])
-                self.use_files_of([function], is_sure=True)
-                self.read_queried(self.calls.follow(function))
-
-    def methods_named_by(self, attribute):
-        """Where the object's class isn't known, that's any method in reach that has the name."""
-        if attribute.attr not in self.reach.methods or root_name(attribute) in self.page.imports:
-            return []
-        own = [each for each in self.page.functions.held_by(attribute.value) if each.name == attribute.attr]
-        return own or self.reach.methods[attribute.attr]
-
-    def use_files_of(self, functions, is_sure=False):
-        """Any of these functions may run here. `is_sure` says that one of them does."""
-        if not functions or not self.reach.has_file_call:
-            return
-        followed = self.files_followed_now()
-        found = [self.files_of(function, followed) for function in functions]
-        for uses in found:
-            for file in uses.needs:
-                self.need_file(file)
-            self.effects.changes.update(uses.changes)
-            self.effects.not_logs.update(uses.not_logs)
-        if is_sure:
-            self.effects.surely_set |= frozenset.intersection(*(uses.surely_written for uses in found))
-
-    def files_followed_now(self):
-        state = len(self.reach.functions), *map(self.paths.get, self.reach.globals)
-        if state not in self.followed_files:
-            self.followed_files = {state: {}}
-        return self.followed_files[state]
-
-    def files_of(self, function, followed):
-        if function not in followed:
-            followed[function] = FileUses()  # This is what a recursive call finds.
-            followed[function] = FileWalker(function, self, followed).walk()
-        return followed[function]
 
     # Control flow
 
@@ -415,9 +316,15 @@ class CellWalker(ast.NodeVisitor):
         self.visit(node.test)
         self.loop(tuple(node.body), node.orelse)
 
+    def may_be_set_by(self, body):
+        """The names that these statements may set, themselves or through a function."""
+        named = [each for name in named_in(body) for each in self.page.functions.get(name)]
+        called = self.page.functions.reached_from(named, lambda _: True)
+        return bound_in(body).union(*(function.assigns for function in called))
+
     def loop(self, body, otherwise):
         self.names.may_have_set(carried_between_rounds(body))
-        self.paths.forget(self.may_be_set_by(body))
+        self.page.paths.forget(self.may_be_set_by(body))
         with self.changes.repeating(names_in(as_block(body), ast.Store)):
             self.branches(body, [])
         if self.names.surely_deleted and has_jump(body):
@@ -436,7 +343,7 @@ class CellWalker(ast.NodeVisitor):
     visit_TryStar = visit_Try
 
     def visit_Interrupted(self, node):
-        self.paths.forget(node.names)
+        self.page.paths.forget(node.names)
 
     def visit_ExceptHandler(self, node):
         self.visit_all([node.type])
@@ -526,6 +433,9 @@ class Bodies:
             self.outcomes[key] = BodyWalker(self, function, passed).walk()
         return self.outcomes[key]
 
+    def file_uses_of(self, function, function_files):
+        return FileWalker(self, function, function_files).walk()
+
 
 def page_inside(function, passed, outer):
     """What a function's globals and parameters hold as it starts."""
@@ -556,6 +466,9 @@ class BodyWalker(CellWalker):
         self.passed_functions = [each for _, functions in passed.functions for each in functions]
         self.outcome = Outcome()
         self.changes = BodyChangeTracker(self)
+        self.paths = PathFinder(self)
+        self.queries = BodyQueryTracker(self)
+        self.files = FileTracker(self, FunctionFiles(self))
 
     def walk(self):
         function, outcome, held = self.outer_function, self.outcome, self.page.iterators_and_queries
@@ -579,14 +492,6 @@ class BodyWalker(CellWalker):
 
     def call(self, functions, method=None):
         pass  # The cell's own walker follows these.
-
-    def look_up(self, name, is_sure):
-        super().look_up(name, is_sure)
-        if name not in self.outer_function.hidden and name not in self.outer_function.needs:
-            self.outcome.queried.add((name, is_sure))
-
-    def read_queried(self, outcome, is_called=True):
-        self.outcome.queried.update(outcome.queried)
 
     def visit_assigned(self, value):
         self.visit(value)
@@ -619,23 +524,15 @@ class BodyWalker(CellWalker):
     visit_AsyncFunctionDef = visit_FunctionDef
 
 
-class FileUses(NamedTuple):
-    needs: tuple = ()  # in order of use
-    changes: tuple = ()
-    not_logs: frozenset = frozenset()
-    surely_written: frozenset = frozenset()  # by the time that a call returns
-
-
 class FileWalker(BodyWalker):
     """Follows a function's body with the values that its globals have now, to find its FileUses."""
 
-    def __init__(self, function, caller, followed):
-        super().__init__(caller.bodies, function, NOTHING_PASSED)
-        self.reach = caller.reach
-        self.followed_files = followed
+    def __init__(self, bodies, function, function_files):
+        super().__init__(bodies, function, NOTHING_PASSED)
+        self.files = FileTracker(self, function_files)
         self.set_at_returns = []
         for name in set(function.reads) - set(parameter_names(function.node)):
-            self.paths.put(name, self.bodies.page.paths.get(name))
+            self.page.paths.put(name, self.bodies.page.paths.get(name))
 
     def walk(self):
         super().walk()
@@ -649,11 +546,8 @@ class FileWalker(BodyWalker):
             surely_written=frozenset(filter(is_file, surely_set)),
         )
 
-    def files_followed_now(self):
-        return self.followed_files
-
     def call(self, functions, method=None):
-        self.use_files_of([function for function in functions if function.may_run_unnamed])
+        self.files.use_unnamed(functions)
 
     def visit_Return(self, node):
         super().visit_Return(node)

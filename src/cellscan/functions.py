@@ -2,7 +2,6 @@
 import ast
 import copy
 import symtable
-from collections import defaultdict
 from contextlib import contextmanager
 from itertools import product, takewhile
 
@@ -99,25 +98,6 @@ class Function:
         args = self.node.args
         is_named = any(each.arg == keyword for each in args.args + args.kwonlyargs)
         return args.kwarg.arg if args.kwarg and not is_named else keyword
-
-
-class Reach:
-    """The functions that a cell may have called so far."""
-
-    def __init__(self):
-        self.functions = set()
-        self.globals = set()
-        self.methods = defaultdict(list)  # by their names
-        self.has_file_call = False
-
-    def add(self, functions):
-        for function in functions:
-            if function not in self.functions:
-                self.functions.add(function)
-                self.globals.update(function.reads)
-                self.has_file_call |= function.has_file_call
-                if function.is_method:
-                    self.methods[function.name].append(function)
 
 
 class FunctionsByName:

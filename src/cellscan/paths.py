@@ -61,25 +61,6 @@ OPERATORS = {ast.Add: add, ast.Div: make_path}
 FUNCTIONS = {"Path": make_path, "pathlib.Path": make_path, "os.path.join": join_steps}
 
 
-def value_of(node, imports, value_of_name):
-    if isinstance(node, ast.Name):
-        return value_of_name(node.id)
-    if isinstance(node, ast.BinOp):
-        join, parts = OPERATORS.get(type(node.op)), [node.left, node.right]
-    elif isinstance(node, ast.Call) and not node.keywords:
-        join, parts = FUNCTIONS.get(full_name(node.func, imports)), node.args
-    elif isinstance(node, ast.JoinedStr):
-        join, parts = fill_in, node.values
-    elif isinstance(node, ast.FormattedValue) and node.conversion == -1 and not node.format_spec:
-        join, parts = fill_in, [node.value]
-    else:
-        literal = literal_key(node)
-        if isinstance(literal, str):
-            return literal.replace("\\", "/")
-        return literal if type(literal) is int else None
-    return join and joined(join, [value_of(part, imports, value_of_name) for part in parts])
-
-
 class PathsByName:
     """The known path, or piece of one, that each name holds at one point on the page."""
 
@@ -138,3 +119,31 @@ class PathsByName:
                 waiting += [(last, True), *((part, False) for part in last.parts)]
         value = found.get(value, value)
         return value if isinstance(value, str) else None
+
+
+class PathFinder:
+    """Works out the value of an expression, at the point that a walker has got to."""
+
+    def __init__(self, walker):
+        self.page, self.scope, self.notebook_page = walker.page, walker.scope, walker.bodies.page
+
+    def value_of(self, node):
+        if isinstance(node, ast.Name):
+            return None if self.scope.is_local(node.id) else self.page.paths.get(node.id)
+        if isinstance(node, ast.BinOp):
+            join, parts = OPERATORS.get(type(node.op)), [node.left, node.right]
+        elif isinstance(node, ast.Call) and not node.keywords:
+            join, parts = FUNCTIONS.get(full_name(node.func, self.page.imports)), node.args
+        elif isinstance(node, ast.JoinedStr):
+            join, parts = fill_in, node.values
+        elif isinstance(node, ast.FormattedValue) and node.conversion == -1 and not node.format_spec:
+            join, parts = fill_in, [node.value]
+        else:
+            literal = literal_key(node)
+            if isinstance(literal, str):
+                return literal.replace("\\", "/")
+            return literal if type(literal) is int else None
+        return join and joined(join, [self.value_of(part) for part in parts])
+
+    def text_of(self, node):
+        return self.notebook_page.paths.text(self.value_of(node))
