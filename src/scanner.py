@@ -7,9 +7,9 @@ from collections import Counter
 from functools import cache
 from itertools import pairwise
 
+from cellscan.cell_walker import CellWalker
 from cellscan.effects import Effects
 from cellscan.files import is_file, path_of
-from cellscan.flow import CellWalker
 from cellscan.imports import Settings, is_settings
 from cellscan.magics import parse_cell
 from cellscan.names import is_builtin

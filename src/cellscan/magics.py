@@ -3,8 +3,8 @@ import ast
 import re
 import textwrap
 
+from .cell_walker import CellWalker
 from .files import WRITEFILE, has_file_call, is_file
-from .flow import CellWalker
 from .page import Page
 from .quoted import MAY_READ, NAME, has_query
 

@@ -31,7 +31,7 @@ class QueryTracker(ABC):
             self.walker.visit(ast.Name(name, ast.Load()))
         elif not self.scope.is_local(name):
             self.names.read(name, is_needed=False)
-            self.walker.call(self.page.functions.get(name))
+            self.walker.may_call(self.page.functions.get(name))
 
     @abstractmethod
     def read_those_of(self, outcome):
@@ -53,7 +53,7 @@ class CellQueryTracker(QueryTracker):
             self.walker.changes.use_up(name, is_needed=False)
             if name not in self.followed:  # A function may name itself in a query.
                 self.followed.add(name)
-                self.walker.call(self.page.functions.get(name))
+                self.walker.may_call(self.page.functions.get(name))
 
 
 class BodyQueryTracker(QueryTracker):
