@@ -25,6 +25,10 @@ class Effects:
     has_wildcard: bool = False
     syntax_error: str | None = None  # Nothing else is known of a cell that has one.
 
+    # A walk leaves these for clean_run.py to fill in. scanner.stet says what they are.
+    inputs: list | tuple = ()
+    may_be_absent: set | frozenset = frozenset()
+
     def needed_names(self):
         return [name for name, is_needed in self.reads.items() if is_needed and not is_file(name)]
 
