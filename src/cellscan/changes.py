@@ -4,9 +4,9 @@ from abc import ABC, abstractmethod
 from contextlib import contextmanager
 
 from .imports import is_settings
-from .in_place import ITEM_METHODS, root_name
+from .in_place import ITEM_METHODS
 from .sharing import ITEM, Place, Whole, changed_with, each_item, parts, views
-from .syntax import WRITTEN_OUT, alternatives, called_name, is_mapping
+from .syntax import WRITTEN_OUT, alternatives, called_name, is_mapping, root_name
 
 
 class ChangeTracker(ABC):

@@ -5,8 +5,7 @@ from collections import defaultdict
 from itertools import takewhile
 from typing import NamedTuple
 
-from .in_place import root_name
-from .syntax import as_direct_call, called_name, full_name
+from .syntax import as_direct_call, called_name, full_name, root_name
 
 READ, WRITE, ADD, WRITE_OR_ADD = "read", "write", "add", "write or add"
 

@@ -7,9 +7,9 @@ from itertools import product, takewhile
 
 from .files import has_file_call
 from .imports import imported_by
-from .in_place import copied_from, passed_through, root_name
+from .library import copied_from, passed_through
 from .quoted import names_in_strings, queries_in
-from .syntax import alternatives, names_in, only_updated, parameter_names, stored_parts
+from .syntax import alternatives, names_in, only_updated, parameter_names, root_name, stored_parts
 
 
 def inner_symbols(table):

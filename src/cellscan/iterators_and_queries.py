@@ -12,14 +12,18 @@ from .contents import (
     together,
     unpack,
 )
-from .in_place import copied_from, library_makes_iterator, passed_through, root_name, taken_from
+from .in_place import ITEM_METHODS, Adds
+from .library import (
+    Layout,
+    copied_from,
+    layout_of,
+    passed_through,
+    returns_iterator,
+    returns_several_iterators,
+)
 from .quoted import has_address, is_text
 from .sharing import changed_with
-from .syntax import alternatives, called_name, full_name, is_mapping, operands_of, result_of
-
-# Of the calls that hand on their arguments' items, these leave each as it is.
-SAME_ITEMS = set("list tuple set frozenset sorted reversed iter deque chain".split())
-SOME_ITEMS = {"filter", "islice"}
+from .syntax import alternatives, called_name, is_mapping, operands_of, result_of, root_name, taken_from
 
 # These make a text from others, or a list of texts from one.
 TEXT_CALLS = set("str format join replace strip lstrip rstrip lower dedent".split())
@@ -155,9 +159,9 @@ class IteratorAndQueryTracker(ast.NodeVisitor):
         return found if followed else found | self.made_by_library(node) | self.handed_on(node)
 
     def made_by_library(self, call):
-        if full_name(call.func, self.page.imports) == "itertools.tee":
+        if returns_several_iterators(call, self.page.imports):
             return AN_ITERATOR.inside()
-        if library_makes_iterator(call, self.page.imports):
+        if returns_iterator(call, self.page.imports):
             return AN_ITERATOR
         if called_name(call) in TEXT_CALLS | SPLITS:
             arguments = [*call.args, *(each.value for each in call.keywords)]
@@ -177,37 +181,38 @@ class IteratorAndQueryTracker(ast.NodeVisitor):
 
     def handed_on(self, call):
         """What a library's call takes from its arguments, or from the value whose method it is."""
-        name = called_name(call)
-        if name in ("get", "pop", "popleft") and isinstance(call.func, ast.Attribute):
+        layout, is_method = layout_of(call), isinstance(call.func, ast.Attribute)
+        if layout is Layout.AT_KEY and is_method:
             return self.of(call.func.value).at(key_at(call))
-        if name == "next":
-            return together(map(self.of_items, call.args[:1])).doubted()
-        if name == "keys" and isinstance(call.func, ast.Attribute):
+        if layout is Layout.KEYS and is_method:
             return self.of_items(call.func.value).inside()
+        if layout is Layout.NEXT:
+            return together(map(self.of_items, call.args[:1])).doubted()
         passed = [self.of(each) for each in passed_through(call, self.page.imports)]
         if not passed:
             return together(map(self.of, copied_from(call, self.page.imports))).within()
-        if name in SAME_ITEMS:
-            return together(passed).items().inside()
-        if name in SOME_ITEMS:
-            return together(passed).items().inside().doubted()
-        if name == "values":
-            return passed[0].each().inside()
-        if name == "items":
-            return (passed[0].items().inside(0).doubted() | passed[0].each().inside(1)).inside()
-        if name == "enumerate":
-            return passed[0].items().inside(1).inside()
-        if name == "zip" and not any(isinstance(each, ast.Starred) for each in call.args):
-            return together(each.items().inside(at) for at, each in enumerate(passed)).inside()
+        match layout:
+            case Layout.SAME:
+                return together(passed).items().inside()
+            case Layout.SOME:
+                return together(passed).items().inside().doubted()
+            case Layout.VALUES:
+                return passed[0].each().inside()
+            case Layout.ENTRIES:
+                return (passed[0].items().inside(0).doubted() | passed[0].each().inside(1)).inside()
+            case Layout.NUMBERED:
+                return passed[0].items().inside(1).inside()
+            case Layout.ZIPPED if not any(isinstance(each, ast.Starred) for each in call.args):
+                return together(each.items().inside(at) for at, each in enumerate(passed)).inside()
         return together(passed).within().anywhere()
 
     def added_by(self, call):
         """What a method such as `append` puts in its value."""
-        name = called_name(call)
-        if name in ("append", "appendleft", "add", "insert", "setdefault"):
-            return together(map(self.of, call.args[-1:])).inside()
-        if name in ("extend", "extendleft"):
-            return together(map(self.of_items, call.args)).inside()
-        if name == "update":
-            return together(map(self.of, call.args)).within() | self.in_keywords(call)
+        match ITEM_METHODS.get(called_name(call)):
+            case Adds.LAST_ARGUMENT:
+                return together(map(self.of, call.args[-1:])).inside()
+            case Adds.ITEMS:
+                return together(map(self.of_items, call.args)).inside()
+            case Adds.ENTRIES:
+                return together(map(self.of, call.args)).within() | self.in_keywords(call)
         return NOTHING

@@ -1,27 +1,22 @@
 """Works out where an expression's value is, and whose items it has, in the terms of sharing.py."""
 import ast
 
-from .in_place import (
-    CONVERSIONS,
-    TABLE_LIBRARIES,
-    copied_from,
-    has_only_literals,
-    passed_through,
-    root_name,
-    taken_from,
-    written_items,
-)
+from .library import CONVERSIONS, TABLE_LIBRARIES, copied_from, passed_through
 from .sharing import ANY, ITEM, Loan, each_item, key_of, looped_over, new_value, parts
 from .syntax import (
     COMPREHENSIONS,
     WRITTEN_OUT,
     alternatives,
     called_name,
+    has_only_literals,
     literal_key,
     result_of,
+    root_name,
     stored_parts,
+    taken_from,
     tuple_parts,
     unpacked_in,
+    written_items,
 )
 
 

@@ -226,3 +226,36 @@ def assigned_values(target, value):
     if any(isinstance(item, ast.Starred) for item in target.elts + value.elts):
         return []
     return [pair for sides in zip(target.elts, value.elts) for pair in assigned_values(*sides)]
+
+
+def taken_from(node):
+    """What a part is taken from: df.loc for df.loc[0, "kg"], and None for df.copy()."""
+    if isinstance(node, (ast.Attribute, ast.Subscript, ast.Starred)):
+        return node.value
+    if isinstance(node, ast.Call) and getattr(node.func, "attr", None) == "get":
+        return node.func.value
+    return None
+
+
+def root_name(node):
+    """The name that holds a place: `df` for df.loc[0, "kg"], and None for df.copy().kg."""
+    while taken_from(node):
+        node = taken_from(node)
+    return node.id if isinstance(node, ast.Name) else None
+
+
+def is_false(node):
+    return isinstance(node, ast.Constant) and not node.value
+
+
+def written_items(value):
+    """The expressions that are written out in a list, a tuple, a set or a dict, or a sum of them."""
+    items = [part for each in operands_of(value) for part in stored_parts(each) if part is not each]
+    return [item.value if isinstance(item, ast.Starred) else item for item in items]
+
+
+def has_only_literals(value):
+    if not isinstance(value, WRITTEN_OUT):
+        return False
+    items = value.values if isinstance(value, ast.Dict) else value.elts
+    return all(literal_key(item) is not None for item in items)
