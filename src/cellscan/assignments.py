@@ -5,7 +5,7 @@ Those are worked out before the name is set, since the value may use it.
 import ast
 
 from .sharing import ANY, new_value
-from .syntax import assigned_values, names_in
+from .syntax import assigned_values, names_in, uses_name
 
 
 class AssignmentTracker:
@@ -68,7 +68,7 @@ class AssignmentTracker:
 
     def set_target(self, target, value):
         if isinstance(target, ast.Name):
-            self.names.bind(target.id, target.id in names_in(value), self.functions.in_value(value))
+            self.names.bind(target.id, uses_name(value, target.id), self.functions.in_value(value))
         elif isinstance(target, (ast.Tuple, ast.List)):
             for part in target.elts:
                 self.set_target(part, value)

@@ -1,7 +1,7 @@
 """Walks the body of one of the notebook's functions, to find what a call of it does."""
 import ast
+import copy
 from collections import Counter
-from dataclasses import replace
 
 from .calls import NOTHING_PASSED, Outcome
 from .changes import BodyChangeTracker
@@ -95,7 +95,8 @@ class BodyWalker(Walker):
     def visit_Lambda(self, node):
         # It may call any function that the outer one was passed.
         self.functions.stored[node] = [self.outer_function.inner(node), *self.passed_functions]
-        own_result = replace(self.outcome, returned=[])
+        own_result = copy.copy(self.outcome)  # This shares the sets, so the changes still count.
+        own_result.returned = []
         with self.scope.with_locals(parameter_names(node)), temporarily(self, "outcome", own_result):
             self.branches(body_of(node), [])
 

@@ -1,9 +1,8 @@
 """Finds what one of the notebook's own functions does with the arguments of a call."""
 import ast
-from dataclasses import dataclass, field
 from typing import NamedTuple
 
-from .contents import NOTHING, Contents
+from .contents import NOTHING
 from .sharing import parts
 from .syntax import as_direct_call, is_mapping, names_used_as_keys
 
@@ -19,18 +18,18 @@ class Passed(NamedTuple):
 NOTHING_PASSED = Passed()
 
 
-@dataclass
 class Outcome:
     """What a function does. The sets have the names of its parameters and globals."""
 
-    changed: set = field(default_factory=set)  # those whose values it changes in place
-    changed_inside: set = field(default_factory=set)  # those of them whose items it may change
-    looped_over: set = field(default_factory=set)  # those of them that a loop takes the items from
-    operated: set = field(default_factory=set)  # those that it uses `*=` or its like on
-    returned: list = field(default_factory=list)  # the functions that its result holds
-    queried: set = field(default_factory=set)  # other globals in queries, with whether it's sure
-    result: Contents = NOTHING
-    left: dict = field(default_factory=dict)  # the Contents that it puts in each name or its value
+    def __init__(self):
+        self.changed = set()  # those whose values it changes in place
+        self.changed_inside = set()  # those of them whose items it may change
+        self.looped_over = set()  # those of them that a loop takes the items from
+        self.operated = set()  # those that it uses `*=` or its like on
+        self.queried = set()  # other globals in queries, with whether it's sure
+        self.returned = []  # the functions that its result holds
+        self.result = NOTHING  # the Contents of its result
+        self.left = {}  # the Contents that it puts in each name or its value
 
     def reached(self, name, places):
         """Where its change to a name may be. One to a list itself spares the items that it shares."""

@@ -57,8 +57,7 @@ class CellWalker(Walker):
     # Defining functions
 
     def function(self, node):
-        enclosing_names = set().union(*self.scope.local_names)
-        function = Function(node, enclosing_names, self.scope.methods, self.page.imports)
+        function = Function(node, self.scope.local_names, self.scope.methods, self.page.imports)
         function.defaults = {name: self.contents.of(value) for name, value in defaults_of(node)}
         self.effects.mentions.update(function.needs)
         return function

@@ -84,7 +84,8 @@ class Settings:
 
     def among(self, names):
         """Has the notebook's own settings in place of any that they overlap."""
-        found = {name for name in names if not is_settings(name)}
-        for name in filter(is_settings, names):
+        settings = set(filter(is_settings, names))
+        found = names - settings
+        for name in settings:
             found |= self.names.intersection([name, *enclosing(name)]) | self.members[name]
         return found

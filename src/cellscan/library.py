@@ -122,10 +122,10 @@ CALLS = [
     (ANYONE, "reader DictReader finditer iterrows itertuples ExcelWriter", Row(is_iterator=always)),
 ]
 
-BY_NAME = {name: row for _, names, row in CALLS for name in names.split()}
-BY_FULL_NAME = {
-    f"{owner}.{name}" if owner else name: row for owner, names, row in CALLS for name in names.split()
-}
+ROWS = [(owner, name, row) for owner, names, row in CALLS for name in names.split()]
+BY_NAME = {name: row for _, name, row in ROWS}
+BY_NAME_ALONE = {name: row for owner, name, row in ROWS if owner == ANYONE}
+BY_FULL_NAME = {f"{owner}.{name}".lstrip("."): row for owner, name, row in ROWS if owner != ANYONE}
 UNKNOWN = Row()
 
 # What comes from these is a table or an array, until one of the methods makes it a list or a dict.
@@ -137,8 +137,10 @@ def passed_through(value, imports):
     """The expressions whose items a call such as `sorted(rows)` hands on."""
     if not isinstance(value, ast.Call):
         return []
-    anyones = BY_FULL_NAME.get(f"{ANYONE}.{called_name(value)}", UNKNOWN).shares_items_of(value)
-    return anyones or BY_FULL_NAME.get(full_name(value.func, imports), UNKNOWN).shares_items_of(value)
+    if (row := BY_NAME_ALONE.get(called_name(value))) and (shared := row.shares_items_of(value)):
+        return shared
+    row = BY_FULL_NAME.get(full_name(value.func, imports))
+    return row.shares_items_of(value) if row else []
 
 
 def layout_of(call):

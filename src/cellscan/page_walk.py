@@ -43,6 +43,8 @@ def walk_cell(source, page, ran_first=False, repeats=(), may_fail=False):
 
 
 def note_values(cell, page):
+    if not cell.changes:
+        return
     defined = {name for name in cell.defines if not is_builtin(name)}  # No cell waits for those.
     page.paths.end_cell(defined, cell.changes.intersection(cell.needed_names()))
     page.iterators_and_queries.end_cell(defined)

@@ -13,14 +13,14 @@ def temporarily(owner, attribute, value):
 
 class Scope:
     def __init__(self):
-        self.local_names = []  # those of each enclosing comprehension and handler
+        self.local_names = frozenset()  # those of the enclosing comprehensions and handlers
         self.class_members = None  # the names set so far in a class's body, which no inner scope sees
         self.methods = None  # the functions that the enclosing class has so far
         self.item_places = {}  # the places that each comprehension's variable ranges over
         self.item_contents = {}  # and the Contents of each
 
     def is_local(self, name):
-        return name in (self.class_members or ()) or any(name in names for names in self.local_names)
+        return name in self.local_names or name in (self.class_members or ())
 
     def is_global_name(self, node):
         return isinstance(node, ast.Name) and not self.is_local(node.id)
@@ -30,7 +30,7 @@ class Scope:
         return self.class_members is None and not self.is_local(name)
 
     def with_locals(self, names):
-        return temporarily(self, "local_names", [*self.local_names, set(names)])
+        return temporarily(self, "local_names", self.local_names.union(names))
 
     @contextmanager
     def in_class(self, methods):

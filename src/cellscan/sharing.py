@@ -282,6 +282,8 @@ class Sharing:
 
     def end_cell(self):
         """Returns the names that can change a value which the cell took from one of its names."""
+        if not self.replaced:
+            return set()
         left = set().union(*(before - self.places[name] for name, before in self.replaced.items()))
         for name, before in self.replaced.items():
             self.release_parts(name, before)

@@ -19,6 +19,12 @@ def names_in(node, use=ast.expr_context):
     return set(name_uses(node, use))
 
 
+@cache
+def uses_name(value, name):
+    """Each cell is walked several times, so the answer is kept."""
+    return name in name_uses(value)
+
+
 def names_needed(node):
     """The names whose values are used, as n's is by `n += 1` too."""
     updates = (inner.target for inner in ast.walk(node) if isinstance(inner, ast.AugAssign))

@@ -72,6 +72,11 @@ class Walker(ast.NodeVisitor):
             if node is not None:
                 self.visit(node)
 
+    def visit_Constant(self, node):
+        """There's nothing in these, and NodeVisitor takes a while to find that out."""
+
+    visit_Load = visit_Store = visit_Constant
+
     # Names, parts and calls
 
     def visit_Name(self, node):
