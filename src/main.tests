@@ -1,32 +1,16 @@
 // These tests run the real main on a simulated machine, with the real Python.
 import server/scenarios { CommandResult, run_command }
-
-fn expect_run(arguments: Str, saved: Str, expected: CommandResult) {
-  scenarios.run(main, autostart: false, files: [("n.ipynb", saved)], () => {
-    expect run_command(arguments) == expected
-  })
+import ./tests/helpers/command {
+  all_clear, code, expect_run, findings, saved, scratch, scratch_tag, text_cell, with_cells,
 }
 
 fn refusal(message: Str) -> CommandResult {
   CommandResult { exit_code: 2, stderr: "stale-cells: {message}\n" }
 }
 
-// `more` is any further members, each after a comma.
-fn code(run: Int?, source: Str, more: Str = "") -> Text {
-  count = if run is some(number) { "{number}" } else { "null" }
-  `{"cell_type": "code", "execution_count": ` + "{count}, \"source\": {json.quote(source)}{more}}"
-}
-
-fn with_cells(cells: [Text]) -> Text { `{"nbformat": 4, "cells": [` + cells.join(",") + "]}" }
-
-// A notebook with a cell for each run number and source.
-fn saved(rows: [(Int?, Str)]) -> Text { with_cells(rows.map(((run, source)) => code(run, source))) }
-
-fn findings(report: Str) -> CommandResult { CommandResult { exit_code: 1, stdout: report + "\n" } }
-
 test "a notebook that's up to date has nothing to rerun" with scenarios {
   fresh = saved([(1, "area = 5"), (2, "print(area)"), (none, "")])
-  expect_run("n.ipynb", fresh, CommandResult { stdout: "Nothing to rerun.\n" })
+  expect_run("n.ipynb", fresh, all_clear)
 }
 
 const edited = saved([(4, "area = 6"), (2, "total = area * 3"), (3, "\nprint(total)\npass")])
@@ -184,7 +168,7 @@ test "updates that ran in order are left alone, despite gaps" with scenarios {
     (none, "print(kg / 40)"),
   ]
 
-  expect_run("n.ipynb", saved(rows), CommandResult { stdout: "Nothing to rerun.\n" })
+  expect_run("n.ipynb", saved(rows), all_clear)
 }
 
 test "a second run is only given as the reason if there's no other" with scenarios {
@@ -445,7 +429,7 @@ test "a cell that runs without an error isn't said to be missing a name" with sc
     "cd /content/drive",
   )
 
-  expect_run("n.ipynb", saved([(4, source)]), CommandResult { stdout: "Nothing to rerun.\n" })
+  expect_run("n.ipynb", saved([(4, source)]), all_clear)
 }
 
 test "several cells aren't taken to have run at one missing number" with scenarios {
@@ -459,12 +443,11 @@ test "several cells aren't taken to have run at one missing number" with scenari
     (4, "year = 2026"),
   ]
 
-  expect_run("n.ipynb", saved(rows), CommandResult { stdout: "Nothing to rerun.\n" })
+  expect_run("n.ipynb", saved(rows), all_clear)
 }
 
 // Cells 3 and 4 ran as 3 and 4, and then by the list. Nothing shows that it wasn't cells 6 and 7.
-test "the other known exception: a gap that the list left is put down to other cells"
-    with scenarios {
+test "an exception to rule 4: a gap that the list left is put down to other cells" with scenarios {
   rows: List<(Int?, Str)> = [
     (1, "cuts = [30]"),
     (6, "rate = 0.9"),
@@ -635,7 +618,7 @@ test "a call that ran first isn't moved below a global that it didn't need" with
   expect_run("--list n.ipynb", saved(rows), findings("1\n3\n4\n5"))
 }
 
-test "the known exception: after that list, the call is flagged for the global" with scenarios {
+test "an exception to rule 4: after that list, the call is flagged for the global" with scenarios {
   rows: List<(Int?, Str)> = [
     (7, "kg = 100"),
     (2, "def show(x, full=False): print(total if full else x)"),
@@ -694,7 +677,7 @@ test "cells that need each other are reported" with scenarios {
 
 test "importing a module again overwrites nothing" with scenarios {
   rows: List<(Int?, Str)> = [(1, "import math"), (3, "math.pi"), (2, "import math")]
-  expect_run("n.ipynb", saved(rows), CommandResult { stdout: "Nothing to rerun.\n" })
+  expect_run("n.ipynb", saved(rows), all_clear)
 }
 
 test "importing a module again isn't an update" with scenarios {
@@ -909,7 +892,7 @@ test "a file that may have been added to twice is written again" with scenarios 
   )
 }
 
-test "an input, a log and a cell's own scratch file are left alone" with scenarios {
+test "an input, a log and a cell's own temporary file are left alone" with scenarios {
   rows: List<(Int?, Str)> = [
     (1, "import pandas as pd"),
     (2, `cuts = pd.read_csv("cuts.csv")`),
@@ -920,7 +903,7 @@ test "an input, a log and a cell's own scratch file are left alone" with scenari
     (7, "pd.read_csv(\"new.csv\").to_pickle(\"tmp.pkl\")\npd.read_pickle(\"tmp.pkl\").sum()"),
   ]
 
-  expect_run("n.ipynb", saved(rows), CommandResult { stdout: "Nothing to rerun.\n" })
+  expect_run("n.ipynb", saved(rows), all_clear)
 }
 
 test "a file that another cell wrote in between is put back" with scenarios {
@@ -1101,12 +1084,6 @@ test "a workbook that's filled in by several cells is opened again, and its read
 
   expect_run("--list n.ipynb", saved(rows), findings("3\n4\n5\n6"))
 }
-
-const scratch_tag = `, "metadata": {"tags": ["scratch"]}`
-const text_cell = `{"cell_type": "markdown", "source": "# Wheat"}`
-const all_clear = CommandResult { stdout: "Nothing to rerun.\n" }
-
-fn scratch(run: Int?, source: Str) -> Text { code(run, source, scratch_tag) }
 
 test "a quick look at the data may be run again" with scenarios {
   cells: List<Text> = [
@@ -1505,7 +1482,7 @@ test "a change in a loop over a filtered or joined list reaches the list" with s
   expect_run("--list n.ipynb", saved(rows), findings("1\n3\n4"))
 }
 
-test "so it does if an earlier cell made the list, but a table's copy stays a copy" with scenarios {
+test "a change reaches the lists that another cell joined, but not a copied table" with scenarios {
   rows: List<(Int?, Str)> = [
     (1, `rabi = [{"kg": 100}]; kharif = [{"kg": 40}]`),
     (2, "both = rabi + kharif"),

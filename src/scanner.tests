@@ -1,15 +1,7 @@
 // These tests call the real Python.
-
-fn scan(sources: [Text]) -> List<Usage> {
-  Scanner.scan(sources, run_first: 0, history: [], scratch: Set())
+import ./tests/helpers/scanning {
+  changes, defines, last_usage, needed, paths, reads, scan, written, written_at,
 }
-
-// Scans the cells as one notebook, and returns what the last does.
-fn last_usage(sources: [Text]) -> Usage { scan(sources)[sources.size - 1] }
-
-fn reads(sources: [Text]) -> Text { last_usage(sources).reads.join(" ") }
-fn defines(sources: [Text]) -> Text { last_usage(sources).defines.keys().sorted().join(" ") }
-fn changes(sources: [Text]) -> Text { last_usage(sources).changes.keys().sorted().join(" ") }
 
 test "a cell reads only what it hasn't set itself" {
   expect reads(["area = 5\ntotal = area * rate"]) == "rate"
@@ -240,7 +232,7 @@ test "an operator such as *= changes the other names of a value too, unless it's
   expect changes(["a = []\nif c: a = 0", "b = a", "b *= 2"]) == "a b"
 }
 
-test "such an operator changes the whole, the argument or what a loop is over" {
+test "*= changes the whole, the argument or what a loop is over" {
   source: Text = each("p = w['a']\np *= 2", "for p in w: p += 1", "p = 0\ndry(w)", "p = dry(w.kg)")
   expect changes(["def dry(a): a *= 2", source]) == "p w"
   expect changes(["def dry(a): a *= 2", "%store -r w", "dry(w)"]) == "w"
@@ -248,21 +240,21 @@ test "such an operator changes the whole, the argument or what a loop is over" {
   expect changes(["w = [[1]]\nrow = w[0]", "w += [2]"]) == "w"
 }
 
-test "it changes an argument that's packed or unpacked on the way" {
+test "*= changes an argument that's packed or unpacked on the way" {
   expect changes(["def dry(**all):\n  for a in all.values(): a *= 2", "dry(punjab=w)"]) == "w"
   expect changes(["def dry(m, a): a *= m", "dry(*pair)"]) == "pair"
   expect changes(["def dry(m, a): a *= m", "dry(moisture, **named)"]) == "named"
   expect changes(["def dry(a, m): a *= m", "dry(w, *rest, **named)"]) == "w"
 }
 
-test "it leaves alone one that was set to a literal" {
+test "*= leaves alone a name that was set to a literal" {
   functions: Text = "def dry(a): a *= 2\ndef dry_each(a):\n  for x in a: dry(x)"
   literal: Text = each("w = 'kg'", "w = -0.1", "v = 1; w = v", "if c: w = 0\nelse: w = 1")
   source: Text = each("p = w[0]\np *= 2", "for p in w: p += 1", "p = dry(w)", "p = dry_each(w)")
   expect changes([functions, literal, source]) == "p"
 }
 
-test "it leaves alone what a copy was made from, and a module" {
+test "*= leaves alone what a copy was made from, and a module" {
   source: Text = each("dry(w[w.kg > 0])", "dry(w.copy())", "dry(w + 1)", "dry(np.pi)")
   expect changes(["import numpy as np\ndef dry(a): a *= 2", source]) == ""
   expect changes(["for p in w: p = p + 1; p *= 2"]) == "p"
@@ -583,19 +575,6 @@ test "a change that would reach a part doesn't make that part exist" {
   )[5].side_effects == Set.of(["a"])
 }
 
-// The paths of the files among these names.
-fn paths(names: [Text]) -> Text {
-  names.filter_map(name => name.strip_prefix(`file "`)?.trim_suffix(`"`)).sorted().join(" ")
-}
-
-fn written(sources: [Text]) -> Text { paths(last_usage(sources).changes.keys()) }
-
-// Says which of the files a and b the last cell needs, below one that writes both.
-fn needed(sources: [Text]) -> Text {
-  above: List<Text> = ["open('a', 'w'), open('b', 'w')"]
-  paths(last_usage(above + sources).reads)
-}
-
 test "each format of table is written and read" {
   format = each("csv", "excel", "json", "parquet", "pickle", "stata")
   expect written(["df.to_{format}('a')"]) == "a" and needed(["df.to_{format}('a')"]) == ""
@@ -775,9 +754,6 @@ test "a path may be built in thousands of steps, but can't fill the memory" {
   doubled = "p, n = 'a', 1\n" + "p += p\n".repeat(99) + "n += n\n".repeat(15_000)
   expect last_usage([doubled + "open(p, 'w'), open(f'\{n}', 'w')"]).changes == Set.of(["p", "n"])
 }
-
-// The files that the cell at this position writes.
-fn written_at(at: Int, sources: [Text]) -> Text { paths(scan(sources)[at].changes.keys()) }
 
 test "a path may be made of names that are only defined further down" {
   expect written_at(0, ["open(p, 'w')", "p = 'a'", "p = 'b'"]) == "a"
