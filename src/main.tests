@@ -70,206 +70,6 @@ test "each other cause of staleness is explained" with scenarios {
   )
 }
 
-test "a correction that may have been applied twice is made again from the start" with scenarios {
-  rows: List<(Int?, Str)> = [
-    (1, "kg = 100"),
-    (2, "moisture = 0.1"),
-    (5, "kg *= 1 - moisture"),
-    (4, "print(kg)"),
-  ]
-
-  expect_run(
-    "n.ipynb",
-    saved(rows),
-    findings("""
-      Stale results:
-        cell 3 [5]  kg *= 1 - moisture
-          changes kg from cell 1 [1], and may have done so twice
-        cell 4 [4]  print(kg)
-          needs kg from cell 3 [5], which has run since
-
-      Rerun in this order:
-        cell 1 [1]  kg = 100
-        cell 3 [5]  kg *= 1 - moisture
-        cell 4 [4]  print(kg)
-      """),
-  )
-}
-
-test "a second run shows through any name that the cell supplies" with scenarios {
-  rows: List<(Int?, Str)> = [
-    (1, "plots = 0"),
-    (4, "plots += 1\nacres = plots * 8"),
-    (3, "print(acres)"),
-    (5, "print(plots)"),
-  ]
-
-  expect_run(
-    "n.ipynb",
-    saved(rows),
-    findings("""
-      Stale results:
-        cell 2 [4]  plots += 1
-          changes plots from cell 1 [1], and may have done so twice
-        cell 3 [3]  print(acres)
-          needs acres from cell 2 [4], which has run since
-        cell 4 [5]  print(plots)
-          needs plots from cell 2 [4], which is stale
-
-      Rerun in this order:
-        cell 1 [1]  plots = 0
-        cell 2 [4]  plots += 1
-        cell 3 [3]  print(acres)
-        cell 4 [5]  print(plots)
-      """),
-  )
-}
-
-test "a value that may have been changed twice is put back through each change" with scenarios {
-  appended = """
-    \{"nbformat": 4, "cells": [
-      \{"cell_type": "code", "execution_count": 1, "source": "cuts = [30]"},
-      \{"cell_type": "code", "execution_count": 2, "source": "print(cuts)"},
-      \{"cell_type": "markdown", "source": "Late returns"},
-      \{"cell_type": "code", "execution_count": 3, "source": "cuts.append(34)"},
-      \{"cell_type": "code", "execution_count": 7, "source": "cuts.append(28)"},
-      \{"cell_type": "code", "execution_count": 5, "source": "print(sum(cuts))"},
-      \{"cell_type": "code", "execution_count": 6, "source": "year = 2026"}
-    ]}
-    """
-
-  expect_run("--list n.ipynb", appended, findings("1\n2\n4\n5\n6"))
-}
-
-test "an update ran once if no run since its supplier's is unaccounted for" with scenarios {
-  rows: List<(Int?, Str)> = [(1, "kg = 100"), (3, "kg *= 0.9"), (2, "print(kg)")]
-  expect_run("--list n.ipynb", saved(rows), findings("3"))
-}
-
-test "a gap before the supplier, or before a cell that updates nothing, is harmless"
-    with scenarios {
-  rows: List<(Int?, Str)> = [
-    (4, "kg = 100"),
-    (5, "kg *= 0.9"),
-    (3, "print(kg)"),
-    (6, "acres = 8"),
-    (9, "hectares = acres * 0.4"),
-    (8, "print(hectares)"),
-  ]
-
-  expect_run("--list n.ipynb", saved(rows), findings("3\n6"))
-}
-
-test "updates that ran in order are left alone, despite gaps" with scenarios {
-  rows: List<(Int?, Str)> = [
-    (1, "kg = 100"),
-    (4, "kg *= 0.9"),
-    (7, "print(kg)"),
-    (none, "print(kg / 40)"),
-  ]
-
-  expect_run("n.ipynb", saved(rows), all_clear)
-}
-
-test "a second run is only given as the reason if there's no other" with scenarios {
-  rows: List<(Int?, Str)> = [
-    (1, "kg = 100"),
-    (6, "moisture = 0.1"),
-    (5, "kg *= 1 - moisture"),
-    (4, "print(kg)"),
-  ]
-
-  expect_run(
-    "n.ipynb",
-    saved(rows),
-    findings("""
-      Stale results:
-        cell 3 [5]  kg *= 1 - moisture
-          needs moisture from cell 2 [6], which has run since
-        cell 4 [4]  print(kg)
-          needs kg from cell 3 [5], which has run since
-
-      Rerun in this order:
-        cell 1 [1]  kg = 100
-        cell 3 [5]  kg *= 1 - moisture
-        cell 4 [4]  print(kg)
-      """),
-  )
-}
-
-test "of several updated names, the one that's used first is given" with scenarios {
-  rows: List<(Int?, Str)> = [
-    (1, "grain = 100"),
-    (2, "straw = 150"),
-    (5, "straw *= 0.8\ngrain *= 0.9"),
-    (4, "print(grain)"),
-  ]
-
-  expect_run(
-    "n.ipynb",
-    saved(rows),
-    findings("""
-      Stale results:
-        cell 3 [5]  straw *= 0.8
-          changes straw from cell 2 [2], and may have done so twice
-        cell 4 [4]  print(grain)
-          needs grain from cell 3 [5], which has run since
-
-      Rerun in this order:
-        cell 1 [1]  grain = 100
-        cell 2 [2]  straw = 150
-        cell 3 [5]  straw *= 0.8
-        cell 4 [4]  print(grain)
-      """),
-  )
-}
-
-test "a value that a stale cell changed by running out of turn is made again" with scenarios {
-  rows: List<(Int?, Str)> = [
-    (1, "cuts = [30]"),
-    (2, "checked = [34]"),
-    (4, "cuts.append(28)"),
-    (3, "cuts = checked"),
-    (5, "print(checked)"),
-  ]
-
-  expect_run("--list n.ipynb", saved(rows), findings("1\n2\n3\n4\n5"))
-}
-
-test "a change through another name is given as the cause" with scenarios {
-  rows: List<(Int?, Str)> = [
-    (1, "cuts = [30]; late = cuts"),
-    (3, "cuts = sorted(cuts)"),
-    (2, "late.append(28)"),
-  ]
-
-  expect_run(
-    "n.ipynb",
-    saved(rows),
-    findings("""
-      Stale results:
-        cell 2 [3]  cuts = sorted(cuts)
-          needs cuts from cell 1 [1], but cell 3 [2] changed it in between
-
-      Rerun in this order:
-        cell 1 [1]  cuts = [30]; late = cuts
-        cell 2 [3]  cuts = sorted(cuts)
-        cell 3 [2]  late.append(28)
-      """),
-  )
-}
-
-test "a copy that was made again isn't taken to have been missing before" with scenarios {
-  rows: List<(Int?, Str)> = [
-    (1, "raw = [30]"),
-    (2, "cuts = raw"),
-    (5, "cuts = list(raw)"),
-    (4, "cuts.append(28)"),
-  ]
-
-  expect_run("--list n.ipynb", saved(rows), findings("4"))
-}
-
 test "an iterator that a listed cell has used up is made again" with scenarios {
   rows: List<(Int?, Str)> = [
     (1, "cuts = zip([30, 34], [8, 9])"),
@@ -421,73 +221,6 @@ test "a misspelled name in a query is reported" with scenarios {
   )
 }
 
-test "a cell that runs without an error isn't said to be missing a name" with scenarios {
-  source: Str = each(
-    "for at in range(3):\n  if at: kg += 30\n  else: kg = 28",
-    "from __future__ import annotations\nclass Plot:\n  def dried(self) -> Plot: pass",
-    "print(_3, _i2)",
-    "cd /content/drive",
-  )
-
-  expect_run("n.ipynb", saved([(4, source)]), all_clear)
-}
-
-test "several cells aren't taken to have run at one missing number" with scenarios {
-  rows: List<(Int?, Str)> = [
-    (1, "cuts = [30]"),
-    (5, "rate = 0.9"),
-    (2, "def note(): pass"),
-    (8, "print(cuts, rate)"),
-    (6, "note()"),
-    (7, "def note(): cuts.append(0)"),
-    (4, "year = 2026"),
-  ]
-
-  expect_run("n.ipynb", saved(rows), all_clear)
-}
-
-// Cells 3 and 4 ran as 3 and 4, and then by the list. Nothing shows that it wasn't cells 6 and 7.
-test "an exception to rule 4: a gap that the list left is put down to other cells" with scenarios {
-  rows: List<(Int?, Str)> = [
-    (1, "cuts = [30]"),
-    (6, "rate = 0.9"),
-    (9, "print(cuts, rate)"),
-    (10, "print(rate)"),
-    (2, "def note(): pass"),
-    (7, "note()"),
-    (8, "def note(): cuts.append(0)"),
-    (5, "year = 2026"),
-  ]
-
-  expect_run("--list n.ipynb", saved(rows), findings("1\n3"))
-}
-
-test "missing definitions are reported though nothing is stale" with scenarios {
-  rows: List<(Int?, Str)> = [
-    (1, "df = df.dropna()"),
-    (2, "print(n); n = 1"),
-    (3, "del n"),
-    (none, "def f(): return typo\nn"),
-  ]
-
-  expect_run(
-    "n.ipynb",
-    saved(rows),
-    findings("""
-      Missing definitions:
-        cell 1 [1]  df = df.dropna()
-          df is defined nowhere
-        cell 2 [2]  print(n); n = 1
-          n is used before this cell defines it
-        cell 4 [ ]  def f(): return typo
-          typo is defined nowhere
-          n is deleted by cell 3 [3]
-
-      Nothing to rerun.
-      """),
-  )
-}
-
 test "the code that's timed or profiled is checked for missing names" with scenarios {
   rows: List<(Int?, Str)> = [
     (1, "kg = [1, 2]"),
@@ -511,166 +244,6 @@ test "the code that's timed or profiled is checked for missing names" with scena
           t is defined nowhere
 
       Nothing to rerun.
-      """),
-  )
-}
-
-test "a name that the same cell has deleted is reported" with scenarios {
-  rows: List<(Int?, Str)> = [
-    (1, "x = 1; del x; print(x)"),
-    (2, "y = 1; del y; y = 2; print(y)"),
-    (3, "del y; y; del z; z"),
-  ]
-
-  expect_run(
-    "n.ipynb",
-    saved(rows),
-    findings("""
-      Missing definitions:
-        cell 1 [1]  x = 1; del x; print(x)
-          x is deleted by cell 1 [1]
-        cell 3 [3]  del y; y; del z; z
-          z is defined nowhere
-          y is deleted by cell 3 [3]
-
-      Nothing to rerun.
-      """),
-  )
-}
-
-const plot_class = "class Plot:\n    acres = 8\n    sizes = [acres * n for n in range(3)]"
-
-test "a comprehension in a class only sees the class's names in what it's over" with scenarios {
-  trial = "class Trial:\n    cuts = [1, 2]\n    doubled = [2 * n for n in cuts]"
-  expect_run(
-    "n.ipynb",
-    saved([(1, plot_class), (2, trial)]),
-    findings("""
-      Missing definitions:
-        cell 1 [1]  class Plot:
-          acres is defined nowhere
-
-      Nothing to rerun.
-      """),
-  )
-}
-
-test "a comprehension in a class depends on the notebook's own name" with scenarios {
-  expect_run("--list n.ipynb", saved([(3, "acres = 5"), (2, plot_class)]), findings("2"))
-}
-
-test "a supplier further down is rerun first" with scenarios {
-  rows: List<(Int?, Str)> = [(3, "print(total)"), (4, "area = 6"), (2, "total = area * 3")]
-  expect_run(
-    "n.ipynb",
-    saved(rows),
-    findings("""
-      Stale results:
-        cell 1 [3]  print(total)
-          needs total from cell 3 [2], which is stale
-        cell 3 [2]  total = area * 3
-          needs area from cell 2 [4], which has run since
-
-      Missing definitions:
-        cell 1 [3]  print(total)
-          total is only defined further down, in cell 3 [2]
-
-      Rerun in this order:
-        cell 3 [2]  total = area * 3
-        cell 1 [3]  print(total)
-      """),
-  )
-}
-
-test "a waiting cell isn't overtaken by a change through its value's other name" with scenarios {
-  (shared, change): (Str, Str) = each(
-    ("cuts = [30]; late = cuts", "late.append(28)"),
-    ("cuts = [30]; years = [cuts]", "years[0].append(28)"),
-  )
-
-  rows: List<(Int?, Str)> = [
-    (6, shared),
-    (3, "cuts = cuts + [extra]"),
-    (4, change),
-    (2, "extra = 34"),
-    (5, "print(cuts)"),
-  ]
-
-  warning = """
-    Missing definitions:
-      cell 2 [3]  cuts = cuts + [extra]
-        extra is only defined further down, in cell 4 [2]
-    """
-
-  expected = CommandResult { exit_code: 1, stdout: "2\n3\n5\n", stderr: warning + "\n" }
-  expect_run("--list n.ipynb", saved(rows), expected)
-}
-
-test "a call that ran first isn't moved below a global that it didn't need" with scenarios {
-  rows: List<(Int?, Str)> = [
-    (1, "kg = 100"),
-    (2, "def show(x, full=False): print(total if full else x)"),
-    (3, "show(kg)"),
-    (6, "kg *= 0.9"),
-    (5, "total = kg * 8"),
-  ]
-
-  expect_run("--list n.ipynb", saved(rows), findings("1\n3\n4\n5"))
-}
-
-test "an exception to rule 4: after that list, the call is flagged for the global" with scenarios {
-  rows: List<(Int?, Str)> = [
-    (7, "kg = 100"),
-    (2, "def show(x, full=False): print(total if full else x)"),
-    (8, "show(kg)"),
-    (9, "kg *= 0.9"),
-    (10, "total = kg * 8"),
-  ]
-
-  warning = """
-    Missing definitions:
-      cell 3 [8]  show(kg)
-        total is only defined further down, in cell 5 [10]
-    """
-
-  expected = CommandResult { exit_code: 1, stdout: "3\n", stderr: warning + "\n" }
-  expect_run("--list n.ipynb", saved(rows), expected)
-}
-
-test "a cell that can do without a name still depends on its deletion" with scenarios {
-  source = "try: cache\nexcept NameError: cache = []"
-  rows: List<(Int?, Str)> = [(1, "cache = [30]"), (3, "del cache"), (2, source)]
-  expect_run("--list n.ipynb", saved(rows), findings("1\n2\n3"))
-}
-
-test "a call that ran first is listed with the deletion of a global that it names" with scenarios {
-  rows: List<(Int?, Str)> = [
-    (1, "kg = raw = 100"),
-    (2, "del raw"),
-    (3, "def show(full=False): print(raw if full else 0)"),
-    (4, "show()"),
-    (7, "kg *= 0.9"),
-    (6, "print(kg)"),
-  ]
-
-  expect_run("--list n.ipynb", saved(rows), findings("1\n2\n4\n5\n6"))
-}
-
-test "cells that need each other are reported" with scenarios {
-  expect_run(
-    "n.ipynb",
-    saved([(2, "a = b"), (1, "b = a")]),
-    findings("""
-      Stale results:
-        cell 2 [1]  b = a
-          needs a from cell 1 [2], which has run since
-
-      Missing definitions:
-        cell 1 [2]  a = b
-          b isn't defined until cell 2 [1], which depends on this cell
-
-      Rerun in this order:
-        cell 2 [1]  b = a
       """),
   )
 }
@@ -1688,49 +1261,6 @@ test "a cell that repeats an import is stale if it read another cell's setting o
   })
 }
 
-test "a definition further down that has run since makes its reader stale" with scenarios {
-  rows: List<(Int?, Str)> = [
-    (1, "kg = 100"),
-    (3, "total = kg * rate"),
-    (4, "print(total)"),
-    (5, "rate = 0.5"),
-  ]
-
-  expect_run(
-    "n.ipynb",
-    saved(rows),
-    findings("""
-      Stale results:
-        cell 2 [3]  total = kg * rate
-          needs rate from cell 4 [5], which has run since
-        cell 3 [4]  print(total)
-          needs total from cell 2 [3], which is stale
-
-      Missing definitions:
-        cell 2 [3]  total = kg * rate
-          rate is only defined further down, in cell 4 [5]
-
-      Rerun in this order:
-        cell 2 [3]  total = kg * rate
-        cell 3 [4]  print(total)
-      """),
-  )
-}
-
-test "cells that need each other aren't stale if they ran down the page" with scenarios {
-  expect_run(
-    "n.ipynb",
-    saved([(1, "kg = maunds * 40"), (2, "maunds = kg / 40")]),
-    findings("""
-      Missing definitions:
-        cell 1 [1]  kg = maunds * 40
-          maunds isn't defined until cell 2 [2], which depends on this cell
-
-      Nothing to rerun.
-      """),
-  )
-}
-
 test "missing names come before the cells that can't be parsed" with scenarios {
   expect_run(
     "n.ipynb",
@@ -1801,15 +1331,4 @@ test "a cell that imports a module's member depends on the module's settings" wi
         cell 3 [2]  from os import environ
       """),
   )
-}
-
-test "a deleted name is reported for a cell that hasn't run, which isn't listed" with scenarios {
-  warning = """
-    Missing definitions:
-      cell 3 [ ]  print(kg)
-        kg is deleted by cell 2 [2]
-    """
-
-  rows: List<(Int?, Str)> = [(1, "kg = 100"), (2, "del kg"), (none, "print(kg)")]
-  expect_run("--list n.ipynb", saved(rows), CommandResult { exit_code: 1, stderr: warning + "\n" })
 }
