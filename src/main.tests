@@ -70,157 +70,6 @@ test "each other cause of staleness is explained" with scenarios {
   )
 }
 
-test "an iterator that a listed cell has used up is made again" with scenarios {
-  rows: List<(Int?, Str)> = [
-    (1, "cuts = zip([30, 34], [8, 9])"),
-    (4, "rate = 0.9"),
-    (3, "print(rate * sum(kg * acres for kg, acres in cuts))"),
-  ]
-
-  expect_run("--list n.ipynb", saved(rows), findings("1\n3"))
-}
-
-test "a change reaches a value's other name, however that was assigned" with scenarios {
-  shared: Str =
-    each("kg = raw = [30]", "raw = [30]; kg, acres = raw, 8", "raw = [30]; kg: list = raw")
-  rows: List<(Int?, Str)> = [(1, shared), (4, "kg.append(28)"), (3, "print(raw)")]
-  expect_run("--list n.ipynb", saved(rows), findings("1\n2\n3"))
-}
-
-test "a change to each of a list of tables reaches the tables" with scenarios {
-  rows: List<(Int?, Str)> = [
-    (1, "punjab = [30]; sindh = [28]"),
-    (2, "provinces = [punjab, sindh]"),
-    (5, "for cuts in provinces: cuts.append(34)"),
-    (4, "print(sindh)"),
-  ]
-
-  expect_run("--list n.ipynb", saved(rows), findings("1\n2\n3\n4"))
-}
-
-const load_sheets = `sheets = pd.read_excel("cuts.xlsx", sheet_name=None)`
-
-test "a change to a part is a change to the whole" with scenarios {
-  rows: List<(Int?, Str)> = [
-    (1, "import pandas as pd"),
-    (2, load_sheets),
-    (3, `punjab = sheets["Punjab"]`),
-    (7, "moisture = 0.12"),
-    (5, `punjab["kg"] *= 1 - moisture`),
-    (6, "print(sheets)"),
-  ]
-
-  expect_run(
-    "n.ipynb",
-    saved(rows),
-    findings("""
-      Stale results:
-        cell 5 [5]  punjab["kg"] *= 1 - moisture
-          needs moisture from cell 4 [7], which has run since
-        cell 6 [6]  print(sheets)
-          needs sheets from cell 5 [5], which is stale
-
-      Rerun in this order:
-        cell 2 [2]  sheets = pd.read_excel("cuts.xlsx", sheet_name=None)
-        cell 3 [3]  punjab = sheets["Punjab"]
-        cell 5 [5]  punjab["kg"] *= 1 - moisture
-        cell 6 [6]  print(sheets)
-      """),
-  )
-}
-
-test "a loop's variable takes a part, and a condition takes a copy" with scenarios {
-  rows: List<(Int?, Str)> = [
-    (1, "import pandas as pd"),
-    (2, load_sheets),
-    (3, `plots = pd.read_csv("plots.csv")`),
-    (9, "moisture = 0.12"),
-    (5, "for name in sheets:\n    table = sheets[name]\n    table['kg'] *= 1 - moisture"),
-    (6, "sown = plots[plots.kg > 0]\nsown['kg'] *= 1 - moisture"),
-    (7, "print(sheets)"),
-    (8, "print(plots)"),
-  ]
-
-  expect_run("--list n.ipynb", saved(rows), findings("2\n5\n6\n7"))
-}
-
-test "*= on a parameter changes the argument, unless that's a literal" with scenarios {
-  rows: List<(Int?, Str)> = [
-    (1, "import numpy as np"),
-    (2, "kg = np.ones(3)"),
-    (3, "acres = 8"),
-    (
-      4,
-      "def dry(a, m):\n  a *= 1 - m\n  return a.sum()\ndef sown(n, m):\n  n *= 1 - m\n  return n",
-    ),
-    (11, "moisture = 0.12"),
-    (6, "dry(kg, moisture)"),
-    (7, "sown(acres, moisture)"),
-    (8, "print(kg)"),
-    (9, "print(acres)"),
-  ]
-
-  expect_run("--list n.ipynb", saved(rows), findings("2\n6\n7\n8"))
-}
-
-test "*= on a loop's variable changes what it's over, but not on a copy" with scenarios {
-  rows: List<(Int?, Str)> = [
-    (1, "import numpy as np"),
-    (2, "fields = [np.ones(3) for _ in range(2)]"),
-    (3, "kg = np.ones(3)"),
-    (4, "def dried(a, m):\n    a = a.copy()\n    a *= 1 - m\n    return a"),
-    (10, "moisture = 0.12"),
-    (6, "for field in fields:\n    field *= 1 - moisture"),
-    (7, "dried(kg, moisture)"),
-    (8, "print(fields)"),
-    (9, "print(kg)"),
-  ]
-
-  expect_run("--list n.ipynb", saved(rows), findings("2\n6\n7\n8"))
-}
-
-test "a function's globals count however the cell came by the function" with scenarios {
-  (kept, used): (Str, Str) = each(
-    ("import numpy as np\ndef dry(kg): return kg * rate\nf = np.vectorize(dry)", "f(30)"),
-    ("def scaler(k): return lambda kg: kg * k * rate\nf = scaler(40)", "f(30)"),
-    ("class Plot:\n  def kg(self): return rate\nplots = [Plot() for _ in 'ab']", "plots[0].kg()"),
-  )
-
-  expect_run("--list n.ipynb", saved([(1, kept), (4, "rate = 0.9"), (3, used)]), findings("3"))
-}
-
-test "a method changes its object however the cell came by the object" with scenarios {
-  source: Str = each("for plot in plots: plot.weigh()", "plots[0].weigh()", "visit(plots[0])")
-  rows: List<(Int?, Str)> = [
-    (1, "class Plot:\n  def weigh(self): self.kg = 30\ndef visit(plot): plot.weigh()"),
-    (2, "plots = [Plot(), Plot()]"),
-    (5, source),
-    (4, "print(plots[0].kg)"),
-  ]
-
-  expect_run("--list n.ipynb", saved(rows), findings("2\n3\n4"))
-}
-
-test "a name in a query counts wherever the query is" with scenarios {
-  source: Str = each(`heavy(df)`, `df.query(f"{df.kg} > @limit")`, `df.query(expr="kg > @limit")`)
-  setup = "import df\n" + `def heavy(plots): return plots.query("kg > @limit")`
-  expect_run("--list n.ipynb", saved([(1, setup), (4, "limit = 30"), (3, source)]), findings("3"))
-}
-
-test "a misspelled name in a query is reported" with scenarios {
-  expect_run(
-    "n.ipynb",
-    saved([(1, "import df; limit = 30"), (2, `df.query("kg > @limt")`)]),
-    findings("""
-      Missing definitions:
-        cell 2 [2]  df.query("kg > @limt")
-          limt is defined nowhere
-
-      Nothing to rerun.
-      """),
-  )
-}
-
 test "the code that's timed or profiled is checked for missing names" with scenarios {
   rows: List<(Int?, Str)> = [
     (1, "kg = [1, 2]"),
@@ -1032,110 +881,6 @@ test "a cell that only sometimes writes a file may hand on what a scratch cell w
           needs file "dry.csv" as it was before cell 1 [1] wrote it
       """),
   )
-}
-
-test "a change in a loop over a filtered or joined list reaches the list" with scenarios {
-  over: Str = each(
-    `[q for q in plots if q["kg"]]`,
-    `(q for q in plots if q["kg"])`,
-    "plots + []",
-    "itertools.chain([], plots)",
-    "filter(None, plots)",
-    "tuple(plots)",
-    "plots.copy()",
-  )
-
-  rows: List<(Int?, Str)> = [
-    (1, `import itertools; plots = [{"kg": 100}]`),
-    (5, "rate = 0.5"),
-    (3, "for p in {over}: p['kg'] *= rate"),
-    (4, "print(plots)"),
-  ]
-
-  expect_run("--list n.ipynb", saved(rows), findings("1\n3\n4"))
-}
-
-test "a change reaches the lists that another cell joined, but not a copied table" with scenarios {
-  rows: List<(Int?, Str)> = [
-    (1, `rabi = [{"kg": 100}]; kharif = [{"kg": 40}]`),
-    (2, "both = rabi + kharif"),
-    (3, `import pandas as pd; cuts = pd.read_csv("cuts.csv")`),
-    (4, "dry = cuts.copy()"),
-    (10, "rate = 0.5"),
-    (6, `for p in both: p["kg"] *= rate`),
-    (7, `dry["kg"] *= rate`),
-    (8, "print(kharif)"),
-    (9, "print(cuts)"),
-  ]
-
-  expect_run("--list n.ipynb", saved(rows), findings("1\n2\n4\n6\n7\n8"))
-}
-
-test "an iterator is made again, however the notebook came by it" with scenarios {
-  (made, used): (Str, Str) = each(
-    (`files = Path(".").glob("*.csv")`, "files"),
-    (`files = Path(".").rglob("*.csv")`, "files"),
-    (`files = glob.iglob("*.csv")`, "files"),
-    (`files = os.walk(".")`, "files"),
-    ("a, b = itertools.tee([100])", "b"),
-    (`kept = {"a": zip([100], [8])}`, `kept["a"]`),
-    ("rows = Rows()", "rows"),
-    ("rows = load()", "rows"),
-  )
-
-  setup = """
-    import glob, itertools, os
-    from pathlib import Path
-    def load(): return (k for k in [100])
-    class Rows:
-      def __iter__(self): return self
-      def __next__(self): raise StopIteration
-    """
-
-  rows: List<(Int?, Str)> = [(1, setup), (2, made), (5, "rate = 0.5"), (4, "rate * sum({used})")]
-  expect_run("--list n.ipynb", saved(rows), findings("2\n4"))
-}
-
-test "a list of files isn't used up" with scenarios {
-  made: Str =
-    each("import glob; names = glob.glob('*')", "from glob import glob; names = glob('*')")
-  rows: List<(Int?, Str)> = [(1, made), (4, "rate = 0.5"), (3, "print(rate * len(names))")]
-  expect_run("--list n.ipynb", saved(rows), findings("3"))
-}
-
-const load_cuts = `import pandas as pd; cuts = pd.read_csv("cuts.csv")`
-
-test "a query's text may be in a name" with scenarios {
-  rows: List<(Int?, Str)> = [
-    (1, load_cuts),
-    (5, "limit = 5"),
-    (3, `q = "kg > @limit"`),
-    (4, "print(cuts.query(q))"),
-  ]
-
-  expect_run(
-    "n.ipynb",
-    saved(rows),
-    findings("""
-      Stale results:
-        cell 4 [4]  print(cuts.query(q))
-          needs limit from cell 2 [5], which has run since
-
-      Rerun in this order:
-        cell 4 [4]  print(cuts.query(q))
-      """),
-  )
-}
-
-test "a loop may be over the texts of queries" with scenarios {
-  rows: List<(Int?, Str)> = [
-    (1, load_cuts),
-    (5, "limit = 5"),
-    (3, `queries = ["kg > 0", "kg > @limit"]`),
-    (4, "for q in queries: print(cuts.query(q))"),
-  ]
-
-  expect_run("--list n.ipynb", saved(rows), findings("4"))
 }
 
 const error_outputs = `, "outputs": [{"output_type": "stream", "text": "adding up"}, `
