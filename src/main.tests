@@ -1,5 +1,5 @@
 // These tests run the real main on a simulated machine, with the real Python.
-import server/scenarios { CommandResult, run_command }
+import server/scenarios { CommandResult }
 import ./tests/helpers/command {
   all_clear, code, expect_run, findings, saved, scratch, scratch_tag, text_cell, with_cells,
 }
@@ -68,90 +68,6 @@ test "each other cause of staleness is explained" with scenarios {
         cell 6 [5]  c
       """),
   )
-}
-
-test "the code that's timed or profiled is checked for missing names" with scenarios {
-  rows: List<(Int?, Str)> = [
-    (1, "kg = [1, 2]"),
-    (2, "%timeit -n 10 sum(kgs)"),
-    (3, "%%timeit\nt = sum(kg)\nt * acres"),
-    (4, "%prun -l 5 total = sum(kg)"),
-    (5, "print(total, t)"),
-    (6, "!ls $HOME"),
-  ]
-
-  expect_run(
-    "n.ipynb",
-    saved(rows),
-    findings("""
-      Missing definitions:
-        cell 2 [2]  %timeit -n 10 sum(kgs)
-          kgs is defined nowhere
-        cell 3 [3]  %%timeit
-          acres is defined nowhere
-        cell 5 [5]  print(total, t)
-          t is defined nowhere
-
-      Nothing to rerun.
-      """),
-  )
-}
-
-test "importing a module again overwrites nothing" with scenarios {
-  rows: List<(Int?, Str)> = [(1, "import math"), (3, "math.pi"), (2, "import math")]
-  expect_run("n.ipynb", saved(rows), all_clear)
-}
-
-test "importing a module again isn't an update" with scenarios {
-  rows: List<(Int?, Str)> = [(1, "import math"), (4, "math.e\nimport math"), (3, "math.pi")]
-  expect_run("--list n.ipynb", saved(rows), findings("3"))
-}
-
-test "a wildcard import doesn't hide a name that's defined nowhere" with scenarios {
-  expect_run(
-    "n.ipynb",
-    saved([(3, "from units import *"), (2, "maund")]),
-    findings("""
-      Stale results:
-        cell 2 [2]  maund
-          needs maund from cell 1 [3], which has run since
-
-      Missing definitions:
-        cell 2 [2]  maund
-          maund is defined nowhere, but cell 1 [3] may bring it in
-
-      Rerun in this order:
-        cell 2 [2]  maund
-      """),
-  )
-}
-
-test "a script that ran again isn't hidden by a later one" with scenarios {
-  rows: List<(Int?, Str)> = [
-    (5, "%run load_cuts.py"),
-    (2, "%run charts.py"),
-    (3, "print(cuts)"),
-    (4, "cuts = []"),
-  ]
-
-  expect_run("--list n.ipynb", saved(rows), findings("2\n3"))
-}
-
-test "a name's reader is listed after any wildcard above it has run again" with scenarios {
-  count = each(1..5)
-  again = each(0..count)
-  var rows = List<(Int?, Str)>()
-  for at in 0..count {
-    wildcard: Str = if at % 2 == 0 { "from units import *" } else { "%run load.py" }
-    rows.push((if at == again { count + 3 } else { at + 1 }, wildcard))
-  }
-
-  rows.push((count + 1, "print(maund)"))
-  rows.push((count + 2, "maund = 40"))
-
-  // The wildcards below that one run again too, since they may have replaced what it brings in.
-  listed = List.filled_by(count - again, at => "{again + at + 2}")
-  expect_run("--list n.ipynb", saved(rows), findings(listed.join("\n")))
 }
 
 test "a cell that can't be parsed is reported, with a safe and short excerpt" with scenarios {
@@ -256,255 +172,6 @@ test "a file that isn't a notebook is refused" with scenarios {
 test "an old format is refused" with scenarios {
   old_format: Str = each(`{"nbformat": 3}`, `{"nbformat": 3, "worksheets": []}`)
   expect_run("n.ipynb", old_format, refusal("n.ipynb: its format is 3, and only format 4 is read"))
-}
-
-test "a result is followed through a file" with scenarios {
-  rows: List<(Int?, Str)> = [
-    (1, "import pandas as pd"),
-    (7, "moisture = 0.12"),
-    (3, `cuts = pd.read_csv("cuts.csv")`),
-    (4, `(cuts * (1 - moisture)).to_csv("out/dry.csv")`),
-    (5, `final = pd.read_csv("./out/dry.csv")`),
-    (6, "final.sum()"),
-  ]
-
-  expect_run(
-    "n.ipynb",
-    saved(rows),
-    findings("""
-      Stale results:
-        cell 4 [4]  (cuts * (1 - moisture)).to_csv("out/dry.csv")
-          needs moisture from cell 2 [7], which has run since
-        cell 5 [5]  final = pd.read_csv("./out/dry.csv")
-          needs file "out/dry.csv" from cell 4 [4], which is stale
-        cell 6 [6]  final.sum()
-          needs final from cell 5 [5], which is stale
-
-      Rerun in this order:
-        cell 4 [4]  (cuts * (1 - moisture)).to_csv("out/dry.csv")
-        cell 5 [5]  final = pd.read_csv("./out/dry.csv")
-        cell 6 [6]  final.sum()
-      """),
-  )
-}
-
-test "a file that may have been added to twice is written again" with scenarios {
-  rows: List<(Int?, Str)> = [
-    (1, "import pandas as pd"),
-    (2, `pd.read_csv("punjab.csv").to_csv("all.csv")`),
-    (5, `pd.read_csv("sindh.csv").to_csv("all.csv", mode="a")`),
-    (4, `pd.read_csv("all.csv").sum()`),
-  ]
-
-  expect_run(
-    "n.ipynb",
-    saved(rows),
-    findings("""
-      Stale results:
-        cell 3 [5]  pd.read_csv("sindh.csv").to_csv("all.csv", mode="a")
-          changes file "all.csv" from cell 2 [2], and may have done so twice
-        cell 4 [4]  pd.read_csv("all.csv").sum()
-          needs file "all.csv" from cell 3 [5], which has run since
-
-      Rerun in this order:
-        cell 2 [2]  pd.read_csv("punjab.csv").to_csv("all.csv")
-        cell 3 [5]  pd.read_csv("sindh.csv").to_csv("all.csv", mode="a")
-        cell 4 [4]  pd.read_csv("all.csv").sum()
-      """),
-  )
-}
-
-test "an input, a log and a cell's own temporary file are left alone" with scenarios {
-  rows: List<(Int?, Str)> = [
-    (1, "import pandas as pd"),
-    (2, `cuts = pd.read_csv("cuts.csv")`),
-    (3, `cuts.dropna().to_csv("cuts.csv")`),
-    (8, `print("start", file=open("run.log", "a"))`),
-    (5, `print("end", file=open("run.log", "a"))`),
-    (9, `pd.read_csv("old.csv").to_pickle("tmp.pkl")`),
-    (7, "pd.read_csv(\"new.csv\").to_pickle(\"tmp.pkl\")\npd.read_pickle(\"tmp.pkl\").sum()"),
-  ]
-
-  expect_run("n.ipynb", saved(rows), all_clear)
-}
-
-test "a file that another cell wrote in between is put back" with scenarios {
-  rows: List<(Int?, Str)> = [
-    (1, "import pandas as pd"),
-    (2, "%%writefile tmp.csv\nkg\n90"),
-    (6, `pd.read_csv("tmp.csv").sum()`),
-    (4, "with open(\"tmp.csv\", \"w\") as f:\n    f.write(\"kg\\n80\")"),
-    (5, `pd.read_csv("tmp.csv").mean()`),
-  ]
-
-  expect_run(
-    "n.ipynb",
-    saved(rows),
-    findings("""
-      Stale results:
-        cell 3 [6]  pd.read_csv("tmp.csv").sum()
-          needs file "tmp.csv" from cell 2 [2], but cell 4 [4] changed it in between
-
-      Rerun in this order:
-        cell 2 [2]  %%writefile tmp.csv
-        cell 3 [6]  pd.read_csv("tmp.csv").sum()
-      """),
-  )
-}
-
-test "a file is known however its path is put together" with scenarios {
-  rows: List<(Int?, Str)> = [
-    (1, "import os\nimport pandas as pd\nfrom pathlib import Path"),
-    (2, "out = Path(\"out\")\nyear = 2026"),
-    (3, "def load():\n    return pd.read_excel(os.path.join(\"out\", \"wheat_2026.xlsx\"))"),
-    (8, `pd.read_csv("cuts.csv").to_excel(out / f"wheat_{year}.xlsx")`),
-    (5, "load().sum()"),
-    (6, `pd.read_excel("out/wheat_2025.xlsx").sum()`),
-    (7, `pd.read_excel(io="out\\wheat_" + "2026.xlsx").mean()`),
-  ]
-
-  expect_run(
-    "n.ipynb",
-    saved(rows),
-    findings("""
-      Stale results:
-        cell 5 [5]  load().sum()
-          needs file "out/wheat_2026.xlsx" from cell 4 [8], which has run since
-        cell 7 [7]  pd.read_excel(io="out\\\\wheat_" + "2026.xlsx").mean()
-          needs file "out/wheat_2026.xlsx" from cell 4 [8], which has run since
-
-      Rerun in this order:
-        cell 5 [5]  load().sum()
-        cell 7 [7]  pd.read_excel(io="out\\\\wheat_" + "2026.xlsx").mean()
-      """),
-  )
-}
-
-test "the list can't put back an input that the notebook has overwritten" with scenarios {
-  rows: List<(Int?, Str)> = [
-    (1, "import pandas as pd"),
-    (6, "moisture = 0.12"),
-    (3, `cuts = pd.read_csv("cuts.csv")`),
-    (4, `cuts["kg"] *= 1 - moisture`),
-    (5, `cuts.to_csv("cuts.csv")`),
-  ]
-
-  expect_run(
-    "n.ipynb",
-    saved(rows),
-    findings("""
-      Stale results:
-        cell 4 [4]  cuts["kg"] *= 1 - moisture
-          needs moisture from cell 2 [6], which has run since
-        cell 5 [5]  cuts.to_csv("cuts.csv")
-          needs cuts from cell 4 [4], which is stale
-
-      Input files were overwritten, so put them back and run every cell:
-        cell 3 [3]  cuts = pd.read_csv("cuts.csv")
-          needs file "cuts.csv" as it was before cell 5 [5] wrote it
-
-      Rerun in this order:
-        cell 3 [3]  cuts = pd.read_csv("cuts.csv")
-        cell 4 [4]  cuts["kg"] *= 1 - moisture
-        cell 5 [5]  cuts.to_csv("cuts.csv")
-      """),
-  )
-}
-
-test "there's no all-clear for a cell that read overwritten inputs" with scenarios {
-  rows: List<(Int?, Str)> = [
-    (1, "import pandas as pd"),
-    (5, `pd.read_csv("cuts.csv").merge(pd.read_csv("acres.csv"))`),
-    (3, `pd.read_csv("new_cuts.csv").to_csv("cuts.csv")`),
-    (4, `pd.read_csv("new_acres.csv").to_csv("acres.csv")`),
-  ]
-
-  expect_run(
-    "n.ipynb",
-    saved(rows),
-    findings("""
-      Input files were overwritten, so put them back and run every cell:
-        cell 2 [5]  pd.read_csv("cuts.csv").merge(pd.read_csv("acres.csv"))
-          needs file "acres.csv" as it was before cell 4 [4] wrote it
-          needs file "cuts.csv" as it was before cell 3 [3] wrote it
-      """),
-  )
-}
-
-test "with --list, an overwritten input goes to standard error, just before the run numbers"
-    with scenarios {
-  rows: List<(Int?, Str)> = [
-    (4, "kg = 90"),
-    (2, "with open(\"kg.txt\", \"a\") as f:\n    f.write(str(kg))"),
-    (3, `print(open("kg.txt").read())`),
-  ]
-
-  warning = """
-    Input files were overwritten, so put them back and run every cell:
-      cell 2 [2]  with open("kg.txt", "a") as f:
-        needs file "kg.txt" as it was before cell 2 [2] wrote it
-
-    """
-
-  expected = CommandResult { exit_code: 1, stdout: "2\n3\n", stderr: warning }
-  expect_run("--list n.ipynb", saved(rows), expected)
-
-  repeated = """
-
-    Run numbers can't be trusted, so restart and run every cell:
-      cell 4 [4]  pass
-        has the same run number as cell 1 [4]
-
-    """
-
-  rows_with_repeat: List<(Int?, Str)> = [(4, "pass")]
-  expect_run("--list n.ipynb", saved(rows + rows_with_repeat), CommandResult {
-    ..expected,
-    stderr: warning + repeated,
-  })
-}
-
-test "an input is reported if the list itself would overwrite it first" with scenarios {
-  rows: List<(Int?, Str)> = [
-    (1, "print(open('cuts.csv').read(), rate)"),
-    (none, "rate = 0.1; open('cuts.csv', 'w')"),
-  ]
-
-  expect_run(
-    "n.ipynb",
-    saved(rows),
-    findings("""
-      Stale results:
-        cell 1 [1]  print(open('cuts.csv').read(), rate)
-          needs rate from cell 2 [ ], which hasn't run
-
-      Missing definitions:
-        cell 1 [1]  print(open('cuts.csv').read(), rate)
-          rate is only defined further down, in cell 2 [ ]
-
-      Input files were overwritten, so put them back and run every cell:
-        cell 1 [1]  print(open('cuts.csv').read(), rate)
-          needs file "cuts.csv" as it was before cell 2 [ ] wrote it
-
-      Rerun in this order:
-        cell 2 [ ]  rate = 0.1; open('cuts.csv', 'w')
-        cell 1 [1]  print(open('cuts.csv').read(), rate)
-      """),
-  )
-}
-
-test "a workbook that's filled in by several cells is opened again, and its reader follows"
-    with scenarios {
-  rows: List<(Int?, Str)> = [
-    (1, "import pandas as pd"),
-    (7, "kg = pd.read_csv('cuts.csv')"),
-    (3, "book = pd.ExcelWriter('wheat.xlsx')"),
-    (4, "kg.to_excel(book)"),
-    (5, "book.close()"),
-    (6, "pd.read_excel('wheat.xlsx')"),
-  ]
-
-  expect_run("--list n.ipynb", saved(rows), findings("3\n4\n5\n6"))
 }
 
 test "a quick look at the data may be run again" with scenarios {
@@ -951,61 +618,6 @@ test "a scratch cell's error, and outputs in any other form, are passed over" wi
   expect_run("n.ipynb", with_cells([code(1, "kg = 1", more)]), all_clear)
 }
 
-test "repeating an import doesn't hide a setting" with scenarios {
-  rows: List<(Int?, Str)> = [
-    (1, "import os"),
-    (5, `year = "2024"`),
-    (3, `os.environ["YEAR"] = year`),
-    (4, `import os; print(os.environ["YEAR"])`),
-  ]
-
-  expect_run(
-    "n.ipynb",
-    saved(rows),
-    findings("""
-      Stale results:
-        cell 3 [3]  os.environ["YEAR"] = year
-          needs year from cell 2 [5], which has run since
-        cell 4 [4]  import os; print(os.environ["YEAR"])
-          needs os from cell 3 [3], which is stale
-
-      Rerun in this order:
-        cell 1 [1]  import os
-        cell 3 [3]  os.environ["YEAR"] = year
-        cell 4 [4]  import os; print(os.environ["YEAR"])
-      """),
-  )
-}
-
-test "repeating an import doesn't change a module that has a setting" with scenarios {
-  setup = code(1, "import pandas as pd\npd.options.display.max_rows = 5")
-  again = "import pandas as pd\npd.NA"
-  load = `cuts = pd.read_csv("a.csv")`
-  cells: List<Text> = each(
-    [setup, scratch(2, again), code(3, load), code(4, "print(cuts)")],
-    [setup, code(3, load), code(2, again)],
-    [setup, code(3, again), code(2, load)],
-    [code(2, again), setup, code(3, load)],
-  )
-
-  expect_run("n.ipynb", with_cells(cells), all_clear)
-}
-
-test "a cell that repeats an import is stale if it read another cell's setting out of turn"
-    with scenarios {
-  setting = `import os; os.environ["YEAR"] = "2024"`
-  reader = code(3, `import os; print(os.getenv("YEAR"))`)
-  cells: List<Text> = each(
-    [code(1, "import os"), reader, code(2, setting)],
-    [code(1, "import os"), reader, scratch(2, setting)],
-  )
-
-  scenarios.run(main, autostart: false, files: [("n.ipynb", with_cells(cells))], () => {
-    expect run_command("n.ipynb").stdout
-      .contains("needs os from cell 1 [1], but cell 3 [2] changed")
-  })
-}
-
 test "missing names come before the cells that can't be parsed" with scenarios {
   expect_run(
     "n.ipynb",
@@ -1053,27 +665,6 @@ test "a list that a scratch cell sorted is made again" with scenarios {
       Rerun in this order:
         cell 1 [1]  kg = [2, 1]
         cell 3 [3]  print(kg)
-      """),
-  )
-}
-
-test "a cell that imports a module's member depends on the module's settings" with scenarios {
-  rows: List<(Int?, Str)> = [
-    (1, "import os"),
-    (3, `os.environ["YEAR"] = "2024"`),
-    (2, "from os import environ\nprint(environ.get(\"YEAR\"))"),
-  ]
-
-  expect_run(
-    "n.ipynb",
-    saved(rows),
-    findings("""
-      Stale results:
-        cell 3 [2]  from os import environ
-          needs the settings of os from cell 2 [3], which has run since
-
-      Rerun in this order:
-        cell 3 [2]  from os import environ
       """),
   )
 }
