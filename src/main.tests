@@ -1,8 +1,8 @@
-// These tests run the real main on a simulated machine, with the real Python.
+// The report, --list and the notebooks that are refused. tests/ has a file for each other subject.
 import server/scenarios { CommandResult }
-import ./tests/helpers/command {
-  all_clear, code, expect_run, findings, saved, scratch, scratch_tag, text_cell, with_cells,
-}
+import ./tests/helpers/command { all_clear, expect_run, findings, saved }
+
+const edited = saved([(4, "area = 6"), (2, "total = area * 3"), (3, "\nprint(total)\npass")])
 
 fn refusal(message: Str) -> CommandResult {
   CommandResult { exit_code: 2, stderr: "stale-cells: {message}\n" }
@@ -12,8 +12,6 @@ test "a notebook that's up to date has nothing to rerun" with scenarios {
   fresh = saved([(1, "area = 5"), (2, "print(area)"), (none, "")])
   expect_run("n.ipynb", fresh, all_clear)
 }
-
-const edited = saved([(4, "area = 6"), (2, "total = area * 3"), (3, "\nprint(total)\npass")])
 
 test "stale results are explained, and listed to rerun" with scenarios {
   expect_run("n.ipynb", edited, findings("""
@@ -70,6 +68,23 @@ test "each other cause of staleness is explained" with scenarios {
   )
 }
 
+test "a long first line is cut short wherever its cell is named" with scenarios {
+  long = `print("Dry weight of the Punjab crop cuts, in kg:", 100 * (1 - moisture))`
+  expect_run(
+    "n.ipynb",
+    saved([(none, "moisture = 0.12"), (1, long)]),
+    findings("""
+      Stale results:
+        cell 2 [1]  print("Dry weight of the Punjab crop cuts, in kg:", 100 * (1...
+          needs moisture from cell 1 [ ], which hasn't run
+
+      Rerun in this order:
+        cell 1 [ ]  moisture = 0.12
+        cell 2 [1]  print("Dry weight of the Punjab crop cuts, in kg:", 100 * (1...
+      """),
+  )
+}
+
 test "a cell that can't be parsed is reported, with a safe and short excerpt" with scenarios {
   broken = saved([(1, "# \u{1b}[2J" + "گ".repeat(40) + "\n(")])
   warning = """
@@ -79,543 +94,6 @@ test "a cell that can't be parsed is reported, with a safe and short excerpt" wi
     """
 
   expect_run("n.ipynb", broken, findings(warning + "\n\nNothing to rerun."))
-}
-
-test "with --list, what a rerun can't mend goes to standard error" with scenarios {
-  warning = """
-    Missing definitions:
-      cell 2 [2]  x
-        x is defined nowhere
-
-    Not checked, because Python can't parse them:
-      cell 1 [1]  (
-        line 1: '(' was never closed
-    """
-
-  expected = CommandResult { exit_code: 1, stderr: warning + "\n" }
-  expect_run("--list n.ipynb", saved([(1, "("), (2, "x")]), expected)
-}
-
-test "run numbers that can't be trusted are reported in place of an all-clear" with scenarios {
-  restarted = """
-    \{"nbformat": 4, "cells": [
-      \{"cell_type": "code", "execution_count": 1, "source": "moisture = 0.12"},
-      \{"cell_type": "code", "execution_count": 2, "source": "kg = 100"},
-      \{"cell_type": "code", "execution_count": 2, "source": "acres = 8"},
-      \{"cell_type": "code", "execution_count": 5, "source": "print(kg * acres * moisture)"},
-      \{"cell_type": "code", "execution_count": null, "source": "print(kg)", "outputs": [\{}]},
-      \{"cell_type": "code", "execution_count": null, "source": "print(acres)", "outputs": []},
-      \{"cell_type": "code", "execution_count": 2, "source": "year = 2026"}
-    ]}
-    """
-
-  expect_run("n.ipynb", restarted, findings("""
-    Run numbers can't be trusted, so restart and run every cell:
-      cell 3 [2]  acres = 8
-        has the same run number as cell 2 [2]
-      cell 5 [ ]  print(kg)
-        has output, but no run number
-      cell 7 [2]  year = 2026
-        has the same run number as cell 2 [2]
-    """))
-}
-
-test "with --list, those run numbers go to standard error, and leave the list as it is"
-    with scenarios {
-  warning = """
-    Run numbers can't be trusted, so restart and run every cell:
-      cell 3 [3]  acres = 8
-        has the same run number as cell 1 [3]
-    """
-
-  rows: List<(Int?, Str)> = [(3, "kg = 100"), (2, "print(kg)"), (3, "acres = 8")]
-  expected = CommandResult { exit_code: 1, stdout: "2\n", stderr: warning + "\n" }
-  expect_run("--list n.ipynb", saved(rows), expected)
-}
-
-test "a repeated run number goes by the page, and is the last finding before the list"
-    with scenarios {
-  expect_run(
-    "n.ipynb",
-    saved([(1, "print(kg)"), (1, "kg = 100"), (2, "(")]),
-    findings("""
-      Stale results:
-        cell 1 [1]  print(kg)
-          needs kg from cell 2 [1], which has the same run number
-
-      Missing definitions:
-        cell 1 [1]  print(kg)
-          kg is only defined further down, in cell 2 [1]
-
-      Not checked, because Python can't parse them:
-        cell 3 [2]  (
-          line 1: '(' was never closed
-
-      Run numbers can't be trusted, so restart and run every cell:
-        cell 2 [1]  kg = 100
-          has the same run number as cell 1 [1]
-
-      Rerun in this order:
-        cell 1 [1]  print(kg)
-      """),
-  )
-}
-
-test "a missing file is refused" with scenarios {
-  expect_run("other.ipynb", "", refusal("other.ipynb: no such file or folder"))
-}
-
-test "a file that isn't a notebook is refused" with scenarios {
-  expect_run("n.ipynb", "[]", refusal("n.ipynb: not a valid notebook: must be an object"))
-}
-
-test "an old format is refused" with scenarios {
-  old_format: Str = each(`{"nbformat": 3}`, `{"nbformat": 3, "worksheets": []}`)
-  expect_run("n.ipynb", old_format, refusal("n.ipynb: its format is 3, and only format 4 is read"))
-}
-
-test "a quick look at the data may be run again" with scenarios {
-  cells: List<Text> = [
-    text_cell,
-    code(1, "import pandas as pd"),
-    code(2, `cuts = pd.read_csv("crop_cuts.csv")`),
-    scratch(6, "cuts.head()"),
-    code(4, `cuts["dry"] = cuts["kg"] * 0.88`),
-    code(5, `cuts["dry"].mean()`),
-  ]
-
-  expect_run("n.ipynb", with_cells(cells), all_clear)
-}
-
-test "a scratch cell is never stale or listed, but counts in the numbering" with scenarios {
-  cells: List<Text> = [
-    code(7, "moisture = 0.12"),
-    code(2, "dry = 100 * (1 - moisture)"),
-    code(3, "dry", `, "metadata": {"collapsed": true, "tags": ["hide-input", "scratch"]}`),
-    text_cell,
-    code(4, "total = dry * 8"),
-    scratch(5, "print(total, moisture)"),
-    code(6, "print(total)"),
-  ]
-
-  expect_run(
-    "n.ipynb",
-    with_cells(cells),
-    findings("""
-      Stale results:
-        cell 2 [2]  dry = 100 * (1 - moisture)
-          needs moisture from cell 1 [7], which has run since
-        cell 5 [4]  total = dry * 8
-          needs dry from cell 2 [2], which is stale
-        cell 7 [6]  print(total)
-          needs total from cell 5 [4], which is stale
-
-      Rerun in this order:
-        cell 2 [2]  dry = 100 * (1 - moisture)
-        cell 5 [4]  total = dry * 8
-        cell 7 [6]  print(total)
-      """),
-  )
-}
-
-test "only the exact tag makes a scratch cell" with scenarios {
-  cells = [
-    code(9, "kg = 100"),
-    code(2, "print(kg)", `, "metadata": {"tags": ["Scratch", "scratchpad", " scratch"]}`),
-    code(3, "print(kg)", `, "metadata": {"tags": "scratch"}`),
-    code(4, "print(kg)", `, "metadata": null`),
-    scratch(5, "print(kg)"),
-    code(6, "print(kg)", `, "metadata": {"scratch": true, "tags": [7, null]}`),
-    code(7, "# scratch\nprint(kg)", `, "tags": ["scratch"]`),
-  ]
-
-  expect_run("--list n.ipynb", with_cells(cells), findings("2\n3\n4\n6\n7"))
-}
-
-test "a scratch cell supplies nothing, and needn't parse" with scenarios {
-  cells = [
-    code(1, "kg = 100"),
-    scratch(none, "kg = 5"),
-    scratch(none, "print(kg"),
-    code(2, "print(kg)"),
-  ]
-  expect_run("n.ipynb", with_cells(cells), all_clear)
-}
-
-test "a scratch cell isn't listed for a file that it reads" with scenarios {
-  cells = [
-    code(1, "import pandas as pd"),
-    code(7, "moisture = 0.12"),
-    code(3, `pd.DataFrame([100 * (1 - moisture)]).to_csv("dry.csv")`),
-    scratch(4, `pd.read_csv("dry.csv").head()`),
-    code(5, `final = pd.read_csv("dry.csv")`),
-    scratch(6, "final.describe()"),
-  ]
-
-  expect_run("--list n.ipynb", with_cells(cells), findings("3\n5"))
-}
-
-test "a scratch cell has no inputs, and a log that it reads is still a log" with scenarios {
-  cells = [
-    scratch(4, "open('dry.csv').read(), open('log.txt').read()"),
-    code(1, "open('dry.csv', 'w')"),
-    code(3, "open('log.txt', 'a')"),
-    code(2, "open('log.txt', 'a')"),
-  ]
-
-  expect_run("n.ipynb", with_cells(cells), all_clear)
-}
-
-test "a scratch cell's run isn't taken for a second run of an update" with scenarios {
-  cells = [code(1, "kg = 100"), scratch(3, "kg"), code(4, "kg *= 0.9"), code(2, "print(kg)")]
-  expect_run("--list n.ipynb", with_cells(cells), findings("4"))
-}
-
-test "a scratch cell's run number has to be one that can be trusted" with scenarios {
-  cells = [
-    code(1, "kg = 100"),
-    scratch(1, "kg"),
-    code(none, "kg", scratch_tag + `, "outputs": [{}]`),
-  ]
-  expect_run(
-    "n.ipynb",
-    with_cells(cells),
-    findings("""
-      Run numbers can't be trusted, so restart and run every cell:
-        cell 2 [1]  kg
-          has the same run number as cell 1 [1]
-        cell 3 [ ]  kg
-          has output, but no run number
-      """),
-  )
-}
-
-test "a name that only scratch cells define is missing, and the topmost is named" with scenarios {
-  cells = [
-    code(1, "kg = 100"),
-    scratch(2, "acres = 8"),
-    scratch(3, "acres = 9"),
-    code(4, "print(kg * acres)"),
-  ]
-  expect_run(
-    "n.ipynb",
-    with_cells(cells),
-    findings("""
-      Missing definitions:
-        cell 4 [4]  print(kg * acres)
-          acres is only defined in scratch cell 2 [2]
-
-      Nothing to rerun.
-      """),
-  )
-}
-
-test "no cell waits for a scratch cell further down" with scenarios {
-  cells = [
-    code(3, "kg = 100"),
-    code(2, "print(kg)"),
-    code(none, "print(kg * acres)"),
-    scratch(none, "acres = 8"),
-  ]
-  warning = """
-    Missing definitions:
-      cell 3 [ ]  print(kg * acres)
-        acres is only defined in scratch cell 4 [ ]
-
-    """
-
-  expect_run("--list n.ipynb", with_cells(cells), CommandResult {
-    ..findings("2"),
-    stderr: warning,
-  })
-}
-
-test "a function can't count on a scratch cell's names, and a scratch cell's isn't followed"
-    with scenarios {
-  cells = [
-    scratch(1, "rate = 0.9\ndef show(): print(kg)"),
-    code(2, "def dry(kg): return kg * rate"),
-    code(4, "kg = 100"),
-    code(3, "show()"),
-  ]
-
-  expect_run(
-    "n.ipynb",
-    with_cells(cells),
-    findings("""
-      Missing definitions:
-        cell 2 [2]  def dry(kg): return kg * rate
-          rate is only defined in scratch cell 1 [1]
-        cell 4 [3]  show()
-          show is only defined in scratch cell 1 [1]
-
-      Nothing to rerun.
-      """),
-  )
-}
-
-test "a scratch cell only misses a name that's defined nowhere" with scenarios {
-  cells = [
-    scratch(1, "print(top, kg, gone, kgs); count += 1"),
-    scratch(2, "top = 5"),
-    code(3, "kg = gone = 100; del gone"),
-  ]
-
-  expect_run(
-    "n.ipynb",
-    with_cells(cells),
-    findings("""
-      Missing definitions:
-        cell 1 [1]  print(top, kg, gone, kgs); count += 1
-          count is defined nowhere
-          kgs is defined nowhere
-
-      Nothing to rerun.
-      """),
-  )
-}
-
-test "a scratch cell's wildcard is only a hint to scratch cells" with scenarios {
-  cells = [scratch(4, "from units import *"), scratch(2, "acre"), code(3, "maund")]
-  expect_run(
-    "n.ipynb",
-    with_cells(cells),
-    findings("""
-      Missing definitions:
-        cell 2 [2]  acre
-          acre is defined nowhere, but cell 1 [4] may bring it in
-        cell 3 [3]  maund
-          maund is defined nowhere
-
-      Nothing to rerun.
-      """),
-  )
-}
-
-test "an ordinary wildcard may bring in a name that a scratch cell defines" with scenarios {
-  cells = [code(1, "from units import *"), scratch(4, "maund = 40"), code(2, "maund")]
-  expect_run(
-    "n.ipynb",
-    with_cells(cells),
-    findings("""
-      Missing definitions:
-        cell 3 [2]  maund
-          maund is only defined in scratch cell 2 [4], but cell 1 [1] may bring it in
-
-      Nothing to rerun.
-      """),
-  )
-}
-
-test "a cell that read what a scratch cell had changed is stale" with scenarios {
-  change: Str = each("kg = [5]", "kg.sort()", "del kg", "dry()", "same[0] = 5", "k = kg; k *= 2")
-  cells = [
-    code(1, "kg = same = [100]\ndef dry(): kg[0] *= 0.9"),
-    scratch(2, change),
-    code(3, "print(kg)"),
-  ]
-
-  expect_run(
-    "n.ipynb",
-    with_cells(cells),
-    findings("""
-      Stale results:
-        cell 3 [3]  print(kg)
-          needs kg from cell 1 [1], but cell 2 [2] changed it in between
-
-      Rerun in this order:
-        cell 1 [1]  kg = same = [100]
-        cell 3 [3]  print(kg)
-      """),
-  )
-}
-
-test "a scratch cell's later change only matters if the list needs the value" with scenarios {
-  for (rate_run, expected) in [(2, CommandResult {}), (5, findings("1\n4"))] {
-    cells = [
-      code(1, "kg = 100"),
-      code(rate_run, "rate = 0.9"),
-      scratch(4, "kg = 5"),
-      code(3, "kg * rate"),
-    ]
-    expect_run("--list n.ipynb", with_cells(cells), expected)
-  }
-}
-
-test "a scratch cell changed what its names held when it ran" with scenarios {
-  cells = [
-    code(1, "raw = [100]"),
-    code(2, "kg = [5]"),
-    scratch(4, "kg.sort()"),
-    code(3, "kg = raw"),
-    code(5, "print(raw)"),
-  ]
-
-  expect_run("--list n.ipynb", with_cells(cells), findings("1\n4\n5"))
-}
-
-test "a value that was changed through a scratch cell's alias is made again" with scenarios {
-  cells = [
-    code(1, "raw = [100]"),
-    code(2, "kg = [5]"),
-    scratch(3, "kg = raw"),
-    code(4, "kg.append(1)"),
-    code(5, "print(raw)"),
-  ]
-
-  expect_run("--list n.ipynb", with_cells(cells), findings("1\n2\n4\n5"))
-}
-
-test "a scratch cell may repeat an import, but not replace it" with scenarios {
-  for (library, expected) in [("pandas", CommandResult {}), ("polars", findings("1\n3"))] {
-    cells = [code(1, "import pandas as pd"), scratch(2, "import {library} as pd"), code(3, "pd.NA")]
-    expect_run("--list n.ipynb", with_cells(cells), expected)
-  }
-}
-
-test "a file that a scratch cell wrote in between is put back" with scenarios {
-  cells = [
-    code(1, "open('dry.csv', 'w')"),
-    scratch(2, "open('dry.csv', 'a')"),
-    code(3, "open('dry.csv')"),
-  ]
-
-  expect_run("--list n.ipynb", with_cells(cells), findings("1\n3"))
-}
-
-test "an input that a scratch cell has overwritten is reported" with scenarios {
-  cells = [scratch(1, "open('cuts.csv', 'w')"), code(2, "open('cuts.csv')")]
-  expect_run(
-    "n.ipynb",
-    with_cells(cells),
-    findings("""
-      Input files were overwritten, so put them back and run every cell:
-        cell 2 [2]  open('cuts.csv')
-          needs file "cuts.csv" as it was before cell 1 [1] wrote it
-      """),
-  )
-}
-
-test "running a scratch cell again doesn't hide what it changed in a run down the page"
-    with scenarios {
-  cells = [
-    code(1, "kg = 100"),
-    scratch(5, "kg = 5; open('cuts.csv', 'w')"),
-    code(3, "print(kg)"),
-    code(4, "open('cuts.csv')"),
-  ]
-
-  expect_run(
-    "n.ipynb",
-    with_cells(cells),
-    findings("""
-      Stale results:
-        cell 3 [3]  print(kg)
-          needs kg from cell 1 [1], but an earlier run of cell 2 [5] changed it in between
-
-      Input files were overwritten, so put them back and run every cell:
-        cell 4 [4]  open('cuts.csv')
-          needs file "cuts.csv" as it was before cell 2 [5] wrote it
-
-      Rerun in this order:
-        cell 1 [1]  kg = 100
-        cell 3 [3]  print(kg)
-      """),
-  )
-}
-
-test "a call that ran first still did, after a scratch cell above has run again" with scenarios {
-  cells = [
-    code(1, "def dry(kg): return kg if kg else rate"),
-    scratch(5, "dry(1)"),
-    code(3, "dry(100)"),
-    code(4, "rate = 0.9"),
-  ]
-
-  expect_run("n.ipynb", with_cells(cells), all_clear)
-}
-
-test "a cell that only sometimes writes a file may hand on what a scratch cell wrote"
-    with scenarios {
-  rest = [code(2, "if input(): open('dry.csv', 'w')"), code(3, "open('dry.csv')")]
-  expect_run("n.ipynb", with_cells([scratch(none, "open('dry.csv', 'w')")] + rest), all_clear)
-  expect_run(
-    "n.ipynb",
-    with_cells([scratch(1, "open('dry.csv', 'w')")] + rest),
-    findings("""
-      Input files were overwritten, so put them back and run every cell:
-        cell 2 [2]  if input(): open('dry.csv', 'w')
-          needs file "dry.csv" as it was before cell 1 [1] wrote it
-      """),
-  )
-}
-
-const error_outputs = `, "outputs": [{"output_type": "stream", "text": "adding up"}, `
-  + `{"output_type": "error", "ename": "KeyError", "evalue": "'Sind'", "traceback": []}]`
-
-test "a cell that ended in an error is reported in place of an all-clear" with scenarios {
-  cells = [
-    code(1, `kg = {"Punjab": 100, "Sindh": 40}`),
-    code(4, `total = kg["Sind"]`, error_outputs),
-    code(5, "print(total)"),
-    code(6, `kg["KP"]`, scratch_tag + error_outputs),
-  ]
-
-  section = """
-    These cells ended in an error, so fix them and check again:
-      cell 2 [4]  total = kg["Sind"]
-    """
-
-  expect_run("n.ipynb", with_cells(cells), findings(section))
-  expected = CommandResult { exit_code: 1, stderr: section + "\n" }
-  expect_run("--list n.ipynb", with_cells(cells), expected)
-}
-
-test "errors go by the page, after the run numbers, and leave the list as it is" with scenarios {
-  cells = [
-    code(1, "print(kg)", error_outputs),
-    code(2, "kg = 1 / 0", error_outputs),
-    code(none, "print(0 / 0)", error_outputs),
-  ]
-
-  expect_run(
-    "n.ipynb",
-    with_cells(cells),
-    findings("""
-      Stale results:
-        cell 1 [1]  print(kg)
-          needs kg from cell 2 [2], which has run since
-
-      Missing definitions:
-        cell 1 [1]  print(kg)
-          kg is only defined further down, in cell 2 [2]
-
-      Run numbers can't be trusted, so restart and run every cell:
-        cell 3 [ ]  print(0 / 0)
-          has output, but no run number
-
-      These cells ended in an error, so fix them and check again:
-        cell 1 [1]  print(kg)
-        cell 2 [2]  kg = 1 / 0
-        cell 3 [ ]  print(0 / 0)
-
-      Rerun in this order:
-        cell 1 [1]  print(kg)
-      """),
-  )
-}
-
-test "a scratch cell's error, and outputs in any other form, are passed over" with scenarios {
-  more: Text = each(
-    scratch_tag + error_outputs,
-    `, "outputs": {"output_type": "error"}`,
-    `, "outputs": {"0": {"output_type": "error"}}`,
-    `, "outputs": ["error", 7, null, [{"output_type": "error"}], {"output_type": ["error"]}]`,
-    `, "outputs": [{"output_type": "Error"}, {"output_type": "stream", "name": "stderr"}]`,
-    `, "outputs": [{"ename": "KeyError", "data": {"output_type": "error"}}]`,
-  )
-
-  expect_run("n.ipynb", with_cells([code(1, "kg = 1", more)]), all_clear)
 }
 
 test "missing names come before the cells that can't be parsed" with scenarios {
@@ -636,35 +114,30 @@ test "missing names come before the cells that can't be parsed" with scenarios {
   )
 }
 
-test "a long first line is cut short wherever its cell is named" with scenarios {
-  long = `print("Dry weight of the Punjab crop cuts, in kg:", 100 * (1 - moisture))`
-  expect_run(
-    "n.ipynb",
-    saved([(none, "moisture = 0.12"), (1, long)]),
-    findings("""
-      Stale results:
-        cell 2 [1]  print("Dry weight of the Punjab crop cuts, in kg:", 100 * (1...
-          needs moisture from cell 1 [ ], which hasn't run
+test "with --list, what a rerun can't mend goes to standard error" with scenarios {
+  warning = """
+    Missing definitions:
+      cell 2 [2]  x
+        x is defined nowhere
 
-      Rerun in this order:
-        cell 1 [ ]  moisture = 0.12
-        cell 2 [1]  print("Dry weight of the Punjab crop cuts, in kg:", 100 * (1...
-      """),
-  )
+    Not checked, because Python can't parse them:
+      cell 1 [1]  (
+        line 1: '(' was never closed
+    """
+
+  expected = CommandResult { exit_code: 1, stderr: warning + "\n" }
+  expect_run("--list n.ipynb", saved([(1, "("), (2, "x")]), expected)
 }
 
-test "a list that a scratch cell sorted is made again" with scenarios {
-  expect_run(
-    "n.ipynb",
-    with_cells([code(1, "kg = [2, 1]"), scratch(2, "kg.sort()"), code(3, "print(kg)")]),
-    findings("""
-      Stale results:
-        cell 3 [3]  print(kg)
-          needs kg from cell 1 [1], but cell 2 [2] changed it in between
+test "a missing file is refused" with scenarios {
+  expect_run("other.ipynb", "", refusal("other.ipynb: no such file or folder"))
+}
 
-      Rerun in this order:
-        cell 1 [1]  kg = [2, 1]
-        cell 3 [3]  print(kg)
-      """),
-  )
+test "a file that isn't a notebook is refused" with scenarios {
+  expect_run("n.ipynb", "[]", refusal("n.ipynb: not a valid notebook: must be an object"))
+}
+
+test "an old format is refused" with scenarios {
+  old_format: Str = each(`{"nbformat": 3}`, `{"nbformat": 3, "worksheets": []}`)
+  expect_run("n.ipynb", old_format, refusal("n.ipynb: its format is 3, and only format 4 is read"))
 }
