@@ -3,7 +3,7 @@
 from contextlib import suppress
 from itertools import product
 
-from kernel import Kernel, check_notebook
+from helpers.kernel import Kernel, check_notebook
 
 # Each has its parameters, and the ways to reach what they were given.
 FUNCTIONS = [

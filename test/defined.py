@@ -2,7 +2,7 @@
 """Puts a use of a name before each kind of definition, and lets real Python say if it's missing."""
 from itertools import product
 
-from kernel import Kernel, check_notebook
+from helpers.kernel import Kernel, check_notebook
 
 DEFINITIONS = [
     "X = 1",

@@ -2,7 +2,7 @@
 """Sets and deletes a name along every kind of path, and lets real Python say if it's sure to be gone."""
 from itertools import product
 
-from kernel import Kernel, check_notebook
+from helpers.kernel import Kernel, check_notebook
 
 # Each condition is a name of its own, and `1 / c` fails if c is 0.
 STEPS = [

@@ -10,9 +10,9 @@ import re
 import sys
 from collections import Counter
 
-from drawn import broken_rule, describe, make_up, sessions_of
-from kernel import Kernel, check_notebook
-from themes import THEMES
+from helpers.drawn import broken_rule, describe, make_up, sessions_of
+from helpers.kernel import Kernel, check_notebook
+from helpers.themes import THEMES
 
 
 def calls_above_their_global(sources):

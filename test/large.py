@@ -1,6 +1,6 @@
 #!/usr/bin/env python3
 """Checks a notebook far larger than an analyst's: 5,000 cells and 50 MB of pictures."""
-from pictures import COUNT, rerun_list
+from helpers.pictures import COUNT, rerun_list
 
 # Every cell changes one table, and the first has been run again.
 sources = ["import numpy as np\ndf = {}"] + [f"df[{at}] = np.log(len(df))" for at in range(1, COUNT)]

@@ -1,6 +1,6 @@
 #!/usr/bin/env python3
 """As large.py, for cells that share their values in many ways."""
-from pictures import COUNT, rerun_list
+from helpers.pictures import COUNT, rerun_list
 
 # Thousands of aliases and objects are alive at each condition and loop, and the first cell ran again.
 sources = ["import numpy as np\nclass Plot: pass"]

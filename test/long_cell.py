@@ -3,7 +3,7 @@
 import textwrap
 import time
 
-from kernel import check_notebook
+from helpers.kernel import check_notebook
 
 COUNT = 2000
 

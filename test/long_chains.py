@@ -2,7 +2,7 @@
 """Checks notebooks of 5,000 cells, each of which builds on the value that the one before left."""
 import signal
 
-from kernel import check_notebook
+from helpers.kernel import check_notebook
 
 COUNT = 5000
 

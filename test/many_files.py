@@ -1,6 +1,6 @@
 #!/usr/bin/env python3
 """Checks notebooks of 5,000 cells that each use files. The first cell has been run again."""
-from kernel import check_notebook
+from helpers.kernel import check_notebook
 
 COUNT = 5000
 RUNS = [COUNT + 1, *range(2, COUNT + 1)]

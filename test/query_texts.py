@@ -2,12 +2,12 @@
 """Gets a query's text to the call in each way. Its names count as if it were written there."""
 from itertools import product
 
-from edits import check_cases
-from kernel import check_notebook
+from helpers.edits import check_cases
+from helpers.kernel import check_notebook
 
-# kernel.py stands in for a table here.
+# helpers/kernel.py stands in for a table here.
 SETUP = """\
-import kernel as table, textwrap
+import helpers.kernel as table, textwrap
 def same(text): return text
 def ask(text): return table.query(text)
 def ask_twice(text): return ask(text), ask(text=text)

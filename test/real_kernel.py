@@ -5,7 +5,7 @@ Every result then has to be that of a run from the top, with nothing left to rep
 """
 import random
 
-from kernel import Kernel, check_notebook
+from helpers.kernel import Kernel, check_notebook
 
 SETUP = """\
 a, b, c = 1, 2, 3

@@ -2,7 +2,7 @@
 """Makes a list from another's items in each way, and changes either one in each way."""
 from itertools import product
 
-from edits import check_cases
+from helpers.edits import check_cases
 
 SETUP = """\
 import copy, itertools, json

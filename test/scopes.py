@@ -3,7 +3,7 @@
 import textwrap
 from itertools import product
 
-from kernel import Kernel, check_notebook
+from helpers.kernel import Kernel, check_notebook
 
 # A name is set in some of these, and what's inside each runs.
 BLOCKS = [

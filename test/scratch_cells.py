@@ -9,17 +9,16 @@ from collections import Counter
 from contextlib import suppress
 from multiprocessing import Pool
 
-import drawn
-import through_files
-from drawn import Notebook, Session, broken_rule, describe, sessions_of
-from kernel import check_notebook
-from themes import THEMES
+from helpers import disk, drawn
+from helpers.drawn import Notebook, Session, broken_rule, describe, sessions_of
+from helpers.kernel import check_notebook
+from helpers.themes import THEMES
 
 # A scratch cell has no place in a clean run that waits for a definition further down.
 IN_PAGE_ORDER = [theme for theme in THEMES.values() if not theme.misplaced]
 
 
-class Kernel(through_files.DiskKernel):
+class Kernel(disk.DiskKernel):
     def run(self, positions):
         for at in positions:
             with suppress(LookupError, TypeError):  # A scratch cell may have left anything.
@@ -34,9 +33,9 @@ def make_up(rng):
         sources = drawn.make_up(theme, rng).sources
         looks = [drawn.fill(each, rng) for each in rng.choices(theme.templates + drawn.PLAIN, k=3)]
     else:
-        sources, order = through_files.make_up(rng)
+        sources, order = disk.make_up(rng)
         sources = [sources[at] for at in order]
-        looks = [through_files.fill(each, rng) for each in rng.choices(through_files.TEMPLATES, k=3)]
+        looks = [disk.fill(each, rng) for each in rng.choices(disk.TEMPLATES, k=3)]
 
     scratch = sorted(rng.sample(range(len(sources) + len(looks)), len(looks)))
     for at, look in zip(scratch, looks):

@@ -2,9 +2,9 @@
 """Makes a setting in a module through each kind of import, and reads it through each."""
 from itertools import product
 
-from edits import check_cases
+from helpers.edits import check_cases
 
-# Each has an import, and the way to the module's dict after it. kernel.py makes up the modules.
+# Each has an import, and the way to the module's dict after it. A Kernel makes up the modules.
 IMPORTS = [
     ("pass", "conf_.env"),
     ("import conf_", "conf_.env"),

@@ -3,7 +3,7 @@
 import re
 from itertools import product
 
-from kernel import Kernel, check_notebook
+from helpers.kernel import Kernel, check_notebook
 
 # X is defined nowhere else, and kg is defined at the top.
 CODE = [

@@ -5,7 +5,7 @@ It does that again with the name in a query's text.
 """
 import ast
 
-from kernel import check_notebook
+from helpers.kernel import check_notebook
 
 SAMPLES = [
     "a = b = [c, *d, (e, -f), {g: h, **i}, {j}, k[l:m:n], o.p, q if r else s, t < u or v]",

@@ -3,7 +3,7 @@
 from itertools import product
 from pathlib import Path
 
-from edits import check_cases
+from helpers.edits import check_cases
 
 Path("cuts").mkdir(exist_ok=True)
 Path("cuts/a.csv").write_text("100\n")

@@ -5,7 +5,7 @@ has nothing to do with k, and mustn't be listed.
 """
 import re
 
-from kernel import Kernel, check_notebook, run_program
+from .kernel import Kernel, check_notebook, run_program
 
 
 def stale_cells(kernel):

@@ -4,7 +4,7 @@ import re
 from multiprocessing import Pool
 from typing import NamedTuple
 
-from kernel import Kernel, check_notebook
+from .kernel import Kernel, check_notebook
 
 # Every global that a template may use.
 NAMES = """a b t xs ys zs row f push Plot Trial plot p q r us g Scale lib tools it rest count_to

@@ -1,0 +1,1 @@
+"""What the scripts in test/ share. Nothing here runs by itself."""
