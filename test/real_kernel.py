@@ -5,36 +5,11 @@ Every result then has to be that of a run from the top, with nothing left to rep
 """
 import random
 
+from helpers.drawn import IS_EDITABLE, PLAIN, SETUP, fill
 from helpers.kernel import Kernel, check_notebook
 
-SETUP = """\
-a, b, c = 1, 2, 3
-xs, ys = [1], [2]
-def f(): return 0
-def push(items, item): items.append(item)
-"""
-
-# These don't read what they change, so they can be edited and run again.
-ASSIGNMENTS = ["{n} = {k}", "{v} = [{n}, {k}]", "{n} = sum({v}) + {k}", "def f(): return {n} + {k}"]
-
-OTHERS = [
-    "{n} += {m}",
-    "{n} = f() + {k}",
-    "{v}.append({n})",
-    "{v}[0] += {k}",
-    "push({v}, {k})",
-    "if {m} % 2: {n} = {k}",
-    "for {n} in {v}[1:]: pass",
-    "{v} = [item * {n} for item in {v}]",
-    "display({n}, {v})",
-    "display(f())",
-    "display(list(map(lambda item: item + {n}, {v})))",
-]
-
-
-def fill(template, rng):
-    n, m, v = rng.choice("abc"), rng.choice("abc"), rng.choice(["xs", "ys"])
-    return template.format(n=n, m=m, v=v, k=rng.randrange(100))
+FIRST_CELL = "\n".join([*SETUP, "c = 3"])
+TEMPLATES = [*PLAIN, "display(list(map(lambda item: item + {n}, {v})))"]
 
 
 def rerun_list(kernel):
@@ -44,8 +19,8 @@ def rerun_list(kernel):
 
 
 def make_up(rng):
-    templates = rng.choices(ASSIGNMENTS + OTHERS, k=rng.randrange(2, 10)) + ["display(a, b, c, xs, ys)"]
-    return templates, [SETUP] + [fill(template, rng) for template in templates]
+    templates = rng.choices(TEMPLATES, k=rng.randrange(2, 10)) + ["display(a, b, c, xs, ys)"]
+    return templates, [FIRST_CELL] + [fill(template, rng, numbers="abc") for template in templates]
 
 
 def expect_mended(kernel, seed):
@@ -64,7 +39,7 @@ def check_out_of_order(seed):
     everything = range(len(sources))
 
     kernel = Kernel(sources)
-    editable = [at for at, template in enumerate(templates, 1) if template in ASSIGNMENTS]
+    editable = [at for at, template in enumerate(templates, 1) if IS_EDITABLE.get(template)]
     if editable and seed % 2:
         kernel.run(everything)
         at = rng.choice(editable)

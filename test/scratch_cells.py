@@ -4,14 +4,10 @@
 To search longer, run this with $PROGRAM set, and give it a number of notebooks.
 """
 import random
-import sys
-from collections import Counter
 from contextlib import suppress
-from multiprocessing import Pool
 
 from helpers import disk, drawn
-from helpers.drawn import Notebook, Session, broken_rule, describe, sessions_of
-from helpers.kernel import check_notebook
+from helpers.drawn import Notebook, Session, sessions_of
 from helpers.themes import THEMES
 
 # A scratch cell has no place in a clean run that waits for a definition further down.
@@ -51,29 +47,13 @@ def sessions_with_scratch(notebook, scratch, rng):
         yield Session(notebook, history, notebook.clean_order)
 
 
-def check_session(session, scratch):
-    """Says how the session ended. A broken rule fails."""
-    kernel = Kernel(session.notebook.sources).run(session.history)
-    listed, warnings = check_notebook(kernel.sources, kernel.runs, scratch)
-    assert not set(listed) & set(scratch), describe("10: a scratch cell is listed", session, listed)
-    if "Input files were overwritten" in warnings and session.history != session.notebook.clean_order:
-        return "reported"
-
-    kernel.run(listed)
-    listed_after = check_notebook(kernel.sources, kernel.runs, scratch)[0] if listed else []
-    rule = broken_rule(session, kernel, listed, listed_after)
-    assert not rule, f"{describe(rule, session, listed)}, scratch: {scratch}"
-    return "mended" if listed else "left alone"
-
-
 def check_seed(seed):
     rng = random.Random(seed)
     notebook, scratch = make_up(rng)
-    return Counter(check_session(each, scratch) for each in sessions_with_scratch(notebook, scratch, rng))
+    sessions = sessions_with_scratch(notebook, scratch, rng)
+    return [disk.check_session(each, Kernel, scratch) for each in sessions]
 
 
 if __name__ == "__main__":
-    with Pool(4) as pool:
-        outcomes = sum(pool.map(check_seed, range(int(sys.argv[1]) if sys.argv[1:] else 30)), Counter())
+    outcomes = disk.count_outcomes(check_seed, usual_count=30)
     assert outcomes["mended"] and outcomes["left alone"] and outcomes["reported"], outcomes
-    print(dict(outcomes))

@@ -1,9 +1,12 @@
-"""Makes up notebooks that pass their results through files, and runs them with the files in memory."""
+"""Makes up notebooks that pass their results through files, and checks sessions with those in memory."""
 import io
 import os
+import sys
+from collections import Counter
+from multiprocessing import Pool
 
-from .drawn import Notebook
-from .kernel import Kernel
+from .drawn import Notebook, broken_rule, describe
+from .kernel import Kernel, check_notebook
 
 SETUP = """\
 import os
@@ -85,3 +88,38 @@ def make_up(rng):
     at = rng.choice([0, rng.randrange(len(sources))])
     sources.insert(at, "here = '.'")
     return Notebook(sources, [at, *range(at), *range(at + 1, len(sources))])
+
+
+def check_session(session, kernel_type=DiskKernel, scratch=()):
+    """Says how the session ended. A broken rule fails."""
+    clean = kernel_type(session.notebook.sources).run(session.notebook.clean_order)
+    inputs = {(at, path) for at, path, writer in clean.needs if writer is None}
+    kernel = kernel_type(session.notebook.sources).run(session.history)
+    listed, warnings = check_notebook(kernel.sources, kernel.runs, scratch)
+
+    def told(rule):
+        return f"{describe(rule, session, listed)}, scratch: {scratch}"
+
+    assert not set(listed) & set(scratch), told("10: a scratch cell is listed")
+    if "Input files were overwritten" in warnings:
+        assert session.history != clean.history, told("7: a clean run is reported")
+        return "reported"
+
+    kernel.needs.clear()
+    kernel.run(listed)
+    spoiled = inputs & {(at, path) for at, path, writer in kernel.needs if writer is not None}
+    assert not spoiled, told("9: an overwritten input is read")
+
+    listed_after = check_notebook(kernel.sources, kernel.runs, scratch)[0] if listed else []
+    rule = broken_rule(session, kernel, listed, listed_after)
+    assert not rule, told(rule)
+    return "mended" if listed else "left alone"
+
+
+def count_outcomes(check_seed, usual_count):
+    """Checks as many seeds as the script's argument says, and prints how their sessions ended."""
+    seeds = range(int(sys.argv[1]) if sys.argv[1:] else usual_count)
+    with Pool(4) as pool:
+        outcomes = Counter(outcome for each in pool.map(check_seed, seeds) for outcome in each)
+    print(dict(outcomes))
+    return outcomes

@@ -14,23 +14,25 @@ GLOBALS = re.compile(rf"\b(?!f')({'|'.join(NAMES.split())})\b")  # but not the f
 
 SETUP = ["a, b = 1, 2", "xs = [1]", "ys = [2]", "def f(): return 0", "def push(v, k): v.append(k)"]
 
-# {n} and {m} are numbers, {v} and {w} are lists, and {k} is a constant.
-PLAIN = [
-    "{n} = {k}",
-    "{n} += {m}",
-    "{n} = sum({v}) + {k}",
-    "{n} = f() + {k}",
-    "def f(): return {n} + {k}",
-    "if {m} % 2: {n} = {k}",
-    "for {n} in {v}[1:]: pass",
-    "{v} = [{n}, {k}]",
-    "{v} = [item * {n} for item in {v}]",
-    "{v}.append({n})",
-    "{v}[0] += {k}",
-    "push({v}, {k})",
-    "display({n}, {v})",
-    "display(f())",
-]
+# {n} and {m} are numbers, {v} and {w} are lists, and {k} is a constant. Those that are
+# editable end in a value and don't read what they change, so they can be edited and run again.
+IS_EDITABLE = {
+    "{n} = {k}": True,
+    "{n} += {m}": False,
+    "{n} = sum({v}) + {k}": True,
+    "{n} = f() + {k}": False,
+    "def f(): return {n} + {k}": True,
+    "if {m} % 2: {n} = {k}": False,
+    "for {n} in {v}[1:]: pass": False,
+    "{v} = [{n}, {k}]": True,
+    "{v} = [item * {n} for item in {v}]": False,
+    "{v}.append({n})": False,
+    "{v}[0] += {k}": False,
+    "push({v}, {k})": False,
+    "display({n}, {v})": False,
+    "display(f())": False,
+}
+PLAIN = list(IS_EDITABLE)
 
 
 class Theme(NamedTuple):
@@ -47,8 +49,8 @@ class Notebook(NamedTuple):
     clean_order: list
 
 
-def fill(template, rng):
-    n, m, v, w = *rng.choices("ab", k=2), *rng.choices(["xs", "ys"], k=2)
+def fill(template, rng, numbers="ab"):
+    n, m, v, w = *rng.choices(numbers, k=2), *rng.choices(["xs", "ys"], k=2)
     return template.format(n=n, m=m, v=v, w=w, k=rng.randrange(100))
 
 

@@ -45,9 +45,11 @@ def query(expr):
     return eval(expr.split("@")[1], caller.f_globals, caller.f_locals)
 
 
-def run_program(options, sources, runs, scratch=()):
+def run_program(options, sources, runs, scratch=(), outputs=None, timeout=None):
+    """Any `outputs` are given to every cell."""
+    more = {"outputs": outputs} if outputs else {}
     cells = [
-        {"cell_type": "code", "source": source, "execution_count": run}
+        {"cell_type": "code", "source": source, "execution_count": run, **more}
         for source, run in zip(sources, runs)
     ]
     for at in scratch:
@@ -55,7 +57,8 @@ def run_program(options, sources, runs, scratch=()):
     path = f"made_up_{os.getpid()}.ipynb"
     with open(path, "w") as file:
         json.dump({"nbformat": 4, "cells": cells}, file)
-    return subprocess.run([os.environ["PROGRAM"], *options, path], capture_output=True, text=True)
+    command = [os.environ["PROGRAM"], *options, path]
+    return subprocess.run(command, capture_output=True, text=True, timeout=timeout)
 
 
 def check_notebook(sources, runs, scratch=()):
