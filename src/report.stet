@@ -66,12 +66,12 @@ fn page_order(audit: Audit) -> List<Int> {
   List.filled_by(audit.cells.size, at => at).sorted_by(at => audit.cells[at].cell.number)
 }
 
-// Lists each cell that has remarks, with those below it. It's empty if there are none.
-fn section(title: Str, audit: Audit, remarks_on: fn(Size) -> List<Text>) -> List<Text> {
+// Lists each cell for which there's a finding, with any remarks below it. It's empty if there are
+// no such cells.
+fn section(title: Str, audit: Audit, finding: fn(Size) -> List<Text>?) -> List<Text> {
   var lines = List<Text>()
   for at in page_order(audit) {
-    remarks = remarks_on(at)
-    if remarks.is_empty() { continue }
+    remarks = finding(at) else continue
     lines.push("  {heading(audit.cells[at].cell)}")
     for remark in remarks { lines.push("    {remark}") }
   }
@@ -82,24 +82,28 @@ fn section(title: Str, audit: Audit, remarks_on: fn(Size) -> List<Text>) -> List
 
 fn stale_section(audit: Audit) -> List<Text> {
   section("Stale results:", audit, at => {
-    if audit.stale[at] is some(reason) { [why_stale(audit, reason)] } else { [] }
+    reason = try audit.stale[at]
+    [why_stale(audit, reason)]
   })
 }
 
 fn missing_section(audit: Audit) -> List<Text> {
   section("Missing definitions:", audit, at => {
+    if audit.missing[at].is_empty() { return none }
     audit.missing[at].map(missing => why_missing(audit, at, missing))
   })
 }
 
 fn syntax_section(audit: Audit) -> List<Text> {
   section("Not checked, because Python can't parse them:", audit, at => {
-    if audit.cells[at].usage.syntax_error is some(problem) { [problem] } else { [] }
+    problem = try audit.cells[at].usage.syntax_error
+    [problem]
   })
 }
 
 fn inputs_section(audit: Audit) -> List<Text> {
   section("Input files were overwritten, so put them back and run every cell:", audit, at => {
+    if audit.overwritten[at].is_empty() { return none }
     audit.overwritten[at].map(each => {
       "needs {each.file} as it was before {label(audit.cells[each.writer].cell)} wrote it"
     })
@@ -108,23 +112,28 @@ fn inputs_section(audit: Audit) -> List<Text> {
 
 fn run_numbers_section(audit: Audit) -> List<Text> {
   section("Run numbers can't be trusted, so restart and run every cell:", audit, at => {
-    match audit.doubts[at] {
-      none => []
-      some(:no_number) => ["has output, but no run number"]
-      some(:same_as(top)) => ["has the same run number as {label(audit.cells[top].cell)}"]
+    match try audit.doubts[at] {
+      :no_number => ["has output, but no run number"]
+      :same_as(top) => ["has the same run number as {label(audit.cells[top].cell)}"]
     }
   })
 }
 
 fn errors_section(audit: Audit) -> List<Text> {
-  if not audit.has_failures() { return [] }
-  var lines: List<Text> = ["These cells ended in an error, so fix them and check again:"]
-  for at in page_order(audit) {
-    cell = audit.cells[at].cell
-    if cell.is_failure() { lines.push("  {heading(cell)}") }
-  }
+  section("These cells ended in an error, so fix them and check again:", audit, at => {
+    if audit.cells[at].cell.is_failure() { List<Text>() } else { none }
+  })
+}
 
-  lines
+// The findings that a rerun can't mend.
+fn warning_sections(audit: Audit) -> List<List<Text>> {
+  [
+    missing_section(audit),
+    syntax_section(audit),
+    inputs_section(audit),
+    run_numbers_section(audit),
+    errors_section(audit),
+  ]
 }
 
 fn rerun_section(audit: Audit) -> List<Text> {
@@ -150,15 +159,7 @@ fn joined(sections: [List<Text>]) -> Text {
 }
 
 pub fn full(audit: Audit) -> Text {
-  joined([
-    stale_section(audit),
-    missing_section(audit),
-    syntax_section(audit),
-    inputs_section(audit),
-    run_numbers_section(audit),
-    errors_section(audit),
-    rerun_section(audit),
-  ])
+  joined([stale_section(audit)] + warning_sections(audit) + [rerun_section(audit)])
 }
 
 // The numbers of the cells to rerun, one on each line.
@@ -166,13 +167,4 @@ pub fn rerun_list(audit: Audit) -> Text {
   audit.rerun.map(at => "{audit.cells[at].cell.number}\n").join("")
 }
 
-// The findings that a rerun can't mend.
-pub fn warnings(audit: Audit) -> Text {
-  joined([
-    missing_section(audit),
-    syntax_section(audit),
-    inputs_section(audit),
-    run_numbers_section(audit),
-    errors_section(audit),
-  ])
-}
+pub fn warnings(audit: Audit) -> Text { joined(warning_sections(audit)) }
