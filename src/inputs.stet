@@ -1,5 +1,5 @@
 // Finds the input files that the notebook has overwritten, which no rerun can put back.
-import ./stale { are_runs, ran_before }
+import ./stale { ran_before }
 import ./supplies { Linked, Scanned, depends_on }
 
 // A cell needs the file as it was before the cell at `writer` wrote it.
@@ -148,58 +148,40 @@ fn topmost_spoiler(cells: [Scanned], listed: [Size], reader: Size, file: Text) -
   topmost
 }
 
-// This stops at the first such number, so it takes no more steps than there are cells.
-fn has_lost_run_before(cells: [Scanned], runs: Set<Int>, at: Size) -> Bool {
-  proved require at < cells.size and are_runs(cells, runs)
-  claim result == follows_gap(cells, cells[at])
-
-  end = cells[at].cell.run else return false
-  for run in 1..end {
-    if not runs.has(run) { return true }
-  }
-
-  false
-}
-
-fn shows_earlier_run(linked: Linked, runs: Set<Int>, supplier: Size) -> Bool {
-  proved require supplier < linked.cells.size and are_runs(linked.cells, runs)
+fn shows_earlier_run(linked: Linked, supplier: Size) -> Bool {
+  proved require supplier < linked.cells.size
   claim result == may_have_run_twice(linked.cells, supplier)
 
   supplied_at = linked.cells[supplier].cell.run else return false
   for reader, supplies in linked.supplies {
     if not supplies.any(supply => supply.supplier == supplier) { continue }
     read_at = linked.cells[reader].cell.run else continue
-    if read_at < supplied_at and has_lost_run_before(linked.cells, runs, reader) { return true }
+    if read_at < supplied_at and linked.has_lost_run(1, read_at) { return true }
   }
 
   false
 }
 
-fn blame(linked: Linked, runs: Set<Int>, listed: [Size], reader: Size, file: Text) -> Size? {
-  proved require reader < linked.cells.size and are_runs(linked.cells, runs)
+fn blame(linked: Linked, listed: [Size], reader: Size, file: Text) -> Size? {
+  proved require reader < linked.cells.size
   claim is_blamed_rightly(linked.cells, listed, reader, file, result)
 
   cells = linked.cells
   if topmost_spoiler(cells, listed, reader, file) is some(writer) { return writer }
-  if does_write(cells[reader], file) and shows_earlier_run(linked, runs, reader) { return reader }
+  if does_write(cells[reader], file) and shows_earlier_run(linked, reader) { return reader }
 
   // A writer further down comes first in the list if the reader waits for one of its names.
   if not listed.has(reader) { return none }
   listed.first_where(writer => writer < reader and does_write(cells[writer], file))
 }
 
-fn overwritten_for(
-  linked: Linked,
-  runs: Set<Int>,
-  listed: [Size],
-  reader: Size,
-) -> List<Overwritten> {
-  proved require reader < linked.cells.size and are_runs(linked.cells, runs)
+fn overwritten_for(linked: Linked, listed: [Size], reader: Size) -> List<Overwritten> {
+  proved require reader < linked.cells.size
   claim is_judged_rightly(linked.cells, listed, reader, result)
 
   var found = List<Overwritten>()
   for file in linked.cells[reader].usage.inputs {
-    writer = blame(linked, runs, listed, reader, file) else continue
+    writer = blame(linked, listed, reader, file) else continue
     found.push(Overwritten { file, writer })
   }
 
@@ -211,6 +193,5 @@ pub fn find(linked: Linked, listed: [Size]) -> List<List<Overwritten>> {
   claim result.size == linked.cells.size
   claim every at in 0..result.size { is_judged_rightly(linked.cells, listed, at, result[at]) }
 
-  runs = Set.of(linked.cells.filter_map(scanned => scanned.cell.run))
-  List.filled_by(linked.cells.size, reader => overwritten_for(linked, runs, listed, reader))
+  List.filled_by(linked.cells.size, reader => overwritten_for(linked, listed, reader))
 }

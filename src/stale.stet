@@ -261,42 +261,23 @@ fn mark_later_suppliers(linked: Linked, reader: Size, edit is_ahead: [Bool]) {
   }
 }
 
-pub spec fn are_runs(cells: [Scanned], runs: Set<Int>) -> Bool {
-  every run: Int {
-    runs.has(run) == any scanned in cells { scanned.cell.run == run }
-  }
-}
-
-// Whether a run between these two cells' is unaccounted for. This stops at the first such number,
-// so it takes no more steps than there are cells.
-fn has_lost_run(cells: [Scanned], runs: Set<Int>, first: Size, second: Size) -> Bool {
-  proved require first < cells.size and second < cells.size and are_runs(cells, runs)
-  claim result == has_gap(cells, cells[first], cells[second])
-
-  earlier = cells[first].cell.run else return false
-  later = cells[second].cell.run else return false
-  for run in earlier..later {
-    if not runs.has(run) { return true }
-  }
-
-  false
-}
-
 // A lost run may have been the updater's own. The supplies are in order of use, so this gives the
 // first name that the cell uses.
-fn repeated_update(linked: Linked, updater: Size, runs: Set<Int>) -> Reason? {
-  proved require updater < linked.cells.size and are_runs(linked.cells, runs)
+fn repeated_update(linked: Linked, updater: Size) -> Reason? {
+  proved require updater < linked.cells.size
   proved require ran_after_a_dependent(linked.cells, updater, linked.cells.size)
   claim is_flagged_if_twice(linked.cells, updater, result)
   claim if result is some(reason) { reason.cause is :maybe_twice }
 
+  updated_at = try linked.cells[updater].cell.run
   for at, supply in linked.supplies[updater] {
     invariant every done in linked.supplies[updater][..at] {
       not may_have_updated_twice(linked.cells, updater, done)
     }
 
     if not linked.cells[updater].overwrites(supply.name) { continue }
-    if has_lost_run(linked.cells, runs, supply.supplier, updater) {
+    supplied_at = linked.cells[supply.supplier].cell.run else continue
+    if linked.has_lost_run(supplied_at, updated_at) {
       return Reason { supply, cause: :maybe_twice }
     }
   }
@@ -313,13 +294,10 @@ pub fn find(linked: Linked) -> List<Reason?> {
   claim if ran_in_order(linked.cells) { result.all(reason => reason is none) }
 
   is_ahead = find_ahead(linked)
-  runs = Set.of(linked.cells.filter_map(scanned => scanned.cell.run))
   var reasons = List<Reason?>()
   for at in 0..linked.cells.size {
     reason = first_reason(linked, at, reasons)
-    reasons.push(
-      if reason is none and is_ahead[at] { repeated_update(linked, at, runs) } else { reason }
-    )
+    reasons.push(if reason is none and is_ahead[at] { repeated_update(linked, at) } else { reason })
   }
 
   reasons

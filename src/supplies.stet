@@ -51,7 +51,18 @@ pub spec fn are_supplies(cells: [Scanned], reader: Int, supplies: [Supply]) -> B
     }
 }
 
-pub type Linked { pub readonly cells: List<Scanned>, pub readonly supplies: List<List<Supply>> }
+spec fn are_runs(cells: [Scanned], runs: Set<Int>) -> Bool {
+  every run: Int {
+    runs.has(run) == any scanned in cells { scanned.cell.run == run }
+  }
+}
+
+pub type Linked {
+  pub readonly cells: List<Scanned>,
+  pub readonly supplies: List<List<Supply>>,
+  runs: Set<Int>,
+}
+  claim are_runs(@cells, @runs)
   claim @supplies.size == @cells.size
   claim every scanned in @cells { scanned.is_consistent() }
   claim every reader in 0..@cells.size { are_supplies(@cells, reader, @supplies[reader]) }
@@ -75,7 +86,22 @@ pub fn Linked.new(take cells: List<Scanned>) -> Linked {
     record_changes(scanned.usage.changes, at, edit last_changer)
   }
 
-  Linked { cells, supplies }
+  runs = Set.of(cells.filter_map(scanned => scanned.cell.run))
+  Linked { cells, supplies, runs }
+}
+
+// Whether some number from `start` up to `end` is no cell's run number. This stops at the first
+// such number, so it takes no more steps than there are cells.
+pub fn Linked.has_lost_run(self, start: Int, end: Int) -> Bool {
+  claim result == any run in start..end {
+    every scanned in @cells { scanned.cell.run != run }
+  }
+
+  for run in start..end {
+    if not @runs.has(run) { return true }
+  }
+
+  false
 }
 
 fn record_changes(changes: Set<Text>, at: Size, edit last_changer: Map<Text, Size>) {
