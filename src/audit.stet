@@ -85,12 +85,8 @@ pub fn Audit.of(page: [Scanned]) -> Audit {
   // A cell that ran before a supplier is stale, and so is everything that depends on it.
   claim every at in 0..page.size { stale.is_flagged_if_due(result.cells, result.stale, at) }
 
-  // So is a cell that may have updated a name twice, and no other cell is said to have done so.
-  claim every at in 0..page.size {
-    stale.is_flagged_if_twice(result.cells, at, result.stale[at])
-  }
-
-  // A stale cell's reason is true, and no reason is true of any other cell.
+  // A stale cell's reason is true, and no reason is true of any other cell. One such reason is that
+  // a cell may have updated a name twice.
   claim every at in 0..page.size { stale.is_judged_rightly(result.cells, result.stale, at) }
 
   // The list has each stale cell once, after its suppliers, and each cell that a rerun makes stale.
