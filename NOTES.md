@@ -1,6 +1,9 @@
 # Notes
 
 ## Rules that must always hold
+README.md says what a supplier and a clean run are. These rules go by the reads and changes that the
+program can see, and "What it can't see" there lists those that it can't.
+
 1. A cell that ran before one of its suppliers last ran is flagged as stale.
 2. Everything that depends on a stale cell is flagged too.
 3. The rerun list has every stale cell, has no cell twice, and has each cell after its suppliers.
@@ -9,13 +12,14 @@
      may be flagged once that cell or one above has run again, even by the list.
    - A wrong guess at which cells ran at the missing run numbers. Rarely, that gives a second list
      that isn't needed.
-5. Wherever the program sees the dependencies, following the list gives a clean run's results:
+5. Following the list gives a clean run's results, short of README.md's limits that leave a wrong
+   result:
    - for every cell that has run, if none had run more than once;
    - for every other cell, after a run from the top and then any one cell again.
 
    That includes a value that's shared through a part, a parameter or a loop's variable, or that
    passes through a known file. After other repeats it may not, since a second run can go unseen
-   (README.md). There are four exceptions:
+   (README.md). There are four exceptions even where the program sees the dependencies:
    - A change to a module that the list would have to take back. It reruns the import, but Python
      doesn't load a module twice. The report gives no warning of that.
    - A notebook whose report says that an input file was overwritten.
@@ -33,17 +37,18 @@
    - An ordinary cell that ended in an error, even if it has no run number.
 7. A sound notebook that was run once from top to bottom, with each name defined before its use, is
    left alone. So is one whose cells last ran in the order of a clean run, whatever gaps its run
-   numbers have. The exception is a function's global that's only defined further down: a call that
-   doesn't use it is flagged, unless the run numbers down to the call are 1, 2, 3 and so on.
-   Scratch cells may have run at any time, but a notebook isn't sound if an ordinary cell read what
-   one of them changed.
+   numbers have. Scratch cells may have run at any time, but a notebook isn't sound if an ordinary
+   cell read what one of them changed. The exceptions are README.md's false alarms. One is a
+   function's global that's only defined further down: a call that doesn't use it is flagged, unless
+   the run numbers down to the call are 1, 2, 3 and so on.
 8. Checking a notebook never runs its code, changes a file, or opens one that the notebook names.
 9. The list never has a cell read an input file that the notebook has overwritten, unless the
    report says so.
 10. A scratch cell is never called stale, and never put on the list. But one that has run, and
     changes a value or a file, isn't harmless. A cell that then read it is stale, even after "Run
-    all", since a clean run skips the scratch cell. The list puts the value back, and an input that
-    it overwrote is reported.
+    all", since a clean run skips the scratch cell. The list puts the value or the file back for
+    the listed cells that read it, unless it's a module's setting. An input that it overwrote is
+    reported.
 
 ## Other rules
 
@@ -70,10 +75,10 @@
 
 ### Names
 - `x = x + 1` and `x["a"] = 1` change x, but don't define it.
-- A cell that sets a name only under a condition, or in a loop, depends on the cell above that set
-  it, if the old value could then be read.
-- A cell that can do without a name, as a `try` that catches NameError can, still depends on the
-  cell above that deletes it. The name isn't reported as missing.
+- A cell that sets a name only under a condition, or in a loop or a `try`, depends on the cell above
+  that set it, if the old value could then be read.
+- A cell that can do without a name, as a `try` can if its `except` names NameError, still depends
+  on the cell above that deletes it. The name isn't reported as missing.
 - A cell that needs a name after its own `del` is reported if the name is gone on every path there,
   and isn't missing already.
 - As in Python, a class's own names aren't seen in a class inside it, or in a comprehension apart
@@ -83,9 +88,10 @@
 ### Functions
 - A function's globals count for the cell that calls it or passes it on, and not for the one that
   defines it. A name that's defined nowhere is reported even in a function that's never called.
-- A function or an object is followed into a collection and out again, through the notebook's own
-  functions, and through the usual wrappers such as `partial` and `np.vectorize`. Using a collection
-  counts as passing on each function in it.
+- A function or an object is followed into a collection that a cell writes out or adds to, and out
+  again. It's also followed into a function's parameter, out of its result, and through the usual
+  wrappers such as `partial` and `np.vectorize`. Using a collection counts as passing on each
+  function in it.
 - In the cells at the top whose run numbers are 1, 2, 3 and so on, a function is taken not to have
   needed a name from further down, since none existed yet. Any other call needs all that it names.
 
@@ -110,7 +116,7 @@
 - What's unpacked in a call, as in `dry(*pair)` or `dry(**named)`, may go to any parameter that has
   no other argument. So may an argument after a `*`.
 - A loop is taken to be over all that its items come from: both of `zip(fields, rates)`, or the
-  whole of `fields[1:]`.
+  whole of `fields[1:]`. That stops at a call which isn't known to hand its items on.
 - A list that's filtered, joined or copied from others has their items, so a change to an item shows
   in both. That's by a comprehension, a generator, `+`, `+=`, `extend`, a slice, `copy`, itertools or
   a call such as `filter`, `tuple` and `sorted`. A change to the new list itself, such as `append`,
@@ -144,8 +150,8 @@
 ### Imports and magics
 - A change to an import in place, as by `os.environ["YEAR"] = year`, is a *setting*. If another cell
   makes one, a cell's repeat of an import from above counts as if it weren't there. That supposes
-  that nothing else sets or deletes the name. Any other repeat makes its cell the supplier, but isn't
-  an update, or a change that comes between another supplier and its reader.
+  that nothing else sets or deletes the name. Any other repeat makes its cell the supplier. It isn't
+  otherwise a change, so long as every ordinary cell that sets the name does so by that same import.
 - A cell that uses a module by any other import, or calls a function that imports it, depends on the
   last cell above that made a setting in it. The report calls that "the settings of os". What `from`
   imports shares the settings of its module, but two members don't share each other's.
@@ -153,7 +159,8 @@
   nowhere else are still reported, with a hint. Any of these wildcards above the reader may be the
   source, so each depends on the one before it.
 - The code in `%time`, `%prun`, their `%%` forms and `%%capture` counts as Python, after any
-  options. The code in `%timeit` and `%%timeit` needs the names that it uses, but what it sets counts
+  options, even if it starts with another cell magic.
+- The code in `%timeit` and `%%timeit` needs the names that it uses, but what it sets counts
   only inside it.
 - Shell lines, other magics and timed code that Python can't parse only read the names that they
   use, if a cell above defines them. `cd`, `ls`, `pwd` and a few others count as magics without

@@ -52,10 +52,11 @@ still counts in the numbering. A name that only scratch cells define is missing 
       cell 4 [4]  print(kg * acres)
         acres is only defined in scratch cell 2 [2]
 
-Run one whenever you like, so long as it only looks. If it changes a value or a file, as
-`cuts.dropna(inplace=True)` does, a cell that then reads that is stale, and the list puts the value
-back. An input that it overwrites is reported. So are a name in it that's defined nowhere, and a run
-number that can't be trusted.
+If it only looks, you can run it at any time, though a few looks raise a false alarm. If it changes a
+value or a file, as `cuts.dropna(inplace=True)` does, a cell that then reads that is stale, and the
+list puts it back for that cell. It can't do so for a module's setting. An input file that it
+overwrites is reported. So are a name in it that's defined nowhere, and a run number that can't be
+trusted.
 
 ## Files
 Results are followed through files as they are through names. The files are never opened.
@@ -125,62 +126,144 @@ If no other reason applies, it gets this one, with the first such name that it u
 What depends on it is stale too, and the list has the cells that put its value back.
 
 ## What it can't see
+It reads the code and never runs it, so it has limits. Some can leave a **wrong result** or an error
+on the page, with no warning or even after you follow the list. Others only raise a **false alarm**,
+in which a sound cell is reported or listed. If in doubt, restart the kernel and run every cell. The
+subjects that you're likeliest to meet come first.
+
+### How the cells were run
+A wrong result can be left by:
 - A cell that was edited and not run again, or that ran and was then deleted.
+- A cell's earlier run. If you run `kg *= 1 - moisture` twice and then `print(kg)`, nothing is
+  reported. Nor is it if a cell read a `rate` from further down, whose cell has run again since.
 - A restart that repeats no run number. If you restart and run only the top cells, those below may
-  keep higher numbers and look up to date. It doesn't guess at a restart from gaps.
-- A second run of an updating cell, when no cell that it supplies has a lower run number. So if you
-  run `kg *= 1 - moisture` twice and then `print(kg)`, the result is wrong and nothing is reported.
-- Whether a call really uses each global that its function names. If one is only defined further
-  down, the call may be flagged wrongly, even after you follow the list. It's then reported under
-  "Missing definitions" too. Move the definition up, and run every cell.
-- Which cells ran at the missing run numbers. It guesses, and rarely that gives a second list that
-  isn't needed.
-- That a cell which can do without a name, such as `try: cache` with `except NameError`, found one
-  that's only defined further down. Only a restart mends that.
-- That such a cell found a scratch cell's name, or that a scratch cell replaced a builtin, as
-  `sum = 0` does. Only a restart mends those too.
-- What a scratch cell changed before its last run, unless that was in a run down the whole page and
-  it alone has run since, once. Nor what it changed by a wildcard, or if it can't be parsed.
+  keep higher numbers and look up to date.
+- `%reset` and `%xdel`, which aren't seen to delete anything.
+
+A false alarm, though rarely, comes from its guess at which cells ran at the missing run numbers.
+That gives a second list which isn't needed.
+
+### Changes in place
+It knows assignments to items and attributes, `inplace=True`, `out=`, `*=`, the usual methods such as
+`append` and `fit`, reading an iterator, and most of what the notebook's own functions do. It follows
+a change through `b = a`, `rows = tables["a"]` and `tables = [a, b]`, from a parameter to its
+argument, from a loop's variable to what the loop is over, between a list and one that's filtered,
+joined or copied from it, and from a class to its objects.
+
+A wrong result can be left by a change that's made:
+- By a method that it doesn't know, such as `Counter.subtract` or `StringIO.write`.
+- To a part that isn't taken by single keys in brackets, as in `rows = plot.cuts`,
+  `rows = tables.get("a")`, `rows = tables[f"{year}"]`, `a, b = tables` or an array's `rows = kg[1:]`.
+- To the items that an unknown call hands back, as in `for p in tqdm(plots)`.
+- To a value that a function hands back or leaves in a global, as in `b = clean(a)` where clean
+  returns a itself.
+- To a part that was put in later, as by `tables.append(a)`.
+- To an item of a copy of what may be a table, unless that's through a loop's variable. An example is
+  `a = load()`, `b = a.copy()` and `b[0]["kg"] = 0`.
+- Through the old list, to a part that a new one picked out of each item, as in
+  `[p["cuts"] for p in plots]`.
+- To a value that a loop hands from round to round through two names, as in `old = new; new = row`.
+- By reading an iterator that comes from a library call that it doesn't know, from `with ... as`, or
+  from a method of an object whose class isn't known, as in `farm.plot.rows()`.
+
+### Files
+A wrong result can be left by:
+- A file whose path isn't known. That includes a path that's kept in a dict or a class, that's set in
+  an `if` or a `try`, or that a function leaves in a global. It also includes one that's given a new
+  value by a cell further down which the reader waits for.
+- A file that's used in another way, as by `Path.write_text`, `Path.open`, `np.save`, `gzip.open`,
+  `%%file`, a shell line or `open` with a "+" in its mode.
+- `os.chdir`, `..`, links, and changes from outside the notebook.
+- An output file that was overwritten, which isn't put back unless a listed cell reads it.
+  `a.to_csv("o.csv")` and then a scratch `a.head().to_csv("o.csv")` gets an all-clear.
+- `f.write(...)` in a cell below the `open`. The cell that opens the file is taken to be its writer,
+  so a reader that ran before the write isn't flagged.
+- A script that the notebook writes. Editing a `%%writefile helpers.py` cell makes nothing stale that
+  came from `import helpers` or `%run helpers.py`.
+- Mode "x". A listed cell that has it fails, since the file is there by then.
+- A file whose only writer wrote it under a condition that a clean run doesn't meet.
+
+### Imports and settings
+A wrong result can be left by:
+- A change to a module, which no rerun takes back, since Python doesn't load a module twice. The list
+  applies `settings.kg *= rate` a second time, and a cell that it reruns still finds a setting from
+  further down or from a scratch cell. There's no warning, and only a restart mends it.
+- A setting that's made by a call or a magic, as in `pd.set_option(...)`, `os.environ.update(...)`,
+  `getcontext().prec = 5` or `%env`.
+- `from math import *` or `%run`, which aren't seen to replace a name that another cell sets.
+
+### Scratch cells
+A wrong result can be left by:
+- What a scratch cell changed before its last run. That's only seen after a run down the whole page,
+  if that cell alone has run since, and just once. So two more looks can hide a change.
+- What it changed by a wildcard, or if it can't be parsed.
+- A builtin that it replaced, as `sum = 0` does. Only a restart mends that.
+
+A false alarm comes from:
+- A setting. A scratch `pd.options.display.max_rows = 500` flags the later users of pd, though
+  importing again puts nothing back.
+- A look at one of the notebook's objects, as in `survey.head()`. It's taken to change all the
+  globals that any of the object's methods would.
+- A scratch cell that has never run. Its `kg = raw` still makes a later scratch `kg.sort()` count as
+  changing raw.
+- A misspelled name, which is reported even if its scratch cell has never run.
+
+### Names and queries
+A wrong result can be left by:
+- A builtin that an ordinary cell replaces, as `sum = sum(kg)` or `max = 500` does. No rerun brings
+  it back, so a listed cell that calls it fails.
 - Values that pass through databases, `exec`, `globals()`, `Out[3]`, `_` or a random generator's
   state.
-- A file whose path isn't known, or that's used in another way, as by `np.save`, `Path.open`,
-  `gzip.open`, a shell line or `open` with a "+" in its mode. It knows nothing of `os.chdir`, `..`,
-  links or changes from outside the notebook. Nor does it know a path that a function leaves in a
-  global, or that the cell which another waits for further down also gives a new value.
-- When a file that one cell opens is written by the cells below. The cell that opens it is the
-  writer, so a reader that ran before the others isn't flagged.
-- That a file's only writer wrote it under a condition which a clean run doesn't meet.
-- A missing name that's only used in a shell line, in a magic such as `%%bash`, or in a query
-  whose text is put together or picked from several.
-- The names in a query whose text can't be told from the notebook's code, so a change to one isn't
-  flagged. That's a text that's read from a file or from `input()`, that a library hands back, that's
-  set in a class's body, or that a loop sets for its next round. So is a name that's spelled from
-  pieces which aren't known, as in `f"kg > @{name}"` with a loop's variable.
+- A query whose text can't be told from the notebook's code. That's a text that's read from a file or
+  from `input()`, that a library hands back, that's set in a class's body, or that a loop sets for its
+  next round. So is a name that's spelled from unknown pieces, as in `f"kg > @{name}"` in a loop.
+- A missing name that's only used in a query whose text is put together or picked from several.
+- A cell that can do without a name, such as `try: cache` with `except NameError`, if it found one
+  that's only defined further down or in a scratch cell. Only a restart mends that.
+- `with suppress(...)`, whose body is taken to run to its end, and `except ... as e`, which isn't seen
+  to delete the notebook's own e.
+
+A false alarm comes from `try: cache` with a bare `except:` or `except Exception`, where cache is
+called missing. Write `except NameError`.
+
+### The notebook's own functions and classes
+A wrong result can be left by:
+- What a function keeps between calls, by `@cache` or in a closure. The list doesn't make it anew.
+- A function that's put in `dict(...)` or in one of the notebook's objects, or that one of the
+  notebook's functions or decorators appends to a list. Its globals aren't followed from there.
+- A function or an object that a library hands back, as `max(plots)` does, or keeps for later, as a
+  `Pipeline` does. What an iterator uses counts where it's made.
+- A change to an argument through `partial`, `__call__` or a lambda in `map`, or to a parameter's
+  default, as in `def dry(a=kg)`.
+- A change that a method makes through `super()`, as a bound `dry = p.dry`, or after being added by
+  `Plot.wet = wet`.
+- A method's change to an object whose class isn't known. That's so in `farm.plot.dry()` and
+  `plots.get("a").dry()`, after `with Plot() as p`, and in `dict(a=Plot())` or `defaultdict(Plot)`.
+
+A false alarm comes from a global that a function names but a call doesn't use, if it's only defined
+further down. The call may be flagged even after you follow the list, and is then under "Missing
+definitions" too. Move the definition up, and run every cell.
+
+### Magics and unusual code
+A wrong result can be left by:
+- A missing name that's only used in a shell line, or in a magic such as `%%bash`.
+- A cell magic under `%%capture` or `%%time`, which isn't read as one. So a `%%writefile` there is
+  missed.
 - What the code in `%timeit` changes in place, as `%timeit kg.sort()` does.
-- One of the notebook's functions or objects that a library hands back, as `max(plots)` does, or
-  keeps for later, as a `Pipeline` does. What an iterator uses counts where it's made.
-- That an import doesn't put a module back as it was. So the list applies `settings.kg *= rate` a
-  second time, and a cell that it reruns still finds a setting from further down or from a scratch
-  cell. Only a restart mends those. Nor does it see a setting that's made by a module's function or
-  a magic, as in `pd.set_option(...)`, `os.environ.update(...)` or `%env`.
-- An iterator that comes from a library call that it doesn't know, from `with ... as`, or from a
-  method of an object whose class isn't known, as in `farm.plot.rows()`.
-- Some changes in place. It knows assignments to items and attributes, `inplace=True`, `out=`, `*=`,
-  the usual methods such as `append` and `fit`, reading an iterator, and the notebook's own
-  functions. It follows a change through `b = a`, `rows = tables["a"]` and `tables = [a, b]`, from a
-  parameter to its argument, from a loop's variable to what the loop is over, between a list and
-  one that's filtered, joined or copied from it, and from a class to its objects. It doesn't follow:
-  - a part that isn't taken by single keys in brackets, as in `rows = plot.cuts`,
-    `rows = tables[f"{year}"]`, `a, b = tables` or an array's `rows = kg[1:]`;
-  - a change that isn't through a loop's variable, to an item of a copy of what may be a table, as
-    in `a = load()`, `b = a.copy()` and `b[0]["kg"] = 0`;
-  - a change through the old list to a part that a new one picked out of each item, as in
-    `[p["cuts"] for p in plots]`;
-  - a part that's put in later, as in `tables.append(a)`;
-  - a value that a call hands back, as in `b = clean(a)` where clean returns a itself, or
-    leaves in a global;
-  - a parameter's default, as in `def dry(a=kg)`;
-  - a value that a loop hands from round to round through two names, as in `old = new; new = row`.
+
+A false alarm comes from:
+- Code that's newer than the Python that built the program, such as 3.12's `f"{r["kg"]}"`. A cell
+  that can't be parsed is reported, and so are the uses of the names that it defines.
+- Other code that IPython runs but that isn't parsed here. That's a cell whose first line alone is
+  indented, pasted `>>>` prompts, an indented body under `%%capture`, `files["a-b"] = !ls`, and a
+  `global total` after `total = 0` outside a function.
+- A function with a zero-width non-joiner, as Urdu text may have, or a no-break space between an
+  f-string's braces. That isn't parsed either.
+- Most magics without their `%`, such as `run`, `time` and `history`, and `%%bash` under `%%capture`
+  or `%%time`. They're read as Python.
+- A name that a magic sets, as `%%bash --out res` does. It's said to be defined nowhere.
+- `{rate}` or `$year` in the text under `%%writefile` or `%%bash`, which is taken to read that name.
+- A `kernelspec` whose language is blank. The notebook is refused.
 
 ## What's proved
 The claims are in src/audit.stet. They hold whenever the program finishes, with three limits:
