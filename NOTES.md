@@ -30,9 +30,9 @@ program can see, and "What it can't see" there lists those that it can't.
      after the name's only definition, further down or in a scratch cell. No rerun can take the
      name away.
 6. These are always reported, so a notebook that has one never gets an all-clear:
-   - A name that's defined nowhere, in any code cell. The exceptions are shell lines and other magics
-     whose code isn't read as Python, where `$HOME` looks just like a name, and the queries and
-     unparsed code that are named below.
+   - A name that's defined nowhere, in any code cell. The exceptions are shell lines and other
+     magics whose code isn't read as Python, where `$HOME` looks just like a name, and the queries
+     and unparsed code that are named below.
    - A repeated run number, or output with no run number, in any code cell.
    - An ordinary cell that ended in an error, even if it has no run number.
 7. A sound notebook that was run once from top to bottom, with each name defined before its use, is
@@ -55,7 +55,8 @@ program can see, and "What it can't see" there lists those that it can't.
 ### Reading the notebook
 - Only notebooks in format 4 are read, and one that names a language other than Python is refused.
 - A cell has output if its `outputs` is a list that isn't empty.
-- Metadata or tags in any other form than README.md gives mean an ordinary cell, and aren't an error.
+- Metadata or tags in any other form than README.md gives mean an ordinary cell, and aren't an
+  error.
 - A cell that Python can't parse is reported, and is taken to read and define nothing.
 
 ### The order, stale cells and the list
@@ -118,10 +119,11 @@ program can see, and "What it can't see" there lists those that it can't.
 - A loop is taken to be over all that its items come from: both of `zip(fields, rates)`, or the
   whole of `fields[1:]`. That stops at a call which isn't known to hand its items on.
 - A list that's filtered, joined or copied from others has their items, so a change to an item shows
-  in both. That's by a comprehension, a generator, `+`, `+=`, `extend`, a slice, `copy`, itertools or
-  a call such as `filter`, `tuple` and `sorted`. A change to the new list itself, such as `append`,
-  spares the old, and so does any change if the old is still as it was written out, with only
-  literals. Otherwise its items aren't known to be numbers, so `b[0] *= 2` is taken to change both.
+  in both. That's by a comprehension, a generator, `+`, `+=`, `extend`, a slice, `copy`, itertools
+  or a call such as `filter`, `tuple` and `sorted`. A change to the new list itself, such as
+  `append`, spares the old, and so does any change if the old is still as it was written out, with
+  only literals. Otherwise its items aren't known to be numbers, so `b[0] *= 2` is taken to change
+  both.
 - A copy, a slice or a sum of what comes from pandas, NumPy or Polars is a copy. If it isn't known
   whether the value is a list or a table, the two only share a change through a loop's variable.
 - A name that has been given another value no longer shares the old one. A first definition further
@@ -135,11 +137,12 @@ program can see, and "What it can't see" there lists those that it can't.
 
 ### Iterators and queries
 - Reading a name that holds an iterator changes it. That's a generator, or what comes from `open`,
-  itertools or the usual functions such as `zip`, `map`, `csv.reader`, `os.walk` and a Path's `glob`.
-  So is an object whose class has `__next__`, and a table that's read with `chunksize`. Using an
-  `ExcelWriter` changes it in the same way.
-- An iterator is followed into a collection or an attribute and out again, and through the notebook's
-  own functions. Any use of a value that holds one is taken to change that value, and its iterators.
+  itertools or the usual functions such as `zip`, `map`, `csv.reader`, `os.walk` and a Path's
+  `glob`. So is an object whose class has `__next__`, and a table that's read with `chunksize`.
+  Using an `ExcelWriter` changes it in the same way.
+- An iterator is followed into a collection or an attribute and out again, and through the
+  notebook's own functions. Any use of a value that holds one is taken to change that value, and its
+  iterators.
 - `df.query("kg > @limit")` needs limit, and so does `df.eval`. If the text is put together, looks
   like SQL or is given its own names, it only reads those that a cell above defines.
 - A query's text is followed as an iterator is, and into a loop's variable. Its names count for the

@@ -1,12 +1,18 @@
 # Stale Notebook Cells
 
-Finds the results in a saved Jupyter notebook that were computed from outdated cells, reports
-missing definitions, and gives the order in which to rerun the cells. It reads the cells with
-Python's `ast` and `symtable`, and never runs them.
+The cells of a Jupyter notebook can be run in any order, so a result on the page may come from a
+value that has changed since. This command reads a saved notebook, finds those results, and tells
+you which cells to rerun and in what order. It also reports names that the notebook uses but doesn't
+define. It reads the code with Python's `ast` and `symtable`, and never runs it.
 
 ## Running it
-Build it with `stet release -o out/stale-cells`, which needs Python 3.11 or later and a C compiler.
-Keep the whole of out/ together, since Python ships in it.
+Build it from this folder. That needs Stet, a C compiler, and a Python that's at least 3.11 and as
+new as the one that runs your notebooks. Keep the whole of out/ together, since Python ships in it.
+
+    $ stet release -o out/stale-cells
+
+Then save your notebook, and give the command its path. In this example, an analyst ran every cell,
+and then corrected the moisture and ran only that cell again.
 
     $ out/stale-cells examples/wheat.ipynb
     Stale results:
@@ -27,39 +33,55 @@ Keep the whole of out/ together, since Python ships in it.
       cell 6 [5]  by_district = plots.groupby("district")["kg"].mean()
       cell 7 [6]  by_district * sown_acres
 
-`cell 5 [4]` is the fifth cell on the page, counting text cells, and its run number is 4. Cell 3
-isn't stale, but it has to load `plots` again, or cell 5 would take the moisture off twice.
+`cell 5 [4]` is the fifth cell on the page, counting text cells. Its *run number*, which Jupyter
+shows beside it, is 4. Nothing is wrong with cell 3, but it has to load `plots` again, or cell 5
+would take the moisture off twice.
+
+The list is for the kernel that the notebook was saved from. If that has been restarted, run every
+cell instead.
 
 `out/stale-cells --list examples/wheat.ipynb` prints only the numbers of the cells to rerun, one on
-each line. Missing definitions, cells that can't be parsed, overwritten inputs, run numbers that
-can't be trusted and cells that ended in an error then go to standard error.
+each line. The findings that a rerun can't mend, such as missing definitions, then go to standard
+error.
 
-It exits with 0 if it found nothing, 1 if it found something, and 2 if it couldn't check the
-notebook. The list is for the kernel that the notebook was saved from. If that has been restarted,
-run every cell. NOTES.md has the exact rules.
+The command exits with 0 if it found nothing, which is called an *all-clear*. It exits with 1 if it
+found something, and with 2 if it couldn't check the notebook. An all-clear doesn't prove that every
+result is right, so read "What it can't see" below.
 
-## Scratch cells
-To keep a cell for a quick look at the data, give it the tag `scratch`. In JupyterLab and Notebook
-7, select the cell, open the property inspector in the right sidebar, and choose "Add Tag". In the
-classic notebook, choose View, Cell Toolbar, Tags. It's saved as
-`"metadata": {"tags": ["scratch"]}`, and has to be spelled just so.
+## How it decides
+A *clean run* is what you'd get by restarting the kernel and running each cell once, down the page.
+If a cell needs a name that's only defined further down, a clean run has it wait for that
+definition.
 
-A scratch cell is no part of the analysis, and a clean run skips it. It's never stale or on the
-list, it supplies nothing, and it isn't reported if it can't be parsed or ended in an error. It
-still counts in the numbering. A name that only scratch cells define is missing for the other cells:
+A cell's *supplier* of a name is the last cell before it, in a clean run, that sets the name or
+changes its value. In the example, cell 4 supplies `moisture` to cell 5, and cell 5 supplies `plots`
+to cell 6. A cell *depends* on its suppliers.
 
-    Missing definitions:
-      cell 4 [4]  print(kg * acres)
-        acres is only defined in scratch cell 2 [2]
+A cell that has run is *stale* if one of its suppliers has run since, has no run number or has the
+same one. It's also stale if another cell changed the name between the supplier's run and its own,
+or if it may have made a change twice. Every cell that depends on a stale one is stale too.
 
-If it only looks, you can run it at any time, though a few looks raise a false alarm. If it changes a
-value or a file, as `cuts.dropna(inplace=True)` does, a cell that then reads that is stale, and the
-list puts it back for that cell. It can't do so for a module's setting. An input file that it
-overwrites is reported. So are a name in it that's defined nowhere, and a run number that can't be
-trusted.
+The *rerun list* has the stale cells, the suppliers that must put a value back for them, and every
+cell that depends on a listed one. NOTES.md has the finer rules.
+
+## A change that may have been made twice
+A cell *updates* a name if it both needs that name from a supplier and changes it, as
+`kg *= 1 - moisture` does. A saved notebook doesn't say how often a cell ran, so such a cell is
+taken to be stale when both of these hold:
+- Some cell that it supplies, with any name, has a lower run number than it has.
+- Some whole number between the run number of the updated name's supplier and its own is the run
+  number of no code cell.
+
+If no other reason applies, it gets this one, with the first such name that it uses:
+
+    cell 3 [5]  kg *= 1 - moisture
+      changes kg from cell 1 [1], and may have done so twice
+
+What depends on it is stale too, and the list has the cells that put its value back.
 
 ## Files
-Results are followed through files as they are through names. The files are never opened.
+Results are followed through files as they are through names, so the nearest cell above that writes
+a file or adds to it is its supplier. The files are never opened.
 
     cell 5 [5]  final = pd.read_csv("./out/dry.csv")
       needs file "out/dry.csv" from cell 4 [4], which is stale
@@ -84,8 +106,26 @@ the list and any cell that writes it has run. NOTES.md has two rarer cases.
       cell 3 [3]  cuts = pd.read_csv("cuts.csv")
         needs file "cuts.csv" as it was before cell 5 [5] wrote it
 
-The exit code is then 1, and "Nothing to rerun." is left out. What's stale and the list stay as they
-are.
+## Scratch cells
+To keep a cell for a quick look at the data, give it the tag `scratch`. In JupyterLab and Notebook
+7, select the cell, open the property inspector in the right sidebar, and choose "Add Tag". In the
+classic notebook, choose View, Cell Toolbar, Tags. It's saved as
+`"metadata": {"tags": ["scratch"]}`, and has to be spelled just so. The other code cells are called
+*ordinary*.
+
+A scratch cell is no part of the analysis, and a clean run skips it. It's never stale or on the
+list, it supplies nothing, and it isn't reported if it can't be parsed or ended in an error. It
+still counts in the numbering. A name that only scratch cells define is missing for the other cells:
+
+    Missing definitions:
+      cell 4 [4]  print(kg * acres)
+        acres is only defined in scratch cell 2 [2]
+
+If it only looks, you can run it at any time, though a few looks raise a false alarm. If it changes
+a value or a file, as `cuts.dropna(inplace=True)` does, a cell that then reads that is stale, and
+the list puts it back for that cell. It can't do so for a module's setting. An input file that it
+overwrites is reported. So are a name in it that's defined nowhere, and a run number that can't be
+trusted.
 
 ## Run numbers that can't be trusted
 A code cell is reported if it has output but no run number, or if a cell above has its run number,
@@ -97,9 +137,6 @@ as can happen after a restart. The topmost cell with that number is named:
       cell 5 [ ]  print(kg)
         has output, but no run number
 
-The exit code is then 1, and "Nothing to rerun." is left out. What's stale and the list stay as they
-are.
-
 ## Cells that ended in an error
 The cells below one that failed may show what an earlier run left. So each ordinary cell whose
 `outputs` list has an object whose `output_type` is "error" is reported, in the page's order:
@@ -107,23 +144,8 @@ The cells below one that failed may show what an earlier run left. So each ordin
     These cells ended in an error, so fix them and check again:
       cell 2 [4]  total = kg["Sind"]
 
-The exit code is then 1, and "Nothing to rerun." is left out. What's stale and the list stay as they
-are.
-
-## A change that may have been made twice
-A cell *updates* a name if it both needs that name from a supplier and changes it, as
-`kg *= 1 - moisture` does. A saved notebook doesn't say how often a cell ran, so such a cell is
-taken to be stale when both of these hold:
-- Some cell that it supplies, with any name, has a lower run number than it has.
-- Some whole number between the run number of the updated name's supplier and its own is the run
-  number of no code cell.
-
-If no other reason applies, it gets this one, with the first such name that it uses:
-
-    cell 3 [5]  kg *= 1 - moisture
-      changes kg from cell 1 [1], and may have done so twice
-
-What depends on it is stale too, and the list has the cells that put its value back.
+An error, a run number that can't be trusted or an overwritten input gives the exit code 1, and the
+report then never says "Nothing to rerun." It still gives any stale cells and the list.
 
 ## What it can't see
 It reads the code and never runs it, so it has limits. Some can leave a **wrong result** or an error
@@ -144,22 +166,23 @@ A false alarm, though rarely, comes from its guess at which cells ran at the mis
 That gives a second list which isn't needed.
 
 ### Changes in place
-It knows assignments to items and attributes, `inplace=True`, `out=`, `*=`, the usual methods such as
-`append` and `fit`, reading an iterator, and most of what the notebook's own functions do. It follows
-a change through `b = a`, `rows = tables["a"]` and `tables = [a, b]`, from a parameter to its
-argument, from a loop's variable to what the loop is over, between a list and one that's filtered,
-joined or copied from it, and from a class to its objects.
+It knows assignments to items and attributes, `inplace=True`, `out=`, `*=`, the usual methods such
+as `append` and `fit`, reading an iterator, and most of what the notebook's own functions do. It
+follows a change through `b = a`, `rows = tables["a"]` and `tables = [a, b]`, from a parameter to
+its argument, from a loop's variable to what the loop is over, between a list and one that's
+filtered, joined or copied from it, and from a class to its objects.
 
 A wrong result can be left by a change that's made:
 - By a method that it doesn't know, such as `Counter.subtract` or `StringIO.write`.
 - To a part that isn't taken by single keys in brackets, as in `rows = plot.cuts`,
-  `rows = tables.get("a")`, `rows = tables[f"{year}"]`, `a, b = tables` or an array's `rows = kg[1:]`.
+  `rows = tables.get("a")`, `rows = tables[f"{year}"]`, `a, b = tables` or an array's
+  `rows = kg[1:]`.
 - To the items that an unknown call hands back, as in `for p in tqdm(plots)`.
 - To a value that a function hands back or leaves in a global, as in `b = clean(a)` where clean
   returns a itself.
 - To a part that was put in later, as by `tables.append(a)`.
-- To an item of a copy of what may be a table, unless that's through a loop's variable. An example is
-  `a = load()`, `b = a.copy()` and `b[0]["kg"] = 0`.
+- To an item of a copy of what may be a table, unless that's through a loop's variable. An example
+  is `a = load()`, `b = a.copy()` and `b[0]["kg"] = 0`.
 - Through the old list, to a part that a new one picked out of each item, as in
   `[p["cuts"] for p in plots]`.
 - To a value that a loop hands from round to round through two names, as in `old = new; new = row`.
@@ -168,9 +191,9 @@ A wrong result can be left by a change that's made:
 
 ### Files
 A wrong result can be left by:
-- A file whose path isn't known. That includes a path that's kept in a dict or a class, that's set in
-  an `if` or a `try`, or that a function leaves in a global. It also includes one that's given a new
-  value by a cell further down which the reader waits for.
+- A file whose path isn't known. That includes a path that's kept in a dict or a class, that's set
+  in an `if` or a `try`, or that a function leaves in a global. It also includes one that's given a
+  new value by a cell further down which the reader waits for.
 - A file that's used in another way, as by `Path.write_text`, `Path.open`, `np.save`, `gzip.open`,
   `%%file`, a shell line or `open` with a "+" in its mode.
 - `os.chdir`, `..`, links, and changes from outside the notebook.
@@ -178,16 +201,16 @@ A wrong result can be left by:
   `a.to_csv("o.csv")` and then a scratch `a.head().to_csv("o.csv")` gets an all-clear.
 - `f.write(...)` in a cell below the `open`. The cell that opens the file is taken to be its writer,
   so a reader that ran before the write isn't flagged.
-- A script that the notebook writes. Editing a `%%writefile helpers.py` cell makes nothing stale that
-  came from `import helpers` or `%run helpers.py`.
+- A script that the notebook writes. Editing a `%%writefile helpers.py` cell makes nothing stale
+  that came from `import helpers` or `%run helpers.py`.
 - Mode "x". A listed cell that has it fails, since the file is there by then.
 - A file whose only writer wrote it under a condition that a clean run doesn't meet.
 
 ### Imports and settings
 A wrong result can be left by:
-- A change to a module, which no rerun takes back, since Python doesn't load a module twice. The list
-  applies `settings.kg *= rate` a second time, and a cell that it reruns still finds a setting from
-  further down or from a scratch cell. There's no warning, and only a restart mends it.
+- A change to a module, which no rerun takes back, since Python doesn't load a module twice. The
+  list applies `settings.kg *= rate` a second time, and a cell that it reruns still finds a setting
+  from further down or from a scratch cell. There's no warning, and only a restart mends it.
 - A setting that's made by a call or a magic, as in `pd.set_option(...)`, `os.environ.update(...)`,
   `getcontext().prec = 5` or `%env`.
 - `from math import *` or `%run`, which aren't seen to replace a name that another cell sets.
@@ -214,14 +237,15 @@ A wrong result can be left by:
   it back, so a listed cell that calls it fails.
 - Values that pass through databases, `exec`, `globals()`, `Out[3]`, `_` or a random generator's
   state.
-- A query whose text can't be told from the notebook's code. That's a text that's read from a file or
-  from `input()`, that a library hands back, that's set in a class's body, or that a loop sets for its
-  next round. So is a name that's spelled from unknown pieces, as in `f"kg > @{name}"` in a loop.
+- A query whose text can't be told from the notebook's code. That's a text that's read from a file
+  or from `input()`, that a library hands back, that's set in a class's body, or that a loop sets
+  for its next round. So is a name that's spelled from unknown pieces, as in `f"kg > @{name}"` in a
+  loop.
 - A missing name that's only used in a query whose text is put together or picked from several.
 - A cell that can do without a name, such as `try: cache` with `except NameError`, if it found one
   that's only defined further down or in a scratch cell. Only a restart mends that.
-- `with suppress(...)`, whose body is taken to run to its end, and `except ... as e`, which isn't seen
-  to delete the notebook's own e.
+- `with suppress(...)`, whose body is taken to run to its end, and `except ... as e`, which isn't
+  seen to delete the notebook's own e.
 
 A false alarm comes from `try: cache` with a bare `except:` or `except Exception`, where cache is
 called missing. Write `except NameError`.
@@ -266,26 +290,26 @@ A false alarm comes from:
 - A `kernelspec` whose language is blank. The notebook is refused.
 
 ## What's proved
-The claims are in src/audit.stet. They hold whenever the program finishes, with three limits:
+Stet's compiler proves the statements below for every notebook, apart from those that say they're
+only tested. The claims are in src/audit.stet. They hold whenever the program finishes, with three
+limits:
 - They take on trust what the Python part finds that each cell reads, defines and changes. That's
   only tested, and a change that it misses can leave a wrong result unreported.
 - They know only each cell's last run, apart from one earlier run of a scratch cell (see "What it
   can't see"). So "nothing is stale" doesn't prove that the results are a clean run's.
 - They end before the report is worded.
 
-A cell's *supplier* of a name is the last cell before it, in the order of a clean run, that changes
-the name. A file that a cell above writes counts as a name. Repeating an import makes a cell the
-supplier, unless another cell changes the module (NOTES.md). It isn't otherwise a change, so long as
-every ordinary cell that sets the name does so by that same import.
+A file that a cell above writes counts as a name here, and NOTES.md says when a repeated import
+counts as a change. A notebook is *clean* if the program finds nothing in it.
 
-The order:
+### The order
 - Every code cell is checked, once.
 - If no cell reads a name that's only defined further down, the order of a clean run is the page's.
 - If every ordinary cell has run, in the order of a clean run, nothing is stale and the list is
   empty, whatever gaps the run numbers have. Scratch cells may have run at any time, if they changed
   nothing that an ordinary cell reads.
 
-Stale cells:
+### Stale cells
 - A cell that ran before one of its suppliers last ran is stale, and so is everything that depends
   on a stale cell.
 - So is a cell that has run, if its supplier has no run number or the same one.
@@ -295,7 +319,7 @@ Stale cells:
 - So is a cell that may have updated a name twice, by the rule above.
 - No other cell is stale, and the reason that's found for a stale one is true of it.
 
-The rerun list:
+### The rerun list
 - It has every stale cell, and every cell that depends on a listed one. No cell is in it twice, or
   before one of its suppliers.
 - A listed cell's supplier is listed too, unless its value will be there in that cell's turn. That
@@ -310,19 +334,19 @@ The rerun list:
   nothing new about what the cells off the list did. The new run numbers can upset that, and rule 4
   in NOTES.md says when.
 
-Scratch cells:
+### Scratch cells
 - A scratch cell is never stale, never on the list and no cell's supplier. This rests on the Python
   part giving it no reads or changes in a clean run, which the program checks for every notebook.
 - Reading the tag, and finding what a scratch cell changed and whether it had an earlier run, are
   only tested.
 
-Missing names:
+### Missing names
 - A name that no cell defines is found for each cell that uses it, and no other name is said to be
   defined nowhere.
 - A name that only scratch cells define is found for each ordinary cell that uses it, with the
   topmost of them. No other name is said to be so.
 
-Input files:
+### Input files
 - An input is found to be overwritten just in the two cases under "Files" and the two in NOTES.md.
   In the first two, the topmost such writer is named, and a scratch cell's earlier run counts too.
 - A listed cell's input is always found to be overwritten if a cell that writes it has run, or is
@@ -330,53 +354,64 @@ Input files:
 - A notebook with such an input is never taken to be clean. Which files are a cell's inputs, and
   which it writes, is only tested.
 
-Run numbers:
+### Run numbers
 - A cell's run number is doubted just when a cell above has the same one, or the cell has output but
   no number. The topmost cell with the repeated number is named.
 - A notebook that has such a cell is never taken to be clean. Leaving out "Nothing to rerun." and
   exiting with 1 are only tested.
 
-Errors:
+### Errors
 - A notebook is found to have a failed cell just when an ordinary cell has an error, and it's then
   never taken to be clean. Reading the error from the outputs, listing those cells, leaving out
   "Nothing to rerun." and exiting with 1 are only tested.
 
 ## What's only tested
-- Reading the notebook, all that Python finds, printing the report, and the exit code.
-- The order of a clean run when a cell waits for a definition below. The proofs allow any order
-  then, and so don't say that each cell gets the right supplier.
-- Which reason and name are given when several apply, and names that are defined too late or
-  deleted.
-- That following the list gives a clean run's results, in the two cases that NOTES.md promises.
-  That's tried on generated notebooks, against a model of the kernel and against real Python
-  (test/real_kernel.py and test/themes.py). They have names defined further down, aliases, parts,
-  `+=` on shared values, `del`, collections, iterators, queries, classes, and functions that change
-  globals or are passed around. Lists and dicts stand in for arrays and tables. They leave out the
-  other things that it can't see. test/arguments.py tries each way to pass a value to a function.
-- That after an edit, each outdated result is flagged and the list gives a clean run's results, where
-  a list is made from another's items (test/same_items.py), an iterator is kept (test/used_up.py), a
-  query's text is in a name (test/query_texts.py) or a module has a setting (test/settings.py). Real
-  Python judges those, with stand-ins for a table's `query` and for the modules. That a table's copy
-  stays a copy is only tried as text.
-- That in those notebooks, a call whose function names a global from further down is the only
-  exception to that and to leaving nothing stale (test/exception.py). Far longer searches also find
-  a needless second list, about once in 36,000 shuffled sessions.
-- That results which pass through files get the same promises, unless an overwritten input is
-  reported, and that a clean run is left alone (test/through_files.py). That runs `open` on files in
-  memory. The calls of pandas and NumPy, and `%%writefile`, are only tried as text.
-- That the same promises hold when scratch cells change values and files (test/scratch_cells.py).
-  Longer searches find a needless second list about once in 3,500 of those sessions, and more often
-  if a cell waits for a definition below. In each, a scratch cell changed a value in place, and the
-  guess at the missing runs gave that value a second name.
-- That a misspelled name is reported, wherever in Python's syntax it's used (test/undefined.py), and
-  that a name which a loop sets in an earlier round isn't (test/defined.py). test/timed.py tries the
-  magics that run Python, against Python itself and not IPython. test/deleted.py tries a `del` in the
-  same cell, and test/scopes.py tries scopes inside each other.
-- That a notebook's code isn't run, and its files aren't opened. Apart from that, package.stet lets
-  the program read only the notebook and write no file, and Python runs in a sandbox.
-- Size: 5,000 cells with 50 MB of pictures take three to twelve seconds (test/large.py and
-  test/large_shared.py). They take about ten if each builds on the list before (test/long_chains.py)
-  or uses files (test/many_files.py). That grows to half a minute or more if each changes a numbered
-  part of one value by a name of its own, keeps an iterator of its own, or defines and calls a
-  function that loops and uses a file. A cell of 2,000 shell lines takes about as long as one of
-  ordinary lines (test/long_cell.py). A notebook with any scratch cell takes up to twice as long.
+These parts have tests, and no proofs:
+- Reading the notebook, all that Python finds, printing the report and the exit code are only
+  tested.
+- So is the order of a clean run when a cell waits for a definition below. The proofs allow any
+  order then, and so don't say that each cell gets the right supplier.
+- So are the choice among several reasons or names, and names that are defined too late or deleted.
+- Tests show that a notebook's code isn't run, and that its files aren't opened. Apart from that,
+  package.stet lets the program read only the notebook and write no file, and Python runs in a
+  sandbox.
+
+It isn't proved that following the list gives a clean run's results, as rule 5 in NOTES.md promises.
+That's tried against a model of the kernel, and on generated notebooks that real Python runs. Those
+leave out what the program can't see. Lists and dicts stand in for arrays and tables, so the calls
+of pandas and NumPy, a table's copy and `%%writefile` are only tried as text.
+- test/real_kernel.py and test/themes.py try names defined further down, aliases, parts, `+=` on
+  shared values, `del`, collections, iterators, queries, classes, and functions that change globals
+  or are passed around. test/arguments.py tries each way to pass a value to a function.
+- test/exception.py finds just one exception in those notebooks, to that promise and to leaving
+  nothing stale. It's a call whose function names a global from further down. Far longer searches
+  also find a needless second list, about once in 36,000 shuffled sessions.
+- test/same_items.py, test/used_up.py, test/query_texts.py and test/settings.py edit a value, and
+  check that each outdated result is flagged and mended. They try a list that's made from another's
+  items, an iterator that's kept, a query's text in a name and a module's setting. A table's `query`
+  and the modules are stand-ins.
+- test/through_files.py tries results that pass through files, by running `open` on files in memory.
+  It also checks that a clean run is left alone.
+- test/scratch_cells.py tries scratch cells that change values and files. Longer searches find a
+  needless second list about once in 3,500 of those sessions, and more often if a cell waits for a
+  definition below. In each, a scratch cell changed a value in place, and the guess at the missing
+  runs gave that value a second name.
+
+Other scripts try missing names. test/undefined.py misspells a name everywhere in Python's syntax,
+and test/defined.py checks that one which a loop sets in an earlier round isn't reported.
+test/deleted.py tries a `del` in the same cell, and test/scopes.py tries scopes inside each other.
+test/timed.py tries the magics that run Python, against Python itself and not IPython.
+
+Speed is measured on notebooks far larger than an analyst's. 5,000 cells with 50 MB of pictures take
+three to twelve seconds (test/large.py and test/large_shared.py). They take about ten if each builds
+on the list before (test/long_chains.py) or uses files (test/many_files.py). That grows to half a
+minute or more if each changes a numbered part of one value by a name of its own, keeps an iterator
+of its own, or defines and calls a function that loops and uses a file. A cell of 2,000 shell lines
+takes about as long as one of ordinary lines (test/long_cell.py). A notebook with any scratch cell
+takes up to twice as long.
+
+## Working on it
+src/main.stet is the command, and src/audit.stet puts the findings together. The Python part starts
+at src/scanner.py, and `src/cellscan/__init__.py` says where each subject is. src/tests/ has a file
+of tests for each subject. The scripts in test/ run the built program, and share what's in
+test/helpers/. .ci/run runs the proofs and all of the tests.
