@@ -217,8 +217,8 @@ class Sharing:
         self.keys = set(keys)  # the names that hold a single key at the start
         self.places = {}
         self.first_places = {}  # what `places` had before the name was first set
-        self.replaced = {}  # what the current path through a cell has replaced in `places`
-        self.depth = 0  # how many conditions and loops that path is inside
+        self.replaced = {}  # what the current branch of a cell has replaced in `places`
+        self.depth = 0  # how many conditions and loops that branch is inside
         self.condensed = {}  # how many places each name had after `condense`
 
     def of(self, name):
