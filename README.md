@@ -189,6 +189,9 @@ A wrong result can be left by a change that's made:
 - By reading an iterator that comes from a library call that it doesn't know, from `with ... as`, or
   from a method of an object whose class isn't known, as in `farm.plot.rows()`.
 
+Rarely, a loop that hands a shared value from round to round makes a cell stale in one check but not
+in the next, though the notebook is the same.
+
 ### Files
 A wrong result can be left by:
 - A file whose path isn't known. That includes a path that's kept in a dict or a class, that's set
